@@ -1,0 +1,54 @@
+# Notes
+
+## Open questions
+The brief is silent on these. Each has the answer that the app gives today.
+
+- **Who agrees the number of weeks?** A parent sets it for each chore. The challenger is shown it,
+  and it's fixed when they challenge.
+- **Who has the chore when those weeks are over?** The challenger keeps it, and claims for it like
+  any other chore.
+- **What stops someone from claiming 5,000 minutes, passing the chore on and keeping them?** Nothing
+  in the brief. So a parent gives each chore a ceiling, and no claim may be above it.
+- **What if nobody answers?** A claim or a challenge waits for as long as it takes, and its minutes
+  don't count meanwhile. A parent can't answer in a child's place.
+- **Does a challenger earn their figure in a week when they skip the chore?** Yes, since the brief
+  says "exactly". The app never checks that a chore was done, and leaves that to the parents.
+
+## Rules that must always hold
+A *deal* is a chore that has been passed to its challenger, at their figure, for the agreed weeks.
+
+Who may see and do what:
+- Everyone in a family sees its people, chores, claims and standings. Nobody else sees or changes
+  any of it.
+- Only a parent changes the family, its people or its chores, except that a deal moves a chore.
+- Nobody's family or role ever changes.
+- Only children have chores, and only they claim, accept and challenge.
+
+Claims and challenges:
+- Only the child who has a chore in a week claims for it, and only in that week or the next.
+- No claim is above its chore's ceiling.
+- A chore is paid at most once for each week.
+- Nobody accepts or challenges their own claim, and nobody answers in someone else's name.
+- A challenge names a lower figure than the claim.
+- Only the first challenge to a claim stands, and a challenger can't back out.
+- Only the claim's owner chooses between taking the lower figure and passing the chore on.
+- An owner who takes the lower figure earns that. One who passes the chore on earns what they claimed.
+- Once a claim has been answered, its figure can't change and it can't be removed. Once it's
+  settled, nothing about it changes.
+- A challenger who takes over a chore earns exactly their figure, for exactly the agreed number of
+  weeks. Not even a parent can change that.
+
+## Other rules that a user would notice
+- A week runs from Monday to Sunday, in the family's time zone.
+- Minutes are whole numbers from 1, so a claim of 1 minute can only be accepted.
+- The first answer to a claim is the only one, so an accepted claim can't be challenged.
+- Until it's answered, a claim can be withdrawn by its owner or a parent, and handed in again.
+- A deal begins the week after its claim. If that week is over, already claimed or part of another
+  deal, it begins in the first week that's free. The owner is told which before they choose.
+- A deal's minutes count from the Monday of each of its weeks.
+- When a parent gives a chore to another child, they get it from the first week that's free.
+- A chore can't be retired while it has an unsettled claim or an unfinished deal.
+- Someone can't be moved out of the family while they have a chore, an unsettled claim or
+  challenge, or an unfinished deal. Their minutes stay in the ledger.
+- Children who have the same total share a place in the standings.
+- Usernames are shared by all the families on a server, so a parent can tell that one is taken.
