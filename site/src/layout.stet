@@ -1,0 +1,68 @@
+// What the screens share.
+import avatar { Avatar }
+import icons { Icon }
+import router
+import widgets/dialog
+import widgets/menus
+import widgets/toasts
+import ../../src/account
+import ./sign_in { SignInAgain }
+
+// Goes around every screen.
+pub view Layout(children: view()) {
+  <title>"I Could Do It Faster"</title>
+  if Server.session_ended { <SignInAgain/> }
+
+  // An invisible screen keeps its typing and its scroll position.
+  <div class.signed-out={Server.session_ended}>children()</div>
+  <dialog.ConfirmDialog/>
+  <toasts.ToastList/>
+
+  // The last title wins, and the screen's may be private.
+  if Server.session_ended { <title>"Sign in again"</title> }
+}
+
+// Goes around the screens that need no account.
+pub view Doorway(children: view()) in Layout { <main class="flow narrow">children()</main> }
+
+// Goes around the screens of someone who is signed in.
+pub view Shell(children: view()) in Layout {
+  live me = await Server.account.me()
+
+  // Shows what the rest of the family does, as they do it.
+  task live { await Server.follow_changes() }
+
+  <div class="shell">
+    <header>
+      <a class="brand" href="/"><Icon name={icons.timer}/>"I Could Do It Faster"</a>
+      <nav>
+        <NavLink path="" icon={icons.swords} label="This week"/>
+      </nav>
+      <menus.Menu class="ghost me" aria-label="Your account">
+        view label() {
+          <Avatar name={@me.name}/><span class="wide-only">{@me.name}</span>
+        }
+        <menus.MenuLink href="/account">"Change password"</menus.MenuLink>
+        <menus.MenuItem on.click={Server.sign_out("/")}>"Sign out"</menus.MenuItem>
+      </menus.Menu>
+    </header>
+    <main class="flow">children()</main>
+  </div>
+}
+
+view NavLink(path: Str, icon: icons.Drawing, label: Str) {
+  live is_current = (router.segments().first() else "") == path
+
+  <a href="/{path}" aria-current={if @is_current { "page" }}>
+    <Icon name={icon}/>{label}
+  </a>
+}
+
+// An input and its label. If what's typed is refused, Stet puts the reason after the label, inside
+// the div.
+pub view Field(label: Str, hint: Str = "", ...input) {
+  <div>
+    <label>{label} <input .../></label>
+    if not hint.is_empty() { <small class="muted">{hint}</small> }
+  </div>
+}

@@ -1,0 +1,20 @@
+import server/access_test { Customer }
+import server/scenarios
+import ./account { founder, signed_in }
+import ./main { play }
+
+// This fails if one family can see or change what's another's. It finds each export by itself.
+test "each route keeps families apart" with scenarios {
+  set_time_limit(5m)
+  access_test.run(play, set_up_family, [
+    :shared("/_calls/account/start_family"),
+    :shared("/_calls/reset/*"),
+  ])
+}
+
+// This is called for each of two families, on one server.
+fn set_up_family(name: Str) -> Customer {
+  (parent, signed_out) = (founder(name), signed_in("{name}@example.com"))
+  expect signed_out.post("/_calls/sign_out", "").status() == 204
+  Customer { people: [parent], refused: [(signed_out, "/_calls/account/me")] }
+}

@@ -1,0 +1,64 @@
+// Starting a family, signing in, and a person's own account.
+import server/backend { Now, Password, Session, User }
+import server/private_rows { Private }
+import server/saved_state { Draft }
+import ./access
+import ./account_mail
+import ./household { Family, Name, Person, ZoneName }
+import ./state { database, State }
+
+pub data Me { name: Text, family: Text, is_parent: Bool }
+
+export query me(user: User, db: State, now: Now) -> Me {
+  viewer = access.viewer(db, user, now)
+  Me {
+    name: viewer.person.name,
+    family: viewer.family.name,
+    is_parent: viewer.person.role is :parent,
+  }
+}
+
+// The page calls this twice: the first call mails a code, and the second brings it. Nobody can join
+// a family by themselves, since a child could then accept their own claims under a second name.
+export mutation start_family(
+  edit session: Session,
+  zone: ZoneName,
+  family_name: Name,
+  name: Name,
+  email: Text,
+  password: Password,
+  code: Text?,
+) by anyone {
+  safe to repeat
+
+  account_mail.check_can_send()
+  backend.sign_up_with_code(
+    edit session,
+    email,
+    password,
+    code,
+    database,
+    (Draft { state: db, tx }, _) => {
+      id = tx.user_id
+      if db.people.has(id) { panic("a new account isn't in a family") }
+      db.families.insert(id, Private(id, Family { name: family_name, zone }))
+      db.people.insert(id, Private(id, Person { name, role: :parent }))
+    },
+  )
+}
+
+// `login` is an email address or a username.
+export mutation sign_in(edit session: Session, login: Text, password: Password) by anyone {
+  safe to repeat
+
+  backend.sign_in(edit session, login.trim(), password, database)
+}
+
+export mutation change_password(
+  edit session: Session,
+  user: User,
+  old_password: Password,
+  new_password: Password,
+) {
+  backend.change_password(edit session, user, old_password, new_password, database, (_, _) => {})
+}

@@ -1,0 +1,23 @@
+import test_tabs { open_tab }
+import server/scenarios { anonymous, checkpoint }
+import ./account { founder, mailed_code, sign_in_by_form }
+import ./main { play }
+
+test "a mailed link replaces a forgotten password, and works once" with scenarios, test_tabs {
+  play(() => {
+    (old_session, tab, since) = (founder("ann"), open_tab("/"), checkpoint())
+    tab.click("Forgot your password?")
+    tab.type("Email", "ann@example.com")
+    tab.click("Send a link")
+    code = mailed_code("ann", since)
+
+    tab.visit("/reset#{code}")
+    tab.type("Password", "another-password")
+    tab.click("Set password")
+    tab.click("Sign in with it")
+    sign_in_by_form(tab, "ann@example.com", "another-password")
+    expect tab.is_visible("Your account")
+    expect old_session.send(Server.account.me()) fails e and e.kind is :signed_out
+    expect anonymous().send(Server.reset.set_password(code, "a-third-password")) fails _
+  })
+}
