@@ -1,7 +1,8 @@
 // Who may see and do what. Queries and mutations get their rows from a Viewer, and don't test the
 // caller themselves.
 import calls
-import server/backend { Now, User }
+import unicode
+import server/backend { Now, Tx, User }
 import server/private_rows { Private, Reader }
 import ../share/weeks { Week }
 import ./household { Family, Person }
@@ -22,10 +23,48 @@ pub fn viewer(db: State, user: User, now: Now) -> Viewer {
   look_up(db, user.id, now)
 }
 
+// The caller of a mutation, who is the user that `State.rules` sees.
+pub fn actor(db: State, tx: Tx) -> Viewer {
+  claim if succeeds { db.people.get(tx.user_id)?.owner == result.reader.owner }
+
+  look_up(db, tx.user_id, tx.now)
+}
+
+// The same, for a mutation that only a parent may call.
+pub fn parent(db: State, tx: Tx) -> Viewer {
+  caller = actor(db, tx)
+  if not caller.is_parent() { fail calls.forbidden("Only a parent can do that.") }
+  caller
+}
+
 fn look_up(db: State, id: Str, now: Moment) -> Viewer {
   stored = db.people.get(id) else fail calls.forbidden("You aren't in a family.")
   reader = private_rows.read_as(stored.owner)
   person = stored.read(reader) else panic("a row's owner can read it")
   family = db.families.get(stored.owner)?.read(reader) else panic("a person's family is saved")
   Viewer { reader, id, person, family, this_week: family.week_at(now) }
+}
+
+pub fn Viewer.family_id(self) -> Str { @reader.owner }
+
+pub fn Viewer.is_parent(self) -> Bool { @person.role is :parent }
+
+// ## People
+
+pub fn Viewer.relative(self, db: State, id: Str) -> Person {
+  db.people.get(id)?.read(@reader) else fail calls.not_found("That person isn't in your family.")
+}
+
+// Everyone in the family by id, with the children first, and then in order of name.
+pub fn Viewer.relatives(self, db: State) -> Map<Text, Person> {
+  var found =
+    db.people.all_with_key(it => it.family, @family_id()).keys().map(id => (id, @relative(db, id)))
+  found.sort_by(((_, person)) => (person.role is :parent, unicode.name_key(person.profile.name)))
+  Map.of(found, entry => entry)
+}
+
+// Whoever sets a password can sign in with it, so this leaves out the parent who started the
+// family.
+pub fn Viewer.may_set_password(self, id: Str, relative: Person) -> Bool {
+  @is_parent() and id != @id and relative.username is not none
 }

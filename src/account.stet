@@ -4,17 +4,18 @@ import server/private_rows { Private }
 import server/saved_state { Draft }
 import ./access
 import ./account_mail
-import ./household { Family, Name, Person, ZoneName }
+import ./household { Family, Name, Person, Profile, ZoneName }
+import ./people { Face }
 import ./state { database, State }
 
-pub data Me { name: Text, family: Text, is_parent: Bool }
+pub data Me { face: Face, family: Text, is_parent: Bool }
 
 export query me(user: User, db: State, now: Now) -> Me {
   viewer = access.viewer(db, user, now)
   Me {
-    name: viewer.person.name,
+    face: people.face(db, viewer, viewer.id),
     family: viewer.family.name,
-    is_parent: viewer.person.role is :parent,
+    is_parent: viewer.is_parent(),
   }
 }
 
@@ -42,7 +43,10 @@ export mutation start_family(
       id = tx.user_id
       if db.people.has(id) { panic("a new account isn't in a family") }
       db.families.insert(id, Private(id, Family { name: family_name, zone }))
-      db.people.insert(id, Private(id, Person { name, role: :parent }))
+      db.people.insert(id, Private(id, Person {
+        profile: Profile { name, color: :violet },
+        role: :parent,
+      }))
     },
   )
 }

@@ -18,7 +18,18 @@ pub fn Family.week_at(self, now: Moment) -> Week {
 
 pub type Role = parent | child
 
-pub data Person { name: Name, role: Role }
+pub type Color = violet | orange | teal | pink | blue | green | gold | brown
+
+// A username has no @, so it can't be mistaken for someone's address.
+pub type Username = Text
+  where 2 <= it.size <= 30
+      and it.bytes.all(c => c is 'a'..='z' | 'A'..='Z' | '0'..='9' | '.' | '-' | '_'),
+    "Use 2 to 30 letters, digits, dots or dashes, with no spaces."
+
+pub data Profile { name: Name, color: Color }
+
+// The parent who started the family has no username, since they sign in with their address.
+pub data Person { profile: Profile, role: Role, username: Username? = none }
 
 test "a week turns at midnight on Sunday where the family lives" {
   monday = time.Date.of(2027, 3, 8) else panic("that's a date")

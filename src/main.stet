@@ -17,7 +17,7 @@ import ./routes
 import ./state { database }
 
 // Only a Viewer, and the rules, can look inside a saved row. This doesn't cover a copy of one.
-claim never uses private_rows.read_as except [access.viewer, state.State.rules]
+claim never uses private_rows.read_as except [access.viewer, access.actor, state.State.rules]
 
 fn main() {
   system.private_file_modes()  // so that this machine's other users can't read what it saves

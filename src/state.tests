@@ -20,7 +20,10 @@ fn put_family(edit db: State, id: Str, name: household.Name) {
 }
 
 fn put_person(edit db: State, id: Str, role: Role, family: Str = "mom") {
-  db.people.put(id, Private(family, Person { name: "Someone", role }))
+  db.people.put(id, Private(family, Person {
+    profile: household.Profile { name: "Someone", color: :blue },
+    role,
+  }))
 }
 
 // Returns the name of the first rule that `user` would break by this edit, or "" if there's none.

@@ -1,11 +1,11 @@
 // What the screens share.
-import avatar { Avatar }
 import icons { Icon }
 import router
 import widgets/dialog
 import widgets/menus
 import widgets/toasts
 import ../../src/account
+import ./faces { Portrait }
 import ./sign_in { SignInAgain }
 
 // Goes around every screen.
@@ -37,10 +37,12 @@ pub view Shell(children: view()) in Layout {
       <a class="brand" href="/"><Icon name={icons.timer}/>"I Could Do It Faster"</a>
       <nav>
         <NavLink path="" icon={icons.swords} label="This week"/>
+        <NavLink path="family" icon={icons.users} label="Family"/>
       </nav>
       <menus.Menu class="ghost me" aria-label="Your account">
         view label() {
-          <Avatar name={@me.name}/><span class="wide-only">{@me.name}</span>
+          <Portrait name={@me.face.name} color={@me.face.color}/>
+          <span class="wide-only">{@me.face.name}</span>
         }
         <menus.MenuLink href="/account">"Change password"</menus.MenuLink>
         <menus.MenuItem on.click={Server.sign_out("/")}>"Sign out"</menus.MenuItem>
@@ -65,4 +67,12 @@ pub view Field(label: Str, hint: Str = "", ...input) {
     <label>{label} <input .../></label>
     if not hint.is_empty() { <small class="muted">{hint}</small> }
   </div>
+}
+
+// The buttons at the foot of a form in a dialog.
+pub view FormButtons(save: Str, on.cancel) {
+  <footer>
+    <button type="button" on.click={on.cancel()}>"Cancel"</button>
+    <button class="primary">{save}</button>
+  </footer>
 }

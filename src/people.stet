@@ -1,0 +1,109 @@
+// The family's screen: who is in it, and what a parent can do about that.
+import calls { Edit }
+import server/backend { After, Now, Password, Tx, User }
+import server/members
+import server/private_rows { Private }
+import ./access { Viewer }
+import ./household { Family, Person, Profile, Role, Username }
+import ./state { database, State }
+
+// Someone in the family, as every screen shows them.
+pub data Face { key id: Text, name: Text, color: household.Color }
+
+pub fn face(db: State, viewer: Viewer, id: Str) -> Face {
+  profile = viewer.relative(db, id).profile
+  Face { id, name: profile.name, color: profile.color }
+}
+
+pub data Relative {
+  key id: Text,
+  profile: Profile,
+  role: Role,
+  username: Text?,
+  may_set_password: Bool,
+}
+
+pub data Settings { name: household.Name, zone: household.ZoneName }
+
+fn settings_of(family: Family) -> Settings { Settings { name: family.name, zone: family.zone } }
+
+pub data Overview { family: Settings, relatives: List<Relative>, may_manage: Bool }
+
+export query overview(user: User, db: State, now: Now) -> Overview {
+  viewer = access.viewer(db, user, now)
+  var relatives = List<Relative>()
+  for id, person in viewer.relatives(db) {
+    relatives.push(Relative {
+      id,
+      profile: person.profile,
+      role: person.role,
+      username: person.username.map(it => Text(it)),
+      may_set_password: viewer.may_set_password(id, person),
+    })
+  }
+
+  Overview { family: settings_of(viewer.family), relatives, may_manage: viewer.is_parent() }
+}
+
+export mutation update_family(edit db: State, edit tx: Tx, change: Edit<Settings>) -> Settings {
+  parent = access.parent(db, tx)
+  settings = change.over(settings_of(parent.family))
+  family = Family { name: settings.name, zone: settings.zone }
+  db.families.put(parent.family_id(), Private(parent.family_id(), family))
+  settings
+}
+
+export mutation update(edit db: State, edit tx: Tx, id: Text, change: Edit<Profile>) -> Profile {
+  parent = access.parent(db, tx)
+  var person = parent.relative(db, id)
+  person.profile = change.over(person.profile)
+  db.people.put(id, Private(parent.family_id(), person))
+  person.profile
+}
+
+// A transaction can't hash a password, so these two mutations do that first and return their
+// change.
+export mutation add(
+  _user: User,
+  profile: Profile,
+  role: Role,
+  username: Username,
+  password: Password,
+) -> After<NewAccount, Text> {
+  person = Person { profile, role, username: some(username) }
+  After(NewAccount { person, username, password: backend.hash_password(password, database) })
+}
+
+data NewAccount { person: Person, username: Text, password: members.PasswordHash }
+
+NewAccount is backend.Change {
+  fn save(self, _user: User, edit db: State, edit tx: Tx) -> Text {
+    parent = access.parent(db, tx)
+    account = members.add_account(edit tx, @username, @password, database) catch refusal {
+      if refusal.code != "taken" { fail refusal }
+      fail calls.invalid("Someone already has that username. Try another.", field: "username")
+    }
+
+    if db.people.has(account.id) { panic("a new account isn't in a family") }
+    db.people.insert(account.id, Private(parent.family_id(), @person))
+    account.id
+  }
+}
+
+// For someone who has forgotten theirs, and has no address to mail a link to. It signs them out.
+export mutation set_password(_user: User, id: Text, password: Password) -> After<NewPassword, ()> {
+  After(NewPassword { id, password: backend.hash_password(password, database) })
+}
+
+data NewPassword { id: Text, password: members.PasswordHash }
+
+NewPassword is backend.Change {
+  fn save(self, _user: User, edit db: State, edit tx: Tx) {
+    parent = access.parent(db, tx)
+    if not parent.may_set_password(@id, parent.relative(db, @id)) {
+      fail calls.forbidden("Only its owner can change that password.")
+    }
+
+    members.set_password(edit tx, @id, @password, members.allowed_by_app(), database)
+  }
+}
