@@ -22,6 +22,35 @@ h1, h2, .brand { font-weight: 800 }
 .color-brown { --person: #8a5a44 }
 .portrait { flex: none; background: var(--person) !important; color: white !important; font-weight: 700 }
 
+.name-tag { display: inline-flex; align-items: center; gap: 0.5rem; min-width: 0; font-weight: 600 }
+.name-tag .portrait { width: 1.6rem; height: 1.6rem; font-size: 0.75rem }
+
+.chore-icon {
+  display: grid;
+  flex: none;
+  place-items: center;
+  width: 2.6rem;
+  height: 2.6rem;
+  border-radius: 0.75rem;
+  background: color-mix(in oklab, var(--person, var(--primary)) 14%, transparent);
+  color: color-mix(in oklab, var(--person, var(--primary)) 75%, var(--foreground));
+}
+
+.chore-icon svg { width: 1.3rem; height: 1.3rem }
+
+/* Cards in a grid, each with a heading and a foot. */
+.tiles { display: grid; grid-template-columns: repeat(auto-fill, minmax(min(18rem, 100%), 1fr)); gap: 0.75rem; padding: 0; list-style: none }
+.tiles:empty { display: none }
+.tile { display: flex; flex-direction: column; gap: 0.75rem; margin: 0; padding: 1rem; overflow-wrap: anywhere }
+.tile > .foot { margin-top: auto }
+.heading { display: flex; align-items: center; gap: 0.75rem }
+.heading > div { flex: 1; min-width: 0 }
+.heading h3 { font-size: 1.05rem; font-weight: 700 }
+.heading small { color: var(--muted-foreground) }
+
+dialog.roomy { width: 38rem }
+.field-pair { display: grid; grid-template-columns: repeat(auto-fit, minmax(12rem, 1fr)); gap: 1rem; align-items: start }
+
 /* A row of radio buttons that are drawn as tiles. */
 .picker { display: flex; flex-flow: row wrap; gap: 0.5rem }
 .picker label { position: relative; display: grid; place-items: center; gap: 0; width: 2.4rem; height: 2.4rem; margin: 0; border-radius: 50% }

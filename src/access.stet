@@ -5,6 +5,7 @@ import unicode
 import server/backend { Now, Tx, User }
 import server/private_rows { Private, Reader }
 import ../share/weeks { Week }
+import ./chore { Chore }
 import ./household { Family, Person }
 import ./state { State }
 
@@ -67,4 +68,22 @@ pub fn Viewer.relatives(self, db: State) -> Map<Text, Person> {
 // family.
 pub fn Viewer.may_set_password(self, id: Str, relative: Person) -> Bool {
   @is_parent() and id != @id and relative.username is not none
+}
+
+pub fn Viewer.check_is_child(self, db: State, id: Str) {
+  if db.people.get(id)?.read(@reader)?.role != :child {
+    fail calls.invalid("Choose one of your children.")
+  }
+}
+
+// ## Chores
+
+pub fn Viewer.chore(self, db: State, id: Str) -> Chore {
+  db.chores.get((@family_id(), id))?.read(@reader)
+    else fail calls.not_found("There's no such chore.")
+}
+
+// The family's chores by id, oldest first.
+pub fn Viewer.chores(self, db: State) -> Map<Text, Chore> {
+  Map.of(db.chores.all().under(@family_id()).keys(), ((_, id)) => (id, @chore(db, id)))
 }

@@ -15,6 +15,11 @@ pub fn face(db: State, viewer: Viewer, id: Str) -> Face {
   Face { id, name: profile.name, color: profile.color }
 }
 
+pub fn children(db: State, viewer: Viewer) -> List<Face> {
+  relatives = viewer.relatives(db)
+  relatives.keys().filter(id => relatives.get(id)?.role == :child).map(id => face(db, viewer, id))
+}
+
 pub data Relative {
   key id: Text,
   profile: Profile,

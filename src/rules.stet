@@ -1,6 +1,7 @@
 // What the rules in state.stet test. These are written apart from the code that makes the changes,
 // so that one slip can't be in both.
 import server/private_rows { Private }
+import ./chore { Chore }
 import ./household { Person, Role }
 import ./state { State }
 
@@ -11,7 +12,7 @@ fn inside<T>(stored: Private<T>) -> read T {
   stored.read(private_rows.read_as(stored.owner)) else panic("a row's owner can read it")
 }
 
-fn has_role(db: State, user: Str, family: Str, role: Role) -> Bool {
+pub fn has_role(db: State, user: Str, family: Str, role: Role) -> Bool {
   db.people.get(user) is some(stored) and stored.owner == family and inside(stored).role == role
 }
 
@@ -32,4 +33,13 @@ pub fn may_save_person(db: State, user: Str, id: Str, family: Str) -> Bool {
 pub fn keeps_place(was: Private<Person>?, now: Private<Person>?) -> Bool {
   earlier = was else return true
   now is some(later) and later.owner == earlier.owner and inside(later).role == inside(earlier).role
+}
+
+// ## Chores
+
+pub fn goes_to_child(db: State, family: Str, was: Private<Chore>?, now: Private<Chore>?) -> Bool {
+  stored = now else return false
+  child = inside(stored).last_turn().child
+  is_same_child = was is some(earlier) and inside(earlier).last_turn().child == child
+  stored.owner == family and (is_same_child or has_role(db, child, family, :child))
 }

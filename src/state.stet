@@ -3,6 +3,7 @@ import server/members
 import server/private_rows { Private }
 import server/saved_state
 import server/store
+import ./chore { Chore }
 import ./household { Family, Person }
 import ./rules
 
@@ -12,6 +13,8 @@ pub type State {
 
   // By account id.
   pub people: store.Table<Text, Private<Person>, store.InMemory, PersonIndexes> = store.Table(),
+
+  pub chores: store.Table<(Text, Text), Private<Chore>> = store.Table(),  // by family and id
 }
 
 pub State is store.Tables
@@ -37,7 +40,7 @@ pub State is saved_state.Stored {
   // This runs after every change, and nothing is saved if a rule is broken. Each is also proved for
   // every mutation. rules.stet says what each one tests, and state.tests breaks them on purpose.
   fn rules(before: State, after: State, edit tx: saved_state.Tx) {
-    State { families, people } = after
+    State { families, people, chores } = after
     user = tx.user_id
 
     parents_run_family = tx.keeps_rule(
@@ -54,5 +57,23 @@ pub State is saved_state.Stored {
       people.all_changes(before.people, (_, was, now) => rules.keeps_place(was, now)),
     )
     proved require roles_are_fixed
+
+    parents_set_chores = tx.keeps_rule(
+      "only a parent changes a chore",
+      chores.all_changes(
+        before.chores,
+        (key, _, _) => rules.has_role(before, user, key.0, :parent),
+      ),
+    )
+    proved require parents_set_chores
+
+    children_have_chores = tx.keeps_rule(
+      "a chore only goes to one of the family's children",
+      chores.all_changes(
+        before.chores,
+        (key, was, now) => rules.goes_to_child(before, key.0, was, now),
+      ),
+    )
+    proved require children_have_chores
   }
 }

@@ -2,7 +2,7 @@
 // would notice if a rule were weakened or removed.
 import ./household { Role }
 
-// Mom's children are Ann, Bo and Cy. Next door, Pat's child is Zed.
+// Mom's children are Ann, Bo and Cy, and Ann does the dishes. Next door, Pat's child is Zed.
 fn two_families() -> State {
   var db = State {}
   for parent in ["mom", "pat"] {
@@ -12,7 +12,25 @@ fn two_families() -> State {
 
   for child in ["ann", "bo", "cy"] { put_person(edit db, child, :child) }
   put_person(edit db, "zed", :child, family: "pat")
+  put_dishes(edit db, dishes())
   db
+}
+
+fn dishes(owner: Str = "ann") -> Chore {
+  Chore {
+    details: chore.Details {
+      title: "Dishes",
+      kind: :dishes,
+      note: "",
+      ceiling: 90,
+      deal_length: 2,
+    },
+    turns: [chore.Turn { child: owner, from: -5 }],
+  }
+}
+
+fn put_dishes(edit db: State, saved: Chore) {
+  db.chores.put(("mom", "dishes"), Private("mom", saved))
 }
 
 fn put_family(edit db: State, id: Str, name: household.Name) {
@@ -49,4 +67,17 @@ test "nobody's family or role changes" {
   expect broken(start, "mom", db => put_person(edit db, "ann", :parent)) == rule
   expect broken(start, "pat", db => put_person(edit db, "ann", :child, family: "pat")) == rule
   expect broken(start, "mom", db => db.people.remove("ann")) != ""
+}
+
+test "only a parent changes a chore" {
+  (start, rule) = (two_families(), "only a parent changes a chore")
+  expect broken(start, "mom", db => put_dishes(edit db, dishes(owner: "bo"))) == ""
+  expect broken(start, each("ann", "bo", "pat"), db => put_dishes(edit db, dishes(owner: "bo")))
+    == rule
+}
+
+test "a chore only goes to one of the family's children" {
+  (start, rule) = (two_families(), "a chore only goes to one of the family's children")
+  expect broken(start, "mom", db => put_dishes(edit db, dishes(owner: each("mom", "zed", "di"))))
+    == rule
 }

@@ -1,0 +1,82 @@
+// Every chore, and who has it. A parent sets them up here.
+import icons { Icon }
+import widgets/dialog
+import ../../src/chores { ListedChore }
+import ../../src/people { Face }
+import ./chore_form { EditChoreForm, NewChoreForm }
+import ./chore_icon { ChoreIcon }
+import ./faces { NameTag }
+import ./layout { Shell }
+import ./words
+
+view ChoresScreen() at "/chores" in Shell {
+  live list = await Server.chores.list()
+  var is_adding = false
+
+  <title>"Chores"</title>
+  <header>
+    <hgroup><h1>"Chores"</h1><p>"What needs doing each week, and who has it now."</p></hgroup>
+    if @list.may_manage and not @list.children.is_empty() {
+      <button class="primary" on.click={@is_adding = true}>
+        <Icon name={icons.plus}/>"Add a chore"
+      </button>
+    }
+  </header>
+  if @list.children.is_empty() {
+    <p class="empty">
+      <span>
+        <a href="/family">"Add your children"</a> " first, so that each chore has someone to do it."
+      </span>
+    </p>
+  } else if @list.chores.is_empty() {
+    <p class="empty">"There are no chores yet. Enjoy it while it lasts."</p>
+  }
+  <ul class="tiles">
+    for listed in @list.chores {
+      <ChoreTile listed={listed} owners={@list.children} may_manage={@list.may_manage}/>
+    }
+  </ul>
+  if @is_adding {
+    <dialog.Dialog aria-label="Add a chore" class="roomy" on.close={@is_adding = false}>
+      <NewChoreForm owners={@list.children} on.close={@is_adding = false}/>
+    </dialog.Dialog>
+  }
+}
+
+view ChoreTile(listed: ListedChore, owners: List<Face>, may_manage: Bool) {
+  live setup = listed.setup
+  var is_editing = false
+
+  <li class="card tile">
+    <div class="heading">
+      <ChoreIcon kind={@setup.kind}/>
+      <div>
+        <h3>{@setup.title}</h3>
+        <small class="terms">
+          "Up to {@setup.ceiling} min · deals last {words.weeks_text(@setup.deal_length)}"
+        </small>
+      </div>
+    </div>
+    if not @setup.note.is_empty() { <p class="muted">{@setup.note}</p> }
+    if listed.handover is some(handover) {
+      <p class="handover">"Goes to {handover.to.name} on {words.start_of(handover.week)}."</p>
+    }
+    <div class="row foot">
+      <NameTag face={listed.owner}/>
+      if may_manage {
+        <button
+          class="ghost small end"
+          aria-label="Edit {@setup.title}"
+          on.click={@is_editing = true}
+        >
+          "Edit"
+        </button>
+      }
+    </div>
+    if @is_editing {
+      <dialog.Dialog aria-label={@setup.title} class="roomy" on.close={@is_editing = false}>
+        <EditChoreForm listed={listed} owners={owners} on.close={@is_editing = false}/>
+      </dialog.Dialog>
+    }
+  </li>
+}

@@ -1,0 +1,62 @@
+// A chore, as it's saved.
+import ../share/weeks { Week }
+
+// The limit is the number of minutes in a week.
+pub type Minutes = Int where 1 <= it <= 10_080, "Enter a whole number of minutes, from 1 to 10,080."
+
+pub type DealLength = Int where 1 <= it <= 12, "Choose from 1 to 12 weeks."
+pub type Note = Text where it.char_count() <= 200, "Keep it to 200 characters."
+
+pub type Title = Text
+  where not it.is_blank() and it.char_count() <= 40, "Name the chore in up to 40 characters."
+
+// This only decides the chore's picture.
+pub type Kind =
+  | dishes
+  | cooking
+  | trash
+  | laundry
+  | floors
+  | bathroom
+  | tidying
+  | pets
+  | garden
+  | shopping
+  | car
+  | other
+
+pub data Details {
+  title: Title,
+  kind: Kind,
+  note: Note,
+  ceiling: Minutes,  // the most that can be claimed for a week
+  deal_length: DealLength,
+}
+
+// A child has the chore from this week on.
+pub data Turn { child: Text, from: Week }
+
+// The earlier turns are kept so that last week can be claimed by whoever had the chore then.
+pub data Chore { details: Details, turns: List<Turn>, is_retired: Bool = false }
+  where not turns.is_empty()
+
+// Who has the chore in that week, or none if it hadn't been set up.
+pub fn Chore.owner_in(self, week: Week) -> Text? {
+  @turns.last_where(turn => turn.from <= week)?.child
+}
+
+// The newest turn, which may not have begun.
+pub fn Chore.last_turn(self) -> Turn { @turns[@turns.size - 1] }
+
+test "a chore belongs to the newest turn that has begun" {
+  details = Details { title: "Dishes", kind: :dishes, note: "", ceiling: 90, deal_length: 4 }
+  turns: List<Turn> = [
+    Turn { child: "ann", from: 10 },
+    Turn { child: "bo", from: 12 },
+    Turn { child: "cy", from: 12 },
+  ]
+
+  dishes = Chore { details, turns }
+  expect [9, 10, 11, 12, 99].map(week => dishes.owner_in(week) else "")
+    == ["", "ann", "ann", "cy", "cy"]
+}

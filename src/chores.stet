@@ -1,0 +1,86 @@
+// The list of chores, which a parent sets up.
+import calls { Edit }
+import server/backend { Now, Tx, User }
+import server/private_rows { Private }
+import ../share/weeks { Week }
+import ./access { Viewer }
+import ./chore { Chore, DealLength, Details, Kind, Minutes, Note, Title, Turn }
+import ./people { Face }
+import ./state { State }
+
+// What a parent decides about a chore.
+pub data Setup {
+  title: Title,
+  kind: Kind = :other,
+  note: Note = "",
+  ceiling: Minutes = 120,
+  deal_length: DealLength = 4,
+  owner_id: Text,
+}
+
+fn Setup.of(saved: Chore) -> Setup {
+  Details { title, kind, note, ceiling, deal_length } = saved.details
+  Setup { title, kind, note, ceiling, deal_length, owner_id: saved.last_turn().child }
+}
+
+fn Setup.details(self) -> Details {
+  Details { title: @title, kind: @kind, note: @note, ceiling: @ceiling, deal_length: @deal_length }
+}
+
+pub data Handover { to: Face, week: Week }
+
+// `owner` has the chore this week, and `handover` is set if it's going to someone else.
+pub data ListedChore { key id: Text, setup: Setup, owner: Face, handover: Handover? }
+
+pub data ChoreList { chores: List<ListedChore>, children: List<Face>, may_manage: Bool }
+
+export query list(user: User, db: State, now: Now) -> ChoreList {
+  viewer = access.viewer(db, user, now)
+  ChoreList {
+    chores: viewer.chores(db).map((id, saved) => listed(db, viewer, id, saved)),
+    children: people.children(db, viewer),
+    may_manage: viewer.is_parent(),
+  }
+}
+
+fn listed(db: State, viewer: Viewer, id: Str, saved: Chore) -> ListedChore {
+  next = saved.last_turn()
+  owner = saved.owner_in(viewer.this_week) else next.child
+  ListedChore {
+    id,
+    setup: Setup.of(saved),
+    owner: people.face(db, viewer, owner),
+    handover: if next.child != owner {
+      Handover { to: people.face(db, viewer, next.child), week: next.from }
+    } else {
+      none
+    },
+  }
+}
+
+export mutation add(edit db: State, edit tx: Tx, setup: Setup) -> Text {
+  parent = access.parent(db, tx)
+  parent.check_is_child(db, setup.owner_id)
+  id = tx.new_id()
+  first_turn = Turn { child: setup.owner_id, from: parent.this_week }
+  save(edit db, parent, id, Chore { details: setup.details(), turns: [first_turn] })
+  id
+}
+
+export mutation update(edit db: State, edit tx: Tx, id: Text, change: Edit<Setup>) -> Setup {
+  parent = access.parent(db, tx)
+  var saved = parent.chore(db, id)
+  setup = change.over(Setup.of(saved))
+  saved.details = setup.details()
+  if setup.owner_id != saved.last_turn().child {
+    parent.check_is_child(db, setup.owner_id)
+    saved.turns.push(Turn { child: setup.owner_id, from: parent.this_week })
+  }
+
+  save(edit db, parent, id, saved)
+  setup
+}
+
+pub fn save(edit db: State, viewer: Viewer, id: Str, take changed: Chore) {
+  db.chores.put((viewer.family_id(), id), Private(viewer.family_id(), changed))
+}
