@@ -6,8 +6,9 @@ import server/backend { Now, Tx, User }
 import server/private_rows { Private, Reader }
 import ../share/weeks { Week }
 import ./chore { Chore }
-import ./household { Family, Person }
-import ./state { State }
+import ./entry { Claim, Entry, Slot }
+import ./household { Family, Person, Role }
+import ./state { EntryKey, State }
 
 // Someone who is calling, with the right to read their own family's rows and no others.
 pub check Viewer {
@@ -56,6 +57,8 @@ pub fn Viewer.relative(self, db: State, id: Str) -> Person {
   db.people.get(id)?.read(@reader) else fail calls.not_found("That person isn't in your family.")
 }
 
+pub fn Viewer.name_of(self, db: State, id: Str) -> Text { @relative(db, id).profile.name }
+
 // Everyone in the family by id, with the children first, and then in order of name.
 pub fn Viewer.relatives(self, db: State) -> Map<Text, Person> {
   var found =
@@ -86,4 +89,50 @@ pub fn Viewer.chore(self, db: State, id: Str) -> Chore {
 // The family's chores by id, oldest first.
 pub fn Viewer.chores(self, db: State) -> Map<Text, Chore> {
   Map.of(db.chores.all().under(@family_id()).keys(), ((_, id)) => (id, @chore(db, id)))
+}
+
+// ## Claims
+
+pub fn Viewer.key_of(self, slot: Slot) -> EntryKey { (@family_id(), slot.week, slot.chore_id) }
+
+pub fn Viewer.entry(self, db: State, slot: Slot) -> Entry? {
+  db.entries.get(@key_of(slot))?.read(@reader)
+}
+
+// Returns why the viewer may not claim for this slot, or none if they may.
+pub fn Viewer.hand_in_refusal(self, db: State, saved: Chore, slot: Slot) -> Str? {
+  if slot.week != @this_week and slot.week != @this_week - 1 {
+    return "You can only claim for this week or last week."
+  }
+
+  if @is_parent() or saved.owner_in(slot.week) != @id {
+    return "That isn't your chore in that week."
+  }
+
+  if db.entries.has(@key_of(slot)) { return "That week has already been claimed." }
+  none
+}
+
+pub type ClaimAction = answer | withdraw
+
+// Returns why the viewer may not do `action` to this claim, or none if they may. The board asks
+// this too, so the page offers only what the server would allow.
+pub fn Viewer.claim_refusal(self, handed_in: Claim, action: ClaimAction) -> Str? {
+  claim_rules(action, @person.role, is_theirs: handed_in.child == @id)
+}
+
+// The first row that matches wins.
+table claim_rules(action: ClaimAction, role: Role, is_theirs: Bool) -> Str? {
+  :answer   | :parent | _     => "Only a brother or sister can answer a claim."
+  :answer   | :child  | true  => "You can't answer your own claim."
+  :withdraw | :child  | false => "That isn't your claim."
+  _         | _       | _     => none
+}
+
+// Returns the claim if the viewer may do `action` to it.
+pub fn Viewer.claim_to(self, action: ClaimAction, db: State, slot: Slot) -> Claim {
+  some(:claimed(handed_in)) =
+    @entry(db, slot) else fail calls.not_found("That claim has been withdrawn.")
+  if @claim_refusal(handed_in, action) is some(reason) { fail calls.forbidden(reason) }
+  handed_in
 }

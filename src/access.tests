@@ -1,9 +1,9 @@
 import server/access_test { Customer }
 import server/scenarios
-import ./account { founder, signed_in }
+import ./account { signed_in }
 import ./home
 import ./main { play }
-import ./people { added }
+import ./claims
 
 // This fails if one family can see or change what's another's. It finds each export by itself.
 test "each route keeps families apart" with scenarios {
@@ -21,12 +21,12 @@ const only_for_parents = """
 
 // This is called for each of two families, on one server.
 fn set_up_family(name: Str) -> Customer {
-  (parent, signed_out) = (founder(name), signed_in("{name}@example.com"))
+  (h, signed_out) = (home.set_up(prefix: name), signed_in("{name}mom@example.com"))
   expect signed_out.post("/_calls/sign_out", "").status() == 204
-  ann = added(parent, "{name}-ann")
-  _ = home.add_chore(parent, "{name}'s dishes", ann)
+  h.ann.client.send(Server.claims.withdraw(h.hand_in(h.ann, 50)))
+  h.bo.client.send(Server.claims.accept(h.hand_in(h.ann, 40)))
   Customer {
-    people: [parent, copy ann.client],
-    refused: [(signed_out, "/_calls/account/me"), (ann.client, only_for_parents)],
+    people: [h.mom, h.ann.client, h.bo.client],
+    refused: [(signed_out, "/_calls/account/me"), (h.ann.client, only_for_parents)],
   }
 }

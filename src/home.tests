@@ -1,19 +1,24 @@
 // The family that most scenes begin with.
-import calls { Edit }
-import server/scenarios { TestClient }
+import calls { Edit, Seen }
+import time
+import server/scenarios { TestClient, move_clock }
+import ../share/weeks { Week }
 import ./account { founder }
-import ./chore { Title }
+import ./chore { Minutes, Title }
 import ./chores { Setup }
+import ./claims { Terms }
+import ./entry { Slot }
 import ./people { Member, added }
 
 // Mom has three children, and Ann does the dishes. Their ceiling is 120 minutes, and a deal on them
 // lasts 3 weeks.
 pub data Home { mom: TestClient, ann: Member, bo: Member, cy: Member, dishes: Text }
 
-pub fn set_up() -> Home {
-  mom = founder("Mom")
-  (ann, bo, cy) = (added(mom, "Ann"), added(mom, "Bo"), added(mom, "Cy"))
-  Home { dishes: add_chore(mom, "Dishes", ann), mom, ann, bo, cy }
+// A second such family on one server needs a `prefix` for its names.
+pub fn set_up(prefix: Str = "") -> Home {
+  mom = founder("{prefix}Mom")
+  (ann, bo, cy) = (added(mom, "{prefix}Ann"), added(mom, "{prefix}Bo"), added(mom, "{prefix}Cy"))
+  Home { dishes: add_chore(mom, "{prefix}Dishes", ann), mom, ann, bo, cy }
 }
 
 pub fn add_chore(parent: TestClient, title: Title, owner: Member) -> Text {
@@ -27,4 +32,21 @@ pub fn Home.change_dishes(self, change: fn(edit Setup)) {
   var setup = copy listed.setup
   change(edit setup)
   _ = @mom.send(Server.chores.update(@dishes, Edit.of(listed.setup, setup)))
+}
+
+// A scene begins on this Monday, and its helpers count weeks from there.
+pub fn first_week() -> Week {
+  weeks.containing(time.Date.of(2027, 3, 1) else panic("that's a date"))
+}
+
+pub fn skip_weeks(count: Int) { move_clock(168h * count) }
+
+pub fn Home.slot(self, week: Int = 0) -> Slot {
+  Slot { chore_id: @dishes, week: first_week() + week }
+}
+
+// Has a child claim for the dishes, and returns the claim as their siblings then see it.
+pub fn Home.hand_in(self, child: Member, minutes: Minutes, week: Int = 0) -> Seen<Terms> {
+  child.client.send(Server.claims.hand_in(@slot(week: week), minutes))
+  Seen.of(Terms { slot: @slot(week: week), child: child.id, minutes, note: "", deal_length: 3 })
 }

@@ -2,8 +2,9 @@
 // so that one slip can't be in both.
 import server/private_rows { Private }
 import ./chore { Chore }
+import ./entry { Claim, Entry }
 import ./household { Person, Role }
-import ./state { State }
+import ./state { EntryKey, State }
 
 // Rules see every family's rows. The claim in main.stet keeps any other code from calling this.
 fn inside<T>(stored: Private<T>) -> read T {
@@ -42,4 +43,70 @@ pub fn goes_to_child(db: State, family: Str, was: Private<Chore>?, now: Private<
   child = inside(stored).last_turn().child
   is_same_child = was is some(earlier) and inside(earlier).last_turn().child == child
   stored.owner == family and (is_same_child or has_role(db, child, family, :child))
+}
+
+// ## Claims
+
+fn claim_in(row: Private<Entry>?) -> Claim? {
+  stored = try row
+  match inside(stored) {
+    :claimed(handed_in) => handed_in
+  }
+}
+
+fn answerer(handed_in: Claim) -> Text? {
+  match handed_in.stage {
+    :open => none
+    :accepted(by) => by
+  }
+}
+
+pub fn may_hand_in(
+  db: State,
+  user: Str,
+  time: Moment,
+  key: EntryKey,
+  now: Private<Entry>?,
+) -> Bool {
+  (family_id, week, chore_id) = key
+  handed_in = claim_in(now) else return true
+  family = db.families.get(family_id) else return false
+  chore = db.chores.get((family_id, chore_id)) else return false
+  this_week = inside(family).week_at(time)
+  has_role(db, user, family_id, :child)
+    and handed_in.child == user
+    and handed_in.stage is :open
+    and inside(chore).owner_in(week) == user
+    and this_week - 1 <= week <= this_week
+    and handed_in.minutes <= inside(chore).details.ceiling
+}
+
+pub fn may_answer(
+  db: State,
+  user: Str,
+  key: EntryKey,
+  was: Private<Entry>?,
+  now: Private<Entry>?,
+) -> Bool {
+  later = claim_in(now) else return true
+  by = answerer(later) else return true
+  if claim_in(was) is some(earlier) and answerer(earlier) == by { return true }
+  by == user and by != later.child and has_role(db, user, key.0, :child)
+}
+
+pub fn stands(
+  db: State,
+  user: Str,
+  key: EntryKey,
+  was: Private<Entry>?,
+  now: Private<Entry>?,
+) -> Bool {
+  earlier = claim_in(was) else return true
+  if now is none {
+    return earlier.stage is :open and (earlier.child == user or has_role(db, user, key.0, :parent))
+  }
+
+  later = claim_in(now) else return false
+  later == Claim { ..earlier, stage: later.stage }
+    and (earlier.stage is :open or later.stage == earlier.stage)
 }

@@ -3,7 +3,9 @@ import server/members
 import server/private_rows { Private }
 import server/saved_state
 import server/store
+import ../share/weeks { Week }
 import ./chore { Chore }
+import ./entry { Entry }
 import ./household { Family, Person }
 import ./rules
 
@@ -15,7 +17,13 @@ pub type State {
   pub people: store.Table<Text, Private<Person>, store.InMemory, PersonIndexes> = store.Table(),
 
   pub chores: store.Table<(Text, Text), Private<Chore>> = store.Table(),  // by family and id
+
+  // There's one key for each chore in each week, so no chore can be paid twice for a week.
+  pub entries: store.Table<EntryKey, Private<Entry>, store.InMemory, EntryIndexes> = store.Table(),
 }
+
+// The family, the week and the chore's id.
+pub type EntryKey = (Text, Week, Text)
 
 pub State is store.Tables
 
@@ -23,6 +31,14 @@ pub data PersonIndexes { family: store.Index<Text> }
 
 pub PersonIndexes is store.Indexes<Text, Private<Person>> {
   fn add_keys(edit self, _id: Text, stored: Private<Person>) { @family.add(stored.owner) }
+}
+
+pub data EntryIndexes { unsettled: store.Index<Text> }  // by family
+
+pub EntryIndexes is store.Indexes<EntryKey, Private<Entry>> {
+  fn add_keys(edit self, _key: EntryKey, stored: Private<Entry>) {
+    if stored.read_for_index(@unsettled).earned() is none { @unsettled.add(stored.owner) }
+  }
 }
 
 pub const database = saved_state.Database<State>.new()
@@ -40,7 +56,7 @@ pub State is saved_state.Stored {
   // This runs after every change, and nothing is saved if a rule is broken. Each is also proved for
   // every mutation. rules.stet says what each one tests, and state.tests breaks them on purpose.
   fn rules(before: State, after: State, edit tx: saved_state.Tx) {
-    State { families, people, chores } = after
+    State { families, people, chores, entries } = after
     user = tx.user_id
 
     parents_run_family = tx.keeps_rule(
@@ -75,5 +91,31 @@ pub State is saved_state.Stored {
       ),
     )
     proved require children_have_chores
+
+    owners_claim = tx.keeps_rule(
+      "only a chore's owner claims for it, in time and up to its ceiling",
+      entries.all_changes(before.entries, (key, was, now) => {
+        was is not none or rules.may_hand_in(before, user, tx.now, key, now)
+      }),
+    )
+    proved require owners_claim
+
+    siblings_answer = tx.keeps_rule(
+      "only a brother or sister answers a claim, in their own name",
+      entries.all_changes(
+        before.entries,
+        (key, was, now) => rules.may_answer(before, user, key, was, now),
+      ),
+    )
+    proved require siblings_answer
+
+    answers_stand = tx.keeps_rule(
+      "a claim's figure and its first answer stand",
+      entries.all_changes(
+        before.entries,
+        (key, was, now) => rules.stands(before, user, key, was, now),
+      ),
+    )
+    proved require answers_stand
   }
 }

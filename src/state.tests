@@ -1,5 +1,6 @@
 // These tests break each rule in `State.rules` on purpose. The mutations never do, so nothing else
 // would notice if a rule were weakened or removed.
+import ./entry { Claim, Stage }
 import ./household { Role }
 
 // Mom's children are Ann, Bo and Cy, and Ann does the dishes. Next door, Pat's child is Zed.
@@ -44,6 +45,21 @@ fn put_person(edit db: State, id: Str, role: Role, family: Str = "mom") {
   }))
 }
 
+// These tests run in week 0.
+fn put_entry(edit db: State, saved: Entry, week: Week = 0) {
+  db.entries.put(("mom", week, "dishes"), Private("mom", saved))
+}
+
+fn anns_claim(stage: Stage, minutes: chore.Minutes = 40) -> Entry {
+  :claimed(Claim { child: "ann", minutes, note: "", stage })
+}
+
+fn with_claim(stage: Stage) -> State {
+  var db = two_families()
+  put_entry(edit db, anns_claim(stage))
+  db
+}
+
 // Returns the name of the first rule that `user` would break by this edit, or "" if there's none.
 fn broken(before: State, user: Str, make_edit: fn(edit State)) -> Text {
   var after = copy before, tx = saved_state.fake_tx(user, Moment.epoch())
@@ -80,4 +96,46 @@ test "a chore only goes to one of the family's children" {
   (start, rule) = (two_families(), "a chore only goes to one of the family's children")
   expect broken(start, "mom", db => put_dishes(edit db, dishes(owner: each("mom", "zed", "di"))))
     == rule
+}
+
+test "only a chore's owner claims for it, in time and up to its ceiling" {
+  (start, rule) =
+    (two_families(), "only a chore's owner claims for it, in time and up to its ceiling")
+  expect broken(
+    start,
+    "ann",
+    db => put_entry(edit db, anns_claim(:open, minutes: 90), week: each(-1, 0)),
+  ) == ""
+
+  bos_claim = Entry.claimed(Claim { child: "bo", minutes: 40, note: "" })
+  expect broken(start, each("ann", "bo"), db => put_entry(edit db, bos_claim)) == rule
+  expect broken(start, each("bo", "mom"), db => put_entry(edit db, anns_claim(:open))) == rule
+  expect broken(start, "ann", db => put_entry(edit db, anns_claim(:open), week: each(-2, 1)))
+    == rule
+  expect broken(start, "ann", db => put_entry(edit db, anns_claim(:open, minutes: 91))) == rule
+  expect broken(start, "ann", db => put_entry(edit db, anns_claim(:accepted("bo")))) == rule
+}
+
+test "only a brother or sister answers a claim, in their own name" {
+  (start, rule) = (with_claim(:open), "only a brother or sister answers a claim, in their own name")
+  expect broken(start, "bo", db => put_entry(edit db, anns_claim(:accepted("bo")))) == ""
+
+  other = each("ann", "mom", "zed")
+  expect broken(start, other, db => put_entry(edit db, anns_claim(:accepted(other)))) == rule
+  expect broken(start, each("ann", "cy"), db => put_entry(edit db, anns_claim(:accepted("bo"))))
+    == rule
+}
+
+test "a claim's figure and its first answer stand" {
+  (open, accepted) = (with_claim(:open), with_claim(:accepted("bo")))
+  key: EntryKey = ("mom", 0, "dishes")
+  rule = "a claim's figure and its first answer stand"
+  expect broken(open, each("ann", "mom"), db => db.entries.remove(key)) == ""
+
+  expect broken(open, each("bo", "pat"), db => db.entries.remove(key)) == rule
+  expect broken(open, "bo", db => put_entry(edit db, anns_claim(:accepted("bo"), minutes: 5)))
+    == rule
+  expect broken(accepted, "mom", db => db.entries.remove(key)) == rule
+  expect broken(accepted, "bo", db => put_entry(edit db, anns_claim(:open))) == rule
+  expect broken(accepted, "cy", db => put_entry(edit db, anns_claim(:accepted("cy")))) == rule
 }

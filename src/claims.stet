@@ -1,0 +1,70 @@
+// Handing in a claim, and the answers that it can get.
+import calls { Seen }
+import server/backend { Tx }
+import server/private_rows { Private }
+import ./access { Viewer }
+import ./chore { Chore, Minutes, Note }
+import ./entry { Claim, Entry, Slot }
+import ./state { State }
+
+// What someone was looking at when they answered a claim. Their screen may be out of date, so the
+// page sends this back, and nothing is saved if any of it has changed.
+pub data Terms { slot: Slot, child: Text, minutes: Int, note: Text, deal_length: Int }
+
+pub fn Terms.of(slot: Slot, handed_in: Claim, chore: Chore) -> Terms {
+  Claim { child, minutes, note, .. } = handed_in
+  Terms { slot, child, minutes, note, deal_length: chore.details.deal_length }
+}
+
+export mutation hand_in(
+  edit db: State,
+  edit tx: Tx,
+  slot: Slot,
+  minutes: Minutes,
+  note: Note = "",
+) {
+  child = access.actor(db, tx)
+  chore = child.chore(db, slot.chore_id)
+  if child.hand_in_refusal(db, chore, slot) is some(reason) { fail calls.forbidden(reason) }
+  if minutes > chore.details.ceiling {
+    fail calls.invalid(
+      "This chore is worth {chore.details.ceiling} minutes at most.",
+      field: "minutes",
+    )
+  }
+
+  save(edit db, child, slot, :claimed(Claim { child: child.id, minutes, note }))
+}
+
+export mutation withdraw(edit db: State, edit tx: Tx, seen: Seen<Terms>) {
+  (caller, slot) = (access.actor(db, tx), copy seen.value.slot)
+  _ = open_claim(db, caller, seen, :withdraw)
+  db.entries.remove(caller.key_of(slot))
+}
+
+export mutation accept(edit db: State, edit tx: Tx, seen: Seen<Terms>) {
+  sibling = access.actor(db, tx)
+  handed_in = open_claim(db, sibling, seen, :answer)
+  save(edit db, sibling, seen.value.slot, :claimed(Claim {
+    ..handed_in,
+    stage: :accepted(sibling.id),
+  }))
+}
+
+// Returns the claim if the caller may do this to it, nobody has answered it, and it's as they saw.
+fn open_claim(db: State, caller: Viewer, seen: Seen<Terms>, action: access.ClaimAction) -> Claim {
+  slot = seen.value.slot
+  handed_in = caller.claim_to(action, db, slot)
+  match handed_in.stage {
+    :open => {}
+    :accepted(by) =>
+      fail calls.invalid("Too late: {caller.name_of(db, by)} has accepted this claim.")
+  }
+
+  seen.check_unchanged(Terms.of(slot, handed_in, caller.chore(db, slot.chore_id)))
+  handed_in
+}
+
+pub fn save(edit db: State, viewer: Viewer, slot: Slot, take changed: Entry) {
+  db.entries.put(viewer.key_of(slot), Private(viewer.family_id(), changed))
+}
