@@ -113,7 +113,7 @@ pub fn Viewer.hand_in_refusal(self, db: State, saved: Chore, slot: Slot) -> Str?
   none
 }
 
-pub type ClaimAction = answer | withdraw
+pub type ClaimAction = answer | decide | withdraw
 
 // Returns why the viewer may not do `action` to this claim, or none if they may. The board asks
 // this too, so the page offers only what the server would allow.
@@ -125,6 +125,7 @@ pub fn Viewer.claim_refusal(self, handed_in: Claim, action: ClaimAction) -> Str?
 table claim_rules(action: ClaimAction, role: Role, is_theirs: Bool) -> Str? {
   :answer   | :parent | _     => "Only a brother or sister can answer a claim."
   :answer   | :child  | true  => "You can't answer your own claim."
+  :decide   | _       | false => "Only the claim's owner can decide that."
   :withdraw | :child  | false => "That isn't your claim."
   _         | _       | _     => none
 }

@@ -4,6 +4,7 @@ import ./account { signed_in }
 import ./home
 import ./main { play }
 import ./claims
+import ./challenges
 
 // This fails if one family can see or change what's another's. It finds each export by itself.
 test "each route keeps families apart" with scenarios {
@@ -25,6 +26,9 @@ fn set_up_family(name: Str) -> Customer {
   expect signed_out.post("/_calls/sign_out", "").status() == 204
   h.ann.client.send(Server.claims.withdraw(h.hand_in(h.ann, 50)))
   h.bo.client.send(Server.claims.accept(h.hand_in(h.ann, 40)))
+  trash = h.with_chore("{name}Trash", h.ann)
+  h.bo.client.send(Server.challenges.make(trash.hand_in(h.ann, 40), 30))
+  h.ann.client.send(Server.challenges.take_lower(trash.slot()))
   Customer {
     people: [h.mom, h.ann.client, h.bo.client],
     refused: [(signed_out, "/_calls/account/me"), (h.ann.client, only_for_parents)],

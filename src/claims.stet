@@ -1,4 +1,4 @@
-// Handing in a claim, and the answers that it can get.
+// Handing in a claim, withdrawing it and accepting it.
 import calls { Seen }
 import server/backend { Tx }
 import server/private_rows { Private }
@@ -52,13 +52,22 @@ export mutation accept(edit db: State, edit tx: Tx, seen: Seen<Terms>) {
 }
 
 // Returns the claim if the caller may do this to it, nobody has answered it, and it's as they saw.
-fn open_claim(db: State, caller: Viewer, seen: Seen<Terms>, action: access.ClaimAction) -> Claim {
+pub fn open_claim(
+  db: State,
+  caller: Viewer,
+  seen: Seen<Terms>,
+  action: access.ClaimAction,
+) -> Claim {
   slot = seen.value.slot
   handed_in = caller.claim_to(action, db, slot)
   match handed_in.stage {
     :open => {}
     :accepted(by) =>
       fail calls.invalid("Too late: {caller.name_of(db, by)} has accepted this claim.")
+    :challenged(challenge) | :lowered(challenge) => {
+      name = caller.name_of(db, challenge.by)
+      fail calls.invalid("Too late: {name} has challenged this claim, and that stands.")
+    }
   }
 
   seen.check_unchanged(Terms.of(slot, handed_in, caller.chore(db, slot.chore_id)))

@@ -1,11 +1,18 @@
 // What's saved about one chore in one week, and what that earns.
 import ../share/weeks { Week }
-import ./chore { Minutes, Note }
+import ./chore { DealLength, Minutes, Note }
 
 // A chore in a week, which has at most one entry.
 pub data Slot { chore_id: Text, week: Week }
 
-pub type Stage = open | accepted(by: Text)
+// An offer to do the chore for `minutes` a week, for that many `weeks`.
+pub data Challenge { by: Text, minutes: Minutes, weeks: DealLength }
+
+pub type Stage =
+  | open
+  | accepted(by: Text)
+  | challenged(Challenge)
+  | lowered(Challenge)  // The owner took the challenger's figure.
 
 pub data Claim { child: Text, minutes: Minutes, note: Note, stage: Stage = :open }
 
@@ -22,8 +29,9 @@ pub fn Entry.child(self) -> Text {
 pub fn Entry.earned(self) -> Int? {
   match self {
     :claimed(handed_in) => match handed_in.stage {
-      :open => none
+      :open | :challenged(_) => none
       :accepted(_) => handed_in.minutes
+      :lowered(challenge) => challenge.minutes
     }
   }
 }

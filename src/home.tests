@@ -25,6 +25,11 @@ pub fn add_chore(parent: TestClient, title: Title, owner: Member) -> Text {
   parent.send(Server.chores.add(Setup { title, deal_length: 3, owner_id: owner.id }))
 }
 
+// Adds another chore, and returns a Home whose helpers use that in place of the dishes.
+pub fn Home.with_chore(self, title: Title, owner: Member) -> Home {
+  Home { ..self, dishes: add_chore(@mom, title, owner) }
+}
+
 // Has Mom edit the dishes.
 pub fn Home.change_dishes(self, change: fn(edit Setup)) {
   listed = @mom.send(Server.chores.list()).chores.first_where(it => it.id == @dishes)

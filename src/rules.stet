@@ -2,7 +2,7 @@
 // so that one slip can't be in both.
 import server/private_rows { Private }
 import ./chore { Chore }
-import ./entry { Claim, Entry }
+import ./entry { Challenge, Claim, Entry, Stage }
 import ./household { Person, Role }
 import ./state { EntryKey, State }
 
@@ -54,11 +54,15 @@ fn claim_in(row: Private<Entry>?) -> Claim? {
   }
 }
 
-fn answerer(handed_in: Claim) -> Text? {
+fn challenge_to(handed_in: Claim) -> Challenge? {
   match handed_in.stage {
-    :open => none
-    :accepted(by) => by
+    :open | :accepted(_) => none
+    :challenged(challenge) | :lowered(challenge) => challenge
   }
+}
+
+fn answerer(handed_in: Claim) -> Text? {
+  if handed_in.stage is :accepted(by) { by } else { challenge_to(handed_in)?.by }
 }
 
 pub fn may_hand_in(
@@ -107,6 +111,31 @@ pub fn stands(
   }
 
   later = claim_in(now) else return false
-  later == Claim { ..earlier, stage: later.stage }
-    and (earlier.stage is :open or later.stage == earlier.stage)
+  later == Claim { ..earlier, stage: later.stage } and follows(earlier.stage, later.stage)
+}
+
+fn follows(earlier: Stage, later: Stage) -> Bool {
+  match (earlier, later) {
+    (:open, :accepted(_) | :challenged(_)) => true
+    (:challenged(first), :lowered(kept)) => kept == first
+    else => later == earlier
+  }
+}
+
+pub fn is_fair_challenge(
+  db: State,
+  key: EntryKey,
+  was: Private<Entry>?,
+  now: Private<Entry>?,
+) -> Bool {
+  later = claim_in(now) else return true
+  challenge = challenge_to(later) else return true
+  if claim_in(was) is some(earlier) and challenge_to(earlier) == challenge { return true }
+  chore = db.chores.get((key.0, key.2)) else return false
+  challenge.minutes < later.minutes and challenge.weeks == inside(chore).details.deal_length
+}
+
+pub fn may_decide(user: Str, was: Private<Entry>) -> Bool {
+  earlier = claim_in(was) else return true
+  earlier.stage is not :challenged(_) or earlier.child == user
 }

@@ -117,5 +117,20 @@ pub State is saved_state.Stored {
       ),
     )
     proved require answers_stand
+
+    challenges_are_lower = tx.keeps_rule(
+      "a challenge names a lower figure, for the weeks that a parent set",
+      entries.all_changes(
+        before.entries,
+        (key, was, now) => rules.is_fair_challenge(before, key, was, now),
+      ),
+    )
+    proved require challenges_are_lower
+
+    owners_decide = tx.keeps_rule(
+      "only its owner settles a challenged claim",
+      entries.all_old_rows(before.entries, was => rules.may_decide(user, was)),
+    )
+    proved require owners_decide
   }
 }

@@ -1,6 +1,6 @@
 // These tests break each rule in `State.rules` on purpose. The mutations never do, so nothing else
 // would notice if a rule were weakened or removed.
-import ./entry { Claim, Stage }
+import ./entry { Challenge, Claim, Stage }
 import ./household { Role }
 
 // Mom's children are Ann, Bo and Cy, and Ann does the dishes. Next door, Pat's child is Zed.
@@ -52,6 +52,10 @@ fn put_entry(edit db: State, saved: Entry, week: Week = 0) {
 
 fn anns_claim(stage: Stage, minutes: chore.Minutes = 40) -> Entry {
   :claimed(Claim { child: "ann", minutes, note: "", stage })
+}
+
+fn offer(by: Str = "bo", minutes: chore.Minutes = 30, weeks: chore.DealLength = 2) -> Challenge {
+  Challenge { by, minutes, weeks }
 }
 
 fn with_claim(stage: Stage) -> State {
@@ -122,6 +126,10 @@ test "only a brother or sister answers a claim, in their own name" {
 
   other = each("ann", "mom", "zed")
   expect broken(start, other, db => put_entry(edit db, anns_claim(:accepted(other)))) == rule
+  expect broken(start, other, db => put_entry(edit db, anns_claim(:challenged(offer(by: other)))))
+    == rule
+  expect broken(start, "cy", db => put_entry(edit db, anns_claim(:challenged(offer(by: "bo")))))
+    == rule
   expect broken(start, each("ann", "cy"), db => put_entry(edit db, anns_claim(:accepted("bo"))))
     == rule
 }
@@ -138,4 +146,32 @@ test "a claim's figure and its first answer stand" {
   expect broken(accepted, "mom", db => db.entries.remove(key)) == rule
   expect broken(accepted, "bo", db => put_entry(edit db, anns_claim(:open))) == rule
   expect broken(accepted, "cy", db => put_entry(edit db, anns_claim(:accepted("cy")))) == rule
+}
+
+test "only the first challenge stands, and a challenger can't back out" {
+  (start, rule) = (with_claim(:challenged(offer())), "a claim's figure and its first answer stand")
+  expect broken(start, "cy", db => put_entry(edit db, anns_claim(:challenged(offer(by: "cy")))))
+    == rule
+
+  retreat =
+    each(Stage.open, :accepted("bo"), :challenged(offer(minutes: 39)), :lowered(offer(minutes: 39)))
+  expect broken(start, "bo", db => put_entry(edit db, anns_claim(retreat))) == rule
+  expect broken(start, each("ann", "mom"), db => db.entries.remove(("mom", 0, "dishes"))) == rule
+}
+
+test "a challenge names a lower figure, for the weeks that a parent set" {
+  (start, rule) =
+    (with_claim(:open), "a challenge names a lower figure, for the weeks that a parent set")
+  expect broken(start, "bo", db => put_entry(edit db, anns_claim(:challenged(offer(minutes: 39)))))
+    == ""
+
+  unfair = each(offer(minutes: 40), offer(weeks: 1))
+  expect broken(start, "bo", db => put_entry(edit db, anns_claim(:challenged(unfair)))) == rule
+}
+
+test "only its owner settles a challenged claim" {
+  (start, lowered) = (with_claim(:challenged(offer())), anns_claim(:lowered(offer())))
+  expect broken(start, "ann", db => put_entry(edit db, lowered)) == ""
+  expect broken(start, each("bo", "mom"), db => put_entry(edit db, lowered))
+    == "only its owner settles a challenged claim"
 }
