@@ -109,8 +109,11 @@ pub fn Viewer.hand_in_refusal(self, db: State, saved: Chore, slot: Slot) -> Str?
     return "That isn't your chore in that week."
   }
 
-  if db.entries.has(@key_of(slot)) { return "That week has already been claimed." }
-  none
+  match @entry(db, slot) {
+    some(:claimed(_)) => "That week has already been claimed."
+    some(:deal(_)) => "That week's figure is fixed by a deal."
+    none => none
+  }
 }
 
 pub type ClaimAction = answer | decide | withdraw

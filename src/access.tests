@@ -29,6 +29,9 @@ fn set_up_family(name: Str) -> Customer {
   trash = h.with_chore("{name}Trash", h.ann)
   h.bo.client.send(Server.challenges.make(trash.hand_in(h.ann, 40), 30))
   h.ann.client.send(Server.challenges.take_lower(trash.slot()))
+  pets = h.with_chore("{name}Pets", h.ann)
+  home.challenge(h.bo, pets.hand_in(h.ann, 40), 30)
+  pets.pass_on(h.ann, 30, from: 1)
   Customer {
     people: [h.mom, h.ann.client, h.bo.client],
     refused: [(signed_out, "/_calls/account/me"), (h.ann.client, only_for_parents)],

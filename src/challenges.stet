@@ -1,4 +1,4 @@
-// Challenging a claim, and what its owner can do about that.
+// Challenging a claim, and taking the lower figure. deals.stet has the owner's other choice.
 import calls { Seen }
 import server/backend { Tx }
 import ./access { Viewer }
@@ -17,24 +17,22 @@ export mutation make(edit db: State, edit tx: Tx, seen: Seen<Terms>, minutes: Mi
 
   weeks = sibling.chore(db, slot.chore_id).details.deal_length
   challenge = Challenge { by: sibling.id, minutes, weeks }
-  claims.save(edit db, sibling, slot, :claimed(Claim {
-    ..handed_in,
-    stage: :challenged(challenge),
-  }))
+  claims.save(edit db, sibling, slot, Claim { ..handed_in, stage: :challenged(challenge) })
 }
 
 // A challenge never changes, so there's nothing here that the owner could have seen differently.
 export mutation take_lower(edit db: State, edit tx: Tx, slot: Slot) {
   owner = access.actor(db, tx)
   (handed_in, challenge) = challenged_claim(db, owner, slot)
-  claims.save(edit db, owner, slot, :claimed(Claim { ..handed_in, stage: :lowered(challenge) }))
+  claims.save(edit db, owner, slot, Claim { ..handed_in, stage: :lowered(challenge) })
 }
 
-fn challenged_claim(db: State, owner: Viewer, slot: Slot) -> (Claim, Challenge) {
+pub fn challenged_claim(db: State, owner: Viewer, slot: Slot) -> (Claim, Challenge) {
   handed_in = owner.claim_to(:decide, db, slot)
   match handed_in.stage {
     :challenged(challenge) => (handed_in, challenge)
     :open | :accepted(_) => fail calls.invalid("Nobody has challenged this claim.")
     :lowered(_) => fail calls.invalid("You've already taken the lower figure.")
+    :passed(_, _) => fail calls.invalid("You've already passed the chore on.")
   }
 }

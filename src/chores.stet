@@ -5,6 +5,7 @@ import server/private_rows { Private }
 import ../share/weeks { Week }
 import ./access { Viewer }
 import ./chore { Chore, DealLength, Details, Kind, Minutes, Note, Title, Turn }
+import ./entry { Slot }
 import ./people { Face }
 import ./state { State }
 
@@ -72,15 +73,41 @@ export mutation update(edit db: State, edit tx: Tx, id: Text, change: Edit<Setup
   var saved = parent.chore(db, id)
   setup = change.over(Setup.of(saved))
   saved.details = setup.details()
+  save(edit db, parent, id, saved)
   if setup.owner_id != saved.last_turn().child {
-    parent.check_is_child(db, setup.owner_id)
-    saved.turns.push(Turn { child: setup.owner_id, from: parent.this_week })
+    give(edit db, parent, id, Turn { child: setup.owner_id, from: next_opening(db, parent, id, 1) })
   }
 
-  save(edit db, parent, id, saved)
   setup
 }
 
-pub fn save(edit db: State, viewer: Viewer, id: Str, take changed: Chore) {
+// The first week from which someone else could have the chore for `length` weeks. It isn't in the
+// past, and nobody has claimed or been promised any of them.
+pub fn next_opening(db: State, viewer: Viewer, id: Str, length: Int, after: Week? = none) -> Week {
+  claim if succeeds { result >= viewer.this_week }
+  claim if succeeds and after is some(week) { result > week }
+
+  var first = max(viewer.this_week, viewer.chore(db, id).last_turn().from)
+  if after is some(week) { first = max(first, week + 1) }
+  while not is_free(db, viewer, id, first, length) { first += 1 }
+  first
+}
+
+fn is_free(db: State, viewer: Viewer, chore_id: Str, first: Week, length: Int) -> Bool {
+  for week in first..first + length {
+    if db.entries.has(viewer.key_of(Slot { chore_id, week })) { return false }
+  }
+
+  true
+}
+
+pub fn give(edit db: State, viewer: Viewer, id: Str, turn: Turn) {
+  viewer.check_is_child(db, turn.child)
+  var saved = viewer.chore(db, id)
+  saved.turns.push(turn)
+  save(edit db, viewer, id, saved)
+}
+
+fn save(edit db: State, viewer: Viewer, id: Str, take changed: Chore) {
   db.chores.put((viewer.family_id(), id), Private(viewer.family_id(), changed))
 }

@@ -33,7 +33,8 @@ export mutation hand_in(
     )
   }
 
-  save(edit db, child, slot, :claimed(Claim { child: child.id, minutes, note }))
+  handed_in = Claim { child: child.id, minutes, note }
+  db.entries.insert(child.key_of(slot), Private(child.family_id(), Entry.claimed(handed_in)))
 }
 
 export mutation withdraw(edit db: State, edit tx: Tx, seen: Seen<Terms>) {
@@ -45,10 +46,7 @@ export mutation withdraw(edit db: State, edit tx: Tx, seen: Seen<Terms>) {
 export mutation accept(edit db: State, edit tx: Tx, seen: Seen<Terms>) {
   sibling = access.actor(db, tx)
   handed_in = open_claim(db, sibling, seen, :answer)
-  save(edit db, sibling, seen.value.slot, :claimed(Claim {
-    ..handed_in,
-    stage: :accepted(sibling.id),
-  }))
+  save(edit db, sibling, seen.value.slot, Claim { ..handed_in, stage: :accepted(sibling.id) })
 }
 
 // Returns the claim if the caller may do this to it, nobody has answered it, and it's as they saw.
@@ -64,7 +62,7 @@ pub fn open_claim(
     :open => {}
     :accepted(by) =>
       fail calls.invalid("Too late: {caller.name_of(db, by)} has accepted this claim.")
-    :challenged(challenge) | :lowered(challenge) => {
+    :challenged(challenge) | :lowered(challenge) | :passed(challenge, _) => {
       name = caller.name_of(db, challenge.by)
       fail calls.invalid("Too late: {name} has challenged this claim, and that stands.")
     }
@@ -74,6 +72,6 @@ pub fn open_claim(
   handed_in
 }
 
-pub fn save(edit db: State, viewer: Viewer, slot: Slot, take changed: Entry) {
-  db.entries.put(viewer.key_of(slot), Private(viewer.family_id(), changed))
+pub fn save(edit db: State, viewer: Viewer, slot: Slot, take changed: Claim) {
+  db.entries.put(viewer.key_of(slot), Private(viewer.family_id(), Entry.claimed(changed)))
 }

@@ -12,25 +12,32 @@ pub type Stage =
   | open
   | accepted(by: Text)
   | challenged(Challenge)
-  | lowered(Challenge)  // The owner took the challenger's figure.
+  | lowered(Challenge)                        // The owner took the challenger's figure.
+  | passed(challenge: Challenge, from: Week)  // The challenger took over, from that week.
 
 pub data Claim { child: Text, minutes: Minutes, note: Note, stage: Stage = :open }
 
-pub type Entry = | claimed(Claim)
+// One of the weeks that a challenger is held to, which are numbered from 1. It comes from the claim
+// for the same chore in `claim_week`.
+pub data DealWeek { challenge: Challenge, claim_week: Week, number: Int }
+
+pub type Entry = claimed(Claim) | deal(DealWeek)
 
 // The child whom it pays.
 pub fn Entry.child(self) -> Text {
   match self {
     :claimed(handed_in) => handed_in.child
+    :deal(booked) => booked.challenge.by
   }
 }
 
 // The minutes that it pays, or none until it's settled.
 pub fn Entry.earned(self) -> Int? {
   match self {
+    :deal(booked) => booked.challenge.minutes
     :claimed(handed_in) => match handed_in.stage {
       :open | :challenged(_) => none
-      :accepted(_) => handed_in.minutes
+      :accepted(_) | :passed(_, _) => handed_in.minutes
       :lowered(challenge) => challenge.minutes
     }
   }

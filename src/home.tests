@@ -7,6 +7,8 @@ import ./account { founder }
 import ./chore { Minutes, Title }
 import ./chores { Setup }
 import ./claims { Terms }
+import ./challenges
+import ./deals { Offer }
 import ./entry { Slot }
 import ./people { Member, added }
 
@@ -54,4 +56,17 @@ pub fn Home.slot(self, week: Int = 0) -> Slot {
 pub fn Home.hand_in(self, child: Member, minutes: Minutes, week: Int = 0) -> Seen<Terms> {
   child.client.send(Server.claims.hand_in(@slot(week: week), minutes))
   Seen.of(Terms { slot: @slot(week: week), child: child.id, minutes, note: "", deal_length: 3 })
+}
+
+pub fn challenge(sibling: Member, seen: Seen<Terms>, minutes: Minutes) {
+  sibling.client.send(Server.challenges.make(seen, minutes))
+}
+
+// The deal that the owner expects, for their claim in `week`.
+pub fn Home.offer(self, minutes: Int, from: Int, week: Int = 0) -> Seen<Offer> {
+  Seen.of(Offer { slot: @slot(week: week), minutes, weeks: 3, first_week: first_week() + from })
+}
+
+pub fn Home.pass_on(self, owner: Member, minutes: Int, from: Int, week: Int = 0) {
+  owner.client.send(Server.deals.pass_on(@offer(minutes, from, week: week)))
 }

@@ -6,6 +6,7 @@ import ./account_mail
 import ./challenges
 import ./chores
 import ./claims
+import ./deals
 import ./people
 import ./reset
 import ./state { database }
@@ -23,6 +24,7 @@ pub fn add(edit router: backend.Router) {
   challenges.add_routes(edit router)
   chores.add_routes(edit router)
   claims.add_routes(edit router)
+  deals.add_routes(edit router)
   people.add_routes(edit router)
   reset.add_routes(edit router)
   backend.add_sign_out(edit router, database)

@@ -2,7 +2,7 @@
 // so that one slip can't be in both.
 import server/private_rows { Private }
 import ./chore { Chore }
-import ./entry { Challenge, Claim, Entry, Stage }
+import ./entry { Challenge, Claim, DealWeek, Entry, Stage }
 import ./household { Person, Role }
 import ./state { EntryKey, State }
 
@@ -49,15 +49,13 @@ pub fn goes_to_child(db: State, family: Str, was: Private<Chore>?, now: Private<
 
 fn claim_in(row: Private<Entry>?) -> Claim? {
   stored = try row
-  match inside(stored) {
-    :claimed(handed_in) => handed_in
-  }
+  if inside(stored) is :claimed(handed_in) { handed_in } else { none }
 }
 
 fn challenge_to(handed_in: Claim) -> Challenge? {
   match handed_in.stage {
     :open | :accepted(_) => none
-    :challenged(challenge) | :lowered(challenge) => challenge
+    :challenged(challenge) | :lowered(challenge) | :passed(challenge, _) => challenge
   }
 }
 
@@ -117,7 +115,7 @@ pub fn stands(
 fn follows(earlier: Stage, later: Stage) -> Bool {
   match (earlier, later) {
     (:open, :accepted(_) | :challenged(_)) => true
-    (:challenged(first), :lowered(kept)) => kept == first
+    (:challenged(first), :lowered(kept) | :passed(kept, _)) => kept == first
     else => later == earlier
   }
 }
@@ -138,4 +136,49 @@ pub fn is_fair_challenge(
 pub fn may_decide(user: Str, was: Private<Entry>) -> Bool {
   earlier = claim_in(was) else return true
   earlier.stage is not :challenged(_) or earlier.child == user
+}
+
+// ## Deals
+
+fn deal_in(row: Private<Entry>?) -> DealWeek? {
+  stored = try row
+  if inside(stored) is :deal(booked) { booked } else { none }
+}
+
+pub fn is_deal(stored: Private<Entry>) -> Bool { inside(stored) is :deal(_) }
+
+// If this change passes a chore on, each of the agreed weeks is booked, and none is in the past.
+pub fn books_every_week(before: State, after: State, time: Moment, key: EntryKey) -> Bool {
+  (family_id, claim_week, chore_id) = key
+  some(:passed(challenge, from)) = claim_in(after.entries.get(key))?.stage else return true
+  family = before.families.get(family_id) else return false
+  for index in 0..challenge.weeks {
+    booked = deal_in(after.entries.get((family_id, from + index, chore_id)))
+    if booked != DealWeek { challenge, claim_week, number: index + 1 } { return false }
+  }
+
+  from > claim_week and from >= inside(family).week_at(time)
+}
+
+// A week is only booked as one of those that a challenger agreed to, and at their figure.
+pub fn was_agreed(after: State, key: EntryKey) -> Bool {
+  (family_id, week, chore_id) = key
+  booked = deal_in(after.entries.get(key)) else return true
+  source = claim_in(after.entries.get((family_id, booked.claim_week, chore_id))) else return false
+  source.stage is :passed(challenge, from)
+    and challenge == booked.challenge
+    and from <= week < from + challenge.weeks
+}
+
+// All that has changed about the chore is that it goes to whoever has just been booked for it.
+pub fn is_moved_by_deal(before: State, after: State, key: (Text, Text)) -> Bool {
+  was = before.chores.get(key) else return false
+  now = after.chores.get(key) else return false
+  turn = inside(now).last_turn()
+  var expected = copy inside(was)
+  expected.turns.push(turn)
+  first_week: EntryKey = (key.0, turn.from, key.1)
+  inside(now) == expected
+    and not before.entries.has(first_week)
+    and deal_in(after.entries.get(first_week))?.challenge.by == turn.child
 }

@@ -19,11 +19,13 @@ pub type State {
   pub chores: store.Table<(Text, Text), Private<Chore>> = store.Table(),  // by family and id
 
   // There's one key for each chore in each week, so no chore can be paid twice for a week.
-  pub entries: store.Table<EntryKey, Private<Entry>, store.InMemory, EntryIndexes> = store.Table(),
+  pub entries: Entries = store.Table(),
 }
 
 // The family, the week and the chore's id.
 pub type EntryKey = (Text, Week, Text)
+
+pub type Entries = store.Table<EntryKey, Private<Entry>, store.InMemory, EntryIndexes>
 
 pub State is store.Tables
 
@@ -75,10 +77,11 @@ pub State is saved_state.Stored {
     proved require roles_are_fixed
 
     parents_set_chores = tx.keeps_rule(
-      "only a parent changes a chore",
+      "only a parent or a deal changes a chore",
       chores.all_changes(
         before.chores,
-        (key, _, _) => rules.has_role(before, user, key.0, :parent),
+        (key, _, _) => rules.has_role(before, user, key.0, :parent)
+          or rules.is_moved_by_deal(before, after, key),
       ),
     )
     proved require parents_set_chores
@@ -132,5 +135,19 @@ pub State is saved_state.Stored {
       entries.all_old_rows(before.entries, was => rules.may_decide(user, was)),
     )
     proved require owners_decide
+
+    deals_are_exact = tx.keeps_rule(
+      "a deal pays the challenger's figure for exactly the agreed weeks",
+      entries.all_changes(before.entries, (key, _, _) => {
+        rules.books_every_week(before, after, tx.now, key) and rules.was_agreed(after, key)
+      }),
+    )
+    proved require deals_are_exact
+
+    deals_stand = tx.keeps_rule(
+      "a deal is never changed",
+      entries.all_old_rows(before.entries, was => not rules.is_deal(was)),
+    )
+    proved require deals_stand
   }
 }

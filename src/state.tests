@@ -89,8 +89,8 @@ test "nobody's family or role changes" {
   expect broken(start, "mom", db => db.people.remove("ann")) != ""
 }
 
-test "only a parent changes a chore" {
-  (start, rule) = (two_families(), "only a parent changes a chore")
+test "only a parent or a deal changes a chore" {
+  (start, rule) = (two_families(), "only a parent or a deal changes a chore")
   expect broken(start, "mom", db => put_dishes(edit db, dishes(owner: "bo"))) == ""
   expect broken(start, each("ann", "bo", "pat"), db => put_dishes(edit db, dishes(owner: "bo")))
     == rule
@@ -174,4 +174,42 @@ test "only its owner settles a challenged claim" {
   expect broken(start, "ann", db => put_entry(edit db, lowered)) == ""
   expect broken(start, each("bo", "mom"), db => put_entry(edit db, lowered))
     == "only its owner settles a challenged claim"
+}
+
+// Passes Ann's dishes to Bo, who offered 30 minutes for 2 weeks, and books him for `booked` weeks.
+fn pass_to_bo(edit db: State, from: Week = 1, booked: Int = 2, paid: Challenge = offer()) {
+  put_entry(edit db, anns_claim(:passed(offer(), from)))
+  for index in 0..booked {
+    put_entry(
+      edit db,
+      :deal(entry.DealWeek { challenge: paid, claim_week: 0, number: index + 1 }),
+      week: from + index,
+    )
+  }
+
+  var moved = dishes()
+  moved.turns.push(chore.Turn { child: paid.by, from })
+  put_dishes(edit db, moved)
+}
+
+test "a deal pays the challenger's figure for exactly the agreed weeks" {
+  start = with_claim(:challenged(offer()))
+  rule = "a deal pays the challenger's figure for exactly the agreed weeks"
+  expect broken(start, "ann", db => pass_to_bo(edit db)) == ""
+  expect broken(start, "ann", db => pass_to_bo(edit db, booked: each(1, 3))) == rule
+  expect broken(
+    start,
+    "ann",
+    db => pass_to_bo(edit db, paid: each(offer(minutes: 29), offer(by: "cy"))),
+  ) == rule
+  expect broken(start, "ann", db => pass_to_bo(edit db, from: -3)) == rule
+}
+
+test "a deal is never changed" {
+  var start = two_families()
+  pass_to_bo(edit start)
+  key: EntryKey = ("mom", 2, "dishes")
+  expect broken(start, each("bo", "mom"), db => db.entries.remove(key)) == "a deal is never changed"
+  expect broken(start, "ann", db => put_entry(edit db, anns_claim(:open), week: 2))
+    == "a deal is never changed"
 }

@@ -1,0 +1,69 @@
+// Passing a chore to its challenger.
+import calls { Seen }
+import server/backend { Tx }
+import server/private_rows { Private }
+import ../share/weeks { Week }
+import ./access { Viewer }
+import ./challenges
+import ./chore { Turn }
+import ./chores
+import ./claims
+import ./entry { Challenge, Claim, DealWeek, Entry, Slot }
+import ./state { Entries, EntryKey, State }
+
+// The deal that an owner would make by passing the chore on. Its first week moves as time passes
+// and weeks are claimed, so the page sends this back, and nothing is saved if that has happened.
+pub data Offer { slot: Slot, minutes: Int, weeks: Int, first_week: Week }
+
+pub fn Offer.of(db: State, viewer: Viewer, slot: Slot, challenge: Challenge) -> Offer {
+  first_week = chores.next_opening(db, viewer, slot.chore_id, challenge.weeks, after: slot.week)
+  Offer { slot, minutes: challenge.minutes, weeks: challenge.weeks, first_week }
+}
+
+// Every week of the deal is saved now, so nothing that happens later can change what it pays.
+export mutation pass_on(edit db: State, edit tx: Tx, seen: Seen<Offer>) {
+  (owner, slot) = (access.actor(db, tx), copy seen.value.slot)
+  (handed_in, challenge) = challenges.challenged_claim(db, owner, slot)
+  offer = Offer.of(db, owner, slot, challenge)
+  seen.check_unchanged(offer)
+  from = offer.first_week
+
+  chores.give(edit db, owner, slot.chore_id, Turn { child: challenge.by, from })
+  claims.save(edit db, owner, slot, Claim { ..handed_in, stage: :passed(challenge, from) })
+  book(edit db.entries, owner.family_id(), slot, challenge, from)
+}
+
+fn book(edit entries: Entries, family: Str, slot: Slot, challenge: Challenge, from: Week) {
+  claim has_booked(old entries, entries, family, slot, challenge, from, challenge.weeks)
+
+  for index in 0..challenge.weeks {
+    invariant has_booked(old entries, entries, family, slot, challenge, from, index)
+
+    booked = DealWeek { challenge, claim_week: slot.week, number: index + 1 }
+    entries.insert((family, from + index, slot.chore_id), Private(family, Entry.deal(booked)))
+  }
+}
+
+// The deal's first `count` weeks have been added, and nothing else has changed.
+spec fn has_booked(
+  before: Entries,
+  after: Entries,
+  family: Str,
+  slot: Slot,
+  challenge: Challenge,
+  from: Week,
+  count: Int,
+) -> Bool {
+  every key: EntryKey {
+    if key.0 == family and from <= key.1 < from + count and key.2 == slot.chore_id {
+      before.row(key) is none
+        and after.row(key) is some(stored)
+        and stored.read(private_rows.read_as(family)) is some(:deal(booked))
+        and booked.challenge == challenge
+        and booked.claim_week == slot.week
+        and booked.number == key.1 - from + 1
+    } else {
+      identical(after.row(key), before.row(key))
+    }
+  }
+}

@@ -1,0 +1,73 @@
+import server/scenarios
+import ./home
+import ./main { play }
+
+test "only its owner passes a chore on, and can't then take the lower figure too" with scenarios {
+  play(() => {
+    h = home.set_up()
+    home.challenge(h.bo, h.hand_in(h.ann, 40), 30)
+    passing = Server.deals.pass_on(h.offer(30, from: 1))
+    for other in [copy h.bo.client, copy h.mom] {
+      expect other.send(passing) fails e and e.kind is :forbidden
+    }
+
+    h.ann.client.send(passing)
+
+    done = "You've already passed the chore on."
+    expect h.ann.client.send(passing) fails e and e.message == done
+    expect h.ann.client.send(Server.challenges.take_lower(h.slot())) fails e and e.message == done
+  })
+}
+
+test "a challenger can't claim until their deal is over, and then has the chore" with scenarios {
+  play(() => {
+    h = home.set_up()
+    home.challenge(h.bo, h.hand_in(h.ann, 40), 30)
+    h.pass_on(h.ann, 30, from: 1)
+    for week in 1..=3 {
+      home.skip_weeks(1)
+      expect h.hand_in(h.bo, 60, week: week) fails e
+        and e.message == "That week's figure is fixed by a deal."
+      expect h.hand_in(h.ann, 60, week: week) fails e and e.kind is :forbidden
+    }
+
+    home.skip_weeks(1)
+    expect h.hand_in(h.ann, 60, week: 4) fails e and e.kind is :forbidden
+    _ = h.hand_in(h.bo, 60, week: 4)
+  })
+}
+
+test "an owner who waits is shown the deal's new start before it's made" with scenarios {
+  play(() => {
+    h = home.set_up()
+    home.challenge(h.bo, h.hand_in(h.ann, 40), 30)
+    home.skip_weeks(2)
+    expect h.pass_on(h.ann, 30, from: 1) fails e and e.code == "changed_elsewhere"
+    _ = h.hand_in(h.ann, 40, week: 2)
+    expect h.pass_on(h.ann, 30, from: 2) fails e and e.code == "changed_elsewhere"
+    h.pass_on(h.ann, 30, from: 3)
+  })
+}
+
+test "a second deal on one chore waits for the first" with scenarios {
+  play(() => {
+    h = home.set_up()
+    home.challenge(h.bo, h.hand_in(h.ann, 40), 30)
+    home.skip_weeks(1)
+    home.challenge(h.cy, h.hand_in(h.ann, 40, week: 1), 20)
+    h.pass_on(h.ann, 20, from: 2, week: 1)
+    h.pass_on(h.ann, 30, from: 5)
+  })
+}
+
+test "a parent's handover waits until a deal is over" with scenarios {
+  play(() => {
+    h = home.set_up()
+    home.challenge(h.bo, h.hand_in(h.ann, 40), 30)
+    h.pass_on(h.ann, 30, from: 1)
+    home.skip_weeks(1)
+    h.change_dishes(it => it.owner_id = h.cy.id)
+    listed = copy h.mom.send(Server.chores.list()).chores[0]
+    expect listed.owner.name == "Bo" and listed.handover?.week == home.first_week() + 4
+  })
+}
