@@ -48,6 +48,10 @@ h1, h2, .brand { font-weight: 800 }
 .heading h3 { font-size: 1.05rem; font-weight: 700 }
 .heading small { color: var(--muted-foreground) }
 
+.figure { font-family: var(--font-heading); font-size: 1.6rem; font-weight: 800; line-height: 1; white-space: nowrap }
+.figure small { color: var(--muted-foreground); font-size: 0.8rem; font-weight: 600 }
+.group { display: grid; gap: 0.75rem; align-content: start }
+
 dialog.roomy { width: 38rem }
 .field-pair { display: grid; grid-template-columns: repeat(auto-fit, minmax(12rem, 1fr)); gap: 1rem; align-items: start }
 

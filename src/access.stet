@@ -99,6 +99,17 @@ pub fn Viewer.entry(self, db: State, slot: Slot) -> Entry? {
   db.entries.get(@key_of(slot))?.read(@reader)
 }
 
+// The family's claims that are waiting for an answer or for their owner's choice, oldest first.
+pub fn Viewer.unsettled(self, db: State) -> Map<Slot, Claim> {
+  var found = Map<Slot, Claim>()
+  for (_, week, chore_id) in db.entries.all_with_key(it => it.unsettled, @family_id()).keys() {
+    slot = Slot { chore_id, week }
+    if @entry(db, slot) is some(:claimed(handed_in)) { found[slot] = handed_in }
+  }
+
+  found
+}
+
 // Returns why the viewer may not claim for this slot, or none if they may.
 pub fn Viewer.hand_in_refusal(self, db: State, saved: Chore, slot: Slot) -> Str? {
   if slot.week != @this_week and slot.week != @this_week - 1 {

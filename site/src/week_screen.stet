@@ -1,10 +1,53 @@
-// The first screen, which has this week's chores and claims.
+// The first screen, which begins with whatever is waiting for the viewer.
 import ../../src/account
+import ../../src/board { Pending }
+import ./claim_card { ClaimCard }
+import ./due_card { DueCard }
 import ./layout { Shell }
+import ./words
+
+fn is_my_move(pending: Pending) -> Bool {
+  pending.may_answer or pending.contest?.may_decide == true
+}
 
 view WeekScreen() at "/" in Shell {
   live me = await Server.account.me()
+  live board = await Server.board.current()
+  live my_moves = @board.pending.filter(is_my_move)
+  live waiting = @board.pending.filter(pending => not is_my_move(pending))
 
   <title>"This week"</title>
-  <h1>{@me.family}</h1>
+  <header>
+    <hgroup>
+      <h1>"Hi, {@me.face.name}"</h1>
+      <p>"{@me.family} · {words.span(@board.this_week, @board.this_week)}"</p>
+    </hgroup>
+  </header>
+  <div class="board">
+    <div class="play">
+      if not @my_moves.is_empty() {
+        <Group id="moves" title="Your move">
+          for pending in @my_moves {
+            <ClaimCard pending={pending} this_week={@board.this_week}/>
+          }
+        </Group>
+      }
+      if not @board.due.is_empty() {
+        <Group id="due" title="Claim your minutes">
+          for due in @board.due { <DueCard due={due} this_week={@board.this_week}/> }
+        </Group>
+      }
+      if not @waiting.is_empty() {
+        <Group id="waiting" title="Not settled yet">
+          for pending in @waiting {
+            <ClaimCard pending={pending} this_week={@board.this_week}/>
+          }
+        </Group>
+      }
+    </div>
+  </div>
+}
+
+view Group(title: Str, children: view(), ...section) {
+  <section class="group" ...><h2>{title}</h2><ul class="tiles">children()</ul></section>
 }

@@ -5,3 +5,17 @@ import ../../share/weeks { Week }
 pub fn start_of(week: Week) -> Text { locale.date(weeks.monday(week), :month_and_day) }
 
 pub fn weeks_text(count: Int) -> Text { count.with_noun("week", "weeks") }
+
+// From the first week's Monday to the last one's Sunday.
+pub fn span(first: Week, last: Week) -> Text {
+  "{start_of(first)} – {locale.date(weeks.sunday(last), :month_and_day)}"
+}
+
+pub fn week_name(week: Week, this_week: Week) -> Text {
+  match week - this_week {
+    -1 => "last week"
+    0 => "this week"
+    1 => "next week"
+    else => "the week of {start_of(week)}"
+  }
+}

@@ -1,0 +1,65 @@
+// A claim that isn't settled, with whatever the viewer can do about it.
+import calls
+import icons { Icon }
+import widgets/dialog
+import widgets/toasts
+import ../../share/weeks { Week }
+import ../../src/board { Pending }
+import ./chore_icon { ChoreIcon }
+import ./words
+import ../../src/claims
+
+pub view ClaimCard(pending: Pending, this_week: Week) {
+  live line = pending.line
+  live week = words.week_name(pending.slot.week, this_week)
+  live label = "{@line.title}, {@week}"
+  live decision = calls.deciding_on(pending.terms)
+
+  action accept() {
+    skip if running
+
+    message = "{@line.child.name} gets {pending.terms.minutes} min for {@line.title}."
+    await Server.claims.accept(@decision.seen)
+    toasts.show(message, kind: :success)
+  }
+
+  action withdraw() {
+    skip if running
+
+    detail = "{@line.child.name} can claim again until the week after it is over."
+    if await dialog.confirm(
+      "Withdraw the claim for {@line.title}?",
+      detail: detail,
+      accept: "Withdraw",
+    ) {
+      await Server.claims.withdraw(@decision.seen)
+    }
+  }
+
+  <li class="card tile pending color-{@line.child.color.name}">
+    <div class="heading">
+      <ChoreIcon kind={@line.kind}/>
+      <div><h3>{@line.title}</h3><small>"{@line.child.name}, {@week}"</small></div>
+      if pending.contest is none {
+        <p class="figure">{pending.terms.minutes} <small>" min"</small></p>
+      }
+    </div>
+    if not @line.note.is_empty() { <p class="case">"“{@line.note}”"</p> }
+    if pending.may_answer {
+      <div class="foot answers">
+        <button aria-label="Accept {@label}" on.click={accept()}>
+          <Icon name={icons.check}/>"Fair enough"
+        </button>
+      </div>
+    } else {
+      <div class="foot row">
+        <small class="muted">"Waiting for a brother or sister"</small>
+        if pending.may_withdraw {
+          <button class="ghost small end" aria-label="Withdraw {@label}" on.click={withdraw()}>
+            "Withdraw"
+          </button>
+        }
+      </div>
+    }
+  </li>
+}

@@ -1,0 +1,70 @@
+// The first screen: what the viewer can claim, and the claims that aren't settled.
+import server/backend { Now, User }
+import ../share/weeks { Week }
+import ./access { Viewer }
+import ./chore { Kind }
+import ./claims { Terms }
+import ./deals { Offer }
+import ./entry { Claim, Slot }
+import ./lines { Line }
+import ./people { Face }
+import ./state { State }
+
+// A chore that the viewer can claim for. `previous` is what it earned the week before.
+pub data Due { key slot: Slot, title: Text, kind: Kind, note: Text, ceiling: Int, previous: Int? }
+
+pub data Contest { challenger: Face, offer: Offer, may_decide: Bool }
+
+pub data Pending {
+  key slot: Slot,
+  line: Line,
+  terms: Terms,
+  contest: Contest?,
+  may_answer: Bool,
+  may_withdraw: Bool,
+}
+
+pub data Board { this_week: Week, due: List<Due>, pending: List<Pending> }
+
+export query current(user: User, db: State, now: Now) -> Board {
+  viewer = access.viewer(db, user, now)
+  Board {
+    this_week: viewer.this_week,
+    due: due_in(db, viewer, viewer.this_week - 1) + due_in(db, viewer, viewer.this_week),
+    pending: viewer.unsettled(db).map((slot, handed_in) => pending(db, viewer, slot, handed_in)),
+  }
+}
+
+fn due_in(db: State, viewer: Viewer, week: Week) -> List<Due> {
+  var due = List<Due>()
+  for chore_id, saved in viewer.chores(db) {
+    slot = Slot { chore_id, week }
+    if viewer.hand_in_refusal(db, saved, slot) is not none { continue }
+    chore.Details { title, kind, note, ceiling, .. } = saved.details
+    previous = viewer.entry(db, Slot { chore_id, week: week - 1 })?.earned()
+    due.push(Due { slot, title, kind, note, ceiling, previous })
+  }
+
+  due
+}
+
+fn pending(db: State, viewer: Viewer, slot: Slot, handed_in: Claim) -> Pending {
+  is_open = handed_in.stage is :open
+  Pending {
+    slot,
+    line: lines.of_entry(db, viewer, slot, :claimed(handed_in)),
+    terms: Terms.of(slot, handed_in, viewer.chore(db, slot.chore_id)),
+    contest: contest(db, viewer, slot, handed_in),
+    may_answer: is_open and viewer.claim_refusal(handed_in, :answer) is none,
+    may_withdraw: is_open and viewer.claim_refusal(handed_in, :withdraw) is none,
+  }
+}
+
+fn contest(db: State, viewer: Viewer, slot: Slot, handed_in: Claim) -> Contest? {
+  :challenged(challenge) = handed_in.stage else return none
+  Contest {
+    challenger: people.face(db, viewer, challenge.by),
+    offer: Offer.of(db, viewer, slot, challenge),
+    may_decide: viewer.claim_refusal(handed_in, :decide) is none,
+  }
+}
