@@ -3,12 +3,16 @@
 @palette { color: #5a3fd6; gray: warm }
 
 :root {
+  --dare: #ffc933; /* Anything to do with a challenge is yellow. */
+  --dare-wash: color-mix(in oklab, var(--dare) 16%, transparent);
   --radius: 0.8rem;
   --font-heading: ui-rounded, "SF Pro Rounded", "Nunito", var(--font-sans);
 }
 
 h1, h2, .brand { font-weight: 800 }
 .brand svg { color: var(--primary-text) }
+button.dare { border-color: transparent; background: var(--dare); color: #2b2100; font-weight: 700 }
+button.dare:hover { background: color-mix(in oklab, var(--dare) 88%, black) }
 .short-form { max-width: 26rem }
 
 /* Each person's color. White text can be read on all of them. */

@@ -32,6 +32,7 @@ fn set_up_family(name: Str) -> Customer {
   pets = h.with_chore("{name}Pets", h.ann)
   home.challenge(h.bo, pets.hand_in(h.ann, 40), 30)
   pets.pass_on(h.ann, 30, from: 1)
+  _ = h.with_chore("{name}Floors", h.ann).hand_in(h.ann, 20)
   Customer {
     people: [h.mom, h.ann.client, h.bo.client],
     refused: [(signed_out, "/_calls/account/me"), (h.ann.client, only_for_parents)],

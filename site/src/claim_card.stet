@@ -6,10 +6,11 @@ import widgets/toasts
 import ../../share/weeks { Week }
 import ../../src/board { Pending }
 import ./chore_icon { ChoreIcon }
+import ./contest { Choices, Duel }
 import ./words
 import ../../src/claims
 
-pub view ClaimCard(pending: Pending, this_week: Week) {
+pub view ClaimCard(pending: Pending, this_week: Week, on.challenge) {
   live line = pending.line
   live week = words.week_name(pending.slot.week, this_week)
   live label = "{@line.title}, {@week}"
@@ -45,11 +46,31 @@ pub view ClaimCard(pending: Pending, this_week: Week) {
       }
     </div>
     if not @line.note.is_empty() { <p class="case">"“{@line.note}”"</p> }
-    if pending.may_answer {
+    if pending.contest is some(contest) {
+      <Duel owner={@line.child} claimed={pending.terms.minutes} contest={contest}/>
+      if contest.may_decide {
+        <Choices
+          title={@line.title}
+          claimed={pending.terms.minutes}
+          contest={contest}
+          this_week={this_week}
+        />
+      } else {
+        <small class="foot muted">
+          "Waiting for {@line.child.name} to take less or pass it on"
+        </small>
+      }
+    } else if pending.may_answer {
       <div class="foot answers">
         <button aria-label="Accept {@label}" on.click={accept()}>
           <Icon name={icons.check}/>"Fair enough"
         </button>
+        // There's no lower figure than 1 to name.
+        if pending.terms.minutes > 1 {
+          <button class="dare" aria-label="Challenge {@label}" on.click={on.challenge()}>
+            <Icon name={icons.zap}/>"I could do it faster"
+          </button>
+        }
       </div>
     } else {
       <div class="foot row">

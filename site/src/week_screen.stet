@@ -1,6 +1,8 @@
 // The first screen, which begins with whatever is waiting for the viewer.
+import widgets/dialog
 import ../../src/account
 import ../../src/board { Pending }
+import ./challenge_form { ChallengeForm }
 import ./claim_card { ClaimCard }
 import ./due_card { DueCard }
 import ./layout { Shell }
@@ -16,6 +18,10 @@ view WeekScreen() at "/" in Shell {
   live my_moves = @board.pending.filter(is_my_move)
   live waiting = @board.pending.filter(pending => not is_my_move(pending))
 
+  // The dialog is drawn here and not in the claim's card, which goes if another sibling answers
+  // first. This way it stays open, and the server says who got there first.
+  var challenging: Pending? = none
+
   <title>"This week"</title>
   <header>
     <hgroup>
@@ -28,7 +34,11 @@ view WeekScreen() at "/" in Shell {
       if not @my_moves.is_empty() {
         <Group id="moves" title="Your move">
           for pending in @my_moves {
-            <ClaimCard pending={pending} this_week={@board.this_week}/>
+            <ClaimCard
+              pending={pending}
+              this_week={@board.this_week}
+              on.challenge={@challenging = pending}
+            />
           }
         </Group>
       }
@@ -40,12 +50,24 @@ view WeekScreen() at "/" in Shell {
       if not @waiting.is_empty() {
         <Group id="waiting" title="Not settled yet">
           for pending in @waiting {
-            <ClaimCard pending={pending} this_week={@board.this_week}/>
+            <ClaimCard
+              pending={pending}
+              this_week={@board.this_week}
+              on.challenge={@challenging = pending}
+            />
           }
         </Group>
       }
     </div>
   </div>
+  if @challenging is some(chosen) {
+    <dialog.Dialog aria-label="Challenge" on.close={@challenging = none}>
+      <ChallengeForm
+        pending={@board.pending.first_where(it => it.slot == chosen.slot) else chosen}
+        on.close={@challenging = none}
+      />
+    </dialog.Dialog>
+  }
 }
 
 view Group(title: Str, children: view(), ...section) {

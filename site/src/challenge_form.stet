@@ -1,0 +1,65 @@
+// Where a sibling names their figure. It spells out what they're agreeing to, since it's final.
+import calls
+import icons { Icon }
+import widgets/toasts
+import ../../src/board { Pending }
+import ../../src/challenges
+import ../../src/chore { Minutes }
+import ./layout { Field }
+import ./words
+
+pub view ChallengeForm(pending: Pending, on.close) {
+  live decision = calls.deciding_on(pending.terms)
+  live owner = pending.line.child.name
+  live claimed = pending.terms.minutes
+  var figure: Minutes? = none
+
+  action challenge() {
+    skip if running
+
+    minutes = @figure else fail calls.invalid("Enter a whole number of minutes.")
+    await Server.challenges.make(@decision.seen, minutes)
+    toasts.show("Challenge made. It's {@owner}'s move.", kind: :success)
+    on.close()
+  }
+
+  <form on.submit={challenge()} data-never-store="">
+    <hgroup>
+      <h2>"So you could do it faster?"</h2>
+      <p>"{@owner} claims {@claimed} min for {pending.line.title}."</p>
+    </hgroup>
+    <Field
+      label="Your figure, in minutes"
+      name="minutes"
+      type="number"
+      inputmode="numeric"
+      value={edit @figure}
+      required
+      autofocus
+    />
+    <input
+      type="range"
+      aria-label="Slide to your figure"
+      min="1"
+      max={@claimed - 1}
+      value="{@figure else (@claimed - 1)}"
+      on.input={@figure = Minutes.of(value.to_int() else 0)}
+    />
+    minutes = if @figure is some(named) and named < @claimed {
+      "{named} min"
+    } else {
+      "your figure"
+    }
+    <ul class="stakes">
+      <li><strong>"Either"</strong> " {@owner} gives in, and earns {minutes}."</li>
+      <li>
+        <strong>"Or"</strong>
+        " the chore is yours, at {minutes} a week for {words.weeks_text(pending.terms.deal_length)}. You can't back out."
+      </li>
+    </ul>
+    <footer>
+      <button type="button" on.click={on.close()}>"Never mind"</button>
+      <button class="dare"><Icon name={icons.zap}/>"Challenge"</button>
+    </footer>
+  </form>
+}

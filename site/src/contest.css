@@ -1,0 +1,26 @@
+.duel {
+  display: grid;
+  grid-template-columns: 1fr auto 1fr;
+  align-items: center;
+  gap: 0.5rem;
+  padding: 0.75rem;
+  border-radius: var(--radius);
+  background: var(--dare-wash);
+}
+
+.side { display: grid; justify-items: center; gap: 0.4rem }
+.versus { color: var(--muted-foreground); font-weight: 800; font-style: italic }
+
+.choices { display: grid; gap: 0.5rem }
+
+.choices button {
+  display: grid;
+  justify-content: start;
+  gap: 0.1rem;
+  height: auto;
+  padding: 0.6rem 0.85rem;
+  text-align: start;
+  white-space: normal;
+}
+
+.choices small { color: var(--muted-foreground); font-weight: 400 }
