@@ -99,6 +99,17 @@ pub fn Viewer.entry(self, db: State, slot: Slot) -> Entry? {
   db.entries.get(@key_of(slot))?.read(@reader)
 }
 
+// The family's entries for those weeks, including both, in order of week.
+pub fn Viewer.entries(self, db: State, first: Week, last: Week) -> Map<Slot, Entry> {
+  var found = Map<Slot, Entry>()
+  for row in db.entries.all().from((@family_id(), first, "")).before((@family_id(), last + 1, "")) {
+    (_, week, chore_id) = row.key()
+    if row.value().read(@reader) is some(saved) { found[Slot { chore_id, week }] = saved }
+  }
+
+  found
+}
+
 // The family's claims that are waiting for an answer or for their owner's choice, oldest first.
 pub fn Viewer.unsettled(self, db: State) -> Map<Slot, Claim> {
   var found = Map<Slot, Claim>()

@@ -1,20 +1,30 @@
 // The first screen, which begins with whatever is waiting for the viewer.
 import widgets/dialog
+import widgets/tabs
 import ../../src/account
 import ../../src/board { Pending }
+import ../../src/standings { Period }
 import ./challenge_form { ChallengeForm }
 import ./claim_card { ClaimCard }
 import ./due_card { DueCard }
 import ./layout { Shell }
+import ./scoreboard { Scoreboard }
 import ./words
 
 fn is_my_move(pending: Pending) -> Bool {
   pending.may_answer or pending.contest?.may_decide == true
 }
 
-view WeekScreen() at "/" in Shell {
+table period_name(period: Period) -> Str {
+  :week   => "This week"
+  :month  => "4 weeks"
+  :season => "12 weeks"
+}
+
+view WeekScreen(edit period: Period = :month) at "/" in Shell {
   live me = await Server.account.me()
   live board = await Server.board.current()
+  live scores = await Server.standings.recent(@period)
   live my_moves = @board.pending.filter(is_my_move)
   live waiting = @board.pending.filter(pending => not is_my_move(pending))
 
@@ -59,6 +69,21 @@ view WeekScreen() at "/" in Shell {
         </Group>
       }
     </div>
+    <aside>
+      <section class="card stack">
+        <h2>"Who's carrying the most"</h2>
+        <tabs.Tabs
+          id="period"
+          aria-label="Period"
+          items={Period.all}
+          selected={@period}
+          on.select={@period = value}
+        >
+          view label(choice) { {period_name(choice)} }
+        </tabs.Tabs>
+        <tabs.Panel id="period" class="stack"><Scoreboard standings={@scores}/></tabs.Panel>
+      </section>
+    </aside>
   </div>
   if @challenging is some(chosen) {
     <dialog.Dialog aria-label="Challenge" on.close={@challenging = none}>

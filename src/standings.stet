@@ -1,0 +1,33 @@
+// Who is carrying the most.
+import server/backend { Now, User }
+import ../share/weeks { Week }
+import ./access { Viewer }
+import ./people { Face }
+import ./score
+import ./state { State }
+
+// A stretch of weeks that ends with this one.
+pub type Period = week | month | season
+
+table length(period: Period) -> Int {
+  :week   => 1
+  :month  => 4
+  :season => 12
+}
+
+pub data Standing { child: Face, minutes: Int, unsettled: Int, place: Int }
+
+export query recent(user: User, db: State, now: Now, period: Period) -> List<Standing> {
+  viewer = access.viewer(db, user, now)
+  between(db, viewer, viewer.this_week - length(period) + 1, viewer.this_week)
+}
+
+pub fn between(db: State, viewer: Viewer, first: Week, last: Week) -> List<Standing> {
+  children = people.children(db, viewer).map(child => child.id)
+  score.rank(children, viewer.entries(db, first, last).values()).map(it => Standing {
+    child: people.face(db, viewer, it.child),
+    minutes: it.minutes,
+    unsettled: it.unsettled,
+    place: it.place,
+  })
+}
