@@ -11,7 +11,7 @@ pub type Outcome =
   | open
   | accepted(by: Text)
   | challenged(by: Text, minutes: Int)
-  | lowered(by: Text, minutes: Int)
+  | lowered(by: Text)
   | passed(by: Text, minutes: Int)
   | deal(number: Int, weeks: Int)
 
@@ -51,7 +51,7 @@ fn outcome_of(db: State, viewer: Viewer, stage: entry.Stage) -> Outcome {
     :open => :open
     :accepted(by) => :accepted(viewer.name_of(db, by))
     :challenged(it) => :challenged(viewer.name_of(db, it.by), it.minutes)
-    :lowered(it) => :lowered(viewer.name_of(db, it.by), it.minutes)
+    :lowered(it) => :lowered(viewer.name_of(db, it.by))
     :passed(it, _) => :passed(viewer.name_of(db, it.by), it.minutes)
   }
 }

@@ -8,6 +8,7 @@ import ./challenges
 import ./chores
 import ./claims
 import ./deals
+import ./lineup
 import ./people
 import ./reset
 import ./standings
@@ -28,6 +29,7 @@ pub fn add(edit router: backend.Router) {
   chores.add_routes(edit router)
   claims.add_routes(edit router)
   deals.add_routes(edit router)
+  lineup.add_routes(edit router)
   people.add_routes(edit router)
   reset.add_routes(edit router)
   standings.add_routes(edit router)

@@ -3,11 +3,14 @@ import widgets/dialog
 import widgets/tabs
 import ../../src/account
 import ../../src/board { Pending }
+import ../../src/lineup
 import ../../src/standings { Period }
 import ./challenge_form { ChallengeForm }
 import ./claim_card { ClaimCard }
 import ./due_card { DueCard }
+import ./getting_started { GettingStarted }
 import ./layout { Shell }
+import ./lineup_views { ChoreLines, Deals }
 import ./scoreboard { Scoreboard }
 import ./words
 
@@ -24,6 +27,7 @@ table period_name(period: Period) -> Str {
 view WeekScreen(edit period: Period = :month) at "/" in Shell {
   live me = await Server.account.me()
   live board = await Server.board.current()
+  live week = await Server.lineup.current()
   live scores = await Server.standings.recent(@period)
   live my_moves = @board.pending.filter(is_my_move)
   live waiting = @board.pending.filter(pending => not is_my_move(pending))
@@ -68,6 +72,11 @@ view WeekScreen(edit period: Period = :month) at "/" in Shell {
           }
         </Group>
       }
+      if @week.chores.is_empty() {
+        <GettingStarted is_parent={@me.is_parent} child_count={@scores.size}/>
+      } else {
+        <ChoreLines lines={@week.chores}/>
+      }
     </div>
     <aside>
       <section class="card stack">
@@ -83,6 +92,9 @@ view WeekScreen(edit period: Period = :month) at "/" in Shell {
         </tabs.Tabs>
         <tabs.Panel id="period" class="stack"><Scoreboard standings={@scores}/></tabs.Panel>
       </section>
+      if not @week.deals.is_empty() {
+        <Deals deals={@week.deals} this_week={@board.this_week}/>
+      }
     </aside>
   </div>
   if @challenging is some(chosen) {

@@ -1,6 +1,7 @@
-// How weeks and lengths of time are written.
+// How weeks and outcomes are written.
 import locale
 import ../../share/weeks { Week }
+import ../../src/lines { Outcome }
 
 pub fn start_of(week: Week) -> Text { locale.date(weeks.monday(week), :month_and_day) }
 
@@ -17,5 +18,17 @@ pub fn week_name(week: Week, this_week: Week) -> Text {
     0 => "this week"
     1 => "next week"
     else => "the week of {start_of(week)}"
+  }
+}
+
+pub fn outcome(of_week: Outcome) -> Text {
+  match of_week {
+    :unclaimed => "Not claimed yet"
+    :open => "Waiting for an answer"
+    :accepted(by) => "Accepted by {by}"
+    :challenged(by, minutes) => "{by} says {minutes} min"
+    :lowered(by) => "Took {by}'s figure"
+    :passed(by, minutes) => "Passed to {by} at {minutes} min"
+    :deal(number, count) => "Deal, week {number} of {count}"
   }
 }
