@@ -8,6 +8,7 @@ import ./challenges
 import ./chores
 import ./claims
 import ./deals
+import ./history
 import ./lineup
 import ./people
 import ./reset
@@ -29,6 +30,7 @@ pub fn add(edit router: backend.Router) {
   chores.add_routes(edit router)
   claims.add_routes(edit router)
   deals.add_routes(edit router)
+  history.add_routes(edit router)
   lineup.add_routes(edit router)
   people.add_routes(edit router)
   reset.add_routes(edit router)

@@ -37,6 +37,7 @@ pub view Shell(children: view()) in Layout {
       <a class="brand" href="/"><Icon name={icons.timer}/>"I Could Do It Faster"</a>
       <nav>
         <NavLink path="" icon={icons.swords} label="This week"/>
+        <NavLink path="history" icon={icons.chart_column} label="History"/>
         <NavLink path="chores" icon={icons.list_checks} label="Chores"/>
         <NavLink path="family" icon={icons.users} label="Family"/>
       </nav>
