@@ -6,7 +6,7 @@ import server/backend { Now, Tx, User }
 import server/private_rows { Private, Reader }
 import ../share/weeks { Week }
 import ./chore { Chore }
-import ./entry { Claim, Entry, Slot }
+import ./entry { Claim, DealWeek, Entry, Slot }
 import ./household { Family, Person, Role }
 import ./state { EntryKey, State }
 
@@ -110,6 +110,16 @@ pub fn Viewer.entries(self, db: State, first: Week, last: Week) -> Map<Slot, Ent
   found
 }
 
+// The weeks of the family's deals, from this one on.
+pub fn Viewer.booked_weeks(self, db: State) -> Map<Slot, DealWeek> {
+  var found = Map<Slot, DealWeek>()
+  for slot, saved in @entries(db, @this_week, weeks.last) {
+    if saved is :deal(booked) { found[slot] = booked }
+  }
+
+  found
+}
+
 // The family's claims that are waiting for an answer or for their owner's choice, oldest first.
 pub fn Viewer.unsettled(self, db: State) -> Map<Slot, Claim> {
   var found = Map<Slot, Claim>()
@@ -123,6 +133,7 @@ pub fn Viewer.unsettled(self, db: State) -> Map<Slot, Claim> {
 
 // Returns why the viewer may not claim for this slot, or none if they may.
 pub fn Viewer.hand_in_refusal(self, db: State, saved: Chore, slot: Slot) -> Str? {
+  if saved.is_retired { return "That chore has been retired." }
   if slot.week != @this_week and slot.week != @this_week - 1 {
     return "You can only claim for this week or last week."
   }

@@ -31,7 +31,13 @@ fn Setup.details(self) -> Details {
 pub data Handover { to: Face, week: Week }
 
 // `owner` has the chore this week, and `handover` is set if it's going to someone else.
-pub data ListedChore { key id: Text, setup: Setup, owner: Face, handover: Handover? }
+pub data ListedChore {
+  key id: Text,
+  setup: Setup,
+  owner: Face,
+  handover: Handover?,
+  is_retired: Bool,
+}
 
 pub data ChoreList { chores: List<ListedChore>, children: List<Face>, may_manage: Bool }
 
@@ -50,6 +56,7 @@ fn listed(db: State, viewer: Viewer, id: Str, saved: Chore) -> ListedChore {
   ListedChore {
     id,
     setup: Setup.of(saved),
+    is_retired: saved.is_retired,
     owner: people.face(db, viewer, owner),
     handover: if next.child != owner {
       Handover { to: people.face(db, viewer, next.child), week: next.from }
@@ -79,6 +86,27 @@ export mutation update(edit db: State, edit tx: Tx, id: Text, change: Edit<Setup
   }
 
   setup
+}
+
+// A retired chore can't be claimed, and stays in the history. Everything about it has to be played
+// out first, or a challenger could be paid for a chore that nobody needs done.
+export mutation retire(edit db: State, edit tx: Tx, id: Text) {
+  parent = access.parent(db, tx)
+  saved = parent.chore(db, id)
+  if parent.unsettled(db).any((slot, _) => slot.chore_id == id) {
+    fail calls.invalid("{saved.details.title} has a claim that has to be settled first.")
+  }
+
+  if parent.booked_weeks(db).any((slot, _) => slot.chore_id == id) {
+    fail calls.invalid("{saved.details.title} has a deal that has to run its course first.")
+  }
+
+  save(edit db, parent, id, Chore { ..saved, is_retired: true })
+}
+
+export mutation bring_back(edit db: State, edit tx: Tx, id: Text) {
+  parent = access.parent(db, tx)
+  save(edit db, parent, id, Chore { ..parent.chore(db, id), is_retired: false })
 }
 
 // The first week from which someone else could have the chore for `length` weeks. It isn't in the

@@ -4,6 +4,7 @@ import ./account { founder }
 import ./home
 import ./main { play }
 import ./people { added }
+import ./lineup
 
 test "a parent adds a chore and gives it to another child" with scenarios, test_tabs {
   play(() => {
@@ -60,5 +61,37 @@ test "a form that's out of date doesn't undo another parent's change" with scena
     h.change_dishes(it => it.owner_id = h.bo.id)
     renaming = Server.chores.update(h.dishes, Edit.of(seen, Setup { ..seen, title: "Pots" }))
     expect h.mom.send(renaming) fails e and e.code == "changed_elsewhere"
+  })
+}
+
+test "a retired chore can't be claimed until it's brought back" with scenarios, test_tabs {
+  play(() => {
+    h = home.set_up()
+    tab = h.mom.open_tab("/chores")
+    tab.click("Retire Dishes")
+    expect tab.texts(css("#retired h3")) == ["Dishes"]
+    expect h.hand_in(h.ann, 40) fails e and e.message == "That chore has been retired."
+    expect h.mom.send(Server.lineup.current()).chores.is_empty()
+    tab.click("Bring back Dishes")
+    _ = h.hand_in(h.ann, 40)
+  })
+}
+
+test "retiring a chore doesn't let a challenger off" with scenarios {
+  play(() => {
+    h = home.set_up()
+    retiring = Server.chores.retire(h.dishes)
+    home.challenge(h.bo, h.hand_in(h.ann, 40), 30)
+    expect h.mom.send(retiring) fails e
+      and e.message == "Dishes has a claim that has to be settled first."
+    h.pass_on(h.ann, 30, from: 1)
+    for _ in 0..=3 {
+      expect h.mom.send(retiring) fails e
+        and e.message == "Dishes has a deal that has to run its course first."
+      home.skip_weeks(1)
+    }
+
+    expect h.bo.client.send(retiring) fails e and e.kind is :forbidden
+    h.mom.send(retiring)
   })
 }

@@ -22,7 +22,7 @@ fn this_week(db: State, viewer: Viewer) -> List<Line> {
     slot = Slot { chore_id, week: viewer.this_week }
     if viewer.entry(db, slot) is some(recorded) {
       found.push(lines.of_entry(db, viewer, slot, recorded))
-    } else if saved.owner_in(slot.week) is some(owner) {
+    } else if not saved.is_retired and saved.owner_in(slot.week) is some(owner) {
       found.push(lines.unclaimed(db, viewer, slot, owner))
     }
   }
@@ -33,12 +33,11 @@ fn this_week(db: State, viewer: Viewer) -> List<Line> {
 
 fn unfinished_deals(db: State, viewer: Viewer) -> List<Deal> {
   var found = List<Deal>()
-  for slot, recorded in viewer.entries(db, viewer.this_week, weeks.last) {
-    :deal(booked) = recorded else continue
+  for slot, booked in viewer.booked_weeks(db) {
     is_running = slot.week == viewer.this_week
     if not is_running and booked.number > 1 { continue }
     found.push(Deal {
-      line: lines.of_entry(db, viewer, slot, recorded),
+      line: lines.of_entry(db, viewer, slot, :deal(booked)),
       minutes: booked.challenge.minutes,
       weeks: booked.challenge.weeks,
       weeks_begun: if is_running { booked.number } else { 0 },

@@ -78,6 +78,7 @@ pub fn may_hand_in(
   has_role(db, user, family_id, :child)
     and handed_in.child == user
     and handed_in.stage is :open
+    and not inside(chore).is_retired
     and inside(chore).owner_in(week) == user
     and this_week - 1 <= week <= this_week
     and handed_in.minutes <= inside(chore).details.ceiling

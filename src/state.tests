@@ -118,6 +118,10 @@ test "only a chore's owner claims for it, in time and up to its ceiling" {
     == rule
   expect broken(start, "ann", db => put_entry(edit db, anns_claim(:open, minutes: 91))) == rule
   expect broken(start, "ann", db => put_entry(edit db, anns_claim(:accepted("bo")))) == rule
+
+  var retired = copy start
+  put_dishes(edit retired, Chore { ..dishes(), is_retired: true })
+  expect broken(retired, "ann", db => put_entry(edit db, anns_claim(:open))) == rule
 }
 
 test "only a brother or sister answers a claim, in their own name" {

@@ -11,6 +11,8 @@ import ./words
 
 view ChoresScreen() at "/chores" in Shell {
   live list = await Server.chores.list()
+  live active = @list.chores.filter(it => not it.is_retired)
+  live retired = @list.chores.filter(it => it.is_retired)
   var is_adding = false
 
   <title>"Chores"</title>
@@ -28,14 +30,24 @@ view ChoresScreen() at "/chores" in Shell {
         <a href="/family">"Add your children"</a> " first, so that each chore has someone to do it."
       </span>
     </p>
-  } else if @list.chores.is_empty() {
-    <p class="empty">"There are no chores yet. Enjoy it while it lasts."</p>
+  } else if @active.is_empty() {
+    <p class="empty">"There are no chores right now. Enjoy it while it lasts."</p>
   }
   <ul class="tiles">
-    for listed in @list.chores {
+    for listed in @active {
       <ChoreTile listed={listed} owners={@list.children} may_manage={@list.may_manage}/>
     }
   </ul>
+  if @list.may_manage and not @retired.is_empty() {
+    <section class="group" id="retired">
+      <h2>"Retired"</h2>
+      <ul class="tiles">
+        for listed in @retired {
+          <ChoreTile listed={listed} owners={@list.children} may_manage={true}/>
+        }
+      </ul>
+    </section>
+  }
   if @is_adding {
     <dialog.Dialog aria-label="Add a chore" class="roomy" on.close={@is_adding = false}>
       <NewChoreForm owners={@list.children} on.close={@is_adding = false}/>
@@ -47,7 +59,7 @@ view ChoreTile(listed: ListedChore, owners: List<Face>, may_manage: Bool) {
   live setup = listed.setup
   var is_editing = false
 
-  <li class="card tile">
+  <li class="card tile color-{listed.owner.color.name}">
     <div class="heading">
       <ChoreIcon kind={@setup.kind}/>
       <div>
@@ -64,11 +76,8 @@ view ChoreTile(listed: ListedChore, owners: List<Face>, may_manage: Bool) {
     <div class="row foot">
       <NameTag face={listed.owner}/>
       if may_manage {
-        <button
-          class="ghost small end"
-          aria-label="Edit {@setup.title}"
-          on.click={@is_editing = true}
-        >
+        <RetireButton id={listed.id} title={@setup.title} is_retired={listed.is_retired}/>
+        <button class="ghost small" aria-label="Edit {@setup.title}" on.click={@is_editing = true}>
           "Edit"
         </button>
       }
@@ -79,4 +88,24 @@ view ChoreTile(listed: ListedChore, owners: List<Face>, may_manage: Bool) {
       </dialog.Dialog>
     }
   </li>
+}
+
+view RetireButton(id: Text, title: Str, is_retired: Bool) {
+  if is_retired {
+    <button
+      class="ghost small end"
+      aria-label="Bring back {title}"
+      on.click={await Server.chores.bring_back(id)}
+    >
+      "Bring back"
+    </button>
+  } else {
+    <button
+      class="ghost small end"
+      aria-label="Retire {title}"
+      on.click={await Server.chores.retire(id)}
+    >
+      "Retire"
+    </button>
+  }
 }
