@@ -67,15 +67,23 @@ pub fn Viewer.relatives(self, db: State) -> Map<Text, Person> {
   Map.of(found, entry => entry)
 }
 
-// Whoever sets a password can sign in with it, so this leaves out the parent who started the
-// family.
-pub fn Viewer.may_set_password(self, id: Str, relative: Person) -> Bool {
+// Whether the viewer may set this person's password or move them out. Nobody may do that to the
+// parent who started the family, so there's always one who can sign in.
+pub fn Viewer.manages_account(self, id: Str, relative: Person) -> Bool {
   @is_parent() and id != @id and relative.username is not none
 }
 
+pub fn Viewer.managed_relative(self, db: State, id: Str) -> Person {
+  found = @relative(db, id)
+  if not @manages_account(id, found) { fail calls.forbidden("You can't do that to this account.") }
+  found
+}
+
 pub fn Viewer.check_is_child(self, db: State, id: Str) {
-  if db.people.get(id)?.read(@reader)?.role != :child {
-    fail calls.invalid("Choose one of your children.")
+  found = db.people.get(id)?.read(@reader)
+  if found?.role != :child { fail calls.invalid("Choose one of your children.") }
+  if found?.has_left == true {
+    fail calls.invalid("{@name_of(db, id)} has moved out. Give the chore to someone else.")
   }
 }
 

@@ -5,6 +5,7 @@ import ./home
 import ./main { play }
 import ./claims
 import ./challenges
+import ./leaving
 
 // This fails if one family can see or change what's another's. It finds each export by itself.
 test "each route keeps families apart" with scenarios {
@@ -17,7 +18,8 @@ test "each route keeps families apart" with scenarios {
 
 // What a child may use is listed after `except`, so that a route that's added later is refused too.
 const only_for_parents = """
-  /_calls/people/* /_calls/chores/* except /_calls/people/overview /_calls/chores/list
+  /_calls/people/* /_calls/chores/* /_calls/leaving/*
+  except /_calls/people/overview /_calls/chores/list
   """
 
 // This is called for each of two families, on one server.
@@ -36,5 +38,6 @@ fn set_up_family(name: Str) -> Customer {
   Customer {
     people: [h.mom, h.ann.client, h.bo.client],
     refused: [(signed_out, "/_calls/account/me"), (h.ann.client, only_for_parents)],
+    leavers: [(h.cy.client, h.mom.new_call(Server.leaving.move_out(h.cy.id)))],
   }
 }

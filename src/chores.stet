@@ -106,7 +106,9 @@ export mutation retire(edit db: State, edit tx: Tx, id: Text) {
 
 export mutation bring_back(edit db: State, edit tx: Tx, id: Text) {
   parent = access.parent(db, tx)
-  save(edit db, parent, id, Chore { ..parent.chore(db, id), is_retired: false })
+  saved = parent.chore(db, id)
+  parent.check_is_child(db, saved.last_turn().child)
+  save(edit db, parent, id, Chore { ..saved, is_retired: false })
 }
 
 // The first week from which someone else could have the chore for `length` weeks. It isn't in the

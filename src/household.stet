@@ -29,7 +29,7 @@ pub type Username = Text
 pub data Profile { name: Name, color: Color }
 
 // The parent who started the family has no username, since they sign in with their address.
-pub data Person { profile: Profile, role: Role, username: Username? = none }
+pub data Person { profile: Profile, role: Role, username: Username? = none, has_left: Bool = false }
 
 test "a week turns at midnight on Sunday where the family lives" {
   monday = time.Date.of(2027, 3, 8) else panic("that's a date")

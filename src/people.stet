@@ -15,9 +15,14 @@ pub fn face(db: State, viewer: Viewer, id: Str) -> Face {
   Face { id, name: profile.name, color: profile.color }
 }
 
+// The children who live at home.
 pub fn children(db: State, viewer: Viewer) -> List<Face> {
-  relatives = viewer.relatives(db)
-  relatives.keys().filter(id => relatives.get(id)?.role == :child).map(id => face(db, viewer, id))
+  var found = List<Face>()
+  for id, person in viewer.relatives(db) {
+    if person.role is :child and not person.has_left { found.push(face(db, viewer, id)) }
+  }
+
+  found
 }
 
 pub data Relative {
@@ -25,7 +30,8 @@ pub data Relative {
   profile: Profile,
   role: Role,
   username: Text?,
-  may_set_password: Bool,
+  has_left: Bool,
+  may_manage_account: Bool,
 }
 
 pub data Settings { name: household.Name, zone: household.ZoneName }
@@ -43,7 +49,8 @@ export query overview(user: User, db: State, now: Now) -> Overview {
       profile: person.profile,
       role: person.role,
       username: person.username.map(it => Text(it)),
-      may_set_password: viewer.may_set_password(id, person),
+      has_left: person.has_left,
+      may_manage_account: viewer.manages_account(id, person),
     })
   }
 
@@ -104,11 +111,7 @@ data NewPassword { id: Text, password: members.PasswordHash }
 
 NewPassword is backend.Change {
   fn save(self, _user: User, edit db: State, edit tx: Tx) {
-    parent = access.parent(db, tx)
-    if not parent.may_set_password(@id, parent.relative(db, @id)) {
-      fail calls.forbidden("Only its owner can change that password.")
-    }
-
+    _ = access.parent(db, tx).managed_relative(db, @id)
     members.set_password(edit tx, @id, @password, members.allowed_by_app(), database)
   }
 }

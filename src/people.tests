@@ -2,6 +2,7 @@ import test_tabs { css, open_blank_tab, open_tab }
 import server/scenarios { TestClient, anonymous }
 import ./account { founder, sign_in_by_form, signed_in }
 import ./main { play }
+import ./leaving
 
 // Someone who is signed in, and their account's id.
 pub data Member { client: TestClient, id: Text }
@@ -51,7 +52,8 @@ test "a parent edits a child and the family's settings" with scenarios, test_tab
     tab.set_time_zone("Asia/Tokyo")
     tab.visit("/family")
     sign_in_by_form(tab, "mom@example.com", "a-password")
-    tab.click("Edit Ann")
+    tab.click("Manage Ann")
+    tab.click("Edit name and color")
     tab.type("Name", "Annie")
     tab.click("pink")
     tab.click("Save")
@@ -69,7 +71,8 @@ test "a parent replaces a forgotten password, which signs its owner out" with sc
   play(() => {
     mom = founder("Mom")
     (ann, tab) = (added(mom, "Ann"), mom.open_tab("/family"))
-    tab.click("New password for Ann")
+    tab.click("Manage Ann")
+    tab.click("Set a new password")
     tab.type("Password", "another-password")
     tab.click("Set password")
     expect ann.client.send(Server.account.me()) fails e and e.kind is :signed_out
@@ -81,9 +84,10 @@ test "a second parent can't take over the account that started the family" with 
   play(() => {
     dad = added(founder("Mom"), "Dad", :parent).client
     for parent in dad.send(Server.people.overview()).relatives {
-      expect not parent.may_set_password
+      expect not parent.may_manage_account
       expect dad.send(Server.people.set_password(parent.id, "another-password")) fails e
         and e.kind is :forbidden
+      expect dad.send(Server.leaving.move_out(parent.id)) fails e and e.kind is :forbidden
     }
   })
 }

@@ -9,6 +9,7 @@ import ./chores
 import ./claims
 import ./deals
 import ./history
+import ./leaving
 import ./lineup
 import ./people
 import ./reset
@@ -31,6 +32,7 @@ pub fn add(edit router: backend.Router) {
   claims.add_routes(edit router)
   deals.add_routes(edit router)
   history.add_routes(edit router)
+  leaving.add_routes(edit router)
   lineup.add_routes(edit router)
   people.add_routes(edit router)
   reset.add_routes(edit router)

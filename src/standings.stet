@@ -23,8 +23,13 @@ export query recent(user: User, db: State, now: Now, period: Period) -> List<Sta
 }
 
 pub fn between(db: State, viewer: Viewer, first: Week, last: Week) -> List<Standing> {
-  children = people.children(db, viewer).map(child => child.id)
-  score.rank(children, viewer.entries(db, first, last).values()).map(it => Standing {
+  entries = viewer.entries(db, first, last).values()
+
+  // A child who has moved out is still ranked for the weeks in which they took part.
+  var children = Set.of(people.children(db, viewer).map(child => child.id))
+  for saved in entries { children.add(saved.child()) }
+
+  score.rank(children.into_list(), entries).map(it => Standing {
     child: people.face(db, viewer, it.child),
     minutes: it.minutes,
     unsettled: it.unsettled,

@@ -5,10 +5,10 @@ import locale
 import widgets/dialog
 import widgets/toasts
 import ../../src/household { Color, ZoneName }
-import ../../src/people { Relative, Settings }
-import ./faces { Portrait }
+import ../../src/people { Settings }
 import ./layout { Field, Shell }
-import ./person_forms { NewPasswordForm, NewPersonForm, ProfileForm }
+import ./person_forms { NewPersonForm }
+import ./relative_row { RelativeRow }
 
 view FamilyScreen() at "/family" in Shell {
   live overview = await Server.people.overview()
@@ -39,46 +39,6 @@ view FamilyScreen() at "/family" in Shell {
       <NewPersonForm color={@unused_color else :blue} on.close={@is_adding = false}/>
     </dialog.Dialog>
   }
-}
-
-type Task = edit_profile | set_password
-
-view RelativeRow(relative: Relative, may_manage: Bool) {
-  live name = relative.profile.name
-  var open_task: Task? = none
-
-  <li>
-    <Portrait name={@name} color={relative.profile.color}/>
-    <div class="who">
-      <strong>{@name}</strong>
-      <small>
-        if relative.role is :parent { "Parent" } else { "Child" }
-        if relative.username is some(username) { " · signs in as {username}" }
-      </small>
-    </div>
-    if relative.may_set_password {
-      <button
-        class="ghost small"
-        aria-label="New password for {@name}"
-        on.click={@open_task = :set_password}
-      >
-        "New password"
-      </button>
-    }
-    if may_manage {
-      <button class="ghost small" aria-label="Edit {@name}" on.click={@open_task = :edit_profile}>
-        "Edit"
-      </button>
-    }
-    if @open_task is some(shown) {
-      <dialog.Dialog aria-label={@name} on.close={@open_task = none}>
-        match shown {
-          :edit_profile => <ProfileForm relative={relative} on.close={@open_task = none}/>
-          :set_password => <NewPasswordForm relative={relative} on.close={@open_task = none}/>
-        }
-      </dialog.Dialog>
-    }
-  </li>
 }
 
 view FamilySettings(family: Settings) {

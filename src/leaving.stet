@@ -1,0 +1,47 @@
+// Moving someone out of the family, as when they leave home, and back in.
+import calls
+import server/backend { Tx }
+import server/members
+import server/private_rows { Private }
+import ./access { Viewer }
+import ./household { Person }
+import ./state { database, State }
+
+// They can no longer sign in, and what they've earned stays in the history.
+export mutation move_out(edit db: State, edit tx: Tx, id: Text) {
+  parent = access.parent(db, tx)
+  person = parent.managed_relative(db, id)
+  if unfinished_business(db, parent, id) is some(reason) {
+    fail calls.invalid("{person.profile.name} {reason}")
+  }
+
+  members.disable(edit tx, id, members.allowed_by_app(), database)
+  db.people.put(id, Private(parent.family_id(), Person { ..person, has_left: true }))
+}
+
+export mutation move_back(edit db: State, edit tx: Tx, id: Text) {
+  parent = access.parent(db, tx)
+  person = parent.managed_relative(db, id)
+  members.enable(edit tx, id, members.allowed_by_app(), database)
+  db.people.put(id, Private(parent.family_id(), Person { ..person, has_left: false }))
+}
+
+// Leaving mustn't be a way to back out of a challenge, or leave a chore with nobody to do it.
+fn unfinished_business(db: State, parent: Viewer, id: Str) -> Str? {
+  for _, handed_in in parent.unsettled(db) {
+    if handed_in.child == id { return "has a claim that has to be settled first." }
+    if handed_in.stage is :challenged(challenge) and challenge.by == id {
+      return "has made a challenge that has to be settled first."
+    }
+  }
+
+  if parent.booked_weeks(db).any((_, booked) => booked.challenge.by == id) {
+    return "has a deal that has to run its course first."
+  }
+
+  if parent.chores(db).any((_, saved) => not saved.is_retired and saved.last_turn().child == id) {
+    return "still has chores. Give them to someone else first."
+  }
+
+  none
+}

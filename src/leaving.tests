@@ -1,0 +1,64 @@
+import test_tabs { css }
+import server/scenarios { anonymous }
+import ./account
+import ./chores
+import ./claims
+import ./home
+import ./main { play }
+import ./standings
+
+test "a child who moves out can't sign in, and keeps their minutes" with scenarios, test_tabs {
+  play(() => {
+    h = home.set_up()
+    h.bo.client.send(Server.claims.accept(h.hand_in(h.ann, 40)))
+    h.change_dishes(it => it.owner_id = h.bo.id)
+    tab = h.mom.open_tab("/family")
+    tab.click("Manage Ann")
+    tab.click("Move out")
+    tab.click("Move them out")
+    expect tab.texts(css(".who small"))[0] == "Moved out"
+
+    signing_in = Server.account.sign_in("ann-login", "a-password")
+    expect h.ann.client.send(Server.account.me()) fails e and e.kind is :signed_out
+    expect anonymous().send(signing_in) fails e and e.kind is :forbidden
+    expect home.add_chore(h.mom, "Trash", h.ann) fails e and e.kind is :invalid
+
+    home.skip_weeks(1)
+    expect h.mom.send(Server.standings.recent(:month)).map(it => it.child.name)
+      == ["Ann", "Bo", "Cy"]
+    expect h.mom.send(Server.standings.recent(:week)).map(it => it.child.name) == ["Bo", "Cy"]
+
+    tab.reload()
+    tab.click("Manage Ann")
+    tab.click("Move back in")
+    anonymous().send(signing_in)
+  })
+}
+
+test "moving out isn't a way to back out, or to abandon a chore" with scenarios {
+  play(() => {
+    h = home.set_up()
+    (ann_leaves, bo_leaves) = (Server.leaving.move_out(h.ann.id), Server.leaving.move_out(h.bo.id))
+    expect h.mom.send(ann_leaves) fails e and e.message.starts_with("Ann still has chores.")
+    home.challenge(h.bo, h.hand_in(h.ann, 40), 30)
+    expect h.mom.send(ann_leaves) fails e and e.message.starts_with("Ann has a claim")
+    expect h.mom.send(bo_leaves) fails e and e.message.starts_with("Bo has made a challenge")
+    h.pass_on(h.ann, 30, from: 1)
+    h.change_dishes(it => it.owner_id = h.cy.id)
+    expect h.mom.send(bo_leaves) fails e and e.message.starts_with("Bo has a deal")
+    expect h.cy.client.send(ann_leaves) fails e and e.kind is :forbidden
+    h.mom.send(ann_leaves)
+  })
+}
+
+test "a retired chore doesn't come back to someone who has left" with scenarios {
+  play(() => {
+    h = home.set_up()
+    h.mom.send(Server.chores.retire(h.dishes))
+    h.mom.send(Server.leaving.move_out(h.ann.id))
+    expect h.mom.send(Server.chores.bring_back(h.dishes)) fails e
+      and e.message.starts_with("Ann has moved out.")
+    h.change_dishes(it => it.owner_id = h.bo.id)
+    h.mom.send(Server.chores.bring_back(h.dishes))
+  })
+}
