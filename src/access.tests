@@ -3,6 +3,7 @@ import server/scenarios
 import ./account { signed_in }
 import ./home
 import ./main { play }
+import ./people { added }
 import ./claims
 import ./challenges
 import ./leaving
@@ -25,6 +26,7 @@ const only_for_parents = """
 // This is called for each of two families, on one server.
 fn set_up_family(name: Str) -> Customer {
   (h, signed_out) = (home.set_up(prefix: name), signed_in("{name}mom@example.com"))
+  dad = added(h.mom, "{name}Dad", :parent)
   expect signed_out.post("/_calls/sign_out", "").status() == 204
   h.ann.client.send(Server.claims.withdraw(h.hand_in(h.ann, 50)))
   h.bo.client.send(Server.claims.accept(h.hand_in(h.ann, 40)))
@@ -38,6 +40,6 @@ fn set_up_family(name: Str) -> Customer {
   Customer {
     people: [h.mom, h.ann.client, h.bo.client],
     refused: [(signed_out, "/_calls/account/me"), (h.ann.client, only_for_parents)],
-    leavers: [(h.cy.client, h.mom.new_call(Server.leaving.move_out(h.cy.id)))],
+    leavers: [(dad.client, h.mom.new_call(Server.leaving.move_out(dad.id)))],
   }
 }

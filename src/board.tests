@@ -9,6 +9,8 @@ test "a child claims their minutes, and a sibling accepts" with scenarios, test_
     (ann, bo, mom) = (h.ann.client.open_tab("/"), h.bo.client.open_tab("/"), h.mom.open_tab("/"))
     expect ann.is_visible("Mom's family · Mar 1 – Mar 7")
     expect bo.count(css(".due")) == 0 and mom.count(css(".due")) == 0
+    expect ann.is_visible("You have 1 chore to claim for.")
+      and bo.is_visible("You're all caught up.")
 
     ann.type("Minutes for Dishes, this week", "121")
     ann.type("Note on Dishes, this week", "Lasagna night")
@@ -21,6 +23,9 @@ test "a child claims their minutes, and a sibling accepts" with scenarios, test_
     expect ann.texts(css("#waiting button")) == ["Withdraw"]
       and mom.texts(css("#waiting button")) == ["Withdraw"]
     expect bo.texts(css("#moves .figure")) == ["45 min"] and bo.is_visible("“Lasagna night”")
+
+    expect bo.is_visible("You have 1 claim to settle.")
+    expect mom.is_visible("The children have 1 claim to settle.")
 
     bo.click("Accept Dishes, this week")
     expect bo.is_visible("Ann gets 45 min for Dishes.")

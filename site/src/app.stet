@@ -6,6 +6,7 @@ import ./layout { Layout }
 import ./account_screen
 import ./chores_screen
 import ./family_screen
+import ./help_screen
 import ./history_screen
 import ./reset_screens
 import ./week_screen

@@ -5,10 +5,10 @@ import widgets/dialog
 import widgets/toasts
 import ../../share/weeks { Week }
 import ../../src/board { Pending }
+import ../../src/claims
 import ./chore_icon { ChoreIcon }
 import ./contest { Choices, Duel }
 import ./words
-import ../../src/claims
 
 pub view ClaimCard(pending: Pending, this_week: Week, on.challenge) {
   live line = pending.line
@@ -27,7 +27,12 @@ pub view ClaimCard(pending: Pending, this_week: Week, on.challenge) {
   action withdraw() {
     skip if running
 
-    detail = "{@line.child.name} can claim again until the week after it is over."
+    detail = if pending.slot.week >= this_week - 1 {
+      "It can be handed in again."
+    } else {
+      "It's too late to hand it in again, so it will earn nothing."
+    }
+
     if await dialog.confirm(
       "Withdraw the claim for {@line.title}?",
       detail: detail,
@@ -37,7 +42,10 @@ pub view ClaimCard(pending: Pending, this_week: Week, on.challenge) {
     }
   }
 
-  <li class="card tile pending color-{@line.child.color.name}">
+  <li
+    class="card tile pending color-{@line.child.color.name}"
+    class.deciding={pending.contest?.may_decide == true}
+  >
     <div class="heading">
       <ChoreIcon kind={@line.kind}/>
       <div><h3>{@line.title}</h3><small>"{@line.child.name}, {@week}"</small></div>

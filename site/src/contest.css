@@ -11,11 +11,12 @@
 .side { display: grid; justify-items: center; gap: 0.4rem }
 .versus { color: var(--muted-foreground); font-weight: 800; font-style: italic }
 
-.choices { display: grid; gap: 0.5rem }
+.choices { display: grid; grid-template-columns: repeat(auto-fit, minmax(min(15rem, 100%), 1fr)); gap: 0.5rem }
 
 .choices button {
   display: grid;
   justify-content: start;
+  align-content: start;
   gap: 0.1rem;
   height: auto;
   padding: 0.6rem 0.85rem;

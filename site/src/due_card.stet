@@ -1,9 +1,9 @@
 // A chore that the viewer has yet to claim for.
 import ../../share/weeks { Week }
 import ../../src/board { Due }
+import ../../src/claims
 import ./chore_icon { ChoreIcon }
 import ./words
-import ../../src/claims
 
 pub view DueCard(due: Due, this_week: Week) {
   live label = "{due.title}, {words.week_name(due.slot.week, this_week)}"

@@ -46,6 +46,7 @@ pub view Shell(children: view()) in Layout {
           <Portrait name={@me.face.name} color={@me.face.color}/>
           <span class="wide-only">{@me.face.name}</span>
         }
+        <menus.MenuLink href="/help">"How it works"</menus.MenuLink>
         <menus.MenuLink href="/account">"Change password"</menus.MenuLink>
         <menus.MenuItem on.click={Server.sign_out("/")}>"Sign out"</menus.MenuItem>
       </menus.Menu>

@@ -1,4 +1,4 @@
-li { flex-wrap: nowrap }
+li { flex-wrap: nowrap; align-items: center }
 li > div { min-width: 0; overflow-wrap: anywhere }
 .earned { font-weight: 800; white-space: nowrap; font-variant-numeric: tabular-nums }
 

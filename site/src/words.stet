@@ -7,9 +7,8 @@ pub fn start_of(week: Week) -> Text { locale.date(weeks.monday(week), :month_and
 
 pub fn weeks_text(count: Int) -> Text { count.with_noun("week", "weeks") }
 
-// From the first week's Monday to the last one's Sunday.
-pub fn span(first: Week, last: Week) -> Text {
-  "{start_of(first)} – {locale.date(weeks.sunday(last), :month_and_day)}"
+pub fn span(week: Week) -> Text {
+  "{start_of(week)} – {locale.date(weeks.sunday(week), :month_and_day)}"
 }
 
 pub fn week_name(week: Week, this_week: Week) -> Text {

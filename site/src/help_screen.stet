@@ -1,0 +1,22 @@
+// The rules of the game, for when there's an argument about them.
+import ./layout { Shell }
+import ./welcome { HowItWorks }
+
+view HelpScreen() at "/help" in Shell {
+  <title>"How it works"</title>
+  <h1>"How it works"</h1>
+  <div class="columns">
+    <div class="card"><HowItWorks/></div>
+    <div class="card stack">
+      <h2>"The small print"</h2>
+      <ul>
+        <li>"Only a brother or sister can answer your claim."</li>
+        <li>"The first answer to a claim is the one that stands."</li>
+        <li>"Minutes only count once their claim is settled."</li>
+        <li>"Forgot to claim? You have until the end of the next week."</li>
+        <li>"If a chore is passed to you, you earn your figure each week, without claiming."</li>
+        <li>"When those weeks are up, the chore is still yours, and you claim for it as usual."</li>
+      </ul>
+    </div>
+  </div>
+}
