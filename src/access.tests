@@ -1,5 +1,7 @@
 import server/access_test { Customer }
-import server/scenarios
+import server/request_search
+import server/scenarios { anonymous }
+import server/two_worlds
 import ./account { signed_in }
 import ./home
 import ./main { play }
@@ -15,6 +17,26 @@ test "each route keeps families apart" with scenarios {
     :shared("/_calls/account/start_family"),
     :shared("/_calls/reset/*"),
   ])
+}
+
+// This plays a scene twice, changing only a claim, and fails if any route then sends an outsider
+// something different.
+test "nobody outside a family can tell what's been claimed in it" with scenarios {
+  set_time_limit(5m)
+  two_worlds.run(play, worlds => {
+    (h, next_door) = (home.set_up(), home.set_up(prefix: "Other"))
+    _ = worlds.secretly_either(
+      owner: h.ann.client,
+      outsiders: [next_door.mom, next_door.bo.client, anonymous()],
+      () => h.ann.client.post_call(Server.claims.hand_in(h.slot(), 40, "Lasagna night")),
+      () => h.ann.client.post_call(Server.claims.hand_in(h.slot(), 90, "Broke a plate")),
+    )
+  })
+}
+
+test "no request breaks a rule or gets a 500" (seed: request_search.Seed) with scenarios {
+  set_time_limit(10m)
+  request_search.run(play, seed, set_up_family)
 }
 
 // What a child may use is listed after `except`, so that a route that's added later is refused too.

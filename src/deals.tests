@@ -1,6 +1,9 @@
+import tasks
 import server/scenarios
 import ./home
+import ./lineup
 import ./main { play }
+import ./standings
 
 test "only its owner passes a chore on, and can't then take the lower figure too" with scenarios {
   play(() => {
@@ -69,5 +72,39 @@ test "a parent's handover waits until a deal is over" with scenarios {
     h.change_dishes(it => it.owner_id = h.cy.id)
     listed = copy h.mom.send(Server.chores.list()).chores[0]
     expect listed.owner.name == "Bo" and listed.handover?.week == home.first_week() + 4
+  })
+}
+
+test "whatever fails while a chore is passed on, the whole deal is saved once" with scenarios {
+  set_time_limit(5m)
+  play(() => {
+    h = home.set_up()
+    home.challenge(h.bo, h.hand_in(h.ann, 40), 30)
+    ann = h.ann.client.with_header("idempotency-key", "pass-1")
+    passing = Server.deals.pass_on(h.offer(30, from: 1))
+    simulate(() => { _ = ann.post_call(passing) })
+
+    ann.send(passing)
+    home.skip_weeks(4)
+    expect h.mom.send(Server.standings.recent(:season)).map(it => "{it.child.name} {it.minutes}")
+      == ["Bo 90", "Ann 40", "Cy 0"]
+  })
+}
+
+test "an owner who makes both choices at once gets just one of them" with scenarios {
+  play(() => {
+    h = home.set_up()
+    home.challenge(h.bo, h.hand_in(h.ann, 40), 30)
+    simulate(only: [], () => {
+      (passed, lowered) = tasks.all(
+        () => h.ann.client.post_call(Server.deals.pass_on(h.offer(30, from: 1))).status() == 200,
+        () => h.ann.client.post_call(Server.challenges.take_lower(h.slot())).status() == 200,
+      )
+
+      week = h.mom.send(Server.lineup.current())
+      expect passed != lowered
+      expect (week.chores[0].earned, week.deals.size)
+        == if passed { (some(40), 1) } else { (some(30), 0) }
+    })
   })
 }

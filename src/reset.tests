@@ -1,7 +1,8 @@
 import test_tabs { open_tab }
-import server/scenarios { anonymous, checkpoint }
+import server/scenarios { anonymous, checkpoint, consistently }
 import ./account { founder, mailed_code, sign_in_by_form }
 import ./main { play }
+import ./people { added }
 
 test "a mailed link replaces a forgotten password, and works once" with scenarios, test_tabs {
   play(() => {
@@ -19,5 +20,18 @@ test "a mailed link replaces a forgotten password, and works once" with scenario
     expect tab.is_visible("Your account")
     expect old_session.send(Server.account.me()) fails e and e.kind is :signed_out
     expect anonymous().send(Server.reset.set_password(code, "a-third-password")) fails _
+  })
+}
+
+test "a username is neither mailed a link nor taken for an address" with scenarios {
+  play(() => {
+    (_, since) = (added(founder("mom"), "Ann"), checkpoint())
+    anonymous().send(Server.reset.send_link("ann-login"))
+    starting = Server.account.start_family("UTC", "Mine", "Zed", "zed", "a-password", none)
+    expect anonymous().send(starting) fails e and e.kind is :invalid
+
+    anonymous().send(Server.reset.send_link("mom@example.com"))
+    _ = mailed_code("mom", since)
+    expect consistently(1m, () => since.outgoing_calls("MAIL").size == 1)
   })
 }
