@@ -162,6 +162,13 @@ pub type ClaimAction = answer | decide | withdraw
 // Returns why the viewer may not do `action` to this claim, or none if they may. The board asks
 // this too, so the page offers only what the server would allow.
 pub fn Viewer.claim_refusal(self, handed_in: Claim, action: ClaimAction) -> Str? {
+  // The rules in state.stet would all hold if everyone were refused, so these say who isn't.
+  claim if action is :answer {
+    (result is none) == (@person.role is :child and handed_in.child != @id)
+  }
+
+  claim if action is :decide { (result is none) == (handed_in.child == @id) }
+
   claim_rules(action, @person.role, is_theirs: handed_in.child == @id)
 }
 

@@ -33,6 +33,16 @@ pub fn Entry.child(self) -> Text {
 
 // The minutes that it pays, or none until it's settled.
 pub fn Entry.earned(self) -> Int? {
+  claim if self is :deal(booked) { result == booked.challenge.minutes }
+
+  // Nobody earns anything on their own say-so, or while a challenge is waiting.
+  claim (result is none) == (self is :claimed(it) and it.stage is :open | :challenged(_))
+
+  // An owner only gets a figure other than their claim by choosing to take it.
+  claim if self is :claimed(it) and result is some(minutes) {
+    minutes == if it.stage is :lowered(challenge) { challenge.minutes } else { it.minutes }
+  }
+
   match self {
     :deal(booked) => booked.challenge.minutes
     :claimed(handed_in) => match handed_in.stage {

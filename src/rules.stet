@@ -1,7 +1,7 @@
 // What the rules in state.stet test. These are written apart from the code that makes the changes,
 // so that one slip can't be in both.
 import server/private_rows { Private }
-import ./chore { Chore }
+import ./chore { Chore, Turn }
 import ./entry { Challenge, Claim, DealWeek, Entry, Stage }
 import ./household { Person, Role }
 import ./state { EntryKey, State }
@@ -148,7 +148,8 @@ fn deal_in(row: Private<Entry>?) -> DealWeek? {
 
 pub fn is_deal(stored: Private<Entry>) -> Bool { inside(stored) is :deal(_) }
 
-// If this change passes a chore on, each of the agreed weeks is booked, and none is in the past.
+// If this change passes a chore on, it goes to the challenger and each of the agreed weeks is
+// booked. None of those is in the past.
 pub fn books_every_week(before: State, after: State, time: Moment, key: EntryKey) -> Bool {
   (family_id, claim_week, chore_id) = key
   some(:passed(challenge, from)) = claim_in(after.entries.get(key))?.stage else return true
@@ -158,7 +159,10 @@ pub fn books_every_week(before: State, after: State, time: Moment, key: EntryKey
     if booked != DealWeek { challenge, claim_week, number: index + 1 } { return false }
   }
 
-  from > claim_week and from >= inside(family).week_at(time)
+  chore = after.chores.get((family_id, chore_id)) else return false
+  from > claim_week
+    and from >= inside(family).week_at(time)
+    and inside(chore).last_turn() == Turn { child: challenge.by, from }
 }
 
 // A week is only booked as one of those that a challenger agreed to, and at their figure.

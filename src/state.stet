@@ -61,6 +61,16 @@ pub State is saved_state.Stored {
     State { families, people, chores, entries } = after
     user = tx.user_id
 
+    rows_stay_home = tx.keeps_rule(
+      "a row is private to the family that it's saved under",
+      families.all_changes(before.families, (id, _, row) => row?.owner == id)
+        and entries.all_changes(
+          before.entries,
+          (key, _, row) => row is none or row?.owner == key.0,
+        ),
+    )
+    proved require rows_stay_home
+
     parents_run_family = tx.keeps_rule(
       "only a parent changes the family or its people",
       families.all_changes(before.families, (id, _, _) => rules.may_run(before, user, id))

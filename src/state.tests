@@ -217,3 +217,24 @@ test "a deal is never changed" {
   expect broken(start, "ann", db => put_entry(edit db, anns_claim(:open), week: 2))
     == "a deal is never changed"
 }
+
+test "passing a chore on gives it to the challenger" {
+  start = with_claim(:challenged(offer()))
+  expect broken(start, "ann", db => {
+    pass_to_bo(edit db)
+    put_dishes(edit db, dishes())
+  }) == "a deal pays the challenger's figure for exactly the agreed weeks"
+}
+
+test "a row is private to the family that it's saved under" {
+  (start, rule) = (two_families(), "a row is private to the family that it's saved under")
+  expect broken(
+    start,
+    "ann",
+    db => db.entries.put(("mom", 0, "dishes"), Private("pat", anns_claim(:open))),
+  ) == rule
+  expect broken(start, "mom", db => db.families.put("mom", Private("pat", Family {
+    name: "Ours",
+    zone: "UTC",
+  }))) == rule
+}
