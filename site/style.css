@@ -49,6 +49,7 @@ button.dare:hover { background: color-mix(in oklab, var(--dare) 88%, black) }
 .tiles:empty { display: none }
 .tile { display: flex; flex-direction: column; gap: 0.75rem; margin: 0; padding: 1rem; overflow-wrap: anywhere }
 .tile > .foot { margin-top: auto }
+.tile > .badge { align-self: start }
 .heading { display: flex; align-items: center; gap: 0.75rem }
 .heading > div { flex: 1; min-width: 0 }
 .heading h3 { margin: 0; font-size: 1.05rem; font-weight: 700 }

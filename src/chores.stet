@@ -28,14 +28,14 @@ fn Setup.details(self) -> Details {
   Details { title: @title, kind: @kind, note: @note, ceiling: @ceiling, deal_length: @deal_length }
 }
 
-pub data Handover { to: Face, week: Week }
+pub data Handover { to: Face, key week: Week }
 
-// `owner` has the chore this week, and `handover` is set if it's going to someone else.
+// `owner` has the chore this week, and `handovers` are its moves after that, in order.
 pub data ListedChore {
   key id: Text,
   setup: Setup,
   owner: Face,
-  handover: Handover?,
+  handovers: List<Handover>,
   is_retired: Bool,
 }
 
@@ -51,19 +51,25 @@ export query list(user: User, db: State, now: Now) -> ChoreList {
 }
 
 fn listed(db: State, viewer: Viewer, id: Str, saved: Chore) -> ListedChore {
-  next = saved.last_turn()
-  owner = saved.owner_in(viewer.this_week) else next.child
+  owner = saved.owner_in(viewer.this_week) else saved.last_turn().child
   ListedChore {
     id,
     setup: Setup.of(saved),
     is_retired: saved.is_retired,
     owner: people.face(db, viewer, owner),
-    handover: if next.child != owner {
-      Handover { to: people.face(db, viewer, next.child), week: next.from }
-    } else {
-      none
-    },
+    handovers: handovers(db, viewer, saved),
   }
+}
+
+fn handovers(db: State, viewer: Viewer, saved: Chore) -> List<Handover> {
+  var found = List<Handover>()
+  for week in viewer.this_week + 1..=saved.last_turn().from {
+    if saved.owner_in(week) is some(next) and saved.owner_in(week - 1) != next {
+      found.push(Handover { to: people.face(db, viewer, next), week })
+    }
+  }
+
+  found
 }
 
 export mutation add(edit db: State, edit tx: Tx, setup: Setup) -> Text {

@@ -1,4 +1,5 @@
 import tasks
+import test_tabs { css }
 import server/scenarios
 import ./home
 import ./lineup
@@ -52,7 +53,7 @@ test "an owner who waits is shown the deal's new start before it's made" with sc
   })
 }
 
-test "a second deal on one chore waits for the first" with scenarios {
+test "a second deal on one chore waits for the first" with scenarios, test_tabs {
   play(() => {
     h = home.set_up()
     home.challenge(h.bo, h.hand_in(h.ann, 40), 30)
@@ -60,6 +61,8 @@ test "a second deal on one chore waits for the first" with scenarios {
     home.challenge(h.cy, h.hand_in(h.ann, 40, week: 1), 20)
     h.pass_on(h.ann, 20, from: 2, week: 1)
     h.pass_on(h.ann, 30, from: 5)
+    expect h.mom.open_tab("/chores").texts(css(".handover"))
+      == ["Goes to Cy on Mar 15.", "Goes to Bo on Apr 5."]
   })
 }
 
@@ -71,7 +74,8 @@ test "a parent's handover waits until a deal is over" with scenarios {
     home.skip_weeks(1)
     h.change_dishes(it => it.owner_id = h.cy.id)
     listed = copy h.mom.send(Server.chores.list()).chores[0]
-    expect listed.owner.name == "Bo" and listed.handover?.week == home.first_week() + 4
+    expect listed.owner.name == "Bo"
+      and listed.handovers.map(it => it.week) == [home.first_week() + 4]
   })
 }
 

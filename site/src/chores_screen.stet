@@ -70,8 +70,10 @@ view ChoreTile(listed: ListedChore, owners: List<Face>, may_manage: Bool) {
       </div>
     </div>
     if not @setup.note.is_empty() { <p class="muted">{@setup.note}</p> }
-    if listed.handover is some(handover) {
-      <p class="handover">"Goes to {handover.to.name} on {words.start_of(handover.week)}."</p>
+    for handover in listed.handovers {
+      <p class="badge warning handover">
+        "Goes to {handover.to.name} on {words.start_of(handover.week)}."
+      </p>
     }
     <div class="row foot">
       <NameTag face={listed.owner}/>
