@@ -144,3 +144,13 @@ test "a claim of one minute can only be accepted" with scenarios, test_tabs {
     expect h.bo.client.open_tab("/").texts(css(".pending button")) == ["Fair enough"]
   })
 }
+
+test "a screen that's left open moves on to the new week" with scenarios, test_tabs {
+  play(() => {
+    h = home.set_up()
+    ann = h.ann.client.open_tab("/")
+    home.skip_weeks(1)
+    wait(11m)
+    expect ann.is_visible("Mom's family · Mar 8 – Mar 14") and ann.is_visible("Last week")
+  })
+}
