@@ -1,4 +1,6 @@
 // Starting a family, signing in, and a person's own account.
+import calls
+import server/account as accounts
 import server/backend { Now, Password, Session, User }
 import server/private_rows { Private }
 import server/saved_state { Draft }
@@ -19,8 +21,11 @@ export query me(user: User, db: State, now: Now) -> Me {
   }
 }
 
-// The page calls this twice: the first call mails a code, and the second brings it. Nobody can join
-// a family by themselves, since a child could then accept their own claims under a second name.
+// The page calls this twice: the first call mails a code, and the second brings it. A server that
+// has no mail skips the code, so that a family can run its own with no settings.
+//
+// Nobody can join a family by themselves, since a child could then accept their own claims under a
+// second name.
 export mutation start_family(
   edit session: Session,
   zone: ZoneName,
@@ -32,6 +37,19 @@ export mutation start_family(
 ) by anyone {
   safe to repeat
 
+  (family, profile) = (Family { name: family_name, zone }, Profile { name, color: :violet })
+  if account_mail.is_off() {
+    if not accounts.is_email(email) {
+      fail calls.invalid("That isn't a valid email address.", field: "email")
+    }
+
+    backend.sign_up(edit session, email, password, database, (Draft { state: db, tx }, _) => {
+      found_family(edit db, tx.user_id, family, profile)
+    })
+
+    return
+  }
+
   account_mail.check_can_send()
   backend.sign_up_with_code(
     edit session,
@@ -39,16 +57,14 @@ export mutation start_family(
     password,
     code,
     database,
-    (Draft { state: db, tx }, _) => {
-      id = tx.user_id
-      if db.people.has(id) { panic("a new account isn't in a family") }
-      db.families.insert(id, Private(id, Family { name: family_name, zone }))
-      db.people.insert(id, Private(id, Person {
-        profile: Profile { name, color: :violet },
-        role: :parent,
-      }))
-    },
+    (Draft { state: db, tx }, _) => { found_family(edit db, tx.user_id, family, profile) },
   )
+}
+
+fn found_family(edit db: State, id: Str, family: Family, profile: Profile) {
+  if db.people.has(id) { panic("a new account isn't in a family") }
+  db.families.insert(id, Private(id, family))
+  db.people.insert(id, Private(id, Person { profile, role: :parent }))
 }
 
 // `login` is an email address or a username.

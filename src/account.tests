@@ -36,14 +36,18 @@ pub fn sign_in_by_form(tab: BrowserTab, login: Str, password: Str) {
   tab.click("Sign in")
 }
 
+fn fill_in_family(tab: BrowserTab) {
+  tab.click("I'm a parent, and new here")
+  tab.type("Email", "mom@example.com")
+  tab.type("What your children call you", "Mom")
+  tab.type("Family name", "The Okafors")
+  tab.type("Password", "a-password")
+}
+
 test "a parent starts a family, and a sign-out clears every tab" with scenarios, test_tabs {
   play(() => {
     (tab, since) = (open_tab("/"), checkpoint())
-    tab.click("I'm a parent, and new here")
-    tab.type("Email", "mom@example.com")
-    tab.type("What your children call you", "Mom")
-    tab.type("Family name", "The Okafors")
-    tab.type("Password", "a-password")
+    fill_in_family(tab)
     tab.click("Start")
     tab.type("Code", mailed_code("mom", since))
     tab.click("Start")
@@ -76,5 +80,18 @@ test "nobody starts a family without the code that was mailed to their address" 
     _ = post_start("ann", none)
     expect post_start("bo", mailed_code("ann", since)).contains("That code is wrong")
     expect anonymous().send(Server.account.sign_in("bo@example.com", "a-password")) fails _
+  })
+}
+
+// In a test, a server with no settings at all prints its mail, so this gives it one but no relay.
+test "a family can be started on a server that has no mail" with scenarios, test_tabs {
+  scenarios.run(main.main, settings: ["MAIL_FROM=app@example.com"], () => {
+    starting = Server.account.start_family("UTC", "Mine", "Zed", "zed", "a-password", none)
+    expect anonymous().send(starting) fails e and e.kind is :invalid
+
+    tab = open_tab("/")
+    fill_in_family(tab)
+    tab.click("Start")
+    expect tab.has_text(css("main"), "The Okafors")
   })
 }

@@ -2,6 +2,7 @@
 // a password.
 import calls
 import logging
+import settings
 import smtp
 import server/email_codes
 import server/jobs
@@ -13,6 +14,12 @@ import ./mail_settings { Mailer }
 // Keeps someone from waiting for a mail that can't come.
 pub fn check_can_send() {
   _ = read_settings() catch _ { fail calls.forbidden("This site can't send email yet.") }
+}
+
+// Whether the server is meant to run without mail. Settings that are there but wrong don't count.
+pub fn is_off() -> Bool {
+  _ = read_settings() catch _ { return not settings.has("SMTP") }
+  false
 }
 
 fn read_settings() -> (Mailer, Href) { (mail_settings.mailer(), mail_settings.site_url()) }
@@ -38,7 +45,7 @@ fn send_code(mailer: Mailer, address: smtp.Address, code: Str) {
 // Sends the links to choose a password until the server stops.
 pub fn send_links<D: members.Database>(database: D) {
   (mailer, site_url) = read_settings() catch e {
-    logging.warn("nobody can start a family or reset a password, since mail can't be sent: {e}")
+    logging.warn("no address can be confirmed or password reset, since mail can't be sent: {e}")
     return
   }
 

@@ -45,7 +45,7 @@ pub EntryIndexes is store.Indexes<EntryKey, Private<Entry>> {
 
 pub const database = saved_state.Database<State>.new()
 
-// Whoever starts a family signs in with an email address that they've shown is theirs. Children may
+// Whoever starts a family signs in with their email address. Children may
 // not have one, so the people whom a parent adds get a username.
 pub const store_options: saved_state.Options = saved_state.Options {
   members: members.Options { token_transport: :cookie, names: :custom },
