@@ -22,8 +22,9 @@ test "a parent adds a chore and gives it to another child" with scenarios, test_
     tab.click("Add")
     expect tab.is_visible("Choose from 1 to 12 weeks.")
     tab.type("Weeks in a deal", "2")
+    tab.type("Ceiling, in minutes", "75")
     tab.click("Add")
-    expect anns_tab.texts(css(".tile .terms")) == ["Up to 120 min · deals last 2 weeks"]
+    expect anns_tab.texts(css(".tile .terms")) == ["Up to 75 min · deals last 2 weeks"]
     expect anns_tab.texts(css(".tile .name")) == ["Ann"]
     expect anns_tab.count(css("main button")) == 0
 
@@ -91,6 +92,7 @@ test "retiring a chore doesn't let a challenger off" with scenarios {
       home.skip_weeks(1)
     }
 
+    _ = h.with_chore("Trash", h.cy).hand_in(h.cy, 10, week: 4)  // Another chore's claim is no bar.
     expect h.bo.client.send(retiring) fails e and e.kind is :forbidden
     h.mom.send(retiring)
   })

@@ -85,3 +85,18 @@ test "someone who was looking at 20 minutes doesn't accept 120" with scenarios {
     expect h.bo.client.send(Server.claims.accept(seen)) fails e and e.code == "changed_elsewhere"
   })
 }
+
+test "a new week can be claimed once it's Monday where the family lives" with scenarios {
+  play(() => {
+    h = home.set_up()
+    settings = h.mom.send(Server.people.overview()).family
+    in_tokyo = people.Settings { ..settings, zone: "Asia/Tokyo" }
+    _ = h.mom.send(Server.people.update_family(calls.Edit.of(settings, in_tokyo)))
+
+    // A scene begins on Monday at 09:00 UTC, and midnight in Tokyo is at 15:00.
+    scenarios.move_clock(24h * 6 + 5h)
+    expect h.hand_in(h.ann, 40, week: 1) fails e and e.kind is :forbidden
+    scenarios.move_clock(1h)
+    _ = h.hand_in(h.ann, 40, week: 1)
+  })
+}

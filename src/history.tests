@@ -13,7 +13,7 @@ test "the history's totals, chart and ledger agree with what happened" with scen
     h.pass_on(h.ann, 25, from: 1)
     h.ann.client.send(Server.claims.accept(trash.hand_in(h.cy, 55)))
     home.skip_weeks(1)
-    _ = trash.hand_in(h.cy, 99, week: 1)
+    h.cy.client.send(Server.claims.hand_in(trash.slot(week: 1), 99, "Bag split"))
 
     tab = h.bo.client.open_tab("/history")
     expect tab.is_visible("Dec 21 – Mar 14, 2027") and not tab.is_visible("Earlier")
@@ -27,7 +27,7 @@ test "the history's totals, chart and ledger agree with what happened" with scen
     expect (tab.attribute(css(".chart li:nth-child(12) .pile"), "style") else "").contains(" 25%")
 
     expect tab.texts(css("tbody td")).chunks(6).map(cells => cells.join("|")) == [
-      "Trash|Mar 8, 2027|Cy|Waiting for an answer|99|",
+      "Trash|Mar 8, 2027|Cy|Waiting for an answer · “Bag split”|99|",
       "Dishes|Mar 8, 2027|Bo|Deal, week 1 of 3||25",
       "Trash|Mar 1, 2027|Cy|Accepted by Ann|55|55",
       "Dishes|Mar 1, 2027|Ann|Passed to Bo at 25 min|45|45",
@@ -41,7 +41,9 @@ test "a week is in exactly one season" with scenarios, test_tabs {
     h.bo.client.send(Server.claims.accept(h.hand_in(h.ann, 10)))
     home.skip_weeks(1)
     h.bo.client.send(Server.claims.accept(h.hand_in(h.ann, 20, week: 1)))
-    home.skip_weeks(11)
+    home.skip_weeks(10)
+    expect not account.signed_in("bo-login").open_tab("/history").is_visible("Earlier")
+    home.skip_weeks(1)
 
     tab = account.signed_in("ann-login").open_tab("/history")
     expect tab.texts(css(".chart .sum")) == ["20"] and not tab.is_visible("Later")

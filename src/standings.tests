@@ -1,5 +1,6 @@
 import test_tabs { css }
 import server/scenarios { TestClient }
+import ./account { signed_in }
 import ./home
 import ./main { play }
 import ./claims
@@ -57,5 +58,20 @@ test "the scoreboard shows each total, its bar and who leads" with scenarios, te
     expect tab.texts(css(".scores .unsettled")) == ["+90 unsettled"]
     expect (tab.attribute(css(".scores li:nth-child(1) .earned"), "style") else "").contains(" 33%")
     expect (tab.attribute(css(".scores li:nth-child(2) .hoped"), "style") else "").contains(" 100%")
+  })
+}
+
+test "the lead is over the runner-up, and the longest period is twelve weeks"
+    with scenarios, test_tabs {
+  play(() => {
+    h = home.set_up()
+    h.bo.client.send(Server.claims.accept(h.hand_in(h.ann, 50)))
+    h.ann.client.send(Server.claims.accept(h.with_chore("Trash", h.bo).hand_in(h.bo, 20)))
+    home.skip_weeks(11)
+    tab = signed_in("cy-login").open_tab("/?period=season")
+    expect tab.is_visible("Ann is carrying the most, by 30 min.")
+    home.skip_weeks(1)
+    tab.reload()
+    expect tab.is_visible("Nobody has earned any minutes yet.")
   })
 }
