@@ -46,6 +46,7 @@ button.dare:hover { background: color-mix(in oklab, var(--dare) 88%, black) }
 
 /* Cards in a grid, each with a heading and a foot. */
 .tiles { display: grid; margin: 0; grid-template-columns: repeat(auto-fill, minmax(min(18rem, 100%), 1fr)); gap: 0.75rem; padding: 0; list-style: none }
+.tiles:has(.pending) { align-items: start }
 .tiles:empty { display: none }
 .tile { display: flex; flex-direction: column; gap: 0.75rem; margin: 0; padding: 1rem; overflow-wrap: anywhere }
 .tile > .foot { margin-top: auto }
