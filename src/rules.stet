@@ -1,5 +1,5 @@
-// What the rules in state.stet test. These are written apart from the code that makes the changes,
-// so that one slip can't be in both.
+// What the rules in state.stet test. These don't use access.stet or the mutations' helpers, so a
+// slip there is caught here. Both sides do share a chore's turns and a family's calendar.
 import server/private_rows { Private }
 import ./chore { Chore, Turn }
 import ./entry { Challenge, Claim, DealWeek, Entry, Stage }
@@ -31,17 +31,24 @@ pub fn may_save_person(db: State, user: Str, id: Str, family: Str) -> Bool {
   has_role(db, user, family, :parent) or (id == user and is_founding(db, user, family))
 }
 
-pub fn keeps_place(was: Private<Person>?, now: Private<Person>?) -> Bool {
-  earlier = was else return true
-  now is some(later) and later.owner == earlier.owner and inside(later).role == inside(earlier).role
+pub fn keeps_place(old_row: Private<Person>?, new_row: Private<Person>?) -> Bool {
+  earlier = old_row else return true
+  new_row is some(later)
+    and later.owner == earlier.owner
+    and inside(later).role == inside(earlier).role
 }
 
 // ## Chores
 
-pub fn goes_to_child(db: State, family: Str, was: Private<Chore>?, now: Private<Chore>?) -> Bool {
-  stored = now else return false
+pub fn goes_to_child(
+  db: State,
+  family: Str,
+  old_row: Private<Chore>?,
+  new_row: Private<Chore>?,
+) -> Bool {
+  stored = new_row else return false
   child = inside(stored).last_turn().child
-  is_same_child = was is some(earlier) and inside(earlier).last_turn().child == child
+  is_same_child = old_row is some(earlier) and inside(earlier).last_turn().child == child
   stored.owner == family and (is_same_child or has_role(db, child, family, :child))
 }
 
@@ -68,10 +75,10 @@ pub fn may_hand_in(
   user: Str,
   time: Moment,
   key: EntryKey,
-  now: Private<Entry>?,
+  new_row: Private<Entry>?,
 ) -> Bool {
   (family_id, week, chore_id) = key
-  handed_in = claim_in(now) else return true
+  handed_in = claim_in(new_row) else return true
   family = db.families.get(family_id) else return false
   chore = db.chores.get((family_id, chore_id)) else return false
   this_week = inside(family).week_at(time)
@@ -88,12 +95,12 @@ pub fn may_answer(
   db: State,
   user: Str,
   key: EntryKey,
-  was: Private<Entry>?,
-  now: Private<Entry>?,
+  old_row: Private<Entry>?,
+  new_row: Private<Entry>?,
 ) -> Bool {
-  later = claim_in(now) else return true
+  later = claim_in(new_row) else return true
   by = answerer(later) else return true
-  if claim_in(was) is some(earlier) and answerer(earlier) == by { return true }
+  if claim_in(old_row) is some(earlier) and answerer(earlier) == by { return true }
   by == user and by != later.child and has_role(db, user, key.0, :child)
 }
 
@@ -101,15 +108,15 @@ pub fn stands(
   db: State,
   user: Str,
   key: EntryKey,
-  was: Private<Entry>?,
-  now: Private<Entry>?,
+  old_row: Private<Entry>?,
+  new_row: Private<Entry>?,
 ) -> Bool {
-  earlier = claim_in(was) else return true
-  if now is none {
+  earlier = claim_in(old_row) else return true
+  if new_row is none {
     return earlier.stage is :open and (earlier.child == user or has_role(db, user, key.0, :parent))
   }
 
-  later = claim_in(now) else return false
+  later = claim_in(new_row) else return false
   later == Claim { ..earlier, stage: later.stage } and follows(earlier.stage, later.stage)
 }
 
@@ -124,18 +131,18 @@ fn follows(earlier: Stage, later: Stage) -> Bool {
 pub fn is_fair_challenge(
   db: State,
   key: EntryKey,
-  was: Private<Entry>?,
-  now: Private<Entry>?,
+  old_row: Private<Entry>?,
+  new_row: Private<Entry>?,
 ) -> Bool {
-  later = claim_in(now) else return true
+  later = claim_in(new_row) else return true
   challenge = challenge_to(later) else return true
-  if claim_in(was) is some(earlier) and challenge_to(earlier) == challenge { return true }
+  if claim_in(old_row) is some(earlier) and challenge_to(earlier) == challenge { return true }
   chore = db.chores.get((key.0, key.2)) else return false
   challenge.minutes < later.minutes and challenge.weeks == inside(chore).details.deal_length
 }
 
-pub fn may_decide(user: Str, was: Private<Entry>) -> Bool {
-  earlier = claim_in(was) else return true
+pub fn may_decide(user: Str, old_row: Private<Entry>) -> Bool {
+  earlier = claim_in(old_row) else return true
   earlier.stage is not :challenged(_) or earlier.child == user
 }
 
@@ -177,13 +184,13 @@ pub fn was_agreed(after: State, key: EntryKey) -> Bool {
 
 // All that has changed about the chore is that it goes to whoever has just been booked for it.
 pub fn is_moved_by_deal(before: State, after: State, key: (Text, Text)) -> Bool {
-  was = before.chores.get(key) else return false
-  now = after.chores.get(key) else return false
-  turn = inside(now).last_turn()
-  var expected = copy inside(was)
+  old_row = before.chores.get(key) else return false
+  new_row = after.chores.get(key) else return false
+  turn = inside(new_row).last_turn()
+  var expected = copy inside(old_row)
   expected.turns.push(turn)
   first_week: EntryKey = (key.0, turn.from, key.1)
-  inside(now) == expected
+  inside(new_row) == expected
     and not before.entries.has(first_week)
     and deal_in(after.entries.get(first_week))?.challenge.by == turn.child
 }

@@ -45,8 +45,8 @@ pub EntryIndexes is store.Indexes<EntryKey, Private<Entry>> {
 
 pub const database = saved_state.Database<State>.new()
 
-// Whoever starts a family signs in with their email address. Children may
-// not have one, so the people whom a parent adds get a username.
+// Whoever starts a family signs in with their email address. Children may not have one, so the
+// people whom a parent adds get a username.
 pub const store_options: saved_state.Options = saved_state.Options {
   members: members.Options { token_transport: :cookie, names: :custom },
 }
@@ -82,7 +82,10 @@ pub State is saved_state.Stored {
 
     roles_are_fixed = tx.keeps_rule(
       "nobody's family or role changes",
-      people.all_changes(before.people, (_, was, now) => rules.keeps_place(was, now)),
+      people.all_changes(
+        before.people,
+        (_, old_row, new_row) => rules.keeps_place(old_row, new_row),
+      ),
     )
     proved require roles_are_fixed
 
@@ -100,15 +103,15 @@ pub State is saved_state.Stored {
       "a chore only goes to one of the family's children",
       chores.all_changes(
         before.chores,
-        (key, was, now) => rules.goes_to_child(before, key.0, was, now),
+        (key, old_row, new_row) => rules.goes_to_child(before, key.0, old_row, new_row),
       ),
     )
     proved require children_have_chores
 
     owners_claim = tx.keeps_rule(
       "only a chore's owner claims for it, in time and up to its ceiling",
-      entries.all_changes(before.entries, (key, was, now) => {
-        was is not none or rules.may_hand_in(before, user, tx.now, key, now)
+      entries.all_changes(before.entries, (key, old_row, new_row) => {
+        old_row is not none or rules.may_hand_in(before, user, tx.now, key, new_row)
       }),
     )
     proved require owners_claim
@@ -117,7 +120,7 @@ pub State is saved_state.Stored {
       "only a brother or sister answers a claim, in their own name",
       entries.all_changes(
         before.entries,
-        (key, was, now) => rules.may_answer(before, user, key, was, now),
+        (key, old_row, new_row) => rules.may_answer(before, user, key, old_row, new_row),
       ),
     )
     proved require siblings_answer
@@ -126,7 +129,7 @@ pub State is saved_state.Stored {
       "a claim's figure and its first answer stand",
       entries.all_changes(
         before.entries,
-        (key, was, now) => rules.stands(before, user, key, was, now),
+        (key, old_row, new_row) => rules.stands(before, user, key, old_row, new_row),
       ),
     )
     proved require answers_stand
@@ -135,14 +138,14 @@ pub State is saved_state.Stored {
       "a challenge names a lower figure, for the weeks that a parent set",
       entries.all_changes(
         before.entries,
-        (key, was, now) => rules.is_fair_challenge(before, key, was, now),
+        (key, old_row, new_row) => rules.is_fair_challenge(before, key, old_row, new_row),
       ),
     )
     proved require challenges_are_lower
 
     owners_decide = tx.keeps_rule(
       "only its owner settles a challenged claim",
-      entries.all_old_rows(before.entries, was => rules.may_decide(user, was)),
+      entries.all_old_rows(before.entries, old_row => rules.may_decide(user, old_row)),
     )
     proved require owners_decide
 
@@ -156,7 +159,7 @@ pub State is saved_state.Stored {
 
     deals_stand = tx.keeps_rule(
       "a deal is never changed",
-      entries.all_old_rows(before.entries, was => not rules.is_deal(was)),
+      entries.all_old_rows(before.entries, old_row => not rules.is_deal(old_row)),
     )
     proved require deals_stand
   }
