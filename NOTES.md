@@ -45,10 +45,14 @@ Claims and challenges:
 - Until it's answered, a claim can be withdrawn by its owner or a parent, and handed in again.
 - A deal begins the week after its claim. If that week is over, already claimed or part of another
   deal, it begins in the first week that's free. The owner is told which before they choose.
+- A challenge can still be passed on after a parent has given the chore to someone else, and the
+  challenger then gets it from them.
+- A deal lasts from 1 to 12 weeks.
 - A deal's minutes count from the Monday of each of its weeks.
 - When a parent gives a chore to another child, they get it from the first week that's free.
 - A chore can't be retired while it has an unsettled claim or an unfinished deal.
 - Someone can't be moved out of the family while they have a chore, an unsettled claim or
-  challenge, or an unfinished deal. Their minutes stay in the ledger.
+  challenge, or an unfinished deal. Their minutes stay in the history.
+- The parent who started the family can't be moved out, and no other parent can set their password.
 - Children who have the same total share a place in the standings.
 - Usernames are shared by all the families on a server, so a parent can tell that one is taken.
