@@ -25,6 +25,10 @@ pub type Entry = claimed(Claim) | deal(DealWeek)
 
 // The child whom it pays.
 pub fn Entry.child(self) -> Text {
+  // The standings and their claims both call this, so only these would notice a mistake in it.
+  claim if self is :claimed(it) { result == it.child }
+  claim if self is :deal(booked) { result == booked.challenge.by }
+
   match self {
     :claimed(handed_in) => handed_in.child
     :deal(booked) => booked.challenge.by
