@@ -29,8 +29,8 @@ export mutation pass_on(edit db: State, edit tx: Tx, seen: Seen<Offer>) {
   from = offer.first_week
 
   chores.give(edit db, owner, slot.chore_id, Turn { child: challenge.by, from })
-  claims.save(edit db, owner, slot, Claim { ..handed_in, stage: :passed(challenge, from) })
   book(edit db.entries, owner.family_id(), slot, challenge, from)
+  claims.save(edit db, owner, slot, Claim { ..handed_in, stage: :passed(challenge, from) })
 }
 
 fn book(edit entries: Entries, family: Str, slot: Slot, challenge: Challenge, from: Week) {

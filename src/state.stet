@@ -149,13 +149,20 @@ pub State is saved_state.Stored {
     )
     proved require owners_decide
 
-    deals_are_exact = tx.keeps_rule(
-      "a deal pays the challenger's figure for exactly the agreed weeks",
-      entries.all_changes(before.entries, (key, _, _) => {
-        rules.books_every_week(before, after, tx.now, key) and rules.was_agreed(after, key)
-      }),
+    deals_are_whole = tx.keeps_rule(
+      "passing a chore on books its challenger, at their figure, for every agreed week",
+      entries.all_changes(
+        before.entries,
+        (key, _, _) => rules.books_every_week(before, after, tx.now, key),
+      ),
     )
-    proved require deals_are_exact
+    proved require deals_are_whole
+
+    deals_are_agreed = tx.keeps_rule(
+      "nobody is booked for a week that they didn't agree to",
+      entries.all_changes(before.entries, (key, _, _) => rules.was_agreed(after, key)),
+    )
+    proved require deals_are_agreed
 
     deals_stand = tx.keeps_rule(
       "a deal is never changed",

@@ -198,9 +198,11 @@ fn pass_to_bo(edit db: State, from: Week = 1, booked: Int = 2, paid: Challenge =
 
 test "a deal pays the challenger's figure for exactly the agreed weeks" {
   start = with_claim(:challenged(offer()))
-  rule = "a deal pays the challenger's figure for exactly the agreed weeks"
+  rule = "passing a chore on books its challenger, at their figure, for every agreed week"
   expect broken(start, "ann", db => pass_to_bo(edit db)) == ""
-  expect broken(start, "ann", db => pass_to_bo(edit db, booked: each(1, 3))) == rule
+  expect broken(start, "ann", db => pass_to_bo(edit db, booked: 1)) == rule
+  expect broken(start, "ann", db => pass_to_bo(edit db, booked: 3))
+    == "nobody is booked for a week that they didn't agree to"
   expect broken(
     start,
     "ann",
@@ -223,7 +225,7 @@ test "passing a chore on gives it to the challenger" {
   expect broken(start, "ann", db => {
     pass_to_bo(edit db)
     put_dishes(edit db, dishes())
-  }) == "a deal pays the challenger's figure for exactly the agreed weeks"
+  }) == "passing a chore on books its challenger, at their figure, for every agreed week"
 }
 
 test "a row is private to the family that it's saved under" {
