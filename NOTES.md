@@ -6,7 +6,7 @@ The brief is silent on these. Each has the answer that the app gives today.
 - **Who agrees the number of weeks?** A parent sets it for each chore. The challenger is shown it,
   and it's fixed when they challenge.
 - **Who has the chore when those weeks are over?** The challenger keeps it, and claims for it like
-  any other chore.
+  any other chore. After two deals, it's whoever it was passed to last.
 - **What stops someone from claiming 5,000 minutes, passing the chore on and keeping them?** Nothing
   in the brief. So a parent gives each chore a ceiling, and no claim may be above it.
 - **What if nobody answers?** A claim or a challenge waits for as long as it takes, and its minutes
@@ -44,12 +44,15 @@ Claims and challenges:
 - The first answer to a claim is the only one, so an accepted claim can't be challenged.
 - Until it's answered, a claim can be withdrawn by its owner or a parent, and handed in again.
 - A deal begins the week after its claim. If that week is over, already claimed or part of another
-  deal, it begins in the first week that's free. The owner is told which before they choose.
+  deal, it begins in the first week that's free. A week is *free* if it has no claim and no deal. A
+  deal's weeks are all in a row, so it skips a free stretch that's too short. The owner is told
+  which week before they choose.
 - A challenge can still be passed on after a parent has given the chore to someone else, and the
   challenger then gets it from them.
 - A deal lasts from 1 to 12 weeks.
 - A deal's minutes count from the Monday of each of its weeks.
-- When a parent gives a chore to another child, they get it from the first week that's free.
+- When a parent gives a chore to another child, they get it from the first week that's free. A deal
+  that's still to come keeps its weeks, and they get the chore back after it.
 - A chore can't be retired while it has an unsettled claim or an unfinished deal.
 - Someone can't be moved out of the family while they have a chore, an unsettled claim or
   challenge, or an unfinished deal. Their minutes stay in the history.

@@ -118,6 +118,12 @@ pub fn Viewer.entries(self, db: State, first: Week, last: Week) -> Map<Slot, Ent
   found
 }
 
+// The weeks in which a chore has a claim or a deal, from `first` on.
+pub fn Viewer.taken_weeks(self, db: State, chore_id: Str, first: Week) -> List<Week> {
+  keys = db.entries.all().under(@family_id()).from((@family_id(), first, "")).keys()
+  keys.filter(key => key.2 == chore_id).map(key => key.1)
+}
+
 // The weeks of the family's deals, from this one on.
 pub fn Viewer.booked_weeks(self, db: State) -> Map<Slot, DealWeek> {
   var found = Map<Slot, DealWeek>()

@@ -48,6 +48,23 @@ pub fn Chore.owner_in(self, week: Week) -> Text? {
 // The newest turn, which may not have begun.
 pub fn Chore.last_turn(self) -> Turn { @turns[@turns.size - 1] }
 
+// Gives the chore to a child from the week of their turn on. Any later weeks that are `taken`, by a
+// claim or a deal, stay with whoever has them.
+pub fn Chore.hand_over(edit self, turn: Turn, taken: [Week]) {
+  was = copy self
+  @turns.push(turn)
+  last_taken = taken.max() else return
+  for week in turn.from + 1..last_taken + 2 {
+    child = if taken.has(week) {
+      was.owner_in(week) else panic("someone has a week that's taken")
+    } else {
+      turn.child
+    }
+
+    if @last_turn().child != child { @turns.push(Turn { child, from: week }) }
+  }
+}
+
 test "a chore belongs to the newest turn that has begun" {
   details = Details { title: "Dishes", kind: :dishes, note: "", ceiling: 90, deal_length: 4 }
   turns: List<Turn> = [
@@ -59,4 +76,16 @@ test "a chore belongs to the newest turn that has begun" {
   dishes = Chore { details, turns }
   expect [9, 10, 11, 12, 99].map(week => dishes.owner_in(week) else "")
     == ["", "ann", "ann", "cy", "cy"]
+}
+
+test "a handover goes round the weeks that are taken" {
+  details = Details { title: "Dishes", kind: :dishes, note: "", ceiling: 90, deal_length: 2 }
+  var dishes = Chore {
+    details,
+    turns: [Turn { child: "ann", from: 0 }, Turn { child: "bo", from: 2 }],
+  }
+
+  dishes.hand_over(Turn { child: "cy", from: 1 }, [2, 3, 5])
+  expect [0, 1, 2, 3, 4, 5, 6, 99].map(week => dishes.owner_in(week) else "")
+    == ["ann", "cy", "bo", "bo", "cy", "bo", "cy", "cy"]
 }

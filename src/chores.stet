@@ -123,7 +123,7 @@ pub fn next_opening(db: State, viewer: Viewer, id: Str, length: Int, after: Week
   claim if succeeds { result >= viewer.this_week }
   claim if succeeds and after is some(week) { result > week }
 
-  var first = max(viewer.this_week, viewer.chore(db, id).last_turn().from)
+  var first = viewer.this_week
   if after is some(week) { first = max(first, week + 1) }
   while not is_free(db, viewer, id, first, length) { first += 1 }
   first
@@ -140,7 +140,7 @@ fn is_free(db: State, viewer: Viewer, chore_id: Str, first: Week, length: Int) -
 pub fn give(edit db: State, viewer: Viewer, id: Str, turn: Turn) {
   viewer.check_is_child(db, turn.child)
   var saved = viewer.chore(db, id)
-  saved.turns.push(turn)
+  saved.hand_over(turn, viewer.taken_weeks(db, id, turn.from))
   save(edit db, viewer, id, saved)
 }
 

@@ -79,6 +79,63 @@ test "a parent's handover waits until a deal is over" with scenarios {
   })
 }
 
+test "a deal begins in a week that a withdrawal has freed" with scenarios {
+  play(() => {
+    h = home.set_up()
+    home.challenge(h.bo, h.hand_in(h.ann, 40), 30)
+    home.skip_weeks(1)
+    again = h.hand_in(h.ann, 40, week: 1)
+    h.change_dishes(it => it.owner_id = h.cy.id)
+    h.ann.client.send(Server.claims.withdraw(again))
+    expect h.owners() == ["Ann", "Cy from 2"]
+    h.pass_on(h.ann, 30, from: 1)
+    expect h.owners() == ["Bo"]
+  })
+}
+
+// Leaves week 2 free, just before Cy's deal for weeks 3 to 5. Bo's challenge from week 0, which is
+// for `length` weeks, is still waiting.
+fn free_week_before_a_deal(length: chore.DealLength) -> home.Home {
+  h = home.set_up()
+  seen = h.hand_in(h.ann, 40)
+  h.change_dishes(it => it.deal_length = length)
+  home.challenge(h.bo, Seen.of(claims.Terms { ..seen.value, deal_length: length }), 30)
+  h.change_dishes(it => it.deal_length = 3)
+  home.skip_weeks(1)
+  home.challenge(h.cy, h.hand_in(h.ann, 40, week: 1), 20)
+  home.skip_weeks(1)
+  again = h.hand_in(h.ann, 40, week: 2)
+  h.pass_on(h.ann, 20, from: 3, week: 1)
+  h.ann.client.send(Server.claims.withdraw(again))
+  h
+}
+
+test "a deal goes before another if it fits, and takes none of its weeks" with scenarios {
+  (length, from, owners) =
+    each((1, 2, "Bo, Cy from 3, Bo from 6"), (2, 6, "Ann, Cy from 3, Bo from 6"))
+
+  play(() => {
+    h = free_week_before_a_deal(length)
+    offer = Offer {
+      slot: h.slot(),
+      minutes: 30,
+      weeks: length,
+      first_week: home.first_week() + from,
+    }
+
+    h.ann.client.send(Server.deals.pass_on(Seen.of(offer)))
+    expect h.owners().join(", ") == owners
+  })
+}
+
+test "a parent's handover takes the free week before a deal, and resumes after it" with scenarios {
+  play(() => {
+    h = free_week_before_a_deal(3)
+    h.change_dishes(it => it.owner_id = h.bo.id)
+    expect h.owners() == ["Bo", "Cy from 3", "Bo from 6"]
+  })
+}
+
 test "whatever fails while a chore is passed on, the whole deal is saved once" with scenarios {
   set_time_limit(5m)
   play(() => {

@@ -5,7 +5,7 @@ import server/scenarios { TestClient, move_clock }
 import ../share/weeks { Week }
 import ./account { founder }
 import ./chore { Minutes, Title }
-import ./chores { Setup }
+import ./chores { ListedChore, Setup }
 import ./claims { Terms }
 import ./challenges
 import ./deals { Offer }
@@ -32,10 +32,14 @@ pub fn Home.with_chore(self, title: Title, owner: Member) -> Home {
   Home { ..self, dishes: add_chore(@mom, title, owner) }
 }
 
+pub fn Home.listed(self) -> ListedChore {
+  @mom.send(Server.chores.list()).chores.first_where(it => it.id == @dishes)
+    else panic("not listed")
+}
+
 // Has Mom edit the dishes.
 pub fn Home.change_dishes(self, change: fn(edit Setup)) {
-  listed = @mom.send(Server.chores.list()).chores.first_where(it => it.id == @dishes)
-    else panic("not listed")
+  listed = @listed()
   var setup = copy listed.setup
   change(edit setup)
   _ = @mom.send(Server.chores.update(@dishes, Edit.of(listed.setup, setup)))
@@ -56,6 +60,12 @@ pub fn Home.slot(self, week: Int = 0) -> Slot {
 pub fn Home.hand_in(self, child: Member, minutes: Minutes, week: Int = 0) -> Seen<Terms> {
   child.client.send(Server.claims.hand_in(@slot(week: week), minutes))
   Seen.of(Terms { slot: @slot(week: week), child: child.id, minutes, note: "", deal_length: 3 })
+}
+
+// Who has the dishes this week, and then each handover, as in "Bo from 2".
+pub fn Home.owners(self) -> List<Text> {
+  listed = @listed()
+  [listed.owner.name] + listed.handovers.map(it => "{it.to.name} from {it.week - first_week()}")
 }
 
 pub fn challenge(sibling: Member, seen: Seen<Terms>, minutes: Minutes) {

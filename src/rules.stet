@@ -1,6 +1,7 @@
 // What the rules in state.stet test. These don't use access.stet or the mutations' helpers, so a
 // slip there is caught here. Both sides do share a chore's turns and a family's calendar.
 import server/private_rows { Private }
+import ../share/weeks { Week }
 import ./chore { Chore, Turn }
 import ./entry { Challenge, Claim, DealWeek, Entry, Stage }
 import ./household { Person, Role }
@@ -50,6 +51,19 @@ pub fn goes_to_child(
   child = inside(stored).last_turn().child
   is_same_child = old_row is some(earlier) and inside(earlier).last_turn().child == child
   stored.owner == family and (is_same_child or has_role(db, child, family, :child))
+}
+
+// From this week on, the chore belongs to its last turn, both before and after the change.
+fn horizon(earlier: Chore, later: Chore) -> Week {
+  max(earlier.last_turn().from, later.last_turn().from)
+}
+
+// The earlier turns are all kept, and no new one begins before `first`.
+fn only_adds_turns(earlier: Chore, later: Chore, first: Week) -> Bool {
+  count = earlier.turns.size
+  count <= later.turns.size
+    and later.turns[..count] == earlier.turns
+    and later.turns[count..].all(turn => turn.from >= first)
 }
 
 // ## Claims
@@ -169,7 +183,8 @@ pub fn books_every_week(before: State, after: State, time: Moment, key: EntryKey
   chore = after.chores.get((family_id, chore_id)) else return false
   from > claim_week
     and from >= inside(family).week_at(time)
-    and inside(chore).last_turn() == Turn { child: challenge.by, from }
+    and inside(chore).owner_in(from) == challenge.by
+    and inside(chore).last_turn().child == challenge.by
 }
 
 // A week is only booked as one of those that a challenger agreed to, and at their figure.
@@ -186,11 +201,20 @@ pub fn was_agreed(after: State, key: EntryKey) -> Bool {
 pub fn is_moved_by_deal(before: State, after: State, key: (Text, Text)) -> Bool {
   old_row = before.chores.get(key) else return false
   new_row = after.chores.get(key) else return false
-  turn = inside(new_row).last_turn()
-  var expected = copy inside(old_row)
-  expected.turns.push(turn)
+  (earlier, later) = (inside(old_row), inside(new_row))
+  turn = later.turns.get(earlier.turns.size) else return false
   first_week: EntryKey = (key.0, turn.from, key.1)
-  inside(new_row) == expected
+  for week in turn.from..horizon(earlier, later) {
+    is_taken = before.entries.has((key.0, week, key.1))
+    if later.owner_in(week) != if is_taken { earlier.owner_in(week) } else { turn.child } {
+      return false
+    }
+  }
+
+  later.details == earlier.details
+    and later.is_retired == earlier.is_retired
+    and only_adds_turns(earlier, later, turn.from)
+    and later.last_turn().child == turn.child
     and not before.entries.has(first_week)
     and deal_in(after.entries.get(first_week))?.challenge.by == turn.child
 }
