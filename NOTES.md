@@ -56,6 +56,9 @@ Claims and challenges:
 - A chore can't be retired while it has an unsettled claim or an unfinished deal.
 - Someone can't be moved out of the family while they have a chore, an unsettled claim or
   challenge, or an unfinished deal. Their minutes stay in the history.
+- A chore that's being handed over is still its owner's until this week's claim is settled or the
+  week ends. An unclaimed chore from last week doesn't keep anyone from being moved out.
+- A retired chore can't be brought back while it would be left with someone who has moved out.
 - The parent who started the family can't be moved out, and no other parent can set their password.
 - Children who have the same total share a place in the standings.
 - Usernames are shared by all the families on a server, so a parent can tell that one is taken.

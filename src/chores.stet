@@ -113,8 +113,21 @@ export mutation retire(edit db: State, edit tx: Tx, id: Text) {
 export mutation bring_back(edit db: State, edit tx: Tx, id: Text) {
   parent = access.parent(db, tx)
   saved = parent.chore(db, id)
-  parent.check_is_child(db, saved.last_turn().child)
+  for child in still_to_do_it(db, parent, id, saved) { parent.check_is_child(db, child) }
   save(edit db, parent, id, Chore { ..saved, is_retired: false })
+}
+
+// The children who have the chore in a week that's still to be claimed, from this one on. That can
+// include someone who is handing it over, if their claim has been withdrawn.
+pub fn still_to_do_it(db: State, viewer: Viewer, id: Str, saved: Chore) -> List<Text> {
+  var children: List<Text> = [saved.last_turn().child]
+  for week in viewer.this_week..saved.last_turn().from {
+    if is_free(db, viewer, id, week, 1) and saved.owner_in(week) is some(child) {
+      children.push(child)
+    }
+  }
+
+  children
 }
 
 // The first week from which someone else could have the chore for `length` weeks. It isn't in the

@@ -4,6 +4,7 @@ import server/backend { Tx }
 import server/members
 import server/private_rows { Private }
 import ./access { Viewer }
+import ./chores
 import ./household { Person }
 import ./state { database, State }
 
@@ -39,8 +40,12 @@ fn unfinished_business(db: State, parent: Viewer, id: Str) -> Str? {
     return "has a deal that has to run its course first."
   }
 
-  if parent.chores(db).any((_, saved) => not saved.is_retired and saved.last_turn().child == id) {
-    return "still has chores. Give them to someone else first."
+  for chore_id, saved in parent.chores(db) {
+    if saved.is_retired { continue }
+    if saved.last_turn().child == id { return "still has chores. Give them to someone else first." }
+    if chores.still_to_do_it(db, parent, chore_id, saved).has(id) {
+      return "has a chore to claim for before it changes hands."
+    }
   }
 
   none

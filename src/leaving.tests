@@ -62,3 +62,43 @@ test "a retired chore doesn't come back to someone who has left" with scenarios 
     h.mom.send(Server.chores.bring_back(h.dishes))
   })
 }
+
+// Ann is left with this week's dishes, unclaimed, though they go to Bo next week.
+fn withdraw_after_handover() -> home.Home {
+  h = home.set_up()
+  seen = h.hand_in(h.ann, 40)
+  h.change_dishes(it => it.owner_id = h.bo.id)
+  h.ann.client.send(Server.claims.withdraw(seen))
+  h
+}
+
+test "a child who still has this week's chore can't be moved out" with scenarios {
+  is_claimed = each(false, true)
+  play(() => {
+    h = withdraw_after_handover()
+    ann_leaves = Server.leaving.move_out(h.ann.id)
+    expect h.mom.send(ann_leaves) fails e
+      and e.message == "Ann has a chore to claim for before it changes hands."
+
+    if is_claimed {
+      h.bo.client.send(Server.claims.accept(h.hand_in(h.ann, 40)))
+    } else {
+      home.skip_weeks(1)
+    }
+
+    h.mom.send(ann_leaves)
+  })
+}
+
+test "a retired chore doesn't come back for a last week with someone who has left" with scenarios {
+  play(() => {
+    h = withdraw_after_handover()
+    h.mom.send(Server.chores.retire(h.dishes))
+    h.mom.send(Server.leaving.move_out(h.ann.id))
+    expect h.mom.send(Server.chores.bring_back(h.dishes)) fails e
+      and e.message.starts_with("Ann has moved out.")
+    h.change_dishes(it => it.owner_id = h.cy.id)
+    h.mom.send(Server.chores.bring_back(h.dishes))
+    expect h.owners() == ["Cy"]
+  })
+}
