@@ -1,151 +1,293 @@
-// Plays generated games on the real server, beside a plain model of the brief. After each move, the
-// two have to agree on whether it was allowed, and on everyone's minutes.
-import calls { Seen }
-import server/scenarios { TestClient }
+// Plays generated games on the real server, beside the model in game_model.tests. After each move,
+// the two have to agree on whether it was allowed, on who has each chore in each week, on when each
+// deal would begin, and on the standings.
+import calls { Edit, Seen }
+import server/scenarios { Reply, TestClient }
 import ./account { signed_in }
 import ./board { Pending }
 import ./challenges
+import ./chores { Setup }
 import ./claims
 import ./deals
-import ./home { Home }
+import ./game_model { Job, Model, Row, child_count }
+import ./home { Home, first_week }
+import ./leaving
 import ./main { play }
-import ./standings
+import ./standings { Period }
+import ./chore
 
-type Child = Int where 0 <= it <= 2
+type Child = Int where 0 <= it < child_count
+type Chore = Int where 0 <= it <= 1
 type Figure = Int where 1 <= it <= 6
+type Length = Int where 1 <= it <= 3
 
-// `pick` chooses one of the claims that aren't settled.
+type Answer = accept | challenge(minutes: Figure) | take_lower | pass_on | withdraw
+
+type ParentMove =
+  | set_terms(Chore, deal_length: Length, is_capped: Bool)
+  | retire(Chore)
+  | bring_back(Chore)
+  | move_out(Child)
+  | move_back(Child)
+
+// `pick` chooses one of the claims that aren't settled, counting back from the newest. A `contest`
+// is a claim and then a challenge to it, so that games have plenty of deals. For the same reason,
+// Mom's `give` and `withdraw` are listed here, where they're drawn more often.
 type Move =
-  | hand_in(is_late: Bool, minutes: Figure)
-  | accept(pick: u8)
-  | challenge(pick: u8, minutes: Figure)
-  | take_lower(pick: u8)
+  | hand_in(Chore, is_late: Bool, minutes: Figure)
+  | contest(Chore, minutes: Figure)
+  | answer(pick: u8, Answer)
   | pass_on(pick: u8)
+  | withdraw(pick: u8)
+  | give(Chore, Child)
+  | by_parent(ParentMove)
   | next_week
 
 const names: List<Text> = ["Ann", "Bo", "Cy"]
-const week_count = 12  // as many as the longest period of the standings
 
-data Unsettled { week: Int, child: Int, minutes: Int, challenger: Int? = none, figure: Int = 0 }
-
-// Each list has an item for each week, with room for deals that run past the end of the game.
-data Model {
-  week: Int = 0,
-  owners: List<Int> = List.filled(60, 0),
-  is_taken: List<Bool> = List.filled(60, false),
-  payments: List<(Int, Int)?> = List.filled(60, none),  // the child and the minutes
-  unsettled: List<Unsettled> = [],
+// `homes` has one for each chore. A child's client stays signed out while they've moved out.
+data Game {
+  model: Model,
+  homes: List<Home>,
+  ids: List<Text>,
+  mom: TestClient,
+  clients: List<TestClient>,
 }
 
-fn Model.hand_in(edit self, child: Int, week: Int, minutes: Int) -> Bool {
-  if week < 0 or @owners[week] != child or @is_taken[week] { return false }
-  @is_taken[week] = true
-  @unsettled.push(Unsettled { week, child, minutes })
-  @unsettled.sort_by(it => it.week)
-  true
-}
-
-fn Model.settle(edit self, at: Int, minutes: Int) {
-  settled = @unsettled.remove(at)
-  @payments[settled.week] = (settled.child, minutes)
-}
-
-fn Model.answer(edit self, child: Int, at: Int, move: Move) -> Bool {
-  target = copy @unsettled[at]
-  may_answer = target.child != child and target.challenger is none
-  may_decide = target.child == child and target.challenger is not none
-  match move {
-    :accept(_) if may_answer => @settle(at, target.minutes)
-    :challenge(_, figure) if may_answer and figure < target.minutes => {
-      @unsettled[at] = Unsettled { ..target, challenger: child, figure }
-    }
-    :take_lower(_) if may_decide => @settle(at, target.figure)
-    :pass_on(_) if may_decide => {
-      @settle(at, target.minutes)
-      @hand_over(target.challenger else panic("it was challenged"), target.figure)
-    }
-    else => return false
-  }
-
-  true
-}
-
-fn Model.hand_over(edit self, child: Int, figure: Int) {
-  from = max(@week, (@is_taken.find_last_where(it => it) else -1) + 1)
-  for week in from..@owners.size { @owners[week] = child }
-  for week in from..from + 3 {
-    @is_taken[week] = true
-    @payments[week] = (child, figure)
+fn Game.new() -> Game {
+  h = home.set_up()
+  Game {
+    model: Model { jobs: [Job.of(0), Job.of(1)] },
+    homes: [h, h.with_chore("Trash", h.bo)],
+    ids: [h.ann.id, h.bo.id, h.cy.id],
+    mom: h.mom,
+    clients: [h.ann.client, h.bo.client, h.cy.client],
   }
 }
 
-fn Model.total(self, child: Int) -> Int {
-  @payments[..@week + 1].sum(paid => if paid is some((to, minutes)) and to == child {
-    minutes
-  } else {
-    0
-  })
-}
-
-// Returns whether the server allowed it.
-fn send_answer(client: TestClient, pending: Pending, move: Move) -> Bool {
-  seen = Seen.of(pending.terms)
-  offer = pending.contest?.offer
-    else deals.Offer { slot: pending.slot, minutes: 1, weeks: 3, first_week: 0 }
-  reply = match move {
-    :challenge(_, figure) => client.post_call(Server.challenges.make(seen, figure))
-    :take_lower(_) => client.post_call(Server.challenges.take_lower(pending.slot))
-    :pass_on(_) => client.post_call(Server.deals.pass_on(Seen.of(offer)))
-    else => client.post_call(Server.claims.accept(seen))
-  }
-
+fn is_allowed(reply: Reply) -> Bool {
   expect reply.status() < 500
   reply.status() == 200
 }
 
-fn make_move(edit model: Model, h: Home, client: TestClient, child: Int, move: Move) {
+// ## Moves
+
+// Every child tries it in turn, from `first`, so that most moves are made by someone.
+fn Game.make(edit self, first: Child, move: Move) {
+  children = [0, 1, 2].map(turn => (first + turn) % child_count)
   match move {
-    :hand_in(is_late, minutes) => {
-      week = model.week - (if is_late { 1 } else { 0 })
-      reply = client.post_call(Server.claims.hand_in(h.slot(week: week), minutes))
-      expect reply.status() == if model.hand_in(child, week, minutes) { 200 } else { 403 }
+    :hand_in(job, is_late, minutes) => {
+      week = @model.week - (if is_late { 1 } else { 0 })
+      for child in children { @hand_in(child, job, week, minutes) }
     }
-    :accept(pick) | :challenge(pick, _) | :take_lower(pick) | :pass_on(pick) => {
-      pending = client.send(Server.board.current()).pending
-      expect pending.size == model.unsettled.size
-      if pending.is_empty() { return }
-      at = Int(pick) % pending.size
-      expect send_answer(client, pending[at], move) == model.answer(child, at, move)
+    :contest(job, minutes) => {
+      @make(first, :hand_in(job, false, 6))
+      pick = @model.unsettled().reversed().find((@model.week, job)) else return
+      @make(first, :answer(u8(pick), :challenge(minutes)))
     }
-    :next_week => {}
+    :answer(pick, answer) => for child in children { @answer(child, pick, answer) }
+    :pass_on(pick) => @make(first, :answer(pick, :pass_on))
+    :withdraw(pick) => @answer(none, pick, :withdraw)
+    :give(job, child) =>
+      expect @update(job, it => it.owner_id = @ids[child]) == @model.give(job, child)
+    :by_parent(parent_move) => @move_as_parent(parent_move)
+    :next_week => {
+      home.skip_weeks(1)
+      @model.week += 1
+
+      // A session only lasts a month.
+      @mom = signed_in("mom@example.com")
+      for child in children { @sign_in(child) }
+    }
   }
 }
 
-fn sign_in_children() -> List<TestClient> { names.map(name => signed_in("{name}-login")) }
+fn Game.sign_in(edit self, child: Int) {
+  if not @model.has_left[child] { @clients[child] = signed_in("{names[child]}-login") }
+}
 
-// Every child tries each move in turn, from `first`, so that most moves are made by someone.
-test "the server agrees with a plain model of the game" (moves: [(Child, Move); 30])
-    with scenarios {
-  set_time_limit(5m)
+fn Game.hand_in(edit self, child: Int, job: Int, week: Int, minutes: Figure) {
+  slot = @homes[job].slot(week: week)
+  expect is_allowed(@clients[child].post_call(Server.claims.hand_in(slot, minutes)))
+    == (not @model.has_left[child] and @model.hand_in(child, job, week, minutes))
+}
+
+// `child` is none for Mom.
+fn Game.answer(edit self, child: Int?, pick: u8, answer: Answer) {
+  waiting = @model.unsettled()
+  if waiting.is_empty() { return }
+  at = waiting.size - 1 - Int(pick) % waiting.size
+  (week, job) = waiting[at]
+  client = if child is some(it) { @clients[it] } else { @mom }
+  reply = send_answer(client, @mom.send(Server.board.current()).pending[at], answer)
+  expect is_allowed(reply) == match (child, answer) {
+    (some(it), _) if @model.has_left[it] => false
+    (_, :withdraw) => @model.withdraw(child, job, week)
+    (none, _) => false
+    (some(it), :accept) => @model.answer(it, job, week, none)
+    (some(it), :challenge(figure)) => @model.answer(it, job, week, figure)
+    (some(it), :take_lower) => @model.decide(it, job, week, false)
+    (some(it), :pass_on) => @model.decide(it, job, week, true)
+  }
+}
+
+fn send_answer(client: TestClient, pending: Pending, answer: Answer) -> Reply {
+  seen = Seen.of(pending.terms)
+  offer = pending.contest?.offer
+    else deals.Offer { slot: pending.slot, minutes: 1, weeks: 3, first_week: 0 }
+  match answer {
+    :accept => client.post_call(Server.claims.accept(seen))
+    :challenge(figure) => client.post_call(Server.challenges.make(seen, figure))
+    :take_lower => client.post_call(Server.challenges.take_lower(pending.slot))
+    :pass_on => client.post_call(Server.deals.pass_on(Seen.of(offer)))
+    :withdraw => client.post_call(Server.claims.withdraw(seen))
+  }
+}
+
+fn Game.move_as_parent(edit self, move: ParentMove) {
+  match move {
+    :set_terms(job, deal_length, is_capped) => {
+      ceiling: chore.Minutes = if is_capped { 5 } else { 120 }
+      expect @update(job, it => it = Setup { ..it, deal_length, ceiling })
+      @model.jobs[job] = Job { ..@model.jobs[job], deal_length, ceiling }
+    }
+    :retire(job) => expect is_allowed(@mom.post_call(Server.chores.retire(@homes[job].dishes)))
+      == @model.retire(job)
+    :bring_back(job) => expect is_allowed(
+      @mom.post_call(Server.chores.bring_back(@homes[job].dishes))
+    ) == @model.bring_back(job)
+    :move_out(child) => expect is_allowed(@mom.post_call(Server.leaving.move_out(@ids[child])))
+      == @model.move_out(child)
+    :move_back(child) => {
+      @mom.send(Server.leaving.move_back(@ids[child]))
+      @model.has_left[child] = false
+      @sign_in(child)
+    }
+  }
+}
+
+// Returns whether the server allowed it.
+fn Game.update(self, job: Int, change: fn(edit Setup)) -> Bool {
+  listed = copy @mom.send(Server.chores.list()).chores[job]
+  var setup = copy listed.setup
+  change(edit setup)
+  is_allowed(@mom.post_call(Server.chores.update(listed.id, Edit.of(listed.setup, setup))))
+}
+
+// ## What the screens show
+
+fn Game.number_of(self, id: Str) -> Int { @ids.find(id) else panic("a stranger") }
+
+fn Game.compare_owners(self) {
+  for job, listed in @mom.send(Server.chores.list()).chores {
+    var owners = List.filled(game_model.week_count, @number_of(listed.owner.id))
+    for it in listed.handovers { owners[it.week - first_week()..].fill(@number_of(it.to.id)) }
+    expect owners[@model.week..] == @model.jobs[job].owners[@model.week..]
+    expect listed.is_retired == @model.jobs[job].is_retired
+  }
+}
+
+fn Game.compare_board(self) {
+  pending = @mom.send(Server.board.current()).pending
+  expect pending.map(it => (it.slot, it.contest.map(contest => contest.offer.first_week)))
+    == @model.unsettled().map(
+      ((week, job)) => (
+        @homes[job].slot(week: week),
+        @model.deal_start(job, week).map(from => first_week() + from),
+      )
+    )
+}
+
+fn Game.compare_standings(self) {
+  for (period, length) in [(Period.week, 1), (Period.month, 4), (Period.season, 12)] {
+    rows = @mom.send(Server.standings.recent(period)).map(it => Row {
+      child: @number_of(it.child.id),
+      minutes: it.minutes,
+      unsettled: it.unsettled,
+      place: it.place,
+    })
+
+    expect rows.sorted_by(row => row.child) == @model.standings(length)
+  }
+}
+
+// ## Games
+
+// Chance seldom gets as far as these, so most games begin with one.
+type Opening = fresh_start | handover_pending | short_gap | fitting_gap | deal_ending | long_ago
+
+fn moves_of(opening: Opening) -> List<Move> {
+  match opening {
+    :fresh_start => []
+
+    // Ann's new claim has put off a handover to Cy, and an older challenge is still waiting.
+    :handover_pending => [
+      :contest(0, 2),
+      :next_week,
+      :hand_in(0, false, 4),
+      :give(0, 2),
+      :withdraw(0),
+    ]
+
+    :short_gap => gap_before_a_deal(2)
+    :fitting_gap => gap_before_a_deal(1)
+
+    // It's the last week of a deal, and each chore then goes to Ann.
+    :deal_ending =>
+      [Move.contest(0, 2), :pass_on(0), :give(0, 0), :give(1, 0)] + List.filled(3, Move.next_week)
+
+    // The first minutes are about to drop out of the longest period.
+    :long_ago => [Move.contest(0, 2), :pass_on(0), :contest(1, 3)] + List.filled(11, Move.next_week)
+  }
+}
+
+// A withdrawal frees the week before a deal, while a challenge for `length` weeks is still waiting.
+fn gap_before_a_deal(length: Length) -> List<Move> {
+  [
+    :by_parent(:set_terms(0, length, false)),
+    :contest(0, 2),
+    :by_parent(:set_terms(0, 3, false)),
+    :next_week,
+    :contest(0, 3),
+    :next_week,
+    :hand_in(0, false, 4),
+    :pass_on(1),
+    :withdraw(0),
+  ]
+}
+
+fn play_game(opening: Opening, moves: [(Child, Move)]) {
   play(() => {
-    h = home.set_up()
-    var model = Model {}, clients = sign_in_children()
+    var game = Game.new()
+
+    // Who goes first changes with the week, so that the challengers differ.
+    for move in moves_of(opening) { game.make(Child(game.model.week * 2 % child_count), move) }
     for (first, move) in moves {
-      if move is :next_week and model.week + 1 < week_count {
-        home.skip_weeks(1)
-        model.week += 1
-        clients = sign_in_children()  // A session only lasts a month.
-      }
-
-      for turn in 0..3 {
-        child = (first + turn) % 3
-        make_move(edit model, h, clients[child], child, move)
-      }
-
-      for standing in clients[0].send(Server.standings.recent(:season)) {
-        expect standing.minutes
-          == model.total(names.find(standing.child.name) else panic("a stranger"))
-      }
+      game.make(first, move)
+      game.compare_owners()
+      game.compare_board()
+      game.compare_standings()
     }
   })
+}
+
+test "the server agrees with a plain model of the game" (
+  opening: Opening,
+  moves: [(Child, Move); 30],
+) with scenarios {
+  set_time_limit(5m)
+  play_game(opening, moves)
+}
+
+test "the two agree on each move that changes hands, straight after each opening" with scenarios {
+  set_time_limit(5m)
+  opening = Opening.all[each(0..Opening.all.size)]
+  move = each(
+    Move.pass_on(0),
+    :give(0, Child(each(0..child_count))),
+    :by_parent(:move_out(Child(each(0..child_count)))),
+    :by_parent(:retire(0)),
+  )
+
+  play_game(opening, [(0, move), (0, :next_week)])
 }

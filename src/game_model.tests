@@ -1,0 +1,181 @@
+// A slow, plain model of the game, written from SPEC.md and NOTES.md. It uses none of the server's
+// code. Children and chores are numbers, weeks count from 0, and each move returns whether it's
+// allowed.
+
+pub const child_count = 3
+
+// This leaves room for deals that run past the end of a game.
+pub const week_count = 100
+
+pub data Bid { by: Int, minutes: Int, weeks: Int }
+
+pub type Cell =
+  | free
+  | open(minutes: Int)
+  | challenged(minutes: Int, bid: Bid)
+  | settled(minutes: Int)
+  | booked(minutes: Int)
+
+// Each list has an item for each week. A week's cell pays that week's owner.
+pub data Job {
+  owners: List<Int>,
+  cells: List<Cell> = List.filled(week_count, Cell.free),
+  ceiling: Int = 120,
+  deal_length: Int = 3,
+  is_retired: Bool = false,
+}
+
+pub fn Job.of(owner: Int) -> Job { Job { owners: List.filled(week_count, owner) } }
+
+// The first week, from `earliest` on, that begins `length` free weeks.
+fn Job.first_free(self, earliest: Int, length: Int) -> Int {
+  var week = earliest
+  while not @cells[week..week + length].all(cell => cell is :free) { week += 1 }
+  week
+}
+
+fn Job.give(edit self, child: Int, from: Int) {
+  for week in from..week_count {
+    if @cells[week] is :free { @owners[week] = child }
+  }
+}
+
+pub data Model {
+  jobs: List<Job>,
+  week: Int = 0,
+  has_left: List<Bool> = List.filled(child_count, false),
+}
+
+// ## The children's moves
+
+// The week and chore of each claim that isn't settled, oldest first.
+pub fn Model.unsettled(self) -> List<(Int, Int)> {
+  var found = List<(Int, Int)>()
+  for week in 0..=@week {
+    for job, it in @jobs {
+      if it.cells[week] is :open(_) | :challenged(_, _) { found.push((week, job)) }
+    }
+  }
+
+  found
+}
+
+pub fn Model.hand_in(edit self, child: Int, job: Int, week: Int, minutes: Int) -> Bool {
+  edit it = @jobs[job]
+  if week < 0 or it.is_retired or it.owners[week] != child { return false }
+  if it.cells[week] is not :free or minutes > it.ceiling { return false }
+  it.cells[week] = :open(minutes)
+  true
+}
+
+// `child` is none for a parent.
+pub fn Model.withdraw(edit self, child: Int?, job: Int, week: Int) -> Bool {
+  edit it = @jobs[job]
+  if it.cells[week] is not :open(_) { return false }
+  if child is not none and child != it.owners[week] { return false }
+  it.cells[week] = :free
+  true
+}
+
+// With no `figure`, this accepts the claim.
+pub fn Model.answer(edit self, child: Int, job: Int, week: Int, figure: Int?) -> Bool {
+  edit it = @jobs[job]
+  :open(claimed) = copy it.cells[week] else return false
+  if it.owners[week] == child { return false }
+  if figure is some(minutes) {
+    if minutes >= claimed { return false }
+    it.cells[week] = :challenged(claimed, Bid { by: child, minutes, weeks: it.deal_length })
+  } else {
+    it.cells[week] = :settled(claimed)
+  }
+
+  true
+}
+
+// When the deal would begin, if the claim for that week has been challenged.
+pub fn Model.deal_start(self, job: Int, week: Int) -> Int? {
+  :challenged(_, bid) = @jobs[job].cells[week] else return none
+  @jobs[job].first_free(max(week + 1, @week), bid.weeks)
+}
+
+pub fn Model.decide(edit self, child: Int, job: Int, week: Int, passes_on: Bool) -> Bool {
+  from = @deal_start(job, week) else return false
+  edit it = @jobs[job]
+  :challenged(claimed, bid) = copy it.cells[week] else return false
+  if it.owners[week] != child { return false }
+  it.cells[week] = :settled(if passes_on { claimed } else { bid.minutes })
+  if passes_on {
+    it.give(bid.by, from)
+    it.cells[from..from + bid.weeks].fill(:booked(bid.minutes))
+  }
+
+  true
+}
+
+// ## A parent's moves
+
+pub fn Model.give(edit self, job: Int, child: Int) -> Bool {
+  if @jobs[job].owners.last() == child { return true }  // That isn't a change.
+  if @has_left[child] { return false }
+  @jobs[job].give(child, @week)
+  true
+}
+
+pub fn Model.retire(edit self, job: Int) -> Bool {
+  if @unsettled().any(it => it.1 == job) { return false }
+  if @jobs[job].cells[@week..].any(cell => cell is :booked(_)) { return false }
+  @jobs[job].is_retired = true
+  true
+}
+
+pub fn Model.bring_back(edit self, job: Int) -> Bool {
+  edit it = @jobs[job]
+  for week in @week..week_count {
+    if it.cells[week] is :free and @has_left[it.owners[week]] { return false }
+  }
+
+  it.is_retired = false
+  true
+}
+
+pub fn Model.move_out(edit self, child: Int) -> Bool {
+  for it in @jobs {
+    for week, cell in it.cells {
+      is_theirs = it.owners[week] == child
+      is_held = match cell {
+        :free => is_theirs and week >= @week and not it.is_retired
+        :open(_) => is_theirs
+        :challenged(_, bid) => is_theirs or bid.by == child
+        :settled(_) => false
+        :booked(_) => is_theirs and week >= @week
+      }
+
+      if is_held { return false }
+    }
+  }
+
+  @has_left[child] = true
+  true
+}
+
+// ## The standings
+
+pub data Row { child: Int, minutes: Int = 0, unsettled: Int = 0, place: Int = 0 }
+
+// The standings for the last `length` weeks, in order of child.
+pub fn Model.standings(self, length: Int) -> List<Row> {
+  var rows = List.filled_by(child_count, child => Row { child })
+  for it in @jobs {
+    for week in max(0, @week - length + 1)..=@week {
+      edit row = rows[it.owners[week]]
+      match it.cells[week] {
+        :free => {}
+        :open(minutes) | :challenged(minutes, _) => row.unsettled += minutes
+        :settled(minutes) | :booked(minutes) => row.minutes += minutes
+      }
+    }
+  }
+
+  rows.retain(row => not @has_left[row.child] or row.minutes + row.unsettled > 0)
+  rows.map(row => Row { ..row, place: 1 + rows.count(other => other.minutes > row.minutes) })
+}
