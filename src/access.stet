@@ -120,7 +120,12 @@ pub fn Viewer.entries(self, db: State, first: Week, last: Week) -> Map<Slot, Ent
 
 // The weeks in which a chore has a claim or a deal, from `first` on.
 pub fn Viewer.taken_weeks(self, db: State, chore_id: Str, first: Week) -> List<Week> {
-  keys = db.entries.all().under(@family_id()).from((@family_id(), first, "")).keys()
+  claim every week: Week {
+    result.has(week)
+      == (week >= first and db.entries.row((@family_id(), week, chore_id)) is not none)
+  }
+
+  keys = state.keys_between(db.entries, @family_id(), first)
   keys.filter(key => key.2 == chore_id).map(key => key.1)
 }
 

@@ -48,13 +48,37 @@ pub fn Chore.owner_in(self, week: Week) -> Text? {
 // The newest turn, which may not have begun.
 pub fn Chore.last_turn(self) -> Turn { @turns[@turns.size - 1] }
 
+// The earlier turns are all kept, and no new one begins before `first`.
+pub fn Chore.adds_turns_to(self, earlier: Chore, first: Week) -> Bool {
+  count = earlier.turns.size
+  count <= @turns.size
+    and @turns[..count] == earlier.turns
+    and @turns[count..].all(turn => turn.from >= first)
+}
+
 // Gives the chore to a child from the week of their turn on. Any later weeks that are `taken`, by a
 // claim or a deal, stay with whoever has them.
 pub fn Chore.hand_over(edit self, turn: Turn, taken: [Week]) {
+  claim @details == old @details and @is_retired == old @is_retired
+  claim @turns.get(old @turns.size) == turn and @last_turn().child == turn.child
+  claim @adds_turns_to(old self, turn.from)
+  claim every week: Week { @owner_in(week) == (old self).owner_after(turn, taken, week) }
+
   was = copy self
   @turns.push(turn)
   last_taken = taken.max() else return
   for week in turn.from + 1..last_taken + 2 {
+    invariant @turns.get(was.turns.size) == turn and @adds_turns_to(was, turn.from)
+    invariant week <= last_taken + 1 or @last_turn().child == turn.child
+    invariant every other: Week {
+      @owner_in(other)
+        == if other >= week {
+          some(@last_turn().child)
+        } else {
+          was.owner_after(turn, taken, other)
+        }
+    }
+
     child = if taken.has(week) {
       was.owner_in(week) else panic("someone has a week that's taken")
     } else {
@@ -62,6 +86,14 @@ pub fn Chore.hand_over(edit self, turn: Turn, taken: [Week]) {
     }
 
     if @last_turn().child != child { @turns.push(Turn { child, from: week }) }
+  }
+}
+
+spec fn Chore.owner_after(self, turn: Turn, taken: [Week], week: Week) -> Text? {
+  if week == turn.from or (week > turn.from and not taken.has(week)) {
+    turn.child
+  } else {
+    @owner_in(week)
   }
 }
 

@@ -151,10 +151,32 @@ fn is_free(db: State, viewer: Viewer, chore_id: Str, first: Week, length: Int) -
 }
 
 pub fn give(edit db: State, viewer: Viewer, id: Str, turn: Turn) {
+  claim identical(db, State { ..old db, chores: db.chores })
+  claim if succeeds { is_handed_over(old db, db, viewer.family_id(), id, turn) }
+
   viewer.check_is_child(db, turn.child)
   var saved = viewer.chore(db, id)
   saved.hand_over(turn, viewer.taken_weeks(db, id, turn.from))
   save(edit db, viewer, id, saved)
+}
+
+// The turn's child has the chore in each of its weeks that was free, and nothing else about any
+// chore has changed.
+pub spec fn is_handed_over(before: State, after: State, family: Str, id: Str, turn: Turn) -> Bool {
+  reader = private_rows.read_as(family)
+  earlier = before.chores.row((family, id))?.read(reader) else return false
+  later = after.chores.row((family, id))?.read(reader) else return false
+  after.chores.differs_only_at(before.chores, (family, id))
+    and later.details == earlier.details
+    and later.is_retired == earlier.is_retired
+    and later.turns.get(earlier.turns.size) == turn
+    and later.last_turn().child == turn.child
+    and later.adds_turns_to(earlier, turn.from)
+    and every week: Week {
+      is_theirs =
+        week == turn.from or (week > turn.from and before.entries.row((family, week, id)) is none)
+      later.owner_in(week) == if is_theirs { some(turn.child) } else { earlier.owner_in(week) }
+    }
 }
 
 fn save(edit db: State, viewer: Viewer, id: Str, take changed: Chore) {

@@ -1,4 +1,6 @@
 // Passing a chore to its challenger.
+part proofs/deals
+
 import calls { Seen }
 import server/backend { Tx }
 import server/private_rows { Private }
@@ -10,6 +12,7 @@ import ./chores
 import ./claims
 import ./entry { Challenge, Claim, DealWeek, Entry, Slot }
 import ./state { Entries, EntryKey, State }
+import ./rules
 
 // The deal that an owner would make by passing the chore on. Its first week moves as time passes
 // and weeks are claimed, so the page sends this back, and nothing is saved if that has happened.
@@ -22,11 +25,39 @@ pub fn Offer.of(db: State, viewer: Viewer, slot: Slot, challenge: Challenge) -> 
 
 // Every week of the deal is saved now, so nothing that happens later can change what it pays.
 export mutation pass_on(edit db: State, edit tx: Tx, seen: Seen<Offer>) {
+  // This changes many rows, so the rules about deals are proved of it a piece at a time. The proofs
+  // for the whole server then only have to quote this, and stay small as rules are added.
+  claim if succeeds { keeps_deal_rules(old db, db, old tx.now) }
+
   (owner, slot) = (access.actor(db, tx), copy seen.value.slot)
   (handed_in, challenge) = challenges.challenged_claim(db, owner, slot)
   offer = Offer.of(db, owner, slot, challenge)
   seen.check_unchanged(offer)
-  from = offer.first_week
+
+  strike(edit db, owner, slot, handed_in, challenge, offer.first_week)
+  proof striking_keeps_rules(
+    old db,
+    db,
+    tx.now,
+    owner.key_of(slot),
+    handed_in,
+    challenge,
+    offer.first_week,
+  )
+}
+
+fn strike(
+  edit db: State,
+  owner: Viewer,
+  slot: Slot,
+  handed_in: Claim,
+  challenge: Challenge,
+  from: Week,
+) {
+  proved require from > slot.week
+  claim if succeeds {
+    is_struck(old db, db, owner.key_of(slot), handed_in, challenge, from)
+  }
 
   chores.give(edit db, owner, slot.chore_id, Turn { child: challenge.by, from })
   book(edit db.entries, owner.family_id(), slot, challenge, from)
@@ -41,29 +72,5 @@ fn book(edit entries: Entries, family: Str, slot: Slot, challenge: Challenge, fr
 
     booked = DealWeek { challenge, claim_week: slot.week, number: index + 1 }
     entries.insert((family, from + index, slot.chore_id), Private(family, Entry.deal(booked)))
-  }
-}
-
-// The deal's first `count` weeks have been added, and nothing else has changed.
-spec fn has_booked(
-  before: Entries,
-  after: Entries,
-  family: Str,
-  slot: Slot,
-  challenge: Challenge,
-  from: Week,
-  count: Int,
-) -> Bool {
-  every key: EntryKey {
-    if key.0 == family and from <= key.1 < from + count and key.2 == slot.chore_id {
-      before.row(key) is none
-        and after.row(key) is some(stored)
-        and stored.read(private_rows.read_as(family)) is some(:deal(booked))
-        and booked.challenge == challenge
-        and booked.claim_week == slot.week
-        and booked.number == key.1 - from + 1
-    } else {
-      identical(after.row(key), before.row(key))
-    }
   }
 }

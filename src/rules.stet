@@ -58,14 +58,6 @@ fn horizon(earlier: Chore, later: Chore) -> Week {
   max(earlier.last_turn().from, later.last_turn().from)
 }
 
-// The earlier turns are all kept, and no new one begins before `first`.
-fn only_adds_turns(earlier: Chore, later: Chore, first: Week) -> Bool {
-  count = earlier.turns.size
-  count <= later.turns.size
-    and later.turns[..count] == earlier.turns
-    and later.turns[count..].all(turn => turn.from >= first)
-}
-
 // ## Claims
 
 fn claim_in(row: Private<Entry>?) -> Claim? {
@@ -213,7 +205,7 @@ pub fn is_moved_by_deal(before: State, after: State, key: (Text, Text)) -> Bool 
 
   later.details == earlier.details
     and later.is_retired == earlier.is_retired
-    and only_adds_turns(earlier, later, turn.from)
+    and later.adds_turns_to(earlier, turn.from)
     and later.last_turn().child == turn.child
     and not before.entries.has(first_week)
     and deal_in(after.entries.get(first_week))?.challenge.by == turn.child

@@ -35,12 +35,38 @@ pub PersonIndexes is store.Indexes<Text, Private<Person>> {
   fn add_keys(edit self, _id: Text, stored: Private<Person>) { @family.add(stored.owner) }
 }
 
-pub data EntryIndexes { unsettled: store.Index<Text> }  // by family
+// `week` is in the same order as the keys. The prover can follow a range of pairs, but not a range
+// of the keys themselves.
+pub data EntryIndexes {
+  unsettled: store.Index<Text>,  // by family
+  week: store.Index<(Text, Week)>,
+}
 
 pub EntryIndexes is store.Indexes<EntryKey, Private<Entry>> {
-  fn add_keys(edit self, _key: EntryKey, stored: Private<Entry>) {
+  fn add_keys(edit self, key: EntryKey, stored: Private<Entry>) {
+    @week.add((key.0, key.1))
     if stored.read_for_index(@unsettled).earned() is none { @unsettled.add(stored.owner) }
   }
+}
+
+// The keys of a family's entries in those weeks, including both, in order of week.
+pub fn keys_between(
+  entries: Entries,
+  family: Str,
+  first: Week,
+  last: Week = Int.max_value(),
+) -> List<EntryKey> {
+  claim every key in result {
+    key.0 == family and first <= key.1 <= last and entries.row(key) is not none
+  }
+
+  claim every key: EntryKey {
+    if key.0 == family and first <= key.1 <= last and entries.row(key) is not none {
+      result.has(key)
+    }
+  }
+
+  entries.all_by(it => it.week).from((family, first)).through((family, last)).keys()
 }
 
 pub const database = saved_state.Database<State>.new()

@@ -1,0 +1,96 @@
+// Why passing a chore on keeps the rules about deals. None of this is compiled.
+part of deals
+
+// The deal's first `count` weeks have been added, and nothing else has changed.
+spec fn has_booked(
+  before: Entries,
+  after: Entries,
+  family: Str,
+  slot: Slot,
+  challenge: Challenge,
+  from: Week,
+  count: Int,
+) -> Bool {
+  every key: EntryKey {
+    if key.0 == family and from <= key.1 < from + count and key.2 == slot.chore_id {
+      before.row(key) is none
+        and after.row(key) is some(stored)
+        and stored.read(private_rows.read_as(family)) is some(:deal(booked))
+        and booked.challenge == challenge
+        and booked.claim_week == slot.week
+        and booked.number == key.1 - from + 1
+    } else {
+      identical(after.row(key), before.row(key))
+    }
+  }
+}
+
+// All that changes when the claim at `key` is passed on.
+spec fn is_struck(
+  before: State,
+  after: State,
+  key: EntryKey,
+  handed_in: Claim,
+  challenge: Challenge,
+  from: Week,
+) -> Bool {
+  (family, claim_week, chore_id) = key
+  reader = private_rows.read_as(family)
+  passed = Claim { ..handed_in, stage: :passed(challenge, from) }
+  from > claim_week
+    and identical(after.families, before.families)
+    and identical(after.people, before.people)
+    and chores.is_handed_over(before, after, family, chore_id, Turn { child: challenge.by, from })
+    and after.entries.row(key)?.read(reader) == some(Entry.claimed(passed))
+    and every other: EntryKey {
+      if other.0 == family and from <= other.1 < from + challenge.weeks and other.2 == chore_id {
+        before.entries.row(other) is none
+          and after.entries.row(other) is some(stored)
+          and stored.read(reader) is some(:deal(booked))
+          and booked.challenge == challenge
+          and booked.claim_week == claim_week
+          and booked.number == other.1 - from + 1
+      } else {
+        other == key or identical(after.entries.row(other), before.entries.row(other))
+      }
+    }
+}
+
+spec fn keeps_deal_rules(before: State, after: State, time: Moment) -> Bool {
+  (every key: EntryKey {
+    if not identical(after.entries.row(key), before.entries.row(key))
+        and rules.books_every_week(before, after, time, key) returns is_kept {
+      is_kept
+    }
+  })
+    and (every key: EntryKey {
+      if not identical(after.entries.row(key), before.entries.row(key))
+          and rules.was_agreed(after, key) returns is_kept {
+        is_kept
+      }
+    })
+    and every key: (Text, Text) {
+      if not identical(after.chores.row(key), before.chores.row(key))
+          and rules.is_moved_by_deal(before, after, key) returns is_kept {
+        is_kept
+      }
+    }
+}
+
+proof fn striking_keeps_rules(
+  before: State,
+  after: State,
+  time: Moment,
+  key: EntryKey,
+  handed_in: Claim,
+  challenge: Challenge,
+  from: Week,
+) {
+  require is_struck(before, after, key, handed_in, challenge, from)
+  require before.families.row(key.0)?.read(private_rows.read_as(key.0)) is some(family)
+    and from >= family.week_at(time)
+  claim keeps_deal_rules(before, after, time)
+
+  prove if rules.books_every_week(before, after, time, key) returns is_kept { is_kept }
+  prove if rules.is_moved_by_deal(before, after, (key.0, key.2)) returns is_kept { is_kept }
+}
