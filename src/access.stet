@@ -19,8 +19,18 @@ pub check Viewer {
   pub readonly this_week: Week,
 }
 
+// The viewer's fields are what's saved about them. Proofs use this, and needn't read `look_up`.
+pub spec fn Viewer.is_from(self, db: State, id: Str, now: Moment) -> Bool {
+  @id == id
+    and identical(@reader, private_rows.read_as(@reader.owner))
+    and identical(db.people.row(id)?.read(@reader), some(@person))
+    and identical(db.families.row(@reader.owner)?.read(@reader), some(@family))
+    and @this_week == @family.week_at(now)
+}
+
 pub fn viewer(db: State, user: User, now: Now) -> Viewer {
   claim if succeeds { db.people.get(user.id)?.owner == result.reader.owner }
+  claim if succeeds { result.is_from(db, user.id, now) }
 
   look_up(db, user.id, now)
 }
@@ -28,12 +38,17 @@ pub fn viewer(db: State, user: User, now: Now) -> Viewer {
 // The caller of a mutation, who is the user that `State.rules` sees.
 pub fn actor(db: State, tx: Tx) -> Viewer {
   claim if succeeds { db.people.get(tx.user_id)?.owner == result.reader.owner }
+  claim if succeeds { result.is_from(db, tx.user_id, tx.now) }
 
   look_up(db, tx.user_id, tx.now)
 }
 
 // The same, for a mutation that only a parent may call.
 pub fn parent(db: State, tx: Tx) -> Viewer {
+  claim if succeeds {
+    result.is_from(db, tx.user_id, tx.now) and result.is_parent()
+  }
+
   caller = actor(db, tx)
   if not caller.is_parent() { fail calls.forbidden("Only a parent can do that.") }
   caller
@@ -54,6 +69,12 @@ pub fn Viewer.is_parent(self) -> Bool { @person.role is :parent }
 // ## People
 
 pub fn Viewer.relative(self, db: State, id: Str) -> Person {
+  claim if succeeds {
+    db.people.row(id) is some(stored)
+      and stored.owner == @family_id()
+      and identical(stored.read(private_rows.read_as(stored.owner)), some(result))
+  }
+
   db.people.get(id)?.read(@reader) else fail calls.not_found("That person isn't in your family.")
 }
 

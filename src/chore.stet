@@ -42,6 +42,14 @@ pub data Chore { details: Details, turns: List<Turn>, is_retired: Bool = false }
 
 // Who has the chore in that week, or none if it hadn't been set up.
 pub fn Chore.owner_in(self, week: Week) -> Text? {
+  // The rules and the mutations both call this, so only these would notice a mistake in it.
+  claim (result is none) == every turn in @turns { turn.from > week }
+  claim every i, turn in @turns {
+    if turn.from <= week and (every later in @turns[i + 1..] { later.from > week }) {
+      result == turn.child
+    }
+  }
+
   @turns.last_where(turn => turn.from <= week)?.child
 }
 
@@ -54,6 +62,12 @@ pub fn Chore.adds_turns_to(self, earlier: Chore, first: Week) -> Bool {
   count <= @turns.size
     and @turns[..count] == earlier.turns
     and @turns[count..].all(turn => turn.from >= first)
+}
+
+// So adding turns can't change who had the chore before they begin.
+pub proof fn earlier_weeks_are_kept(earlier: Chore, later: Chore, first: Week, week: Week) {
+  require later.adds_turns_to(earlier, first), week < first
+  claim later.owner_in(week) == earlier.owner_in(week)
 }
 
 // Gives the chore to a child from the week of their turn on. Any later weeks that are `taken`, by a

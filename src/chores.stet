@@ -1,4 +1,6 @@
 // The list of chores, which a parent sets up.
+part proofs/chores
+
 import calls { Edit }
 import server/backend { Now, Tx, User }
 import server/private_rows { Private }
@@ -76,19 +78,25 @@ export mutation add(edit db: State, edit tx: Tx, setup: Setup) -> Text {
   parent = access.parent(db, tx)
   parent.check_is_child(db, setup.owner_id)
   id = tx.new_id()
+  if db.chores.has((parent.family_id(), id)) { panic("a new id isn't in use") }
   first_turn = Turn { child: setup.owner_id, from: parent.this_week }
   save(edit db, parent, id, Chore { details: setup.details(), turns: [first_turn] })
   id
 }
 
 export mutation update(edit db: State, edit tx: Tx, id: Text, change: Edit<Setup>) -> Setup {
+  claim if succeeds { keeps_turn_rules(old db, db, old tx.now) }
+
   parent = access.parent(db, tx)
   var saved = parent.chore(db, id)
   setup = change.over(Setup.of(saved))
   saved.details = setup.details()
   save(edit db, parent, id, saved)
+  proof same_turns_keep_rules(old db, db, tx.now, parent.family_id(), id)
   if setup.owner_id != saved.last_turn().child {
-    give(edit db, parent, id, Turn { child: setup.owner_id, from: next_opening(db, parent, id, 1) })
+    turn = Turn { child: setup.owner_id, from: next_opening(db, parent, id, 1) }
+    give(edit db, parent, id, turn)
+    proof handover_keeps_rules(old db, db, tx.now, parent.family_id(), id, turn)
   }
 
   setup
@@ -111,10 +119,13 @@ export mutation retire(edit db: State, edit tx: Tx, id: Text) {
 }
 
 export mutation bring_back(edit db: State, edit tx: Tx, id: Text) {
+  claim if succeeds { keeps_turn_rules(old db, db, old tx.now) }
+
   parent = access.parent(db, tx)
   saved = parent.chore(db, id)
   for child in still_to_do_it(db, parent, id, saved) { parent.check_is_child(db, child) }
   save(edit db, parent, id, Chore { ..saved, is_retired: false })
+  proof same_turns_keep_rules(old db, db, tx.now, parent.family_id(), id)
 }
 
 // The children who have the chore in a week that's still to be claimed, from this one on. That can
@@ -133,8 +144,14 @@ pub fn still_to_do_it(db: State, viewer: Viewer, id: Str, saved: Chore) -> List<
 // The first week from which someone else could have the chore for `length` weeks. It isn't in the
 // past, and nobody has claimed or been promised any of them.
 pub fn next_opening(db: State, viewer: Viewer, id: Str, length: Int, after: Week? = none) -> Week {
-  claim if succeeds { result >= viewer.this_week }
-  claim if succeeds and after is some(week) { result > week }
+  spec earliest = if after is some(week) {
+    max(viewer.this_week, week + 1)
+  } else {
+    viewer.this_week
+  }
+
+  claim result >= earliest and is_free(db, viewer, id, result, length)
+  claim every sooner in earliest..result { not is_free(db, viewer, id, sooner, length) }
 
   var first = viewer.this_week
   if after is some(week) { first = max(first, week + 1) }
@@ -143,6 +160,10 @@ pub fn next_opening(db: State, viewer: Viewer, id: Str, length: Int, after: Week
 }
 
 fn is_free(db: State, viewer: Viewer, chore_id: Str, first: Week, length: Int) -> Bool {
+  claim result == every week in first..first + length {
+    db.entries.row((viewer.family_id(), week, chore_id)) is none
+  }
+
   for week in first..first + length {
     if db.entries.has(viewer.key_of(Slot { chore_id, week })) { return false }
   }
@@ -153,6 +174,7 @@ fn is_free(db: State, viewer: Viewer, chore_id: Str, first: Week, length: Int) -
 pub fn give(edit db: State, viewer: Viewer, id: Str, turn: Turn) {
   claim identical(db, State { ..old db, chores: db.chores })
   claim if succeeds { is_handed_over(old db, db, viewer.family_id(), id, turn) }
+  claim if succeeds { has_same_details(old db, db, viewer.family_id(), id) }
 
   viewer.check_is_child(db, turn.child)
   var saved = viewer.chore(db, id)
@@ -160,25 +182,10 @@ pub fn give(edit db: State, viewer: Viewer, id: Str, turn: Turn) {
   save(edit db, viewer, id, saved)
 }
 
-// The turn's child has the chore in each of its weeks that was free, and nothing else about any
-// chore has changed.
-pub spec fn is_handed_over(before: State, after: State, family: Str, id: Str, turn: Turn) -> Bool {
-  reader = private_rows.read_as(family)
-  earlier = before.chores.row((family, id))?.read(reader) else return false
-  later = after.chores.row((family, id))?.read(reader) else return false
-  after.chores.differs_only_at(before.chores, (family, id))
-    and later.details == earlier.details
-    and later.is_retired == earlier.is_retired
-    and later.turns.get(earlier.turns.size) == turn
-    and later.last_turn().child == turn.child
-    and later.adds_turns_to(earlier, turn.from)
-    and every week: Week {
-      is_theirs =
-        week == turn.from or (week > turn.from and before.entries.row((family, week, id)) is none)
-      later.owner_in(week) == if is_theirs { some(turn.child) } else { earlier.owner_in(week) }
-    }
-}
-
 fn save(edit db: State, viewer: Viewer, id: Str, take changed: Chore) {
+  claim identical(db, State { ..old db, chores: db.chores })
+  claim db.chores.differs_only_at((old db).chores, (viewer.family_id(), id))
+  claim identical(saved_chore(db, viewer.family_id(), id), some(old changed))
+
   db.chores.put((viewer.family_id(), id), Private(viewer.family_id(), changed))
 }

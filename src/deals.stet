@@ -28,6 +28,7 @@ export mutation pass_on(edit db: State, edit tx: Tx, seen: Seen<Offer>) {
   // This changes many rows, so the rules about deals are proved of it a piece at a time. The proofs
   // for the whole server then only have to quote this, and stay small as rules are added.
   claim if succeeds { keeps_deal_rules(old db, db, old tx.now) }
+  claim if succeeds { chores.keeps_turn_rules(old db, db, old tx.now) }
 
   (owner, slot) = (access.actor(db, tx), copy seen.value.slot)
   (handed_in, challenge) = challenges.challenged_claim(db, owner, slot)

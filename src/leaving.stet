@@ -2,11 +2,11 @@
 import calls
 import server/backend { Tx }
 import server/members
-import server/private_rows { Private }
 import ./access { Viewer }
 import ./chores
 import ./household { Person }
 import ./state { database, State }
+import ./people
 
 // They can no longer sign in, and what they've earned stays in the history.
 export mutation move_out(edit db: State, edit tx: Tx, id: Text) {
@@ -17,14 +17,14 @@ export mutation move_out(edit db: State, edit tx: Tx, id: Text) {
   }
 
   members.disable(edit tx, id, members.allowed_by_app(), database)
-  db.people.put(id, Private(parent.family_id(), Person { ..person, has_left: true }))
+  people.save(edit db, parent, id, Person { ..person, has_left: true })
 }
 
 export mutation move_back(edit db: State, edit tx: Tx, id: Text) {
   parent = access.parent(db, tx)
   person = parent.managed_relative(db, id)
   members.enable(edit tx, id, members.allowed_by_app(), database)
-  db.people.put(id, Private(parent.family_id(), Person { ..person, has_left: false }))
+  people.save(edit db, parent, id, Person { ..person, has_left: false })
 }
 
 // Leaving mustn't be a way to back out of a challenge, or leave a chore with nobody to do it.

@@ -69,8 +69,18 @@ export mutation update(edit db: State, edit tx: Tx, id: Text, change: Edit<Profi
   parent = access.parent(db, tx)
   var person = parent.relative(db, id)
   person.profile = change.over(person.profile)
-  db.people.put(id, Private(parent.family_id(), person))
+  save(edit db, parent, id, person)
   person.profile
+}
+
+pub fn save(edit db: State, viewer: Viewer, id: Str, person: Person) {
+  claim identical(db, State { ..old db, people: db.people })
+  claim db.people.differs_only_at((old db).people, id)
+  claim db.people.row(id) is some(stored)
+    and stored.owner == viewer.family_id()
+    and identical(stored.read(private_rows.read_as(stored.owner)), some(person))
+
+  db.people.put(id, Private(viewer.family_id(), person))
 }
 
 // A transaction can't hash a password, so these two mutations do that first and return their

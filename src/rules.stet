@@ -5,7 +5,7 @@ import ../share/weeks { Week }
 import ./chore { Chore, Turn }
 import ./entry { Challenge, Claim, DealWeek, Entry, Stage }
 import ./household { Person, Role }
-import ./state { EntryKey, State }
+import ./state { ChoreKey, EntryKey, State }
 
 // Rules see every family's rows. The claim in main.stet keeps any other code from calling this.
 fn inside<T>(stored: Private<T>) -> read T {
@@ -16,6 +16,10 @@ fn inside<T>(stored: Private<T>) -> read T {
 
 pub fn has_role(db: State, user: Str, family: Str, role: Role) -> Bool {
   db.people.get(user) is some(stored) and stored.owner == family and inside(stored).role == role
+}
+
+fn week_at(db: State, family: Str, time: Moment) -> Week? {
+  inside(try db.families.get(family)).week_at(time)
 }
 
 // ## Families and people
@@ -41,16 +45,39 @@ pub fn keeps_place(old_row: Private<Person>?, new_row: Private<Person>?) -> Bool
 
 // ## Chores
 
-pub fn goes_to_child(
-  db: State,
-  family: Str,
-  old_row: Private<Chore>?,
-  new_row: Private<Chore>?,
-) -> Bool {
-  stored = new_row else return false
-  child = inside(stored).last_turn().child
-  is_same_child = old_row is some(earlier) and inside(earlier).last_turn().child == child
-  stored.owner == family and (is_same_child or has_role(db, child, family, :child))
+fn chore_in(db: State, key: ChoreKey) -> Chore? { inside(try db.chores.get(key)) }
+
+// Whoever is given the chore, in any week from this one on, is one of the family's children.
+pub fn goes_to_children(before: State, after: State, time: Moment, key: ChoreKey) -> Bool {
+  later = chore_in(after, key) else return false
+  this_week = week_at(before, key.0, time) else return false
+  if after.chores.get(key)?.owner != key.0 { return false }
+  earlier = chore_in(before, key)
+  if earlier?.turns == later.turns { return true }
+  for week in this_week..=max(this_week, horizon(earlier else later, later)) {
+    owner = later.owner_in(week)
+    if owner == earlier?.owner_in(week) { continue }
+    if not (owner is some(child) and has_role(before, child, key.0, :child)) { return false }
+  }
+
+  true
+}
+
+// chore.stet proves that adding such turns leaves each earlier week with the same child.
+pub fn keeps_past(before: State, after: State, time: Moment, key: ChoreKey) -> Bool {
+  later = chore_in(after, key) else return false
+  this_week = week_at(before, key.0, time) else return false
+  earlier = chore_in(before, key) else return later.turns.all(turn => turn.from >= this_week)
+  later.adds_turns_to(earlier, this_week)
+}
+
+pub fn keeps_taken_weeks(before: State, after: State, time: Moment, key: ChoreKey) -> Bool {
+  earlier = chore_in(before, key) else return true
+  later = chore_in(after, key) else return false
+  this_week = week_at(before, key.0, time) else return false
+  state.keys_between(before.entries, key.0, this_week).all(taken => {
+    taken.2 != key.1 or later.owner_in(taken.1) == earlier.owner_in(taken.1)
+  })
 }
 
 // From this week on, the chore belongs to its last turn, both before and after the change.
@@ -161,22 +188,20 @@ fn deal_in(row: Private<Entry>?) -> DealWeek? {
 
 pub fn is_deal(stored: Private<Entry>) -> Bool { inside(stored) is :deal(_) }
 
-// If this change passes a chore on, it goes to the challenger and each of the agreed weeks is
-// booked. None of those is in the past.
+// If this change passes a chore on, each of the agreed weeks is booked, and the challenger has the
+// chore in them and afterward. None of those is in the past.
 pub fn books_every_week(before: State, after: State, time: Moment, key: EntryKey) -> Bool {
   (family_id, claim_week, chore_id) = key
   some(:passed(challenge, from)) = claim_in(after.entries.get(key))?.stage else return true
-  family = before.families.get(family_id) else return false
+  this_week = week_at(before, family_id, time) else return false
+  chore = chore_in(after, (family_id, chore_id)) else return false
   for index in 0..challenge.weeks {
     booked = deal_in(after.entries.get((family_id, from + index, chore_id)))
     if booked != DealWeek { challenge, claim_week, number: index + 1 } { return false }
+    if chore.owner_in(from + index) != challenge.by { return false }
   }
 
-  chore = after.chores.get((family_id, chore_id)) else return false
-  from > claim_week
-    and from >= inside(family).week_at(time)
-    and inside(chore).owner_in(from) == challenge.by
-    and inside(chore).last_turn().child == challenge.by
+  from > claim_week and from >= this_week and chore.last_turn().child == challenge.by
 }
 
 // A week is only booked as one of those that a challenger agreed to, and at their figure.
@@ -190,10 +215,9 @@ pub fn was_agreed(after: State, key: EntryKey) -> Bool {
 }
 
 // All that has changed about the chore is that it goes to whoever has just been booked for it.
-pub fn is_moved_by_deal(before: State, after: State, key: (Text, Text)) -> Bool {
-  old_row = before.chores.get(key) else return false
-  new_row = after.chores.get(key) else return false
-  (earlier, later) = (inside(old_row), inside(new_row))
+pub fn is_moved_by_deal(before: State, after: State, key: ChoreKey) -> Bool {
+  earlier = chore_in(before, key) else return false
+  later = chore_in(after, key) else return false
   turn = later.turns.get(earlier.turns.size) else return false
   first_week: EntryKey = (key.0, turn.from, key.1)
   for week in turn.from..horizon(earlier, later) {

@@ -22,6 +22,9 @@ pub type State {
   pub entries: Entries = store.Table(),
 }
 
+// The family and the chore's id.
+pub type ChoreKey = (Text, Text)
+
 // The family, the week and the chore's id.
 pub type EntryKey = (Text, Week, Text)
 
@@ -129,7 +132,7 @@ pub State is saved_state.Stored {
       "a chore only goes to one of the family's children",
       chores.all_changes(
         before.chores,
-        (key, old_row, new_row) => rules.goes_to_child(before, key.0, old_row, new_row),
+        (key, _, _) => rules.goes_to_children(before, after, tx.now, key),
       ),
     )
     proved require children_have_chores
@@ -195,5 +198,23 @@ pub State is saved_state.Stored {
       entries.all_old_rows(before.entries, old_row => not rules.is_deal(old_row)),
     )
     proved require deals_stand
+
+    past_is_fixed = tx.keeps_rule(
+      "a past week never changes hands",
+      chores.all_changes(
+        before.chores,
+        (key, _, _) => rules.keeps_past(before, after, tx.now, key),
+      ),
+    )
+    proved require past_is_fixed
+
+    taken_weeks_stay = tx.keeps_rule(
+      "a week that has a claim or a deal never changes hands",
+      chores.all_changes(
+        before.chores,
+        (key, _, _) => rules.keeps_taken_weeks(before, after, tx.now, key),
+      ),
+    )
+    proved require taken_weeks_stay
   }
 }

@@ -17,7 +17,8 @@ fn two_families() -> State {
   db
 }
 
-fn dishes(owner: Str = "ann") -> Chore {
+// Ann has had the dishes since week -5, and then come these turns.
+fn dishes(turns: [(Text, Week)] = []) -> Chore {
   Chore {
     details: chore.Details {
       title: "Dishes",
@@ -26,7 +27,8 @@ fn dishes(owner: Str = "ann") -> Chore {
       ceiling: 90,
       deal_length: 2,
     },
-    turns: [chore.Turn { child: owner, from: -5 }],
+    turns: [chore.Turn { child: "ann", from: -5 }]
+      + turns.map(((child, from)) => chore.Turn { child, from }),
   }
 }
 
@@ -91,15 +93,46 @@ test "nobody's family or role changes" {
 
 test "only a parent or a deal changes a chore" {
   (start, rule) = (two_families(), "only a parent or a deal changes a chore")
-  expect broken(start, "mom", db => put_dishes(edit db, dishes(owner: "bo"))) == ""
-  expect broken(start, each("ann", "bo", "pat"), db => put_dishes(edit db, dishes(owner: "bo")))
-    == rule
+  to_bo = dishes(turns: [("bo", 0)])
+  expect broken(start, "mom", db => put_dishes(edit db, to_bo)) == ""
+  expect broken(start, each("ann", "bo", "pat"), db => put_dishes(edit db, to_bo)) == rule
 }
 
 test "a chore only goes to one of the family's children" {
   (start, rule) = (two_families(), "a chore only goes to one of the family's children")
-  expect broken(start, "mom", db => put_dishes(edit db, dishes(owner: each("mom", "zed", "di"))))
+  other: Text = each("mom", "zed", "di")
+  expect broken(start, "mom", db => put_dishes(edit db, dishes(turns: [(other, 0)]))) == rule
+  expect broken(start, "mom", db => put_dishes(edit db, dishes(turns: [(other, 3), ("ann", 4)])))
     == rule
+  expect broken(start, "mom", db => db.chores.remove(("mom", "dishes"))) == rule
+}
+
+test "a past week never changes hands" {
+  (start, rule) = (two_families(), "a past week never changes hands")
+  expect broken(start, "mom", db => put_dishes(edit db, dishes(turns: [("bo", -1)]))) == rule
+
+  rewritten = each(chore.Turn { child: "bo", from: -5 }, chore.Turn { child: "ann", from: 0 })
+  expect broken(start, "mom", db => put_dishes(edit db, Chore { ..dishes(), turns: [rewritten] }))
+    == rule
+
+  // Nor is a new chore set up in the past.
+  (from, outcome) = each((0, ""), (-1, rule))
+  trash = Chore { ..dishes(), turns: [chore.Turn { child: "bo", from }] }
+  expect broken(start, "mom", db => db.chores.put(("mom", "trash"), Private("mom", trash)))
+    == outcome
+}
+
+test "a week that has a claim or a deal never changes hands" {
+  rule = "a week that has a claim or a deal never changes hands"
+  claimed = with_claim(each(Stage.open, :accepted("bo")))
+  expect broken(claimed, "mom", db => put_dishes(edit db, dishes(turns: [("cy", 1)]))) == ""
+  expect broken(claimed, "mom", db => put_dishes(edit db, dishes(turns: [("cy", 0)]))) == rule
+
+  var passed = two_families()
+  pass_to_bo(edit passed)
+  (from, outcome) = each((1, rule), (2, rule), (3, ""))
+  expect broken(passed, "mom", db => put_dishes(edit db, dishes(turns: [("bo", 1), ("cy", from)])))
+    == outcome
 }
 
 test "only a chore's owner claims for it, in time and up to its ceiling" {
@@ -191,9 +224,7 @@ fn pass_to_bo(edit db: State, from: Week = 1, booked: Int = 2, paid: Challenge =
     )
   }
 
-  var moved = dishes()
-  moved.turns.push(chore.Turn { child: paid.by, from })
-  put_dishes(edit db, moved)
+  put_dishes(edit db, dishes(turns: [(paid.by, from)]))
 }
 
 test "a deal pays the challenger's figure for exactly the agreed weeks" {
@@ -226,6 +257,23 @@ test "passing a chore on gives it to the challenger" {
     pass_to_bo(edit db)
     put_dishes(edit db, dishes())
   }) == "passing a chore on books its challenger, at their figure, for every agreed week"
+}
+
+test "a deal moves the chore to nobody but its challenger, and changes nothing else about it" {
+  start = with_claim(:challenged(offer()))
+  var longer = dishes(turns: [("bo", 1)])
+  longer.details.deal_length = 12
+  changed = each(
+    longer,
+    dishes(turns: [("bo", 1), ("ann", 2), ("bo", 3)]),
+    dishes(turns: [("bo", 1), ("cy", 5), ("bo", 6)]),
+    dishes(turns: [("bo", 1), ("ann", 3)]),
+  )
+
+  expect broken(start, "ann", db => {
+    pass_to_bo(edit db)
+    put_dishes(edit db, changed)
+  }) == "only a parent or a deal changes a chore"
 }
 
 test "a row is private to the family that it's saved under" {

@@ -41,6 +41,7 @@ spec fn is_struck(
     and identical(after.families, before.families)
     and identical(after.people, before.people)
     and chores.is_handed_over(before, after, family, chore_id, Turn { child: challenge.by, from })
+    and chores.has_same_details(before, after, family, chore_id)
     and after.entries.row(key)?.read(reader) == some(Entry.claimed(passed))
     and every other: EntryKey {
       if other.0 == family and from <= other.1 < from + challenge.weeks and other.2 == chore_id {
@@ -58,19 +59,13 @@ spec fn is_struck(
 
 spec fn keeps_deal_rules(before: State, after: State, time: Moment) -> Bool {
   (every key: EntryKey {
-    if not identical(after.entries.row(key), before.entries.row(key))
-        and rules.books_every_week(before, after, time, key) returns is_kept {
-      is_kept
+    if not identical(after.entries.row(key), before.entries.row(key)) {
+      (if rules.books_every_week(before, after, time, key) returns is_kept { is_kept })
+        and (if rules.was_agreed(after, key) returns is_kept { is_kept })
     }
   })
-    and (every key: EntryKey {
-      if not identical(after.entries.row(key), before.entries.row(key))
-          and rules.was_agreed(after, key) returns is_kept {
-        is_kept
-      }
-    })
-    and every key: (Text, Text) {
-      if not identical(after.chores.row(key), before.chores.row(key))
+    and every key: state.ChoreKey {
+      if chores.has_changed(before, after, key)
           and rules.is_moved_by_deal(before, after, key) returns is_kept {
         is_kept
       }
@@ -89,8 +84,9 @@ proof fn striking_keeps_rules(
   require is_struck(before, after, key, handed_in, challenge, from)
   require before.families.row(key.0)?.read(private_rows.read_as(key.0)) is some(family)
     and from >= family.week_at(time)
-  claim keeps_deal_rules(before, after, time)
+  claim keeps_deal_rules(before, after, time) and chores.keeps_turn_rules(before, after, time)
 
+  chores.handover_keeps_rules(before, after, time, key.0, key.2, Turn { child: challenge.by, from })
   prove if rules.books_every_week(before, after, time, key) returns is_kept { is_kept }
   prove if rules.is_moved_by_deal(before, after, (key.0, key.2)) returns is_kept { is_kept }
 }
