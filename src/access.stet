@@ -124,6 +124,14 @@ pub fn Viewer.chores(self, db: State) -> Map<Text, Chore> {
 
 pub fn Viewer.key_of(self, slot: Slot) -> EntryKey { (@family_id(), slot.week, slot.chore_id) }
 
+// The row that saves this claim for the viewer's family.
+pub fn Viewer.row_for(self, handed_in: Claim) -> Private<Entry> {
+  claim result.owner == @family_id()
+  claim identical(result.read(private_rows.read_as(result.owner)), some(Entry.claimed(handed_in)))
+
+  Private(@family_id(), Entry.claimed(handed_in))
+}
+
 pub fn Viewer.entry(self, db: State, slot: Slot) -> Entry? {
   db.entries.get(@key_of(slot))?.read(@reader)
 }

@@ -150,8 +150,7 @@ pub fn next_opening(db: State, viewer: Viewer, id: Str, length: Int, after: Week
     viewer.this_week
   }
 
-  claim result >= earliest and is_free(db, viewer, id, result, length)
-  claim every sooner in earliest..result { not is_free(db, viewer, id, sooner, length) }
+  claim is_first_opening(db, viewer.family_id(), id, earliest, length, result)
 
   var first = viewer.this_week
   if after is some(week) { first = max(first, week + 1) }
@@ -160,9 +159,7 @@ pub fn next_opening(db: State, viewer: Viewer, id: Str, length: Int, after: Week
 }
 
 fn is_free(db: State, viewer: Viewer, chore_id: Str, first: Week, length: Int) -> Bool {
-  claim result == every week in first..first + length {
-    db.entries.row((viewer.family_id(), week, chore_id)) is none
-  }
+  claim result == are_free(db, viewer.family_id(), chore_id, first, length)
 
   for week in first..first + length {
     if db.entries.has(viewer.key_of(Slot { chore_id, week })) { return false }

@@ -1,7 +1,6 @@
 // Handing in a claim, withdrawing it and accepting it.
 import calls { Seen }
 import server/backend { Tx }
-import server/private_rows { Private }
 import ./access { Viewer }
 import ./chore { Chore, Minutes, Note }
 import ./entry { Claim, Entry, Slot }
@@ -34,7 +33,7 @@ export mutation hand_in(
   }
 
   handed_in = Claim { child: child.id, minutes, note }
-  db.entries.insert(child.key_of(slot), Private(child.family_id(), Entry.claimed(handed_in)))
+  db.entries.insert(child.key_of(slot), child.row_for(handed_in))
 }
 
 export mutation withdraw(edit db: State, edit tx: Tx, seen: Seen<Terms>) {
@@ -72,6 +71,6 @@ pub fn open_claim(
   handed_in
 }
 
-pub fn save(edit db: State, viewer: Viewer, slot: Slot, take changed: Claim) {
-  db.entries.put(viewer.key_of(slot), Private(viewer.family_id(), Entry.claimed(changed)))
+pub fn save(edit db: State, viewer: Viewer, slot: Slot, changed: Claim) {
+  db.entries.put(viewer.key_of(slot), viewer.row_for(changed))
 }

@@ -204,6 +204,29 @@ pub fn books_every_week(before: State, after: State, time: Moment, key: EntryKey
   from > claim_week and from >= this_week and chore.last_turn().child == challenge.by
 }
 
+// If this change passes a chore on, each earlier start would have run into a claim or another deal.
+pub fn begins_promptly(before: State, after: State, time: Moment, key: EntryKey) -> Bool {
+  (family_id, claim_week, chore_id) = key
+  some(:passed(challenge, from)) = claim_in(after.entries.get(key))?.stage else return true
+  this_week = week_at(before, family_id, time) else return false
+  for start in max(this_week, claim_week + 1)..from {
+    if not has_entry_in(before, (family_id, chore_id), start, challenge.weeks) { return false }
+  }
+
+  true
+}
+
+fn has_entry_in(db: State, key: ChoreKey, first: Week, count: Int) -> Bool {
+  claim result
+    == any week in first..first + count { db.entries.row((key.0, week, key.1)) is not none }
+
+  for week in first..first + count {
+    if db.entries.has((key.0, week, key.1)) { return true }
+  }
+
+  false
+}
+
 // A week is only booked as one of those that a challenger agreed to, and at their figure.
 pub fn was_agreed(after: State, key: EntryKey) -> Bool {
   (family_id, week, chore_id) = key

@@ -193,6 +193,15 @@ pub State is saved_state.Stored {
     )
     proved require deals_are_agreed
 
+    deals_are_prompt = tx.keeps_rule(
+      "a deal begins as soon as its weeks are free",
+      entries.all_changes(
+        before.entries,
+        (key, _, _) => rules.begins_promptly(before, after, tx.now, key),
+      ),
+    )
+    proved require deals_are_prompt
+
     deals_stand = tx.keeps_rule(
       "a deal is never changed",
       entries.all_old_rows(before.entries, old_row => not rules.is_deal(old_row)),

@@ -242,6 +242,17 @@ test "a deal pays the challenger's figure for exactly the agreed weeks" {
   expect broken(start, "ann", db => pass_to_bo(edit db, from: -3)) == rule
 }
 
+test "a deal begins as soon as its weeks are free" {
+  rule = "a deal begins as soon as its weeks are free"
+  var start = with_claim(:challenged(offer()))
+  expect broken(start, "ann", db => pass_to_bo(edit db, from: each(2, 53))) == rule
+
+  // This leaves week 1 free, which is too short for Bo's two weeks.
+  put_entry(edit start, anns_claim(:open), week: 2)
+  expect broken(start, "ann", db => pass_to_bo(edit db, from: 3)) == ""
+  expect broken(start, "ann", db => pass_to_bo(edit db, from: 4)) == rule
+}
+
 test "a deal is never changed" {
   var start = two_families()
   pass_to_bo(edit start)

@@ -7,6 +7,26 @@ spec fn saved_chore(db: State, family: Str, id: Str) -> Chore? {
   db.chores.row((family, id))?.read(private_rows.read_as(family))
 }
 
+pub spec fn are_free(db: State, family: Str, id: Str, first: Int, length: Int) -> Bool {
+  every week: Week {
+    if first <= week < first + length { db.entries.row((family, week, id)) is none }
+  }
+}
+
+// The chore has `length` free weeks from `first`, and not from any sooner week since `earliest`.
+pub spec fn is_first_opening(
+  db: State,
+  family: Str,
+  id: Str,
+  earliest: Int,
+  length: Int,
+  first: Int,
+) -> Bool {
+  first >= earliest
+    and are_free(db, family, id, first, length)
+    and every sooner in earliest..first { not are_free(db, family, id, sooner, length) }
+}
+
 // The turn's child has the chore from its first week, and in each later one that was free. No other
 // week has changed hands, and no other chore has changed.
 pub spec fn is_handed_over(before: State, after: State, family: Str, id: Str, turn: Turn) -> Bool {

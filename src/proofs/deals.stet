@@ -61,6 +61,7 @@ spec fn keeps_deal_rules(before: State, after: State, time: Moment) -> Bool {
   (every key: EntryKey {
     if not identical(after.entries.row(key), before.entries.row(key)) {
       (if rules.books_every_week(before, after, time, key) returns is_kept { is_kept })
+        and (if rules.begins_promptly(before, after, time, key) returns is_kept { is_kept })
         and (if rules.was_agreed(after, key) returns is_kept { is_kept })
     }
   })
@@ -83,10 +84,18 @@ proof fn striking_keeps_rules(
 ) {
   require is_struck(before, after, key, handed_in, challenge, from)
   require before.families.row(key.0)?.read(private_rows.read_as(key.0)) is some(family)
-    and from >= family.week_at(time)
+    and chores.is_first_opening(
+      before,
+      key.0,
+      key.2,
+      max(family.week_at(time), key.1 + 1),
+      challenge.weeks,
+      from,
+    )
   claim keeps_deal_rules(before, after, time) and chores.keeps_turn_rules(before, after, time)
 
   chores.handover_keeps_rules(before, after, time, key.0, key.2, Turn { child: challenge.by, from })
   prove if rules.books_every_week(before, after, time, key) returns is_kept { is_kept }
+  prove if rules.begins_promptly(before, after, time, key) returns is_kept { is_kept }
   prove if rules.is_moved_by_deal(before, after, (key.0, key.2)) returns is_kept { is_kept }
 }
