@@ -9,9 +9,6 @@ const days_from_monday = 3
 
 pub fn containing(day: time.Date) -> Week { (day.day_number() + days_from_monday).floor_div(7) }
 
-// The last whole week that has dates.
-pub const last: Week = containing(time.Date.of(9999, 12, 24) else panic("that's a date"))
-
 pub fn monday(week: Week) -> time.Date { time.Date.from_day_number(week * 7 - days_from_monday) }
 
 pub fn sunday(week: Week) -> time.Date {

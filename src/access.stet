@@ -138,10 +138,19 @@ pub fn Viewer.entry(self, db: State, slot: Slot) -> Entry? {
 
 // The family's entries for those weeks, including both, in order of week.
 pub fn Viewer.entries(self, db: State, first: Week, last: Week) -> Map<Slot, Entry> {
+  claim every slot: Slot {
+    identical(result.get(slot), if first <= slot.week <= last { @entry(db, slot) } else { none })
+  }
+
   var found = Map<Slot, Entry>()
-  for row in db.entries.all().from((@family_id(), first, "")).before((@family_id(), last + 1, "")) {
-    (_, week, chore_id) = row.key()
-    if row.value().read(@reader) is some(saved) { found[Slot { chore_id, week }] = saved }
+  keys = state.keys_between(db.entries, @family_id(), first, last: last)
+  for done, (_, week, chore_id) in keys {
+    invariant every it: Slot {
+      identical(found.get(it), if keys[..done].has(@key_of(it)) { @entry(db, it) } else { none })
+    }
+
+    slot = Slot { chore_id, week }
+    if @entry(db, slot) is some(saved) { found[slot] = saved }
   }
 
   found
@@ -160,8 +169,14 @@ pub fn Viewer.taken_weeks(self, db: State, chore_id: Str, first: Week) -> List<W
 
 // The weeks of the family's deals, from this one on.
 pub fn Viewer.booked_weeks(self, db: State) -> Map<Slot, DealWeek> {
+  claim every slot: Slot {
+    if slot.week >= @this_week and @entry(db, slot) is some(:deal(booked)) {
+      result.get(slot) == booked
+    }
+  }
+
   var found = Map<Slot, DealWeek>()
-  for slot, saved in @entries(db, @this_week, weeks.last) {
+  for slot, saved in @entries(db, @this_week, Int.max_value()) {
     if saved is :deal(booked) { found[slot] = booked }
   }
 
@@ -170,13 +185,36 @@ pub fn Viewer.booked_weeks(self, db: State) -> Map<Slot, DealWeek> {
 
 // The family's claims that are waiting for an answer or for their owner's choice, oldest first.
 pub fn Viewer.unsettled(self, db: State) -> Map<Slot, Claim> {
+  claim every slot: Slot {
+    if @entry(db, slot) is some(:claimed(handed_in)) and handed_in.stage is :open | :challenged(_) {
+      result.get(slot) == handed_in
+    }
+  }
+
   var found = Map<Slot, Claim>()
-  for (_, week, chore_id) in db.entries.all_with_key(it => it.unsettled, @family_id()).keys() {
+  keys = state.unsettled_keys(db.entries, @family_id())
+  for done, (_, week, chore_id) in keys {
+    invariant every it: Slot {
+      if keys[..done].has(@key_of(it)) and @entry(db, it) is some(:claimed(saved)) {
+        found.get(it) == saved
+      }
+    }
+
     slot = Slot { chore_id, week }
     if @entry(db, slot) is some(:claimed(handed_in)) { found[slot] = handed_in }
   }
 
   found
+}
+
+// The slot's entry, if it's a claim that isn't settled or a week of a deal that isn't over.
+pub spec fn Viewer.unfinished(self, db: State, slot: Slot) -> Entry? {
+  saved = @entry(db, slot) else return none
+  match saved {
+    :claimed(handed_in) if handed_in.stage is :open | :challenged(_) => saved
+    :deal(_) if slot.week >= @this_week => saved
+    else => none
+  }
 }
 
 // Returns why the viewer may not claim for this slot, or none if they may.

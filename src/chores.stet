@@ -105,17 +105,32 @@ export mutation update(edit db: State, edit tx: Tx, id: Text, change: Edit<Setup
 // A retired chore can't be claimed, and stays in the history. Everything about it has to be played
 // out first, or a challenger could be paid for a chore that nobody needs done.
 export mutation retire(edit db: State, edit tx: Tx, id: Text) {
+  claim if succeeds { keeps_turn_rules(old db, db, old tx.now) }
+  claim if succeeds { keeps_retiring_rule(old db, db, old tx.now) }
+
   parent = access.parent(db, tx)
   saved = parent.chore(db, id)
-  if parent.unsettled(db).any((slot, _) => slot.chore_id == id) {
-    fail calls.invalid("{saved.details.title} has a claim that has to be settled first.")
-  }
-
-  if parent.booked_weeks(db).any((slot, _) => slot.chore_id == id) {
-    fail calls.invalid("{saved.details.title} has a deal that has to run its course first.")
+  if unfinished_play(db, parent, id) is some(reason) {
+    fail calls.invalid("{saved.details.title} {reason}")
   }
 
   save(edit db, parent, id, Chore { ..saved, is_retired: true })
+  proof retiring_keeps_rule(old db, db, tx.now, parent, id)
+  proof same_turns_keep_rules(old db, db, tx.now, parent.family_id(), id)
+}
+
+fn unfinished_play(db: State, parent: Viewer, id: Str) -> Str? {
+  claim if result is none { is_played_out(db, parent, id) }
+
+  if parent.unsettled(db).any((slot, _) => slot.chore_id == id) {
+    return "has a claim that has to be settled first."
+  }
+
+  if parent.booked_weeks(db).any((slot, _) => slot.chore_id == id) {
+    return "has a deal that has to run its course first."
+  }
+
+  none
 }
 
 export mutation bring_back(edit db: State, edit tx: Tx, id: Text) {

@@ -257,3 +257,41 @@ pub fn is_moved_by_deal(before: State, after: State, key: ChoreKey) -> Bool {
     and not before.entries.has(first_week)
     and deal_in(after.entries.get(first_week))?.challenge.by == turn.child
 }
+
+// ## Retiring a chore and moving out
+
+// Whether `test` is true of any claim that isn't settled, or any week of a deal that isn't over.
+fn any_unfinished(
+  db: State,
+  family: Str,
+  this_week: Week,
+  test: fn(EntryKey, Entry) -> Bool,
+) -> Bool {
+  claim result == any key: EntryKey {
+    unfinished_at(db, family, this_week, key) is some(saved) and test(key, saved)
+  }
+
+  keys =
+    state.unsettled_keys(db.entries, family) + state.keys_between(db.entries, family, this_week)
+  keys.any(key => unfinished_at(db, family, this_week, key) is some(saved) and test(key, saved))
+}
+
+fn unfinished_at(db: State, family: Str, this_week: Week, key: EntryKey) -> Entry? {
+  if key.0 != family { return none }
+  saved = try db.entries.get(key)?.read(private_rows.read_as(family))
+  is_unfinished = match saved {
+    :claimed(handed_in) => handed_in.stage is :open | :challenged(_)
+    :deal(_) => key.1 >= this_week
+  }
+
+  if is_unfinished { saved } else { none }
+}
+
+pub fn may_retire(before: State, after: State, time: Moment, key: ChoreKey) -> Bool {
+  if chore_in(after, key)?.is_retired != true or chore_in(before, key)?.is_retired == true {
+    return true
+  }
+
+  this_week = week_at(before, key.0, time) else return false
+  not any_unfinished(after, key.0, this_week, (entry_key, _) => entry_key.2 == key.1)
+}

@@ -72,6 +72,18 @@ pub fn keys_between(
   entries.all_by(it => it.week).from((family, first)).through((family, last)).keys()
 }
 
+// The keys of a family's claims that aren't settled, oldest first.
+pub fn unsettled_keys(entries: Entries, family: Str) -> List<EntryKey> {
+  claim every key: EntryKey {
+    if entries.row(key)?.read(private_rows.read_as(family)) is some(saved)
+        and saved.earned() is none {
+      result.has(key)
+    }
+  }
+
+  entries.all_with_key(it => it.unsettled, family).keys()
+}
+
 pub const database = saved_state.Database<State>.new()
 
 // Whoever starts a family signs in with their email address. Children may not have one, so the
@@ -225,5 +237,14 @@ pub State is saved_state.Stored {
       ),
     )
     proved require taken_weeks_stay
+
+    retiring_waits = tx.keeps_rule(
+      "a chore is only retired once its claims and deals are played out",
+      chores.all_changes(
+        before.chores,
+        (key, _, _) => rules.may_retire(before, after, tx.now, key),
+      ),
+    )
+    proved require retiring_waits
   }
 }

@@ -47,7 +47,7 @@ fn put_person(edit db: State, id: Str, role: Role, family: Str = "mom") {
   }))
 }
 
-// These tests run in week 0.
+// These tests run in week 0, unless they pass another to `broken`.
 fn put_entry(edit db: State, saved: Entry, week: Week = 0) {
   db.entries.put(("mom", week, "dishes"), Private("mom", saved))
 }
@@ -67,8 +67,8 @@ fn with_claim(stage: Stage) -> State {
 }
 
 // Returns the name of the first rule that `user` would break by this edit, or "" if there's none.
-fn broken(before: State, user: Str, make_edit: fn(edit State)) -> Text {
-  var after = copy before, tx = saved_state.fake_tx(user, Moment.epoch())
+fn broken(before: State, user: Str, make_edit: fn(edit State), week: Week = 0) -> Text {
+  var after = copy before, tx = saved_state.fake_tx(user, Moment.epoch() + 168h * week)
   make_edit(edit after)
   saved_state.run_rules(before, after, edit tx)
   "{tx.broken_rule?.text() else ""}"
@@ -298,4 +298,21 @@ test "a row is private to the family that it's saved under" {
     name: "Ours",
     zone: "UTC",
   }))) == rule
+}
+
+fn retire(edit db: State, turns: [(Text, Week)] = []) {
+  put_dishes(edit db, Chore { ..dishes(turns: turns), is_retired: true })
+}
+
+test "a chore is only retired once its claims and deals are played out" {
+  rule = "a chore is only retired once its claims and deals are played out"
+  week = each(0, 2, 3)
+  expect broken(with_claim(:accepted("bo")), "mom", db => retire(edit db), week: week) == ""
+  unsettled = with_claim(each(Stage.open, :challenged(offer())))
+  expect broken(unsettled, "mom", db => retire(edit db), week: week) == rule
+
+  var passed = two_families()
+  pass_to_bo(edit passed)
+  expect broken(passed, "mom", db => retire(edit db, turns: [("bo", 1)]), week: week)
+    == if week <= 2 { rule } else { "" }
 }
