@@ -25,6 +25,7 @@ pub spec fn Viewer.is_from(self, db: State, id: Str, now: Moment) -> Bool {
     and identical(@reader, private_rows.read_as(@reader.owner))
     and identical(db.people.row(id)?.read(@reader), some(@person))
     and identical(db.families.row(@reader.owner)?.read(@reader), some(@family))
+    and not @person.has_left
     and @this_week == @family.week_at(now)
 }
 
@@ -58,6 +59,9 @@ fn look_up(db: State, id: Str, now: Moment) -> Viewer {
   stored = db.people.get(id) else fail calls.forbidden("You aren't in a family.")
   reader = private_rows.read_as(stored.owner)
   person = stored.read(reader) else panic("a row's owner can read it")
+
+  // Moving out ends their sessions, but a call may already be on its way.
+  if person.has_left { fail calls.forbidden("You've moved out of this family.") }
   family = db.families.get(stored.owner)?.read(reader) else panic("a person's family is saved")
   Viewer { reader, id, person, family, this_week: family.week_at(now) }
 }
@@ -90,13 +94,13 @@ pub fn Viewer.relatives(self, db: State) -> Map<Text, Person> {
 
 // Whether the viewer may set this person's password or move them out. Nobody may do that to the
 // parent who started the family, so there's always one who can sign in.
-pub fn Viewer.manages_account(self, id: Str, relative: Person) -> Bool {
-  @is_parent() and id != @id and relative.username is not none
+pub fn Viewer.manages_account(self, id: Str) -> Bool {
+  @is_parent() and id != @id and id != @family_id()
 }
 
 pub fn Viewer.managed_relative(self, db: State, id: Str) -> Person {
   found = @relative(db, id)
-  if not @manages_account(id, found) { fail calls.forbidden("You can't do that to this account.") }
+  if not @manages_account(id) { fail calls.forbidden("You can't do that to this account.") }
   found
 }
 
@@ -111,12 +115,23 @@ pub fn Viewer.check_is_child(self, db: State, id: Str) {
 // ## Chores
 
 pub fn Viewer.chore(self, db: State, id: Str) -> Chore {
+  claim succeeds == (db.chores.row((@family_id(), id))?.read(@reader) is not none)
+  claim if succeeds {
+    identical(db.chores.row((@family_id(), id))?.read(@reader), some(result))
+  }
+
   db.chores.get((@family_id(), id))?.read(@reader)
     else fail calls.not_found("There's no such chore.")
 }
 
 // The family's chores by id, oldest first.
 pub fn Viewer.chores(self, db: State) -> Map<Text, Chore> {
+  claim every id: Text {
+    if succeeds and db.chores.row((@family_id(), id)) is some(stored) {
+      result.has(id) and identical(result.get(id), stored.read(@reader))
+    }
+  }
+
   Map.of(db.chores.all().under(@family_id()).keys(), ((_, id)) => (id, @chore(db, id)))
 }
 

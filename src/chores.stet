@@ -135,17 +135,22 @@ fn unfinished_play(db: State, parent: Viewer, id: Str) -> Str? {
 
 export mutation bring_back(edit db: State, edit tx: Tx, id: Text) {
   claim if succeeds { keeps_turn_rules(old db, db, old tx.now) }
+  claim if succeeds { keeps_return_rule(old db, db, old tx.now) }
 
   parent = access.parent(db, tx)
   saved = parent.chore(db, id)
-  for child in still_to_do_it(db, parent, id, saved) { parent.check_is_child(db, child) }
+  children = still_to_do_it(db, parent, id, saved)
+  for child in children { parent.check_is_child(db, child) }
   save(edit db, parent, id, Chore { ..saved, is_retired: false })
+  proof returning_keeps_rule(old db, db, tx.now, parent, id, children)
   proof same_turns_keep_rules(old db, db, tx.now, parent.family_id(), id)
 }
 
 // The children who have the chore in a week that's still to be claimed, from this one on. That can
 // include someone who is handing it over, if their claim has been withdrawn.
 pub fn still_to_do_it(db: State, viewer: Viewer, id: Str, saved: Chore) -> List<Text> {
+  claim lists_owners(db, viewer, id, saved, result)
+
   var children: List<Text> = [saved.last_turn().child]
   for week in viewer.this_week..saved.last_turn().from {
     if is_free(db, viewer, id, week, 1) and saved.owner_in(week) is some(child) {

@@ -1,4 +1,6 @@
 // Moving someone out of the family, as when they leave home, and back in.
+part proofs/leaving
+
 import calls
 import server/backend { Tx }
 import server/members
@@ -10,6 +12,8 @@ import ./people
 
 // They can no longer sign in, and what they've earned stays in the history.
 export mutation move_out(edit db: State, edit tx: Tx, id: Text) {
+  claim if succeeds { keeps_leaving_rule(old db, db, old tx.now) }
+
   parent = access.parent(db, tx)
   person = parent.managed_relative(db, id)
   if unfinished_business(db, parent, id) is some(reason) {
@@ -18,6 +22,7 @@ export mutation move_out(edit db: State, edit tx: Tx, id: Text) {
 
   members.disable(edit tx, id, members.allowed_by_app(), database)
   people.save(edit db, parent, id, Person { ..person, has_left: true })
+  proof leaving_keeps_rule(old db, db, old tx.now, parent, id)
 }
 
 export mutation move_back(edit db: State, edit tx: Tx, id: Text) {
@@ -29,6 +34,17 @@ export mutation move_back(edit db: State, edit tx: Tx, id: Text) {
 
 // Leaving mustn't be a way to back out of a challenge, or leave a chore with nobody to do it.
 fn unfinished_business(db: State, parent: Viewer, id: Str) -> Str? {
+  claim if succeeds and result is none {
+    is_out_of_play(db, parent, id) and has_no_chores(db, parent, id)
+  }
+
+  if unfinished_play(db, parent, id) is some(reason) { return reason }
+  unfinished_chores(db, parent, id)
+}
+
+fn unfinished_play(db: State, parent: Viewer, id: Str) -> Str? {
+  claim if result is none { is_out_of_play(db, parent, id) }
+
   for _, handed_in in parent.unsettled(db) {
     if handed_in.child == id { return "has a claim that has to be settled first." }
     if handed_in.stage is :challenged(challenge) and challenge.by == id {
@@ -39,6 +55,12 @@ fn unfinished_business(db: State, parent: Viewer, id: Str) -> Str? {
   if parent.booked_weeks(db).any((_, booked) => booked.challenge.by == id) {
     return "has a deal that has to run its course first."
   }
+
+  none
+}
+
+fn unfinished_chores(db: State, parent: Viewer, id: Str) -> Str? {
+  claim if succeeds and result is none { has_no_chores(db, parent, id) }
 
   for chore_id, saved in parent.chores(db) {
     if saved.is_retired { continue }

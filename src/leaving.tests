@@ -1,10 +1,14 @@
+import tasks
 import test_tabs { css }
 import server/scenarios { anonymous }
 import ./account
+import ./board
+import ./challenges
 import ./chores
 import ./claims
 import ./home
 import ./main { play }
+import ./people
 import ./standings
 
 test "a child who moves out can't sign in, and keeps their minutes" with scenarios, test_tabs {
@@ -100,5 +104,37 @@ test "a retired chore doesn't come back for a last week with someone who has lef
     h.change_dishes(it => it.owner_id = h.cy.id)
     h.mom.send(Server.chores.bring_back(h.dishes))
     expect h.owners() == ["Cy"]
+  })
+}
+
+test "a child who challenges as they're moved out does one or the other" with scenarios {
+  play(() => {
+    h = home.set_up()
+    seen = h.hand_in(h.ann, 40)
+    simulate(only: [], () => {
+      (challenged, moved) = tasks.all(
+        () => h.bo.client.post_call(Server.challenges.make(seen, 30)).status(),
+        () => h.mom.post_call(Server.leaving.move_out(h.bo.id)).status(),
+      )
+
+      expect challenged < 500 and moved < 500 and (challenged == 200) != (moved == 200)
+      expect (h.mom.send(Server.board.current()).pending[0].contest is none) == (moved == 200)
+    })
+  })
+}
+
+test "of two parents who move each other out at once, one stays" with scenarios {
+  play(() => {
+    mom = account.founder("Mom")
+    (dad, gran) = (people.added(mom, "Dad", :parent), people.added(mom, "Gran", :parent))
+    simulate(only: [], () => {
+      (first, second) = tasks.all(
+        () => dad.client.post_call(Server.leaving.move_out(gran.id)).status(),
+        () => gran.client.post_call(Server.leaving.move_out(dad.id)).status(),
+      )
+
+      expect first < 500 and second < 500 and (first == 200) != (second == 200)
+      expect mom.send(Server.people.overview()).relatives.count(it => it.has_left) == 1
+    })
   })
 }

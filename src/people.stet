@@ -50,7 +50,7 @@ export query overview(user: User, db: State, now: Now) -> Overview {
       role: person.role,
       username: person.username.map(it => Text(it)),
       has_left: person.has_left,
-      may_manage_account: viewer.manages_account(id, person),
+      may_manage_account: viewer.manages_account(id),
     })
   }
 
@@ -92,11 +92,10 @@ export mutation add(
   username: Username,
   password: Password,
 ) -> After<NewAccount, Text> {
-  person = Person { profile, role, username: some(username) }
-  After(NewAccount { person, username, password: backend.hash_password(password, database) })
+  After(NewAccount { profile, role, username, password: backend.hash_password(password, database) })
 }
 
-data NewAccount { person: Person, username: Text, password: members.PasswordHash }
+data NewAccount { profile: Profile, role: Role, username: Username, password: members.PasswordHash }
 
 NewAccount is backend.Change {
   fn save(self, _user: User, edit db: State, edit tx: Tx) -> Text {
@@ -107,7 +106,8 @@ NewAccount is backend.Change {
     }
 
     if db.people.has(account.id) { panic("a new account isn't in a family") }
-    db.people.insert(account.id, Private(parent.family_id(), @person))
+    person = Person { profile: @profile, role: @role, username: some(@username) }
+    save(edit db, parent, account.id, person)
     account.id
   }
 }

@@ -18,6 +18,10 @@ pub fn has_role(db: State, user: Str, family: Str, role: Role) -> Bool {
   db.people.get(user) is some(stored) and stored.owner == family and inside(stored).role == role
 }
 
+pub fn has_left(db: State, id: Str) -> Bool {
+  db.people.get(id) is some(stored) and inside(stored).has_left
+}
+
 fn week_at(db: State, family: Str, time: Moment) -> Week? {
   inside(try db.families.get(family)).week_at(time)
 }
@@ -47,7 +51,7 @@ pub fn keeps_place(old_row: Private<Person>?, new_row: Private<Person>?) -> Bool
 
 fn chore_in(db: State, key: ChoreKey) -> Chore? { inside(try db.chores.get(key)) }
 
-// Whoever is given the chore, in any week from this one on, is one of the family's children.
+// Whoever is given the chore, in any week from this one on, is one of the children at home.
 pub fn goes_to_children(before: State, after: State, time: Moment, key: ChoreKey) -> Bool {
   later = chore_in(after, key) else return false
   this_week = week_at(before, key.0, time) else return false
@@ -57,7 +61,8 @@ pub fn goes_to_children(before: State, after: State, time: Moment, key: ChoreKey
   for week in this_week..=max(this_week, horizon(earlier else later, later)) {
     owner = later.owner_in(week)
     if owner == earlier?.owner_in(week) { continue }
-    if not (owner is some(child) and has_role(before, child, key.0, :child)) { return false }
+    child = owner else return false
+    if not has_role(before, child, key.0, :child) or has_left(before, child) { return false }
   }
 
   true
@@ -294,4 +299,59 @@ pub fn may_retire(before: State, after: State, time: Moment, key: ChoreKey) -> B
 
   this_week = week_at(before, key.0, time) else return false
   not any_unfinished(after, key.0, this_week, (entry_key, _) => entry_key.2 == key.1)
+}
+
+// Whether `test` is true of anyone who has the chore in a free week, from this one on.
+fn any_to_do_it(db: State, key: ChoreKey, this_week: Week, test: fn(Str) -> Bool) -> Bool {
+  claim result
+    == (chore_in(db, key) is some(it)
+      and not it.is_retired
+      and (test(it.last_turn().child) or any week in this_week..it.last_turn().from {
+        db.entries.row((key.0, week, key.1)) is none
+          and it.owner_in(week) is some(child)
+          and test(child)
+      }))
+
+  chore = chore_in(db, key) else return false
+  if chore.is_retired { return false }
+  for week in this_week..chore.last_turn().from {
+    if not db.entries.has((key.0, week, key.1))
+        and chore.owner_in(week) is some(child)
+        and test(child) {
+      return true
+    }
+  }
+
+  test(chore.last_turn().child)
+}
+
+pub fn may_bring_back(before: State, after: State, time: Moment, key: ChoreKey) -> Bool {
+  if chore_in(before, key)?.is_retired != true or chore_in(after, key)?.is_retired == true {
+    return true
+  }
+
+  this_week = week_at(before, key.0, time) else return false
+  not any_to_do_it(after, key, this_week, child => has_left(after, child))
+}
+
+pub fn is_moving_out(before: State, after: State, id: Str) -> Bool {
+  has_left(after, id) and not has_left(before, id)
+}
+
+pub fn may_move_out(before: State, after: State, time: Moment, id: Str) -> Bool {
+  if not is_moving_out(before, after, id) { return true }
+  family = after.people.get(id)?.owner else return false
+  this_week = week_at(before, family, time) else return false
+  not any_unfinished(after, family, this_week, (_, saved) => is_party_to(saved, id))
+    and not after.chores.all()
+      .under(family)
+      .keys()
+      .any(key => any_to_do_it(after, key, this_week, child => child == id))
+}
+
+pub fn is_party_to(saved: Entry, id: Str) -> Bool {
+  match saved {
+    :claimed(handed_in) => handed_in.child == id or challenge_to(handed_in)?.by == id
+    :deal(booked) => booked.challenge.by == id
+  }
 }

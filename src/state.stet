@@ -141,7 +141,7 @@ pub State is saved_state.Stored {
     proved require parents_set_chores
 
     children_have_chores = tx.keeps_rule(
-      "a chore only goes to one of the family's children",
+      "a chore only goes to one of the family's children, who lives at home",
       chores.all_changes(
         before.chores,
         (key, _, _) => rules.goes_to_children(before, after, tx.now, key),
@@ -246,5 +246,42 @@ pub State is saved_state.Stored {
       ),
     )
     proved require retiring_waits
+
+    leaving_waits = tx.keeps_rule(
+      "nobody moves out with a chore, a claim, a challenge or a deal unfinished",
+      people.all_changes(
+        before.people,
+        (id, _, _) => rules.may_move_out(before, after, tx.now, id),
+      ),
+    )
+    proved require leaving_waits
+
+    chores_come_back_to_someone = tx.keeps_rule(
+      "a retired chore doesn't come back to someone who has moved out",
+      chores.all_changes(
+        before.chores,
+        (key, _, _) => rules.may_bring_back(before, after, tx.now, key),
+      ),
+    )
+    proved require chores_come_back_to_someone
+
+    founder_stays = tx.keeps_rule(
+      "the parent who started the family is never moved out",
+      people.all_changes(
+        before.people,
+        (id, _, row) => row?.owner != id or not rules.is_moving_out(before, after, id),
+      ),
+    )
+    proved require founder_stays
+
+    leavers_are_gone = tx.keeps_rule(
+      "someone who has moved out changes nothing",
+      not rules.has_left(before, user)
+        or (families.all_changes(before.families, (_, _, _) => false)
+          and people.all_changes(before.people, (_, _, _) => false)
+          and chores.all_changes(before.chores, (_, _, _) => false)
+          and entries.all_changes(before.entries, (_, _, _) => false)),
+    )
+    proved require leavers_are_gone
   }
 }

@@ -40,10 +40,11 @@ fn put_family(edit db: State, id: Str, name: household.Name) {
   db.families.put(id, Private(id, Family { name, zone: "UTC" }))
 }
 
-fn put_person(edit db: State, id: Str, role: Role, family: Str = "mom") {
+fn put_person(edit db: State, id: Str, role: Role, family: Str = "mom", has_left: Bool = false) {
   db.people.put(id, Private(family, Person {
     profile: household.Profile { name: "Someone", color: :blue },
     role,
+    has_left,
   }))
 }
 
@@ -99,7 +100,8 @@ test "only a parent or a deal changes a chore" {
 }
 
 test "a chore only goes to one of the family's children" {
-  (start, rule) = (two_families(), "a chore only goes to one of the family's children")
+  (start, rule) =
+    (two_families(), "a chore only goes to one of the family's children, who lives at home")
   other: Text = each("mom", "zed", "di")
   expect broken(start, "mom", db => put_dishes(edit db, dishes(turns: [(other, 0)]))) == rule
   expect broken(start, "mom", db => put_dishes(edit db, dishes(turns: [(other, 3), ("ann", 4)])))
@@ -315,4 +317,82 @@ test "a chore is only retired once its claims and deals are played out" {
   pass_to_bo(edit passed)
   expect broken(passed, "mom", db => retire(edit db, turns: [("bo", 1)]), week: week)
     == if week <= 2 { rule } else { "" }
+}
+
+fn move_out(edit db: State, id: Str) { put_person(edit db, id, :child, has_left: true) }
+
+const leaving_rule = "nobody moves out with a chore, a claim, a challenge or a deal unfinished"
+
+test "nobody moves out with a claim or a challenge that isn't settled" {
+  (stage, held) = each(
+    (Stage.open, "ann"),
+    (Stage.challenged(offer()), "ann bo"),
+    (Stage.accepted("bo"), ""),
+    (Stage.lowered(offer()), ""),
+  )
+
+  var start = with_claim(stage)
+  put_person(edit start, "di", :child)
+  put_dishes(edit start, dishes(turns: [("di", 1)]))
+  child = each("ann", "bo", "cy")
+  expect broken(start, "mom", db => move_out(edit db, child), week: each(0, 9))
+    == if held.contains(child) { leaving_rule } else { "" }
+}
+
+test "a challenger doesn't move out until their deal is over" {
+  var start = two_families()
+  pass_to_bo(edit start)
+  put_dishes(edit start, dishes(turns: [("bo", 1), ("cy", 3)]))
+  (week, outcome) = each((0, leaving_rule), (2, leaving_rule), (3, ""))
+  expect broken(start, "mom", db => move_out(edit db, "bo"), week: week) == outcome
+}
+
+test "nobody moves out with a chore, even one that's being handed over" {
+  var start = two_families()
+  put_dishes(edit start, dishes(turns: [("bo", 1)]))
+  expect broken(start, "mom", db => move_out(edit db, each("ann", "bo"))) == leaving_rule
+  expect broken(start, "mom", db => move_out(edit db, "ann"), week: 1) == ""
+
+  // Nor can the same change give them one.
+  expect broken(start, "mom", db => {
+    move_out(edit db, "cy")
+    put_dishes(edit db, dishes(turns: [("bo", 1), ("cy", 1)]))
+  }) == leaving_rule
+}
+
+test "a chore doesn't go to someone who has moved out, or come back to them" {
+  var start = two_families()
+  retire(edit start, turns: [("bo", 1)])
+  gone = each("ann", "bo")
+  expect broken(start, "mom", db => move_out(edit db, gone)) == ""
+  move_out(edit start, gone)
+
+  expect broken(start, "mom", db => put_dishes(edit db, dishes(turns: [("bo", 1)])))
+    == "a retired chore doesn't come back to someone who has moved out"
+  expect broken(start, "mom", db => retire(edit db, turns: [("bo", 1), (gone, 0)]))
+    == "a chore only goes to one of the family's children, who lives at home"
+  expect broken(start, "mom", db => put_dishes(edit db, dishes(turns: [("bo", 1), ("cy", 0)])))
+    == ""
+}
+
+test "the parent who started the family is never moved out" {
+  var start = two_families()
+  put_person(edit start, "dad", :parent)
+  expect broken(start, "mom", db => put_person(edit db, "dad", :parent, has_left: true)) == ""
+  expect broken(
+    start,
+    each("mom", "dad"),
+    db => put_person(edit db, "mom", :parent, has_left: true),
+  ) == "the parent who started the family is never moved out"
+}
+
+test "someone who has moved out changes nothing" {
+  var start = with_claim(:open)
+  move_out(edit start, "bo")
+  put_person(edit start, "dad", :parent, has_left: true)
+  rule = "someone who has moved out changes nothing"
+  expect broken(start, "bo", db => put_entry(edit db, anns_claim(:challenged(offer())))) == rule
+  expect broken(start, "dad", db => put_person(edit db, "dad", :parent)) == rule
+  expect broken(start, "dad", db => put_family(edit db, "mom", "Renamed")) == rule
+  expect broken(start, "dad", db => put_dishes(edit db, dishes(turns: [("cy", 1)]))) == rule
 }

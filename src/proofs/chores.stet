@@ -3,7 +3,7 @@ part of chores
 
 import ../rules
 
-spec fn saved_chore(db: State, family: Str, id: Str) -> Chore? {
+pub spec fn saved_chore(db: State, family: Str, id: Str) -> Chore? {
   db.chores.row((family, id))?.read(private_rows.read_as(family))
 }
 
@@ -115,4 +115,50 @@ proof fn retiring_keeps_rule(before: State, after: State, time: Moment, parent: 
   prove every key: state.EntryKey {
     key.2 != id or parent.unfinished(before, Slot { chore_id: key.2, week: key.1 }) is none
   }
+}
+
+// Everyone who has the chore in a free week, from this one on, is among `children`.
+pub spec fn lists_owners(
+  db: State,
+  viewer: Viewer,
+  id: Str,
+  saved: Chore,
+  children: [Text],
+) -> Bool {
+  children.has(saved.last_turn().child) and every week in viewer.this_week..saved.last_turn().from {
+    if db.entries.row((viewer.family_id(), week, id)) is none
+        and saved.owner_in(week) is some(child) {
+      children.has(child)
+    }
+  }
+}
+
+spec fn keeps_return_rule(before: State, after: State, time: Moment) -> Bool {
+  every key: state.ChoreKey {
+    if has_changed(before, after, key) {
+      (if rules.may_bring_back(before, after, time, key) returns is_kept { is_kept })
+        and (if rules.may_retire(before, after, time, key) returns is_kept { is_kept })
+    }
+  }
+}
+
+proof fn returning_keeps_rule(
+  before: State,
+  after: State,
+  time: Moment,
+  parent: Viewer,
+  id: Text,
+  children: [Text],
+) {
+  require parent.is_from(before, parent.id, time)
+  require saved_chore(before, parent.family_id(), id) is some(saved)
+    and lists_owners(before, parent, id, saved, children)
+    and identical(
+      saved_chore(after, parent.family_id(), id),
+      some(Chore { ..saved, is_retired: false }),
+    )
+  require every child in children { not rules.has_left(before, child) }
+  require identical(after, State { ..before, chores: after.chores })
+  require after.chores.differs_only_at(before.chores, (parent.family_id(), id))
+  claim keeps_return_rule(before, after, time)
 }
