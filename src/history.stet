@@ -23,6 +23,13 @@ pub data Season {
 
 // The season that ends this week is 0 seasons ago.
 export query season(user: User, db: State, now: Now, ago: u8) -> Season {
+  // The seasons count back from this week, with no gap and no overlap.
+  claim if succeeds and access.viewer(db, user, now) returns viewer {
+    result.last_week == viewer.this_week - 12 * Int(ago)
+      and result.first_week == result.last_week - 11
+      and standings.are_standings(result.standings, db, viewer, result.first_week, result.last_week)
+  }
+
   viewer = access.viewer(db, user, now)
   last_week = viewer.this_week - Int(ago) * season_length
   first_week = last_week - season_length + 1

@@ -11,6 +11,8 @@ import ./state { database, State }
 pub data Face { key id: Text, name: Text, color: household.Color }
 
 pub fn face(db: State, viewer: Viewer, id: Str) -> Face {
+  claim if succeeds { result.id == id }
+
   profile = viewer.relative(db, id).profile
   Face { id, name: profile.name, color: profile.color }
 }

@@ -4,11 +4,38 @@ import ./entry { Entry }
 // `unsettled` is what they've claimed that doesn't count yet. Equal totals share a place.
 pub data Score { child: Text, minutes: Int, unsettled: Int, place: Int }
 
+// What the brief says an entry pays a child. Only the claims use this and `holds_back`.
+pub spec fn pays(saved: Entry, child: Str) -> Int {
+  match saved {
+    :deal(booked) if booked.challenge.by == child => booked.challenge.minutes
+    :claimed(handed_in) if handed_in.child == child => match handed_in.stage {
+      :accepted(_) | :passed(_, _) => handed_in.minutes
+      :lowered(challenge) => challenge.minutes
+      :open | :challenged(_) => 0
+    }
+    else => 0
+  }
+}
+
+// The minutes that a child has claimed in an entry, while they don't count yet.
+pub spec fn holds_back(saved: Entry, child: Str) -> Int {
+  :claimed(handed_in) = saved else return 0
+  if handed_in.child == child and handed_in.stage is :open | :challenged(_) {
+    handed_in.minutes
+  } else {
+    0
+  }
+}
+
 pub fn earned_by(child: Str, entries: [Entry]) -> Int {
+  claim result == entries.sum(it => pays(it, child))
+
   entries.sum(it => if it.child() == child { it.earned() else 0 } else { 0 })
 }
 
 fn unsettled_for(child: Str, entries: [Entry]) -> Int {
+  claim result == entries.sum(it => holds_back(it, child))
+
   entries.sum(it => match it {
     :claimed(handed_in) if handed_in.child == child and it.earned() is none => handed_in.minutes
     else => 0
@@ -22,7 +49,17 @@ pub fn rank(children: [Text], entries: [Entry]) -> List<Score> {
     any score in result { score.child == child }
   }
 
+  claim is_permutation(result.map(score => score.child), children)
   claim every score in result { score.minutes == earned_by(score.child, entries) }
+  claim every score in result { score.minutes == entries.sum(it => pays(it, score.child)) }
+  claim every score in result {
+    score.unsettled == entries.sum(it => holds_back(it, score.child))
+  }
+
+  claim every score in result {
+    score.place == 1 + result.count(other => other.minutes > score.minutes)
+  }
+
   claim every i in 1..result.size { result[i - 1].minutes >= result[i].minutes }
 
   // Nobody is shown in first place while a sibling has earned more, and nobody is denied it.
@@ -31,7 +68,10 @@ pub fn rank(children: [Text], entries: [Entry]) -> List<Score> {
   }
 
   var scores = children.map(child => score_of(child, children, entries))
+  spec unsorted = scores
+  prove unsorted.map(score => score.child) == children  // This keeps the search short.
   scores.sort_by(score => -score.minutes)
+  proof permutation_map(scores, unsorted, score => score.child)
   scores
 }
 
@@ -39,4 +79,25 @@ fn score_of(child: Str, children: [Text], entries: [Entry]) -> Score {
   minutes = earned_by(child, entries)
   ahead = children.count(other => earned_by(other, entries) > minutes)
   Score { child, minutes, unsettled: unsettled_for(child, entries), place: ahead + 1 }
+}
+
+// Whoever has earned more is placed ahead, and nobody else is.
+pub proof fn places_follow_minutes(children: [Text], entries: [Entry], high: Score, low: Score) {
+  spec scores = rank(children, entries)
+
+  require scores.has(high), scores.has(low)
+
+  claim (high.place < low.place) == (high.minutes > low.minutes)
+
+  fewer_are_ahead(scores, high, low)
+  fewer_are_ahead(scores, low, high)
+}
+
+proof fn fewer_are_ahead(scores: [Score], high: Score, low: Score) {
+  spec gap =
+    scores.count(it => it.minutes > low.minutes) - scores.count(it => it.minutes > high.minutes)
+  claim if high.minutes >= low.minutes { gap >= 0 }
+  claim if high.minutes > low.minutes and scores.has(high) { gap > 0 }
+
+  if scores.size > 0 { fewer_are_ahead(scores[..scores.size - 1], high, low) }
 }
