@@ -1,4 +1,6 @@
 // Adding up who is carrying the most.
+part proofs/score
+
 import ./entry { Entry }
 
 // `unsettled` is what they've claimed that doesn't count yet. Equal totals share a place.
@@ -50,35 +52,53 @@ pub fn rank(children: [Text], entries: [Entry]) -> List<Score> {
   }
 
   claim is_permutation(result.map(score => score.child), children)
-  claim every score in result { score.minutes == earned_by(score.child, entries) }
   claim every score in result { score.minutes == entries.sum(it => pays(it, score.child)) }
   claim every score in result {
     score.unsettled == entries.sum(it => holds_back(it, score.child))
   }
 
-  claim every score in result {
-    score.place == 1 + result.count(other => other.minutes > score.minutes)
-  }
-
+  claim has_places(result)
   claim every i in 1..result.size { result[i - 1].minutes >= result[i].minutes }
 
   // Nobody is shown in first place while a sibling has earned more, and nobody is denied it.
   claim every score in result {
-    (score.place == 1) == every other in children { earned_by(other, entries) <= score.minutes }
+    (score.place == 1)
+      == every other in children { entries.sum(it => pays(it, other)) <= score.minutes }
   }
 
-  var scores = children.map(child => score_of(child, children, entries))
+  var scores = scores_of(children, entries)
   spec unsorted = scores
-  prove unsorted.map(score => score.child) == children  // This keeps the search short.
   scores.sort_by(score => -score.minutes)
+
+  // These steps keep the search short.
   proof permutation_map(scores, unsorted, score => score.child)
+  proof sorting_keeps_places(scores, unsorted)
+  scores
+}
+
+fn scores_of(children: [Text], entries: [Entry]) -> List<Score> {
+  claim result.map(score => score.child) == children
+  claim every score in result { is_right(score, children, entries) }
+  claim has_places(result)
+
+  scores = children.map(child => score_of(child, children, entries))
+  proof counts_agree(scores, children, entries)
   scores
 }
 
 fn score_of(child: Str, children: [Text], entries: [Entry]) -> Score {
+  claim result.child == child and is_right(result, children, entries)
+
   minutes = earned_by(child, entries)
   ahead = children.count(other => earned_by(other, entries) > minutes)
   Score { child, minutes, unsettled: unsettled_for(child, entries), place: ahead + 1 }
+}
+
+// Each place is one more than the number of children who have earned more.
+spec fn has_places(scores: [Score]) -> Bool {
+  every score in scores {
+    score.place == 1 + scores.count(other => other.minutes > score.minutes)
+  }
 }
 
 // Whoever has earned more is placed ahead, and nobody else is.
@@ -91,13 +111,4 @@ pub proof fn places_follow_minutes(children: [Text], entries: [Entry], high: Sco
 
   fewer_are_ahead(scores, high, low)
   fewer_are_ahead(scores, low, high)
-}
-
-proof fn fewer_are_ahead(scores: [Score], high: Score, low: Score) {
-  spec gap =
-    scores.count(it => it.minutes > low.minutes) - scores.count(it => it.minutes > high.minutes)
-  claim if high.minutes >= low.minutes { gap >= 0 }
-  claim if high.minutes > low.minutes and scores.has(high) { gap > 0 }
-
-  if scores.size > 0 { fewer_are_ahead(scores[..scores.size - 1], high, low) }
 }
