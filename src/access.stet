@@ -60,7 +60,7 @@ fn look_up(db: State, id: Str, now: Moment) -> Viewer {
   reader = private_rows.read_as(stored.owner)
   person = stored.read(reader) else panic("a row's owner can read it")
 
-  // Moving out ends their sessions, but a call may already be on its way.
+  // Moving out also disables their account, but the rules' proofs can't see that.
   if person.has_left { fail calls.forbidden("You've moved out of this family.") }
   family = db.families.get(stored.owner)?.read(reader) else panic("a person's family is saved")
   Viewer { reader, id, person, family, this_week: family.week_at(now) }
