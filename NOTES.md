@@ -16,6 +16,7 @@ The brief is silent on these. Each has the answer that the app gives today.
 
 ## Rules that must always hold
 A *deal* is a chore that has been passed to its challenger, at their figure, for the agreed weeks.
+A chore's week is *free* if it has no claim and no deal.
 
 Who may see and do what:
 - Everyone in a family sees its people, chores, claims and standings. Nobody else sees or changes
@@ -23,10 +24,13 @@ Who may see and do what:
 - Only a parent changes the family, its people or its chores, except that a deal moves a chore.
 - Nobody's family or role ever changes.
 - Only children have chores, and only they claim, accept and challenge.
+- A week that's over, claimed or part of a deal never changes hands.
+- Someone who has moved out changes nothing, and isn't given a chore.
+- The parent who started the family can't be moved out, and no other parent can set their password.
 
 Claims and challenges:
 - Only the child who has a chore in a week claims for it, and only in that week or the next.
-- No claim is above its chore's ceiling.
+- No claim is above its chore's ceiling when it's handed in.
 - A chore is paid at most once for each week.
 - Nobody accepts or challenges their own claim, and nobody answers in someone else's name.
 - A challenge names a lower figure than the claim.
@@ -36,29 +40,29 @@ Claims and challenges:
 - Once a claim has been answered, its figure can't change and it can't be removed. Once it's
   settled, nothing about it changes.
 - A challenger who takes over a chore earns exactly their figure, for exactly the agreed number of
-  weeks. Not even a parent can change that.
+  weeks. Not even a parent can change that. The chore is theirs in each of those weeks.
+- A deal begins the week after its claim. If that week is over, already claimed or part of another
+  deal, it begins in the first week that's free. A deal's weeks are all in a row, so it skips a free
+  stretch that's too short.
+- A chore can't be retired while it has an unsettled claim or an unfinished deal.
+- Someone can't be moved out of the family while they have a chore, an unsettled claim or
+  challenge, or an unfinished deal.
 
 ## Other rules that a user would notice
 - A week runs from Monday to Sunday, in the family's time zone.
 - Minutes are whole numbers from 1, so a claim of 1 minute can only be accepted.
 - The first answer to a claim is the only one, so an accepted claim can't be challenged.
 - Until it's answered, a claim can be withdrawn by its owner or a parent, and handed in again.
-- A deal begins the week after its claim. If that week is over, already claimed or part of another
-  deal, it begins in the first week that's free. A week is *free* if it has no claim and no deal. A
-  deal's weeks are all in a row, so it skips a free stretch that's too short. The owner is told
-  which week before they choose.
+- The owner is told when a deal would begin before they choose.
 - A challenge can still be passed on after a parent has given the chore to someone else, and the
   challenger then gets it from them.
 - A deal lasts from 1 to 12 weeks.
 - A deal's minutes count from the Monday of each of its weeks.
 - When a parent gives a chore to another child, they get it from the first week that's free. A deal
   that's still to come keeps its weeks, and they get the chore back after it.
-- A chore can't be retired while it has an unsettled claim or an unfinished deal.
-- Someone can't be moved out of the family while they have a chore, an unsettled claim or
-  challenge, or an unfinished deal. Their minutes stay in the history.
+- The minutes of someone who has moved out stay in the history.
 - A chore that's being handed over is still its owner's until this week's claim is settled or the
   week ends. An unclaimed chore from last week doesn't keep anyone from being moved out.
 - A retired chore can't be brought back while it would be left with someone who has moved out.
-- The parent who started the family can't be moved out, and no other parent can set their password.
 - Children who have the same total share a place in the standings.
 - Usernames are shared by all the families on a server, so a parent can tell that one is taken.

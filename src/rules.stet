@@ -1,5 +1,6 @@
 // What the rules in state.stet test. These don't use access.stet or the mutations' helpers, so a
-// slip there is caught here. Both sides do share a chore's turns and a family's calendar.
+// slip there is caught here. Both sides do share a family's calendar, which is only tested, and
+// the helpers that read a chore's turns and list entries, which have claims of their own.
 import server/private_rows { Private }
 import ../share/weeks { Week }
 import ./chore { Chore, Turn }
