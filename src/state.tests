@@ -272,12 +272,24 @@ test "passing a chore on gives it to the challenger" {
   }) == "passing a chore on books its challenger, at their figure, for every agreed week"
 }
 
+test "a handover that was already planned doesn't take the chore from a challenger" {
+  var start = with_claim(:challenged(offer()))
+  planned =
+    each(dishes(turns: [("bo", 1), ("cy", 2), ("bo", 3)]), dishes(turns: [("bo", 1), ("cy", 3)]))
+  put_dishes(edit start, planned)
+  expect broken(start, "ann", db => {
+    pass_to_bo(edit db)
+    put_dishes(edit db, planned)
+  }) == "passing a chore on books its challenger, at their figure, for every agreed week"
+}
+
 test "a deal moves the chore to nobody but its challenger, and changes nothing else about it" {
   start = with_claim(:challenged(offer()))
   var longer = dishes(turns: [("bo", 1)])
   longer.details.deal_length = 12
   changed = each(
     longer,
+    Chore { ..dishes(turns: [("bo", 1)]), is_retired: true },
     dishes(turns: [("bo", 1), ("ann", 2), ("bo", 3)]),
     dishes(turns: [("bo", 1), ("cy", 5), ("bo", 6)]),
     dishes(turns: [("bo", 1), ("ann", 3)]),
