@@ -89,9 +89,7 @@ test "someone who was looking at 20 minutes doesn't accept 120" with scenarios {
 test "a new week can be claimed once it's Monday where the family lives" with scenarios {
   play(() => {
     h = home.set_up()
-    settings = h.mom.send(Server.people.overview()).family
-    in_tokyo = people.Settings { ..settings, zone: "Asia/Tokyo" }
-    _ = h.mom.send(Server.people.update_family(calls.Edit.of(settings, in_tokyo)))
+    h.move_to("Asia/Tokyo")
 
     // A scene begins on Monday at 09:00 UTC, and midnight in Tokyo is at 15:00.
     scenarios.move_clock(24h * 6 + 5h)

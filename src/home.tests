@@ -10,7 +10,8 @@ import ./claims { Terms }
 import ./challenges
 import ./deals { Offer }
 import ./entry { Slot }
-import ./people { Member, added }
+import ./household { ZoneName }
+import ./people { Member, Settings, added }
 
 // Mom has three children, and Ann does the dishes. Their ceiling is 120 minutes, and a deal on them
 // lasts 3 weeks.
@@ -43,6 +44,12 @@ pub fn Home.change_dishes(self, change: fn(edit Setup)) {
   var setup = copy listed.setup
   change(edit setup)
   _ = @mom.send(Server.chores.update(@dishes, Edit.of(listed.setup, setup)))
+}
+
+// Has Mom change the family's time zone.
+pub fn Home.move_to(self, zone: ZoneName) {
+  settings = @mom.send(Server.people.overview()).family
+  _ = @mom.send(Server.people.update_family(Edit.of(settings, Settings { ..settings, zone })))
 }
 
 // A scene begins on this Monday, and its helpers count weeks from there.

@@ -2,6 +2,8 @@ import test_tabs { css, open_blank_tab, open_tab }
 import server/scenarios { TestClient, anonymous }
 import ./account { founder, sign_in_by_form, signed_in }
 import ./main { play }
+import ./home
+import ./household { ZoneName }
 import ./leaving
 
 // Someone who is signed in, and their account's id.
@@ -64,6 +66,20 @@ test "a parent edits a child and the family's settings" with scenarios, test_tab
     saved = mom.send(Server.people.overview())
     expect saved.family == Settings { name: "The Satos", zone: "Asia/Tokyo" }
     expect saved.relatives[0].profile == Profile { name: "Annie", color: :pink }
+  })
+}
+
+test "a new time zone doesn't reopen a week that's over, or end one on the spot" with scenarios {
+  // A scene begins on Monday at 09:00 UTC. These are next Monday at 01:00, and Sunday at noon.
+  (hours, zone) = each((160, ZoneName("Pacific/Honolulu")), (147, "Pacific/Kiritimati"))
+  play(() => {
+    h = home.set_up()
+    scenarios.move_clock(1h * hours)
+    expect h.move_to(zone) fails e
+      and e.message == "It's a different week there right now. Try again tomorrow."
+
+    scenarios.move_clock(24h)
+    h.move_to(zone)
   })
 }
 
