@@ -48,6 +48,12 @@ pub fn keeps_place(old_row: Private<Person>?, new_row: Private<Person>?) -> Bool
     and inside(later).role == inside(earlier).role
 }
 
+// The other rules go by the family's calendar, so moving that would be a way round them.
+pub fn keeps_week(before: State, after: State, time: Moment, family: Str) -> Bool {
+  this_week = week_at(before, family, time) else return true
+  week_at(after, family, time) == this_week
+}
+
 // ## Chores
 
 fn chore_in(db: State, key: ChoreKey) -> Chore? { inside(try db.chores.get(key)) }

@@ -220,6 +220,15 @@ pub State is saved_state.Stored {
     )
     proved require deals_stand
 
+    clock_turns_week = tx.keeps_rule(
+      "only the clock changes which week it is",
+      families.all_changes(
+        before.families,
+        (id, _, _) => rules.keeps_week(before, after, tx.now, id),
+      ),
+    )
+    proved require clock_turns_week
+
     past_is_fixed = tx.keeps_rule(
       "a past week never changes hands",
       chores.all_changes(

@@ -36,8 +36,8 @@ fn put_dishes(edit db: State, saved: Chore) {
   db.chores.put(("mom", "dishes"), Private("mom", saved))
 }
 
-fn put_family(edit db: State, id: Str, name: household.Name) {
-  db.families.put(id, Private(id, Family { name, zone: "UTC" }))
+fn put_family(edit db: State, id: Str, name: household.Name, zone: household.ZoneName = "UTC") {
+  db.families.put(id, Private(id, Family { name, zone }))
 }
 
 fn put_person(edit db: State, id: Str, role: Role, family: Str = "mom", has_left: Bool = false) {
@@ -69,7 +69,11 @@ fn with_claim(stage: Stage) -> State {
 
 // Returns the name of the first rule that `user` would break by this edit, or "" if there's none.
 fn broken(before: State, user: Str, make_edit: fn(edit State), week: Week = 0) -> Text {
-  var after = copy before, tx = saved_state.fake_tx(user, Moment.epoch() + 168h * week)
+  broken_at(Moment.epoch() + 168h * week, before, user, make_edit)
+}
+
+fn broken_at(time: Moment, before: State, user: Str, make_edit: fn(edit State)) -> Text {
+  var after = copy before, tx = saved_state.fake_tx(user, time)
   make_edit(edit after)
   saved_state.run_rules(before, after, edit tx)
   "{tx.broken_rule?.text() else ""}"
@@ -107,6 +111,23 @@ test "a chore only goes to one of the family's children" {
   expect broken(start, "mom", db => put_dishes(edit db, dishes(turns: [(other, 3), ("ann", 4)])))
     == rule
   expect broken(start, "mom", db => db.chores.remove(("mom", "dishes"))) == rule
+}
+
+test "only the clock changes which week it is" {
+  (monday, rule) = (weeks.monday(1).start_of_day(), "only the clock changes which week it is")
+  (hours, zone, outcome) = each(
+    (9, household.ZoneName("Pacific/Honolulu"), rule),
+    (10, "Pacific/Honolulu", ""),
+    (-9, "Asia/Tokyo", rule),
+    (-10, "Asia/Tokyo", ""),
+  )
+
+  expect broken_at(
+    monday + 1h * hours,
+    two_families(),
+    "mom",
+    db => put_family(edit db, "mom", "Family", zone: zone),
+  ) == outcome
 }
 
 test "a past week never changes hands" {
