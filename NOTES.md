@@ -25,6 +25,7 @@ Who may see and do what:
 - Nobody's family or role ever changes.
 - Only children have chores, and only they claim, accept and challenge.
 - A week that's over, claimed or part of a deal never changes hands.
+- Only the clock changes which week it is. So a time zone is refused while it's in another week.
 - Someone who has moved out changes nothing, and isn't given a chore.
 - The parent who started the family can't be moved out, and no other parent can set their password.
 

@@ -65,19 +65,6 @@ test "a form that's out of date doesn't undo another parent's change" with scena
   })
 }
 
-test "a handover goes round a claim, when a new time zone turns the week back" with scenarios {
-  play(() => {
-    h = home.set_up()
-    scenarios.move_clock(24h * 6 + 16h)  // Monday at 01:00 UTC, and still Sunday in Honolulu
-    _ = h.hand_in(h.ann, 40, week: 1)
-    settings = h.mom.send(Server.people.overview()).family
-    in_honolulu = people.Settings { ..settings, zone: "Pacific/Honolulu" }
-    _ = h.mom.send(Server.people.update_family(Edit.of(settings, in_honolulu)))
-    h.change_dishes(it => it.owner_id = h.bo.id)
-    expect h.owners() == ["Bo", "Ann from 1", "Bo from 2"]
-  })
-}
-
 test "a retired chore can't be claimed until it's brought back" with scenarios, test_tabs {
   play(() => {
     h = home.set_up()

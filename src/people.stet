@@ -63,8 +63,22 @@ export mutation update_family(edit db: State, edit tx: Tx, change: Edit<Settings
   parent = access.parent(db, tx)
   settings = change.over(settings_of(parent.family))
   family = Family { name: settings.name, zone: settings.zone }
-  db.families.put(parent.family_id(), Private(parent.family_id(), family))
+  if family.week_at(tx.now) != parent.this_week {
+    fail calls.invalid("It's a different week there right now. Try again tomorrow.")
+  }
+
+  save_family(edit db, parent, family)
   settings
+}
+
+fn save_family(edit db: State, viewer: Viewer, family: Family) {
+  claim identical(db, State { ..old db, families: db.families })
+  claim db.families.differs_only_at((old db).families, viewer.family_id())
+  claim db.families.row(viewer.family_id()) is some(stored)
+    and stored.owner == viewer.family_id()
+    and identical(stored.read(private_rows.read_as(stored.owner)), some(family))
+
+  db.families.put(viewer.family_id(), Private(viewer.family_id(), family))
 }
 
 export mutation update(edit db: State, edit tx: Tx, id: Text, change: Edit<Profile>) -> Profile {
