@@ -1,6 +1,7 @@
 import tasks
 import test_tabs { css }
 import server/scenarios
+import ./board
 import ./home
 import ./lineup
 import ./main { play }
@@ -90,6 +91,21 @@ test "a deal begins in a week that a withdrawal has freed" with scenarios {
     expect h.owners() == ["Ann", "Cy from 2"]
     h.pass_on(h.ann, 30, from: 1)
     expect h.owners() == ["Bo"]
+  })
+}
+
+test "an old challenge doesn't cost a sibling the week that they've been working" with scenarios {
+  play(() => {
+    h = home.set_up()
+    home.challenge(h.bo, h.hand_in(h.ann, 40), 30)
+    h.change_dishes(it => it.owner_id = h.cy.id)
+    home.skip_weeks(1)
+    scenarios.move_clock(24h * 6)  // It's Sunday, and Cy has done the dishes all week.
+
+    contest = h.ann.client.send(Server.board.current()).pending[0].contest else panic("challenged")
+    h.ann.client.send(Server.deals.pass_on(Seen.of(contest.offer)))
+    _ = h.hand_in(h.cy, 50, week: 1)
+    expect h.owners() == ["Cy", "Bo from 2"]
   })
 }
 
