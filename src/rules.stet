@@ -239,6 +239,13 @@ fn has_entry_in(db: State, key: ChoreKey, first: Week, count: Int) -> Bool {
   false
 }
 
+// Someone may be partway through a week that has begun, and any entry would stop them claiming it.
+pub fn may_fill(before: State, user: Str, time: Moment, key: EntryKey) -> Bool {
+  (family_id, week, chore_id) = key
+  this_week = week_at(before, family_id, time) else return false
+  week > this_week or chore_in(before, (family_id, chore_id))?.owner_in(week) == user
+}
+
 // A week is only booked as one of those that a challenger agreed to, and at their figure.
 pub fn was_agreed(after: State, key: EntryKey) -> Bool {
   (family_id, week, chore_id) = key

@@ -214,6 +214,14 @@ pub State is saved_state.Stored {
     )
     proved require deals_are_prompt
 
+    work_is_safe = tx.keeps_rule(
+      "once a week has begun, only the child who has it can claim it or give it up to a deal",
+      entries.all_changes(before.entries, (key, old_row, _) => {
+        old_row is not none or rules.may_fill(before, user, tx.now, key)
+      }),
+    )
+    proved require work_is_safe
+
     deals_stand = tx.keeps_rule(
       "a deal is never changed",
       entries.all_old_rows(before.entries, old_row => not rules.is_deal(old_row)),

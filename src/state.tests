@@ -276,6 +276,17 @@ test "a deal begins as soon as its weeks are free" {
   expect broken(start, "ann", db => pass_to_bo(edit db, from: 4)) == rule
 }
 
+test "once a week has begun, only the child who has it can give it up to a deal" {
+  rule = "once a week has begun, only the child who has it can claim it or give it up to a deal"
+  (owner, outcome) = each(("ann", ""), ("bo", rule), ("cy", rule))
+  var start = with_claim(:challenged(offer()))
+  put_dishes(edit start, dishes(turns: [(owner, 1)]))
+  expect broken(start, "ann", db => {
+    pass_to_bo(edit db)
+    put_dishes(edit db, dishes(turns: [(owner, 1), ("bo", 1)]))
+  }, week: 1) == outcome
+}
+
 test "a deal is never changed" {
   var start = two_families()
   pass_to_bo(edit start)
