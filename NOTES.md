@@ -45,6 +45,8 @@ Claims and challenges:
 - A deal begins the week after its claim. If that week is over, already claimed or part of another
   deal, it begins in the first week that's free. A deal's weeks are all in a row, so it skips a free
   stretch that's too short.
+- Once a week has begun, only the child who has it can give it up to a deal. If the chore is with a
+  sibling by the time it's passed on, the deal begins next week at the soonest.
 - A chore can't be retired while it has an unsettled claim or an unfinished deal.
 - Someone can't be moved out of the family while they have a chore, an unsettled claim or
   challenge, or an unfinished deal.
@@ -56,7 +58,7 @@ Claims and challenges:
 - Until it's answered, a claim can be withdrawn by its owner or a parent, and handed in again.
 - The owner is told when a deal would begin before they choose.
 - A challenge can still be passed on after a parent has given the chore to someone else, and the
-  challenger then gets it from them.
+  challenger then gets it from them when the week ends.
 - A deal lasts from 1 to 12 weeks.
 - A deal's minutes count from the Monday of each of its weeks.
 - When a parent gives a chore to another child, they get it from the first week that's free. A deal

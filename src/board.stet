@@ -64,7 +64,7 @@ fn contest(db: State, viewer: Viewer, slot: Slot, handed_in: Claim) -> Contest? 
   :challenged(challenge) = handed_in.stage else return none
   Contest {
     challenger: people.face(db, viewer, challenge.by),
-    offer: Offer.of(db, viewer, slot, challenge),
+    offer: Offer.of(db, viewer, slot, handed_in.child, challenge),
     may_decide: viewer.claim_refusal(handed_in, :decide) is none,
   }
 }

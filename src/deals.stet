@@ -18,8 +18,11 @@ import ./rules
 // and weeks are claimed, so the page sends this back, and nothing is saved if that has happened.
 pub data Offer { slot: Slot, minutes: Int, weeks: Int, first_week: Week }
 
-pub fn Offer.of(db: State, viewer: Viewer, slot: Slot, challenge: Challenge) -> Offer {
-  first_week = chores.next_opening(db, viewer, slot.chore_id, challenge.weeks, after: slot.week)
+pub fn Offer.of(db: State, viewer: Viewer, slot: Slot, owner: Str, challenge: Challenge) -> Offer {
+  // If the chore has changed hands since the claim, a sibling may be partway through this week.
+  still_has_it = viewer.chore(db, slot.chore_id).owner_in(viewer.this_week) == owner
+  after = if still_has_it { slot.week } else { max(slot.week, viewer.this_week) }
+  first_week = chores.next_opening(db, viewer, slot.chore_id, challenge.weeks, after: after)
   Offer { slot, minutes: challenge.minutes, weeks: challenge.weeks, first_week }
 }
 
@@ -27,12 +30,12 @@ pub fn Offer.of(db: State, viewer: Viewer, slot: Slot, challenge: Challenge) -> 
 export mutation pass_on(edit db: State, edit tx: Tx, seen: Seen<Offer>) {
   // This changes many rows, so the rules about deals are proved of it a piece at a time. The proofs
   // for the whole server then only have to quote this, and stay small as rules are added.
-  claim if succeeds { keeps_deal_rules(old db, db, old tx.now) }
+  claim if succeeds { keeps_deal_rules(old db, db, old tx.user_id, old tx.now) }
   claim if succeeds { chores.keeps_turn_rules(old db, db, old tx.now) }
 
   (owner, slot) = (access.actor(db, tx), copy seen.value.slot)
   (handed_in, challenge) = challenges.challenged_claim(db, owner, slot)
-  offer = Offer.of(db, owner, slot, challenge)
+  offer = Offer.of(db, owner, slot, owner.id, challenge)
   seen.check_unchanged(offer)
 
   strike(edit db, owner, slot, handed_in, challenge, offer.first_week)

@@ -214,7 +214,14 @@ fn Game.compare_standings(self) {
 // ## Games
 
 // Chance seldom gets as far as these, so most games begin with one.
-type Opening = fresh_start | handover_pending | short_gap | fitting_gap | deal_ending | long_ago
+type Opening =
+  | fresh_start
+  | handover_pending
+  | moved_on
+  | short_gap
+  | fitting_gap
+  | deal_ending
+  | long_ago
 
 fn moves_of(opening: Opening) -> List<Move> {
   match opening {
@@ -228,6 +235,9 @@ fn moves_of(opening: Opening) -> List<Move> {
       :give(0, 2),
       :withdraw(0),
     ]
+
+    // Cy has the chore this week, and Ann's challenge from last week is still waiting.
+    :moved_on => [:contest(0, 2), :give(0, 2), :next_week]
 
     :short_gap => gap_before_a_deal(2)
     :fitting_gap => gap_before_a_deal(1)

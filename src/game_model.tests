@@ -94,8 +94,10 @@ pub fn Model.answer(edit self, child: Int, job: Int, week: Int, figure: Int?) ->
 
 // When the deal would begin, if the claim for that week has been challenged.
 pub fn Model.deal_start(self, job: Int, week: Int) -> Int? {
-  :challenged(_, bid) = @jobs[job].cells[week] else return none
-  @jobs[job].first_free(max(week + 1, @week), bid.weeks)
+  it = @jobs[job]
+  :challenged(_, bid) = it.cells[week] else return none
+  may_give_up_this_week = week < @week and it.owners[@week] == it.owners[week]
+  it.first_free(if may_give_up_this_week { @week } else { @week + 1 }, bid.weeks)
 }
 
 pub fn Model.decide(edit self, child: Int, job: Int, week: Int, passes_on: Bool) -> Bool {

@@ -216,12 +216,15 @@ pub fn books_every_week(before: State, after: State, time: Moment, key: EntryKey
   from > claim_week and from >= this_week and chore.last_turn().child == challenge.by
 }
 
-// If this change passes a chore on, each earlier start would have run into a claim or another deal.
+// If this change passes a chore on, each earlier start would have run into a claim, another deal or
+// the week that a sibling is partway through.
 pub fn begins_promptly(before: State, after: State, time: Moment, key: EntryKey) -> Bool {
   (family_id, claim_week, chore_id) = key
-  some(:passed(challenge, from)) = claim_in(after.entries.get(key))?.stage else return true
+  handed_in = claim_in(after.entries.get(key)) else return true
+  :passed(challenge, from) = handed_in.stage else return true
   this_week = week_at(before, family_id, time) else return false
-  for start in max(this_week, claim_week + 1)..from {
+  is_theirs = chore_in(before, (family_id, chore_id))?.owner_in(this_week) == handed_in.child
+  for start in max(if is_theirs { this_week } else { this_week + 1 }, claim_week + 1)..from {
     if not has_entry_in(before, (family_id, chore_id), start, challenge.weeks) { return false }
   }
 

@@ -276,14 +276,23 @@ test "a deal begins as soon as its weeks are free" {
   expect broken(start, "ann", db => pass_to_bo(edit db, from: 4)) == rule
 }
 
-test "once a week has begun, only the child who has it can give it up to a deal" {
+test "a deal begins in the week under way just if that's the week of whoever passes it on" {
   rule = "once a week has begun, only the child who has it can claim it or give it up to a deal"
-  (owner, outcome) = each(("ann", ""), ("bo", rule), ("cy", rule))
+  too_late = "a deal begins as soon as its weeks are free"
+  (owner, from, outcome) = each(
+    ("ann", 1, ""),
+    ("ann", 2, too_late),
+    ("bo", 1, rule),
+    ("cy", 1, rule),
+    ("cy", 2, ""),
+    ("cy", 3, too_late),
+  )
+
   var start = with_claim(:challenged(offer()))
   put_dishes(edit start, dishes(turns: [(owner, 1)]))
   expect broken(start, "ann", db => {
-    pass_to_bo(edit db)
-    put_dishes(edit db, dishes(turns: [(owner, 1), ("bo", 1)]))
+    pass_to_bo(edit db, from: from)
+    put_dishes(edit db, dishes(turns: [(owner, 1), ("bo", from)]))
   }, week: 1) == outcome
 }
 

@@ -57,12 +57,16 @@ spec fn is_struck(
     }
 }
 
-spec fn keeps_deal_rules(before: State, after: State, time: Moment) -> Bool {
+spec fn keeps_deal_rules(before: State, after: State, user: Str, time: Moment) -> Bool {
   (every key: EntryKey {
     if not identical(after.entries.row(key), before.entries.row(key)) {
       (if rules.books_every_week(before, after, time, key) returns is_kept { is_kept })
         and (if rules.begins_promptly(before, after, time, key) returns is_kept { is_kept })
         and (if rules.was_agreed(after, key) returns is_kept { is_kept })
+        and (if before.entries.row(key) is none
+            and rules.may_fill(before, user, time, key) returns is_kept {
+              is_kept
+            })
     }
   })
     and every key: state.ChoreKey {
@@ -71,6 +75,11 @@ spec fn keeps_deal_rules(before: State, after: State, time: Moment) -> Bool {
         is_kept
       }
     }
+}
+
+spec fn earliest_start(db: State, key: EntryKey, owner: Str, this_week: Week) -> Int {
+  still_has_it = chores.saved_chore(db, key.0, key.2)?.owner_in(this_week) == owner
+  max(key.1 + 1, if still_has_it { this_week } else { this_week + 1 })
 }
 
 proof fn striking_keeps_rules(
@@ -83,16 +92,18 @@ proof fn striking_keeps_rules(
   from: Week,
 ) {
   require is_struck(before, after, key, handed_in, challenge, from)
+  require before.entries.row(key) is not none
   require before.families.row(key.0)?.read(private_rows.read_as(key.0)) is some(family)
     and chores.is_first_opening(
       before,
       key.0,
       key.2,
-      max(family.week_at(time), key.1 + 1),
+      earliest_start(before, key, handed_in.child, family.week_at(time)),
       challenge.weeks,
       from,
     )
-  claim keeps_deal_rules(before, after, time) and chores.keeps_turn_rules(before, after, time)
+  claim keeps_deal_rules(before, after, handed_in.child, time)
+    and chores.keeps_turn_rules(before, after, time)
 
   chores.handover_keeps_rules(before, after, time, key.0, key.2, Turn { child: challenge.by, from })
   prove if rules.books_every_week(before, after, time, key) returns is_kept { is_kept }
