@@ -78,6 +78,19 @@ test "a retired chore can't be claimed until it's brought back" with scenarios, 
   })
 }
 
+test "a chore that's brought back can't be claimed for a week that it spent retired"
+    with scenarios, test_tabs {
+  play(() => {
+    h = home.set_up()
+    h.mom.send(Server.chores.retire(h.dishes))
+    home.skip_weeks(3)
+    h.mom.send(Server.chores.bring_back(h.dishes))
+    expect h.hand_in(h.ann, 120, week: 2) fails e and e.message == "That chore was retired then."
+    expect h.ann.client.open_tab("/").texts(css(".due button")) == ["Claim"]
+    _ = h.hand_in(h.ann, 40, week: 3)
+  })
+}
+
 test "retiring a chore doesn't let a challenger off" with scenarios {
   play(() => {
     h = home.set_up()
