@@ -301,3 +301,26 @@ test "the two agree on each move that changes hands, straight after each opening
 
   play_game(opening, [(0, move), (0, :next_week)])
 }
+
+type Pause = retire | bring_back | next_week
+
+test "the two agree on which weeks can be claimed, as a chore is retired and brought back" (
+  pauses: [Pause; 10],
+) with scenarios {
+  set_time_limit(5m)
+  play(() => {
+    var game = Game.new()
+    for pause in pauses {
+      game.make(0, match pause {
+        :retire => :by_parent(:retire(0))
+        :bring_back => :by_parent(:bring_back(0))
+        :next_week => :next_week
+      })
+
+      for is_late in [false, true] {
+        game.make(0, :hand_in(0, is_late, 4))
+        game.make(0, :withdraw(0))
+      }
+    }
+  })
+}

@@ -20,6 +20,7 @@ pub type Cell =
 pub data Job {
   owners: List<Int>,
   cells: List<Cell> = List.filled(week_count, Cell.free),
+  is_needed: List<Bool> = List.filled(week_count, true),  // for at least part of the week
   ceiling: Int = 120,
   deal_length: Int = 3,
   is_retired: Bool = false,
@@ -63,7 +64,7 @@ pub fn Model.unsettled(self) -> List<(Int, Int)> {
 pub fn Model.hand_in(edit self, child: Int, job: Int, week: Int, minutes: Int) -> Bool {
   edit it = @jobs[job]
   if week < 0 or it.is_retired or it.owners[week] != child { return false }
-  if it.cells[week] is not :free or minutes > it.ceiling { return false }
+  if not it.is_needed[week] or it.cells[week] is not :free or minutes > it.ceiling { return false }
   it.cells[week] = :open(minutes)
   true
 }
@@ -127,6 +128,7 @@ pub fn Model.retire(edit self, job: Int) -> Bool {
   if @unsettled().any(it => it.1 == job) { return false }
   if @jobs[job].cells[@week..].any(cell => cell is :booked(_)) { return false }
   @jobs[job].is_retired = true
+  @jobs[job].is_needed[@week + 1..].fill(false)
   true
 }
 
@@ -137,6 +139,7 @@ pub fn Model.bring_back(edit self, job: Int) -> Bool {
   }
 
   it.is_retired = false
+  it.is_needed[@week..].fill(true)
   true
 }
 
