@@ -31,6 +31,7 @@ Who may see and do what:
 
 Claims and challenges:
 - Only the child who has a chore in a week claims for it, and only in that week or the next.
+- Nobody claims for a chore while it's retired, or later for a whole week that it spent retired.
 - No claim is above its chore's ceiling when it's handed in.
 - A chore is paid at most once for each week.
 - Nobody accepts or challenges their own claim, and nobody answers in someone else's name.

@@ -243,6 +243,8 @@ pub fn Viewer.hand_in_refusal(self, db: State, saved: Chore, slot: Slot) -> Str?
     return "That isn't your chore in that week."
   }
 
+  if saved.idle_week == slot.week { return "That chore was retired then." }
+
   match @entry(db, slot) {
     some(:claimed(_)) => "That week has already been claimed."
     some(:deal(_)) => "That week's figure is fixed by a deal."

@@ -37,8 +37,29 @@ pub data Details {
 pub data Turn { child: Text, from: Week }
 
 // The earlier turns are kept so that last week can be claimed by whoever had the chore then.
-pub data Chore { details: Details, turns: List<Turn>, is_retired: Bool = false }
-  where not turns.is_empty()
+pub data Chore {
+  details: Details,
+  turns: List<Turn>,
+  is_retired: Bool = false,
+  retired_in: Week? = none,  // when it was last retired, which older rows don't say
+  idle_week: Week? = none,   // the latest whole week that it spent retired before it came back
+} where not turns.is_empty()
+
+pub fn Chore.retired(self, this_week: Week) -> Chore {
+  if @is_retired { return self }
+  Chore { ..self, is_retired: true, retired_in: this_week }
+}
+
+// Only last week is recorded as idle, since it's too late to claim for any before it.
+pub fn Chore.brought_back(self, this_week: Week) -> Chore {
+  if not @is_retired { return self }
+  was_needed = @retired_in is some(week) and week >= this_week - 1
+  Chore {
+    ..self,
+    is_retired: false,
+    idle_week: if was_needed { @idle_week } else { this_week - 1 },
+  }
+}
 
 // Who has the chore in that week, or none if it hadn't been set up.
 pub fn Chore.owner_in(self, week: Week) -> Text? {
@@ -64,6 +85,10 @@ pub fn Chore.adds_turns_to(self, earlier: Chore, first: Week) -> Bool {
     and @turns[count..].all(turn => turn.from >= first)
 }
 
+pub spec fn Chore.has_all_but_turns_of(self, earlier: Chore) -> Bool {
+  self == Chore { ..earlier, turns: @turns }
+}
+
 // So adding turns can't change who had the chore before they begin.
 pub proof fn earlier_weeks_are_kept(earlier: Chore, later: Chore, first: Week, week: Week) {
   require later.adds_turns_to(earlier, first), week < first
@@ -73,7 +98,7 @@ pub proof fn earlier_weeks_are_kept(earlier: Chore, later: Chore, first: Week, w
 // Gives the chore to a child from the week of their turn on. Any later weeks that are `taken`, by a
 // claim or a deal, stay with whoever has them.
 pub fn Chore.hand_over(edit self, turn: Turn, taken: [Week]) {
-  claim @details == old @details and @is_retired == old @is_retired
+  claim @has_all_but_turns_of(old self)
   claim @turns.get(old @turns.size) == turn and @last_turn().child == turn.child
   claim @adds_turns_to(old self, turn.from)
   claim every week: Week { @owner_in(week) == (old self).owner_after(turn, taken, week) }
@@ -122,6 +147,12 @@ test "a chore belongs to the newest turn that has begun" {
   dishes = Chore { details, turns }
   expect [9, 10, 11, 12, 99].map(week => dishes.owner_in(week) else "")
     == ["", "ann", "ann", "cy", "cy"]
+}
+
+test "a chore that was retired before its row said when counts as idle last week" {
+  details = Details { title: "Dishes", kind: :dishes, note: "", ceiling: 90, deal_length: 2 }
+  dishes = Chore { details, turns: [Turn { child: "ann", from: 0 }], is_retired: true }
+  expect dishes.brought_back(5).idle_week == 4
 }
 
 test "a handover goes round the weeks that are taken" {

@@ -114,7 +114,7 @@ export mutation retire(edit db: State, edit tx: Tx, id: Text) {
     fail calls.invalid("{saved.details.title} {reason}")
   }
 
-  save(edit db, parent, id, Chore { ..saved, is_retired: true })
+  save(edit db, parent, id, saved.retired(parent.this_week))
   proof retiring_keeps_rule(old db, db, tx.now, parent, id)
   proof same_turns_keep_rules(old db, db, tx.now, parent.family_id(), id)
 }
@@ -141,7 +141,7 @@ export mutation bring_back(edit db: State, edit tx: Tx, id: Text) {
   saved = parent.chore(db, id)
   children = still_to_do_it(db, parent, id, saved)
   for child in children { parent.check_is_child(db, child) }
-  save(edit db, parent, id, Chore { ..saved, is_retired: false })
+  save(edit db, parent, id, saved.brought_back(parent.this_week))
   proof returning_keeps_rule(old db, db, tx.now, parent, id, children)
   proof same_turns_keep_rules(old db, db, tx.now, parent.family_id(), id)
 }
@@ -191,7 +191,7 @@ fn is_free(db: State, viewer: Viewer, chore_id: Str, first: Week, length: Int) -
 pub fn give(edit db: State, viewer: Viewer, id: Str, turn: Turn) {
   claim identical(db, State { ..old db, chores: db.chores })
   claim if succeeds { is_handed_over(old db, db, viewer.family_id(), id, turn) }
-  claim if succeeds { has_same_details(old db, db, viewer.family_id(), id) }
+  claim if succeeds { has_only_new_turns(old db, db, viewer.family_id(), id) }
 
   viewer.check_is_child(db, turn.child)
   var saved = viewer.chore(db, id)

@@ -131,6 +131,7 @@ pub fn may_hand_in(
     and handed_in.child == user
     and handed_in.stage is :open
     and not inside(chore).is_retired
+    and inside(chore).idle_week != week
     and inside(chore).owner_in(week) == user
     and this_week - 1 <= week <= this_week
     and handed_in.minutes <= inside(chore).details.ceiling
@@ -272,8 +273,7 @@ pub fn is_moved_by_deal(before: State, after: State, key: ChoreKey) -> Bool {
     }
   }
 
-  later.details == earlier.details
-    and later.is_retired == earlier.is_retired
+  later == Chore { ..earlier, turns: later.turns }
     and later.adds_turns_to(earlier, turn.from)
     and later.last_turn().child == turn.child
     and not before.entries.has(first_week)

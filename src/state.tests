@@ -178,6 +178,8 @@ test "only a chore's owner claims for it, in time and up to its ceiling" {
   var retired = copy start
   put_dishes(edit retired, Chore { ..dishes(), is_retired: true })
   expect broken(retired, "ann", db => put_entry(edit db, anns_claim(:open))) == rule
+  put_dishes(edit retired, dishes().retired(-2).brought_back(0))
+  expect broken(retired, "ann", db => put_entry(edit db, anns_claim(:open), week: -1)) == rule
 }
 
 test "only a brother or sister answers a claim, in their own name" {
@@ -331,6 +333,7 @@ test "a deal moves the chore to nobody but its challenger, and changes nothing e
   changed = each(
     longer,
     Chore { ..dishes(turns: [("bo", 1)]), is_retired: true },
+    Chore { ..dishes(turns: [("bo", 1)]), idle_week: -1 },
     dishes(turns: [("bo", 1), ("ann", 2), ("bo", 3)]),
     dishes(turns: [("bo", 1), ("cy", 5), ("bo", 6)]),
     dishes(turns: [("bo", 1), ("ann", 3)]),

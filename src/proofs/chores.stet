@@ -47,8 +47,10 @@ pub spec fn is_handed_over(before: State, after: State, family: Str, id: Str, tu
     }
 }
 
-pub spec fn has_same_details(before: State, after: State, family: Str, id: Str) -> Bool {
-  saved_chore(after, family, id)?.details == saved_chore(before, family, id)?.details
+pub spec fn has_only_new_turns(before: State, after: State, family: Str, id: Str) -> Bool {
+  saved_chore(before, family, id) is some(earlier)
+    and saved_chore(after, family, id) is some(later)
+    and later.has_all_but_turns_of(earlier)
 }
 
 pub spec fn has_changed(before: State, after: State, key: state.ChoreKey) -> Bool {
@@ -155,7 +157,7 @@ proof fn returning_keeps_rule(
     and lists_owners(before, parent, id, saved, children)
     and identical(
       saved_chore(after, parent.family_id(), id),
-      some(Chore { ..saved, is_retired: false }),
+      some(saved.brought_back(parent.this_week)),
     )
   require every child in children { not rules.has_left(before, child) }
   require identical(after, State { ..before, chores: after.chores })

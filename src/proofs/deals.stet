@@ -41,7 +41,7 @@ spec fn is_struck(
     and identical(after.families, before.families)
     and identical(after.people, before.people)
     and chores.is_handed_over(before, after, family, chore_id, Turn { child: challenge.by, from })
-    and chores.has_same_details(before, after, family, chore_id)
+    and chores.has_only_new_turns(before, after, family, chore_id)
     and after.entries.row(key)?.read(reader) == some(Entry.claimed(passed))
     and every other: EntryKey {
       if other.0 == family and from <= other.1 < from + challenge.weeks and other.2 == chore_id {
