@@ -6,15 +6,15 @@ import server/scenarios {
 import ./main { play }
 
 // Returns a parent who has just started a family.
-pub fn founder(name: Str) -> TestClient {
+pub fn founder(name: Str, zone: ZoneName = "UTC") -> TestClient {
   since = checkpoint()
   _ = post_start(name, none)
-  as_user(name).with_login(post_start(name, mailed_code(name, since)))
+  as_user(name).with_login(post_start(name, mailed_code(name, since), zone: zone))
 }
 
-fn post_start(name: Str, code: Text?) -> Reply {
+fn post_start(name: Str, code: Text?, zone: ZoneName = "UTC") -> Reply {
   (family, email) = ("{name}'s family", "{name}@example.com")
-  anonymous().post_call(Server.account.start_family("UTC", family, name, email, "a-password", code))
+  anonymous().post_call(Server.account.start_family(zone, family, name, email, "a-password", code))
 }
 
 // Returns the code in the newest mail to them, which starts with that or with a link that ends in

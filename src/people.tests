@@ -83,6 +83,18 @@ test "a new time zone doesn't reopen a week that's over, or end one on the spot"
   })
 }
 
+// A browser can give this name, or one that's newer than the server's list.
+test "the settings don't name a time zone that the server isn't going by"
+    with scenarios, test_tabs {
+  play(() => {
+    tab = founder("Mom", zone: "+05:30").open_tab("/family")
+    expect tab.is_visible("Weeks end at midnight on Sunday, UTC time.")
+
+    expect home.set_up(prefix: "Other").move_to("+05:30") fails e
+      and e.message == "This server doesn't know that time zone."
+  })
+}
+
 test "a parent replaces a forgotten password, which signs its owner out" with scenarios, test_tabs {
   play(() => {
     mom = founder("Mom")
