@@ -1,5 +1,7 @@
 import test_tabs { css, open_blank_tab, open_tab }
+import tzdata
 import server/scenarios { TestClient, anonymous }
+import ../share/weeks
 import ./account { founder, sign_in_by_form, signed_in }
 import ./main { play }
 import ./home
@@ -93,6 +95,24 @@ test "the settings don't name a time zone that the server isn't going by"
     expect home.set_up(prefix: "Other").move_to("+05:30") fails e
       and e.message == "This server doesn't know that time zone."
   })
+}
+
+test "a week turns at midnight on Sunday, in the zone that the settings name" (
+  pick: u16,
+  odd_name: ZoneName?,
+  weeks_on: u8,
+) {
+  known = tzdata.names()
+  zone = odd_name else ZoneName(known[Int(pick) % known.size])
+  family = Family { name: "Anyone", zone }
+  named = tzdata.load(settings_of(family).zone) else panic("the settings name an unknown zone")
+
+  week = home.first_week() + weeks_on
+  midnight = named.start_of_day(weeks.monday(week))
+  for hours in 0..48 {
+    expect family.week_at(midnight - 1s - 1h * hours) == week - 1
+    expect family.week_at(midnight + 1h * hours) == week
+  }
 }
 
 test "a parent replaces a forgotten password, which signs its owner out" with scenarios, test_tabs {
