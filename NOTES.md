@@ -53,7 +53,8 @@ Claims and challenges:
   challenge, or an unfinished deal.
 
 ## Other rules that a user would notice
-- A week runs from Monday to Sunday, in the family's time zone.
+- A week runs from Monday to Sunday, in the family's time zone. If the server doesn't know the zone
+  that a family starts with, it uses UTC and the settings say so. It refuses a change to such a zone.
 - Minutes are whole numbers from 1, so a claim of 1 minute can only be accepted.
 - The first answer to a claim is the only one, so an accepted claim can't be challenged.
 - Until it's answered, a claim can be withdrawn by its owner or a parent, and handed in again.

@@ -16,6 +16,8 @@ pub fn Family.week_at(self, now: Moment) -> Week {
   weeks.containing(tzdata.load(@zone)?.to_local(now).date else time.date(now))
 }
 
+pub fn Family.has_known_zone(self) -> Bool { tzdata.load(@zone) is not none }
+
 pub type Role = parent | child
 
 pub type Color = violet | orange | teal | pink | blue | green | gold | brown

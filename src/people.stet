@@ -38,7 +38,10 @@ pub data Relative {
 
 pub data Settings { name: household.Name, zone: household.ZoneName }
 
-fn settings_of(family: Family) -> Settings { Settings { name: family.name, zone: family.zone } }
+// A family starts with whichever zone its founder's browser gave, and the server may not know that.
+fn settings_of(family: Family) -> Settings {
+  Settings { name: family.name, zone: if family.has_known_zone() { family.zone } else { "UTC" } }
+}
 
 pub data Overview { family: Settings, relatives: List<Relative>, may_manage: Bool }
 
@@ -63,6 +66,10 @@ export mutation update_family(edit db: State, edit tx: Tx, change: Edit<Settings
   parent = access.parent(db, tx)
   settings = change.over(settings_of(parent.family))
   family = Family { name: settings.name, zone: settings.zone }
+  if not family.has_known_zone() {
+    fail calls.invalid("This server doesn't know that time zone.")
+  }
+
   if family.week_at(tx.now) != parent.this_week {
     fail calls.invalid("It's a different week there right now. Try again tomorrow.")
   }
