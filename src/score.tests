@@ -29,3 +29,12 @@ test "children who are level share a place" {
     == ["1 bo", "1 cy", "3 ann"]
   expect rank([], entries).is_empty()
 }
+
+// Anyone can start a family, and make it this large in a few seconds.
+test "a family of 1,000 children is ranked within a test's time limit" {
+  children = List.filled_by(1_000, number => "child {number}")
+  entries = List.filled_by(4_000, number => claimed(children[number % 500], 5, :accepted("bo")))
+  scores = rank(children, entries)
+  expect scores[499] == Score { child: "child 499", minutes: 40, unsettled: 0, place: 1 }
+  expect scores[500] == Score { child: "child 500", minutes: 0, unsettled: 0, place: 501 }
+}
