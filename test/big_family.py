@@ -1,0 +1,84 @@
+#!/usr/bin/env python3
+# Anyone can start a family, and all of them share one server. So this makes a very large one, and
+# fails if any screen's query then keeps the built server busy. Each takes under 0.1 s by itself.
+import http.client
+import json
+import os
+import subprocess
+import time
+from concurrent.futures import ThreadPoolExecutor
+
+CHILDREN, CHORES, MAX_SECONDS = 1000, 4000, 3
+PASSWORD = "a-password"
+QUERIES = {
+    "account/me": {},
+    "board/current": {},
+    "chores/list": {},
+    "history/season": {"ago": 0},
+    "lineup/current": {},
+    "people/overview": {},
+    "standings/recent": {"period": "season"},
+}
+
+
+class Client:
+    cookie = ""
+
+    def call(self, name, /, **arguments):
+        connection = http.client.HTTPConnection("127.0.0.1", int(os.environ["PORT"]), timeout=60)
+        headers = {"content-type": "application/json", "cookie": self.cookie, "origin": os.environ["URL"]}
+        connection.request("POST", f"/_calls/{name}", json.dumps(arguments), headers)
+        reply = connection.getresponse()
+        body = reply.read()
+        connection.close()
+        assert reply.status == 200, f"{name} got {reply.status}: {body}"
+        self.cookie = reply.getheader("set-cookie", self.cookie).split(";")[0]
+        return json.loads(body)
+
+
+def start_family():
+    mom = Client()
+    for _ in range(300):
+        try:
+            mom.call("account/start_family", zone="UTC", family_name="Big", name="Mom",
+                     email="mom@example.com", password=PASSWORD)
+            return mom
+        except ConnectionRefusedError:
+            time.sleep(0.1)
+    raise SystemExit("the server didn't start")
+
+
+def fill(mom):
+    ids = [
+        mom.call("people/add", profile={"name": f"Child {n}", "color": "blue"}, role="child",
+                 username=f"child{n}", password=PASSWORD)
+        for n in range(CHILDREN)
+    ]
+    child = Client()
+    child.call("account/sign_in", login="child0", password=PASSWORD)
+    week = child.call("board/current")["this_week"]
+
+    def add_and_claim(n):
+        chore_id = mom.call("chores/add", setup={"title": f"Chore {n}", "owner_id": ids[0]})
+        child.call("claims/hand_in", slot={"chore_id": chore_id, "week": week}, minutes=5)
+
+    with ThreadPoolExecutor(8) as pool:
+        list(pool.map(add_and_claim, range(CHORES)))
+
+
+server = subprocess.Popen([os.environ["PROGRAM"]], stdout=subprocess.DEVNULL, stderr=subprocess.DEVNULL)
+try:
+    mom = start_family()
+    fill(mom)
+    for name, arguments in QUERIES.items():
+        started = time.monotonic()
+        mom.call(name, **arguments)
+        seconds = time.monotonic() - started
+        print(f"{name}: {seconds:.3f} s")
+        assert seconds < MAX_SECONDS, f"{name} took {seconds:.1f} s"
+
+    standings = mom.call("standings/recent", period="season")
+    assert len(standings) == CHILDREN and sum(row["unsettled"] for row in standings) == 5 * CHORES
+finally:
+    server.terminate()
+    server.wait()
