@@ -37,11 +37,8 @@ export query season(user: User, db: State, now: Now, ago: u8) -> Season {
 
   var totals = List<WeekTotals>()
   for week in first_week..=last_week {
-    entries = viewer.entries(db, week, week).values()
-    totals.push(WeekTotals {
-      week,
-      minutes: ranked.map(it => score.earned_by(it.child.id, entries)),
-    })
+    of_week = score.Totals.of(viewer.entries(db, week, week).values())
+    totals.push(WeekTotals { week, minutes: ranked.map(it => of_week.earned_by(it.child.id)) })
   }
 
   Season {

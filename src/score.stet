@@ -29,19 +29,35 @@ pub spec fn holds_back(saved: Entry, child: Str) -> Int {
   }
 }
 
-pub fn earned_by(child: Str, entries: [Entry]) -> Int {
-  claim result == entries.sum(it => pays(it, child))
+// Each child's minutes, added up in one pass so that a large family costs no more for each entry.
+pub type Totals { earned: Map<Text, Int> = Map(), unsettled: Map<Text, Int> = Map() }
 
-  entries.sum(it => if it.child() == child { it.earned() else 0 } else { 0 })
+pub fn Totals.earned_by(self, child: Str) -> Int { @earned.get(child) else 0 }
+
+fn Totals.unsettled_for(self, child: Str) -> Int { @unsettled.get(child) else 0 }
+
+pub fn Totals.of(entries: [Entry]) -> Totals {
+  claim result.adds_up(entries)
+
+  var totals = Totals {}
+  for done, saved in entries {
+    invariant totals.adds_up(entries[..done])
+
+    if saved.earned() is some(minutes) {
+      totals.earned.get_or_insert(saved.child(), 0) += minutes
+    } else if saved is :claimed(handed_in) {
+      totals.unsettled.get_or_insert(handed_in.child, 0) += handed_in.minutes
+    }
+  }
+
+  totals
 }
 
-fn unsettled_for(child: Str, entries: [Entry]) -> Int {
-  claim result == entries.sum(it => holds_back(it, child))
-
-  entries.sum(it => match it {
-    :claimed(handed_in) if handed_in.child == child and it.earned() is none => handed_in.minutes
-    else => 0
-  })
+spec fn Totals.adds_up(self, entries: [Entry]) -> Bool {
+  every child: Text {
+    @earned_by(child) == entries.sum(it => pays(it, child))
+      and @unsettled_for(child) == entries.sum(it => holds_back(it, child))
+  }
 }
 
 // Gives each child's score, highest first. Those who are level stay in the order they were given.
@@ -81,17 +97,17 @@ fn scores_of(children: [Text], entries: [Entry]) -> List<Score> {
   claim every score in result { is_right(score, children, entries) }
   claim has_places(result)
 
-  scores = children.map(child => score_of(child, children, entries))
+  totals = Totals.of(entries)
+  everyones = children.map(child => totals.earned_by(child))
+  scores = children.map(child => score_of(child, totals, everyones))
   proof counts_agree(scores, children, entries)
   scores
 }
 
-fn score_of(child: Str, children: [Text], entries: [Entry]) -> Score {
-  claim result.child == child and is_right(result, children, entries)
-
-  minutes = earned_by(child, entries)
-  ahead = children.count(other => earned_by(other, entries) > minutes)
-  Score { child, minutes, unsettled: unsettled_for(child, entries), place: ahead + 1 }
+fn score_of(child: Str, totals: Totals, everyones: [Int]) -> Score {
+  minutes = totals.earned_by(child)
+  ahead = everyones.count(other => other > minutes)
+  Score { child, minutes, unsettled: totals.unsettled_for(child), place: ahead + 1 }
 }
 
 // Each place is one more than the number of children who have earned more.
