@@ -148,6 +148,9 @@ pub fn Viewer.row_for(self, handed_in: Claim) -> Private<Entry> {
 }
 
 pub fn Viewer.entry(self, db: State, slot: Slot) -> Entry? {
+  // The standings and their claims both call this, so only this would notice a row that it hid.
+  claim identical(result, db.entries.row((@reader.owner, slot.week, slot.chore_id))?.read(@reader))
+
   db.entries.get(@key_of(slot))?.read(@reader)
 }
 

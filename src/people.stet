@@ -10,8 +10,13 @@ import ./state { database, State }
 // Someone in the family, as every screen shows them.
 pub data Face { key id: Text, name: Text, color: household.Color }
 
+pub spec fn Face.has_own_name(self, db: State) -> Bool {
+  db.people.row(@id) is some(stored)
+    and stored.read(private_rows.read_as(stored.owner))?.profile.name == @name
+}
+
 pub fn face(db: State, viewer: Viewer, id: Str) -> Face {
-  claim if succeeds { result.id == id }
+  claim if succeeds { result.id == id and result.has_own_name(db) }
 
   profile = viewer.relative(db, id).profile
   Face { id, name: profile.name, color: profile.color }

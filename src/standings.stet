@@ -66,8 +66,8 @@ fn ranked_children(db: State, viewer: Viewer, entries: [Entry]) -> List<Text> {
   Set.of(at_home + entries.map(saved => saved.child())).into_list()
 }
 
-// Each row has that child's figures for just those weeks, and their place among the rows. Nobody
-// who has an entry in them is left out.
+// Each row has a child's name, their figures for just those weeks, and their place among the rows.
+// Nobody who has an entry in them is left out.
 pub spec fn are_standings(
   rows: [Standing],
   db: State,
@@ -77,7 +77,8 @@ pub spec fn are_standings(
 ) -> Bool {
   if viewer.entries(db, first, last).values() returns entries {
     (every row in rows {
-      row.minutes == entries.sum(it => score.pays(it, row.child.id))
+      row.child.has_own_name(db)
+        and row.minutes == entries.sum(it => score.pays(it, row.child.id))
         and row.unsettled == entries.sum(it => score.holds_back(it, row.child.id))
         and row.place == 1 + rows.count(other => other.minutes > row.minutes)
     })
