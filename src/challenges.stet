@@ -9,6 +9,13 @@ import ./state { State }
 
 // There's no mutation that takes a challenge back.
 export mutation make(edit db: State, edit tx: Tx, seen: Seen<Terms>, minutes: Minutes) {
+  // The rules hold a challenger to what's saved, so that has to be what they typed and were shown.
+  claim if succeeds {
+    claims.saved_claim(db, old tx.user_id, seen.value.slot)?.stage is some(:challenged(saved))
+      and saved.minutes == minutes
+      and saved.weeks == seen.value.deal_length
+  }
+
   (sibling, slot) = (access.actor(db, tx), copy seen.value.slot)
   handed_in = claims.open_claim(db, sibling, seen, :answer)
   if minutes >= handed_in.minutes {

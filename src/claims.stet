@@ -1,6 +1,7 @@
 // Handing in a claim, withdrawing it and accepting it.
 import calls { Seen }
 import server/backend { Tx }
+import server/private_rows
 import ./access { Viewer }
 import ./chore { Chore, Minutes, Note }
 import ./entry { Claim, Entry, Slot }
@@ -22,6 +23,8 @@ export mutation hand_in(
   minutes: Minutes,
   note: Note = "",
 ) {
+  claim if succeeds { saved_claim(db, old tx.user_id, slot)?.minutes == minutes }
+
   child = access.actor(db, tx)
   chore = child.chore(db, slot.chore_id)
   if child.hand_in_refusal(db, chore, slot) is some(reason) { fail calls.forbidden(reason) }
@@ -43,6 +46,12 @@ export mutation withdraw(edit db: State, edit tx: Tx, seen: Seen<Terms>) {
 }
 
 export mutation accept(edit db: State, edit tx: Tx, seen: Seen<Terms>) {
+  claim if succeeds {
+    saved_claim(db, old tx.user_id, seen.value.slot) is some(saved)
+      and saved.stage is :accepted(_)
+      and saved.minutes == seen.value.minutes
+  }
+
   sibling = access.actor(db, tx)
   handed_in = open_claim(db, sibling, seen, :answer)
   save(edit db, sibling, seen.value.slot, Claim { ..handed_in, stage: :accepted(sibling.id) })
@@ -73,4 +82,11 @@ pub fn open_claim(
 
 pub fn save(edit db: State, viewer: Viewer, slot: Slot, changed: Claim) {
   db.entries.put(viewer.key_of(slot), viewer.row_for(changed))
+}
+
+// The claim that's saved for that slot in the user's family.
+pub spec fn saved_claim(db: State, user: Str, slot: Slot) -> Claim? {
+  family = try db.people.row(user)?.owner
+  saved = db.entries.row((family, slot.week, slot.chore_id))?.read(private_rows.read_as(family))
+  if saved is some(:claimed(handed_in)) { handed_in } else { none }
 }
