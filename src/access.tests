@@ -1,14 +1,15 @@
 import server/access_test { Customer }
 import server/request_search
-import server/scenarios { anonymous }
+import server/scenarios { anonymous, checkpoint }
 import server/two_worlds
-import ./account { signed_in }
+import ./account { founder, mailed_code, signed_in }
 import ./home
 import ./main { play }
 import ./people { added }
 import ./claims
 import ./challenges
 import ./leaving
+import ./reset
 
 // This fails if one family can see or change what's another's. It finds each export by itself.
 test "each route keeps families apart" with scenarios {
@@ -19,18 +20,32 @@ test "each route keeps families apart" with scenarios {
   ])
 }
 
+// Has a link mailed to a parent who started a family, and returns its code.
+fn reset_code(name: Str) -> Text {
+  since = checkpoint()
+  anonymous().send(Server.reset.send_link("{name}@example.com"))
+  mailed_code(name, since)
+}
+
 // This plays a scene twice, changing only a claim, and fails if any route then sends an outsider
 // something different.
 test "nobody outside a family can tell what's been claimed in it" with scenarios {
   set_time_limit(5m)
   two_worlds.run(play, worlds => {
     (h, next_door) = (home.set_up(), home.set_up(prefix: "Other"))
+    outsiders = [next_door.mom, next_door.bo.client, anonymous()]
     _ = worlds.secretly_either(
       owner: h.ann.client,
-      outsiders: [next_door.mom, next_door.bo.client, anonymous()],
+      outsiders: outsiders,
       () => h.ann.client.post_call(Server.claims.hand_in(h.slot(), 40, "Lasagna night")),
       () => h.ann.client.post_call(Server.claims.hand_in(h.slot(), 90, "Broke a plate")),
     )
+
+    // The test can't make up a mailed code, so each outsider uses one from a family of their own.
+    for number, outsider in outsiders {
+      _ = founder("Pat{number}")
+      outsider.send(Server.reset.set_password(reset_code("Pat{number}"), "another-password"))
+    }
   })
 }
 

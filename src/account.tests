@@ -9,7 +9,8 @@ import ./main { play }
 pub fn founder(name: Str, zone: ZoneName = "UTC") -> TestClient {
   since = checkpoint()
   _ = post_start(name, none)
-  as_user(name).with_login(post_start(name, mailed_code(name, since), zone: zone))
+  code = mailed_code(name.lower_ascii(), since)  // Only a link goes to the address as it was typed.
+  as_user(name).with_login(post_start(name, code, zone: zone))
 }
 
 fn post_start(name: Str, code: Text?, zone: ZoneName = "UTC") -> Reply {
@@ -20,7 +21,7 @@ fn post_start(name: Str, code: Text?, zone: ZoneName = "UTC") -> Reply {
 // Returns the code in the newest mail to them, which starts with that or with a link that ends in
 // it.
 pub fn mailed_code(name: Str, since: Checkpoint) -> Text {
-  to_them: Text = "MAIL {name.lower_ascii()}@example.com"
+  to_them: Text = "MAIL {name}@example.com"
   expect becomes_true(20s, () => not since.outgoing_calls(to_them).is_empty())
   line = copy last_as_reply(since.outgoing_calls(to_them)).body.lines()[0]
   Text(line.cut('#').1 else line)
