@@ -3,14 +3,34 @@
 ## Open questions
 The brief is silent on these. Each has the answer that the app gives today.
 
+The first five let someone be harmed without breaking a rule, so **settle them before a release.**
+- **How long may an owner sit on a challenge?** For ever. They can pass the chore on a year later,
+  even after a parent has given it to someone else. They can also keep the chore meanwhile, and
+  then pass on several weeks' challenges and keep every claim. Until they choose, no parent can
+  retire the chore or move either child out. The alternative is a deadline, after which the lower
+  figure stands.
+- **May a parent's change cost a child work that they haven't claimed yet?** Yes, with no warning.
+  A handover on Sunday gives that week to the new child. Retiring a chore or moving a child out
+  stops claims for last week. The alternative is for these to wait, or to ask the parent first.
+- **May a parent change what a chore is while a challenger is held to it?** Yes. "Dishes" can
+  become "Whole house" at the same figure, and the history takes the new name too. The alternative
+  is to fix its name and note from the challenge until the deal ends.
+- **Should moving a parent out change the passwords that they know?** It doesn't, so they can still
+  sign in as anyone whose password they set, until it's changed. The alternative is to have each
+  person replace a password that a parent gave them.
+- **How much may one family use of a shared server?** There's no limit on its people, chores or
+  handovers, and anyone can start one. So a stranger could fill the server, or take the usernames
+  that others want. The alternative is a quota, or a setting that closes sign-up.
+
+The rest are choices about the game.
 - **Who agrees the number of weeks?** A parent sets it for each chore. The challenger is shown it,
   and it's fixed when they challenge.
 - **Who has the chore when those weeks are over?** The challenger keeps it, and claims for it like
   any other chore. After two deals, it's whoever it was passed to last.
 - **What stops someone from claiming 5,000 minutes, passing the chore on and keeping them?** Nothing
   in the brief. So a parent gives each chore a ceiling, and no claim may be above it.
-- **What if nobody answers?** A claim or a challenge waits for as long as it takes, and its minutes
-  don't count meanwhile. A parent can't answer in a child's place.
+- **What if nobody answers a claim?** It waits for as long as it takes, and its minutes don't count
+  meanwhile, so siblings can hold a rival back. A parent can't answer in a child's place.
 - **Does a challenger earn their figure in a week when they skip the chore?** Yes, since the brief
   says "exactly". The app never checks that a chore was done, and leaves that to the parents.
 
