@@ -3,7 +3,7 @@
 ## Open questions
 The brief is silent on these. Each has the answer that the app gives today.
 
-The first five let someone be harmed without breaking a rule, so **settle them before a release.**
+These let someone be harmed without breaking a rule, so **settle them before a release.**
 - **How long may an owner sit on a challenge?** For ever. They can pass the chore on a year later,
   even after a parent has given it to someone else. They can also keep the chore meanwhile, and
   then pass on several weeks' challenges and keep every claim. Until they choose, no parent can
@@ -15,24 +15,6 @@ The first five let someone be harmed without breaking a rule, so **settle them b
 - **May a parent change what a chore is while a challenger is held to it?** Yes. "Dishes" can
   become "Whole house" at the same figure, and the history takes the new name too. The alternative
   is to fix its name and note from the challenge until the deal ends.
-- **Should moving a parent out change the passwords that they know?** It doesn't, so they can still
-  sign in as anyone whose password they set, until it's changed. The alternative is to have each
-  person replace a password that a parent gave them.
-- **How much may one family use of a shared server?** There's no limit on its people, chores or
-  handovers, and anyone can start one. So a stranger could fill the server, or take the usernames
-  that others want. The alternative is a quota, or a setting that closes sign-up.
-
-The rest are choices about the game.
-- **Who agrees the number of weeks?** A parent sets it for each chore. The challenger is shown it,
-  and it's fixed when they challenge.
-- **Who has the chore when those weeks are over?** The challenger keeps it, and claims for it like
-  any other chore. After two deals, it's whoever it was passed to last.
-- **What stops someone from claiming 5,000 minutes, passing the chore on and keeping them?** Nothing
-  in the brief. So a parent gives each chore a ceiling, and no claim may be above it.
-- **What if nobody answers a claim?** It waits for as long as it takes, and its minutes don't count
-  meanwhile, so siblings can hold a rival back. A parent can't answer in a child's place.
-- **Does a challenger earn their figure in a week when they skip the chore?** Yes, since the brief
-  says "exactly". The app never checks that a chore was done, and leaves that to the parents.
 
 ## Rules that must always hold
 A *deal* is a chore that has been passed to its challenger, at their figure, for the agreed weeks.
@@ -91,3 +73,18 @@ Claims and challenges:
 - A retired chore can't be brought back while it would be left with someone who has moved out.
 - Children who have the same total share a place in the standings.
 - Usernames are shared by all the families on a server, so a parent can tell that one is taken.
+- Moving a parent out changes no password. The question before it says that they may know the
+  others' passwords, and that those should be changed.
+- With SIGN_UP=closed, nobody can start a family, even with a code that was mailed earlier, and the
+  page says so in place of offering it. Existing families work as before, adding people included.
+
+The owner has settled these, on which the brief is silent:
+- A parent sets the number of weeks in a deal for each chore. The challenger is shown it, and it's
+  fixed when they challenge.
+- When those weeks are over, the challenger keeps the chore, and claims for it like any other. After
+  two deals, it stays with whoever it was passed to last.
+- A parent gives each chore a ceiling, which is what stops a claim of 5,000 minutes.
+- A claim that nobody answers waits for as long as it takes, and its minutes don't count meanwhile.
+  A parent can't answer in a child's place.
+- A challenger earns their figure even in a week when they skip the chore. The app never checks that
+  a chore was done, and leaves that to the parents.
