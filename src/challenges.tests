@@ -2,6 +2,7 @@ import tasks
 import server/scenarios
 import ./home
 import ./main { play }
+import ./standings
 
 test "a challenge comes from a sibling, and names a lower figure" with scenarios {
   play(() => {
@@ -78,5 +79,37 @@ test "only its owner takes the lower figure for a challenged claim" with scenari
     h.ann.client.send(giving_in)
     expect h.ann.client.send(giving_in) fails e
       and e.message == "You've already taken the lower figure."
+  })
+}
+
+// ## The owner's last day
+
+// Ann's minutes in the last 4 weeks, and those that aren't settled.
+fn anns_minutes(h: home.Home) -> (Int, Int) {
+  row = h.mom.send(Server.standings.recent(:month)).first_where(it => it.child.id == h.ann.id)
+    else panic("Ann isn't listed")
+  (row.minutes, row.unsettled)
+}
+
+test "an owner can't sit on a challenge and pass the chore on later" with scenarios {
+  play(() => {
+    h = home.set_up()
+    home.challenge(h.bo, h.hand_in(h.ann, 120), 30)
+    home.skip_weeks(2)
+    expect h.pass_on(h.ann, 30, from: 2) fails e and e.kind is :invalid
+    expect anns_minutes(h) == (30, 0)
+  })
+}
+
+test "an owner can't pile up claims behind a challenge" with scenarios {
+  play(() => {
+    h = home.set_up()
+    pets = h.with_chore("Pets", h.ann)
+    home.challenge(h.bo, h.hand_in(h.ann, 120), 30)
+    home.skip_weeks(1)
+    expect h.hand_in(h.ann, 120, week: 1) fails e and e.message.starts_with("Choose first")
+    _ = pets.hand_in(h.ann, 20, week: 1)
+    h.ann.client.send(Server.challenges.take_lower(h.slot()))
+    _ = h.hand_in(h.ann, 120, week: 1)
   })
 }
