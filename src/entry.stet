@@ -6,7 +6,12 @@ import ./chore { DealLength, Minutes, Note }
 pub data Slot { chore_id: Text, week: Week }
 
 // An offer to do the chore for `minutes` a week, for that many `weeks`.
-pub data Challenge { by: Text, minutes: Minutes, weeks: DealLength }
+pub data Challenge {
+  by: Text,
+  minutes: Minutes,
+  weeks: DealLength,
+  made_in: Week? = none,  // Older rows don't say, and count as made in their claim's week.
+}
 
 pub type Stage =
   | open

@@ -93,7 +93,7 @@ fn Game.make(edit self, first: Child, move: Move) {
     :by_parent(parent_move) => @move_as_parent(parent_move)
     :next_week => {
       home.skip_weeks(1)
-      @model.week += 1
+      @model.end_week()
 
       // A session only lasts a month.
       @mom = signed_in("mom@example.com")

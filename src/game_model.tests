@@ -7,7 +7,7 @@ pub const child_count = 3
 // This leaves room for deals that run past the end of a game.
 pub const week_count = 100
 
-pub data Bid { by: Int, minutes: Int, weeks: Int }
+pub data Bid { by: Int, minutes: Int, weeks: Int, made_in: Int }
 
 pub type Cell =
   | free
@@ -47,6 +47,18 @@ pub data Model {
   has_left: List<Bool> = List.filled(child_count, false),
 }
 
+// A challenge from the week before the one that's ending has run out of time.
+pub fn Model.end_week(edit self) {
+  ending = @week
+  for edit it in @jobs {
+    for edit cell in it.cells {
+      if copy cell is :challenged(_, bid) and bid.made_in < ending { cell = :settled(bid.minutes) }
+    }
+  }
+
+  @week += 1
+}
+
 // ## The children's moves
 
 // The week and chore of each claim that isn't settled, oldest first.
@@ -65,6 +77,10 @@ pub fn Model.hand_in(edit self, child: Int, job: Int, week: Int, minutes: Int) -
   edit it = @jobs[job]
   if week < 0 or it.is_retired or it.owners[week] != child { return false }
   if not it.is_needed[week] or it.cells[week] is not :free or minutes > it.ceiling { return false }
+  for other, cell in it.cells {
+    if cell is :challenged(_, _) and it.owners[other] == child { return false }
+  }
+
   it.cells[week] = :open(minutes)
   true
 }
@@ -85,7 +101,8 @@ pub fn Model.answer(edit self, child: Int, job: Int, week: Int, figure: Int?) ->
   if it.owners[week] == child { return false }
   if figure is some(minutes) {
     if minutes >= claimed { return false }
-    it.cells[week] = :challenged(claimed, Bid { by: child, minutes, weeks: it.deal_length })
+    bid = Bid { by: child, minutes, weeks: it.deal_length, made_in: @week }
+    it.cells[week] = :challenged(claimed, bid)
   } else {
     it.cells[week] = :settled(claimed)
   }

@@ -192,6 +192,45 @@ pub fn may_decide(user: Str, old_row: Private<Entry>) -> Bool {
   earlier.stage is not :challenged(_) or earlier.child == user
 }
 
+// The owner has until the end of the week after the one in which the challenge was made.
+fn is_in_time(challenge: Challenge, claim_week: Week, this_week: Week) -> Bool {
+  made_in = challenge.made_in else claim_week
+  this_week <= made_in or this_week - 1 == made_in
+}
+
+fn claim_at(db: State, key: EntryKey) -> Claim? {
+  saved = try db.entries.get(key)?.read(private_rows.read_as(key.0))
+  if saved is :claimed(handed_in) { handed_in } else { none }
+}
+
+pub fn has_lapsed(db: State, time: Moment, key: EntryKey) -> Bool {
+  some(:challenged(challenge)) = claim_at(db, key)?.stage else return false
+  this_week = week_at(db, key.0, time) else return true
+  not is_in_time(challenge, key.1, this_week)
+}
+
+// Whether `test` is true of any child who can still decide a challenge to a claim for the chore.
+fn any_to_choose(db: State, key: ChoreKey, this_week: Week, test: fn(Str) -> Bool) -> Bool {
+  claim result == any week: Week {
+    chooser(db, (key.0, week, key.1), this_week) is some(child) and test(child)
+  }
+
+  state.challenged_weeks(db.entries, key.0, key.1)
+    .any(week => chooser(db, (key.0, week, key.1), this_week) is some(child) and test(child))
+}
+
+fn chooser(db: State, key: EntryKey, this_week: Week) -> Text? {
+  handed_in = try claim_at(db, key)
+  :challenged(challenge) = handed_in.stage else return none
+  if is_in_time(challenge, key.1, this_week) { handed_in.child } else { none }
+}
+
+pub fn has_chosen_first(db: State, time: Moment, key: EntryKey, new_row: Private<Entry>?) -> Bool {
+  handed_in = claim_in(new_row) else return true
+  this_week = week_at(db, key.0, time) else return false
+  not any_to_choose(db, (key.0, key.2), this_week, child => child == handed_in.child)
+}
+
 // ## Deals
 
 fn deal_in(row: Private<Entry>?) -> DealWeek? {

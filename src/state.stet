@@ -43,12 +43,16 @@ pub PersonIndexes is store.Indexes<Text, Private<Person>> {
 pub data EntryIndexes {
   unsettled: store.Index<Text>,  // by family
   week: store.Index<(Text, Week)>,
+  challenged: store.Index<ChoreKey>,
 }
 
 pub EntryIndexes is store.Indexes<EntryKey, Private<Entry>> {
   fn add_keys(edit self, key: EntryKey, stored: Private<Entry>) {
     @week.add((key.0, key.1))
     if stored.read_for_index(@unsettled).earned() is none { @unsettled.add(stored.owner) }
+    if stored.read_for_index(@challenged) is :claimed(it) and it.stage is :challenged(_) {
+      @challenged.add((key.0, key.2))
+    }
   }
 }
 
@@ -82,6 +86,16 @@ pub fn unsettled_keys(entries: Entries, family: Str) -> List<EntryKey> {
   }
 
   entries.all_with_key(it => it.unsettled, family).keys()
+}
+
+// The weeks in which a chore's claim has been challenged, and its owner hasn't chosen.
+pub fn challenged_weeks(entries: Entries, family: Str, chore_id: Str) -> List<Week> {
+  claim every week: Week {
+    saved = entries.row((family, week, chore_id))?.read(private_rows.read_as(family))
+    if saved is some(:claimed(it)) and it.stage is :challenged(_) { result.has(week) }
+  }
+
+  entries.all_with_key(it => it.challenged, (family, chore_id)).keys().map(key => key.1)
 }
 
 pub const database = saved_state.Database<State>.new()
@@ -189,6 +203,20 @@ pub State is saved_state.Stored {
       entries.all_old_rows(before.entries, old_row => rules.may_decide(user, old_row)),
     )
     proved require owners_decide
+
+    lapses_are_final = tx.keeps_rule(
+      "a challenge that outlasts its last day is never decided",
+      entries.all_changes(before.entries, (key, _, _) => not rules.has_lapsed(before, tx.now, key)),
+    )
+    proved require lapses_are_final
+
+    owners_choose_first = tx.keeps_rule(
+      "nobody claims for a chore while a challenge to it waits for their choice",
+      entries.all_changes(before.entries, (key, old_row, new_row) => {
+        old_row is not none or rules.has_chosen_first(before, tx.now, key, new_row)
+      }),
+    )
+    proved require owners_choose_first
 
     deals_are_whole = tx.keeps_rule(
       "passing a chore on books its challenger, at their figure, for every agreed week",

@@ -58,7 +58,7 @@ fn anns_claim(stage: Stage, minutes: chore.Minutes = 40) -> Entry {
 }
 
 fn offer(by: Str = "bo", minutes: chore.Minutes = 30, weeks: chore.DealLength = 2) -> Challenge {
-  Challenge { by, minutes, weeks }
+  Challenge { by, minutes, weeks, made_in: 0 }
 }
 
 fn with_claim(stage: Stage) -> State {
@@ -236,6 +236,36 @@ test "only its owner settles a challenged claim" {
   expect broken(start, "ann", db => put_entry(edit db, lowered)) == ""
   expect broken(start, each("bo", "mom"), db => put_entry(edit db, lowered))
     == "only its owner settles a challenged claim"
+}
+
+test "a challenge that outlasts its last day is never decided" {
+  rule = "a challenge that outlasts its last day is never decided"
+
+  // One that was saved with no date counts as made in its claim's week.
+  (made_in, last_week) = each((some(0), 1), (some(3), 4), (none, 1))
+  challenge = Challenge { ..offer(), made_in }
+  (start, lowered) = (with_claim(:challenged(challenge)), anns_claim(:lowered(challenge)))
+  expect broken(start, "ann", db => put_entry(edit db, lowered), week: last_week) == ""
+  expect broken(start, "ann", db => put_entry(edit db, lowered), week: last_week + 1) == rule
+
+  waiting = with_claim(:challenged(offer()))
+  expect broken(waiting, "ann", db => pass_to_bo(edit db, from: 2), week: 2) == rule
+}
+
+test "nobody claims for a chore while a challenge to it waits for their choice" {
+  rule = "nobody claims for a chore while a challenge to it waits for their choice"
+  var start = with_claim(:challenged(offer()))
+  (this_week, week, outcome) = each((0, -1, rule), (1, 1, rule), (2, 1, ""))
+  expect broken(
+    start,
+    "ann",
+    db => put_entry(edit db, anns_claim(:open), week: week),
+    week: this_week,
+  ) == outcome
+
+  put_dishes(edit start, dishes(turns: [("cy", 1)]))
+  cys_claim = Entry.claimed(Claim { child: "cy", minutes: 40, note: "" })
+  expect broken(start, "cy", db => put_entry(edit db, cys_claim, week: 1), week: 1) == ""
 }
 
 // Passes Ann's dishes to Bo, who offered 30 minutes for 2 weeks, and books him for `booked` weeks.
