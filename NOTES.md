@@ -4,11 +4,6 @@
 The brief is silent on these. Each has the answer that the app gives today.
 
 These let someone be harmed without breaking a rule, so **settle them before a release.**
-- **How long may an owner sit on a challenge?** For ever. They can pass the chore on a year later,
-  even after a parent has given it to someone else. They can also keep the chore meanwhile, and
-  then pass on several weeks' challenges and keep every claim. Until they choose, no parent can
-  retire the chore or move either child out. The alternative is a deadline, after which the lower
-  figure stands.
 - **May a parent's change cost a child work that they haven't claimed yet?** Yes, with no warning.
   A handover on Sunday gives that week to the new child. Retiring a chore or moving a child out
   stops claims for last week. The alternative is for these to wait, or to ask the parent first.
@@ -40,6 +35,9 @@ Claims and challenges:
 - A challenge names a lower figure than the claim.
 - Only the first challenge to a claim stands, and a challenger can't back out.
 - Only the claim's owner chooses between taking the lower figure and passing the chore on.
+- The owner has until the end of the week after the one in which the challenge was made. A challenge
+  that outlasts that day is settled at the lower figure, for good, and never becomes a deal.
+- While a challenge waits for their choice, its owner can't hand in another claim for that chore.
 - An owner who takes the lower figure earns that. One who passes the chore on earns what they claimed.
 - Once a claim has been answered, its figure can't change and it can't be removed. Once it's
   settled, nothing about it changes.
@@ -60,7 +58,11 @@ Claims and challenges:
 - Minutes are whole numbers from 1, so a claim of 1 minute can only be accepted.
 - The first answer to a claim is the only one, so an accepted claim can't be challenged.
 - Until it's answered, a claim can be withdrawn by its owner or a parent, and handed in again.
-- The owner is told when a deal would begin before they choose.
+- A challenged claim shows its owner's last day to choose, and the history says if time ran out. A
+  challenge that was saved without its week counts as made in its claim's week.
+- A waiting challenge doesn't hold up claims that were already handed in, or a sibling who has the
+  chore by then.
+- The owner is told when a deal would begin before they choose, and if that gives up this week.
 - A challenge can still be passed on after a parent has given the chore to someone else, and the
   challenger then gets it from them when the week ends.
 - A deal lasts from 1 to 12 weeks.

@@ -148,10 +148,18 @@ pub fn Viewer.row_for(self, handed_in: Claim) -> Private<Entry> {
 }
 
 pub fn Viewer.entry(self, db: State, slot: Slot) -> Entry? {
-  // The standings and their claims both call this, so only this would notice a row that it hid.
-  claim identical(result, db.entries.row((@reader.owner, slot.week, slot.chore_id))?.read(@reader))
+  // The standings and their claims both call this, so only this would notice a row that it hid
+  // or changed. A challenge has lapsed from the second week after the one that it was made in.
+  spec saved = db.entries.row((@reader.owner, slot.week, slot.chore_id))?.read(@reader)
+  claim if saved is some(:claimed(it))
+      and it.stage is :challenged(challenge)
+      and @this_week >= (challenge.made_in else slot.week) + 2 {
+    identical(result, some(Entry.claimed(Claim { ..it, stage: :lapsed(challenge) })))
+  } else {
+    identical(result, saved)
+  }
 
-  db.entries.get(@key_of(slot))?.read(@reader)
+  db.entries.get(@key_of(slot))?.read(@reader)?.as_of(slot.week, @this_week)
 }
 
 // The family's entries for those weeks, including both, in order of week.
@@ -213,16 +221,43 @@ pub fn Viewer.unsettled(self, db: State) -> Map<Slot, Claim> {
   keys = state.unsettled_keys(db.entries, @family_id())
   for done, (_, week, chore_id) in keys {
     invariant every it: Slot {
-      if keys[..done].has(@key_of(it)) and @entry(db, it) is some(:claimed(saved)) {
+      if keys[..done].has(@key_of(it))
+          and @entry(db, it) is some(:claimed(saved))
+          and saved.stage is not :lapsed(_) {
         found.get(it) == saved
       }
     }
 
     slot = Slot { chore_id, week }
-    if @entry(db, slot) is some(:claimed(handed_in)) { found[slot] = handed_in }
+    if @entry(db, slot) is some(:claimed(handed_in)) and handed_in.stage is not :lapsed(_) {
+      found[slot] = handed_in
+    }
   }
 
   found
+}
+
+// The children who have a claim for this chore whose challenge is waiting for their choice.
+pub fn Viewer.choosers(self, db: State, chore_id: Str) -> List<Text> {
+  claim every week: Week {
+    if @entry(db, Slot { chore_id, week }) is some(:claimed(it)) and it.stage is :challenged(_) {
+      result.has(it.child)
+    }
+  }
+
+  var found = List<Text>()
+  for week in state.challenged_weeks(db.entries, @family_id(), chore_id) {
+    if @entry(db, Slot { chore_id, week }) is some(:claimed(it)) and it.stage is :challenged(_) {
+      found.push(it.child)
+    }
+  }
+
+  found
+}
+
+// While this is true, the viewer can't hand in another claim for the chore.
+pub fn Viewer.has_to_choose(self, db: State, chore_id: Str) -> Bool {
+  @choosers(db, chore_id).has(@id)
 }
 
 // The slot's entry, if it's a claim that isn't settled or a week of a deal that isn't over.

@@ -1,4 +1,5 @@
 // The first screen: what the viewer can claim, and the claims that aren't settled.
+import time
 import server/backend { Now, User }
 import ../share/weeks { Week }
 import ./access { Viewer }
@@ -10,10 +11,18 @@ import ./lines { Line }
 import ./people { Face }
 import ./state { State }
 
-// A chore that the viewer can claim for. `previous` is what it earned the week before.
-pub data Due { key slot: Slot, title: Text, kind: Kind, note: Text, ceiling: Int, previous: Int? }
+// A chore that the viewer has yet to claim for.
+pub data Due {
+  key slot: Slot,
+  title: Text,
+  kind: Kind,
+  note: Text,
+  ceiling: Int,
+  previous: Int?,       // what it earned the week before
+  has_to_choose: Bool,  // They can't claim until they've settled a challenge.
+}
 
-pub data Contest { challenger: Face, offer: Offer, may_decide: Bool }
+pub data Contest { challenger: Face, offer: Offer, last_day: time.Date, may_decide: Bool }
 
 pub data Pending {
   key slot: Slot,
@@ -42,7 +51,8 @@ fn due_in(db: State, viewer: Viewer, week: Week) -> List<Due> {
     if viewer.hand_in_refusal(db, saved, slot) is not none { continue }
     chore.Details { title, kind, note, ceiling, .. } = saved.details
     previous = viewer.entry(db, Slot { chore_id, week: week - 1 })?.earned()
-    due.push(Due { slot, title, kind, note, ceiling, previous })
+    has_to_choose = viewer.has_to_choose(db, chore_id)
+    due.push(Due { slot, title, kind, note, ceiling, previous, has_to_choose })
   }
 
   due
@@ -65,6 +75,7 @@ fn contest(db: State, viewer: Viewer, slot: Slot, handed_in: Claim) -> Contest? 
   Contest {
     challenger: people.face(db, viewer, challenge.by),
     offer: Offer.of(db, viewer, slot, handed_in.child, challenge),
+    last_day: weeks.sunday(challenge.last_week(slot.week)),
     may_decide: viewer.claim_refusal(handed_in, :decide) is none,
   }
 }

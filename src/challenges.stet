@@ -23,7 +23,7 @@ export mutation make(edit db: State, edit tx: Tx, seen: Seen<Terms>, minutes: Mi
   }
 
   weeks = sibling.chore(db, slot.chore_id).details.deal_length
-  challenge = Challenge { by: sibling.id, minutes, weeks }
+  challenge = Challenge { by: sibling.id, minutes, weeks, made_in: sibling.this_week }
   claims.save(edit db, sibling, slot, Claim { ..handed_in, stage: :challenged(challenge) })
 }
 
@@ -41,5 +41,6 @@ pub fn challenged_claim(db: State, owner: Viewer, slot: Slot) -> (Claim, Challen
     :open | :accepted(_) => fail calls.invalid("Nobody has challenged this claim.")
     :lowered(_) => fail calls.invalid("You've already taken the lower figure.")
     :passed(_, _) => fail calls.invalid("You've already passed the chore on.")
+    :lapsed(_) => fail calls.invalid("Time ran out, so the lower figure stands.")
   }
 }

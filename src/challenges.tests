@@ -1,5 +1,11 @@
 import tasks
-import server/scenarios
+import test_tabs { css }
+import server/scenarios { kill, start }
+import ./account { signed_in }
+import ./board
+import ./chores
+import ./leaving
+import ./lineup
 import ./home
 import ./main { play }
 import ./standings
@@ -84,31 +90,89 @@ test "only its owner takes the lower figure for a challenged claim" with scenari
 
 // ## The owner's last day
 
-// Ann's minutes in the last 4 weeks, and those that aren't settled.
-fn anns_minutes(h: home.Home) -> (Int, Int) {
-  row = h.mom.send(Server.standings.recent(:month)).first_where(it => it.child.id == h.ann.id)
+// Ann's minutes in that period, and those that aren't settled.
+fn anns_minutes(h: home.Home, period: standings.Period = :month) -> (Int, Int) {
+  row = h.mom.send(Server.standings.recent(period)).first_where(it => it.child.id == h.ann.id)
     else panic("Ann isn't listed")
   (row.minutes, row.unsettled)
 }
 
-test "an owner can't sit on a challenge and pass the chore on later" with scenarios {
+test "an owner can pass the chore on until the last minute of the last day"
+    with scenarios, test_tabs {
   play(() => {
     h = home.set_up()
+    home.skip_to("2027-03-03T09:00:00Z")
     home.challenge(h.bo, h.hand_in(h.ann, 120), 30)
-    home.skip_weeks(2)
-    expect h.pass_on(h.ann, 30, from: 2) fails e and e.kind is :invalid
+    home.skip_to("2027-03-14T23:59:00Z")
+    (ann, mom) = (h.ann.client.open_tab("/"), h.mom.open_tab("/"))
+    last_day = "The last day to choose is Sunday, Mar 14. After that, 30 min stands."
+    expect ann.texts(css(".last-day")) == [last_day] and mom.texts(css(".last-day")) == [last_day]
+
+    ann.click(css(".pass"))
+    expect ann.has_text(css("dialog"), "You won't be able to claim for this week.")
+    ann.click("Pass it on")
+    expect anns_minutes(h) == (120, 0)
+    expect h.mom.send(Server.lineup.current()).deals.map(it => (it.first_week, it.weeks))
+      == [(home.first_week() + 1, 3)]
+  })
+}
+
+test "an owner can't sit on a challenge and pass the chore on later" with scenarios, test_tabs {
+  play(() => {
+    h = home.set_up()
+    home.skip_to("2027-03-03T09:00:00Z")
+    home.challenge(h.bo, h.hand_in(h.ann, 120), 30)
+    home.skip_to("2027-03-15T00:00:00Z")
+    expect anns_minutes(h) == (30, 0) and h.mom.send(Server.board.current()).pending.is_empty()
+
+    too_late = "Time ran out, so the lower figure stands."
+    expect h.pass_on(h.ann, 30, from: 2) fails e and e.message == too_late
+    expect h.ann.client.send(Server.challenges.take_lower(h.slot())) fails e
+      and e.message == too_late
+    expect h.owners() == ["Ann"]
+    ann = h.ann.client.open_tab("/")
+    expect ann.texts(css(".due h3 + small"))
+      == ["Up to 120 min · 30 the week before", "Up to 120 min"]
+    expect ann.texts(css(".due button")) == ["Claim", "Claim"]
+    ann.visit("/history")
+    expect ann.texts(css("tbody td")).join("|")
+      == "Dishes|Mar 1, 2027|Ann|Time ran out, so Bo's figure stands|120|30"
+
+    h.mom.send(Server.leaving.move_out(h.bo.id))
+    h.mom.send(Server.chores.retire(h.dishes))
+    kill()
+    start([])
     expect anns_minutes(h) == (30, 0)
   })
 }
 
-test "an owner can't pile up claims behind a challenge" with scenarios {
+test "the last day counts from the challenge, and ends in the family's time zone" with scenarios {
+  play(() => {
+    h = home.set_up()
+    h.move_to("Asia/Tokyo")
+    seen = h.hand_in(h.ann, 120)
+    home.skip_to("2027-03-23T09:00:00Z")
+    home.challenge(h.bo, seen, 30)
+
+    home.skip_to("2027-04-04T14:59:00Z")
+    later = home.Home { ..h, mom: signed_in("mom@example.com") }  // A session only lasts a month.
+    contest = later.mom.send(Server.board.current()).pending[0].contest else panic("it's waiting")
+    expect "{contest.last_day}" == "2027-04-04" and anns_minutes(later, period: :season) == (0, 120)
+    home.skip_to("2027-04-04T15:00:00Z")
+    expect anns_minutes(later, period: :season) == (30, 0)
+  })
+}
+
+test "an owner can't pile up claims behind a challenge" with scenarios, test_tabs {
   play(() => {
     h = home.set_up()
     pets = h.with_chore("Pets", h.ann)
     home.challenge(h.bo, h.hand_in(h.ann, 120), 30)
     home.skip_weeks(1)
     expect h.hand_in(h.ann, 120, week: 1) fails e and e.message.starts_with("Choose first")
-    _ = pets.hand_in(h.ann, 20, week: 1)
+    for week in 0..=1 { _ = pets.hand_in(h.ann, 20, week: week) }
+    expect h.ann.client.open_tab("/").texts(css(".due .foot"))
+      == ["Choose first: take the lower figure, or pass the chore on."]
     h.ann.client.send(Server.challenges.take_lower(h.slot()))
     _ = h.hand_in(h.ann, 120, week: 1)
   })

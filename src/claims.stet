@@ -1,4 +1,6 @@
 // Handing in a claim, withdrawing it and accepting it.
+part proofs/claims
+
 import calls { Seen }
 import server/backend { Tx }
 import server/private_rows
@@ -24,10 +26,15 @@ export mutation hand_in(
   note: Note = "",
 ) {
   claim if succeeds { saved_claim(db, old tx.user_id, slot)?.minutes == minutes }
+  claim if succeeds { keeps_choosing_rule(old db, db, old tx.now) }
 
   child = access.actor(db, tx)
   chore = child.chore(db, slot.chore_id)
   if child.hand_in_refusal(db, chore, slot) is some(reason) { fail calls.forbidden(reason) }
+  if child.has_to_choose(db, slot.chore_id) {
+    fail calls.invalid("Choose first: take the lower figure, or pass the chore on.")
+  }
+
   if minutes > chore.details.ceiling {
     fail calls.invalid(
       "This chore is worth {chore.details.ceiling} minutes at most.",
@@ -37,6 +44,7 @@ export mutation hand_in(
 
   handed_in = Claim { child: child.id, minutes, note }
   db.entries.insert(child.key_of(slot), child.row_for(handed_in))
+  proof claiming_keeps_rule(old db, db, tx.now, child, slot, handed_in)
 }
 
 export mutation withdraw(edit db: State, edit tx: Tx, seen: Seen<Terms>) {
@@ -70,7 +78,7 @@ pub fn open_claim(
     :open => {}
     :accepted(by) =>
       fail calls.invalid("Too late: {caller.name_of(db, by)} has accepted this claim.")
-    :challenged(challenge) | :lowered(challenge) | :passed(challenge, _) => {
+    :challenged(challenge) | :lowered(challenge) | :passed(challenge, _) | :lapsed(challenge) => {
       name = caller.name_of(db, challenge.by)
       fail calls.invalid("Too late: {name} has challenged this claim, and that stands.")
     }

@@ -45,21 +45,26 @@ test "a challenger can't claim until their deal is over, and then has the chore"
 test "an owner who waits is shown the deal's new start before it's made" with scenarios {
   play(() => {
     h = home.set_up()
-    home.challenge(h.bo, h.hand_in(h.ann, 40), 30)
-    home.skip_weeks(2)
+    seen = h.hand_in(h.ann, 40)
+    home.skip_weeks(1)
+    again = h.hand_in(h.ann, 40, week: 1)
+    home.challenge(h.bo, seen, 30)
     expect h.pass_on(h.ann, 30, from: 1) fails e and e.code == "changed_elsewhere"
-    _ = h.hand_in(h.ann, 40, week: 2)
+    h.ann.client.send(Server.claims.withdraw(again))
     expect h.pass_on(h.ann, 30, from: 2) fails e and e.code == "changed_elsewhere"
-    h.pass_on(h.ann, 30, from: 3)
+    home.skip_weeks(1)
+    expect h.pass_on(h.ann, 30, from: 1) fails e and e.code == "changed_elsewhere"
+    h.pass_on(h.ann, 30, from: 2)
   })
 }
 
 test "a second deal on one chore waits for the first" with scenarios, test_tabs {
   play(() => {
     h = home.set_up()
-    home.challenge(h.bo, h.hand_in(h.ann, 40), 30)
+    seen = h.hand_in(h.ann, 40)
     home.skip_weeks(1)
     home.challenge(h.cy, h.hand_in(h.ann, 40, week: 1), 20)
+    home.challenge(h.bo, seen, 30)
     h.pass_on(h.ann, 20, from: 2, week: 1)
     h.pass_on(h.ann, 30, from: 5)
     expect h.mom.open_tab("/chores").texts(css(".handover"))
@@ -83,9 +88,10 @@ test "a parent's handover waits until a deal is over" with scenarios {
 test "a deal begins in a week that a withdrawal has freed" with scenarios {
   play(() => {
     h = home.set_up()
-    home.challenge(h.bo, h.hand_in(h.ann, 40), 30)
+    seen = h.hand_in(h.ann, 40)
     home.skip_weeks(1)
     again = h.hand_in(h.ann, 40, week: 1)
+    home.challenge(h.bo, seen, 30)
     h.change_dishes(it => it.owner_id = h.cy.id)
     h.ann.client.send(Server.claims.withdraw(again))
     expect h.owners() == ["Ann", "Cy from 2"]
@@ -109,18 +115,19 @@ test "an old challenge doesn't cost a sibling the week that they've been working
   })
 }
 
-// Leaves week 2 free, just before Cy's deal for weeks 3 to 5. Bo's challenge from week 0, which is
+// Leaves week 2 free, just before Cy's deal for weeks 3 to 5. Bo's challenge to week 0, which is
 // for `length` weeks, is still waiting.
 fn free_week_before_a_deal(length: chore.DealLength) -> home.Home {
   h = home.set_up()
   seen = h.hand_in(h.ann, 40)
+  home.skip_weeks(1)
+  second = h.hand_in(h.ann, 40, week: 1)
+  home.skip_weeks(1)
+  again = h.hand_in(h.ann, 40, week: 2)
   h.change_dishes(it => it.deal_length = length)
   home.challenge(h.bo, Seen.of(claims.Terms { ..seen.value, deal_length: length }), 30)
   h.change_dishes(it => it.deal_length = 3)
-  home.skip_weeks(1)
-  home.challenge(h.cy, h.hand_in(h.ann, 40, week: 1), 20)
-  home.skip_weeks(1)
-  again = h.hand_in(h.ann, 40, week: 2)
+  home.challenge(h.cy, second, 20)
   h.pass_on(h.ann, 20, from: 3, week: 1)
   h.ann.client.send(Server.claims.withdraw(again))
   h

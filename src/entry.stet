@@ -13,12 +13,16 @@ pub data Challenge {
   made_in: Week? = none,  // Older rows don't say, and count as made in their claim's week.
 }
 
+// The owner has until the end of this week to choose.
+pub fn Challenge.last_week(self, claim_week: Week) -> Week { (@made_in else claim_week) + 1 }
+
 pub type Stage =
   | open
   | accepted(by: Text)
   | challenged(Challenge)
   | lowered(Challenge)                        // The owner took the challenger's figure.
   | passed(challenge: Challenge, from: Week)  // The challenger took over, from that week.
+  | lapsed(Challenge)                         // Time ran out. This is never saved: see `as_of`.
 
 pub data Claim { child: Text, minutes: Minutes, note: Note, stage: Stage = :open }
 
@@ -27,6 +31,18 @@ pub data Claim { child: Text, minutes: Minutes, note: Note, stage: Stage = :open
 pub data DealWeek { challenge: Challenge, claim_week: Week, number: Int }
 
 pub type Entry = claimed(Claim) | deal(DealWeek)
+
+// The entry for `week`, as it stands in `this_week`. A Viewer reads every entry through this, so a
+// challenge is settled the moment that its time runs out, with no job to wait for.
+pub fn Entry.as_of(take self, week: Week, this_week: Week) -> Entry {
+  if self is :claimed(it)
+      and it.stage is :challenged(challenge)
+      and this_week > challenge.last_week(week) {
+    return :claimed(Claim { ..it, stage: :lapsed(challenge) })
+  }
+
+  self
+}
 
 // The child whom it pays.
 pub fn Entry.child(self) -> Text {
@@ -47,9 +63,14 @@ pub fn Entry.earned(self) -> Int? {
   // Nobody earns anything on their own say-so, or while a challenge is waiting.
   claim (result is none) == (self is :claimed(it) and it.stage is :open | :challenged(_))
 
-  // An owner only gets a figure other than their claim by choosing to take it.
+  // An owner only gets a figure other than their claim by taking it, or by letting time run out.
   claim if self is :claimed(it) and result is some(minutes) {
-    minutes == if it.stage is :lowered(challenge) { challenge.minutes } else { it.minutes }
+    minutes
+      == if it.stage is :lowered(challenge) | :lapsed(challenge) {
+        challenge.minutes
+      } else {
+        it.minutes
+      }
   }
 
   match self {
@@ -57,7 +78,7 @@ pub fn Entry.earned(self) -> Int? {
     :claimed(handed_in) => match handed_in.stage {
       :open | :challenged(_) => none
       :accepted(_) | :passed(_, _) => handed_in.minutes
-      :lowered(challenge) => challenge.minutes
+      :lowered(challenge) | :lapsed(challenge) => challenge.minutes
     }
   }
 }

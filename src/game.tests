@@ -221,6 +221,7 @@ type Opening =
   | short_gap
   | fitting_gap
   | deal_ending
+  | lapsed
   | long_ago
 
 fn moves_of(opening: Opening) -> List<Move> {
@@ -229,9 +230,10 @@ fn moves_of(opening: Opening) -> List<Move> {
 
     // Ann's new claim has put off a handover to Cy, and an older challenge is still waiting.
     :handover_pending => [
-      :contest(0, 2),
+      :hand_in(0, false, 6),
       :next_week,
       :hand_in(0, false, 4),
+      :answer(1, :challenge(2)),
       :give(0, 2),
       :withdraw(0),
     ]
@@ -246,6 +248,9 @@ fn moves_of(opening: Opening) -> List<Move> {
     :deal_ending =>
       [Move.contest(0, 2), :pass_on(0), :give(0, 0), :give(1, 0)] + List.filled(3, Move.next_week)
 
+    // Time has just run out on Bo's challenge, and he has no chore of his own.
+    :lapsed => [:contest(0, 2), :give(1, 2), :next_week, :next_week]
+
     // The first minutes are about to drop out of the longest period.
     :long_ago => [Move.contest(0, 2), :pass_on(0), :contest(1, 3)] + List.filled(11, Move.next_week)
   }
@@ -254,13 +259,15 @@ fn moves_of(opening: Opening) -> List<Move> {
 // A withdrawal frees the week before a deal, while a challenge for `length` weeks is still waiting.
 fn gap_before_a_deal(length: Length) -> List<Move> {
   [
-    :by_parent(:set_terms(0, length, false)),
-    :contest(0, 2),
-    :by_parent(:set_terms(0, 3, false)),
+    :hand_in(0, false, 6),
     :next_week,
-    :contest(0, 3),
+    :hand_in(0, false, 6),
     :next_week,
     :hand_in(0, false, 4),
+    :by_parent(:set_terms(0, length, false)),
+    :answer(2, :challenge(2)),
+    :by_parent(:set_terms(0, 3, false)),
+    :answer(1, :challenge(3)),
     :pass_on(1),
     :withdraw(0),
   ]
@@ -270,8 +277,11 @@ fn play_game(opening: Opening, moves: [(Child, Move)]) {
   play(() => {
     var game = Game.new()
 
-    // Who goes first changes with the week, so that the challengers differ.
-    for move in moves_of(opening) { game.make(Child(game.model.week * 2 % child_count), move) }
+    // Cy goes first for a challenge at 3, so that an opening's two challengers differ.
+    for move in moves_of(opening) {
+      game.make(if move is :answer(_, :challenge(3)) { 2 } else { 0 }, move)
+    }
+
     for (first, move) in moves {
       game.make(first, move)
       game.compare_owners()

@@ -59,6 +59,12 @@ pub fn first_week() -> Week {
 
 pub fn skip_weeks(count: Int) { move_clock(168h * count) }
 
+// Moves the server's clock to a time such as "2027-03-03T09:00:00Z".
+pub fn skip_to(text: Str) {
+  to = time.parse(text) else panic("that's a time")
+  move_clock(Duration.from_ms(to.ms() - scenarios.checkpoint().at))
+}
+
 pub fn Home.slot(self, week: Int = 0) -> Slot {
   Slot { chore_id: @dishes, week: first_week() + week }
 }

@@ -12,6 +12,7 @@ pub type Outcome =
   | accepted(by: Text)
   | challenged(by: Text, minutes: Int)
   | lowered(by: Text)
+  | lapsed(by: Text)
   | passed(by: Text, minutes: Int)
   | deal(number: Int, weeks: Int)
 
@@ -52,6 +53,7 @@ fn outcome_of(db: State, viewer: Viewer, stage: entry.Stage) -> Outcome {
     :accepted(by) => :accepted(viewer.name_of(db, by))
     :challenged(it) => :challenged(viewer.name_of(db, it.by), it.minutes)
     :lowered(it) => :lowered(viewer.name_of(db, it.by))
+    :lapsed(it) => :lapsed(viewer.name_of(db, it.by))
     :passed(it, _) => :passed(viewer.name_of(db, it.by), it.minutes)
   }
 }

@@ -107,7 +107,8 @@ fn claim_in(row: Private<Entry>?) -> Claim? {
 fn challenge_to(handed_in: Claim) -> Challenge? {
   match handed_in.stage {
     :open | :accepted(_) => none
-    :challenged(challenge) | :lowered(challenge) | :passed(challenge, _) => challenge
+    :challenged(challenge) | :lowered(challenge) | :passed(challenge, _) | :lapsed(challenge) =>
+      challenge
   }
 }
 
@@ -187,6 +188,17 @@ pub fn is_fair_challenge(
   challenge.minutes < later.minutes and challenge.weeks == inside(chore).details.deal_length
 }
 
+pub fn is_dated(
+  db: State,
+  time: Moment,
+  key: EntryKey,
+  old_row: Private<Entry>?,
+  new_row: Private<Entry>?,
+) -> Bool {
+  some(:challenged(challenge)) = claim_in(new_row)?.stage else return true
+  claim_in(old_row)?.stage is not some(:open) or challenge.made_in == week_at(db, key.0, time)
+}
+
 pub fn may_decide(user: Str, old_row: Private<Entry>) -> Bool {
   earlier = claim_in(old_row) else return true
   earlier.stage is not :challenged(_) or earlier.child == user
@@ -194,8 +206,7 @@ pub fn may_decide(user: Str, old_row: Private<Entry>) -> Bool {
 
 // The owner has until the end of the week after the one in which the challenge was made.
 fn is_in_time(challenge: Challenge, claim_week: Week, this_week: Week) -> Bool {
-  made_in = challenge.made_in else claim_week
-  this_week <= made_in or this_week - 1 == made_in
+  this_week <= (challenge.made_in else claim_week) + 1
 }
 
 fn claim_at(db: State, key: EntryKey) -> Claim? {
@@ -341,7 +352,8 @@ fn unfinished_at(db: State, family: Str, this_week: Week, key: EntryKey) -> Entr
   if key.0 != family { return none }
   saved = try db.entries.get(key)?.read(private_rows.read_as(family))
   is_unfinished = match saved {
-    :claimed(handed_in) => handed_in.stage is :open | :challenged(_)
+    :claimed(handed_in) => handed_in.stage is :open
+      or (handed_in.stage is :challenged(challenge) and is_in_time(challenge, key.1, this_week))
     :deal(_) => key.1 >= this_week
   }
 

@@ -12,12 +12,13 @@ test "each stage of a claim earns what the brief says" {
     claimed("ann", 2_000, :challenged(by_bo)),
     claimed("ann", 100, :accepted("bo")),
     claimed("ann", 400, :lowered(by_bo)),
+    claimed("ann", 800, :lapsed(by_bo)),
     claimed("ann", 20, :passed(by_bo, 1)),
     :deal(DealWeek { challenge: by_bo, claim_week: 0, number: 1 }),
   ]
 
   expect rank(["bo", "cy", "ann"], entries) == [
-    Score { child: "ann", minutes: 127, unsettled: 3_000, place: 1 },
+    Score { child: "ann", minutes: 134, unsettled: 3_000, place: 1 },
     Score { child: "bo", minutes: 7, unsettled: 0, place: 2 },
     Score { child: "cy", minutes: 0, unsettled: 0, place: 3 },
   ]

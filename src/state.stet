@@ -76,7 +76,7 @@ pub fn keys_between(
   entries.all_by(it => it.week).from((family, first)).through((family, last)).keys()
 }
 
-// The keys of a family's claims that aren't settled, oldest first.
+// The keys of a family's claims that nobody has settled, oldest first. Some may have lapsed.
 pub fn unsettled_keys(entries: Entries, family: Str) -> List<EntryKey> {
   claim every key: EntryKey {
     if entries.row(key)?.read(private_rows.read_as(family)) is some(saved)
@@ -197,6 +197,15 @@ pub State is saved_state.Stored {
       ),
     )
     proved require challenges_are_lower
+
+    challenges_are_dated = tx.keeps_rule(
+      "a challenge is saved with the week that it's made in",
+      entries.all_changes(
+        before.entries,
+        (key, old_row, new_row) => rules.is_dated(before, tx.now, key, old_row, new_row),
+      ),
+    )
+    proved require challenges_are_dated
 
     owners_decide = tx.keeps_rule(
       "only its owner settles a challenged claim",

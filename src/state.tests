@@ -215,8 +215,13 @@ test "only the first challenge stands, and a challenger can't back out" {
   expect broken(start, "cy", db => put_entry(edit db, anns_claim(:challenged(offer(by: "cy")))))
     == rule
 
-  retreat =
-    each(Stage.open, :accepted("bo"), :challenged(offer(minutes: 39)), :lowered(offer(minutes: 39)))
+  retreat = each(
+    Stage.open,
+    :accepted("bo"),
+    :challenged(offer(minutes: 39)),
+    :lowered(offer(minutes: 39)),
+    :lapsed(offer()),
+  )
   expect broken(start, "bo", db => put_entry(edit db, anns_claim(retreat))) == rule
   expect broken(start, each("ann", "mom"), db => db.entries.remove(("mom", 0, "dishes"))) == rule
 }
@@ -229,6 +234,15 @@ test "a challenge names a lower figure, for the weeks that a parent set" {
 
   unfair = each(offer(minutes: 40), offer(weeks: 1))
   expect broken(start, "bo", db => put_entry(edit db, anns_claim(:challenged(unfair)))) == rule
+}
+
+test "a challenge is saved with the week that it's made in" {
+  misdated = Challenge { ..offer(), made_in: each(some(-1), some(1), none) }
+  expect broken(
+    with_claim(:open),
+    "bo",
+    db => put_entry(edit db, anns_claim(:challenged(misdated))),
+  ) == "a challenge is saved with the week that it's made in"
 }
 
 test "only its owner settles a challenged claim" {
@@ -394,10 +408,11 @@ fn retire(edit db: State, turns: [(Text, Week)] = []) {
 
 test "a chore is only retired once its claims and deals are played out" {
   rule = "a chore is only retired once its claims and deals are played out"
-  week = each(0, 2, 3)
+  week = each(0, 1, 2, 3)
   expect broken(with_claim(:accepted("bo")), "mom", db => retire(edit db), week: week) == ""
-  unsettled = with_claim(each(Stage.open, :challenged(offer())))
-  expect broken(unsettled, "mom", db => retire(edit db), week: week) == rule
+  expect broken(with_claim(:open), "mom", db => retire(edit db), week: week) == rule
+  expect broken(with_claim(:challenged(offer())), "mom", db => retire(edit db), week: week)
+    == if week <= 1 { rule } else { "" }
 
   var passed = two_families()
   pass_to_bo(edit passed)
@@ -410,9 +425,10 @@ fn move_out(edit db: State, id: Str) { put_person(edit db, id, :child, has_left:
 const leaving_rule = "nobody moves out with a chore, a claim, a challenge or a deal unfinished"
 
 test "nobody moves out with a claim or a challenge that isn't settled" {
+  week = each(0, 1, 2, 9)
   (stage, held) = each(
     (Stage.open, "ann"),
-    (Stage.challenged(offer()), "ann bo"),
+    (Stage.challenged(offer()), if week <= 1 { "ann bo" } else { "" }),
     (Stage.accepted("bo"), ""),
     (Stage.lowered(offer()), ""),
   )
@@ -421,7 +437,7 @@ test "nobody moves out with a claim or a challenge that isn't settled" {
   put_person(edit start, "di", :child)
   put_dishes(edit start, dishes(turns: [("di", 1)]))
   child = each("ann", "bo", "cy")
-  expect broken(start, "mom", db => move_out(edit db, child), week: each(0, 9))
+  expect broken(start, "mom", db => move_out(edit db, child), week: week)
     == if held.contains(child) { leaving_rule } else { "" }
 }
 

@@ -1,5 +1,6 @@
 // A challenged claim: the two figures side by side, and its owner's two choices.
 import calls
+import locale
 import widgets/dialog
 import widgets/toasts
 import ../../share/weeks { Week }
@@ -16,6 +17,11 @@ pub view Duel(owner: Face, claimed: Int, contest: Contest) {
     <span class="versus">"vs"</span>
     <Side face={contest.challenger} minutes={contest.offer.minutes}/>
   </div>
+  <small class="last-day">
+    "The last day to choose is "
+    <strong>"Sunday, {locale.date(contest.last_day, :month_and_day)}"</strong>
+    ". After that, {contest.offer.minutes} min stands."
+  </small>
 }
 
 view Side(face: Face, minutes: Int) {
@@ -44,9 +50,7 @@ pub view Choices(title: Str, claimed: Int, contest: Contest, this_week: Week) {
 
   fn pass_on() {
     var detail = "You keep your {claimed} min. {@deal}"
-    if @offer.first_week == this_week {
-      detail += " If you've done it this week, claim that first."
-    }
+    if @offer.first_week == this_week { detail += " You won't be able to claim for this week." }
 
     news = "{title} goes to {@rival}."
     if await dialog.confirm("Pass {title} to {@rival}?", detail: detail, accept: "Pass it on") {

@@ -6,8 +6,6 @@ import ./chore_icon { ChoreIcon }
 import ./words
 
 pub view DueCard(due: Due, this_week: Week) {
-  live label = "{due.title}, {words.week_name(due.slot.week, this_week)}"
-
   <li class="card tile due">
     <div class="heading">
       <ChoreIcon kind={due.kind}/>
@@ -21,34 +19,42 @@ pub view DueCard(due: Due, this_week: Week) {
       if due.slot.week < this_week { <span class="badge warning">"Last week"</span> }
     </div>
     if not due.note.is_empty() { <p class="muted">{due.note}</p> }
-    <form
-      class="foot"
-      on.submit={
-        await Server.claims.hand_in(due.slot, form)
-        form.reset()
-      }
-    >
+    if due.has_to_choose {
+      <p class="foot">"Choose first: take the lower figure, or pass the chore on."</p>
+    } else {
+      <ClaimForm due={due} label="{due.title}, {words.week_name(due.slot.week, this_week)}"/>
+    }
+  </li>
+}
+
+view ClaimForm(due: Due, label: Str) {
+  <form
+    class="foot"
+    on.submit={
+      await Server.claims.hand_in(due.slot, form)
+      form.reset()
+    }
+  >
+    <div>
+      <input
+        name="note"
+        aria-label="Note on {label}"
+        placeholder="Make your case (optional)"
+        autocomplete="off"
+      />
+    </div>
+    <div class="figure-row">
       <div>
         <input
-          name="note"
-          aria-label="Note on {@label}"
-          placeholder="Make your case (optional)"
-          autocomplete="off"
+          name="minutes"
+          type="number"
+          inputmode="numeric"
+          aria-label="Minutes for {label}"
+          placeholder="Minutes"
+          required
         />
       </div>
-      <div class="figure-row">
-        <div>
-          <input
-            name="minutes"
-            type="number"
-            inputmode="numeric"
-            aria-label="Minutes for {@label}"
-            placeholder="Minutes"
-            required
-          />
-        </div>
-        <button class="primary" aria-label="Claim {@label}">"Claim"</button>
-      </div>
-    </form>
-  </li>
+      <button class="primary" aria-label="Claim {label}">"Claim"</button>
+    </div>
+  </form>
 }

@@ -14,6 +14,8 @@ view HelpScreen() at "/help" in Shell {
         <li>"The first answer to a claim is the one that stands."</li>
         <li>"Minutes only count once their claim is settled."</li>
         <li>"Forgot to claim? You have until the end of the next week."</li>
+        <li>"Challenged? Choose by the end of the next week, or the lower figure stands."</li>
+        <li>"While a challenge is waiting for you, you can't claim for that chore again."</li>
         <li>"If a chore is passed to you, you earn your figure each week, without claiming."</li>
         <li>"When those weeks are up, the chore is still yours, and you claim for it as usual."</li>
       </ul>

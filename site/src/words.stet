@@ -27,6 +27,7 @@ pub fn outcome(of_week: Outcome) -> Text {
     :accepted(by) => "Accepted by {by}"
     :challenged(by, minutes) => "{by} says {minutes} min"
     :lowered(by) => "Took {by}'s figure"
+    :lapsed(by) => "Time ran out, so {by}'s figure stands"
     :passed(by, minutes) => "Passed to {by} at {minutes} min"
     :deal(number, count) => "Deal, week {number} of {count}"
   }
