@@ -137,6 +137,25 @@ test "a sibling who is beaten to a challenge is told who got there first"
   })
 }
 
+test "a challenge isn't made if the chore changes while its form is open"
+    with scenarios, test_tabs {
+  play(() => {
+    h = home.set_up()
+    _ = h.hand_in(h.ann, 45)
+    bo = h.bo.client.open_tab("/")
+    bo.click("Challenge Dishes, this week")
+    bo.type("Your figure, in minutes", "30")
+    h.change_dishes(it => it.note = "Every room")
+    wait(2s)
+    bo.click("Challenge")
+    expect bo.count(css(".duel")) == 0
+    expect bo.has_text(css("dialog"), "What counts as done: Every room")
+    wait(2s)
+    bo.click("Challenge")
+    expect bo.texts(css(".duel .figure")) == ["45 min", "30 min"]
+  })
+}
+
 test "a claim of one minute can only be accepted" with scenarios, test_tabs {
   play(() => {
     h = home.set_up()

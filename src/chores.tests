@@ -110,3 +110,26 @@ test "retiring a chore doesn't let a challenger off" with scenarios {
     h.mom.send(retiring)
   })
 }
+
+test "a chore's name and description stay as they are until a challenger is free of it"
+    with scenarios {
+  play(() => {
+    h = home.set_up()
+    home.skip_to("2027-03-03T09:00:00Z")
+    home.challenge(h.bo, h.hand_in(h.ann, 120), 30)
+    fixed = "so its name and what counts as done can't change yet."
+    expect h.change_dishes(it => it = Setup { ..it, title: "Whole house", ceiling: 60 }) fails e
+      and e.message == "Dishes has a challenge waiting, {fixed}"
+    expect h.listed().setup.ceiling == 120
+    h.change_dishes(it => it.ceiling = 60)
+    h.change_dishes(it => it = Setup { ..it, kind: :car, deal_length: 1, owner_id: h.cy.id })
+    h.pass_on(h.ann, 30, from: 1)
+
+    home.skip_to("2027-03-28T23:59:00Z")
+    in_deal = "Dishes has a deal that isn't over, {fixed}"
+    expect h.change_dishes(it => it.title = "Whole house") fails e and e.message == in_deal
+    expect h.change_dishes(it => it.note = "Every room") fails e and e.message == in_deal
+    home.skip_to("2027-03-29T00:00:00Z")
+    h.change_dishes(it => it = Setup { ..it, title: "Whole house", note: "Every room" })
+  })
+}
