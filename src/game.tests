@@ -25,6 +25,7 @@ type Answer = accept | challenge(minutes: Figure) | take_lower | pass_on | withd
 
 type ParentMove =
   | set_terms(Chore, deal_length: Length, is_capped: Bool)
+  | describe(Chore, is_name: Bool)
   | retire(Chore)
   | bring_back(Chore)
   | move_out(Child)
@@ -151,6 +152,13 @@ fn Game.move_as_parent(edit self, move: ParentMove) {
       expect @update(job, it => it = Setup { ..it, deal_length, ceiling })
       @model.jobs[job] = Job { ..@model.jobs[job], deal_length, ceiling }
     }
+    :describe(job, is_name) => expect @update(job, it => {
+      if is_name {
+        it.title = chore.Title("{it.title}!")
+      } else {
+        it.note = chore.Note("{it.note}!")
+      }
+    }) == @model.may_describe(job)
     :retire(job) => expect is_allowed(@mom.post_call(Server.chores.retire(@homes[job].dishes)))
       == @model.retire(job)
     :bring_back(job) => expect is_allowed(
@@ -307,6 +315,7 @@ test "the two agree on each move that changes hands, straight after each opening
     :give(0, Child(each(0..child_count))),
     :by_parent(:move_out(Child(each(0..child_count)))),
     :by_parent(:retire(0)),
+    :by_parent(:describe(0, true)),
   )
 
   play_game(opening, [(0, move), (0, :next_week)])

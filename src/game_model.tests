@@ -141,6 +141,11 @@ pub fn Model.give(edit self, job: Int, child: Int) -> Bool {
   true
 }
 
+pub fn Model.may_describe(self, job: Int) -> Bool {
+  not @jobs[job].cells.any(cell => cell is :challenged(_, _))
+    and not @jobs[job].cells[@week..].any(cell => cell is :booked(_))
+}
+
 pub fn Model.retire(edit self, job: Int) -> Bool {
   if @unsettled().any(it => it.1 == job) { return false }
   if @jobs[job].cells[@week..].any(cell => cell is :booked(_)) { return false }

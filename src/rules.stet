@@ -330,7 +330,7 @@ pub fn is_moved_by_deal(before: State, after: State, key: ChoreKey) -> Bool {
     and deal_in(after.entries.get(first_week))?.challenge.by == turn.child
 }
 
-// ## Retiring a chore and moving out
+// ## Changes that wait for claims and deals
 
 // Whether `test` is true of any claim that isn't settled, or any week of a deal that isn't over.
 fn any_unfinished(
@@ -358,6 +358,16 @@ fn unfinished_at(db: State, family: Str, this_week: Week, key: EntryKey) -> Entr
   }
 
   if is_unfinished { saved } else { none }
+}
+
+pub fn keeps_description(before: State, after: State, time: Moment, key: ChoreKey) -> Bool {
+  earlier = chore_in(before, key)?.details else return true
+  later = chore_in(after, key)?.details else return false
+  if later.title == earlier.title and later.note == earlier.note { return true }
+  this_week = week_at(before, key.0, time) else return false
+  not any_unfinished(after, key.0, this_week, (entry_key, saved) => {
+    entry_key.2 == key.1 and not (saved is :claimed(it) and it.stage is :open)
+  })
 }
 
 pub fn may_retire(before: State, after: State, time: Moment, key: ChoreKey) -> Bool {

@@ -292,6 +292,15 @@ pub State is saved_state.Stored {
     )
     proved require taken_weeks_stay
 
+    descriptions_hold = tx.keeps_rule(
+      "a chore keeps its name and description while it has a challenge or a deal",
+      chores.all_changes(
+        before.chores,
+        (key, _, _) => rules.keeps_description(before, after, tx.now, key),
+      ),
+    )
+    proved require descriptions_hold
+
     retiring_waits = tx.keeps_rule(
       "a chore is only retired once its claims and deals are played out",
       chores.all_changes(

@@ -402,6 +402,28 @@ test "a row is private to the family that it's saved under" {
   }))) == rule
 }
 
+test "a chore keeps its name and description while it has a challenge or a deal" {
+  rule = "a chore keeps its name and description while it has a challenge or a deal"
+  was = dishes().details
+  details =
+    each(chore.Details { ..was, title: "Whole house" }, chore.Details { ..was, note: "Every room" })
+  (changed, week) = (Chore { ..dishes(), details }, each(0..=3))
+  free = with_claim(each(Stage.open, :accepted("bo"), :lowered(offer())))
+  expect broken(free, "mom", db => put_dishes(edit db, changed), week: week) == ""
+  expect broken(
+    with_claim(:challenged(offer())),
+    "mom",
+    db => put_dishes(edit db, changed),
+    week: week,
+  ) == if week <= 1 { rule } else { "" }
+
+  var passed = two_families()
+  pass_to_bo(edit passed)
+  with_bo = Chore { ..dishes(turns: [("bo", 1)]), details }
+  expect broken(passed, "mom", db => put_dishes(edit db, with_bo), week: week)
+    == if week <= 2 { rule } else { "" }
+}
+
 fn retire(edit db: State, turns: [(Text, Week)] = []) {
   put_dishes(edit db, Chore { ..dishes(turns: turns), is_retired: true })
 }
