@@ -7,9 +7,6 @@ These let someone be harmed without breaking a rule, so **settle them before a r
 - **May a parent's change cost a child work that they haven't claimed yet?** Yes, with no warning.
   A handover on Sunday gives that week to the new child. Retiring a chore or moving a child out
   stops claims for last week. The alternative is for these to wait, or to ask the parent first.
-- **May a parent change what a chore is while a challenger is held to it?** Yes. "Dishes" can
-  become "Whole house" at the same figure, and the history takes the new name too. The alternative
-  is to fix its name and note from the challenge until the deal ends.
 
 ## Rules that must always hold
 A *deal* is a chore that has been passed to its challenger, at their figure, for the agreed weeks.
@@ -43,6 +40,8 @@ Claims and challenges:
   settled, nothing about it changes.
 - A challenger who takes over a chore earns exactly their figure, for exactly the agreed number of
   weeks. Not even a parent can change that. The chore is theirs in each of those weeks.
+- A challenger is held only to the chore as it was described when they challenged. So its name and
+  what counts as done can't change while it has a waiting challenge or an unfinished deal.
 - A deal begins the week after its claim. If that week is over, already claimed or part of another
   deal, it begins in the first week that's free. A deal's weeks are all in a row, so it skips a free
   stretch that's too short.
@@ -65,6 +64,10 @@ Claims and challenges:
 - The owner is told when a deal would begin before they choose, and if that gives up this week.
 - A challenge can still be passed on after a parent has given the chore to someone else, and the
   challenger then gets it from them when the week ends.
+- A challenger is shown what counts as done. A challenge from a screen that showed an older name or
+  description is refused as out of date, but an acceptance isn't.
+- An edit that would change a name or description that's being held is refused whole, with the
+  reason. The chore's picture, ceiling, weeks and owner can still change.
 - A deal lasts from 1 to 12 weeks.
 - A deal's minutes count from the Monday of each of its weeks.
 - When a parent gives a chore to another child, they get it from the first week that's free. A deal

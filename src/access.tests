@@ -68,7 +68,7 @@ fn set_up_family(name: Str) -> Customer {
   h.ann.client.send(Server.claims.withdraw(h.hand_in(h.ann, 50)))
   h.bo.client.send(Server.claims.accept(h.hand_in(h.ann, 40)))
   trash = h.with_chore("{name}Trash", h.ann)
-  h.bo.client.send(Server.challenges.make(trash.hand_in(h.ann, 40), 30))
+  home.challenge(h.bo, trash.hand_in(h.ann, 40), 30)
   h.ann.client.send(Server.challenges.take_lower(trash.slot()))
   pets = h.with_chore("{name}Pets", h.ann)
   home.challenge(h.bo, pets.hand_in(h.ann, 40), 30)

@@ -3,7 +3,7 @@ import time
 import server/backend { Now, User }
 import ../share/weeks { Week }
 import ./access { Viewer }
-import ./chore { Kind }
+import ./chore { Description, Kind }
 import ./claims { Terms }
 import ./deals { Offer }
 import ./entry { Claim, Slot }
@@ -28,6 +28,7 @@ pub data Pending {
   key slot: Slot,
   line: Line,
   terms: Terms,
+  description: Description,
   contest: Contest?,
   may_answer: Bool,
   may_withdraw: Bool,
@@ -60,10 +61,12 @@ fn due_in(db: State, viewer: Viewer, week: Week) -> List<Due> {
 
 fn pending(db: State, viewer: Viewer, slot: Slot, handed_in: Claim) -> Pending {
   is_open = handed_in.stage is :open
+  saved = viewer.chore(db, slot.chore_id)
   Pending {
     slot,
     line: lines.of_entry(db, viewer, slot, :claimed(handed_in)),
-    terms: Terms.of(slot, handed_in, viewer.chore(db, slot.chore_id)),
+    terms: Terms.of(slot, handed_in, saved),
+    description: saved.details.description(),
     contest: contest(db, viewer, slot, handed_in),
     may_answer: is_open and viewer.claim_refusal(handed_in, :answer) is none,
     may_withdraw: is_open and viewer.claim_refusal(handed_in, :withdraw) is none,

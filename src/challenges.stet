@@ -2,13 +2,20 @@
 import calls { Seen }
 import server/backend { Tx }
 import ./access { Viewer }
-import ./chore { Minutes }
+import ./chore { Description, Minutes }
+import ./chores
 import ./claims { Terms }
 import ./entry { Challenge, Claim, Slot }
 import ./state { State }
 
 // There's no mutation that takes a challenge back.
-export mutation make(edit db: State, edit tx: Tx, seen: Seen<Terms>, minutes: Minutes) {
+export mutation make(
+  edit db: State,
+  edit tx: Tx,
+  seen: Seen<Terms>,
+  described: Seen<Description>,
+  minutes: Minutes,
+) {
   // The rules hold a challenger to what's saved, so that has to be what they typed and were shown.
   claim if succeeds {
     claims.saved_claim(db, old tx.user_id, seen.value.slot)?.stage is some(:challenged(saved))
@@ -16,13 +23,22 @@ export mutation make(edit db: State, edit tx: Tx, seen: Seen<Terms>, minutes: Mi
       and saved.weeks == seen.value.deal_length
   }
 
+  claim if succeeds {
+    db.people.row(old tx.user_id)?.owner is some(family)
+      and chores.saved_chore(db, family, seen.value.slot.chore_id) is some(it)
+      and it.details.title == described.value.title
+      and it.details.note == described.value.note
+  }
+
   (sibling, slot) = (access.actor(db, tx), copy seen.value.slot)
   handed_in = claims.open_claim(db, sibling, seen, :answer)
+  details = sibling.chore(db, slot.chore_id).details
+  described.check_unchanged(details.description())
   if minutes >= handed_in.minutes {
     fail calls.invalid("Name a figure below {handed_in.minutes}.", field: "minutes")
   }
 
-  weeks = sibling.chore(db, slot.chore_id).details.deal_length
+  weeks = details.deal_length
   challenge = Challenge { by: sibling.id, minutes, weeks, made_in: sibling.this_week }
   claims.save(edit db, sibling, slot, Claim { ..handed_in, stage: :challenged(challenge) })
 }

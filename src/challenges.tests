@@ -3,7 +3,6 @@ import test_tabs { css }
 import server/scenarios { kill, start }
 import ./account { signed_in }
 import ./board
-import ./chores
 import ./leaving
 import ./lineup
 import ./home
@@ -15,11 +14,11 @@ test "a challenge comes from a sibling, and names a lower figure" with scenarios
     h = home.set_up()
     seen = h.hand_in(h.ann, 40)
     for figure in [Minutes(40), 41] {
-      expect h.bo.client.send(Server.challenges.make(seen, figure)) fails e
+      expect h.bo.client.send(Server.challenges.make(seen, home.described(), figure)) fails e
         and e.message == "Name a figure below 40."
     }
 
-    challenging = Server.challenges.make(seen, 39)
+    challenging = Server.challenges.make(seen, home.described(), 39)
     expect h.ann.client.send(challenging) fails e
       and e.message == "You can't answer your own claim."
     expect h.mom.send(challenging) fails e and e.kind is :forbidden
@@ -31,11 +30,12 @@ test "only the first challenge stands, and nobody can undo it" with scenarios {
   play(() => {
     h = home.set_up()
     seen = h.hand_in(h.ann, 40)
-    h.bo.client.send(Server.challenges.make(seen, 30))
+    h.bo.client.send(Server.challenges.make(seen, home.described(), 30))
 
     too_late = "Too late: Bo has challenged this claim, and that stands."
     for sibling in [copy h.bo, copy h.cy] {
-      expect sibling.client.send(Server.challenges.make(seen, 35)) fails e and e.message == too_late
+      expect sibling.client.send(Server.challenges.make(seen, home.described(), 35)) fails e
+        and e.message == too_late
       expect sibling.client.send(Server.claims.accept(seen)) fails e and e.message == too_late
     }
 
@@ -50,8 +50,8 @@ test "of several answers at the same time, exactly one is saved" with scenarios 
     seen = h.hand_in(h.ann, 40)
     simulate(only: [], () => {
       statuses = tasks.map_index(4, i => match i {
-        0 => h.bo.client.post_call(Server.challenges.make(seen, 30)).status()
-        1 => h.cy.client.post_call(Server.challenges.make(seen, 20)).status()
+        0 => h.bo.client.post_call(Server.challenges.make(seen, home.described(), 30)).status()
+        1 => h.cy.client.post_call(Server.challenges.make(seen, home.described(), 20)).status()
         2 => h.cy.client.post_call(Server.claims.accept(seen)).status()
         else => h.ann.client.post_call(Server.claims.withdraw(seen)).status()
       })
@@ -66,8 +66,25 @@ test "a challenger isn't held to more weeks than they were shown" with scenarios
     h = home.set_up()
     seen = h.hand_in(h.ann, 40)
     h.change_dishes(it => it.deal_length = 12)
-    expect h.bo.client.send(Server.challenges.make(seen, 30)) fails e
+    expect h.bo.client.send(Server.challenges.make(seen, home.described(), 30)) fails e
       and e.code == "changed_elsewhere"
+  })
+}
+
+test "a challenge from a screen with an older name or description is out of date" with scenarios {
+  is_renamed = each(false, true)
+  play(() => {
+    h = home.set_up()
+    seen = h.hand_in(h.ann, 40)
+    h.change_dishes(it => if is_renamed {
+      it.title = "Whole house"
+    } else {
+      it.note = "Every room"
+    })
+
+    expect h.bo.client.send(Server.challenges.make(seen, home.described(), 30)) fails e
+      and e.code == "changed_elsewhere"
+    h.bo.client.send(Server.claims.accept(seen))  // Accepting holds nobody to the chore.
   })
 }
 
@@ -76,7 +93,7 @@ test "only its owner takes the lower figure for a challenged claim" with scenari
     h = home.set_up()
     (seen, giving_in) = (h.hand_in(h.ann, 40), Server.challenges.take_lower(h.slot()))
     expect h.ann.client.send(giving_in) fails e and e.message == "Nobody has challenged this claim."
-    h.bo.client.send(Server.challenges.make(seen, 30))
+    h.bo.client.send(Server.challenges.make(seen, home.described(), 30))
     for other in [copy h.bo.client, copy h.cy.client, copy h.mom] {
       expect other.send(giving_in) fails e
         and e.message == "Only the claim's owner can decide that."

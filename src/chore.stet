@@ -33,6 +33,11 @@ pub data Details {
   deal_length: DealLength,
 }
 
+// The work that a challenger offers to do: the chore's name, and what counts as done.
+pub data Description { title: Text, note: Text }
+
+pub fn Details.description(self) -> Description { Description { title: @title, note: @note } }
+
 // A child has the chore from this week on.
 pub data Turn { child: Text, from: Week }
 

@@ -86,10 +86,18 @@ export mutation add(edit db: State, edit tx: Tx, setup: Setup) -> Text {
 
 export mutation update(edit db: State, edit tx: Tx, id: Text, change: Edit<Setup>) -> Setup {
   claim if succeeds { keeps_turn_rules(old db, db, old tx.now) }
+  claim if succeeds { keeps_description_rule(old db, db, old tx.now) }
 
   parent = access.parent(db, tx)
   var saved = parent.chore(db, id)
   setup = change.over(Setup.of(saved))
+  if setup.details().description() != saved.details.description()
+      and hold_on_challenger(db, parent, id) is some(hold) {
+    fail calls.invalid(
+      "{saved.details.title} has {hold}, so its name and what counts as done can't change yet."
+    )
+  }
+
   saved.details = setup.details()
   save(edit db, parent, id, saved)
   proof same_turns_keep_rules(old db, db, tx.now, parent.family_id(), id)
@@ -99,7 +107,19 @@ export mutation update(edit db: State, edit tx: Tx, id: Text, change: Edit<Setup
     proof handover_keeps_rules(old db, db, tx.now, parent.family_id(), id, turn)
   }
 
+  proof editing_keeps_rule(old db, db, tx.now, parent, id)
   setup
+}
+
+fn hold_on_challenger(db: State, parent: Viewer, id: Str) -> Str? {
+  claim if result is none { holds_no_challenger(db, parent, id) }
+
+  if not parent.choosers(db, id).is_empty() { return "a challenge waiting" }
+  if parent.booked_weeks(db).any((slot, _) => slot.chore_id == id) {
+    return "a deal that isn't over"
+  }
+
+  none
 }
 
 // A retired chore can't be claimed, and stays in the history. Everything about it has to be played

@@ -138,7 +138,8 @@ fn send_answer(client: TestClient, pending: Pending, answer: Answer) -> Reply {
     else deals.Offer { slot: pending.slot, minutes: 1, weeks: 3, first_week: 0 }
   match answer {
     :accept => client.post_call(Server.claims.accept(seen))
-    :challenge(figure) => client.post_call(Server.challenges.make(seen, figure))
+    :challenge(figure) =>
+      client.post_call(Server.challenges.make(seen, Seen.of(pending.description), figure))
     :take_lower => client.post_call(Server.challenges.take_lower(pending.slot))
     :pass_on => client.post_call(Server.deals.pass_on(Seen.of(offer)))
     :withdraw => client.post_call(Server.claims.withdraw(seen))

@@ -4,7 +4,8 @@ import time
 import server/scenarios { TestClient, move_clock }
 import ../share/weeks { Week }
 import ./account { founder }
-import ./chore { Minutes, Title }
+import ./board
+import ./chore { Description, Minutes, Title }
 import ./chores { ListedChore, Setup }
 import ./claims { Terms }
 import ./challenges
@@ -81,8 +82,15 @@ pub fn Home.owners(self) -> List<Text> {
   [listed.owner.name] + listed.handovers.map(it => "{it.to.name} from {it.week - first_week()}")
 }
 
+pub fn described(title: Str = "Dishes", note: Str = "") -> Seen<Description> {
+  Seen.of(Description { title, note })
+}
+
 pub fn challenge(sibling: Member, seen: Seen<Terms>, minutes: Minutes) {
-  sibling.client.send(Server.challenges.make(seen, minutes))
+  shown = sibling.client.send(Server.board.current()).pending
+      .first_where(it => it.slot == seen.value.slot)
+    else panic("not on the board")
+  sibling.client.send(Server.challenges.make(seen, Seen.of(shown.description), minutes))
 }
 
 // The deal that the owner expects, for their claim in `week`.

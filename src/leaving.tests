@@ -113,7 +113,7 @@ test "a child who challenges as they're moved out does one or the other" with sc
     seen = h.hand_in(h.ann, 40)
     simulate(only: [], () => {
       (challenged, moved) = tasks.all(
-        () => h.bo.client.post_call(Server.challenges.make(seen, 30)).status(),
+        () => h.bo.client.post_call(Server.challenges.make(seen, home.described(), 30)).status(),
         () => h.mom.post_call(Server.leaving.move_out(h.bo.id)).status(),
       )
 

@@ -10,6 +10,7 @@ import ./words
 
 pub view ChallengeForm(pending: Pending, on.close) {
   live decision = calls.deciding_on(pending.terms)
+  live work = calls.deciding_on(pending.description)
   live owner = pending.line.child.name
   live claimed = pending.terms.minutes
   var figure: Minutes? = none
@@ -18,7 +19,7 @@ pub view ChallengeForm(pending: Pending, on.close) {
     skip if running
 
     minutes = @figure else fail calls.invalid("Enter a whole number of minutes.")
-    await Server.challenges.make(@decision.seen, minutes)
+    await Server.challenges.make(@decision.seen, @work.seen, minutes)
     toasts.show("Challenge made. It's {@owner}'s move.", kind: :success)
     on.close()
   }
@@ -26,8 +27,11 @@ pub view ChallengeForm(pending: Pending, on.close) {
   <form on.submit={challenge()} data-never-store="">
     <hgroup>
       <h2>"So you could do it faster?"</h2>
-      <p>"{@owner} claims {@claimed} min for {pending.line.title}."</p>
+      <p>"{@owner} claims {@claimed} min for {pending.description.title}."</p>
     </hgroup>
+    if not pending.description.note.is_empty() {
+      <p><strong>"What counts as done:"</strong> " {pending.description.note}"</p>
+    }
     <Field
       label="Your figure, in minutes"
       name="minutes"

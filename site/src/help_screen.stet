@@ -17,6 +17,7 @@ view HelpScreen() at "/help" in Shell {
         <li>"Challenged? Choose by the end of the next week, or the lower figure stands."</li>
         <li>"While a challenge is waiting for you, you can't claim for that chore again."</li>
         <li>"If a chore is passed to you, you earn your figure each week, without claiming."</li>
+        <li>"Its name and what counts as done stay as they were when you challenged."</li>
         <li>"When those weeks are up, the chore is still yours, and you claim for it as usual."</li>
       </ul>
     </div>
