@@ -10,6 +10,7 @@ import ./chore { Chore, DealLength, Details, Kind, Minutes, Note, Title, Turn }
 import ./entry { Slot }
 import ./people { Face }
 import ./state { State }
+import ./unclaimed
 
 // What a parent decides about a chore.
 pub data Setup {
@@ -75,6 +76,8 @@ fn handovers(db: State, viewer: Viewer, saved: Chore) -> List<Handover> {
 }
 
 export mutation add(edit db: State, edit tx: Tx, setup: Setup) -> Text {
+  claim if succeeds { unclaimed.costs_only(old db, db, old tx.now, []) }
+
   parent = access.parent(db, tx)
   parent.check_is_child(db, setup.owner_id)
   id = tx.new_id()
@@ -85,6 +88,7 @@ export mutation add(edit db: State, edit tx: Tx, setup: Setup) -> Text {
 }
 
 export mutation update(edit db: State, edit tx: Tx, id: Text, change: Edit<Setup>) -> Setup {
+  claim if succeeds { unclaimed.costs_only(old db, db, old tx.now, []) }
   claim if succeeds { keeps_turn_rules(old db, db, old tx.now) }
   claim if succeeds { keeps_description_rule(old db, db, old tx.now) }
 
@@ -125,6 +129,7 @@ fn hold_on_challenger(db: State, parent: Viewer, id: Str) -> Str? {
 // A retired chore can't be claimed, and stays in the history. Everything about it has to be played
 // out first, or a challenger could be paid for a chore that nobody needs done.
 export mutation retire(edit db: State, edit tx: Tx, id: Text) {
+  claim if succeeds { unclaimed.costs_only(old db, db, old tx.now, []) }
   claim if succeeds { keeps_turn_rules(old db, db, old tx.now) }
   claim if succeeds { keeps_retiring_rule(old db, db, old tx.now) }
 
@@ -154,6 +159,7 @@ fn unfinished_play(db: State, parent: Viewer, id: Str) -> Str? {
 }
 
 export mutation bring_back(edit db: State, edit tx: Tx, id: Text) {
+  claim if succeeds { unclaimed.costs_only(old db, db, old tx.now, []) }
   claim if succeeds { keeps_turn_rules(old db, db, old tx.now) }
   claim if succeeds { keeps_return_rule(old db, db, old tx.now) }
 

@@ -9,9 +9,11 @@ import ./chores
 import ./household { Person }
 import ./state { database, State }
 import ./people
+import ./unclaimed
 
 // They can no longer sign in, and what they've earned stays in the history.
 export mutation move_out(edit db: State, edit tx: Tx, id: Text) {
+  claim if succeeds { unclaimed.costs_only(old db, db, old tx.now, []) }
   claim if succeeds { keeps_leaving_rule(old db, db, old tx.now) }
 
   parent = access.parent(db, tx)
@@ -26,6 +28,8 @@ export mutation move_out(edit db: State, edit tx: Tx, id: Text) {
 }
 
 export mutation move_back(edit db: State, edit tx: Tx, id: Text) {
+  claim if succeeds { unclaimed.costs_only(old db, db, old tx.now, []) }
+
   parent = access.parent(db, tx)
   person = parent.managed_relative(db, id)
   members.enable(edit tx, id, members.allowed_by_app(), database)

@@ -6,6 +6,7 @@ import server/private_rows { Private }
 import ./access { Viewer }
 import ./household { Family, Person, Profile, Role, Username }
 import ./state { database, State }
+import ./unclaimed
 
 // Someone in the family, as every screen shows them.
 pub data Face { key id: Text, name: Text, color: household.Color }
@@ -68,6 +69,8 @@ export query overview(user: User, db: State, now: Now) -> Overview {
 }
 
 export mutation update_family(edit db: State, edit tx: Tx, change: Edit<Settings>) -> Settings {
+  claim if succeeds { unclaimed.costs_only(old db, db, old tx.now, []) }
+
   parent = access.parent(db, tx)
   settings = change.over(settings_of(parent.family))
   family = Family { name: settings.name, zone: settings.zone }
@@ -94,6 +97,8 @@ fn save_family(edit db: State, viewer: Viewer, family: Family) {
 }
 
 export mutation update(edit db: State, edit tx: Tx, id: Text, change: Edit<Profile>) -> Profile {
+  claim if succeeds { unclaimed.costs_only(old db, db, old tx.now, []) }
+
   parent = access.parent(db, tx)
   var person = parent.relative(db, id)
   person.profile = change.over(person.profile)
