@@ -1,12 +1,7 @@
 # Notes
 
 ## Open questions
-The brief is silent on these. Each has the answer that the app gives today.
-
-These let someone be harmed without breaking a rule, so **settle them before a release.**
-- **May a parent's change cost a child work that they haven't claimed yet?** Yes, with no warning.
-  A handover on Sunday gives that week to the new child. Retiring a chore or moving a child out
-  stops claims for last week. The alternative is for these to wait, or to ask the parent first.
+None.
 
 ## Rules that must always hold
 A *deal* is a chore that has been passed to its challenger, at their figure, for the agreed weeks.
@@ -19,6 +14,7 @@ Who may see and do what:
 - Nobody's family or role ever changes.
 - Only children have chores, and only they claim, accept and challenge.
 - A week that's over, claimed or part of a deal never changes hands.
+- No parent's change costs a child an unclaimed week unless the parent was told first.
 - Only the clock changes which week it is. So a time zone is refused while it's in another week.
 - Someone who has moved out changes nothing, and isn't given a chore.
 - The parent who started the family can't be moved out, and no other parent can set their password.
@@ -72,6 +68,12 @@ Claims and challenges:
 - A deal's minutes count from the Monday of each of its weeks.
 - When a parent gives a chore to another child, they get it from the first week that's free. A deal
   that's still to come keeps its weeks, and they get the chore back after it.
+- If that would take this week from a child who hasn't claimed it, the parent is told whose week it
+  is. They choose "From next week", which is the first free week after this one, or "From this week".
+- If retiring a chore or moving a child out would stop a claim for this week or last, the parent is
+  asked first, and is shown each child, chore and week.
+- Cancelling changes nothing, and there's no such question where nothing would be lost. If another
+  week is at stake by the time they answer, the change is refused, and they try again.
 - The minutes of someone who has moved out stay in the history.
 - A chore that's being handed over is still its owner's until this week's claim is settled or the
   week ends. An unclaimed chore from last week doesn't keep anyone from being moved out.

@@ -51,7 +51,7 @@ pub fn parent(db: State, tx: Tx) -> Viewer {
   }
 
   caller = actor(db, tx)
-  if not caller.is_parent() { fail calls.forbidden("Only a parent can do that.") }
+  caller.check_is_parent()
   caller
 }
 
@@ -69,6 +69,10 @@ fn look_up(db: State, id: Str, now: Moment) -> Viewer {
 pub fn Viewer.family_id(self) -> Str { @reader.owner }
 
 pub fn Viewer.is_parent(self) -> Bool { @person.role is :parent }
+
+pub fn Viewer.check_is_parent(self) {
+  if not @is_parent() { fail calls.forbidden("Only a parent can do that.") }
+}
 
 // ## People
 

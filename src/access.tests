@@ -74,6 +74,11 @@ fn set_up_family(name: Str) -> Customer {
   home.challenge(h.bo, pets.hand_in(h.ann, 40), 30)
   pets.pass_on(h.ann, 30, from: 1)
   _ = h.with_chore("{name}Floors", h.ann).hand_in(h.ann, 20)
+  car = h.with_chore("{name}Car", h.ann)
+  car.change_dishes(it => it.ceiling = 60)
+  car.retire()
+  h.mom.send(Server.leaving.move_out(h.cy.id))
+  h.mom.send(Server.leaving.move_back(h.cy.id))
   Customer {
     people: [h.mom, h.ann.client, h.bo.client],
     refused: [(signed_out, "/_calls/account/me"), (h.ann.client, only_for_parents)],

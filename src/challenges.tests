@@ -156,7 +156,7 @@ test "an owner can't sit on a challenge and pass the chore on later" with scenar
       == "Dishes|Mar 1, 2027|Ann|Time ran out, so Bo's figure stands|120|30"
 
     h.mom.send(Server.leaving.move_out(h.bo.id))
-    h.mom.send(Server.chores.retire(h.dishes))
+    h.retire()
     kill()
     start([])
     expect anns_minutes(h) == (30, 0)

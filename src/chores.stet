@@ -10,7 +10,7 @@ import ./chore { Chore, DealLength, Details, Kind, Minutes, Note, Title, Turn }
 import ./entry { Slot }
 import ./people { Face }
 import ./state { State }
-import ./unclaimed
+import ./unclaimed { Loss, Unclaimed }
 
 // What a parent decides about a chore.
 pub data Setup {
@@ -87,8 +87,37 @@ export mutation add(edit db: State, edit tx: Tx, setup: Setup) -> Text {
   id
 }
 
-export mutation update(edit db: State, edit tx: Tx, id: Text, change: Edit<Setup>) -> Setup {
-  claim if succeeds { unclaimed.costs_only(old db, db, old tx.now, []) }
+// The soonest that a handover may begin. It begins in the first free week from then.
+pub type Start = this_week | next_week
+
+// What giving the chore to that child from this week would take from another.
+export query cost_of_handover(
+  user: User,
+  db: State,
+  now: Now,
+  id: Text,
+  owner_id: Text,
+) -> List<Loss> {
+  parent = access.viewer(db, user, now)
+  parent.check_is_parent()
+  if parent.chore(db, id).last_turn().child == owner_id { return [] }
+  unclaimed.as_losses(db, parent, lost_by_handover(db, parent, id, owner_id))
+}
+
+fn lost_by_handover(db: State, parent: Viewer, id: Str, owner_id: Str) -> List<Unclaimed> {
+  unclaimed.of_chore(db, parent, id)
+    .filter(week => week.slot.week == parent.this_week and week.child != owner_id)
+}
+
+export mutation update(
+  edit db: State,
+  edit tx: Tx,
+  id: Text,
+  told: List<Unclaimed>,
+  change: Edit<Setup>,
+  start: Start = :this_week,
+) -> Setup {
+  claim if succeeds { unclaimed.costs_only(old db, db, old tx.now, told) }
   claim if succeeds { keeps_turn_rules(old db, db, old tx.now) }
   claim if succeeds { keeps_description_rule(old db, db, old tx.now) }
 
@@ -102,11 +131,17 @@ export mutation update(edit db: State, edit tx: Tx, id: Text, change: Edit<Setup
     )
   }
 
+  is_handover = setup.owner_id != saved.last_turn().child
+  if is_handover and start is :this_week {
+    unclaimed.check_told(lost_by_handover(db, parent, id, setup.owner_id), told)
+  }
+
   saved.details = setup.details()
   save(edit db, parent, id, saved)
   proof same_turns_keep_rules(old db, db, tx.now, parent.family_id(), id)
-  if setup.owner_id != saved.last_turn().child {
-    turn = Turn { child: setup.owner_id, from: next_opening(db, parent, id, 1) }
+  if is_handover {
+    after = if start is :next_week { some(parent.this_week) } else { none }
+    turn = Turn { child: setup.owner_id, from: next_opening(db, parent, id, 1, after: after) }
     give(edit db, parent, id, turn)
     proof handover_keeps_rules(old db, db, tx.now, parent.family_id(), id, turn)
   }
@@ -126,10 +161,18 @@ fn hold_on_challenger(db: State, parent: Viewer, id: Str) -> Str? {
   none
 }
 
+// This is empty if the chore can't be retired yet, since nothing would be lost.
+export query cost_of_retiring(user: User, db: State, now: Now, id: Text) -> List<Loss> {
+  parent = access.viewer(db, user, now)
+  parent.check_is_parent()
+  if unfinished_play(db, parent, id) is not none { return [] }
+  unclaimed.as_losses(db, parent, unclaimed.of_chore(db, parent, id))
+}
+
 // A retired chore can't be claimed, and stays in the history. Everything about it has to be played
 // out first, or a challenger could be paid for a chore that nobody needs done.
-export mutation retire(edit db: State, edit tx: Tx, id: Text) {
-  claim if succeeds { unclaimed.costs_only(old db, db, old tx.now, []) }
+export mutation retire(edit db: State, edit tx: Tx, id: Text, told: List<Unclaimed> = []) {
+  claim if succeeds { unclaimed.costs_only(old db, db, old tx.now, told) }
   claim if succeeds { keeps_turn_rules(old db, db, old tx.now) }
   claim if succeeds { keeps_retiring_rule(old db, db, old tx.now) }
 
@@ -139,6 +182,7 @@ export mutation retire(edit db: State, edit tx: Tx, id: Text) {
     fail calls.invalid("{saved.details.title} {reason}")
   }
 
+  unclaimed.check_told(unclaimed.of_chore(db, parent, id), told)
   save(edit db, parent, id, saved.retired(parent.this_week))
   proof retiring_keeps_rule(old db, db, tx.now, parent, id)
   proof same_turns_keep_rules(old db, db, tx.now, parent.family_id(), id)

@@ -31,6 +31,7 @@ test "a parent adds a chore and gives it to another child" with scenarios, test_
     tab.click("Edit Dishes")
     tab.type("Who does it", "Bo")
     tab.click("Save")
+    tab.click("From this week")
     wait(2s)  // for Ann's page to follow
     expect anns_tab.texts(css(".tile .name")) == ["Bo"]
   })
@@ -41,7 +42,7 @@ test "only a parent sets up chores, and only for their own children" with scenar
     h = home.set_up()
     setup = copy h.mom.send(Server.chores.list()).chores[0].setup
     giving_away =
-      Server.chores.update(h.dishes, Edit.of(setup, Setup { ..setup, owner_id: h.bo.id }))
+      Server.chores.update(h.dishes, [], Edit.of(setup, Setup { ..setup, owner_id: h.bo.id }))
     expect h.ann.client.send(giving_away) fails e and e.kind is :forbidden
     expect h.ann.client.send(Server.chores.add(setup)) fails e and e.kind is :forbidden
 
@@ -60,7 +61,7 @@ test "a form that's out of date doesn't undo another parent's change" with scena
     h = home.set_up()
     seen = copy h.mom.send(Server.chores.list()).chores[0].setup
     h.change_dishes(it => it.owner_id = h.bo.id)
-    renaming = Server.chores.update(h.dishes, Edit.of(seen, Setup { ..seen, title: "Pots" }))
+    renaming = Server.chores.update(h.dishes, [], Edit.of(seen, Setup { ..seen, title: "Pots" }))
     expect h.mom.send(renaming) fails e and e.code == "changed_elsewhere"
   })
 }
@@ -70,6 +71,7 @@ test "a retired chore can't be claimed until it's brought back" with scenarios, 
     h = home.set_up()
     tab = h.mom.open_tab("/chores")
     tab.click("Retire Dishes")
+    tab.click("Retire it")
     expect tab.texts(css("#retired h3")) == ["Dishes"]
     expect h.hand_in(h.ann, 40) fails e and e.message == "That chore has been retired."
     expect h.mom.send(Server.lineup.current()).chores.is_empty()
@@ -82,7 +84,7 @@ test "a chore that's brought back can't be claimed for a week that it spent reti
     with scenarios, test_tabs {
   play(() => {
     h = home.set_up()
-    h.mom.send(Server.chores.retire(h.dishes))
+    h.retire()
     home.skip_weeks(3)
     h.mom.send(Server.chores.bring_back(h.dishes))
     expect h.hand_in(h.ann, 120, week: 2) fails e and e.message == "That chore was retired then."
@@ -107,7 +109,7 @@ test "retiring a chore doesn't let a challenger off" with scenarios {
 
     _ = h.with_chore("Trash", h.cy).hand_in(h.cy, 10, week: 4)  // Another chore's claim is no bar.
     expect h.bo.client.send(retiring) fails e and e.kind is :forbidden
-    h.mom.send(retiring)
+    h.retire()
   })
 }
 

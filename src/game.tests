@@ -1,6 +1,6 @@
 // Plays generated games on the real server, beside the model in game_model.tests. After each move,
 // the two have to agree on whether it was allowed, on who has each chore in each week, on when each
-// deal would begin, and on the standings.
+// deal would begin, and on the standings. Mom has to be told of just the weeks that her move takes.
 import calls { Edit, Seen }
 import server/scenarios { Reply, TestClient }
 import ./account { signed_in }
@@ -15,6 +15,7 @@ import ./leaving
 import ./main { play }
 import ./standings { Period }
 import ./chore
+import ./unclaimed { Loss }
 
 type Child = Int where 0 <= it < child_count
 type Chore = Int where 0 <= it <= 1
@@ -26,6 +27,7 @@ type Answer = accept | challenge(minutes: Figure) | take_lower | pass_on | withd
 type ParentMove =
   | set_terms(Chore, deal_length: Length, is_capped: Bool)
   | describe(Chore, is_name: Bool)
+  | give_next_week(Chore, Child)
   | retire(Chore)
   | bring_back(Chore)
   | move_out(Child)
@@ -89,8 +91,13 @@ fn Game.make(edit self, first: Child, move: Move) {
     :answer(pick, answer) => for child in children { @answer(child, pick, answer) }
     :pass_on(pick) => @make(first, :answer(pick, :pass_on))
     :withdraw(pick) => @answer(none, pick, :withdraw)
-    :give(job, child) =>
-      expect @update(job, it => it.owner_id = @ids[child]) == @model.give(job, child)
+    :give(job, child) => {
+      before = @model.unclaimed()
+      losses = @mom.send(Server.chores.cost_of_handover(@homes[job].dishes, @ids[child]))
+      expect @update(job, it => it.owner_id = @ids[child], losses: losses)
+        == @model.give(job, child, false)
+      @compare_losses(before, losses)
+    }
     :by_parent(parent_move) => @move_as_parent(parent_move)
     :next_week => {
       home.skip_weeks(1)
@@ -160,13 +167,28 @@ fn Game.move_as_parent(edit self, move: ParentMove) {
         it.note = chore.Note("{it.note}!")
       }
     }) == @model.may_describe(job)
-    :retire(job) => expect is_allowed(@mom.post_call(Server.chores.retire(@homes[job].dishes)))
-      == @model.retire(job)
+    :give_next_week(job, child) => expect @update(
+      job,
+      it => it.owner_id = @ids[child],
+      start: :next_week,
+    ) == @model.give(job, child, true)
+    :retire(job) => {
+      (before, id) = (@model.unclaimed(), copy @homes[job].dishes)
+      losses = @mom.send(Server.chores.cost_of_retiring(id))
+      retiring = Server.chores.retire(id, told: losses.map(loss => loss.week))
+      expect is_allowed(@mom.post_call(retiring)) == @model.retire(job)
+      @compare_losses(before, losses)
+    }
     :bring_back(job) => expect is_allowed(
       @mom.post_call(Server.chores.bring_back(@homes[job].dishes))
     ) == @model.bring_back(job)
-    :move_out(child) => expect is_allowed(@mom.post_call(Server.leaving.move_out(@ids[child])))
-      == @model.move_out(child)
+    :move_out(child) => {
+      (before, id) = (@model.unclaimed(), copy @ids[child])
+      losses = @mom.send(Server.leaving.cost(id))
+      moving = Server.leaving.move_out(id, told: losses.map(loss => loss.week))
+      expect is_allowed(@mom.post_call(moving)) == @model.move_out(child)
+      @compare_losses(before, losses)
+    }
     :move_back(child) => {
       @mom.send(Server.leaving.move_back(@ids[child]))
       @model.has_left[child] = false
@@ -176,16 +198,36 @@ fn Game.move_as_parent(edit self, move: ParentMove) {
 }
 
 // Returns whether the server allowed it.
-fn Game.update(self, job: Int, change: fn(edit Setup)) -> Bool {
+fn Game.update(
+  self,
+  job: Int,
+  change: fn(edit Setup),
+  losses: [Loss] = [],
+  start: chores.Start = :this_week,
+) -> Bool {
   listed = copy @mom.send(Server.chores.list()).chores[job]
   var setup = copy listed.setup
   change(edit setup)
-  is_allowed(@mom.post_call(Server.chores.update(listed.id, Edit.of(listed.setup, setup))))
+  (told, edited) = (losses.map(loss => loss.week), Edit.of(listed.setup, setup))
+  is_allowed(@mom.post_call(Server.chores.update(listed.id, told, edited, start: start)))
 }
 
 // ## What the screens show
 
 fn Game.number_of(self, id: Str) -> Int { @ids.find(id) else panic("a stranger") }
+
+// `before` is what was unclaimed in the model before Mom's move.
+fn Game.compare_losses(self, before: [(Int, Int, Int)], losses: [Loss]) {
+  shown = losses.map(
+    loss => (
+      @homes.find_where(it => it.dishes == loss.week.slot.chore_id) else panic("an unknown chore"),
+      loss.week.slot.week - first_week(),
+      names.find(loss.name) else panic("a stranger"),
+    )
+  )
+
+  expect shown.sorted() == before.filter(week => not @model.unclaimed().has(week))
+}
 
 fn Game.compare_owners(self) {
   for job, listed in @mom.send(Server.chores.list()).chores {
@@ -317,6 +359,7 @@ test "the two agree on each move that changes hands, straight after each opening
     :by_parent(:move_out(Child(each(0..child_count)))),
     :by_parent(:retire(0)),
     :by_parent(:describe(0, true)),
+    :by_parent(:give_next_week(0, 1)),
   )
 
   play_game(opening, [(0, move), (0, :next_week)])

@@ -134,10 +134,23 @@ pub fn Model.decide(edit self, child: Int, job: Int, week: Int, passes_on: Bool)
 
 // ## A parent's moves
 
-pub fn Model.give(edit self, job: Int, child: Int) -> Bool {
+// The chore, week and child of everything that's still there to be claimed, in order.
+pub fn Model.unclaimed(self) -> List<(Int, Int, Int)> {
+  var found = List<(Int, Int, Int)>()
+  for job, it in @jobs {
+    for week in max(0, @week - 1)..=@week {
+      if it.is_retired or not it.is_needed[week] or @has_left[it.owners[week]] { continue }
+      if it.cells[week] is :free { found.push((job, week, it.owners[week])) }
+    }
+  }
+
+  found
+}
+
+pub fn Model.give(edit self, job: Int, child: Int, is_from_next_week: Bool) -> Bool {
   if @jobs[job].owners.last() == child { return true }  // That isn't a change.
   if @has_left[child] { return false }
-  @jobs[job].give(child, @week)
+  @jobs[job].give(child, if is_from_next_week { @week + 1 } else { @week })
   true
 }
 

@@ -39,12 +39,19 @@ pub fn Home.listed(self) -> ListedChore {
     else panic("not listed")
 }
 
-// Has Mom edit the dishes.
+// Has Mom edit the dishes. If she's asked about a handover, she chooses this week.
 pub fn Home.change_dishes(self, change: fn(edit Setup)) {
   listed = @listed()
   var setup = copy listed.setup
   change(edit setup)
-  _ = @mom.send(Server.chores.update(@dishes, Edit.of(listed.setup, setup)))
+  told = @mom.send(Server.chores.cost_of_handover(@dishes, setup.owner_id)).map(loss => loss.week)
+  _ = @mom.send(Server.chores.update(@dishes, told, Edit.of(listed.setup, setup)))
+}
+
+// Has Mom retire the dishes, whatever she's told that would cost.
+pub fn Home.retire(self) {
+  told = @mom.send(Server.chores.cost_of_retiring(@dishes)).map(loss => loss.week)
+  @mom.send(Server.chores.retire(@dishes, told: told))
 }
 
 // Has Mom change the family's time zone.

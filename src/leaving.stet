@@ -2,18 +2,26 @@
 part proofs/leaving
 
 import calls
-import server/backend { Tx }
+import server/backend { Now, Tx, User }
 import server/members
 import ./access { Viewer }
 import ./chores
 import ./household { Person }
 import ./state { database, State }
 import ./people
-import ./unclaimed
+import ./unclaimed { Loss, Unclaimed }
+
+// This is empty if they can't be moved out yet, since nothing would be lost.
+export query cost(user: User, db: State, now: Now, id: Text) -> List<Loss> {
+  parent = access.viewer(db, user, now)
+  _ = parent.managed_relative(db, id)
+  if unfinished_business(db, parent, id) is not none { return [] }
+  unclaimed.as_losses(db, parent, unclaimed.of_child(db, parent, id))
+}
 
 // They can no longer sign in, and what they've earned stays in the history.
-export mutation move_out(edit db: State, edit tx: Tx, id: Text) {
-  claim if succeeds { unclaimed.costs_only(old db, db, old tx.now, []) }
+export mutation move_out(edit db: State, edit tx: Tx, id: Text, told: List<Unclaimed> = []) {
+  claim if succeeds { unclaimed.costs_only(old db, db, old tx.now, told) }
   claim if succeeds { keeps_leaving_rule(old db, db, old tx.now) }
 
   parent = access.parent(db, tx)
@@ -22,6 +30,7 @@ export mutation move_out(edit db: State, edit tx: Tx, id: Text) {
     fail calls.invalid("{person.profile.name} {reason}")
   }
 
+  unclaimed.check_told(unclaimed.of_child(db, parent, id), told)
   members.disable(edit tx, id, members.allowed_by_app(), database)
   people.save(edit db, parent, id, Person { ..person, has_left: true })
   proof leaving_keeps_rule(old db, db, old tx.now, parent, id)

@@ -58,7 +58,7 @@ test "moving out isn't a way to back out, or to abandon a chore" with scenarios 
 test "a retired chore doesn't come back to someone who has left" with scenarios {
   play(() => {
     h = home.set_up()
-    h.mom.send(Server.chores.retire(h.dishes))
+    h.retire()
     h.mom.send(Server.leaving.move_out(h.ann.id))
     expect h.mom.send(Server.chores.bring_back(h.dishes)) fails e
       and e.message.starts_with("Ann has moved out.")
@@ -90,14 +90,20 @@ test "a child who still has this week's chore can't be moved out" with scenarios
       home.skip_weeks(1)
     }
 
-    h.mom.send(ann_leaves)
+    told: List<Unclaimed> = if is_claimed {
+      []
+    } else {
+      [Unclaimed { slot: h.slot(), child: h.ann.id }]
+    }
+
+    h.mom.send(Server.leaving.move_out(h.ann.id, told: told))
   })
 }
 
 test "a retired chore doesn't come back for a last week with someone who has left" with scenarios {
   play(() => {
     h = withdraw_after_handover()
-    h.mom.send(Server.chores.retire(h.dishes))
+    h.retire()
     h.mom.send(Server.leaving.move_out(h.ann.id))
     expect h.mom.send(Server.chores.bring_back(h.dishes)) fails e
       and e.message.starts_with("Ann has moved out.")

@@ -1,11 +1,81 @@
 // The weeks that children can still claim, which a parent's change may take from them.
+import calls
 import server/private_rows
 import ../share/weeks { Week }
+import ./access { Viewer }
 import ./entry { Slot }
 import ./state { State }
 
 // A chore in a week, and the child who has yet to claim for it.
 pub data Unclaimed { slot: Slot, child: Text }
+
+// What a parent is shown of a week that their change would take. The page sends `week` back.
+pub data Loss { week: Unclaimed, name: Text, title: Text }
+
+pub fn as_losses(db: State, viewer: Viewer, lost: [Unclaimed]) -> List<Loss> {
+  lost.map(week => Loss {
+    week,
+    name: viewer.name_of(db, week.child),
+    title: viewer.chore(db, week.slot.chore_id).details.title,
+  })
+}
+
+// A week may have turned, or a claim been withdrawn, since the parent was asked.
+pub fn check_told(lost: [Unclaimed], told: [Unclaimed]) {
+  claim succeeds == every week in lost { told.has(week) }
+
+  shown = Set.of(told)
+  if not lost.all(week => shown.has(week)) {
+    fail calls.invalid("That would cost a child a week that you haven't been shown. Try again.")
+  }
+}
+
+// Last week comes first.
+pub fn of_chore(db: State, viewer: Viewer, chore_id: Str) -> List<Unclaimed> {
+  claim every week: Unclaimed {
+    if succeeds {
+      result.has(week)
+        == (week.slot.chore_id == chore_id
+          and can_be_claimed(db, viewer.family_id(), viewer.this_week, week))
+    }
+  }
+
+  of_slot(db, viewer, Slot { chore_id, week: viewer.this_week - 1 })
+    + of_slot(db, viewer, Slot { chore_id, week: viewer.this_week })
+}
+
+// There's at most one.
+fn of_slot(db: State, viewer: Viewer, slot: Slot) -> List<Unclaimed> {
+  saved = viewer.chore(db, slot.chore_id)
+  child = saved.owner_in(slot.week) else return []
+  if saved.is_retired or saved.idle_week == slot.week { return [] }
+  if db.entries.has(viewer.key_of(slot)) or viewer.relative(db, child).has_left { return [] }
+  [Unclaimed { slot, child }]
+}
+
+pub fn of_child(db: State, viewer: Viewer, child: Str) -> List<Unclaimed> {
+  claim every week: Unclaimed {
+    if succeeds
+        and week.child == child
+        and can_be_claimed(db, viewer.family_id(), viewer.this_week, week) {
+      result.has(week)
+    }
+  }
+
+  var found = List<Unclaimed>()
+  chores = viewer.chores(db)
+  for chore_id, _ in chores {
+    invariant every week: Unclaimed {
+      if can_be_claimed(db, viewer.family_id(), viewer.this_week, week) {
+        _rest.has(week.slot.chore_id) or found.has(week)
+      }
+    }
+
+    found.append(of_chore(db, viewer, chore_id))
+  }
+
+  found.filter(week => week.child == child)
+}
 
 // A challenge that's waiting for the child's choice only puts their claim off, so it isn't counted.
 spec fn can_be_claimed(db: State, family: Str, this_week: Week, week: Unclaimed) -> Bool {

@@ -1,7 +1,11 @@
+import tasks
 import test_tabs { BrowserTab, css }
 import server/scenarios
 import ./board
+import ./chores
+import ./claims
 import ./home
+import ./leaving
 import ./main { play }
 import ./people { Member }
 
@@ -67,5 +71,85 @@ test "a parent is shown the weeks that retiring or moving out would stop"
     }
 
     expect tab.texts(css(".who small"))[0] == "Moved out"
+  })
+}
+
+test "cancelling a handover saves none of the edit" with scenarios, test_tabs {
+  play(() => {
+    h = home.set_up()
+    (tab, before) = (h.mom.open_tab("/chores"), h.listed())
+    tab.click("Edit Dishes")
+    tab.type("Ceiling, in minutes", "60")
+    tab.type("Who does it", "Bo")
+    tab.click("Save")
+    tab.click(css(".handover-question button", text: "Cancel"))
+    expect h.listed() == before and tab.value("Ceiling, in minutes") == "60"
+  })
+}
+
+test "there's no question where nothing would be lost" with scenarios, test_tabs {
+  play(() => {
+    h = home.set_up()
+    h.bo.client.send(Server.claims.accept(h.hand_in(h.ann, 40)))
+    tab = h.mom.open_tab("/chores")
+    give_to_bo(tab)
+    expect tab.count(css("dialog")) == 0 and h.owners() == ["Ann", "Bo from 1"]
+    tab.click("Retire Dishes")
+    expect tab.count(css("dialog")) == 0 and h.listed().is_retired
+  })
+}
+
+const untold = "That would cost a child a week that you haven't been shown. Try again."
+
+test "an answer about one week doesn't take the next" with scenarios, test_tabs {
+  play(() => {
+    h = home.set_up()
+    tab = h.mom.open_tab("/chores")
+    give_to_bo(tab)
+    told = h.mom.send(Server.chores.cost_of_retiring(h.dishes)).map(loss => loss.week)
+    home.skip_weeks(1)
+    expect h.mom.send(Server.chores.retire(h.dishes, told: told)) fails e and e.message == untold
+    tab.click("From this week")
+    expect tab.has_text(css("dialog"), untold) and offered(h.ann) == [0, 1]
+
+    tab.click("Save")
+    expect tab.is_visible("The week of Mar 8 is Ann's")
+    tab.click("From this week")
+    expect h.mom.send(Server.leaving.move_out(h.ann.id)) fails e and e.message == untold
+  })
+}
+
+test "a claim that's withdrawn as the chore is handed over doesn't lose its week" with scenarios {
+  play(() => {
+    h = home.set_up()
+    (seen, setup) = (h.hand_in(h.ann, 40), h.listed().setup)
+    to_bo = calls.Edit.of(setup, chores.Setup { ..setup, owner_id: h.bo.id })
+    simulate(only: [], () => {
+      (withdrawn, given) = tasks.all(
+        () => h.ann.client.post_call(Server.claims.withdraw(seen)).status(),
+        () => h.mom.post_call(Server.chores.update(h.dishes, [], to_bo)),
+      )
+
+      expect withdrawn == 200 and (given.status() == 200 or given.contains(untold))
+      expect offered(h.ann) == [0]
+    })
+  })
+}
+
+// access.tests can't get `leaving.cost` to show anything, since that takes a week that's over.
+test "only the family's own parent is told what a change would cost" with scenarios {
+  play(() => {
+    (h, next_door) = (home.set_up(), home.set_up(prefix: "Other"))
+    home.skip_weeks(1)
+    h.change_dishes(it => it.owner_id = h.bo.id)
+    for asking in [
+      Server.chores.cost_of_handover(h.dishes, h.cy.id),
+      Server.chores.cost_of_retiring(h.dishes),
+      Server.leaving.cost(h.ann.id),
+    ] {
+      expect not h.mom.send(asking).is_empty()
+      expect h.cy.client.send(asking) fails e and e.kind is :forbidden
+      expect next_door.mom.send(asking) fails e and e.kind is :not_found
+    }
   })
 }

@@ -1,11 +1,14 @@
 // The form with which a parent adds a chore or edits one.
 import editing { Draft }
 import icons { Icon }
+import widgets/dialog
 import ../../src/chore { Kind }
 import ../../src/chores { ListedChore, Setup }
 import ../../src/people { Face }
+import ../../src/unclaimed { Loss }
 import ./chore_icon
 import ./layout { Field, FormButtons }
+import ./words
 
 pub view NewChoreForm(owners: List<Face>, on.close) {
   var draft = Draft<Setup>.blank()
@@ -27,19 +30,51 @@ pub view NewChoreForm(owners: List<Face>, on.close) {
 
 pub view EditChoreForm(listed: ListedChore, owners: List<Face>, on.close) {
   var draft = Draft.of(listed.setup)
+  var asked_about: List<Loss> = []
 
   <form
     edits={edit @draft}
     key={listed.id}
     on.submit={
-      await Server.chores.update(listed.id, form)
+      if @asked_about.is_empty() {
+        @asked_about = await Server.chores.cost_of_handover(listed.id, @draft.owner_id.text())
+        if not @asked_about.is_empty() { return }
+      }
+
+      told = @asked_about.map(loss => loss.week)
+      @asked_about = []
+      await Server.chores.update(listed.id, told, form)
       on.close()
     }
   >
     <h2>"Edit {listed.setup.title}"</h2>
     <ChoreFields setup={edit @draft} owners={owners}/>
     <FormButtons save="Save" on.cancel={on.close()}/>
+    if @asked_about.first() is some(loss) {
+      <HandoverQuestion loss={loss} on.cancel={@asked_about = []}/>
+    }
   </form>
+}
+
+// Either answer sends the form that this is drawn in, with its `start`.
+view HandoverQuestion(loss: Loss, on.cancel) {
+  <dialog.AlertDialog
+    aria-label="When should it change hands?"
+    class="handover-question"
+    on.close={on.cancel()}
+  >
+    <div class="stack">
+      <h2>"The week of {words.start_of(loss.week.slot.week)} is {loss.name}'s"</h2>
+      <p>
+        "{loss.name} hasn't claimed {loss.title} for this week, and won't be able to if it changes hands now."
+      </p>
+      <div class="row">
+        <button class="primary" name="start" value="next_week" autofocus>"From next week"</button>
+        <button name="start" value="this_week">"From this week"</button>
+        <button type="button" class="ghost" on.click={on.cancel()}>"Cancel"</button>
+      </div>
+    </div>
+  </dialog.AlertDialog>
 }
 
 view ChoreFields(edit setup: Draft<Setup>, owners: List<Face>) {

@@ -93,6 +93,19 @@ view ChoreTile(listed: ListedChore, owners: List<Face>, may_manage: Bool) {
 }
 
 view RetireButton(id: Text, title: Str, is_retired: Bool) {
+  fn retire() {
+    losses = await Server.chores.cost_of_retiring(id)
+    if losses.is_empty()
+        or await dialog.confirm(
+          "Retire {title}?",
+          detail: words.losses(losses),
+          accept: "Retire it",
+          is_destructive: true,
+        ) {
+      await Server.chores.retire(id, told: losses.map(loss => loss.week))
+    }
+  }
+
   if is_retired {
     <button
       class="ghost small end"
@@ -102,11 +115,7 @@ view RetireButton(id: Text, title: Str, is_retired: Bool) {
       "Bring back"
     </button>
   } else {
-    <button
-      class="ghost small end"
-      aria-label="Retire {title}"
-      on.click={await Server.chores.retire(id)}
-    >
+    <button class="ghost small end" aria-label="Retire {title}" on.click={await retire()}>
       "Retire"
     </button>
   }

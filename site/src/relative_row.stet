@@ -6,6 +6,7 @@ import ../../src/leaving
 import ../../src/people { Relative }
 import ./faces { Portrait }
 import ./person_forms { NewPasswordForm, ProfileForm }
+import ./words
 
 type Editor = profile | password
 
@@ -16,14 +17,16 @@ pub view RelativeRow(relative: Relative, may_manage: Bool) {
   action move_out() {
     skip if running
 
-    detail = "They won't be able to sign in. Their minutes stay in the history."
+    losses = await Server.leaving.cost(relative.id)
+    var detail = "They won't be able to sign in. Their minutes stay in the history."
+    if not losses.is_empty() { detail += " {words.losses(losses)}" }
     if await dialog.confirm(
       "Move {@name} out?",
       detail: detail,
       accept: "Move them out",
       is_destructive: true,
     ) {
-      await Server.leaving.move_out(relative.id)
+      await Server.leaving.move_out(relative.id, told: losses.map(loss => loss.week))
     }
   }
 

@@ -2,6 +2,7 @@
 import locale
 import ../../share/weeks { Week }
 import ../../src/lines { Outcome }
+import ../../src/unclaimed { Loss }
 
 pub fn start_of(week: Week) -> Text { locale.date(weeks.monday(week), :month_and_day) }
 
@@ -18,6 +19,14 @@ pub fn week_name(week: Week, this_week: Week) -> Text {
     1 => "next week"
     else => "the week of {start_of(week)}"
   }
+}
+
+pub fn losses(lost: [Loss]) -> Text {
+  lost
+    .map(
+      it => "{it.name} won't be able to claim {it.title} for the week of {start_of(it.week.slot.week)}."
+    )
+    .join(" ")
 }
 
 pub fn outcome(of_week: Outcome) -> Text {
