@@ -39,6 +39,24 @@ test "a child who moves out can't sign in, and keeps their minutes" with scenari
   })
 }
 
+test "the question before moving a parent out speaks of passwords, and none changes"
+    with scenarios, test_tabs {
+  play(() => {
+    h = home.set_up()
+    _ = people.added(h.mom, "Dad", :parent)
+    tab = h.mom.open_tab("/family")
+    tab.click("Manage Dad")
+    tab.click("Move out")
+    expect tab.has_text(
+      css("dialog"),
+      "They may know the others' passwords, so those should be changed.",
+    )
+    tab.click("Move them out")
+    expect tab.texts(css(".who small"))[3] == "Moved out"
+    anonymous().send(Server.account.sign_in("ann-login", "a-password"))
+  })
+}
+
 test "moving out isn't a way to back out, or to abandon a chore" with scenarios {
   play(() => {
     h = home.set_up()

@@ -20,6 +20,10 @@ pub view RelativeRow(relative: Relative, may_manage: Bool) {
     losses = await Server.leaving.cost(relative.id)
     var detail = "They won't be able to sign in. Their minutes stay in the history."
     if not losses.is_empty() { detail += " {words.losses(losses)}" }
+    if relative.role is :parent {
+      detail += " They may know the others' passwords, so those should be changed."
+    }
+
     if await dialog.confirm(
       "Move {@name} out?",
       detail: detail,
