@@ -1,5 +1,6 @@
 // Starting a family, signing in, and a person's own account.
 import calls
+import settings { Given }
 import server/account as accounts
 import server/backend { Now, Password, Session, User }
 import server/private_rows { Private }
@@ -21,6 +22,19 @@ export query me(user: User, db: State, now: Now) -> Me {
   }
 }
 
+// Whether new families can be started on this server.
+pub type SignUp = open | closed
+
+// `settings.choice` would take an empty value for none, and so leave sign-up open by mistake.
+pub fn SignUp.from_settings() -> SignUp {
+  word = Env.get("SIGN_UP") else return :open
+  SignUp.from_name(word) else fail settings.invalid("SIGN_UP", "has to be open or closed")
+}
+
+export query may_start_family() -> Bool by anyone { is_sign_up_open() }
+
+fn is_sign_up_open() -> Bool { Given<SignUp>.get() is :open }
+
 // The page calls this twice: the first call mails a code, and the second brings it. A server that
 // has no mail skips the code, so that a family can run its own with no settings.
 //
@@ -36,6 +50,10 @@ export mutation start_family(
   code: Text?,
 ) by anyone {
   safe to repeat
+
+  if not is_sign_up_open() {
+    fail calls.forbidden("This server isn't taking new families.")
+  }
 
   (family, profile) = (Family { name: family_name, zone }, Profile { name, color: :violet })
   if account_mail.is_off() {

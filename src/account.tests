@@ -96,3 +96,59 @@ test "a family can be started on a server that has no mail" with scenarios, test
     expect tab.has_text(css("main"), "The Okafors")
   })
 }
+
+// ## SIGN_UP
+
+const closed = "This server isn't taking new families."
+
+test "with sign-up closed, nobody starts a family, and the others go on" with scenarios, test_tabs {
+  play(() => {
+    (_, earlier) = (founder("Mom"), checkpoint())
+    _ = post_start("zed", none)
+    code = mailed_code("zed", earlier)
+    scenarios.start(["SIGN_UP=closed"])
+    tab = open_tab("/")
+    expect tab.is_visible(closed) and not tab.is_visible("I'm a parent, and new here")
+
+    since = checkpoint()
+    for reply in [post_start("pat", none), post_start("zed", code)] {
+      expect reply.status() == 403 and reply.contains(closed)
+    }
+
+    scenarios.wait(1m)
+    expect since.outgoing_calls("MAIL").is_empty() and scenarios.stored_rows("families").size == 1
+    expect anonymous().send(Server.account.sign_in("zed@example.com", "a-password")) fails _
+
+    dad = people.added(signed_in("mom@example.com"), "Dad", :parent)
+    expect dad.client.send(Server.account.me()).is_parent
+  })
+}
+
+test "sign-up can be closed on a server that has no mail" with scenarios {
+  scenarios.run(main.main, settings: ["MAIL_FROM=app@example.com", "SIGN_UP=closed"], () => {
+    expect post_start("pat", none).contains(closed)
+  })
+}
+
+test "the form to sign in again follows the setting too" with scenarios, test_tabs {
+  setting = each(SignUp.open, :closed)
+  play(() => {
+    mom = founder("Mom")
+    ann = people.added(mom, "Ann")
+    scenarios.start(["SIGN_UP={setting.name}"])
+    tab = ann.client.open_tab("/")
+    mom.send(Server.people.set_password(ann.id, "another-password"))
+    expect test_tabs.becomes_true(11m, () => tab.is_visible("Your session has ended."))
+    test_tabs.wait(2s)
+    expect tab.is_visible("I'm a parent, and new here") == (setting is :open)
+    expect tab.is_visible(closed) == (setting is :closed)
+  })
+}
+
+test "any other value of SIGN_UP stops the server from starting" with scenarios {
+  value = each("maybe", "Closed", "true")
+  scenarios.run(main.main, autostart: false, settings: ["SIGN_UP={value}"], () => {
+    ended = scenarios.run_command("")
+    expect ended.exit_code == 2 and ended.stderr.contains("SIGN_UP")
+  })
+}

@@ -1,8 +1,8 @@
 // Starts the server, which embeds the built page. Its settings are HOST, PORT, HOSTS, DATA,
-// STET_BEHIND_PROXY and those in mail_settings.stet.
+// STET_BEHIND_PROXY, SIGN_UP and those in mail_settings.stet.
 
 import cores
-import settings
+import settings { Given }
 import system
 import server/backend
 import server/built_page
@@ -13,6 +13,7 @@ import server/http
 import server/private_rows
 import server/saved_state
 import ./access
+import ./account
 import ./routes
 import ./state { database }
 
@@ -24,8 +25,9 @@ fn main() {
   host = settings.host("HOST") else "127.0.0.1"
   port = settings.port("PORT") else 8080
   routes.config().validate(host)  // so that a bad setting stops it before it upgrades the data
+  sign_up = account.SignUp.from_settings()
   var page = built_page.load()
-  with saved_state.Store = database.open(state.store_options) {
+  with Given = settings.give(sign_up), saved_state.Store = database.open(state.store_options) {
     // After a deploy, a returning visitor then downloads only what has changed in the scripts.
     earlier_pages.remember(edit page, database.upload_folder().path)
 

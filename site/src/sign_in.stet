@@ -6,6 +6,7 @@ import ../../src/household { Name, ZoneName }
 import ./layout { Field }
 
 pub view SignInForm() {
+  live may_join = Server.account.may_start_family()
   var is_joining = false
 
   <div class="card stack sign-in">
@@ -35,9 +36,13 @@ pub view SignInForm() {
         <a href="/forgot-password" rel="external">"Forgot your password?"</a>
       </form>
     }
-    <button on.click={@is_joining = not @is_joining}>
-      if @is_joining { "Back" } else { "I'm a parent, and new here" }
-    </button>
+    if @is_joining or @may_join == true {
+      <button on.click={@is_joining = not @is_joining}>
+        if @is_joining { "Back" } else { "I'm a parent, and new here" }
+      </button>
+    } else if @may_join == false {
+      <p class="muted">"This server isn't taking new families."</p>
+    }
   </div>
 }
 
