@@ -1,6 +1,6 @@
 #!/usr/bin/env python3
 # Anyone can start a family, and all of them share one server. So this makes a very large one, and
-# fails if any screen's query then keeps the built server busy. Each takes under 0.1 s by itself.
+# fails if any screen's query then keeps the built server busy. Each takes 0.1 s or so by itself.
 import http.client
 import json
 import os
@@ -64,21 +64,50 @@ def fill(mom):
 
     with ThreadPoolExecutor(8) as pool:
         list(pool.map(add_and_claim, range(CHORES)))
+    return ids, child
+
+
+def challenge_everything():
+    rival = Client()
+    rival.call("account/sign_in", login="child1", password=PASSWORD)
+
+    def challenge(pending):
+        rival.call("challenges/make", seen=pending["terms"], described=pending["description"], minutes=1)
+
+    with ThreadPoolExecutor(8) as pool:
+        list(pool.map(challenge, rival.call("board/current")["pending"]))
+
+
+def timed(client, name, /, **arguments):
+    started = time.monotonic()
+    client.call(name, **arguments)
+    seconds = time.monotonic() - started
+    print(f"{name}: {seconds:.3f} s")
+    assert seconds < MAX_SECONDS, f"{name} took {seconds:.1f} s"
 
 
 server = subprocess.Popen([os.environ["PROGRAM"]], stdout=subprocess.DEVNULL, stderr=subprocess.DEVNULL)
 try:
     mom = start_family()
-    fill(mom)
+    ids, owner = fill(mom)
     for name, arguments in QUERIES.items():
-        started = time.monotonic()
-        mom.call(name, **arguments)
-        seconds = time.monotonic() - started
-        print(f"{name}: {seconds:.3f} s")
-        assert seconds < MAX_SECONDS, f"{name} took {seconds:.1f} s"
+        timed(mom, name, **arguments)
+
+    challenge_everything()
+    for name, arguments in QUERIES.items():
+        timed(owner, name, **arguments)
+
+    chore_id = mom.call("chores/list")["chores"][0]["id"]
+    timed(mom, "chores/cost_of_handover", id=chore_id, owner_id=ids[2])
+    timed(mom, "chores/cost_of_retiring", id=chore_id)
+    timed(mom, "leaving/cost", id=ids[2])
 
     standings = mom.call("standings/recent", period="season")
     assert len(standings) == CHILDREN and sum(row["unsettled"] for row in standings) == 5 * CHORES
+
+    # This is as much as a parent could be told, for a child who had every chore last week.
+    told = [{"slot": it["slot"], "child": ids[2]} for it in mom.call("board/current")["pending"]]
+    timed(mom, "leaving/move_out", id=ids[2], told=told)
 finally:
     server.terminate()
     server.wait()
