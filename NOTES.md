@@ -1,7 +1,12 @@
 # Notes
 
 ## Open questions
-None.
+Each has the answer that the app gives today.
+- **Should an owner who passes a chore on in the week after their claim be paid for that week?** They
+  aren't. They can't claim it while the challenge waits, and the deal then takes it. They're told so
+  before they choose. The alternative is for such a deal to begin a week later.
+- **Should a parent be warned that a new time zone can end the week sooner?** They aren't. It stops no
+  claim on the spot, but can bring forward the last moment to claim or choose by up to about a day.
 
 ## Rules that must always hold
 A *deal* is a chore that has been passed to its challenger, at their figure, for the agreed weeks.
