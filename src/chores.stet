@@ -101,6 +101,7 @@ export query cost_of_handover(
   parent = access.viewer(db, user, now)
   parent.check_is_parent()
   if parent.chore(db, id).last_turn().child == owner_id { return [] }
+  if not people.children(db, parent).any(child => child.id == owner_id) { return [] }
   unclaimed.as_losses(db, parent, lost_by_handover(db, parent, id, owner_id))
 }
 
@@ -133,6 +134,7 @@ export mutation update(
 
   is_handover = setup.owner_id != saved.last_turn().child
   if is_handover and start is :this_week {
+    parent.check_is_child(db, setup.owner_id)
     unclaimed.check_told(lost_by_handover(db, parent, id, setup.owner_id), told)
   }
 

@@ -99,6 +99,16 @@ test "there's no question where nothing would be lost" with scenarios, test_tabs
   })
 }
 
+test "a handover to someone who has moved out is refused with no question" with scenarios {
+  play(() => {
+    h = home.set_up()
+    h.mom.send(Server.leaving.move_out(h.cy.id))
+    expect h.mom.send(Server.chores.cost_of_handover(h.dishes, h.cy.id)).is_empty()
+    expect h.change_dishes(it => it.owner_id = h.cy.id) fails e
+      and e.message == "Cy has moved out. Give the chore to someone else."
+  })
+}
+
 const untold = "That would cost a child a week that you haven't been shown. Try again."
 
 test "an answer about one week doesn't take the next" with scenarios, test_tabs {
