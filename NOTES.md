@@ -1,16 +1,12 @@
 # Notes
 
 ## Open questions
-Each has the answer that the app gives today.
-- **Should an owner who passes a chore on in the week after their claim be paid for that week?** They
-  aren't. They can't claim it while the challenge waits, and the deal then takes it. They're told so
-  before they choose. The alternative is for such a deal to begin a week later.
-- **Should a parent be warned that a new time zone can end the week sooner?** They aren't. It stops no
-  claim on the spot, but can bring forward the last moment to claim or choose by up to about a day.
+There are none.
 
 ## Rules that must always hold
 A *deal* is a chore that has been passed to its challenger, at their figure, for the agreed weeks.
 A chore's week is *free* if it has no claim and no deal.
+A claim's *siblings* are the other children who now live at home, even those who came after it did.
 
 Who may see and do what:
 - Everyone in a family sees its people, chores, claims and standings. Nobody else sees or changes
@@ -30,6 +26,12 @@ Claims and challenges:
 - No claim is above its chore's ceiling when it's handed in.
 - A chore is paid at most once for each week.
 - Nobody accepts or challenges their own claim, and nobody answers in someone else's name.
+- Each sibling answers a claim once, for good. One who has accepted it can't challenge it.
+- An unchallenged claim earns nothing until every sibling has accepted it, or its last day has passed.
+  It's settled by the acceptance that leaves no sibling still to accept, and never by a move.
+- A claim's last day is the Sunday of the week after the one in which it was handed in. If it's neither
+  settled nor challenged when that day ends, it earns exactly its figure, for good.
+- A challenged claim follows only the challenge's last day, whoever accepted it before.
 - A challenge names a lower figure than the claim.
 - Only the first challenge to a claim stands, and a challenger can't back out.
 - Only the claim's owner chooses between taking the lower figure and passing the chore on.
@@ -56,8 +58,21 @@ Claims and challenges:
 - A week runs from Monday to Sunday, in the family's time zone. If the server doesn't know the zone
   that a family starts with, it uses UTC and the settings say so. It refuses a change to such a zone.
 - Minutes are whole numbers from 1, so a claim of 1 minute can only be accepted.
-- The first answer to a claim is the only one, so an accepted claim can't be challenged.
-- Until it's answered, a claim can be withdrawn by its owner or a parent, and handed in again.
+- Until a claim is settled, any sibling who hasn't accepted it can challenge it. An answer isn't out
+  of date merely because someone else has accepted.
+- A claim that's open to answers shows its last day, who has accepted and who is still to answer. One
+  with nobody left to answer waits for its last day.
+- A sibling's acceptance or silence doesn't keep them from being moved out. An acceptance still counts
+  after they've gone, and when they come back.
+- The history names everyone who accepted a claim, even if it was then challenged, and says if it
+  stood because time ran out.
+- Until anyone has answered it or it's settled, a claim can be withdrawn by its owner or a parent. One
+  that's handed in again starts afresh.
+- An unanswered claim that was saved without its week of handing in counts as handed in during the
+  week after its own. One that a single acceptance settled back then stays settled.
+- A child who has two or more claims to answer is offered "Accept all". It lists each child, chore,
+  week and figure, and accepts exactly those. If any has changed or can no longer be accepted, it
+  accepts none, and says which one and why.
 - A challenged claim shows its owner's last day to choose, and the history says if time ran out. A
   challenge that was saved without its week counts as made in its claim's week.
 - A waiting challenge doesn't hold up claims that were already handed in, or a sibling who has the
@@ -76,7 +91,7 @@ Claims and challenges:
 - If that would take this week from a child who hasn't claimed it, the parent is told whose week it
   is. They choose "From next week", which is the first free week after this one, or "From this week".
 - If retiring a chore or moving a child out would stop a claim for this week or last, the parent is
-  asked first, and is shown each child, chore and week.
+  asked first, and is shown each child, chore and week on a line of its own.
 - Cancelling changes nothing, and there's no such question where nothing would be lost. If another
   week is at stake by the time they answer, the change is refused, and they try again.
 - The minutes of someone who has moved out stay in the history.
@@ -96,7 +111,9 @@ The owner has settled these, on which the brief is silent:
 - When those weeks are over, the challenger keeps the chore, and claims for it like any other. After
   two deals, it stays with whoever it was passed to last.
 - A parent gives each chore a ceiling, which is what stops a claim of 5,000 minutes.
-- A claim that nobody answers waits for as long as it takes, and its minutes don't count meanwhile.
-  A parent can't answer in a child's place.
+- A parent can't answer in a child's place.
+- An owner who passes a chore on in the week after their claim isn't paid for that week, and is told
+  so before they choose. A later deal would reward an owner for stalling.
+- A parent isn't warned that a new time zone can end the week sooner, by up to about a day.
 - A challenger earns their figure even in a week when they skip the chore. The app never checks that
   a chore was done, and leaves that to the parents.
