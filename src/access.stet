@@ -153,12 +153,16 @@ pub fn Viewer.row_for(self, handed_in: Claim) -> Private<Entry> {
 
 pub fn Viewer.entry(self, db: State, slot: Slot) -> Entry? {
   // The standings and their claims both call this, so only this would notice a row that it hid
-  // or changed. A challenge has lapsed from the second week after the one that it was made in.
+  // or changed. Time is up for a claim, or its challenge, from the second week after it was made.
   spec saved = db.entries.row((@reader.owner, slot.week, slot.chore_id))?.read(@reader)
   claim if saved is some(:claimed(it))
       and it.stage is :challenged(challenge)
       and @this_week >= (challenge.made_in else slot.week) + 2 {
     identical(result, some(Entry.claimed(Claim { ..it, stage: :lapsed(challenge) })))
+  } else if saved is some(:claimed(it))
+      and it.stage is :open
+      and @this_week >= (it.made_in else (slot.week + 1)) + 2 {
+    identical(result, some(Entry.claimed(Claim { ..it, stage: :stood })))
   } else {
     identical(result, saved)
   }
@@ -227,13 +231,13 @@ pub fn Viewer.unsettled(self, db: State) -> Map<Slot, Claim> {
     invariant every it: Slot {
       if keys[..done].has(@key_of(it))
           and @entry(db, it) is some(:claimed(saved))
-          and saved.stage is not :lapsed(_) {
+          and saved.stage is :open | :challenged(_) {
         found.get(it) == saved
       }
     }
 
     slot = Slot { chore_id, week }
-    if @entry(db, slot) is some(:claimed(handed_in)) and handed_in.stage is not :lapsed(_) {
+    if @entry(db, slot) is some(:claimed(handed_in)) and handed_in.stage is :open | :challenged(_) {
       found[slot] = handed_in
     }
   }

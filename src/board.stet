@@ -29,6 +29,7 @@ pub data Pending {
   line: Line,
   terms: Terms,
   description: Description,
+  last_day: time.Date?,  // to answer it, unless it's been challenged
   contest: Contest?,
   may_answer: Bool,
   may_withdraw: Bool,
@@ -67,6 +68,7 @@ fn pending(db: State, viewer: Viewer, slot: Slot, handed_in: Claim) -> Pending {
     line: lines.of_entry(db, viewer, slot, :claimed(handed_in)),
     terms: Terms.of(slot, handed_in, saved),
     description: saved.details.description(),
+    last_day: if is_open { weeks.sunday(handed_in.last_week(slot.week)) } else { none },
     contest: contest(db, viewer, slot, handed_in),
     may_answer: is_open and viewer.claim_refusal(handed_in, :answer) is none,
     may_withdraw: is_open and viewer.claim_refusal(handed_in, :withdraw) is none,

@@ -54,7 +54,7 @@ pub fn challenged_claim(db: State, owner: Viewer, slot: Slot) -> (Claim, Challen
   handed_in = owner.claim_to(:decide, db, slot)
   match handed_in.stage {
     :challenged(challenge) => (handed_in, challenge)
-    :open | :accepted(_) => fail calls.invalid("Nobody has challenged this claim.")
+    :open | :accepted(_) | :stood => fail calls.invalid("Nobody has challenged this claim.")
     :lowered(_) => fail calls.invalid("You've already taken the lower figure.")
     :passed(_, _) => fail calls.invalid("You've already passed the chore on.")
     :lapsed(_) => fail calls.invalid("Time ran out, so the lower figure stands.")

@@ -7,7 +7,6 @@ import ./leaving
 import ./lineup
 import ./home
 import ./main { play }
-import ./standings
 
 test "a challenge comes from a sibling, and names a lower figure" with scenarios {
   play(() => {
@@ -107,13 +106,6 @@ test "only its owner takes the lower figure for a challenged claim" with scenari
 
 // ## The owner's last day
 
-// Ann's minutes in that period, and those that aren't settled.
-fn anns_minutes(h: home.Home, period: standings.Period = :month) -> (Int, Int) {
-  row = h.mom.send(Server.standings.recent(period)).first_where(it => it.child.id == h.ann.id)
-    else panic("Ann isn't listed")
-  (row.minutes, row.unsettled)
-}
-
 test "an owner can pass the chore on until the last minute of the last day"
     with scenarios, test_tabs {
   play(() => {
@@ -128,7 +120,7 @@ test "an owner can pass the chore on until the last minute of the last day"
     ann.click(css(".pass"))
     expect ann.has_text(css("dialog"), "You won't be able to claim for this week.")
     ann.click("Pass it on")
-    expect anns_minutes(h) == (120, 0)
+    expect h.anns_minutes() == (120, 0)
     expect h.mom.send(Server.lineup.current()).deals.map(it => (it.first_week, it.weeks))
       == [(home.first_week() + 1, 3)]
   })
@@ -140,7 +132,7 @@ test "an owner can't sit on a challenge and pass the chore on later" with scenar
     home.skip_to("2027-03-03T09:00:00Z")
     home.challenge(h.bo, h.hand_in(h.ann, 120), 30)
     home.skip_to("2027-03-15T00:00:00Z")
-    expect anns_minutes(h) == (30, 0) and h.mom.send(Server.board.current()).pending.is_empty()
+    expect h.anns_minutes() == (30, 0) and h.mom.send(Server.board.current()).pending.is_empty()
 
     too_late = "Time ran out, so the lower figure stands."
     expect h.pass_on(h.ann, 30, from: 2) fails e and e.message == too_late
@@ -159,7 +151,7 @@ test "an owner can't sit on a challenge and pass the chore on later" with scenar
     h.retire()
     kill()
     start([])
-    expect anns_minutes(h) == (30, 0)
+    expect h.anns_minutes() == (30, 0)
   })
 }
 
@@ -167,16 +159,17 @@ test "the last day counts from the challenge, and ends in the family's time zone
   play(() => {
     h = home.set_up()
     h.move_to("Asia/Tokyo")
-    seen = h.hand_in(h.ann, 120)
+    home.skip_weeks(2)
+    seen = h.hand_in(h.ann, 120, week: 1)
     home.skip_to("2027-03-23T09:00:00Z")
     home.challenge(h.bo, seen, 30)
 
     home.skip_to("2027-04-04T14:59:00Z")
     later = home.Home { ..h, mom: signed_in("mom@example.com") }  // A session only lasts a month.
     contest = later.mom.send(Server.board.current()).pending[0].contest else panic("it's waiting")
-    expect "{contest.last_day}" == "2027-04-04" and anns_minutes(later, period: :season) == (0, 120)
+    expect "{contest.last_day}" == "2027-04-04" and later.anns_minutes(period: :season) == (0, 120)
     home.skip_to("2027-04-04T15:00:00Z")
-    expect anns_minutes(later, period: :season) == (30, 0)
+    expect later.anns_minutes(period: :season) == (30, 0)
   })
 }
 

@@ -42,7 +42,7 @@ export mutation hand_in(
     )
   }
 
-  handed_in = Claim { child: child.id, minutes, note }
+  handed_in = Claim { child: child.id, minutes, note, made_in: child.this_week }
   db.entries.insert(child.key_of(slot), child.row_for(handed_in))
   proof claiming_keeps_rule(old db, db, tx.now, child, slot, handed_in)
 }
@@ -76,6 +76,7 @@ pub fn open_claim(
   handed_in = caller.claim_to(action, db, slot)
   match handed_in.stage {
     :open => {}
+    :stood => fail calls.invalid("Too late: time ran out, so this claim stands.")
     :accepted(by) =>
       fail calls.invalid("Too late: {caller.name_of(db, by)} has accepted this claim.")
     :challenged(challenge) | :lowered(challenge) | :passed(challenge, _) | :lapsed(challenge) => {

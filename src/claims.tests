@@ -1,8 +1,12 @@
-import server/scenarios { anonymous }
+import test_tabs { css }
+import server/scenarios { anonymous, kill, start }
 import ./account { founder }
+import ./board
+import ./challenges
 import ./home
 import ./main { play }
 import ./people { added }
+import ./standings
 
 test "a child claims once a week, for their own chore, up to its ceiling" with scenarios {
   play(() => {
@@ -96,5 +100,95 @@ test "a new week can be claimed once it's Monday where the family lives" with sc
     expect h.hand_in(h.ann, 40, week: 1) fails e and e.kind is :forbidden
     scenarios.move_clock(1h)
     _ = h.hand_in(h.ann, 40, week: 1)
+  })
+}
+
+// ## The last day
+
+test "claims that nobody answers come to count, and are then past answering"
+    with scenarios, test_tabs {
+  is_restarted = each(false, true)
+  play(() => {
+    h = home.set_up()
+    trash = h.with_chore("Trash", h.bo)
+    var anns = List<Seen<Terms>>()
+    for week, day in ["03", "10", "17", "24"] {
+      home.skip_to("2027-03-{day}T09:00:00Z")
+      anns.push(h.hand_in(h.ann, 100, week: week))
+      h.cy.client.send(Server.claims.accept(trash.hand_in(h.bo, 10, week: week)))
+    }
+
+    if is_restarted {
+      kill()
+      start([])
+    }
+
+    expect h.mom.send(Server.standings.recent(:month))
+        .map(it => "{it.place} {it.child.name} {it.minutes}+{it.unsettled}")
+      == ["1 Ann 200+200", "2 Bo 40+0", "3 Cy 0+0"]
+    expect h.mom.send(Server.board.current()).pending.map(it => it.slot)
+      == [h.slot(week: 2), h.slot(week: 3)]
+
+    (seen, too_late) = (copy anns[1], "Too late: time ran out, so this claim stands.")
+    expect h.bo.client.send(Server.claims.accept(seen)) fails e and e.message == too_late
+    expect h.bo.client.send(Server.challenges.make(seen, home.described(), 30)) fails e
+      and e.message == too_late
+    for caller in [copy h.ann.client, copy h.mom] {
+      expect caller.send(Server.claims.withdraw(seen)) fails e and e.message == too_late
+    }
+
+    ledger = h.mom.open_tab("/history").texts(css("tbody td")).chunks(6).map(it => it.join("|"))
+    expect ledger.filter(row => row.starts_with("Dishes")) == [
+      "Dishes|Mar 22, 2027|Ann|Waiting for an answer|100|",
+      "Dishes|Mar 15, 2027|Ann|Waiting for an answer|100|",
+      "Dishes|Mar 8, 2027|Ann|Time ran out, so the claim stands|100|100",
+      "Dishes|Mar 1, 2027|Ann|Time ran out, so the claim stands|100|100",
+    ]
+  })
+}
+
+test "a claim's last day counts from its handing in, and ends in the family's time zone"
+    with scenarios, test_tabs {
+  play(() => {
+    h = home.set_up()
+    h.move_to("Asia/Tokyo")
+    home.skip_to("2027-03-09T03:00:00Z")
+    _ = h.hand_in(h.ann, 90)
+    expect h.bo.client.open_tab("/").texts(css(".last-day"))
+      == ["The last day to answer is Sunday, Mar 21. After that, 90 min stands."]
+
+    home.skip_to("2027-03-21T14:59:00Z")
+    expect h.anns_minutes() == (0, 90)
+    expect h.retire() fails e and e.message == "Dishes has a claim that has to be settled first."
+
+    home.skip_to("2027-03-21T15:00:00Z")
+    expect h.anns_minutes() == (90, 0)
+    tab = h.mom.open_tab("/chores")
+    tab.click("Retire Dishes")
+    expect tab.has_text(css("dialog"), "Ann won't be able to claim Dishes for the week of Mar 15.")
+    tab.click("Retire it")
+    expect h.listed().is_retired and h.anns_minutes() == (90, 0)
+  })
+}
+
+test "an only child waits for the last day, which starts afresh after a withdrawal"
+    with scenarios, test_tabs {
+  play(() => {
+    mom = founder("Mom")
+    ann = added(mom, "Ann")
+    slot = Slot { chore_id: home.add_chore(mom, "Dishes", ann), week: home.first_week() }
+    home.skip_to("2027-03-03T09:00:00Z")
+    ann.client.send(Server.claims.hand_in(slot, 60))
+    seen = Seen.of(mom.send(Server.board.current()).pending[0].terms)
+    expect ann.client.send(Server.claims.accept(seen)) fails e and e.kind is :forbidden
+
+    home.skip_to("2027-03-08T09:00:00Z")
+    ann.client.send(Server.claims.withdraw(seen))
+    ann.client.send(Server.claims.hand_in(slot, 50))
+    expect ann.client.open_tab("/").texts(css(".last-day strong")) == ["Sunday, Mar 21"]
+    for (day, minutes) in [("15", 0), ("22", 50)] {
+      home.skip_to("2027-03-{day}T00:00:00Z")
+      expect mom.send(Server.standings.recent(:month)).map(it => it.minutes) == [minutes]
+    }
   })
 }

@@ -119,8 +119,8 @@ test "an old challenge doesn't cost a sibling the week that they've been working
 // for `length` weeks, is still waiting.
 fn free_week_before_a_deal(length: chore.DealLength) -> home.Home {
   h = home.set_up()
-  seen = h.hand_in(h.ann, 40)
   home.skip_weeks(1)
+  seen = h.hand_in(h.ann, 40)
   second = h.hand_in(h.ann, 40, week: 1)
   home.skip_weeks(1)
   again = h.hand_in(h.ann, 40, week: 2)

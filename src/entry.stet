@@ -23,8 +23,18 @@ pub type Stage =
   | lowered(Challenge)                        // The owner took the challenger's figure.
   | passed(challenge: Challenge, from: Week)  // The challenger took over, from that week.
   | lapsed(Challenge)                         // Time ran out. This is never saved: see `as_of`.
+  | stood                                     // Time ran out with no challenge. Nor is this saved.
 
-pub data Claim { child: Text, minutes: Minutes, note: Note, stage: Stage = :open }
+pub data Claim {
+  child: Text,
+  minutes: Minutes,
+  note: Note,
+  stage: Stage = :open,
+  made_in: Week? = none,  // Older rows don't say, and count as made in the week after their own.
+}
+
+// The siblings have until the end of this week to answer.
+pub fn Claim.last_week(self, claim_week: Week) -> Week { (@made_in else (claim_week + 1)) + 1 }
 
 // One of the weeks that a challenger is held to, which are numbered from 1. It comes from the claim
 // for the same chore in `claim_week`.
@@ -33,8 +43,12 @@ pub data DealWeek { challenge: Challenge, claim_week: Week, number: Int }
 pub type Entry = claimed(Claim) | deal(DealWeek)
 
 // The entry for `week`, as it stands in `this_week`. A Viewer reads every entry through this, so a
-// challenge is settled the moment that its time runs out, with no job to wait for.
+// claim is settled the moment that its time runs out, with no job to wait for.
 pub fn Entry.as_of(take self, week: Week, this_week: Week) -> Entry {
+  if self is :claimed(it) and it.stage is :open and this_week > it.last_week(week) {
+    return :claimed(Claim { ..it, stage: :stood })
+  }
+
   if self is :claimed(it)
       and it.stage is :challenged(challenge)
       and this_week > challenge.last_week(week) {
@@ -60,7 +74,7 @@ pub fn Entry.child(self) -> Text {
 pub fn Entry.earned(self) -> Int? {
   claim if self is :deal(booked) { result == booked.challenge.minutes }
 
-  // Nobody earns anything on their own say-so, or while a challenge is waiting.
+  // Nobody earns anything while their claim is open to answers, or a challenge is waiting.
   claim (result is none) == (self is :claimed(it) and it.stage is :open | :challenged(_))
 
   // An owner only gets a figure other than their claim by taking it, or by letting time run out.
@@ -77,7 +91,7 @@ pub fn Entry.earned(self) -> Int? {
     :deal(booked) => booked.challenge.minutes
     :claimed(handed_in) => match handed_in.stage {
       :open | :challenged(_) => none
-      :accepted(_) | :passed(_, _) => handed_in.minutes
+      :accepted(_) | :stood | :passed(_, _) => handed_in.minutes
       :lowered(challenge) | :lapsed(challenge) => challenge.minutes
     }
   }

@@ -273,6 +273,7 @@ type Opening =
   | fitting_gap
   | deal_ending
   | lapsed
+  | stood
   | long_ago
 
 fn moves_of(opening: Opening) -> List<Move> {
@@ -302,6 +303,9 @@ fn moves_of(opening: Opening) -> List<Move> {
     // Time has just run out on Bo's challenge, and he has no chore of his own.
     :lapsed => [:contest(0, 2), :give(1, 2), :next_week, :next_week]
 
+    // Time has just run out on Ann's claim, which is all that she had left.
+    :stood => [:hand_in(0, false, 6), :give(0, 2), :next_week, :next_week]
+
     // The first minutes are about to drop out of the longest period.
     :long_ago => [Move.contest(0, 2), :pass_on(0), :contest(1, 3)] + List.filled(11, Move.next_week)
   }
@@ -310,8 +314,8 @@ fn moves_of(opening: Opening) -> List<Move> {
 // A withdrawal frees the week before a deal, while a challenge for `length` weeks is still waiting.
 fn gap_before_a_deal(length: Length) -> List<Move> {
   [
-    :hand_in(0, false, 6),
     :next_week,
+    :hand_in(0, true, 6),
     :hand_in(0, false, 6),
     :next_week,
     :hand_in(0, false, 4),

@@ -11,7 +11,7 @@ pub data Bid { by: Int, minutes: Int, weeks: Int, made_in: Int }
 
 pub type Cell =
   | free
-  | open(minutes: Int)
+  | open(minutes: Int, made_in: Int)
   | challenged(minutes: Int, bid: Bid)
   | settled(minutes: Int)
   | booked(minutes: Int)
@@ -47,12 +47,13 @@ pub data Model {
   has_left: List<Bool> = List.filled(child_count, false),
 }
 
-// A challenge from the week before the one that's ending has run out of time.
+// A claim or a challenge from the week before the one that's ending has run out of time.
 pub fn Model.end_week(edit self) {
   ending = @week
   for edit it in @jobs {
     for edit cell in it.cells {
       if copy cell is :challenged(_, bid) and bid.made_in < ending { cell = :settled(bid.minutes) }
+      if copy cell is :open(minutes, made_in) and made_in < ending { cell = :settled(minutes) }
     }
   }
 
@@ -66,7 +67,7 @@ pub fn Model.unsettled(self) -> List<(Int, Int)> {
   var found = List<(Int, Int)>()
   for week in 0..=@week {
     for job, it in @jobs {
-      if it.cells[week] is :open(_) | :challenged(_, _) { found.push((week, job)) }
+      if it.cells[week] is :open(_, _) | :challenged(_, _) { found.push((week, job)) }
     }
   }
 
@@ -81,14 +82,14 @@ pub fn Model.hand_in(edit self, child: Int, job: Int, week: Int, minutes: Int) -
     if cell is :challenged(_, _) and it.owners[other] == child { return false }
   }
 
-  it.cells[week] = :open(minutes)
+  it.cells[week] = :open(minutes, @week)
   true
 }
 
 // `child` is none for a parent.
 pub fn Model.withdraw(edit self, child: Int?, job: Int, week: Int) -> Bool {
   edit it = @jobs[job]
-  if it.cells[week] is not :open(_) { return false }
+  if it.cells[week] is not :open(_, _) { return false }
   if child is not none and child != it.owners[week] { return false }
   it.cells[week] = :free
   true
@@ -97,7 +98,7 @@ pub fn Model.withdraw(edit self, child: Int?, job: Int, week: Int) -> Bool {
 // With no `figure`, this accepts the claim.
 pub fn Model.answer(edit self, child: Int, job: Int, week: Int, figure: Int?) -> Bool {
   edit it = @jobs[job]
-  :open(claimed) = copy it.cells[week] else return false
+  :open(claimed, _) = copy it.cells[week] else return false
   if it.owners[week] == child { return false }
   if figure is some(minutes) {
     if minutes >= claimed { return false }
@@ -184,7 +185,7 @@ pub fn Model.move_out(edit self, child: Int) -> Bool {
       is_theirs = it.owners[week] == child
       is_held = match cell {
         :free => is_theirs and week >= @week and not it.is_retired
-        :open(_) => is_theirs
+        :open(_, _) => is_theirs
         :challenged(_, bid) => is_theirs or bid.by == child
         :settled(_) => false
         :booked(_) => is_theirs and week >= @week
@@ -210,7 +211,7 @@ pub fn Model.standings(self, length: Int) -> List<Row> {
       edit row = rows[it.owners[week]]
       match it.cells[week] {
         :free => {}
-        :open(minutes) | :challenged(minutes, _) => row.unsettled += minutes
+        :open(minutes, _) | :challenged(minutes, _) => row.unsettled += minutes
         :settled(minutes) | :booked(minutes) => row.minutes += minutes
       }
     }

@@ -13,6 +13,7 @@ import ./deals { Offer }
 import ./entry { Slot }
 import ./household { ZoneName }
 import ./people { Member, Settings, added }
+import ./standings { Period }
 
 // Mom has three children, and Ann does the dishes. Their ceiling is 120 minutes, and a deal on them
 // lasts 3 weeks.
@@ -87,6 +88,13 @@ pub fn Home.hand_in(self, child: Member, minutes: Minutes, week: Int = 0) -> See
 pub fn Home.owners(self) -> List<Text> {
   listed = @listed()
   [listed.owner.name] + listed.handovers.map(it => "{it.to.name} from {it.week - first_week()}")
+}
+
+// Ann's minutes in that period, and those that aren't settled.
+pub fn Home.anns_minutes(self, period: Period = :month) -> (Int, Int) {
+  row = @mom.send(Server.standings.recent(period)).first_where(it => it.child.id == @ann.id)
+    else panic("Ann isn't listed")
+  (row.minutes, row.unsettled)
 }
 
 pub fn described(title: Str = "Dishes", note: Str = "") -> Seen<Description> {

@@ -10,6 +10,7 @@ pub type Outcome =
   | unclaimed
   | open
   | accepted(by: Text)
+  | stood
   | challenged(by: Text, minutes: Int)
   | lowered(by: Text)
   | lapsed(by: Text)
@@ -51,6 +52,7 @@ fn outcome_of(db: State, viewer: Viewer, stage: entry.Stage) -> Outcome {
   match stage {
     :open => :open
     :accepted(by) => :accepted(viewer.name_of(db, by))
+    :stood => :stood
     :challenged(it) => :challenged(viewer.name_of(db, it.by), it.minutes)
     :lowered(it) => :lowered(viewer.name_of(db, it.by))
     :lapsed(it) => :lapsed(viewer.name_of(db, it.by))

@@ -106,7 +106,7 @@ fn claim_in(row: Private<Entry>?) -> Claim? {
 
 fn challenge_to(handed_in: Claim) -> Challenge? {
   match handed_in.stage {
-    :open | :accepted(_) => none
+    :open | :accepted(_) | :stood => none
     :challenged(challenge) | :lowered(challenge) | :passed(challenge, _) | :lapsed(challenge) =>
       challenge
   }
@@ -131,6 +131,7 @@ pub fn may_hand_in(
   has_role(db, user, family_id, :child)
     and handed_in.child == user
     and handed_in.stage is :open
+    and handed_in.made_in == this_week
     and not inside(chore).is_retired
     and inside(chore).idle_week != week
     and inside(chore).owner_in(week) == user
@@ -218,6 +219,18 @@ pub fn has_lapsed(db: State, time: Moment, key: EntryKey) -> Bool {
   some(:challenged(challenge)) = claim_at(db, key)?.stage else return false
   this_week = week_at(db, key.0, time) else return true
   not is_in_time(challenge, key.1, this_week)
+}
+
+// The siblings have until the end of the week after the one in which the claim was handed in.
+fn is_open_to_answers(handed_in: Claim, claim_week: Week, this_week: Week) -> Bool {
+  handed_in.stage is :open and this_week <= (handed_in.made_in else (claim_week + 1)) + 1
+}
+
+pub fn has_stood(db: State, time: Moment, key: EntryKey) -> Bool {
+  handed_in = claim_at(db, key) else return false
+  if handed_in.stage is not :open { return false }
+  this_week = week_at(db, key.0, time) else return true
+  not is_open_to_answers(handed_in, key.1, this_week)
 }
 
 // Whether `test` is true of any child who can still decide a challenge to a claim for the chore.
@@ -352,7 +365,7 @@ fn unfinished_at(db: State, family: Str, this_week: Week, key: EntryKey) -> Entr
   if key.0 != family { return none }
   saved = try db.entries.get(key)?.read(private_rows.read_as(family))
   is_unfinished = match saved {
-    :claimed(handed_in) => handed_in.stage is :open
+    :claimed(handed_in) => is_open_to_answers(handed_in, key.1, this_week)
       or (handed_in.stage is :challenged(challenge) and is_in_time(challenge, key.1, this_week))
     :deal(_) => key.1 >= this_week
   }

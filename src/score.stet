@@ -11,7 +11,7 @@ pub spec fn pays(saved: Entry, child: Str) -> Int {
   match saved {
     :deal(booked) if booked.challenge.by == child => booked.challenge.minutes
     :claimed(handed_in) if handed_in.child == child => match handed_in.stage {
-      :accepted(_) | :passed(_, _) => handed_in.minutes
+      :accepted(_) | :stood | :passed(_, _) => handed_in.minutes
       :lowered(challenge) | :lapsed(challenge) => challenge.minutes
       :open | :challenged(_) => 0
     }

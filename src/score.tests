@@ -11,6 +11,7 @@ test "each stage of a claim earns what the brief says" {
     claimed("ann", 1_000, :open),
     claimed("ann", 2_000, :challenged(by_bo)),
     claimed("ann", 100, :accepted("bo")),
+    claimed("ann", 10_000, :stood),
     claimed("ann", 400, :lowered(by_bo)),
     claimed("ann", 800, :lapsed(by_bo)),
     claimed("ann", 20, :passed(by_bo, 1)),
@@ -18,7 +19,7 @@ test "each stage of a claim earns what the brief says" {
   ]
 
   expect rank(["bo", "cy", "ann"], entries) == [
-    Score { child: "ann", minutes: 134, unsettled: 3_000, place: 1 },
+    Score { child: "ann", minutes: 10_134, unsettled: 3_000, place: 1 },
     Score { child: "bo", minutes: 7, unsettled: 0, place: 2 },
     Score { child: "cy", minutes: 0, unsettled: 0, place: 3 },
   ]

@@ -76,7 +76,7 @@ pub fn keys_between(
   entries.all_by(it => it.week).from((family, first)).through((family, last)).keys()
 }
 
-// The keys of a family's claims that nobody has settled, oldest first. Some may have lapsed.
+// The keys of a family's claims that nobody has settled, oldest first. Some may be out of time.
 pub fn unsettled_keys(entries: Entries, family: Str) -> List<EntryKey> {
   claim every key: EntryKey {
     if entries.row(key)?.read(private_rows.read_as(family)) is some(saved)
@@ -218,6 +218,12 @@ pub State is saved_state.Stored {
       entries.all_changes(before.entries, (key, _, _) => not rules.has_lapsed(before, tx.now, key)),
     )
     proved require lapses_are_final
+
+    silence_is_final = tx.keeps_rule(
+      "an unchallenged claim that outlasts its last day never changes",
+      entries.all_changes(before.entries, (key, _, _) => not rules.has_stood(before, tx.now, key)),
+    )
+    proved require silence_is_final
 
     owners_choose_first = tx.keeps_rule(
       "nobody claims for a chore while a challenge to it waits for their choice",

@@ -53,8 +53,8 @@ fn put_entry(edit db: State, saved: Entry, week: Week = 0) {
   db.entries.put(("mom", week, "dishes"), Private("mom", saved))
 }
 
-fn anns_claim(stage: Stage, minutes: chore.Minutes = 40) -> Entry {
-  :claimed(Claim { child: "ann", minutes, note: "", stage })
+fn anns_claim(stage: Stage, minutes: chore.Minutes = 40, made_in: Week? = 0) -> Entry {
+  :claimed(Claim { child: "ann", minutes, note: "", stage, made_in })
 }
 
 fn offer(by: Str = "bo", minutes: chore.Minutes = 30, weeks: chore.DealLength = 2) -> Challenge {
@@ -167,13 +167,18 @@ test "only a chore's owner claims for it, in time and up to its ceiling" {
     db => put_entry(edit db, anns_claim(:open, minutes: 90), week: each(-1, 0)),
   ) == ""
 
-  bos_claim = Entry.claimed(Claim { child: "bo", minutes: 40, note: "" })
+  bos_claim = Entry.claimed(Claim { child: "bo", minutes: 40, note: "", made_in: 0 })
   expect broken(start, each("ann", "bo"), db => put_entry(edit db, bos_claim)) == rule
   expect broken(start, each("bo", "mom"), db => put_entry(edit db, anns_claim(:open))) == rule
   expect broken(start, "ann", db => put_entry(edit db, anns_claim(:open), week: each(-2, 1)))
     == rule
   expect broken(start, "ann", db => put_entry(edit db, anns_claim(:open, minutes: 91))) == rule
   expect broken(start, "ann", db => put_entry(edit db, anns_claim(:accepted("bo")))) == rule
+  expect broken(start, "ann", db => put_entry(edit db, anns_claim(:stood))) == rule
+
+  // An earlier date would cut short the time to answer it.
+  misdated = anns_claim(:open, made_in: each(some(-1), some(1), none))
+  expect broken(start, "ann", db => put_entry(edit db, misdated)) == rule
 
   var retired = copy start
   put_dishes(edit retired, Chore { ..dishes(), is_retired: true })
@@ -205,6 +210,10 @@ test "a claim's figure and its first answer stand" {
   expect broken(open, each("bo", "pat"), db => db.entries.remove(key)) == rule
   expect broken(open, "bo", db => put_entry(edit db, anns_claim(:accepted("bo"), minutes: 5)))
     == rule
+  for changed in [anns_claim(:stood), anns_claim(:open, made_in: -2)] {
+    expect broken(open, "ann", db => put_entry(edit db, changed)) == rule
+  }
+
   expect broken(accepted, "mom", db => db.entries.remove(key)) == rule
   expect broken(accepted, "bo", db => put_entry(edit db, anns_claim(:open))) == rule
   expect broken(accepted, "cy", db => put_entry(edit db, anns_claim(:accepted("cy")))) == rule
@@ -266,6 +275,19 @@ test "a challenge that outlasts its last day is never decided" {
   expect broken(waiting, "ann", db => pass_to_bo(edit db, from: 2), week: 2) == rule
 }
 
+test "an unchallenged claim that outlasts its last day never changes" {
+  rule = "an unchallenged claim that outlasts its last day never changes"
+
+  // One that was saved with no date counts as handed in during the week after its own.
+  (made_in, last_week) = each((some(0), 1), (some(1), 2), (none, 2))
+  var start = two_families()
+  put_entry(edit start, anns_claim(:open, made_in: made_in))
+  (week, outcome) = each((last_week, ""), (last_week + 1, rule))
+  challenged = anns_claim(:challenged(Challenge { ..offer(), made_in: week }), made_in: made_in)
+  expect broken(start, "bo", db => put_entry(edit db, challenged), week: week) == outcome
+  expect broken(start, "mom", db => db.entries.remove(("mom", 0, "dishes")), week: week) == outcome
+}
+
 test "nobody claims for a chore while a challenge to it waits for their choice" {
   rule = "nobody claims for a chore while a challenge to it waits for their choice"
   var start = with_claim(:challenged(offer()))
@@ -273,12 +295,12 @@ test "nobody claims for a chore while a challenge to it waits for their choice" 
   expect broken(
     start,
     "ann",
-    db => put_entry(edit db, anns_claim(:open), week: week),
+    db => put_entry(edit db, anns_claim(:open, made_in: this_week), week: week),
     week: this_week,
   ) == outcome
 
   put_dishes(edit start, dishes(turns: [("cy", 1)]))
-  cys_claim = Entry.claimed(Claim { child: "cy", minutes: 40, note: "" })
+  cys_claim = Entry.claimed(Claim { child: "cy", minutes: 40, note: "", made_in: 1 })
   expect broken(start, "cy", db => put_entry(edit db, cys_claim, week: 1), week: 1) == ""
 }
 
@@ -432,7 +454,8 @@ test "a chore is only retired once its claims and deals are played out" {
   rule = "a chore is only retired once its claims and deals are played out"
   week = each(0, 1, 2, 3)
   expect broken(with_claim(:accepted("bo")), "mom", db => retire(edit db), week: week) == ""
-  expect broken(with_claim(:open), "mom", db => retire(edit db), week: week) == rule
+  expect broken(with_claim(:open), "mom", db => retire(edit db), week: week)
+    == if week <= 1 { rule } else { "" }
   expect broken(with_claim(:challenged(offer())), "mom", db => retire(edit db), week: week)
     == if week <= 1 { rule } else { "" }
 
@@ -449,7 +472,7 @@ const leaving_rule = "nobody moves out with a chore, a claim, a challenge or a d
 test "nobody moves out with a claim or a challenge that isn't settled" {
   week = each(0, 1, 2, 9)
   (stage, held) = each(
-    (Stage.open, "ann"),
+    (Stage.open, if week <= 1 { "ann" } else { "" }),
     (Stage.challenged(offer()), if week <= 1 { "ann bo" } else { "" }),
     (Stage.accepted("bo"), ""),
     (Stage.lowered(offer()), ""),

@@ -54,6 +54,13 @@ pub view ClaimCard(pending: Pending, this_week: Week, on.challenge) {
       }
     </div>
     if not @line.note.is_empty() { <p class="case">"“{@line.note}”"</p> }
+    if pending.last_day is some(day) {
+      <small class="last-day">
+        "The last day to answer is "
+        <strong>{words.last_day(day)}</strong>
+        ". After that, {pending.terms.minutes} min stands."
+      </small>
+    }
     if pending.contest is some(contest) {
       <Duel owner={@line.child} claimed={pending.terms.minutes} contest={contest}/>
       if contest.may_decide {

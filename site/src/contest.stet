@@ -1,6 +1,5 @@
 // A challenged claim: the two figures side by side, and its owner's two choices.
 import calls
-import locale
 import widgets/dialog
 import widgets/toasts
 import ../../share/weeks { Week }
@@ -19,7 +18,7 @@ pub view Duel(owner: Face, claimed: Int, contest: Contest) {
   </div>
   <small class="last-day">
     "The last day to choose is "
-    <strong>"Sunday, {locale.date(contest.last_day, :month_and_day)}"</strong>
+    <strong>{words.last_day(contest.last_day)}</strong>
     ". After that, {contest.offer.minutes} min stands."
   </small>
 }

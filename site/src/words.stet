@@ -1,10 +1,13 @@
 // How weeks and outcomes are written.
 import locale
+import time
 import ../../share/weeks { Week }
 import ../../src/lines { Outcome }
 import ../../src/unclaimed { Loss }
 
 pub fn start_of(week: Week) -> Text { locale.date(weeks.monday(week), :month_and_day) }
+
+pub fn last_day(sunday: time.Date) -> Text { "Sunday, {locale.date(sunday, :month_and_day)}" }
 
 pub fn weeks_text(count: Int) -> Text { count.with_noun("week", "weeks") }
 
@@ -34,6 +37,7 @@ pub fn outcome(of_week: Outcome) -> Text {
     :unclaimed => "Not claimed yet"
     :open => "Waiting for an answer"
     :accepted(by) => "Accepted by {by}"
+    :stood => "Time ran out, so the claim stands"
     :challenged(by, minutes) => "{by} says {minutes} min"
     :lowered(by) => "Took {by}'s figure"
     :lapsed(by) => "Time ran out, so {by}'s figure stands"
