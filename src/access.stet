@@ -90,10 +90,28 @@ pub fn Viewer.name_of(self, db: State, id: Str) -> Text { @relative(db, id).prof
 
 // Everyone in the family by id, with the children first, and then in order of name.
 pub fn Viewer.relatives(self, db: State) -> Map<Text, Person> {
-  var found =
-    db.people.all_with_key(it => it.family, @family_id()).keys().map(id => (id, @relative(db, id)))
+  var found = state.member_ids(db, @family_id()).map(id => (id, @relative(db, id)))
   found.sort_by(((_, person)) => (person.role is :parent, unicode.name_key(person.profile.name)))
   Map.of(found, entry => entry)
+}
+
+// The ids of the children who live at home.
+pub fn Viewer.children_at_home(self, db: State) -> List<Text> {
+  claim if succeeds { @lists_children(db, result) }
+
+  state.member_ids(db, @family_id()).filter(id => {
+    person = @relative(db, id)
+    person.role is :child and not person.has_left
+  })
+}
+
+pub spec fn Viewer.lists_children(self, db: State, ids: [Text]) -> Bool {
+  every id: Text {
+    ids.has(id)
+      == (db.people.row(id)?.read(private_rows.read_as(@family_id())) is some(person)
+        and person.role is :child
+        and not person.has_left)
+  }
 }
 
 // Whether the viewer may set this person's password or move them out. Nobody may do that to the
@@ -305,10 +323,15 @@ pub type ClaimAction = answer | decide | withdraw
 pub fn Viewer.claim_refusal(self, handed_in: Claim, action: ClaimAction) -> Str? {
   // The rules in state.stet would all hold if everyone were refused, so these say who isn't.
   claim if action is :answer {
-    (result is none) == (@person.role is :child and handed_in.child != @id)
+    (result is none)
+      == (@person.role is :child and handed_in.child != @id and not handed_in.accepted_by.has(@id))
   }
 
   claim if action is :decide { (result is none) == (handed_in.child == @id) }
+
+  if action is :answer and handed_in.accepted_by.has(@id) {
+    return "You've already accepted this claim."
+  }
 
   claim_rules(action, @person.role, is_theirs: handed_in.child == @id)
 }

@@ -66,7 +66,6 @@ fn set_up_family(name: Str) -> Customer {
   dad = added(h.mom, "{name}Dad", :parent)
   expect signed_out.post("/_calls/sign_out", "").status() == 204
   h.ann.client.send(Server.claims.withdraw(h.hand_in(h.ann, 50)))
-  h.bo.client.send(Server.claims.accept(h.hand_in(h.ann, 40)))
   trash = h.with_chore("{name}Trash", h.ann)
   home.challenge(h.bo, trash.hand_in(h.ann, 40), 30)
   h.ann.client.send(Server.challenges.take_lower(trash.slot()))
@@ -78,6 +77,7 @@ fn set_up_family(name: Str) -> Customer {
   car.change_dishes(it => it.ceiling = 60)
   car.retire()
   h.mom.send(Server.leaving.move_out(h.cy.id))
+  home.accept(h.bo, h.hand_in(h.ann, 40))  // This settles it, since Cy is away.
   h.mom.send(Server.leaving.move_back(h.cy.id))
   Customer {
     people: [h.mom, h.ann.client, h.bo.client],

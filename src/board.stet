@@ -71,7 +71,9 @@ fn pending(db: State, viewer: Viewer, slot: Slot, handed_in: Claim) -> Pending {
     last_day: if is_open { weeks.sunday(handed_in.last_week(slot.week)) } else { none },
     contest: contest(db, viewer, slot, handed_in),
     may_answer: is_open and viewer.claim_refusal(handed_in, :answer) is none,
-    may_withdraw: is_open and viewer.claim_refusal(handed_in, :withdraw) is none,
+    may_withdraw: is_open
+      and handed_in.accepted_by.is_empty()
+      and viewer.claim_refusal(handed_in, :withdraw) is none,
   }
 }
 

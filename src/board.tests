@@ -3,7 +3,7 @@ import server/scenarios { kill, start }
 import ./home
 import ./main { play }
 
-test "a child claims their minutes, and a sibling accepts" with scenarios, test_tabs {
+test "a child claims their minutes, and their siblings accept" with scenarios, test_tabs {
   play(() => {
     h = home.set_up()
     (ann, bo, mom) = (h.ann.client.open_tab("/"), h.bo.client.open_tab("/"), h.mom.open_tab("/"))
@@ -28,7 +28,14 @@ test "a child claims their minutes, and a sibling accepts" with scenarios, test_
     expect mom.is_visible("The children have 1 claim to settle.")
 
     bo.click("Accept Dishes, this week")
-    expect bo.is_visible("Ann gets 45 min for Dishes.")
+    expect bo.is_visible("You've accepted Ann's 45 min for Dishes. It isn't settled yet.")
+    expect bo.is_visible("You're all caught up.") and bo.count(css(".pending button")) == 0
+    wait(2s)
+    expect ann.count(css(".pending")) == 1 and ann.count(css(".pending button")) == 0
+
+    cy = h.cy.client.open_tab("/")
+    cy.click("Accept Dishes, this week")
+    expect cy.is_visible("Ann gets 45 min for Dishes.")
     wait(2s)
     expect ann.count(css(".pending")) == 0
   })
@@ -38,7 +45,7 @@ test "last week's chore can still be claimed, and shows what it earned before"
     with scenarios, test_tabs {
   play(() => {
     h = home.set_up()
-    h.bo.client.send(Server.claims.accept(h.hand_in(h.ann, 45)))
+    h.settle(h.hand_in(h.ann, 45))
     home.skip_weeks(2)
     ann = h.ann.client.open_tab("/")
     expect ann.texts(css(".due .heading small"))

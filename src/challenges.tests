@@ -43,7 +43,9 @@ test "only the first challenge stands, and nobody can undo it" with scenarios {
   })
 }
 
-test "of several answers at the same time, exactly one is saved" with scenarios {
+// Cy's acceptance leaves Bo free to challenge, but rules out the other two.
+test "of several answers at the same time, just those that can go together are saved"
+    with scenarios {
   play(() => {
     h = home.set_up()
     seen = h.hand_in(h.ann, 40)
@@ -55,7 +57,9 @@ test "of several answers at the same time, exactly one is saved" with scenarios 
         else => h.ann.client.post_call(Server.claims.withdraw(seen)).status()
       })
 
-      expect statuses.count(status => status == 200) == 1 and statuses.all(status => status < 500)
+      saved = [0, 1, 2, 3].filter(i => statuses[i] == 200)
+      expect saved is [0] | [1] | [3] | [0, 2]
+      expect statuses.all(status => status < 500)
     })
   })
 }
@@ -83,7 +87,7 @@ test "a challenge from a screen with an older name or description is out of date
 
     expect h.bo.client.send(Server.challenges.make(seen, home.described(), 30)) fails e
       and e.code == "changed_elsewhere"
-    h.bo.client.send(Server.claims.accept(seen))  // Accepting holds nobody to the chore.
+    home.accept(h.bo, seen)  // Accepting holds nobody to the chore.
   })
 }
 
@@ -101,6 +105,44 @@ test "only its owner takes the lower figure for a challenged claim" with scenari
     h.ann.client.send(giving_in)
     expect h.ann.client.send(giving_in) fails e
       and e.message == "You've already taken the lower figure."
+  })
+}
+
+test "a sibling can challenge until the last minute, whoever has accepted"
+    with scenarios, test_tabs {
+  is_passed_on = each(true, false)
+  play(() => {
+    h = home.set_up()
+    home.skip_to("2027-03-03T09:00:00Z")
+    seen = h.hand_in(h.ann, 120)
+    home.accept(h.bo, seen)
+    home.skip_to("2027-03-14T23:59:00Z")
+    home.challenge(h.cy, seen, 30)
+
+    home.skip_to("2027-03-15T09:00:00Z")
+    ann = h.ann.client.open_tab("/")
+    expect h.anns_minutes() == (0, 120)
+    expect ann.texts(css(".last-day"))
+      == ["The last day to choose is Sunday, Mar 21. After that, 30 min stands."]
+    if is_passed_on {
+      h.pass_on(h.ann, 30, from: 2)
+      expect h.anns_minutes() == (120, 0)
+      expect h.mom.send(Server.lineup.current()).deals
+          .map(it => (copy it.line.child.name, it.first_week - home.first_week(), it.weeks))
+        == [("Cy", 2, 3)]
+    } else {
+      home.skip_to("2027-03-22T00:00:00Z")
+      expect h.anns_minutes() == (30, 0)
+    }
+
+    ann.visit("/history")
+    ending = if is_passed_on {
+      "Passed to Cy at 30 min"
+    } else {
+      "Time ran out, so Cy's figure stands"
+    }
+
+    expect ann.is_visible("Accepted by Bo. {ending}")
   })
 }
 

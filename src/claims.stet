@@ -10,7 +10,8 @@ import ./entry { Claim, Entry, Slot }
 import ./state { State }
 
 // What someone was looking at when they answered a claim. Their screen may be out of date, so the
-// page sends this back, and nothing is saved if any of it has changed.
+// page sends this back, and nothing is saved if any of it has changed. Who else has accepted is
+// left out, since that doesn't put an answer out of date.
 pub data Terms { slot: Slot, child: Text, minutes: Int, note: Text, deal_length: Int }
 
 pub fn Terms.of(slot: Slot, handed_in: Claim, chore: Chore) -> Terms {
@@ -53,19 +54,23 @@ export mutation withdraw(edit db: State, edit tx: Tx, seen: Seen<Terms>) {
   db.entries.remove(caller.key_of(slot))
 }
 
-export mutation accept(edit db: State, edit tx: Tx, seen: Seen<Terms>) {
+// Returns whether that has settled the claim, which an out-of-date screen couldn't tell.
+export mutation accept(edit db: State, edit tx: Tx, seen: Seen<Terms>) -> Bool {
   claim if succeeds {
     saved_claim(db, old tx.user_id, seen.value.slot) is some(saved)
-      and saved.stage is :accepted(_)
+      and saved.accepted_by.has(old tx.user_id)
       and saved.minutes == seen.value.minutes
+      and result == (saved.stage is :accepted(_))
   }
 
   sibling = access.actor(db, tx)
   handed_in = open_claim(db, sibling, seen, :answer)
-  save(edit db, sibling, seen.value.slot, Claim { ..handed_in, stage: :accepted(sibling.id) })
+  accepted = handed_in.with_acceptance(sibling.id, sibling.children_at_home(db))
+  save(edit db, sibling, seen.value.slot, accepted)
+  accepted.stage is :accepted(_)
 }
 
-// Returns the claim if the caller may do this to it, nobody has answered it, and it's as they saw.
+// Returns the claim if the caller may do this to it, it's open to answers, and it's as they saw.
 pub fn open_claim(
   db: State,
   caller: Viewer,
@@ -75,10 +80,11 @@ pub fn open_claim(
   slot = seen.value.slot
   handed_in = caller.claim_to(action, db, slot)
   match handed_in.stage {
-    :open => {}
-    :stood => fail calls.invalid("Too late: time ran out, so this claim stands.")
-    :accepted(by) =>
+    :open => if action is :withdraw and handed_in.accepted_by.first() is some(by) {
       fail calls.invalid("Too late: {caller.name_of(db, by)} has accepted this claim.")
+    }
+    :stood => fail calls.invalid("Too late: time ran out, so this claim stands.")
+    :accepted(_) => fail calls.invalid("Too late: this claim has been accepted, and is settled.")
     :challenged(challenge) | :lowered(challenge) | :passed(challenge, _) | :lapsed(challenge) => {
       name = caller.name_of(db, challenge.by)
       fail calls.invalid("Too late: {name} has challenged this claim, and that stands.")

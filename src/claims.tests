@@ -57,9 +57,12 @@ test "only a brother or sister accepts a claim, and only once" with scenarios {
       and e.message == "Only a brother or sister can answer a claim."
     expect added(founder("Pat"), "Zed").client.send(accepting) fails e and e.kind is :not_found
     expect anonymous().send(accepting) fails e and e.kind is :signed_out
-    h.bo.client.send(accepting)
+    expect not h.bo.client.send(accepting)
+    expect h.bo.client.send(accepting) fails e
+      and e.message == "You've already accepted this claim."
+    expect h.cy.client.send(accepting)
     expect h.cy.client.send(accepting) fails e
-      and e.message == "Too late: Bo has accepted this claim."
+      and e.message == "You've already accepted this claim."
   })
 }
 
@@ -72,7 +75,7 @@ test "its owner or a parent can withdraw a claim until it's answered" with scena
     h.mom.send(Server.claims.withdraw(h.hand_in(h.ann, 50)))
 
     seen = h.hand_in(h.ann, 30)
-    h.bo.client.send(Server.claims.accept(seen))
+    home.accept(h.bo, seen)
     expect h.ann.client.send(Server.claims.withdraw(seen)) fails e
       and e.message.starts_with("Too late")
   })
@@ -115,7 +118,7 @@ test "claims that nobody answers come to count, and are then past answering"
     for week, day in ["03", "10", "17", "24"] {
       home.skip_to("2027-03-{day}T09:00:00Z")
       anns.push(h.hand_in(h.ann, 100, week: week))
-      h.cy.client.send(Server.claims.accept(trash.hand_in(h.bo, 10, week: week)))
+      h.settle(trash.hand_in(h.bo, 10, week: week))
     }
 
     if is_restarted {

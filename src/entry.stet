@@ -18,7 +18,7 @@ pub fn Challenge.last_week(self, claim_week: Week) -> Week { (@made_in else clai
 
 pub type Stage =
   | open
-  | accepted(by: Text)
+  | accepted(by: Text)  // `by` was the last sibling to accept it.
   | challenged(Challenge)
   | lowered(Challenge)                        // The owner took the challenger's figure.
   | passed(challenge: Challenge, from: Week)  // The challenger took over, from that week.
@@ -31,6 +31,21 @@ pub data Claim {
   note: Note,
   stage: Stage = :open,
   made_in: Week? = none,  // Older rows don't say, and count as made in the week after their own.
+  accepted_by: List<Text> = [],
+}
+
+// Everyone who has accepted it, in order. In an older row, only the stage says who did.
+pub fn Claim.acceptors(self) -> List<Text> {
+  if @stage is :accepted(by) and @accepted_by.is_empty() { return [by] }
+  @accepted_by
+}
+
+// The claim once `sibling` has accepted it, when these `children` live at home.
+pub fn Claim.with_acceptance(self, sibling: Str, children: [Text]) -> Claim {
+  accepted_by = @accepted_by + [Text(sibling)]
+  done = Set.of(accepted_by)
+  is_settled = children.all(child => child == @child or done.has(child))
+  Claim { ..self, accepted_by, stage: if is_settled { :accepted(sibling) } else { :open } }
 }
 
 // The siblings have until the end of this week to answer.

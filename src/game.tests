@@ -40,6 +40,7 @@ type Move =
   | hand_in(Chore, is_late: Bool, minutes: Figure)
   | contest(Chore, minutes: Figure)
   | answer(pick: u8, Answer)
+  | accept_alone(pick: u8)
   | pass_on(pick: u8)
   | withdraw(pick: u8)
   | give(Chore, Child)
@@ -75,7 +76,8 @@ fn is_allowed(reply: Reply) -> Bool {
 
 // ## Moves
 
-// Every child tries it in turn, from `first`, so that most moves are made by someone.
+// Every child tries it in turn, from `first`, so that most moves are made by someone. Only `first`
+// tries an `accept_alone`, which often leaves a sibling still to answer.
 fn Game.make(edit self, first: Child, move: Move) {
   children = [0, 1, 2].map(turn => (first + turn) % child_count)
   match move {
@@ -89,6 +91,7 @@ fn Game.make(edit self, first: Child, move: Move) {
       @make(first, :answer(u8(pick), :challenge(minutes)))
     }
     :answer(pick, answer) => for child in children { @answer(child, pick, answer) }
+    :accept_alone(pick) => @answer(first, pick, :accept)
     :pass_on(pick) => @make(first, :answer(pick, :pass_on))
     :withdraw(pick) => @answer(none, pick, :withdraw)
     :give(job, child) => {
@@ -274,6 +277,7 @@ type Opening =
   | deal_ending
   | lapsed
   | stood
+  | half_accepted
   | long_ago
 
 fn moves_of(opening: Opening) -> List<Move> {
@@ -305,6 +309,9 @@ fn moves_of(opening: Opening) -> List<Move> {
 
     // Time has just run out on Ann's claim, which is all that she had left.
     :stood => [:hand_in(0, false, 6), :give(0, 2), :next_week, :next_week]
+
+    // Ann has accepted Bo's claim, and Cy, who has no chore, is still to answer.
+    :half_accepted => [:hand_in(1, false, 6), :accept_alone(0)]
 
     // The first minutes are about to drop out of the longest period.
     :long_ago => [Move.contest(0, 2), :pass_on(0), :contest(1, 3)] + List.filled(11, Move.next_week)

@@ -11,7 +11,7 @@ pub data Bid { by: Int, minutes: Int, weeks: Int, made_in: Int }
 
 pub type Cell =
   | free
-  | open(minutes: Int, made_in: Int)
+  | open(minutes: Int, made_in: Int, accepted_by: List<Int>)
   | challenged(minutes: Int, bid: Bid)
   | settled(minutes: Int)
   | booked(minutes: Int)
@@ -53,7 +53,7 @@ pub fn Model.end_week(edit self) {
   for edit it in @jobs {
     for edit cell in it.cells {
       if copy cell is :challenged(_, bid) and bid.made_in < ending { cell = :settled(bid.minutes) }
-      if copy cell is :open(minutes, made_in) and made_in < ending { cell = :settled(minutes) }
+      if copy cell is :open(minutes, made_in, _) and made_in < ending { cell = :settled(minutes) }
     }
   }
 
@@ -67,7 +67,7 @@ pub fn Model.unsettled(self) -> List<(Int, Int)> {
   var found = List<(Int, Int)>()
   for week in 0..=@week {
     for job, it in @jobs {
-      if it.cells[week] is :open(_, _) | :challenged(_, _) { found.push((week, job)) }
+      if it.cells[week] is :open(_, _, _) | :challenged(_, _) { found.push((week, job)) }
     }
   }
 
@@ -82,30 +82,40 @@ pub fn Model.hand_in(edit self, child: Int, job: Int, week: Int, minutes: Int) -
     if cell is :challenged(_, _) and it.owners[other] == child { return false }
   }
 
-  it.cells[week] = :open(minutes, @week)
+  it.cells[week] = :open(minutes, @week, [])
   true
 }
 
 // `child` is none for a parent.
 pub fn Model.withdraw(edit self, child: Int?, job: Int, week: Int) -> Bool {
   edit it = @jobs[job]
-  if it.cells[week] is not :open(_, _) { return false }
+  :open(_, _, accepted_by) = copy it.cells[week] else return false
+  if not accepted_by.is_empty() { return false }
   if child is not none and child != it.owners[week] { return false }
   it.cells[week] = :free
   true
 }
 
+pub fn Model.still_to_answer(self, job: Int, week: Int) -> List<Int> {
+  it = @jobs[job]
+  :open(_, _, accepted_by) = it.cells[week] else return []
+  [0, 1, 2].filter(child => {
+    not @has_left[child] and child != it.owners[week] and not accepted_by.has(child)
+  })
+}
+
 // With no `figure`, this accepts the claim.
 pub fn Model.answer(edit self, child: Int, job: Int, week: Int, figure: Int?) -> Bool {
   edit it = @jobs[job]
-  :open(claimed, _) = copy it.cells[week] else return false
-  if it.owners[week] == child { return false }
+  :open(claimed, made_in, accepted_by) = copy it.cells[week] else return false
+  if it.owners[week] == child or accepted_by.has(child) { return false }
   if figure is some(minutes) {
     if minutes >= claimed { return false }
     bid = Bid { by: child, minutes, weeks: it.deal_length, made_in: @week }
     it.cells[week] = :challenged(claimed, bid)
   } else {
-    it.cells[week] = :settled(claimed)
+    it.cells[week] = :open(claimed, made_in, accepted_by + [child])
+    if @still_to_answer(job, week).is_empty() { @jobs[job].cells[week] = :settled(claimed) }
   }
 
   true
@@ -185,7 +195,7 @@ pub fn Model.move_out(edit self, child: Int) -> Bool {
       is_theirs = it.owners[week] == child
       is_held = match cell {
         :free => is_theirs and week >= @week and not it.is_retired
-        :open(_, _) => is_theirs
+        :open(_, _, _) => is_theirs
         :challenged(_, bid) => is_theirs or bid.by == child
         :settled(_) => false
         :booked(_) => is_theirs and week >= @week
@@ -211,7 +221,7 @@ pub fn Model.standings(self, length: Int) -> List<Row> {
       edit row = rows[it.owners[week]]
       match it.cells[week] {
         :free => {}
-        :open(minutes, _) | :challenged(minutes, _) => row.unsettled += minutes
+        :open(minutes, _, _) | :challenged(minutes, _) => row.unsettled += minutes
         :settled(minutes) | :booked(minutes) => row.minutes += minutes
       }
     }

@@ -11,7 +11,7 @@ test "the history's totals, chart and ledger agree with what happened" with scen
     trash = h.with_chore("Trash", h.cy)
     home.challenge(h.bo, h.hand_in(h.ann, 45), 25)
     h.pass_on(h.ann, 25, from: 1)
-    h.ann.client.send(Server.claims.accept(trash.hand_in(h.cy, 55)))
+    h.settle(trash.hand_in(h.cy, 55))
     home.skip_weeks(1)
     h.cy.client.send(Server.claims.hand_in(trash.slot(week: 1), 99, "Bag split"))
 
@@ -29,7 +29,7 @@ test "the history's totals, chart and ledger agree with what happened" with scen
     expect tab.texts(css("tbody td")).chunks(6).map(cells => cells.join("|")) == [
       "Trash|Mar 8, 2027|Cy|Waiting for an answer · “Bag split”|99|",
       "Dishes|Mar 8, 2027|Bo|Deal, week 1 of 3||25",
-      "Trash|Mar 1, 2027|Cy|Accepted by Ann|55|55",
+      "Trash|Mar 1, 2027|Cy|Accepted by Ann and Bo|55|55",
       "Dishes|Mar 1, 2027|Ann|Passed to Bo at 25 min|45|45",
     ]
   })
@@ -38,9 +38,9 @@ test "the history's totals, chart and ledger agree with what happened" with scen
 test "a week is in exactly one season" with scenarios, test_tabs {
   play(() => {
     h = home.set_up()
-    h.bo.client.send(Server.claims.accept(h.hand_in(h.ann, 10)))
+    h.settle(h.hand_in(h.ann, 10))
     home.skip_weeks(1)
-    h.bo.client.send(Server.claims.accept(h.hand_in(h.ann, 20, week: 1)))
+    h.settle(h.hand_in(h.ann, 20, week: 1))
     home.skip_weeks(10)
     expect not account.signed_in("bo-login").open_tab("/history").is_visible("Earlier")
     home.skip_weeks(1)

@@ -97,6 +97,17 @@ pub fn Home.anns_minutes(self, period: Period = :month) -> (Int, Int) {
   (row.minutes, row.unsettled)
 }
 
+// Has both of its owner's siblings accept a claim.
+pub fn Home.settle(self, seen: Seen<Terms>) {
+  for child in [copy @ann, copy @bo, copy @cy] {
+    if child.id != seen.value.child { accept(child, seen) }
+  }
+}
+
+pub fn accept(sibling: Member, seen: Seen<Terms>) {
+  _ = sibling.client.send(Server.claims.accept(seen))
+}
+
 pub fn described(title: Str = "Dishes", note: Str = "") -> Seen<Description> {
   Seen.of(Description { title, note })
 }

@@ -14,7 +14,7 @@ import ./standings
 test "a child who moves out can't sign in, and keeps their minutes" with scenarios, test_tabs {
   play(() => {
     h = home.set_up()
-    h.bo.client.send(Server.claims.accept(h.hand_in(h.ann, 40)))
+    h.settle(h.hand_in(h.ann, 40))
     h.change_dishes(it => it.owner_id = h.bo.id)
     tab = h.mom.open_tab("/family")
     tab.click("Manage Ann")
@@ -102,11 +102,7 @@ test "a child who still has this week's chore can't be moved out" with scenarios
     expect h.mom.send(ann_leaves) fails e
       and e.message == "Ann has a chore to claim for before it changes hands."
 
-    if is_claimed {
-      h.bo.client.send(Server.claims.accept(h.hand_in(h.ann, 40)))
-    } else {
-      home.skip_weeks(1)
-    }
+    if is_claimed { h.settle(h.hand_in(h.ann, 40)) } else { home.skip_weeks(1) }
 
     told: List<Unclaimed> = if is_claimed {
       []

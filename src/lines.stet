@@ -5,11 +5,11 @@ import ./entry { Entry, Slot }
 import ./people { Face }
 import ./state { State }
 
-// `by` is the name of the sibling who answered, and `minutes` is their figure.
+// `by` is the name of the sibling who challenged, and `minutes` is their figure.
 pub type Outcome =
   | unclaimed
   | open
-  | accepted(by: Text)
+  | accepted
   | stood
   | challenged(by: Text, minutes: Int)
   | lowered(by: Text)
@@ -23,6 +23,7 @@ pub data Line {
   kind: Kind,
   child: Face,
   outcome: Outcome = :unclaimed,
+  accepted_by: List<Face> = [],
   claimed: Int? = none,
   earned: Int? = none,
   note: Text = "",
@@ -42,6 +43,7 @@ pub fn of_entry(db: State, viewer: Viewer, slot: Slot, saved: Entry) -> Line {
       line.claimed = handed_in.minutes
       line.note = handed_in.note
       line.outcome = outcome_of(db, viewer, handed_in.stage)
+      line.accepted_by = handed_in.acceptors().map(id => people.face(db, viewer, id))
     }
   }
 
@@ -51,7 +53,7 @@ pub fn of_entry(db: State, viewer: Viewer, slot: Slot, saved: Entry) -> Line {
 fn outcome_of(db: State, viewer: Viewer, stage: entry.Stage) -> Outcome {
   match stage {
     :open => :open
-    :accepted(by) => :accepted(viewer.name_of(db, by))
+    :accepted(_) => :accepted
     :stood => :stood
     :challenged(it) => :challenged(viewer.name_of(db, it.by), it.minutes)
     :lowered(it) => :lowered(viewer.name_of(db, it.by))

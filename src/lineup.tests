@@ -2,7 +2,6 @@ import test_tabs { css }
 import server/scenarios
 import ./account { founder }
 import ./challenges
-import ./claims
 import ./home
 import ./main { play }
 import ./people { added }
@@ -24,7 +23,7 @@ test "the lineup says where each chore stands, and what it has earned" with scen
     h = home.set_up()
     (trash, pets, floors) =
       (h.with_chore("Trash", h.cy), h.with_chore("Pets", h.bo), h.with_chore("Floors", h.bo))
-    h.cy.client.send(Server.claims.accept(pets.hand_in(h.bo, 15)))
+    h.settle(pets.hand_in(h.bo, 15))
     home.challenge(h.ann, floors.hand_in(h.bo, 60), 50)
     home.challenge(h.ann, trash.hand_in(h.cy, 20), 10)
     h.cy.client.send(Server.challenges.take_lower(trash.slot()))
@@ -33,7 +32,7 @@ test "the lineup says where each chore stands, and what it has earned" with scen
     expect tab.texts(css("#lineup strong")) == ["Dishes", "Pets", "Floors", "Trash"]
     expect tab.texts(css("#lineup small")) == [
       "Ann · Not claimed yet",
-      "Bo · Accepted by Cy",
+      "Bo · Accepted by Ann and Cy",
       "Bo · Ann says 50 min",
       "Cy · Took Ann's figure",
     ]

@@ -112,7 +112,8 @@ fn challenge_to(handed_in: Claim) -> Challenge? {
   }
 }
 
-fn answerer(handed_in: Claim) -> Text? {
+// Who has challenged the claim, or settled it by accepting.
+fn last_to_answer(handed_in: Claim) -> Text? {
   if handed_in.stage is :accepted(by) { by } else { challenge_to(handed_in)?.by }
 }
 
@@ -131,6 +132,7 @@ pub fn may_hand_in(
   has_role(db, user, family_id, :child)
     and handed_in.child == user
     and handed_in.stage is :open
+    and handed_in.accepted_by.is_empty()
     and handed_in.made_in == this_week
     and not inside(chore).is_retired
     and inside(chore).idle_week != week
@@ -147,9 +149,26 @@ pub fn may_answer(
   new_row: Private<Entry>?,
 ) -> Bool {
   later = claim_in(new_row) else return true
-  by = answerer(later) else return true
-  if claim_in(old_row) is some(earlier) and answerer(earlier) == by { return true }
-  by == user and by != later.child and has_role(db, user, key.0, :child)
+  earlier = claim_in(old_row) else Claim { ..later, stage: :open, accepted_by: [] }
+  is_sibling = user != later.child and has_role(db, user, key.0, :child)
+  if later.accepted_by.size > earlier.accepted_by.size
+      and not (is_sibling and later.accepted_by == earlier.accepted_by + [Text(user)]) {
+    return false
+  }
+
+  by = last_to_answer(later) else return true
+  last_to_answer(earlier) == by or (is_sibling and by == user)
+}
+
+pub fn answers_once(old_row: Private<Entry>?, new_row: Private<Entry>?) -> Bool {
+  earlier = claim_in(old_row) else return true
+  later = claim_in(new_row) else return true
+  if later.accepted_by.get(earlier.accepted_by.size) is some(by) and earlier.accepted_by.has(by) {
+    return false
+  }
+
+  challenge = challenge_to(later) else return true
+  challenge_to(earlier) == challenge or not later.accepted_by.has(challenge.by)
 }
 
 pub fn stands(
@@ -161,11 +180,18 @@ pub fn stands(
 ) -> Bool {
   earlier = claim_in(old_row) else return true
   if new_row is none {
-    return earlier.stage is :open and (earlier.child == user or has_role(db, user, key.0, :parent))
+    return earlier.stage is :open
+      and earlier.accepted_by.is_empty()
+      and (earlier.child == user or has_role(db, user, key.0, :parent))
   }
 
   later = claim_in(new_row) else return false
-  later == Claim { ..earlier, stage: later.stage } and follows(earlier.stage, later.stage)
+  is_accepted_now = earlier.stage is :open
+    and later.stage is :open | :accepted(_)
+    and later.accepted_by == earlier.accepted_by + [Text(user)]
+  later == Claim { ..earlier, stage: later.stage, accepted_by: later.accepted_by }
+    and (is_accepted_now or later.accepted_by == earlier.accepted_by)
+    and follows(earlier.stage, later.stage)
 }
 
 fn follows(earlier: Stage, later: Stage) -> Bool {
@@ -174,6 +200,37 @@ fn follows(earlier: Stage, later: Stage) -> Bool {
     (:challenged(first), :lowered(kept) | :passed(kept, _)) => kept == first
     else => later == earlier
   }
+}
+
+// Only an acceptance settles an open claim, so a move doesn't, even if nobody is left to answer.
+pub fn waits_for_siblings(
+  db: State,
+  key: EntryKey,
+  old_row: Private<Entry>?,
+  new_row: Private<Entry>?,
+) -> Bool {
+  earlier = claim_in(old_row) else return true
+  later = claim_in(new_row) else return true
+  if earlier.stage is not :open { return true }
+  is_settled = later.stage is :accepted(_)
+  if later.accepted_by.size == earlier.accepted_by.size { return not is_settled }
+  is_settled == have_all_accepted(db, key.0, later)
+}
+
+fn have_all_accepted(db: State, family: Str, handed_in: Claim) -> Bool {
+  claim result == every id: Text {
+    if has_role(db, id, family, :child) and not has_left(db, id) and id != handed_in.child {
+      handed_in.accepted_by.has(id)
+    }
+  }
+
+  accepted = Set.of(handed_in.accepted_by)
+  state.member_ids(db, family).all(id => {
+    id == handed_in.child
+      or accepted.has(id)
+      or not has_role(db, id, family, :child)
+      or has_left(db, id)
+  })
 }
 
 pub fn is_fair_challenge(

@@ -3,7 +3,6 @@ import server/scenarios { TestClient }
 import ./account { signed_in }
 import ./home
 import ./main { play }
-import ./claims
 
 fn totals(client: TestClient, period: Period) -> List<Text> {
   client.send(Server.standings.recent(period)).map(it => "{it.child.name} {it.minutes}")
@@ -43,9 +42,9 @@ test "the scoreboard shows each total, its bar and who leads" with scenarios, te
     expect tab.is_visible("Nobody has earned any minutes yet.") and tab.count(css(".crown")) == 0
 
     trash = h.with_chore("Trash", h.bo)
-    h.bo.client.send(Server.claims.accept(h.hand_in(h.ann, 30)))
+    h.settle(h.hand_in(h.ann, 30))
     home.skip_weeks(1)
-    h.ann.client.send(Server.claims.accept(trash.hand_in(h.bo, 30, week: 1)))
+    h.settle(trash.hand_in(h.bo, 30, week: 1))
     _ = h.hand_in(h.ann, 90, week: 1)
     tab.reload()
     expect tab.is_visible("Ann and Bo are level at the top.") and tab.count(css(".crown")) == 2
@@ -65,8 +64,8 @@ test "the lead is over the runner-up, and the longest period is twelve weeks"
     with scenarios, test_tabs {
   play(() => {
     h = home.set_up()
-    h.bo.client.send(Server.claims.accept(h.hand_in(h.ann, 50)))
-    h.ann.client.send(Server.claims.accept(h.with_chore("Trash", h.bo).hand_in(h.bo, 20)))
+    h.settle(h.hand_in(h.ann, 50))
+    h.settle(h.with_chore("Trash", h.bo).hand_in(h.bo, 20))
     home.skip_weeks(11)
     tab = signed_in("cy-login").open_tab("/?period=season")
     expect tab.is_visible("Ann is carrying the most, by 30 min.")

@@ -38,6 +38,13 @@ pub PersonIndexes is store.Indexes<Text, Private<Person>> {
   fn add_keys(edit self, _id: Text, stored: Private<Person>) { @family.add(stored.owner) }
 }
 
+// The ids of everyone in a family, including those who have moved out.
+pub fn member_ids(db: State, family: Str) -> List<Text> {
+  claim every id: Text { result.has(id) == (db.people.row(id)?.owner == family) }
+
+  db.people.all_with_key(it => it.family, family).keys()
+}
+
 // `week` is in the same order as the keys. The prover can follow a range of pairs, but not a range
 // of the keys themselves.
 pub data EntryIndexes {
@@ -180,14 +187,32 @@ pub State is saved_state.Stored {
     )
     proved require siblings_answer
 
+    answers_are_single = tx.keeps_rule(
+      "nobody answers a claim twice",
+      entries.all_changes(
+        before.entries,
+        (_, old_row, new_row) => rules.answers_once(old_row, new_row),
+      ),
+    )
+    proved require answers_are_single
+
     answers_stand = tx.keeps_rule(
-      "a claim's figure and its first answer stand",
+      "a claim's figure and its answers stand",
       entries.all_changes(
         before.entries,
         (key, old_row, new_row) => rules.stands(before, user, key, old_row, new_row),
       ),
     )
     proved require answers_stand
+
+    everyone_has_a_say = tx.keeps_rule(
+      "a claim is settled by just the acceptance that leaves no sibling still to accept",
+      entries.all_changes(
+        before.entries,
+        (key, old_row, new_row) => rules.waits_for_siblings(before, key, old_row, new_row),
+      ),
+    )
+    proved require everyone_has_a_say
 
     challenges_are_lower = tx.keeps_rule(
       "a challenge names a lower figure, for the weeks that a parent set",

@@ -53,18 +53,27 @@ fn put_entry(edit db: State, saved: Entry, week: Week = 0) {
   db.entries.put(("mom", week, "dishes"), Private("mom", saved))
 }
 
-fn anns_claim(stage: Stage, minutes: chore.Minutes = 40, made_in: Week? = 0) -> Entry {
-  :claimed(Claim { child: "ann", minutes, note: "", stage, made_in })
+fn anns_claim(
+  stage: Stage,
+  minutes: chore.Minutes = 40,
+  made_in: Week? = 0,
+  accepted_by: List<Text> = [],
+) -> Entry {
+  :claimed(Claim { child: "ann", minutes, note: "", stage, made_in, accepted_by })
 }
 
 fn offer(by: Str = "bo", minutes: chore.Minutes = 30, weeks: chore.DealLength = 2) -> Challenge {
   Challenge { by, minutes, weeks, made_in: 0 }
 }
 
-fn with_claim(stage: Stage) -> State {
+fn with_claim(stage: Stage, accepted_by: List<Text> = []) -> State {
   var db = two_families()
-  put_entry(edit db, anns_claim(stage))
+  put_claim(edit db, stage, accepted_by)
   db
+}
+
+fn put_claim(edit db: State, stage: Stage, accepted_by: List<Text>) {
+  put_entry(edit db, anns_claim(stage, accepted_by: accepted_by))
 }
 
 // Returns the name of the first rule that `user` would break by this edit, or "" if there's none.
@@ -175,6 +184,7 @@ test "only a chore's owner claims for it, in time and up to its ceiling" {
   expect broken(start, "ann", db => put_entry(edit db, anns_claim(:open, minutes: 91))) == rule
   expect broken(start, "ann", db => put_entry(edit db, anns_claim(:accepted("bo")))) == rule
   expect broken(start, "ann", db => put_entry(edit db, anns_claim(:stood))) == rule
+  expect broken(start, "ann", db => put_claim(edit db, :open, ["bo"])) == rule
 
   // An earlier date would cut short the time to answer it.
   misdated = anns_claim(:open, made_in: each(some(-1), some(1), none))
@@ -189,9 +199,12 @@ test "only a chore's owner claims for it, in time and up to its ceiling" {
 
 test "only a brother or sister answers a claim, in their own name" {
   (start, rule) = (with_claim(:open), "only a brother or sister answers a claim, in their own name")
-  expect broken(start, "bo", db => put_entry(edit db, anns_claim(:accepted("bo")))) == ""
+  expect broken(start, "bo", db => put_claim(edit db, :open, ["bo"])) == ""
+  expect broken(start, "cy", db => put_claim(edit db, :open, ["bo"])) == rule
+  expect broken(start, "cy", db => put_claim(edit db, :accepted("cy"), ["bo", "cy"])) == rule
 
   other = each("ann", "mom", "zed")
+  expect broken(start, other, db => put_claim(edit db, :open, [other])) == rule
   expect broken(start, other, db => put_entry(edit db, anns_claim(:accepted(other)))) == rule
   expect broken(start, other, db => put_entry(edit db, anns_claim(:challenged(offer(by: other)))))
     == rule
@@ -201,10 +214,48 @@ test "only a brother or sister answers a claim, in their own name" {
     == rule
 }
 
-test "a claim's figure and its first answer stand" {
+test "nobody answers a claim twice" {
+  (start, rule) = (with_claim(:open, accepted_by: ["bo"]), "nobody answers a claim twice")
+  expect broken(start, "cy", db => put_claim(edit db, :challenged(offer(by: "cy")), ["bo"])) == ""
+  expect broken(start, "bo", db => put_claim(edit db, :challenged(offer()), ["bo"])) == rule
+  expect broken(start, "bo", db => put_claim(edit db, :open, ["bo", "bo"])) == rule
+}
+
+test "a claim is settled by just the acceptance that leaves no sibling still to accept" {
+  rule = "a claim is settled by just the acceptance that leaves no sibling still to accept"
+  expect broken(with_claim(:open), "bo", db => put_claim(edit db, :accepted("bo"), ["bo"])) == rule
+
+  var start = with_claim(:open, accepted_by: ["bo"])
+  expect broken(start, "cy", db => put_claim(edit db, :accepted("cy"), ["bo", "cy"])) == ""
+  expect broken(start, "cy", db => put_claim(edit db, :open, ["bo", "cy"])) == rule
+
+  // A child who came later has a say too, unless they've moved out.
+  has_left = each(false, true)
+  put_person(edit start, "di", :child, has_left: has_left)
+  expect broken(start, "cy", db => put_claim(edit db, :accepted("cy"), ["bo", "cy"]))
+    == if has_left { "" } else { rule }
+
+  // With nobody left to answer, it still takes an acceptance.
+  for child in ["cy", "di"] { move_out(edit start, child) }
+  expect broken(start, "bo", db => put_claim(edit db, :accepted("bo"), ["bo"])) == rule
+}
+
+test "an acceptance is never taken back, or added once it's too late" {
+  rule = "a claim's figure and its answers stand"
+  start = with_claim(:open, accepted_by: ["bo"])
+  expect broken(start, each("ann", "mom"), db => db.entries.remove(("mom", 0, "dishes"))) == rule
+  expect broken(start, "bo", db => put_claim(edit db, :open, [])) == rule
+  expect broken(start, "cy", db => put_claim(edit db, :open, ["cy"])) == rule
+  expect broken(start, "cy", db => put_claim(edit db, :challenged(offer(by: "cy")), [])) == rule
+
+  closed = each(Stage.accepted("bo"), :challenged(offer()))
+  expect broken(with_claim(closed), "cy", db => put_claim(edit db, closed, ["cy"])) == rule
+}
+
+test "a claim's figure and its answers stand" {
   (open, accepted) = (with_claim(:open), with_claim(:accepted("bo")))
   key: EntryKey = ("mom", 0, "dishes")
-  rule = "a claim's figure and its first answer stand"
+  rule = "a claim's figure and its answers stand"
   expect broken(open, each("ann", "mom"), db => db.entries.remove(key)) == ""
 
   expect broken(open, each("bo", "pat"), db => db.entries.remove(key)) == rule
@@ -220,7 +271,7 @@ test "a claim's figure and its first answer stand" {
 }
 
 test "only the first challenge stands, and a challenger can't back out" {
-  (start, rule) = (with_claim(:challenged(offer())), "a claim's figure and its first answer stand")
+  (start, rule) = (with_claim(:challenged(offer())), "a claim's figure and its answers stand")
   expect broken(start, "cy", db => put_entry(edit db, anns_claim(:challenged(offer(by: "cy")))))
     == rule
 

@@ -90,7 +90,7 @@ test "cancelling a handover saves none of the edit" with scenarios, test_tabs {
 test "there's no question where nothing would be lost" with scenarios, test_tabs {
   play(() => {
     h = home.set_up()
-    h.bo.client.send(Server.claims.accept(h.hand_in(h.ann, 40)))
+    h.settle(h.hand_in(h.ann, 40))
     tab = h.mom.open_tab("/chores")
     give_to_bo(tab)
     expect tab.count(css("dialog")) == 0 and h.owners() == ["Ann", "Bo from 1"]

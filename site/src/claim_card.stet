@@ -19,8 +19,13 @@ pub view ClaimCard(pending: Pending, this_week: Week, on.challenge) {
   action accept() {
     skip if running
 
-    message = "{@line.child.name} gets {pending.terms.minutes} min for {@line.title}."
-    await Server.claims.accept(@decision.seen)
+    (owner, figure) = (copy @line.child.name, "{pending.terms.minutes} min for {@line.title}")
+    message = if await Server.claims.accept(@decision.seen) {
+      "{owner} gets {figure}."
+    } else {
+      "You've accepted {owner}'s {figure}. It isn't settled yet."
+    }
+
     toasts.show(message, kind: :success)
   }
 

@@ -26,7 +26,7 @@ fn row_for(line: Line) -> Row {
     chore: line.title,
     week: weeks.monday(line.slot.week),
     child: line.child.name,
-    outcome: words.outcome(line.outcome),
+    outcome: words.outcome(line),
     note: line.note,
     claimed: line.claimed,
     earned: line.earned,

@@ -15,7 +15,7 @@ pub view ChoreLines(lines: List<Line>) {
           <ChoreIcon kind={line.kind}/>
           <div>
             <strong>{line.title}</strong>
-            <small>"{line.child.name} · {words.outcome(line.outcome)}"</small>
+            <small>"{line.child.name} · {words.outcome(line)}"</small>
           </div>
           if line.earned is some(minutes) { <span class="earned">"{minutes} min"</span> }
         </li>

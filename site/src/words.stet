@@ -2,7 +2,8 @@
 import locale
 import time
 import ../../share/weeks { Week }
-import ../../src/lines { Outcome }
+import ../../src/lines { Line }
+import ../../src/people { Face }
 import ../../src/unclaimed { Loss }
 
 pub fn start_of(week: Week) -> Text { locale.date(weeks.monday(week), :month_and_day) }
@@ -32,11 +33,14 @@ pub fn losses(lost: [Loss]) -> Text {
     .join(" ")
 }
 
-pub fn outcome(of_week: Outcome) -> Text {
-  match of_week {
+pub fn names(faces: [Face]) -> Text { locale.list(faces.map(face => face.name)) }
+
+pub fn outcome(line: Line) -> Text {
+  accepted = "Accepted by {names(line.accepted_by)}"
+  latest = match line.outcome {
     :unclaimed => "Not claimed yet"
-    :open => "Waiting for an answer"
-    :accepted(by) => "Accepted by {by}"
+    :open => if line.accepted_by.is_empty() { "Waiting for an answer" } else { "Not settled yet" }
+    :accepted => return accepted
     :stood => "Time ran out, so the claim stands"
     :challenged(by, minutes) => "{by} says {minutes} min"
     :lowered(by) => "Took {by}'s figure"
@@ -44,4 +48,6 @@ pub fn outcome(of_week: Outcome) -> Text {
     :passed(by, minutes) => "Passed to {by} at {minutes} min"
     :deal(number, count) => "Deal, week {number} of {count}"
   }
+
+  if line.accepted_by.is_empty() { latest } else { "{accepted}. {latest}" }
 }
