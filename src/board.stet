@@ -35,12 +35,15 @@ pub data Pending {
   may_withdraw: Bool,
 }
 
-pub data Board { this_week: Week, due: List<Due>, pending: List<Pending> }
+// The page works out who is still to answer from `children`, so that a large family's names aren't
+// sent again with every claim.
+pub data Board { this_week: Week, children: List<Face>, due: List<Due>, pending: List<Pending> }
 
 export query current(user: User, db: State, now: Now) -> Board {
   viewer = access.viewer(db, user, now)
   Board {
     this_week: viewer.this_week,
+    children: people.children(db, viewer),
     due: due_in(db, viewer, viewer.this_week - 1) + due_in(db, viewer, viewer.this_week),
     pending: viewer.unsettled(db).map((slot, handed_in) => pending(db, viewer, slot, handed_in)),
   }

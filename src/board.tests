@@ -1,7 +1,17 @@
+import calls { Seen }
 import test_tabs { css, wait }
+import server/private_rows { Private }
+import server/saved_state
 import server/scenarios { kill, start }
+import ./account { signed_in }
+import ./challenges
+import ./chore { Chore, Details, Turn }
+import ./entry { Entry, Stage }
 import ./home
+import ./household { Family, Person, Profile, Role }
+import ./leaving
 import ./main { play }
+import ./standings
 
 test "a child claims their minutes, and their siblings accept" with scenarios, test_tabs {
   play(() => {
@@ -81,6 +91,131 @@ test "a claim whose reply is lost is saved once, and outlasts a restart" with sc
     expect ann.texts(css(".pending .figure")) == ["45 min"]
     expect not ann.has_text(css("body"), "already been claimed")
   })
+}
+
+// ## Every sibling's say
+
+test "a claim shows who has accepted it, and waits for the rest" with scenarios, test_tabs {
+  play(() => {
+    h = home.set_up()
+    home.skip_to("2027-03-03T09:00:00Z")
+    seen = h.hand_in(h.ann, 120)
+    cy = h.cy.client.open_tab("/")
+    expect cy.texts(css(".tally li")) == ["Still to answer: Bo and Cy"]
+    home.accept(h.bo, seen)
+    expect h.anns_minutes() == (0, 120)
+
+    mom = h.mom.open_tab("/")
+    expect mom.texts(css(".tally li")) == ["Accepted by Bo", "Still to answer: Cy"]
+    expect mom.texts(css(".last-day strong")) == ["Sunday, Mar 14"]
+    expect mom.texts(css("#lineup small")) == ["Ann · Accepted by Bo. Not settled yet"]
+    expect mom.count(css(".pending button")) == 0
+
+    done = "You've already accepted this claim."
+    expect home.accept(h.bo, seen) fails e and e.message == done
+    expect home.challenge(h.bo, seen, 30) fails e and e.message == done
+    for caller in [copy h.ann.client, copy h.mom] {
+      expect caller.send(Server.claims.withdraw(seen)) fails e
+        and e.message == "Too late: Bo has accepted this claim."
+    }
+
+    wait(2s)
+    cy.click("Accept Dishes, this week")
+    expect h.anns_minutes() == (120, 0)
+    mom.visit("/history")
+    expect mom.is_visible("Accepted by Bo and Cy")
+  })
+}
+
+test "the siblings are whoever lives at home now, and a move settles nothing"
+    with scenarios, test_tabs {
+  play(() => {
+    h = home.set_up()
+    home.skip_to("2027-03-03T09:00:00Z")
+    seen = h.hand_in(h.ann, 120)
+    home.accept(h.bo, seen)
+    h.mom.send(Server.leaving.move_out(h.cy.id))
+    mom = h.mom.open_tab("/")
+    expect h.anns_minutes() == (0, 120)
+    expect mom.texts(css(".tally li")) == ["Accepted by Bo", "Nobody is left to answer"]
+
+    di = people.added(h.mom, "Di")
+    mom.reload()
+    expect mom.texts(css(".tally li")) == ["Accepted by Bo", "Still to answer: Di"]
+    home.accept(di, seen)
+    expect h.anns_minutes() == (120, 0)
+
+    h.mom.send(Server.leaving.move_back(h.cy.id))
+    (cy, too_late) =
+      (signed_in("cy-login"), "Too late: this claim has been accepted, and is settled.")
+    expect cy.send(Server.claims.accept(seen)) fails e and e.message == too_late
+    expect cy.send(Server.challenges.make(seen, home.described(), 30)) fails e
+      and e.message == too_late
+    expect h.anns_minutes() == (120, 0)
+  })
+}
+
+test "an acceptance outlasts a move, and is in the history when time runs out"
+    with scenarios, test_tabs {
+  play(() => {
+    h = home.set_up()
+    seen = h.hand_in(h.ann, 120)
+    home.accept(h.bo, seen)
+    h.mom.send(Server.leaving.move_out(h.bo.id))
+    expect h.ann.client.send(Server.claims.withdraw(seen)) fails e
+      and e.message == "Too late: Bo has accepted this claim."
+    h.mom.send(Server.leaving.move_back(h.bo.id))
+    bo = signed_in("bo-login").open_tab("/")
+    expect bo.texts(css("#waiting .tally li")) == ["Accepted by Bo", "Still to answer: Cy"]
+
+    home.skip_weeks(2)
+    bo.visit("/history")
+    expect bo.is_visible("Accepted by Bo. Time ran out, so the claim stands")
+    expect h.anns_minutes() == (120, 0)
+  })
+}
+
+// Ann's claims for the week of March 1, with none of the fields that have been added since.
+fn older_data() -> State {
+  var db = State {}
+  db.families.put("mom", Private("mom", Family { name: "Family", zone: "UTC" }))
+  for name in [household.Name("Ann"), "Bo", "Cy"] {
+    person = Person { profile: Profile { name, color: :blue }, role: :child }
+    db.people.put(name, Private("mom", person))
+  }
+
+  for (title, minutes, stage) in [
+    (chore.Title("Dishes"), chore.Minutes(100), Stage.accepted("Bo")),
+    ("Pets", 20, :open),
+  ] {
+    details = Details { title, kind: :other, note: "", ceiling: 120, deal_length: 3 }
+    db.chores.put(("mom", title), Private("mom", Chore {
+      details,
+      turns: [Turn { child: "Ann", from: 0 }],
+    }))
+
+    handed_in = Claim { child: "Ann", minutes, note: "", stage }
+    db.entries.put(("mom", home.first_week(), title), Private("mom", Entry.claimed(handed_in)))
+  }
+
+  db
+}
+
+test "an older claim stays settled, or counts as handed in during the week after its own" {
+  (db, week) = (older_data(), home.first_week())
+  (day, minutes, unsettled) = each((16, 100, 20), (21, 100, 20), (22, 120, 0))
+  now = weeks.monday(week).start_of_day() + 24h * (day - 1)
+  cy = access.actor(db, saved_state.fake_tx("Cy", now))
+  anns = copy standings.between(db, cy, week, week)[0]
+  expect (anns.minutes, anns.unsettled) == (minutes, unsettled)
+  expect cy.unsettled(db).map((slot, it) => pending(db, cy, slot, it).last_day)
+    == if day <= 21 { [time.Date.of(2027, 3, 21)] } else { [] }
+
+  slot = Slot { chore_id: "Dishes", week }
+  seen = Seen.of(Terms { slot, child: "Ann", minutes: 100, note: "", deal_length: 3 })
+  expect claims.open_claim(db, cy, seen, :answer) fails e and e.message.starts_with("Too late")
+  dishes = cy.entry(db, slot) else panic("it's saved")
+  expect lines.of_entry(db, cy, slot, dishes).accepted_by.map(it => it.name) == ["Bo"]
 }
 
 // ## Challenges

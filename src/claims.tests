@@ -1,3 +1,4 @@
+import tasks
 import test_tabs { css }
 import server/scenarios { anonymous, kill, start }
 import ./account { founder }
@@ -193,5 +194,18 @@ test "an only child waits for the last day, which starts afresh after a withdraw
       home.skip_to("2027-03-{day}T00:00:00Z")
       expect mom.send(Server.standings.recent(:month)).map(it => it.minutes) == [minutes]
     }
+  })
+}
+
+test "siblings who accept at the same time are both counted, and one of them settles it"
+    with scenarios {
+  play(() => {
+    h = home.set_up()
+    accepting = Server.claims.accept(h.hand_in(h.ann, 40))
+    simulate(only: [], () => {
+      (by_bo, by_cy) =
+        tasks.all(() => h.bo.client.send(accepting), () => h.cy.client.send(accepting))
+      expect by_bo != by_cy and h.anns_minutes() == (40, 0)
+    })
   })
 }

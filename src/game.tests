@@ -252,6 +252,17 @@ fn Game.compare_board(self) {
     )
 }
 
+// The page works out who is still to answer in the same way.
+fn Game.compare_answers(self) {
+  shown = @mom.send(Server.board.current())
+  for at, (week, job) in @model.unsettled() {
+    line = shown.pending[at].line
+    if shown.pending[at].contest is not none { continue }
+    silent = shown.children.filter(child => child != line.child and not line.accepted_by.has(child))
+    expect silent.map(child => @number_of(child.id)) == @model.still_to_answer(job, week)
+  }
+}
+
 fn Game.compare_standings(self) {
   for (period, length) in [(Period.week, 1), (Period.month, 4), (Period.season, 12)] {
     rows = @mom.send(Server.standings.recent(period)).map(it => Row {
@@ -348,6 +359,7 @@ fn play_game(opening: Opening, moves: [(Child, Move)]) {
       game.make(first, move)
       game.compare_owners()
       game.compare_board()
+      game.compare_answers()
       game.compare_standings()
     }
   })

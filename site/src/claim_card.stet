@@ -6,11 +6,13 @@ import widgets/toasts
 import ../../share/weeks { Week }
 import ../../src/board { Pending }
 import ../../src/claims
+import ../../src/lines { Line }
+import ../../src/people { Face }
 import ./chore_icon { ChoreIcon }
 import ./contest { Choices, Duel }
 import ./words
 
-pub view ClaimCard(pending: Pending, this_week: Week, on.challenge) {
+pub view ClaimCard(pending: Pending, at_home: List<Face>, this_week: Week, on.challenge) {
   live line = pending.line
   live week = words.week_name(pending.slot.week, this_week)
   live label = "{@line.title}, {@week}"
@@ -60,6 +62,7 @@ pub view ClaimCard(pending: Pending, this_week: Week, on.challenge) {
     </div>
     if not @line.note.is_empty() { <p class="case">"“{@line.note}”"</p> }
     if pending.last_day is some(day) {
+      <Tally line={@line} at_home={at_home}/>
       <small class="last-day">
         "The last day to answer is "
         <strong>{words.last_day(day)}</strong>
@@ -92,15 +95,32 @@ pub view ClaimCard(pending: Pending, this_week: Week, on.challenge) {
           </button>
         }
       </div>
-    } else {
+    } else if pending.may_withdraw {
       <div class="foot row">
-        <small class="muted">"Waiting for a brother or sister"</small>
-        if pending.may_withdraw {
-          <button class="ghost small end" aria-label="Withdraw {@label}" on.click={withdraw()}>
-            "Withdraw"
-          </button>
-        }
+        <button class="ghost small end" aria-label="Withdraw {@label}" on.click={withdraw()}>
+          "Withdraw"
+        </button>
       </div>
     }
   </li>
+}
+
+// Who has accepted a claim, and who is still to answer it.
+view Tally(line: Line, at_home: List<Face>) {
+  live done = Set.of(line.accepted_by.map(face => face.id))
+  live silent = at_home.filter(child => child.id != line.child.id and not @done.has(child.id))
+
+  <ul class="tally">
+    if not line.accepted_by.is_empty() {
+      <li><Icon name={icons.check}/>"Accepted by {words.names(line.accepted_by)}"</li>
+    }
+    <li class="muted">
+      <Icon name={icons.hourglass}/>
+      if @silent.is_empty() {
+        "Nobody is left to answer"
+      } else {
+        "Still to answer: {words.names(@silent)}"
+      }
+    </li>
+  </ul>
 }

@@ -21,6 +21,7 @@ pub view Moves(board: Board) {
       for pending in @contests_first if is_mine(pending) {
         <ClaimCard
           pending={pending}
+          at_home={board.children}
           this_week={board.this_week}
           on.challenge={@challenging = pending}
         />
@@ -35,7 +36,7 @@ pub view Moves(board: Board) {
   if not board.pending.all(is_mine) {
     <Group id="waiting" title="Not settled yet">
       for pending in @contests_first if not is_mine(pending) {
-        <ClaimCard pending={pending} this_week={board.this_week}/>
+        <ClaimCard pending={pending} at_home={board.children} this_week={board.this_week}/>
       }
     </Group>
   }
