@@ -226,6 +226,10 @@ test "a sibling challenges, and the owner passes the chore on" with scenarios, t
     _ = h.hand_in(h.ann, 45)
     bo = h.bo.client.open_tab("/")
     bo.click("Challenge Dishes, this week")
+    expect bo.texts(css(".stakes li")) == [
+      "Either Ann gives in, and earns the figure you name.",
+      "Or the chore is yours, at that figure for 3 weeks. You can't back out.",
+    ]
     bo.type("Your figure, in minutes", "45")
     bo.click("Challenge")
     expect bo.has_text(css("dialog"), "Name a figure below 45.")

@@ -53,7 +53,8 @@ test "a parent is shown the weeks that retiring or moving out would stop"
     tab.click("Retire Dishes")
     expect offered(h.ann) == [0, 1]
     first = "Ann won't be able to claim Dishes for the week of Mar 1."
-    expect tab.is_visible("{first} Ann won't be able to claim Dishes for the week of Mar 8.")
+    expect tab.texts(css("dialog li"))
+      == [first, "Ann won't be able to claim Dishes for the week of Mar 8."]
     tab.click("Cancel")
     expect offered(h.ann) == [0, 1]
 
@@ -64,9 +65,8 @@ test "a parent is shown the weeks that retiring or moving out would stop"
       expect offered(h.ann) == [0]
       tab.click("Manage Ann")
       tab.click("Move out")
-      expect tab.is_visible(
-        "They won't be able to sign in. Their minutes stay in the history. {first}"
-      )
+      expect tab.is_visible("They won't be able to sign in. Their minutes stay in the history.")
+      expect tab.texts(css("dialog li")) == [first]
       tab.click(answer)
     }
 
@@ -126,6 +126,20 @@ test "an answer about one week doesn't take the next" with scenarios, test_tabs 
     expect tab.is_visible("The week of Mar 8 is Ann's")
     tab.click("From this week")
     expect h.mom.send(Server.leaving.move_out(h.ann.id)) fails e and e.message == untold
+  })
+}
+
+test "a parent whose answer comes too late is told so, and is asked afresh"
+    with scenarios, test_tabs {
+  play(() => {
+    h = home.set_up()
+    tab = h.mom.open_tab("/chores")
+    tab.click("Retire Dishes")
+    home.skip_weeks(1)
+    tab.click("Retire it")
+    expect tab.has_text(css("body"), untold) and not h.listed().is_retired
+    tab.click("Retire Dishes")
+    expect tab.count(css("dialog li")) == 2
   })
 }
 

@@ -49,16 +49,17 @@ pub view ChallengeForm(pending: Pending, on.close) {
       value="{@figure else (@claimed - 1)}"
       on.input={@figure = Minutes.of(value.to_int() else 0)}
     />
-    minutes = if @figure is some(named) and named < @claimed {
-      "{named} min"
+    length = words.weeks_text(pending.terms.deal_length)
+    (minutes, deal) = if @figure is some(named) and named < @claimed {
+      ("{named} min", "{named} min a week for {length}")
     } else {
-      "your figure"
+      ("the figure you name", "that figure for {length}")
     }
     <ul class="stakes">
       <li><strong>"Either"</strong> " {@owner} gives in, and earns {minutes}."</li>
       <li>
         <strong>"Or"</strong>
-        " the chore is yours, at {minutes} a week for {words.weeks_text(pending.terms.deal_length)}. You can't back out."
+        " the chore is yours, at {deal}. You can't back out."
       </li>
     </ul>
     <footer>

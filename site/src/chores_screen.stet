@@ -3,10 +3,12 @@ import icons { Icon }
 import widgets/dialog
 import ../../src/chores { ListedChore }
 import ../../src/people { Face }
+import ../../src/unclaimed { Loss }
 import ./chore_form { EditChoreForm, NewChoreForm }
 import ./chore_icon { ChoreIcon }
 import ./faces { NameTag }
 import ./layout { Shell }
+import ./question { ListQuestion }
 import ./words
 
 view ChoresScreen() at "/chores" in Shell {
@@ -93,17 +95,19 @@ view ChoreTile(listed: ListedChore, owners: List<Face>, may_manage: Bool) {
 }
 
 view RetireButton(id: Text, title: Str, is_retired: Bool) {
-  fn retire() {
-    losses = await Server.chores.cost_of_retiring(id)
-    if losses.is_empty()
-        or await dialog.confirm(
-          "Retire {title}?",
-          detail: words.losses(losses),
-          accept: "Retire it",
-          is_destructive: true,
-        ) {
-      await Server.chores.retire(id, told: losses.map(loss => loss.week))
-    }
+  var asked_about: List<Loss> = []
+
+  fn ask_or_retire() {
+    @asked_about = await Server.chores.cost_of_retiring(id)
+    if @asked_about.is_empty() { await Server.chores.retire(id) }
+  }
+
+  action retire() {
+    skip if running
+
+    told = @asked_about.map(loss => loss.week)
+    @asked_about = []
+    await Server.chores.retire(id, told: told)
   }
 
   if is_retired {
@@ -115,8 +119,18 @@ view RetireButton(id: Text, title: Str, is_retired: Bool) {
       "Bring back"
     </button>
   } else {
-    <button class="ghost small end" aria-label="Retire {title}" on.click={await retire()}>
+    <button class="ghost small end" aria-label="Retire {title}" on.click={await ask_or_retire()}>
       "Retire"
     </button>
+  }
+  if not @asked_about.is_empty() {
+    <ListQuestion
+      title="Retire {title}?"
+      lines={words.losses(@asked_about)}
+      accept="Retire it"
+      is_destructive={true}
+      on.accept={retire()}
+      on.cancel={@asked_about = []}
+    />
   }
 }

@@ -4,8 +4,10 @@ import widgets/dialog
 import widgets/menus { MenuItem }
 import ../../src/leaving
 import ../../src/people { Relative }
+import ../../src/unclaimed { Loss }
 import ./faces { Portrait }
 import ./person_forms { NewPasswordForm, ProfileForm }
+import ./question { ListQuestion }
 import ./words
 
 type Editor = profile | password
@@ -13,25 +15,19 @@ type Editor = profile | password
 pub view RelativeRow(relative: Relative, may_manage: Bool) {
   live name = relative.profile.name
   var editor: Editor? = none
+  var asked_about: List<Loss>? = none
 
-  action move_out() {
+  action ask() {
     skip if running
 
-    losses = await Server.leaving.cost(relative.id)
-    var detail = "They won't be able to sign in. Their minutes stay in the history."
-    if not losses.is_empty() { detail += " {words.losses(losses)}" }
-    if relative.role is :parent {
-      detail += " They may know the others' passwords, so those should be changed."
-    }
+    @asked_about = await Server.leaving.cost(relative.id)
+  }
 
-    if await dialog.confirm(
-      "Move {@name} out?",
-      detail: detail,
-      accept: "Move them out",
-      is_destructive: true,
-    ) {
-      await Server.leaving.move_out(relative.id, told: losses.map(loss => loss.week))
-    }
+  action move_out(losses: List<Loss>) {
+    skip if running
+
+    @asked_about = none
+    await Server.leaving.move_out(relative.id, told: losses.map(loss => loss.week))
   }
 
   <li>
@@ -45,9 +41,20 @@ pub view RelativeRow(relative: Relative, may_manage: Bool) {
           <MenuItem on.click={await Server.leaving.move_back(relative.id)}>"Move back in"</MenuItem>
         } else if relative.may_manage_account {
           <MenuItem on.click={@editor = :password}>"Set a new password"</MenuItem>
-          <MenuItem on.click={move_out()}>"Move out"</MenuItem>
+          <MenuItem on.click={ask()}>"Move out"</MenuItem>
         }
       </menus.Menu>
+    }
+    if @asked_about is some(losses) {
+      <ListQuestion
+        title="Move {@name} out?"
+        detail={warning(relative)}
+        lines={words.losses(losses)}
+        accept="Move them out"
+        is_destructive={true}
+        on.accept={move_out(losses)}
+        on.cancel={@asked_about = none}
+      />
     }
     if @editor is some(shown) {
       <dialog.Dialog aria-label={@name} on.close={@editor = none}>
@@ -58,6 +65,15 @@ pub view RelativeRow(relative: Relative, may_manage: Bool) {
       </dialog.Dialog>
     }
   </li>
+}
+
+fn warning(relative: Relative) -> Text {
+  var text = "They won't be able to sign in. Their minutes stay in the history."
+  if relative.role is :parent {
+    text += " They may know the others' passwords, so those should be changed."
+  }
+
+  text
 }
 
 fn describe(relative: Relative) -> Text {

@@ -1,0 +1,2 @@
+/* A long list scrolls, so that the question and its buttons stay in sight. */
+.lines { max-height: 50dvh; margin: 0; overflow-y: auto; overflow-wrap: anywhere }
