@@ -73,6 +73,10 @@ fn set_up_family(name: Str) -> Customer {
   home.challenge(h.bo, pets.hand_in(h.ann, 40), 30)
   pets.pass_on(h.ann, 30, from: 1)
   _ = h.with_chore("{name}Floors", h.ann).hand_in(h.ann, 20)
+  h.bo.client.send(home.accepting_all([
+    h.with_chore("{name}Beds", h.ann).hand_in(h.ann, 15),
+    h.with_chore("{name}Lawn", h.ann).hand_in(h.ann, 25),
+  ]))
   car = h.with_chore("{name}Car", h.ann)
   car.change_dishes(it => it.ceiling = 60)
   car.retire()

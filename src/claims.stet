@@ -70,6 +70,32 @@ export mutation accept(edit db: State, edit tx: Tx, seen: Seen<Terms>) -> Bool {
   accepted.stage is :accepted(_)
 }
 
+// Accepts all of these claims and no others, or else none, since a mutation that fails saves
+// nothing.
+export mutation accept_all(edit db: State, edit tx: Tx, shown: Seen<List<Terms>>) {
+  sibling = access.actor(db, tx)
+  children = sibling.children_at_home(db)
+  for terms in shown.value {
+    handed_in = listed_claim(db, sibling, terms)
+    save(edit db, sibling, terms.slot, handed_in.with_acceptance(sibling.id, children))
+  }
+}
+
+// A claim that the sibling may accept. It's one of several, so a refusal has to say which.
+fn listed_claim(db: State, sibling: Viewer, terms: Terms) -> Claim {
+  open_claim(db, sibling, Seen.of(terms), :answer) catch refusal {
+    title = sibling.chore(db, terms.slot.chore_id).details.title
+    which = "{sibling.name_of(db, terms.child)}'s {terms.minutes} min for {title}"
+    why = if refusal.code == "changed_elsewhere" {
+      "That claim has changed since you were shown it."
+    } else {
+      refusal.message
+    }
+
+    fail calls.invalid("Nothing was accepted, because of {which}. {why}")
+  }
+}
+
 // Returns the claim if the caller may do this to it, it's open to answers, and it's as they saw.
 pub fn open_claim(
   db: State,

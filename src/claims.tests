@@ -209,3 +209,68 @@ test "siblings who accept at the same time are both counted, and one of them set
     })
   })
 }
+
+// ## Accept all
+
+type Mishap = withdrawn | challenged | accepted | listed_twice | out_of_time
+
+test "if one claim can't be accepted, none is, and the reason names it" with scenarios {
+  (mishap, why) = each(
+    (Mishap.withdrawn, "That claim has been withdrawn."),
+    (:challenged, "Too late: Bo has challenged this claim, and that stands."),
+    (:accepted, "You've already accepted this claim."),
+    (:listed_twice, "You've already accepted this claim."),
+    (:out_of_time, "Too late: time ran out, so this claim stands."),
+  )
+
+  play(() => {
+    h = home.set_up()
+    trash = h.with_chore("Trash", h.bo)
+    dishes = h.hand_in(h.ann, 100)
+    home.skip_weeks(1)
+    var shown: List<Terms> = [trash.hand_in(h.bo, 10, week: 1).value, dishes.value]
+    match mishap {
+      :withdrawn => h.ann.client.send(Server.claims.withdraw(dishes))
+      :challenged => home.challenge(h.bo, dishes, 30)
+      :accepted => home.accept(h.cy, dishes)
+      :listed_twice => shown.push(dishes.value)
+      :out_of_time => home.skip_weeks(1)
+    }
+
+    before = h.mom.send(Server.board.current())
+    expect h.cy.client.send(Server.claims.accept_all(Seen.of(shown))) fails e
+      and e.message == "Nothing was accepted, because of Ann's 100 min for Dishes. {why}"
+    expect h.mom.send(Server.board.current()) == before
+  })
+}
+
+test "accept all is no way to accept one's own claim, or for a parent to" with scenarios {
+  play(() => {
+    h = home.set_up()
+    accepting =
+      home.accepting_all([h.with_chore("Trash", h.bo).hand_in(h.bo, 10), h.hand_in(h.ann, 100)])
+    expect h.ann.client.send(accepting) fails e
+      and e.message.ends_with("You can't answer your own claim.")
+    expect h.mom.send(accepting) fails e
+      and e.message.ends_with("Only a brother or sister can answer a claim.")
+    expect added(founder("Pat"), "Zed").client.send(accepting) fails e and e.kind is :not_found
+    expect h.mom.send(Server.board.current()).pending.all(it => it.line.accepted_by.is_empty())
+  })
+}
+
+test "accept all and a withdrawal at the same time don't both go through" with scenarios {
+  play(() => {
+    h = home.set_up()
+    (dishes, pets) = (h.hand_in(h.ann, 100), h.with_chore("Pets", h.ann).hand_in(h.ann, 20))
+    simulate(only: [], () => {
+      (accepted, withdrawn) = tasks.all(
+        () => h.cy.client.post_call(home.accepting_all([dishes, pets])).status(),
+        () => h.ann.client.post_call(Server.claims.withdraw(pets)).status(),
+      )
+
+      expect accepted < 500 and withdrawn < 500 and (accepted == 200) != (withdrawn == 200)
+      expect h.mom.send(Server.board.current()).pending.map(it => it.line.accepted_by.size)
+        == if accepted == 200 { [1, 1] } else { [0] }
+    })
+  })
+}

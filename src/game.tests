@@ -41,6 +41,7 @@ type Move =
   | contest(Chore, minutes: Figure)
   | answer(pick: u8, Answer)
   | accept_alone(pick: u8)
+  | accept_all(is_careless: Bool)
   | pass_on(pick: u8)
   | withdraw(pick: u8)
   | give(Chore, Child)
@@ -77,7 +78,7 @@ fn is_allowed(reply: Reply) -> Bool {
 // ## Moves
 
 // Every child tries it in turn, from `first`, so that most moves are made by someone. Only `first`
-// tries an `accept_alone`, which often leaves a sibling still to answer.
+// tries an `accept_alone` or an `accept_all`, which often leaves a sibling still to answer.
 fn Game.make(edit self, first: Child, move: Move) {
   children = [0, 1, 2].map(turn => (first + turn) % child_count)
   match move {
@@ -92,6 +93,7 @@ fn Game.make(edit self, first: Child, move: Move) {
     }
     :answer(pick, answer) => for child in children { @answer(child, pick, answer) }
     :accept_alone(pick) => @answer(first, pick, :accept)
+    :accept_all(is_careless) => @accept_all(first, is_careless)
     :pass_on(pick) => @make(first, :answer(pick, :pass_on))
     :withdraw(pick) => @answer(none, pick, :withdraw)
     :give(job, child) => {
@@ -140,6 +142,23 @@ fn Game.answer(edit self, child: Int?, pick: u8, answer: Answer) {
     (some(it), :take_lower) => @model.decide(it, job, week, false)
     (some(it), :pass_on) => @model.decide(it, job, week, true)
   }
+}
+
+// A careless child sends every claim that isn't settled, and not just those that they're offered.
+fn Game.accept_all(edit self, child: Int, is_careless: Bool) {
+  if @model.has_left[child] { return }
+  pending = @clients[child].send(Server.board.current()).pending
+  var shown = List<claims.Terms>(), listed = List<(Int, Int)>()
+  for at, (week, job) in @model.unsettled() {
+    expect pending[at].may_answer == @model.still_to_answer(job, week).has(child)
+    if is_careless or pending[at].may_answer {
+      shown.push(pending[at].terms)
+      listed.push((week, job))
+    }
+  }
+
+  expect is_allowed(@clients[child].post_call(Server.claims.accept_all(Seen.of(shown))))
+    == @model.accept_all(child, listed)
 }
 
 fn send_answer(client: TestClient, pending: Pending, answer: Answer) -> Reply {

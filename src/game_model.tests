@@ -121,6 +121,13 @@ pub fn Model.answer(edit self, child: Int, job: Int, week: Int, figure: Int?) ->
   true
 }
 
+// `listed` has each claim's week and chore.
+pub fn Model.accept_all(edit self, child: Int, listed: [(Int, Int)]) -> Bool {
+  if not listed.all(((week, job)) => @still_to_answer(job, week).has(child)) { return false }
+  for (week, job) in listed { _ = @answer(child, job, week, none) }
+  true
+}
+
 // When the deal would begin, if the claim for that week has been challenged.
 pub fn Model.deal_start(self, job: Int, week: Int) -> Int? {
   it = @jobs[job]

@@ -108,6 +108,10 @@ pub fn accept(sibling: Member, seen: Seen<Terms>) {
   _ = sibling.client.send(Server.claims.accept(seen))
 }
 
+pub fn accepting_all(listed: [Seen<Terms>]) -> calls.ExportCall<()> {
+  Server.claims.accept_all(Seen.of(listed.map(seen => seen.value)))
+}
+
 pub fn described(title: Str = "Dishes", note: Str = "") -> Seen<Description> {
   Seen.of(Description { title, note })
 }

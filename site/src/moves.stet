@@ -1,9 +1,14 @@
 // The cards on the first screen, with the viewer's own moves first.
+import calls { Seen }
 import widgets/dialog
+import widgets/toasts
 import ../../src/board { Board, Pending }
+import ../../src/claims
 import ./challenge_form { ChallengeForm }
 import ./claim_card { ClaimCard }
 import ./due_card { DueCard }
+import ./question { ListQuestion }
+import ./words
 
 pub fn is_mine(pending: Pending) -> Bool {
   pending.may_answer or pending.contest?.may_decide == true
@@ -11,22 +16,49 @@ pub fn is_mine(pending: Pending) -> Bool {
 
 pub view Moves(board: Board) {
   live contests_first = board.pending.sorted_by(pending => pending.contest is none)
+  live to_answer = board.pending.filter(pending => pending.may_answer)
 
   // The dialog is drawn here and not in the claim's card, which goes if another sibling answers
   // first. This way it stays open, and the server says who got there first.
   var challenging: Pending? = none
 
+  // This is a copy, so that nothing joins the list or changes in it while they're reading it.
+  var accepting: List<Pending> = []
+
+  action accept_all() {
+    skip if running
+
+    shown = @accepting.map(pending => pending.terms)
+    @accepting = []
+    await Server.claims.accept_all(Seen.of(shown))
+    toasts.show("You've accepted {shown.size} claims.", kind: :success)
+  }
+
   if board.pending.any(is_mine) {
-    <Group id="moves" title="Your move">
-      for pending in @contests_first if is_mine(pending) {
-        <ClaimCard
-          pending={pending}
-          at_home={board.children}
-          this_week={board.this_week}
-          on.challenge={@challenging = pending}
-        />
-      }
-    </Group>
+    <section class="group" id="moves">
+      <div class="row">
+        <h2>"Your move"</h2>
+        if @to_answer.size >= 2 {
+          <button
+            class="small end"
+            disabled={accept_all.running}
+            on.click={@accepting = @to_answer}
+          >
+            "Accept all"
+          </button>
+        }
+      </div>
+      <ul class="tiles">
+        for pending in @contests_first if is_mine(pending) {
+          <ClaimCard
+            pending={pending}
+            at_home={board.children}
+            this_week={board.this_week}
+            on.challenge={@challenging = pending}
+          />
+        }
+      </ul>
+    </section>
   }
   if not board.due.is_empty() {
     <Group id="due" title="Claim your minutes">
@@ -48,6 +80,21 @@ pub view Moves(board: Board) {
       />
     </dialog.Dialog>
   }
+  if not @accepting.is_empty() {
+    <ListQuestion
+      title="Accept these {@accepting.size} claims?"
+      detail="You won't be able to challenge them afterward."
+      lines={@accepting.map(pending => describe(pending, board))}
+      accept="Accept them"
+      on.accept={accept_all()}
+      on.cancel={@accepting = []}
+    />
+  }
+}
+
+fn describe(pending: Pending, shown: Board) -> Text {
+  week = words.week_name(pending.slot.week, shown.this_week)
+  "{pending.line.child.name}, {pending.line.title}, {week}: {pending.terms.minutes} min"
 }
 
 view Group(title: Str, children: view(), ...section) {
