@@ -67,6 +67,14 @@ def fill(mom):
     return ids, child
 
 
+def accept_everything(login):
+    sibling = Client()
+    sibling.call("account/sign_in", login=login, password=PASSWORD)
+    first, *rest = [pending["terms"] for pending in sibling.call("board/current")["pending"]]
+    timed(sibling, "claims/accept", seen=first)
+    timed(sibling, "claims/accept_all", shown=rest)
+
+
 def challenge_everything():
     rival = Client()
     rival.call("account/sign_in", login="child1", password=PASSWORD)
@@ -90,6 +98,11 @@ server = subprocess.Popen([os.environ["PROGRAM"]], stdout=subprocess.DEVNULL, st
 try:
     mom = start_family()
     ids, owner = fill(mom)
+    for name, arguments in QUERIES.items():
+        timed(mom, name, **arguments)
+
+    for n in range(3, 6):
+        accept_everything(f"child{n}")
     for name, arguments in QUERIES.items():
         timed(mom, name, **arguments)
 
