@@ -56,11 +56,9 @@ export mutation withdraw(edit db: State, edit tx: Tx, seen: Seen<Terms>) {
 
 // Returns whether that has settled the claim, which an out-of-date screen couldn't tell.
 export mutation accept(edit db: State, edit tx: Tx, seen: Seen<Terms>) -> Bool {
+  claim if succeeds { has_accepted(db, old tx.user_id, seen.value) }
   claim if succeeds {
-    saved_claim(db, old tx.user_id, seen.value.slot) is some(saved)
-      and saved.accepted_by.has(old tx.user_id)
-      and saved.minutes == seen.value.minutes
-      and result == (saved.stage is :accepted(_))
+    result == (saved_claim(db, old tx.user_id, seen.value.slot)?.stage is some(:accepted(_)))
   }
 
   sibling = access.actor(db, tx)
@@ -70,15 +68,34 @@ export mutation accept(edit db: State, edit tx: Tx, seen: Seen<Terms>) -> Bool {
   accepted.stage is :accepted(_)
 }
 
-// Accepts all of these claims and no others, or else none, since a mutation that fails saves
-// nothing.
+// Accepts all of these claims, or else none, since a mutation that fails saves nothing.
 export mutation accept_all(edit db: State, edit tx: Tx, shown: Seen<List<Terms>>) {
+  claim if succeeds {
+    every terms in shown.value { has_accepted(db, old tx.user_id, terms) }
+  }
+
+  // This changes many rows, so the proofs of the rules only see what it says here.
+  claim if succeeds {
+    only_accepts(old db, db, old tx.user_id, old tx.now, shown.value)
+  }
+
   sibling = access.actor(db, tx)
   children = sibling.children_at_home(db)
-  for terms in shown.value {
-    handed_in = listed_claim(db, sibling, terms)
-    save(edit db, sibling, terms.slot, handed_in.with_acceptance(sibling.id, children))
+  for done, terms in shown.value {
+    invariant every earlier in shown.value[..done] { has_accepted(db, sibling.id, earlier) }
+    invariant only_accepts(old db, db, sibling.id, tx.now, shown.value)
+
+    spec before = db
+    accept_listed(edit db, sibling, children, terms)
+    proof accepts_one_more(old db, before, db, sibling, tx.now, children, terms, shown.value)
   }
+}
+
+fn accept_listed(edit db: State, sibling: Viewer, children: [Text], terms: Terms) {
+  claim if succeeds { is_one_acceptance(old db, db, sibling, children, terms) }
+
+  handed_in = listed_claim(db, sibling, terms)
+  save(edit db, sibling, terms.slot, handed_in.with_acceptance(sibling.id, children))
 }
 
 // A claim that the sibling may accept. It's one of several, so a refusal has to say which.
@@ -130,4 +147,11 @@ pub spec fn saved_claim(db: State, user: Str, slot: Slot) -> Claim? {
   family = try db.people.row(user)?.owner
   saved = db.entries.row((family, slot.week, slot.chore_id))?.read(private_rows.read_as(family))
   if saved is some(:claimed(handed_in)) { handed_in } else { none }
+}
+
+// The user is among those who have accepted that claim, and it's for the figure that they saw.
+spec fn has_accepted(db: State, user: Text, terms: Terms) -> Bool {
+  saved_claim(db, user, terms.slot) is some(saved)
+    and saved.accepted_by.has(user)
+    and saved.minutes == terms.minutes
 }

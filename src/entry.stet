@@ -73,6 +73,27 @@ pub fn Entry.as_of(take self, week: Week, this_week: Week) -> Entry {
   self
 }
 
+// Silence can't cost a child their minutes. With no challenge, they have their whole figure in
+// every week from the second after they handed it in.
+pub proof fn silence_pays(handed_in: Claim, week: Week, this_week: Week) {
+  require handed_in.stage is :open | :accepted(_)
+  require if handed_in.made_in is some(made_in) {
+    this_week >= made_in + 2
+  } else {
+    this_week >= week + 3
+  }
+
+  claim Entry.claimed(handed_in).as_of(week, this_week).earned() == handed_in.minutes
+}
+
+// Nor does the clock ever take back or change minutes that have been earned.
+pub proof fn earnings_last(saved: Entry, week: Week, this_week: Week, later: Week) {
+  require later >= this_week
+  claim if saved.as_of(week, this_week).earned() is some(minutes) {
+    saved.as_of(week, later).earned() == minutes
+  }
+}
+
 // The child whom it pays.
 pub fn Entry.child(self) -> Text {
   // The standings and their claims both call this, so only these would notice a mistake in it.

@@ -30,6 +30,8 @@ pub view Moves(board: Board) {
 
     shown = @accepting.map(pending => pending.terms)
     @accepting = []
+
+    // allow(unchecked-edit): no refresh changes the copy that they read.
     await Server.claims.accept_all(Seen.of(shown))
     toasts.show("You've accepted {shown.size} claims.", kind: :success)
   }

@@ -1,4 +1,4 @@
-// Why handing in a claim keeps the rule about choosing first. None of this is compiled.
+// Why handing in a claim, and accepting several, keep the rules. None of this is compiled.
 part of claims
 
 import ../../share/weeks { Week }
@@ -32,4 +32,102 @@ proof fn claiming_keeps_rule(
   require after.entries.differs_only_at(before.entries, child.key_of(slot))
   require identical(after.entries.row(child.key_of(slot)), some(child.row_for(handed_in)))
   claim keeps_choosing_rule(before, after, time)
+}
+
+spec fn claim_at(db: State, key: state.EntryKey) -> Claim? {
+  saved = db.entries.row(key)?.read(private_rows.read_as(key.0))
+  if saved is some(:claimed(handed_in)) { handed_in } else { none }
+}
+
+// The user was free to accept the claim at `key`, and that's all that has happened to it.
+spec fn is_acceptance(
+  before: State,
+  after: State,
+  user: Text,
+  time: Moment,
+  key: state.EntryKey,
+) -> Bool {
+  reader = private_rows.read_as(key.0)
+  earlier = claim_at(before, key) else return false
+  later = claim_at(after, key) else return false
+  person = before.people.row(user)?.read(reader) else return false
+  family = before.families.row(key.0)?.read(reader) else return false
+  is_settled = every id: Text {
+    if before.people.row(id)?.read(reader) is some(other)
+        and other.role is :child
+        and not other.has_left {
+      id == earlier.child or later.accepted_by.has(id)
+    }
+  }
+
+  person.role is :child
+    and not person.has_left
+    and earlier.child != user
+    and earlier.stage is :open
+    and family.week_at(time) <= (earlier.made_in else (key.1 + 1)) + 1
+    and not earlier.accepted_by.has(user)
+    and later == Claim { ..earlier, stage: later.stage, accepted_by: later.accepted_by }
+    and later.accepted_by == earlier.accepted_by + [user]
+    and if is_settled { later.stage == :accepted(user) } else { later.stage is :open }
+}
+
+// Nothing has changed, except that the user has accepted claims that are `listed`.
+spec fn only_accepts(
+  before: State,
+  after: State,
+  user: Text,
+  time: Moment,
+  listed: [Terms],
+) -> Bool {
+  identical(after, State { ..before, entries: after.entries }) and every key: state.EntryKey {
+    identical(after.entries.row(key), before.entries.row(key))
+      or (is_acceptance(before, after, user, time, key)
+        and any terms in listed { terms.slot.week == key.1 and terms.slot.chore_id == key.2 })
+  }
+}
+
+// What `accept_listed` does.
+spec fn is_one_acceptance(
+  before: State,
+  after: State,
+  sibling: Viewer,
+  children: [Text],
+  terms: Terms,
+) -> Bool {
+  key = sibling.key_of(terms.slot)
+  earlier = claim_at(before, key) else return false
+  later = claim_at(after, key) else return false
+  is_settled = every id in children { id == earlier.child or later.accepted_by.has(id) }
+  identical(after, State { ..before, entries: after.entries })
+    and after.entries.differs_only_at(before.entries, key)
+    and sibling.person.role is :child
+    and earlier.child != sibling.id
+    and earlier.stage is :open
+    and sibling.this_week <= (earlier.made_in else (key.1 + 1)) + 1
+    and not earlier.accepted_by.has(sibling.id)
+    and earlier.minutes == terms.minutes
+    and later == Claim { ..earlier, stage: later.stage, accepted_by: later.accepted_by }
+    and later.accepted_by == earlier.accepted_by + [sibling.id]
+    and if is_settled { later.stage == :accepted(sibling.id) } else { later.stage is :open }
+}
+
+proof fn accepts_one_more(
+  start: State,
+  before: State,
+  after: State,
+  sibling: Viewer,
+  time: Moment,
+  children: [Text],
+  terms: Terms,
+  listed: [Terms],
+) {
+  require sibling.is_from(start, sibling.id, time) and sibling.lists_children(start, children)
+  require only_accepts(start, before, sibling.id, time, listed) and listed.has(terms)
+  require is_one_acceptance(before, after, sibling, children, terms)
+  claim only_accepts(start, after, sibling.id, time, listed)
+
+  // It can't have been accepted earlier in the list, since the sibling wasn't among its acceptors.
+  key = sibling.key_of(terms.slot)
+  prove identical(before.entries.row(key), start.entries.row(key))
+  prove is_acceptance(start, after, sibling.id, time, key)
 }
