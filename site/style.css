@@ -58,9 +58,10 @@ button.dare:hover { background: color-mix(in oklab, var(--dare) 88%, black) }
 
 .figure { font-family: var(--font-heading); font-size: 1.6rem; font-weight: 800; line-height: 1; white-space: nowrap }
 .figure small { display: inline; color: var(--muted-foreground); font-size: 0.8rem; font-weight: 600 }
-.group > h2, .group > .row > h2 { margin: 0 }
+.group > h2, .group > .row, .group > .row > h2 { margin: 0 }
 .group { display: grid; gap: 0.75rem; align-content: start }
 
+dialog.question { width: 36rem }
 dialog.roomy { width: 40rem }
 .field-pair { display: grid; grid-template-columns: repeat(auto-fit, minmax(12rem, 1fr)); gap: 1rem; align-items: start }
 

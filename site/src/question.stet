@@ -10,7 +10,7 @@ pub view ListQuestion(
   detail: Str = "",
   is_destructive: Bool = false,
 ) {
-  <dialog.AlertDialog aria-label={title} on.close={on.cancel()}>
+  <dialog.AlertDialog aria-label={title} class="question" on.close={on.cancel()}>
     <div class="stack">
       <h2>{title}</h2>
       if not detail.is_empty() { <p class="muted">{detail}</p> }
