@@ -175,6 +175,18 @@ test "an acceptance outlasts a move, and is in the history when time runs out"
   })
 }
 
+test "how it works gives the rules about answers" with scenarios, test_tabs {
+  play(() => {
+    tab = home.set_up().ann.client.open_tab("/help")
+    expect tab.has_text(
+      css(".steps"),
+      "It counts once they've all accepted, or if nobody challenges",
+    )
+    expect tab.is_visible("A claim is settled once all of them who live at home have accepted it.")
+    expect tab.has_text(css("main"), "Its last day is the Sunday of the week after you hand it in.")
+  })
+}
+
 // Ann's claims for the week of March 1, with none of the fields that have been added since.
 fn older_data() -> State {
   var db = State {}

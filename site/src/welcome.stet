@@ -22,7 +22,7 @@ pub view HowItWorks() {
     </li>
     <li>
       <strong>"Accept it, or beat it"</strong>
-      "A brother or sister accepts your claim, or challenges it by offering to do the chore for less."
+      "Each brother or sister accepts your claim, or challenges it by offering to do the chore for less. It counts once they've all accepted, or if nobody challenges by the end of the next week."
     </li>
     <li>
       <strong>"Take less, or hand it over"</strong>
