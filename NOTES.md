@@ -73,6 +73,8 @@ Claims and challenges:
 - A child who has two or more claims to answer is offered "Accept all". It lists each child, chore,
   week and figure, and accepts exactly those. If any has changed or can no longer be accepted, it
   accepts none, and says which one and why.
+- A claim has changed, for an acceptance, if its child, figure or note has, or its chore's weeks in a
+  deal. So one that's withdrawn and handed in again just as it was can be accepted from an older screen.
 - A challenged claim shows its owner's last day to choose, and the history says if time ran out. A
   challenge that was saved without its week counts as made in its claim's week.
 - A waiting challenge doesn't hold up claims that were already handed in, or a sibling who has the
