@@ -14,7 +14,9 @@ view HelpScreen() at "/help" in Shell {
         <li>"Each of them answers once, for good. If you've accepted, you can't challenge."</li>
         <li>"A claim is settled once all of them who live at home have accepted it."</li>
         <li>"Until then, any of the rest can challenge it. Only the first challenge stands."</li>
-        <li>"Its last day is the Sunday of the week after you hand it in. With no challenge by then, it stands."</li>
+        <li>
+          "Its last day is the Sunday of the week after you hand it in. With no challenge by then, it stands."
+        </li>
         <li>"Once anyone has answered your claim, it can't be withdrawn."</li>
         <li>"Several to answer? “Accept all” lists them, and accepts just those."</li>
         <li>"Minutes only count once their claim is settled."</li>
