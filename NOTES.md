@@ -1,10 +1,15 @@
 # Notes
 
 ## Open questions
-There are none.
+- Should a cover go through if its week ends while the form is open? A cover is for the dates that
+  the form showed, but a week that's over never changes hands. We keep the older rule, so "this week",
+  chosen on Sunday and confirmed on Monday, is refused with the reason.
+- Should a child who's only covering be able to pass the chore on? Their claim is settled like any
+  other, so they can. The challenger then keeps the chore, and it doesn't go back to its usual owner.
 
 ## Rules that must always hold
 A *deal* is a chore that has been passed to its challenger, at their figure, for the agreed weeks.
+A *cover* is one week of a chore that a parent has given to another child.
 A chore's week is *free* if it has no claim and no deal.
 A claim's *siblings* are the other children who now live at home, even those who came after it did.
 
@@ -15,6 +20,8 @@ Who may see and do what:
 - Nobody's family or role ever changes.
 - Only children have chores, and only they claim, accept and challenge.
 - A week that's over, claimed or part of a deal never changes hands.
+- A cover changes who has that chore in that one week, and in no other.
+- Only a parent arranges a cover, and only within their own family.
 - No parent's change costs a child an unclaimed week unless the parent was told first.
 - Only the clock changes which week it is. So a time zone is refused while it's in another week.
 - Someone who has moved out changes nothing, and isn't given a chore.
@@ -92,6 +99,15 @@ Claims and challenges:
   that's still to come keeps its weeks, and they get the chore back after it.
 - If that would take this week from a child who hasn't claimed it, the parent is told whose week it
   is. They choose "From next week", which is the first free week after this one, or "From this week".
+- A parent can have another child who lives at home cover this week or next, for a chore that's in use.
+  They're first told whose week it is. The chore then goes back to whoever would have had it.
+- A week that has a claim or a deal can't be covered, and the form says why.
+- A cover is for the dates and the child that the form showed. If the week has gone to someone else
+  since, it's refused. After a refusal, the form shows the weeks as they now are.
+- A parent changes or undoes a cover by covering that week again. An edit that keeps the chore's owner
+  leaves it alone.
+- A covered week is still free, so a later handover or deal takes it like any other. The child who
+  covers it has a chore, which counts when they're moved out or it's brought back from retirement.
 - If retiring a chore or moving a child out would stop a claim for this week or last, the parent is
   asked first, and is shown each child, chore and week on a line of its own.
 - Cancelling changes nothing, and there's no such question where nothing would be lost. If another
