@@ -56,7 +56,7 @@ test "no request breaks a rule or gets a 500" (seed: request_search.Seed) with s
 
 // What a child may use is listed after `except`, so that a route that's added later is refused too.
 const only_for_parents = """
-  /_calls/people/* /_calls/chores/* /_calls/leaving/*
+  /_calls/people/* /_calls/chores/* /_calls/covers/* /_calls/leaving/*
   except /_calls/people/overview /_calls/chores/list
   """
 
@@ -77,6 +77,7 @@ fn set_up_family(name: Str) -> Customer {
     h.with_chore("{name}Beds", h.ann).hand_in(h.ann, 15),
     h.with_chore("{name}Lawn", h.ann).hand_in(h.ann, 25),
   ]))
+  h.mom.send(h.with_chore("{name}Bins", h.ann).covering(h.ann, h.bo))
   car = h.with_chore("{name}Car", h.ann)
   car.change_dishes(it => it.ceiling = 60)
   car.retire()

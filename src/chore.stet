@@ -141,6 +141,17 @@ spec fn Chore.owner_after(self, turn: Turn, taken: [Week], week: Week) -> Text? 
   }
 }
 
+// Gives the chore to a child for just the week of their turn. The newest turn outranks the others,
+// so any handovers that were set for later weeks are added again after it.
+pub fn Chore.cover(edit self, turn: Turn) {
+  was = copy self
+  @turns.push(turn)
+  for week in turn.from + 1..=max(turn.from + 1, was.last_turn().from) {
+    child = was.owner_in(week) else panic("a chore is only covered once it's been set up")
+    if @last_turn().child != child { @turns.push(Turn { child, from: week }) }
+  }
+}
+
 test "a chore belongs to the newest turn that has begun" {
   details = Details { title: "Dishes", kind: :dishes, note: "", ceiling: 90, deal_length: 4 }
   turns: List<Turn> = [
@@ -170,4 +181,20 @@ test "a handover goes round the weeks that are taken" {
   dishes.hand_over(Turn { child: "cy", from: 1 }, [2, 3, 5])
   expect [0, 1, 2, 3, 4, 5, 6, 99].map(week => dishes.owner_in(week) else "")
     == ["ann", "cy", "bo", "bo", "cy", "bo", "cy", "cy"]
+}
+
+test "a cover takes one week, and later handovers still happen" {
+  details = Details { title: "Dishes", kind: :dishes, note: "", ceiling: 90, deal_length: 2 }
+  var dishes = Chore {
+    details,
+    turns: [
+      Turn { child: "ann", from: 0 },
+      Turn { child: "bo", from: 3 },
+      Turn { child: "di", from: 5 },
+    ],
+  }
+
+  dishes.cover(Turn { child: "cy", from: 1 })
+  expect [0, 1, 2, 3, 4, 5, 99].map(week => dishes.owner_in(week) else "")
+    == ["ann", "cy", "ann", "bo", "bo", "di", "di"]
 }

@@ -271,7 +271,7 @@ pub fn give(edit db: State, viewer: Viewer, id: Str, turn: Turn) {
   save(edit db, viewer, id, saved)
 }
 
-fn save(edit db: State, viewer: Viewer, id: Str, take changed: Chore) {
+pub fn save(edit db: State, viewer: Viewer, id: Str, take changed: Chore) {
   claim identical(db, State { ..old db, chores: db.chores })
   claim db.chores.differs_only_at((old db).chores, (viewer.family_id(), id))
   claim identical(saved_chore(db, viewer.family_id(), id), some(old changed))

@@ -9,11 +9,13 @@ import ./chore { Description, Minutes, Title }
 import ./chores { ListedChore, Setup }
 import ./claims { Terms }
 import ./challenges
+import ./covers
 import ./deals { Offer }
 import ./entry { Slot }
 import ./household { ZoneName }
 import ./people { Member, Settings, added }
 import ./standings { Period }
+import ./unclaimed { Unclaimed }
 
 // Mom has three children, and Ann does the dishes. Their ceiling is 120 minutes, and a deal on them
 // lasts 3 weeks.
@@ -49,10 +51,21 @@ pub fn Home.change_dishes(self, change: fn(edit Setup)) {
   _ = @mom.send(Server.chores.update(@dishes, told, Edit.of(listed.setup, setup)))
 }
 
+pub fn Home.give_from_next_week(self, parent: TestClient, child: Member) {
+  setup = @listed().setup
+  giving = Edit.of(setup, Setup { ..setup, owner_id: child.id })
+  _ = parent.send(Server.chores.update(@dishes, [], giving, start: :next_week))
+}
+
 // Has Mom retire the dishes, whatever she's told that would cost.
 pub fn Home.retire(self) {
   told = @mom.send(Server.chores.cost_of_retiring(@dishes)).map(loss => loss.week)
   @mom.send(Server.chores.retire(@dishes, told: told))
+}
+
+// The call from a form that showed the dishes as `owner`'s in that week.
+pub fn Home.covering(self, owner: Member, by: Member, week: Int = 0) -> calls.ExportCall<()> {
+  Server.covers.arrange(Unclaimed { slot: @slot(week: week), child: owner.id }, by.id)
 }
 
 // Has Mom change the family's time zone.
@@ -88,6 +101,11 @@ pub fn Home.hand_in(self, child: Member, minutes: Minutes, week: Int = 0) -> See
 pub fn Home.owners(self) -> List<Text> {
   listed = @listed()
   [listed.owner.name] + listed.handovers.map(it => "{it.to.name} from {it.week - first_week()}")
+}
+
+// The weeks that a child's board offers them, counting from the scene's first.
+pub fn offered(child: Member) -> List<Int> {
+  child.client.send(Server.board.current()).due.map(due => due.slot.week - first_week())
 }
 
 // Ann's minutes in that period, and those that aren't settled.

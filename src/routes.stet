@@ -7,6 +7,7 @@ import ./board
 import ./challenges
 import ./chores
 import ./claims
+import ./covers
 import ./deals
 import ./history
 import ./leaving
@@ -30,6 +31,7 @@ pub fn add(edit router: backend.Router) {
   challenges.add_routes(edit router)
   chores.add_routes(edit router)
   claims.add_routes(edit router)
+  covers.add_routes(edit router)
   deals.add_routes(edit router)
   history.add_routes(edit router)
   leaving.add_routes(edit router)

@@ -4,15 +4,9 @@ import server/scenarios
 import ./board
 import ./chores
 import ./claims
-import ./home
+import ./home { offered }
 import ./leaving
 import ./main { play }
-import ./people { Member }
-
-// The weeks that a child's board offers them, counting from the scene's first.
-fn offered(child: Member) -> List<Int> {
-  child.client.send(Server.board.current()).due.map(due => due.slot.week - home.first_week())
-}
 
 fn give_to_bo(tab: BrowserTab) {
   tab.click("Edit Dishes")
