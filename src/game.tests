@@ -8,6 +8,7 @@ import ./board { Pending }
 import ./challenges
 import ./chores { Setup }
 import ./claims
+import ./covers
 import ./deals
 import ./game_model { Job, Model, Row, child_count }
 import ./home { Home, first_week }
@@ -15,12 +16,15 @@ import ./leaving
 import ./main { play }
 import ./standings { Period }
 import ./chore
-import ./unclaimed { Loss }
+import ./unclaimed { Loss, Unclaimed }
 
 type Child = Int where 0 <= it < child_count
 type Chore = Int where 0 <= it <= 1
 type Figure = Int where 1 <= it <= 6
 type Length = Int where 1 <= it <= 3
+
+// Weeks from now, with one too few and one too many for a cover.
+type Ahead = Int where -1 <= it <= 2
 
 type Answer = accept | challenge(minutes: Figure) | take_lower | pass_on | withdraw
 
@@ -35,7 +39,7 @@ type ParentMove =
 
 // `pick` chooses one of the claims that aren't settled, counting back from the newest. A `contest`
 // is a claim and then a challenge to it, so that games have plenty of deals. For the same reason,
-// Mom's `give` and `withdraw` are listed here, where they're drawn more often.
+// Mom's `give`, `cover` and `withdraw` are listed here, where they're drawn more often.
 type Move =
   | hand_in(Chore, is_late: Bool, minutes: Figure)
   | contest(Chore, minutes: Figure)
@@ -45,6 +49,7 @@ type Move =
   | pass_on(pick: u8)
   | withdraw(pick: u8)
   | give(Chore, Child)
+  | cover(Chore, Child, ahead: Ahead)
   | by_parent(ParentMove)
   | next_week
 
@@ -103,6 +108,7 @@ fn Game.make(edit self, first: Child, move: Move) {
         == @model.give(job, child, false)
       @compare_losses(before, losses)
     }
+    :cover(job, child, ahead) => @cover(job, @model.week + ahead, child)
     :by_parent(parent_move) => @move_as_parent(parent_move)
     :next_week => {
       home.skip_weeks(1)
@@ -173,6 +179,13 @@ fn send_answer(client: TestClient, pending: Pending, answer: Answer) -> Reply {
     :pass_on => client.post_call(Server.deals.pass_on(Seen.of(offer)))
     :withdraw => client.post_call(Server.claims.withdraw(seen))
   }
+}
+
+fn Game.cover(edit self, job: Int, week: Int, child: Int) {
+  owner = @model.jobs[job].owners[max(0, week)]
+  told = Unclaimed { slot: @homes[job].slot(week: week), child: @ids[owner] }
+  expect is_allowed(@mom.post_call(Server.covers.arrange(told, @ids[child])))
+    == @model.cover(job, week, child)
 }
 
 fn Game.move_as_parent(edit self, move: ParentMove) {
@@ -309,6 +322,7 @@ type Opening =
   | stood
   | half_accepted
   | long_ago
+  | covered
 
 fn moves_of(opening: Opening) -> List<Move> {
   match opening {
@@ -345,6 +359,9 @@ fn moves_of(opening: Opening) -> List<Move> {
 
     // The first minutes are about to drop out of the longest period.
     :long_ago => [Move.contest(0, 2), :pass_on(0), :contest(1, 3)] + List.filled(11, Move.next_week)
+
+    // Bo and Cy each cover a week of Ann's, and Bo's claim for his has been challenged.
+    :covered => [:cover(0, 1, 0), :cover(0, 2, 1), :contest(0, 2)]
   }
 }
 
@@ -398,6 +415,7 @@ test "the two agree on each move that changes hands, straight after each opening
   move = each(
     Move.pass_on(0),
     :give(0, Child(each(0..child_count))),
+    :cover(0, 2, Ahead(each(0, 1))),
     :by_parent(:move_out(Child(each(0..child_count)))),
     :by_parent(:retire(0)),
     :by_parent(:describe(0, true)),

@@ -172,6 +172,14 @@ pub fn Model.give(edit self, job: Int, child: Int, is_from_next_week: Bool) -> B
   true
 }
 
+pub fn Model.cover(edit self, job: Int, week: Int, child: Int) -> Bool {
+  edit it = @jobs[job]
+  if it.is_retired or (week != @week and week != @week + 1) { return false }
+  if it.cells[week] is not :free or it.owners[week] == child or @has_left[child] { return false }
+  it.owners[week] = child
+  true
+}
+
 pub fn Model.may_describe(self, job: Int) -> Bool {
   not @jobs[job].cells.any(cell => cell is :challenged(_, _))
     and not @jobs[job].cells[@week..].any(cell => cell is :booked(_))
