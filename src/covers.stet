@@ -1,12 +1,46 @@
 // Having another child do a chore for one week, after which it goes back by itself.
 import calls
-import server/backend { Tx }
+import server/backend { Now, Tx, User }
+import ../share/weeks { Week }
 import ./access { Viewer }
 import ./chore { Chore, Turn }
 import ./chores
 import ./entry { Slot }
+import ./people { Face }
 import ./state { State }
-import ./unclaimed { Unclaimed }
+import ./unclaimed { Loss, Unclaimed }
+
+// `loss` says whose week it is, and `refusal` why it can't be covered, if it can't.
+pub data WeekChoice { key week: Week, loss: Loss, refusal: Text? }
+
+pub data Choices {
+  chore_id: Text,
+  title: Text,
+  this_week: Week,
+  weeks: List<WeekChoice>,
+  children: List<Face>,
+}
+
+export query choices(user: User, db: State, now: Now, id: Text) -> Choices {
+  parent = access.viewer(db, user, now)
+  parent.check_is_parent()
+  saved = parent.chore(db, id)
+  var offered = List<WeekChoice>()
+  for week in parent.this_week..=parent.this_week + 1 {
+    slot = Slot { chore_id: id, week }
+    child = saved.owner_in(week) else continue
+    loss = unclaimed.as_loss(db, parent, Unclaimed { slot, child })
+    offered.push(WeekChoice { week, loss, refusal: refusal(db, parent, saved, slot) })
+  }
+
+  Choices {
+    chore_id: id,
+    title: saved.details.title,
+    this_week: parent.this_week,
+    weeks: offered,
+    children: people.children(db, parent),
+  }
+}
 
 // `told` is the week that the form showed, and the child who the parent was told would lose it.
 export mutation arrange(edit db: State, edit tx: Tx, told: Unclaimed, child_id: Text) {

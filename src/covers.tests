@@ -1,4 +1,5 @@
 import tasks
+import test_tabs { BrowserTab, css, wait }
 import server/scenarios
 import ./account { founder }
 import ./challenges
@@ -155,5 +156,194 @@ test "of a claim and two covers at the same time, just one gets the week" with s
           [if by_bo == 200 { "Bo" } else { "Cy" }, "Ann from 1"]
         }
     })
+  })
+}
+
+// ## The form
+
+const next_week = "Next week, Mar 8 – Mar 14"
+
+fn choose(tab: BrowserTab, week: Str, child: Str) {
+  tab.click("Cover a week of Dishes")
+  tab.click(week)
+  tab.type("Who covers it", child)
+}
+
+// Who the card says has the chore, and then its moves.
+fn card(tab: BrowserTab) -> List<Text> {
+  tab.texts(css(".tile .name")) + tab.texts(css(".tile .handover"))
+}
+
+fn notice(tab: BrowserTab) -> Text { tab.texts(css("dialog .alert")).join("|") }
+
+test "a parent is told whose week it is, and the child who covers it earns the minutes"
+    with scenarios, test_tabs {
+  play(() => {
+    h = on_wednesday()
+    tab = h.mom.open_tab("/chores")
+    for answer in ["Cancel", "Confirm"] {
+      expect card(tab) == ["Ann"] and offered(h.ann) == [0]
+      choose(tab, "This week, Mar 1 – Mar 7", "Bo")
+      expect notice(tab)
+        == "That week is Ann's. Ann won't be able to claim Dishes for the week of Mar 1."
+      tab.click(answer)
+      expect tab.count(css("dialog")) == 0
+    }
+
+    expect card(tab) == ["Bo", "Goes to Ann on Mar 8."]
+    expect h.hand_in(h.ann, 40) fails e and e.message == "That isn't your chore in that week."
+    seen = h.hand_in(h.bo, 40)
+    home.accept(h.cy, seen)
+    expect scores(h) == ["Ann 0", "Bo 0", "Cy 0"]
+    home.accept(h.ann, seen)
+    expect scores(h) == ["Bo 40", "Ann 0", "Cy 0"]
+
+    home.skip_to("2027-03-08T09:00:00Z")
+    expect h.hand_in(h.bo, 40, week: 1) fails e
+      and e.message == "That isn't your chore in that week."
+    _ = h.hand_in(h.ann, 40, week: 1)
+  })
+}
+
+test "the card shows both moves of next week's cover" with scenarios, test_tabs {
+  play(() => {
+    tab = on_wednesday().mom.open_tab("/chores")
+    choose(tab, next_week, "Cy")
+    tab.click("Confirm")
+    expect card(tab) == ["Ann", "Goes to Cy on Mar 8.", "Goes to Ann on Mar 15."]
+  })
+}
+
+test "the form follows whose each week is, and offers the other children"
+    with scenarios, test_tabs {
+  play(() => {
+    h = on_wednesday()
+    h.give_from_next_week(h.mom, h.cy)
+    h.mom.send(h.covering(h.ann, h.bo))
+    tab = h.mom.open_tab("/chores")
+    choose(tab, "This week, Mar 1 – Mar 7", "Cy")
+    expect tab.texts(css("option")) == ["Choose…", "Ann", "Cy"]
+    tab.click(next_week)
+    expect tab.texts(css("option")) == ["Choose…", "Ann", "Bo"] and tab.is_disabled("Confirm")
+    expect notice(tab)
+      == "That week is Cy's. Cy won't be able to claim Dishes for the week of Mar 8."
+    tab.type("Who covers it", "Ann")
+    tab.click("Confirm")
+    expect card(tab) == ["Bo", "Goes to Ann on Mar 8.", "Goes to Cy on Mar 15."]
+  })
+}
+
+// Has Mom choose Bo just before a week ends, and confirm just after, once her page has refreshed.
+fn confirm_after_midnight(h: Home, week: Str) -> BrowserTab {
+  home.skip_to("2027-03-07T23:58:00Z")
+  tab = h.mom.open_tab("/chores")
+  choose(tab, week, "Bo")
+  home.skip_to("2027-03-08T00:01:00Z")
+  _ = home.add_chore(h.mom, "Trash", h.cy)
+  wait(2s)
+  expect tab.is_visible("Trash") and tab.is_checked(week)
+  tab.click("Confirm")
+  tab
+}
+
+test "a cover is for the dates that were shown, though a new week has begun"
+    with scenarios, test_tabs {
+  play(() => {
+    h = home.set_up()
+    expect confirm_after_midnight(h, next_week).count(css("dialog")) == 0
+    expect h.owners() == ["Bo", "Ann from 2"] and offered(h.ann) == [0] and offered(h.bo) == [1]
+  })
+}
+
+test "a week that has ended since it was shown isn't covered, and nor is the next"
+    with scenarios, test_tabs {
+  play(() => {
+    h = home.set_up()
+    tab = confirm_after_midnight(h, "This week, Mar 1 – Mar 7")
+    expect tab.texts(css(".form-error")) == ["That week is over, so it can't change hands."]
+    expect not tab.is_checked("This week, Mar 8 – Mar 14") and tab.is_disabled("Confirm")
+    expect h.owners() == ["Ann"] and offered(h.ann) == [0, 1]
+  })
+}
+
+test "a cover is refused if its week has gone to someone else, and can then be chosen afresh"
+    with scenarios, test_tabs {
+  play(() => {
+    h = on_wednesday()
+    (tab, dad) = (h.mom.open_tab("/chores"), added(h.mom, "Dad", :parent))
+    choose(tab, next_week, "Bo")
+    h.give_from_next_week(dad.client, h.cy)
+    wait(2s)  // for Mom's page to follow
+    expect card(tab) == ["Ann", "Goes to Cy on Mar 8."]
+    expect notice(tab).starts_with("That week is Ann's.")
+    tab.click("Confirm")
+    expect tab.texts(css(".form-error")) == ["That week has gone to Cy since you were shown it."]
+    expect h.owners() == ["Ann", "Cy from 1"]
+
+    expect notice(tab).starts_with("That week is Cy's.") and tab.is_disabled("Confirm")
+    tab.type("Who covers it", "Bo")
+    tab.click("Confirm")
+    expect h.owners() == ["Ann", "Bo from 1", "Cy from 2"]
+  })
+}
+
+test "a parent is told if the chore was retired while they chose" with scenarios, test_tabs {
+  play(() => {
+    h = on_wednesday()
+    tab = h.mom.open_tab("/chores")
+    choose(tab, next_week, "Bo")
+    h.retire()
+    wait(2s)
+    tab.click("Confirm")
+    expect notice(tab) == "That chore has been retired." and h.owners() == ["Ann"]
+  })
+}
+
+test "only a parent is offered a cover, for a chore in use and by a child at home"
+    with scenarios, test_tabs {
+  play(() => {
+    h = home.set_up()
+    h.mom.send(Server.leaving.move_out(h.cy.id))
+    h.with_chore("Trash", h.bo).retire()
+    for child in [copy h.ann, copy h.bo] {
+      expect not child.client.open_tab("/chores").has_text(css("main"), "Cover a week")
+      expect child.client.send(Server.covers.choices(h.dishes)) fails e and e.kind is :forbidden
+    }
+
+    tab = h.mom.open_tab("/chores")
+    expect tab.texts(css("#retired button")) == ["Bring back", "Edit"]
+    tab.click("Cover a week of Dishes")
+    expect tab.texts(css("option")) == ["Choose…", "Bo"]
+    tab.click("Cancel")
+
+    h.mom.send(Server.leaving.move_out(h.bo.id))
+    tab.click("Cover a week of Dishes")
+    expect notice(tab) == "No other child lives at home." and tab.is_disabled("Confirm")
+  })
+}
+
+test "the form says why a claimed week can't be covered" with scenarios, test_tabs {
+  play(() => {
+    h = on_wednesday()
+    _ = h.hand_in(h.ann, 40)
+    tab = h.mom.open_tab("/chores")
+    tab.click("Cover a week of Dishes")
+    expect tab.is_checked(next_week)
+    tab.type("Who covers it", "Bo")
+    tab.click("This week, Mar 1 – Mar 7")
+    expect notice(tab) == "That week has been claimed, so it can't change hands."
+    expect tab.is_disabled("Confirm")
+  })
+}
+
+test "a cover whose reply is lost isn't then refused as out of date" with scenarios, test_tabs {
+  play(() => {
+    tab = on_wednesday().mom.open_tab("/chores")
+    choose(tab, next_week, "Bo")
+    tab.set_network(:lost_reply(1))
+    tab.click("Confirm")
+    wait(1m)
+    expect tab.count(css("dialog")) == 0
+    expect card(tab) == ["Ann", "Goes to Bo on Mar 8.", "Goes to Ann on Mar 15."]
   })
 }

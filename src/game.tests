@@ -182,6 +182,15 @@ fn send_answer(client: TestClient, pending: Pending, answer: Answer) -> Reply {
 }
 
 fn Game.cover(edit self, job: Int, week: Int, child: Int) {
+  offered = @mom.send(Server.covers.choices(@homes[job].dishes)).weeks
+  it = copy @model.jobs[job]
+  expect offered.map(
+    choice => (choice.week - first_week(), choice.loss.name, choice.refusal is none)
+  )
+    == [@model.week, @model.week + 1].map(
+      at => (at, names[it.owners[at]], it.cells[at] is :free and not it.is_retired)
+    )
+
   owner = @model.jobs[job].owners[max(0, week)]
   told = Unclaimed { slot: @homes[job].slot(week: week), child: @ids[owner] }
   expect is_allowed(@mom.post_call(Server.covers.arrange(told, @ids[child])))

@@ -13,11 +13,15 @@ pub data Unclaimed { slot: Slot, child: Text }
 pub data Loss { week: Unclaimed, name: Text, title: Text }
 
 pub fn as_losses(db: State, viewer: Viewer, lost: [Unclaimed]) -> List<Loss> {
-  lost.map(week => Loss {
+  lost.map(week => as_loss(db, viewer, week))
+}
+
+pub fn as_loss(db: State, viewer: Viewer, week: Unclaimed) -> Loss {
+  Loss {
     week,
     name: viewer.name_of(db, week.child),
     title: viewer.chore(db, week.slot.chore_id).details.title,
-  })
+  }
 }
 
 // A week may have turned, or a claim been withdrawn, since the parent was asked.

@@ -1,7 +1,6 @@
 import tasks
 import test_tabs { BrowserTab, css }
 import server/scenarios
-import ./board
 import ./chores
 import ./claims
 import ./home { offered }

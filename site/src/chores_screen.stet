@@ -2,10 +2,12 @@
 import icons { Icon }
 import widgets/dialog
 import ../../src/chores { ListedChore }
+import ../../src/covers { Choices }
 import ../../src/people { Face }
 import ../../src/unclaimed { Loss }
 import ./chore_form { EditChoreForm, NewChoreForm }
 import ./chore_icon { ChoreIcon }
+import ./cover_form { CoverForm }
 import ./faces { NameTag }
 import ./layout { Shell }
 import ./question { ListQuestion }
@@ -16,6 +18,15 @@ view ChoresScreen() at "/chores" in Shell {
   live active = @list.chores.filter(it => not it.is_retired)
   live retired = @list.chores.filter(it => it.is_retired)
   var is_adding = false
+
+  // The form is drawn here and not in the chore's card, which goes if another parent retires it.
+  var covering: Choices? = none
+
+  action ask_about_cover(id: Text) {
+    skip if running
+
+    @covering = await Server.covers.choices(id)
+  }
 
   <title>"Chores"</title>
   <header>
@@ -37,7 +48,12 @@ view ChoresScreen() at "/chores" in Shell {
   }
   <ul class="tiles">
     for listed in @active {
-      <ChoreTile listed={listed} owners={@list.children} may_manage={@list.may_manage}/>
+      <ChoreTile
+        listed={listed}
+        owners={@list.children}
+        may_manage={@list.may_manage}
+        on.cover={ask_about_cover(listed.id)}
+      />
     }
   </ul>
   if @list.may_manage and not @retired.is_empty() {
@@ -55,9 +71,14 @@ view ChoresScreen() at "/chores" in Shell {
       <NewChoreForm owners={@list.children} on.close={@is_adding = false}/>
     </dialog.Dialog>
   }
+  if @covering is some(choices) {
+    <dialog.Dialog aria-label="Cover a week" on.close={@covering = none}>
+      <CoverForm choices={choices} on.close={@covering = none}/>
+    </dialog.Dialog>
+  }
 }
 
-view ChoreTile(listed: ListedChore, owners: List<Face>, may_manage: Bool) {
+view ChoreTile(listed: ListedChore, owners: List<Face>, may_manage: Bool, on.cover) {
   live setup = listed.setup
   var is_editing = false
 
@@ -86,6 +107,11 @@ view ChoreTile(listed: ListedChore, owners: List<Face>, may_manage: Bool) {
         </button>
       }
     </div>
+    if may_manage and not listed.is_retired {
+      <button class="small" aria-label="Cover a week of {@setup.title}" on.click={on.cover()}>
+        "Cover a week"
+      </button>
+    }
     if @is_editing {
       <dialog.Dialog aria-label={@setup.title} class="roomy" on.close={@is_editing = false}>
         <EditChoreForm listed={listed} owners={owners} on.close={@is_editing = false}/>

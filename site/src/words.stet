@@ -25,11 +25,11 @@ pub fn week_name(week: Week, this_week: Week) -> Text {
   }
 }
 
-pub fn losses(lost: [Loss]) -> List<Text> {
-  lost.map(
-    it => "{it.name} won't be able to claim {it.title} for the week of {start_of(it.week.slot.week)}."
-  )
+pub fn loss(it: Loss) -> Text {
+  "{it.name} won't be able to claim {it.title} for the week of {start_of(it.week.slot.week)}."
 }
+
+pub fn losses(lost: [Loss]) -> List<Text> { lost.map(loss) }
 
 pub fn names(faces: [Face]) -> Text { locale.list(faces.map(face => face.name)) }
 
