@@ -347,3 +347,10 @@ test "a cover whose reply is lost isn't then refused as out of date" with scenar
     expect card(tab) == ["Ann", "Goes to Bo on Mar 8.", "Goes to Ann on Mar 15."]
   })
 }
+
+test "how it works has a line about covers" with scenarios, test_tabs {
+  play(() => {
+    tab = home.set_up().ann.client.open_tab("/help")
+    expect tab.has_text(css("main"), "A parent can have a sibling cover this week or next.")
+  })
+}

@@ -26,6 +26,9 @@ view HelpScreen() at "/help" in Shell {
         <li>"If a chore is passed to you, you earn your figure each week, without claiming."</li>
         <li>"Its name and what counts as done stay as they were when you challenged."</li>
         <li>"When those weeks are up, the chore is still yours, and you claim for it as usual."</li>
+        <li>
+          "Ill or away? A parent can have a sibling cover this week or next. They claim for it, and then it goes back."
+        </li>
       </ul>
     </div>
   </div>
