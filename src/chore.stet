@@ -144,9 +144,24 @@ spec fn Chore.owner_after(self, turn: Turn, taken: [Week], week: Week) -> Text? 
 // Gives the chore to a child for just the week of their turn. The newest turn outranks the others,
 // so any handovers that were set for later weeks are added again after it.
 pub fn Chore.cover(edit self, turn: Turn) {
+  claim @has_all_but_turns_of(old self) and @adds_turns_to(old self, turn.from)
+  claim every week: Week {
+    @owner_in(week) == if week == turn.from { some(turn.child) } else { (old self).owner_in(week) }
+  }
+
+  // The edit form takes this child for the chore's owner, so it mustn't be the one who covers.
+  claim @last_turn().child == (old self).last_turn().child
+
   was = copy self
   @turns.push(turn)
   for week in turn.from + 1..=max(turn.from + 1, was.last_turn().from) {
+    invariant @adds_turns_to(was, turn.from) and @last_turn().from < week
+    invariant every other: Week {
+      other >= week
+        or @owner_in(other)
+          == if other == turn.from { some(turn.child) } else { was.owner_in(other) }
+    }
+
     child = was.owner_in(week) else panic("a chore is only covered once it's been set up")
     if @last_turn().child != child { @turns.push(Turn { child, from: week }) }
   }

@@ -1,4 +1,6 @@
 // Having another child do a chore for one week, after which it goes back by itself.
+part proofs/covers
+
 import calls
 import server/backend { Now, Tx, User }
 import ../share/weeks { Week }
@@ -44,6 +46,11 @@ export query choices(user: User, db: State, now: Now, id: Text) -> Choices {
 
 // `told` is the week that the form showed, and the child who the parent was told would lose it.
 export mutation arrange(edit db: State, edit tx: Tx, told: Unclaimed, child_id: Text) {
+  claim if succeeds { is_covered(old db, db, old tx.user_id, told.slot, child_id) }
+  claim succeeds == may_cover(old db, old tx.user_id, old tx.now, told, child_id)
+  claim if succeeds { unclaimed.costs_only(old db, db, old tx.now, [told]) }
+  claim if succeeds { chores.keeps_turn_rules(old db, db, old tx.now) }
+
   (parent, slot) = (access.parent(db, tx), copy told.slot)
   var saved = parent.chore(db, slot.chore_id)
   if refusal(db, parent, saved, slot) is some(reason) { fail calls.invalid(reason) }
@@ -66,9 +73,9 @@ fn refusal(db: State, parent: Viewer, saved: Chore, slot: Slot) -> Str? {
   if saved.is_retired { return "That chore has been retired." }
   if slot.week < parent.this_week { return "That week is over, so it can't change hands." }
   if slot.week > parent.this_week + 1 { return "Only this week or next week can be covered." }
+  if not db.entries.has(parent.key_of(slot)) { return none }
   match parent.entry(db, slot) {
-    some(:claimed(_)) => "That week has been claimed, so it can't change hands."
     some(:deal(_)) => "That week is part of a deal, so it can't change hands."
-    none => none
+    else => "That week has been claimed, so it can't change hands."
   }
 }

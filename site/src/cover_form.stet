@@ -15,6 +15,7 @@ pub view CoverForm(choices: Choices, on.close) {
   } else {
     List<Face>()
   }
+
   live stand_in = @others.first_where(child => child.id == @child_id)
 
   fn arrange() {
