@@ -86,6 +86,19 @@ def challenge_everything():
         list(pool.map(challenge, rival.call("board/current")["pending"]))
 
 
+def cover_everything(mom, owner_id, child_id):
+    first, *rest = [chore["id"] for chore in mom.call("chores/list")["chores"]]
+    week = mom.call("board/current")["this_week"] + 1
+
+    def arguments(chore_id):
+        return {"told": {"slot": {"chore_id": chore_id, "week": week}, "child": owner_id}, "child_id": child_id}
+
+    with ThreadPoolExecutor(8) as pool:
+        list(pool.map(lambda chore_id: mom.call("covers/arrange", **arguments(chore_id)), rest))
+    timed(mom, "covers/choices", id=first)
+    timed(mom, "covers/arrange", **arguments(first))
+
+
 def timed(client, name, /, **arguments):
     started = time.monotonic()
     client.call(name, **arguments)
@@ -109,6 +122,10 @@ try:
     challenge_everything()
     for name, arguments in QUERIES.items():
         timed(owner, name, **arguments)
+
+    cover_everything(mom, ids[0], ids[6])
+    for name, arguments in QUERIES.items():
+        timed(mom, name, **arguments)
 
     chore_id = mom.call("chores/list")["chores"][0]["id"]
     timed(mom, "chores/cost_of_handover", id=chore_id, owner_id=ids[2])
