@@ -52,3 +52,48 @@ I tried each of these but the last. They may be deliberate, but could hurt someo
 - **With no mail set up,** anyone can start a family under any unused address, and the parent who started
   one can't reset a forgotten password.
 - **There are no quotas,** so while sign-up is open, a stranger could fill the server's disk.
+
+## 9 January 2027, a second review, of 3371587
+
+This looked where the first didn't. Both of that one's bugs are still there.
+
+Tried, on the built server: upgrading data from three earlier releases and going back to them, data
+files that are cut short, missing or reached through a link, a second server on the same data, partial
+mail settings, old names of time zones, another site's requests and guessed passwords. Tried against it
+in Chromium: a claim, a challenge, a deal and "Accept all" on a small phone over plain HTTP, with markup
+in names and notes, and Back after signing out. Tried in scenes: siblings who share a browser, sessions
+that end under an open form, edits that conflict or are cancelled, lost replies to account changes, an
+expired code, the ledger's search and sorting, odd addresses, other languages and time zones, and the
+question before passing a chore on. `stet deploy docker` isn't in this copy of Stet, so the Dockerfile
+and backups weren't tried.
+
+The cases below begin as the first review's do, and a deal on Dishes lasts 3 weeks.
+
+### Bugs
+1. **Passing a chore on can give up this week without saying so, if the question was opened before Monday.**
+   - Input: Ann claims 100 for the week of 1 March, and Bo challenges at 60. At 23:58 on Sunday 7 March,
+     Ann chooses "Keep 100 min, and pass it on". She presses "Pass it on" at 00:01. It's the same if she
+     leaves the tab on Sunday evening, and comes back to the question on Wednesday.
+   - Right: nothing is saved until she's been told that the deal starts this week, and "You won't be able
+     to claim for this week", as she is if she opens the question at 00:01. NOTES.md says that an owner who
+     passes a chore on in the week after their claim "is told so before they choose".
+   - Seen: the question still says "starting next week", with no dates and no warning, though the card
+     behind it now says "starting this week". The deal is made for good, from 8 March. Ann's claim for
+     that week is refused with "That isn't your chore in that week", so she earns nothing for any days
+     that she's already done. A scene shows this, and the midnight case does in Chromium too.
+
+### For the owner to decide
+I tried each of these. They may be deliberate, but could hurt someone.
+- **Letting a challenge run out can cost a whole other week.** Bo challenges Ann's claim for the week of
+  1 March on the 8th, and she doesn't choose. Her card says only that 60 min will stand after 21 March. But
+  she can't claim the week of 8 March while it waits, and once it has run out that's too late.
+- **A lower ceiling reaches back to last week, with no question.** On 8 March, a parent lowers it from 120
+  to 30, and Ann can then claim at most 30 for the week that she's already done. If she had claimed 100,
+  "Withdraw" still says "It can be handed in again", and 100 is then refused.
+- **A deal cancels a parent's handover without a word.** Bo challenges Ann, a parent gives Dishes to Cy
+  "From next week", and Ann passes it on. Cy never gets it, even after the deal, and Ann's question doesn't
+  mention that.
+- **Renaming a chore rewrites its past.** Once Dishes is renamed Lawn, the ledger says that Ann earned her
+  100 minutes for Lawn. A claim that's still open changes too, so her siblings judge it as the other job.
+- **A parent who's moved out stays signed in as a child,** if they had signed in with that child's
+  password. Changing the password ends it, which the question before the move does advise.
