@@ -1,11 +1,7 @@
 # Notes
 
 ## Open questions
-- Should a cover go through if its week ends while the form is open? A cover is for the dates that
-  the form showed, but a week that's over never changes hands. We keep the older rule, so "this week",
-  chosen on Sunday and confirmed on Monday, is refused with the reason.
-- Should a child who's only covering be able to pass the chore on? Their claim is settled like any
-  other, so they can. The challenger then keeps the chore, and it doesn't go back to its usual owner.
+There are none.
 
 ## Rules that must always hold
 A *deal* is a chore that has been passed to its challenger, at their figure, for the agreed weeks.
@@ -135,3 +131,7 @@ The owner has settled these, on which the brief is silent:
 - A parent isn't warned that a new time zone can end the week sooner, by up to about a day.
 - A challenger earns their figure even in a week when they skip the chore. The app never checks that
   a chore was done, and leaves that to the parents.
+- A cover is refused once its week has ended, even if the form was opened before that.
+- A child who's only covering can pass the chore on. The challenger then keeps it, and it doesn't go
+  back to its usual owner.
+- A new ceiling applies at once, to last week too.
