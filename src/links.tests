@@ -1,8 +1,10 @@
 // The page's links.
-import test_tabs { css }
-import server/scenarios
+import test_tabs { BrowserTab, css }
+import server/scenarios { anonymous }
+import ./account { founder, signed_in }
 import ./home
 import ./main { play }
+import ./people { added }
 
 test "the bar's link to this week opens the first screen" with scenarios, test_tabs {
   is_parent = each(false, true)
@@ -16,5 +18,76 @@ test "the bar's link to this week opens the first screen" with scenarios, test_t
       expect tab.texts(css(".due h3")) == if is_parent { [] } else { ["Dishes"] }
       expect tab.texts(css("nav a[aria-current=page]")) == ["This week"]
     }
+  })
+}
+
+// The title of the screen that a link names. `first` is that of the first screen.
+fn named_by(label: Str, first: Str) -> Text {
+  match label {
+    "I Could Do It Faster" | "This week" | "Go to this week" | "Back" => first
+    "History" | "Earlier" | "Later" => "History"
+    "Chores" | "Set up the chores" => "Chores"
+    "Family" | "Add your children" | "Add another child" => "Family"
+    "How it works" => "How it works"
+    "Change password" => "Your account"
+    "Forgot your password?" | "Get a new link" => "Forgot your password?"
+    else => panic("say which screen \"{label}\" names")
+  }
+}
+
+// Follows every link that can be reached from these addresses, and returns their labels.
+fn follow_links(tab: BrowserTab, starts: [Text], first: Str) -> Set<Text> {
+  var addresses: List<Text> = starts
+  var followed = Set<Text>(), done = 0
+  while done < addresses.size {
+    address = copy addresses[done]
+    done += 1
+    for selector in ["a:not([role=menuitem])", "a[role=menuitem]"] {
+      show_links(tab, address, selector)
+      for label in tab.texts(css(selector)) {
+        show_links(tab, address, selector)
+        tab.click(css(selector, text: label))
+        expect (address, label, tab.title()) == (address, label, named_by(label, first))
+        followed.add(label)
+        if not addresses.has(tab.address()) { addresses.push(tab.address()) }
+      }
+    }
+  }
+
+  followed
+}
+
+fn show_links(tab: BrowserTab, address: Str, selector: Str) {
+  tab.visit(address)
+  if selector == "a[role=menuitem]" and tab.count(css(".me")) > 0 { tab.click(css(".me")) }
+}
+
+test "every link that a visitor is shown opens the screen that it names" with scenarios, test_tabs {
+  play(() => {
+    tab = anonymous().open_tab("/")
+    followed = follow_links(tab, ["/", "/reset", "/nowhere"], "I Could Do It Faster")
+    expect followed.has("Get a new link") and followed.has("Back")
+  })
+}
+
+test "so does every link that a parent is shown as they set up" with scenarios, test_tabs {
+  set_time_limit(2m)
+  (count, label) =
+    each((0, "Add your children"), (1, "Add another child"), (2, "Set up the chores"))
+  play(() => {
+    mom = founder("Mom")
+    for number in 0..count { _ = added(mom, "Child{number}") }
+    expect follow_links(mom.open_tab("/"), ["/"], "This week").has(label)
+  })
+}
+
+test "so does every link in a family that has a history" with scenarios, test_tabs {
+  set_time_limit(2m)
+  login = each("mom@example.com", "ann-login")
+  play(() => {
+    _ = home.set_up()
+    home.skip_weeks(12)
+    followed = follow_links(signed_in(login).open_tab("/"), ["/", "/nowhere"], "This week")
+    expect followed.has("Later") and followed.has("Change password")
   })
 }
