@@ -57,6 +57,9 @@ Claims and challenges:
 - Someone can't be moved out of the family while they have a chore, an unsettled claim or
   challenge, or an unfinished deal.
 
+The page:
+- Every link opens the screen that it names.
+
 ## Other rules that a user would notice
 - A week runs from Monday to Sunday, in the family's time zone. If the server doesn't know the zone
   that a family starts with, it uses UTC and the settings say so. It refuses a change to such a zone.

@@ -18,6 +18,11 @@ test "the bar's link to this week opens the first screen" with scenarios, test_t
       expect tab.texts(css(".due h3")) == if is_parent { [] } else { ["Dishes"] }
       expect tab.texts(css("nav a[aria-current=page]")) == ["This week"]
     }
+
+    for label in ["History", "Chores", "Family"] {
+      tab.click(css("nav a", text: label))
+      expect tab.texts(css("nav a[aria-current=page]")) == [label]
+    }
   })
 }
 
@@ -42,14 +47,17 @@ fn follow_links(tab: BrowserTab, starts: [Text], first: Str) -> Set<Text> {
   while done < addresses.size {
     address = copy addresses[done]
     done += 1
-    for selector in ["a:not([role=menuitem])", "a[role=menuitem]"] {
-      show_links(tab, address, selector)
+    tab.visit(address)
+    for is_in_menu in [false, true] {
+      selector = if is_in_menu { "a[role=menuitem]" } else { "a:not([role=menuitem])" }
+      if is_in_menu { open_menu(tab) }
       for label in tab.texts(css(selector)) {
-        show_links(tab, address, selector)
+        if is_in_menu { open_menu(tab) }
         tab.click(css(selector, text: label))
         expect (address, label, tab.title()) == (address, label, named_by(label, first))
         followed.add(label)
         if not addresses.has(tab.address()) { addresses.push(tab.address()) }
+        if tab.address() != address { tab.back() }
       }
     }
   }
@@ -57,9 +65,8 @@ fn follow_links(tab: BrowserTab, starts: [Text], first: Str) -> Set<Text> {
   followed
 }
 
-fn show_links(tab: BrowserTab, address: Str, selector: Str) {
-  tab.visit(address)
-  if selector == "a[role=menuitem]" and tab.count(css(".me")) > 0 { tab.click(css(".me")) }
+fn open_menu(tab: BrowserTab) {
+  if tab.is_visible("Your account") and not tab.is_visible("Sign out") { tab.click(css(".me")) }
 }
 
 test "every link that a visitor is shown opens the screen that it names" with scenarios, test_tabs {

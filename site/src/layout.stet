@@ -36,10 +36,10 @@ pub view Shell(children: view()) in Layout {
     <header>
       <a class="brand" href="/"><Icon name={icons.timer}/>"I Could Do It Faster"</a>
       <nav>
-        <NavLink path="" icon={icons.swords} label="This week"/>
-        <NavLink path="history" icon={icons.chart_column} label="History"/>
-        <NavLink path="chores" icon={icons.list_checks} label="Chores"/>
-        <NavLink path="family" icon={icons.users} label="Family"/>
+        <NavLink href="/" icon={icons.swords} label="This week"/>
+        <NavLink href="/history" icon={icons.chart_column} label="History"/>
+        <NavLink href="/chores" icon={icons.list_checks} label="Chores"/>
+        <NavLink href="/family" icon={icons.users} label="Family"/>
       </nav>
       <menus.Menu class="ghost me" aria-label="Your account">
         view label() {
@@ -55,10 +55,10 @@ pub view Shell(children: view()) in Layout {
   </div>
 }
 
-view NavLink(path: Str, icon: icons.Drawing, label: Str) {
-  live is_current = (router.segments().first() else "") == path
+view NavLink(href: Href, icon: icons.Drawing, label: Str) {
+  live is_current = "/{router.segments().first() else ""}" == "{href}"
 
-  <a href="/{path}" aria-current={if @is_current { "page" }}>
+  <a href={href} aria-current={if @is_current { "page" }}>
     <Icon name={icon}/>{label}
   </a>
 }
