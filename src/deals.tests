@@ -1,5 +1,5 @@
 import tasks
-import test_tabs { css }
+import test_tabs { css, wait }
 import server/scenarios
 import ./board
 import ./home
@@ -55,6 +55,53 @@ test "an owner who waits is shown the deal's new start before it's made" with sc
     home.skip_weeks(1)
     expect h.pass_on(h.ann, 30, from: 1) fails e and e.code == "changed_elsewhere"
     h.pass_on(h.ann, 30, from: 2)
+  })
+}
+
+// What each child has earned in the last 12 weeks.
+fn earnings(h: home.Home) -> List<Text> {
+  h.mom.send(Server.standings.recent(:season)).map(it => "{it.child.name} {it.minutes}")
+}
+
+test "an owner who confirms after Sunday is told that the deal would now take this week"
+    with scenarios, test_tabs {
+  (day, is_refreshed) = (each("08", "10"), each(false, true))
+  play(() => {
+    h = home.set_up()
+    home.challenge(h.bo, h.hand_in(h.ann, 100), 60)
+    home.skip_to("2027-03-07T23:58:00Z")
+    ann = h.ann.client.open_tab("/")
+    ann.click(css(".pass"))
+    expect ann.has_text(css("dialog"), "for 3 weeks, starting next week.")
+    home.skip_to("2027-03-{day}T00:01:00Z")
+    if is_refreshed { wait(11m) }
+    ann.click("Pass it on")
+    expect h.owners() == ["Ann"] and ann.count(css(".duel")) == 1
+    expect ann.has_text(css("body"), "A new week has begun, so nothing was saved. Choose again.")
+
+    ann.click(css(".pass"))
+    expect ann.has_text(
+      css("dialog"),
+      "starting this week. You won't be able to claim for this week.",
+    )
+    ann.click("Pass it on")
+    for minutes in [60, 120, 180] {
+      expect earnings(h).sorted() == ["Ann 100", "Bo {minutes}", "Cy 0"]
+      home.skip_weeks(1)
+    }
+  })
+}
+
+test "an owner who confirms just before midnight makes the deal" with scenarios, test_tabs {
+  play(() => {
+    h = home.set_up()
+    home.challenge(h.bo, h.hand_in(h.ann, 100), 60)
+    home.skip_to("2027-03-07T23:58:00Z")
+    ann = h.ann.client.open_tab("/")
+    ann.click(css(".pass"))
+    home.skip_to("2027-03-07T23:59:00Z")
+    ann.click("Pass it on")
+    expect h.owners() == ["Ann", "Bo from 1"]
   })
 }
 
@@ -170,8 +217,7 @@ test "whatever fails while a chore is passed on, the whole deal is saved once" w
 
     ann.send(passing)
     home.skip_weeks(4)
-    expect h.mom.send(Server.standings.recent(:season)).map(it => "{it.child.name} {it.minutes}")
-      == ["Bo 90", "Ann 40", "Cy 0"]
+    expect earnings(h) == ["Bo 90", "Ann 40", "Cy 0"]
   })
 }
 
