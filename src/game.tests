@@ -18,17 +18,17 @@ import ./standings { Period }
 import ./chore
 import ./unclaimed { Loss, Unclaimed }
 
-type Child = Int where 0 <= it < child_count
-type Chore = Int where 0 <= it <= 1
-type Figure = Int where 1 <= it <= 6
-type Length = Int where 1 <= it <= 3
+pub type Child = Int where 0 <= it < child_count
+pub type Chore = Int where 0 <= it <= 1
+pub type Figure = Int where 1 <= it <= 6
+pub type Length = Int where 1 <= it <= 3
 
 // Weeks from now, with one too few and one too many for a cover.
-type Ahead = Int where -1 <= it <= 2
+pub type Ahead = Int where -1 <= it <= 2
 
-type Answer = accept | challenge(minutes: Figure) | take_lower | pass_on | withdraw
+pub type Answer = accept | challenge(minutes: Figure) | take_lower | pass_on | withdraw
 
-type ParentMove =
+pub type ParentMove =
   | set_terms(Chore, deal_length: Length, is_capped: Bool)
   | describe(Chore, is_name: Bool)
   | give_next_week(Chore, Child)
@@ -40,7 +40,7 @@ type ParentMove =
 // `pick` chooses one of the claims that aren't settled, counting back from the newest. A `contest`
 // is a claim and then a challenge to it, so that games have plenty of deals. For the same reason,
 // Mom's `give`, `cover` and `withdraw` are listed here, where they're drawn more often.
-type Move =
+pub type Move =
   | hand_in(Chore, is_late: Bool, minutes: Figure)
   | contest(Chore, minutes: Figure)
   | answer(pick: u8, Answer)
@@ -53,10 +53,10 @@ type Move =
   | by_parent(ParentMove)
   | next_week
 
-const names: List<Text> = ["Ann", "Bo", "Cy"]
+pub const names: List<Text> = ["Ann", "Bo", "Cy"]
 
 // `homes` has one for each chore. A child's client stays signed out while they've moved out.
-data Game {
+pub data Game {
   model: Model,
   homes: List<Home>,
   ids: List<Text>,
@@ -84,7 +84,7 @@ fn is_allowed(reply: Reply) -> Bool {
 
 // Every child tries it in turn, from `first`, so that most moves are made by someone. Only `first`
 // tries an `accept_alone` or an `accept_all`, which often leaves a sibling still to answer.
-fn Game.make(edit self, first: Child, move: Move) {
+pub fn Game.make(edit self, first: Child, move: Move) {
   children = [0, 1, 2].map(turn => (first + turn) % child_count)
   match move {
     :hand_in(job, is_late, minutes) => {
@@ -317,10 +317,17 @@ fn Game.compare_standings(self) {
   }
 }
 
+pub fn Game.compare(self) {
+  @compare_owners()
+  @compare_board()
+  @compare_answers()
+  @compare_standings()
+}
+
 // ## Games
 
 // Chance seldom gets as far as these, so most games begin with one.
-type Opening =
+pub type Opening =
   | fresh_start
   | handover_pending
   | moved_on
@@ -391,21 +398,23 @@ fn gap_before_a_deal(length: Length) -> List<Move> {
   ]
 }
 
+pub fn Game.after(opening: Opening) -> Game {
+  var game = Game.new()
+
+  // Cy goes first for a challenge at 3, so that an opening's two challengers differ.
+  for move in moves_of(opening) {
+    game.make(if move is :answer(_, :challenge(3)) { 2 } else { 0 }, move)
+  }
+
+  game
+}
+
 fn play_game(opening: Opening, moves: [(Child, Move)]) {
   play(() => {
-    var game = Game.new()
-
-    // Cy goes first for a challenge at 3, so that an opening's two challengers differ.
-    for move in moves_of(opening) {
-      game.make(if move is :answer(_, :challenge(3)) { 2 } else { 0 }, move)
-    }
-
+    var game = Game.after(opening)
     for (first, move) in moves {
       game.make(first, move)
-      game.compare_owners()
-      game.compare_board()
-      game.compare_answers()
-      game.compare_standings()
+      game.compare()
     }
   })
 }

@@ -1,0 +1,103 @@
+// Opens a question on the real page, often from a screen that's out of date, and lets the game go
+// on before it's confirmed. It then has to do what it said, or change nothing. The model in
+// game_model.tests says what's true.
+import test_tabs { BrowserTab, css, wait }
+import server/scenarios
+import ../share/weeks
+import ./game { Game, Move, Opening }
+import ./game_model { Model }
+import ./home { first_week }
+import ./main { play }
+
+// What can happen to the dishes behind someone's back.
+type Event =
+  | nothing
+  | next_week
+  | next_week_and_claim
+  | hand_in
+  | withdraw
+  | challenge
+  | take_lower
+  | pass_on
+  | lower_ceiling
+  | raise_ceiling
+  | cover
+  | give
+
+table moves_in(event: Event) -> List<Move> {
+  :nothing             => []
+  :next_week           => [:next_week]
+  :next_week_and_claim => [:next_week, :hand_in(0, false, 6)]
+  :hand_in             => [:hand_in(0, false, 6)]
+  :withdraw            => [:withdraw(0)]
+  :challenge           => [:answer(1, :challenge(2))]
+  :take_lower          => [:answer(1, :take_lower)]
+  :pass_on             => [:pass_on(0)]
+  :lower_ceiling       => [:by_parent(:set_terms(0, 3, true))]
+  :raise_ceiling       => [:by_parent(:set_terms(0, 3, false))]
+  :cover               => [:cover(0, 2, 0)]
+  :give                => [:give(0, 1)]
+}
+
+// The screen is drawn after `before`, and the question is opened after `unseen`. The page only
+// hears of the last two events if it `is_refreshed`.
+data Delay { before: Event, unseen: Event, meanwhile: Event, is_refreshed: Bool }
+
+fn happen(edit game: Game, event: Event) {
+  for move in moves_in(event) { game.make(0, move) }
+}
+
+// Opens the question with `button`, and returns what it said.
+fn ask(edit game: Game, tab: BrowserTab, button: Str, delay: Delay) -> Text {
+  tab.set_network(:offline, optional: true)
+  happen(edit game, delay.unseen)
+  tab.click(button)
+  said = tab.texts(css("dialog")).join("")
+  happen(edit game, delay.meanwhile)
+  tab.set_network(:ok)
+  if delay.is_refreshed { wait(11m) }
+  said
+}
+
+// A question closes by itself if its claim's card goes.
+fn confirm(tab: BrowserTab, label: Str) {
+  button = css("dialog button", text: label)
+  if tab.is_visible(button) { tab.click(button) }
+}
+
+fn date_of(week: Int) -> Text {
+  monday = weeks.monday(first_week() + week)
+  "{["Mar", "Apr", "May", "Jun", "Jul"][monday.month - 3]} {monday.day}"
+}
+
+// The week and chore of the oldest claim that has been challenged.
+fn oldest_contest(model: Model) -> (Int, Int)? {
+  model.unsettled().first_where(((week, job)) => model.deal_start(job, week) is not none)
+}
+
+test "passing a chore on does what its question said, or nothing" (opening: Opening, delay: Delay)
+    with scenarios, test_tabs {
+  set_time_limit(5m)
+  play(() => {
+    var game = Game.after(opening)
+    if oldest_contest(game.model) is none { game.make(0, :contest(0, 2)) }
+    happen(edit game, delay.before)
+    (week, job) = oldest_contest(game.model) else return
+    (owner, shown_in) = (game.model.jobs[job].owners[week], game.model.week)
+    tab = game.clients[owner].open_tab("/")
+    said = ask(edit game, tab, css("#moves li:first-child .pass"), delay)
+    confirm(tab, "Pass it on")
+
+    if game.model.week == shown_in and game.model.deal_start(job, week) is some(from) {
+      start = match from - shown_in {
+        0 => "starting this week. You won't be able to claim for this week."
+        1 => "starting next week."
+        else => "starting the week of {date_of(from)}."
+      }
+
+      if said.contains(start) { expect game.model.decide(owner, job, week, true) }
+    }
+
+    game.compare()
+  })
+}
