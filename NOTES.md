@@ -59,6 +59,8 @@ Claims and challenges:
 
 The page:
 - Every link opens the screen that it names.
+- Passing a chore on does what its question said, or changes nothing, however long the question was
+  open and even if the screen is out of date.
 
 ## Other rules that a user would notice
 - A week runs from Monday to Sunday, in the family's time zone. If the server doesn't know the zone
@@ -85,7 +87,8 @@ The page:
   challenge that was saved without its week counts as made in its claim's week.
 - A waiting challenge doesn't hold up claims that were already handed in, or a sibling who has the
   chore by then.
-- The owner is told when a deal would begin before they choose, and if that gives up this week.
+- The owner is told when a deal would begin before they choose, and if that gives up this week. If a
+  new week has begun by the time they confirm, it's refused with the reason, and they choose afresh.
 - A challenge can still be passed on after a parent has given the chore to someone else, and the
   challenger then gets it from them when the week ends.
 - A challenger is shown what counts as done. A challenge from a screen that showed an older name or

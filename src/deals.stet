@@ -16,18 +16,27 @@ import ./rules
 
 // The deal that an owner would make by passing the chore on. Its first week moves as time passes
 // and weeks are claimed, so the page sends this back, and nothing is saved if that has happened.
-pub data Offer { slot: Slot, minutes: Int, weeks: Int, first_week: Week }
+// Nor is it once `this_week` is over, since a deal that was to start next week would now take this.
+pub data Offer { slot: Slot, minutes: Int, weeks: Int, first_week: Week, this_week: Week }
 
 pub fn Offer.of(db: State, viewer: Viewer, slot: Slot, owner: Str, challenge: Challenge) -> Offer {
   // If the chore has changed hands since the claim, a sibling may be partway through this week.
   still_has_it = viewer.chore(db, slot.chore_id).owner_in(viewer.this_week) == owner
   after = if still_has_it { slot.week } else { max(slot.week, viewer.this_week) }
   first_week = chores.next_opening(db, viewer, slot.chore_id, challenge.weeks, after: after)
-  Offer { slot, minutes: challenge.minutes, weeks: challenge.weeks, first_week }
+  Offer {
+    slot,
+    minutes: challenge.minutes,
+    weeks: challenge.weeks,
+    first_week,
+    this_week: viewer.this_week,
+  }
 }
 
 // Every week of the deal is saved now, so nothing that happens later can change what it pays.
 export mutation pass_on(edit db: State, edit tx: Tx, seen: Seen<Offer>) {
+  claim if succeeds { is_as_offered(db, old tx.user_id, old tx.now, seen.value) }
+
   // This changes many rows, so the rules about deals are proved of it a piece at a time. The proofs
   // for the whole server then only have to quote this, and stay small as rules are added.
   claim if succeeds { keeps_deal_rules(old db, db, old tx.user_id, old tx.now) }
@@ -36,6 +45,10 @@ export mutation pass_on(edit db: State, edit tx: Tx, seen: Seen<Offer>) {
   (owner, slot) = (access.actor(db, tx), copy seen.value.slot)
   (handed_in, challenge) = challenges.challenged_claim(db, owner, slot)
   offer = Offer.of(db, owner, slot, owner.id, challenge)
+  if seen.value.this_week != offer.this_week {
+    fail calls.invalid("A new week has begun, so nothing was saved. Choose again.")
+  }
+
   seen.check_unchanged(offer)
 
   strike(edit db, owner, slot, handed_in, challenge, offer.first_week)

@@ -186,13 +186,7 @@ test "a deal goes before another if it fits, and takes none of its weeks" with s
 
   play(() => {
     h = free_week_before_a_deal(length)
-    offer = Offer {
-      slot: h.slot(),
-      minutes: 30,
-      weeks: length,
-      first_week: home.first_week() + from,
-    }
-
+    offer = Offer { ..h.offer(30, from: from).value, weeks: length }
     h.ann.client.send(Server.deals.pass_on(Seen.of(offer)))
     expect h.owners().join(", ") == owners
   })
@@ -225,9 +219,10 @@ test "an owner who makes both choices at once gets just one of them" with scenar
   play(() => {
     h = home.set_up()
     home.challenge(h.bo, h.hand_in(h.ann, 40), 30)
+    passing = Server.deals.pass_on(h.offer(30, from: 1))
     simulate(only: [], () => {
       (passed, lowered) = tasks.all(
-        () => h.ann.client.post_call(Server.deals.pass_on(h.offer(30, from: 1))).status() == 200,
+        () => h.ann.client.post_call(passing).status() == 200,
         () => h.ann.client.post_call(Server.challenges.take_lower(h.slot())).status() == 200,
       )
 

@@ -170,7 +170,7 @@ fn Game.accept_all(edit self, child: Int, is_careless: Bool) {
 fn send_answer(client: TestClient, pending: Pending, answer: Answer) -> Reply {
   seen = Seen.of(pending.terms)
   offer = pending.contest?.offer
-    else deals.Offer { slot: pending.slot, minutes: 1, weeks: 3, first_week: 0 }
+    else deals.Offer { slot: pending.slot, minutes: 1, weeks: 3, first_week: 0, this_week: 0 }
   match answer {
     :accept => client.post_call(Server.claims.accept(seen))
     :challenge(figure) =>

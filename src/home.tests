@@ -143,7 +143,14 @@ pub fn challenge(sibling: Member, seen: Seen<Terms>, minutes: Minutes) {
 
 // The deal that the owner expects, for their claim in `week`.
 pub fn Home.offer(self, minutes: Int, from: Int, week: Int = 0) -> Seen<Offer> {
-  Seen.of(Offer { slot: @slot(week: week), minutes, weeks: 3, first_week: first_week() + from })
+  this_week = @mom.send(Server.board.current()).this_week
+  Seen.of(Offer {
+    slot: @slot(week: week),
+    minutes,
+    weeks: 3,
+    first_week: first_week() + from,
+    this_week,
+  })
 }
 
 pub fn Home.pass_on(self, owner: Member, minutes: Int, from: Int, week: Int = 0) {

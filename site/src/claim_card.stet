@@ -72,12 +72,7 @@ pub view ClaimCard(pending: Pending, at_home: List<Face>, this_week: Week, on.ch
     if pending.contest is some(contest) {
       <Duel owner={@line.child} claimed={pending.terms.minutes} contest={contest}/>
       if contest.may_decide {
-        <Choices
-          title={@line.title}
-          claimed={pending.terms.minutes}
-          contest={contest}
-          this_week={this_week}
-        />
+        <Choices title={@line.title} claimed={pending.terms.minutes} contest={contest}/>
       } else {
         <small class="foot muted">
           "Waiting for {@line.child.name} to take less or pass it on"

@@ -1,8 +1,7 @@
 // A challenged claim: the two figures side by side, and its owner's two choices.
-import calls
+import calls { Seen }
 import widgets/dialog
 import widgets/toasts
-import ../../share/weeks { Week }
 import ../../src/board { Contest }
 import ../../src/challenges
 import ../../src/deals
@@ -29,12 +28,11 @@ view Side(face: Face, minutes: Int) {
   </div>
 }
 
-pub view Choices(title: Str, claimed: Int, contest: Contest, this_week: Week) {
+pub view Choices(title: Str, claimed: Int, contest: Contest) {
   live offer = contest.offer
   live rival = contest.challenger.name
-  live decision = calls.deciding_on(@offer)
   live deal = "{@rival} does it at {@offer.minutes} min for {words.weeks_text(@offer.weeks)}, "
-    + "starting {words.week_name(@offer.first_week, this_week)}."
+    + "starting {words.week_name(@offer.first_week, @offer.this_week)}."
 
   fn take_lower() {
     detail = "You earn {@offer.minutes} min in place of {claimed}."
@@ -48,12 +46,17 @@ pub view Choices(title: Str, claimed: Int, contest: Contest, this_week: Week) {
   }
 
   fn pass_on() {
+    // This is a copy, since the question keeps its words when the screen behind it changes.
+    shown = copy @offer
     var detail = "You keep your {claimed} min. {@deal}"
-    if @offer.first_week == this_week { detail += " You won't be able to claim for this week." }
+    if shown.first_week == shown.this_week {
+      detail += " You won't be able to claim for this week."
+    }
 
     news = "{title} goes to {@rival}."
     if await dialog.confirm("Pass {title} to {@rival}?", detail: detail, accept: "Pass it on") {
-      await Server.deals.pass_on(@decision.seen)
+      // allow(unchecked-edit): no refresh changes the copy that they read.
+      await Server.deals.pass_on(Seen.of(shown))
       toasts.show(news, kind: :success)
     }
   }

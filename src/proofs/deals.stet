@@ -1,6 +1,17 @@
 // Why passing a chore on keeps the rules about deals. None of this is compiled.
 part of deals
 
+// It's still the week in which the owner was shown the offer, and the deal is the one that it
+// named.
+spec fn is_as_offered(db: State, user: Str, time: Moment, offer: Offer) -> Bool {
+  family = db.people.row(user)?.owner else return false
+  db.families.row(family)?.read(private_rows.read_as(family))?.week_at(time) == offer.this_week
+    and claims.saved_claim(db, user, offer.slot)?.stage is some(:passed(challenge, from))
+    and from == offer.first_week
+    and challenge.minutes == offer.minutes
+    and challenge.weeks == offer.weeks
+}
+
 // The deal's first `count` weeks have been added, and nothing else has changed.
 spec fn has_booked(
   before: Entries,
