@@ -101,3 +101,42 @@ test "passing a chore on does what its question said, or nothing" (opening: Open
     game.compare()
   })
 }
+
+// Whether these words are true of withdrawing Ann's claim of 6 minutes for that week.
+fn is_true_of_withdrawing(said: Str, model: Model, week: Int) -> Bool {
+  var after = copy model
+  if not after.withdraw(none, 0, week) { return false }
+  if week < after.week - 1 { return said.contains("too late to hand it in again") }
+
+  ceiling = after.jobs[0].ceiling
+  has_to_wait = not after.hand_in(0, 0, week, 1)
+  said.contains("It can be handed in again")
+    and said.contains("only once") == has_to_wait
+    and if ceiling < 6 {
+      said.contains("for {ceiling} minutes at most")
+    } else {
+      not said.contains("at most")
+    }
+}
+
+test "withdrawing a claim does what its question said, or nothing" (
+  is_parent: Bool,
+  is_older: Bool,
+  delay: Delay,
+) with scenarios, test_tabs {
+  set_time_limit(5m)
+  play(() => {
+    var game = Game.after(:fresh_start)
+    for move in [Move.next_week, :hand_in(0, true, 6), :hand_in(0, false, 6)] { game.make(0, move) }
+    happen(edit game, delay.before)
+    week = if is_older { 0 } else { 1 }
+    if game.model.jobs[0].cells[week] is not :open(_, _, _) { return }
+
+    tab = (if is_parent { game.mom } else { game.clients[0] }).open_tab("/")
+    name = ["this week", "last week", "the week of {date_of(week)}"][game.model.week - week]
+    said = ask(edit game, tab, "Withdraw Dishes, {name}", delay)
+    confirm(tab, "Withdraw")
+    if is_true_of_withdrawing(said, game.model, week) { expect game.model.withdraw(none, 0, week) }
+    game.compare()
+  })
+}
