@@ -59,8 +59,8 @@ Claims and challenges:
 
 The page:
 - Every link opens the screen that it names.
-- Passing a chore on does what its question said, or changes nothing, however long the question was
-  open and even if the screen is out of date.
+- Passing a chore on and withdrawing a claim each do what their question said, or change nothing,
+  however long it was open and even if the screen is out of date.
 
 ## Other rules that a user would notice
 - A week runs from Monday to Sunday, in the family's time zone. If the server doesn't know the zone
@@ -76,6 +76,9 @@ The page:
   stood because time ran out.
 - Until anyone has answered it or it's settled, a claim can be withdrawn by its owner or a parent. One
   that's handed in again starts afresh.
+- The question before a withdrawal says whether the claim can be handed in again. If it can, it gives
+  the ceiling when the claim is above that, and says if a waiting challenge has to be settled first.
+  If any of that has changed when it's confirmed, the claim is kept, with the reason.
 - An unanswered claim that was saved without its week of handing in counts as handed in during the
   week after its own. One that a single acceptance settled back then stays settled.
 - A child who has two or more claims to answer is offered "Accept all". It lists each child, chore,

@@ -4,7 +4,7 @@ import server/backend { Now, User }
 import ../share/weeks { Week }
 import ./access { Viewer }
 import ./chore { Description, Kind }
-import ./claims { Terms }
+import ./claims { Prospect, Terms }
 import ./deals { Offer }
 import ./entry { Claim, Slot }
 import ./lines { Line }
@@ -32,7 +32,7 @@ pub data Pending {
   last_day: time.Date?,  // to answer it, unless it's been challenged
   contest: Contest?,
   may_answer: Bool,
-  may_withdraw: Bool,
+  if_withdrawn: Prospect?,  // none unless the viewer may withdraw it
 }
 
 // The page works out who is still to answer from `children`, so that a large family's names aren't
@@ -66,6 +66,9 @@ fn due_in(db: State, viewer: Viewer, week: Week) -> List<Due> {
 fn pending(db: State, viewer: Viewer, slot: Slot, handed_in: Claim) -> Pending {
   is_open = handed_in.stage is :open
   saved = viewer.chore(db, slot.chore_id)
+  may_withdraw = is_open
+    and handed_in.accepted_by.is_empty()
+    and viewer.claim_refusal(handed_in, :withdraw) is none
   Pending {
     slot,
     line: lines.of_entry(db, viewer, slot, :claimed(handed_in)),
@@ -74,9 +77,7 @@ fn pending(db: State, viewer: Viewer, slot: Slot, handed_in: Claim) -> Pending {
     last_day: if is_open { weeks.sunday(handed_in.last_week(slot.week)) } else { none },
     contest: contest(db, viewer, slot, handed_in),
     may_answer: is_open and viewer.claim_refusal(handed_in, :answer) is none,
-    may_withdraw: is_open
-      and handed_in.accepted_by.is_empty()
-      and viewer.claim_refusal(handed_in, :withdraw) is none,
+    if_withdrawn: if may_withdraw { Prospect.of(db, viewer, slot, handed_in, saved) } else { none },
   }
 }
 

@@ -48,10 +48,55 @@ export mutation hand_in(
   proof claiming_keeps_rule(old db, db, tx.now, child, slot, handed_in)
 }
 
-export mutation withdraw(edit db: State, edit tx: Tx, seen: Seen<Terms>) {
+// Whether a claim could be handed in again once it's withdrawn. `at_most` is the ceiling, if the
+// claim is above it, and its owner `has_to_choose` first if another of theirs has been challenged.
+pub type Prospect = too_late | again(at_most: Int?, has_to_choose: Bool)
+
+// Nothing else can stop it. While a claim is unsettled, its week stays with its owner, they can't
+// be moved out and the chore can't be retired.
+pub fn Prospect.of(
+  db: State,
+  viewer: Viewer,
+  slot: Slot,
+  handed_in: Claim,
+  chore: Chore,
+) -> Prospect {
+  if slot.week < viewer.this_week - 1 { return :too_late }
+  ceiling: Int = chore.details.ceiling
+  at_most = if handed_in.minutes > ceiling { some(ceiling) } else { none }
+  :again(at_most, viewer.choosers(db, slot.chore_id).has(handed_in.child))
+}
+
+// `told` is what the question said. A caller who leaves it out expects to lose nothing.
+export mutation withdraw(
+  edit db: State,
+  edit tx: Tx,
+  seen: Seen<Terms>,
+  told: Prospect = :again(none, false),
+) {
+  claim if succeeds and access.actor(old db, old tx) returns viewer {
+    is_true_of(told, db, viewer, seen.value)
+  }
+
   (caller, slot) = (access.actor(db, tx), copy seen.value.slot)
-  _ = open_claim(db, caller, seen, :withdraw)
+  handed_in = open_claim(db, caller, seen, :withdraw)
+  chore = caller.chore(db, slot.chore_id)
+  prospect = Prospect.of(db, caller, slot, handed_in, chore)
+  if prospect != told {
+    fail calls.invalid("The claim was kept, since {what_changed(told, prospect, chore)}.")
+  }
+
   db.entries.remove(caller.key_of(slot))
+}
+
+fn what_changed(told: Prospect, now: Prospect, chore: Chore) -> Text {
+  match (told, now) {
+    (_, :too_late) => "it's now too late to hand it in again"
+    (:again(was, _), :again(at_most, _)) if at_most != was =>
+      "the ceiling is now {chore.details.ceiling.with_noun("minute", "minutes")}"
+    (_, :again(_, true)) => "a challenge now has to be settled before it can be handed in again"
+    (_, :again(_, false)) => "it can now be handed in again straight away"
+  }
 }
 
 // Returns whether that has settled the claim, which an out-of-date screen couldn't tell.

@@ -354,6 +354,20 @@ test "the question gives a ceiling that the claim is above" with scenarios, test
   })
 }
 
+test "a claim is kept if what was said has changed for the better" with scenarios {
+  play(() => {
+    h = home.set_up()
+    seen = h.hand_in(h.ann, 100)
+    for (told, why) in [
+      (Prospect.again(30, false), "the ceiling is now 120 minutes"),
+      (:again(none, true), "it can now be handed in again straight away"),
+    ] {
+      expect h.mom.send(Server.claims.withdraw(seen, told: told)) fails e
+        and e.message == "The claim was kept, since {why}."
+    }
+  })
+}
+
 test "the question says if a challenge has to be settled before a new claim"
     with scenarios, test_tabs {
   play(() => {

@@ -50,7 +50,7 @@ test "an owner who waits is shown the deal's new start before it's made" with sc
     again = h.hand_in(h.ann, 40, week: 1)
     home.challenge(h.bo, seen, 30)
     expect h.pass_on(h.ann, 30, from: 1) fails e and e.code == "changed_elsewhere"
-    h.ann.client.send(Server.claims.withdraw(again))
+    home.withdraw(h.ann, again)
     expect h.pass_on(h.ann, 30, from: 2) fails e and e.code == "changed_elsewhere"
     home.skip_weeks(1)
     expect h.pass_on(h.ann, 30, from: 1) fails e and e.code == "changed_elsewhere"
@@ -140,7 +140,7 @@ test "a deal begins in a week that a withdrawal has freed" with scenarios {
     again = h.hand_in(h.ann, 40, week: 1)
     home.challenge(h.bo, seen, 30)
     h.change_dishes(it => it.owner_id = h.cy.id)
-    h.ann.client.send(Server.claims.withdraw(again))
+    home.withdraw(h.ann, again)
     expect h.owners() == ["Ann", "Cy from 2"]
     h.pass_on(h.ann, 30, from: 1)
     expect h.owners() == ["Bo"]
@@ -176,7 +176,7 @@ fn free_week_before_a_deal(length: chore.DealLength) -> home.Home {
   h.change_dishes(it => it.deal_length = 3)
   home.challenge(h.cy, second, 20)
   h.pass_on(h.ann, 20, from: 3, week: 1)
-  h.ann.client.send(Server.claims.withdraw(again))
+  home.withdraw(h.ann, again)
   h
 }
 

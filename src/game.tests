@@ -177,7 +177,8 @@ fn send_answer(client: TestClient, pending: Pending, answer: Answer) -> Reply {
       client.post_call(Server.challenges.make(seen, Seen.of(pending.description), figure))
     :take_lower => client.post_call(Server.challenges.take_lower(pending.slot))
     :pass_on => client.post_call(Server.deals.pass_on(Seen.of(offer)))
-    :withdraw => client.post_call(Server.claims.withdraw(seen))
+    :withdraw =>
+      client.post_call(Server.claims.withdraw(seen, told: pending.if_withdrawn else :too_late))
   }
 }
 

@@ -134,10 +134,19 @@ pub fn described(title: Str = "Dishes", note: Str = "") -> Seen<Description> {
   Seen.of(Description { title, note })
 }
 
-pub fn challenge(sibling: Member, seen: Seen<Terms>, minutes: Minutes) {
-  shown = sibling.client.send(Server.board.current()).pending
-      .first_where(it => it.slot == seen.value.slot)
+fn on_board(child: Member, seen: Seen<Terms>) -> board.Pending {
+  child.client.send(Server.board.current()).pending.first_where(it => it.slot == seen.value.slot)
     else panic("not on the board")
+}
+
+// Has a child withdraw their claim, whatever they're told about handing it in again.
+pub fn withdraw(owner: Member, seen: Seen<Terms>) {
+  told = on_board(owner, seen).if_withdrawn else panic("it can be withdrawn")
+  owner.client.send(Server.claims.withdraw(seen, told: told))
+}
+
+pub fn challenge(sibling: Member, seen: Seen<Terms>, minutes: Minutes) {
+  shown = on_board(sibling, seen)
   sibling.client.send(Server.challenges.make(seen, Seen.of(shown.description), minutes))
 }
 

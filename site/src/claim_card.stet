@@ -5,7 +5,7 @@ import widgets/dialog
 import widgets/toasts
 import ../../share/weeks { Week }
 import ../../src/board { Pending }
-import ../../src/claims
+import ../../src/claims { Prospect }
 import ../../src/lines { Line }
 import ../../src/people { Face }
 import ./chore_icon { ChoreIcon }
@@ -31,21 +31,15 @@ pub view ClaimCard(pending: Pending, at_home: List<Face>, this_week: Week, on.ch
     toasts.show(message, kind: :success)
   }
 
-  action withdraw() {
+  action withdraw(told: Prospect) {
     skip if running
-
-    detail = if pending.slot.week >= this_week - 1 {
-      "It can be handed in again."
-    } else {
-      "It's too late to hand it in again, so it will earn nothing."
-    }
 
     if await dialog.confirm(
       "Withdraw the claim for {@line.title}?",
-      detail: detail,
+      detail: promise(told, @line.child.name),
       accept: "Withdraw",
     ) {
-      await Server.claims.withdraw(@decision.seen)
+      await Server.claims.withdraw(@decision.seen, told: told)
     }
   }
 
@@ -90,14 +84,33 @@ pub view ClaimCard(pending: Pending, at_home: List<Face>, this_week: Week, on.ch
           </button>
         }
       </div>
-    } else if pending.may_withdraw {
+    } else if pending.if_withdrawn is some(prospect) {
       <div class="foot row">
-        <button class="ghost small end" aria-label="Withdraw {@label}" on.click={withdraw()}>
+        <button
+          class="ghost small end"
+          aria-label="Withdraw {@label}"
+          on.click={withdraw(prospect)}
+        >
           "Withdraw"
         </button>
       </div>
     }
   </li>
+}
+
+fn promise(prospect: Prospect, owner: Str) -> Text {
+  :again(at_most, has_to_choose) =
+    prospect else return "It's too late to hand it in again, so it will earn nothing."
+  var text = "It can be handed in again"
+  if at_most is some(ceiling) {
+    text += " for {ceiling.with_noun("minute", "minutes")} at most"
+  }
+
+  if has_to_choose {
+    text += ", but only once {owner} has settled the challenge that's waiting for this chore"
+  }
+
+  "{text}."
 }
 
 // Who has accepted a claim, and who is still to answer it.

@@ -1,7 +1,9 @@
-// Why handing in a claim, and accepting several, keep the rules. None of this is compiled.
+// Why handing in a claim, and accepting several, keep the rules, and what a withdrawal promises.
+// None of this is compiled.
 part of claims
 
 import ../../share/weeks { Week }
+import ../chores
 import ../rules
 
 spec fn keeps_choosing_rule(before: State, after: State, time: Moment) -> Bool {
@@ -32,6 +34,23 @@ proof fn claiming_keeps_rule(
   require after.entries.differs_only_at(before.entries, child.key_of(slot))
   require identical(after.entries.row(child.key_of(slot)), some(child.row_for(handed_in)))
   claim keeps_choosing_rule(before, after, time)
+}
+
+// The claim has gone, and what was said about handing it in again is so.
+spec fn is_true_of(told: Prospect, db: State, viewer: Viewer, gone: Terms) -> Bool {
+  chore = chores.saved_chore(db, viewer.family_id(), gone.slot.chore_id) else return false
+  is_in_time = gone.slot.week + 1 >= viewer.this_week
+  db.entries.row(viewer.key_of(gone.slot)) is none and match told {
+    :too_late => not is_in_time
+    :again(at_most, has_to_choose) => is_in_time
+      and (at_most else gone.minutes) == min(gone.minutes, chore.details.ceiling)
+      and (has_to_choose or every week: Week {
+        if viewer.entry(db, Slot { ..gone.slot, week }) is some(:claimed(it))
+            and it.stage is :challenged(_) {
+          it.child != gone.child
+        }
+      })
+  }
 }
 
 spec fn claim_at(db: State, key: state.EntryKey) -> Claim? {
