@@ -122,6 +122,66 @@ test "an answer about one week doesn't take the next" with scenarios, test_tabs 
   })
 }
 
+test "nor does \"From next week\" slip by a week" with scenarios, test_tabs {
+  play(() => {
+    h = home.set_up()
+    home.skip_to("2027-03-07T23:58:00Z")
+    tab = h.mom.open_tab("/chores")
+    tab.click("Edit Dishes")
+    tab.type("Who does it", "Bo")
+    tab.type("Ceiling, in minutes", "90")
+    tab.click("Save")
+    expect tab.is_visible("The week of Mar 1 is Ann's")
+    home.skip_to("2027-03-08T00:01:00Z")
+    tab.click("From next week")
+    expect h.owners() == ["Ann"] and offered(h.ann) == [0, 1] and h.listed().setup.ceiling == 120
+    expect tab.has_text(
+      css("dialog"),
+      "The week that you were asked about has ended, so nothing was saved.",
+    )
+
+    tab.click("Save")
+    expect tab.is_visible("The week of Mar 8 is Ann's")
+    tab.click("From this week")
+    expect h.owners() == ["Bo"] and offered(h.ann) == [0] and h.listed().setup.ceiling == 90
+  })
+}
+
+test "\"From this week\" is refused if the week has been claimed since" with scenarios, test_tabs {
+  play(() => {
+    h = home.set_up()
+    tab = h.mom.open_tab("/chores")
+    give_to_bo(tab)
+    _ = h.hand_in(h.ann, 40)
+    tab.click("From this week")
+    expect h.owners() == ["Ann"]
+    expect tab.has_text(css("dialog"), "That week now has a claim or a deal, so nothing was saved.")
+    tab.click("Save")
+    expect h.owners() == ["Ann", "Bo from 1"]
+  })
+}
+
+test "the question says when a deal puts off \"From next week\"" with scenarios, test_tabs {
+  play(() => {
+    h = home.set_up()
+    h.mom.send(h.covering(h.ann, h.cy))
+    home.challenge(h.ann, h.hand_in(h.cy, 40), 30)
+    home.skip_weeks(1)
+    tab = h.mom.open_tab("/chores")
+    give_to_bo(tab)
+    expect not tab.has_text(css(".handover-question"), "deal")
+    h.pass_on(h.cy, 30, from: 2)
+    tab.click("From next week")
+    expect h.owners() == ["Ann"]
+    expect tab.has_text(css("dialog"), "That week now has a claim or a deal, so nothing was saved.")
+
+    tab.click("Save")
+    expect tab.is_visible("Next week is part of a deal, so “From next week” means from Apr 5.")
+    tab.click("From next week")
+    expect h.owners() == ["Ann", "Bo from 5"]
+  })
+}
+
 test "a parent whose answer comes too late is told so, and is asked afresh"
     with scenarios, test_tabs {
   play(() => {
