@@ -340,6 +340,7 @@ pub type Opening =
   | half_accepted
   | long_ago
   | covered
+  | cover_challenged
 
 fn moves_of(opening: Opening) -> List<Move> {
   match opening {
@@ -379,6 +380,9 @@ fn moves_of(opening: Opening) -> List<Move> {
 
     // Bo and Cy each cover a week of Ann's, and Bo's claim for his has been challenged.
     :covered => [:cover(0, 1, 0), :cover(0, 2, 1), :contest(0, 2)]
+
+    // Ann has the chore back, and a deal would give it to her, since she challenged Cy's cover.
+    :cover_challenged => [:cover(0, 2, 0), :contest(0, 2), :next_week]
   }
 }
 

@@ -29,7 +29,7 @@ pub data Job {
 pub fn Job.of(owner: Int) -> Job { Job { owners: List.filled(week_count, owner) } }
 
 // The first week, from `earliest` on, that begins `length` free weeks.
-fn Job.first_free(self, earliest: Int, length: Int) -> Int {
+pub fn Job.first_free(self, earliest: Int, length: Int) -> Int {
   var week = earliest
   while not @cells[week..week + length].all(cell => cell is :free) { week += 1 }
   week

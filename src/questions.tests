@@ -4,7 +4,7 @@
 import test_tabs { BrowserTab, css, wait }
 import server/scenarios
 import ../share/weeks
-import ./game { Game, Move, Opening }
+import ./game { Child, Game, Move, Opening, names }
 import ./game_model { Model }
 import ./home { first_week }
 import ./main { play }
@@ -137,6 +137,47 @@ test "withdrawing a claim does what its question said, or nothing" (
     said = ask(edit game, tab, "Withdraw Dishes, {name}", delay)
     confirm(tab, "Withdraw")
     if is_true_of_withdrawing(said, game.model, week) { expect game.model.withdraw(none, 0, week) }
+    game.compare()
+  })
+}
+
+test "handing a chore over does what its question said, or nothing" (
+  opening: Opening,
+  child: Child,
+  is_from_next_week: Bool,
+  meanwhile: Event,
+  is_refreshed: Bool,
+) with scenarios, test_tabs {
+  set_time_limit(5m)
+  play(() => {
+    var game = Game.after(opening)
+    tab = game.mom.open_tab("/chores")
+    tab.click("Edit Dishes")
+    tab.type("Who does it", names[child])
+    tab.type("Ceiling, in minutes", "90")
+    tab.click("Save")
+    said = tab.texts(css(".handover-question")).first() else return
+    asked = copy game.model
+    happen(edit game, meanwhile)
+    if is_refreshed { wait(11m) }
+    tab.click(if is_from_next_week { "From next week" } else { "From this week" })
+
+    if game.homes[0].listed().setup.ceiling == 90 {
+      (week, dishes) = (game.model.week, copy game.model.jobs[0])
+      soonest = if is_from_next_week { week + 1 } else { week }
+      from = dishes.first_free(soonest, 1)
+      expect said.contains("The week of {date_of(week)} is")
+      expect from == soonest or said.contains("means from {date_of(from)}.")
+      if from == week and dishes.owners[week] != child {
+        expect said.contains("{names[dishes.owners[week]]} hasn't claimed")
+      }
+
+      expect game.model.give(0, child, is_from_next_week)
+      expect game.model.jobs[0].owners[from] == child
+    } else {
+      expect game.model != asked
+    }
+
     game.compare()
   })
 }
