@@ -59,8 +59,8 @@ Claims and challenges:
 
 The page:
 - Every link opens the screen that it names.
-- Passing a chore on and withdrawing a claim each do what their question said, or change nothing,
-  however long it was open and even if the screen is out of date.
+- Passing a chore on, withdrawing a claim and handing a chore over each do what their question said,
+  or change nothing, however long it was open and even if the screen is out of date.
 
 ## Other rules that a user would notice
 - A week runs from Monday to Sunday, in the family's time zone. If the server doesn't know the zone
@@ -104,6 +104,9 @@ The page:
   that's still to come keeps its weeks, and they get the chore back after it.
 - If that would take this week from a child who hasn't claimed it, the parent is told whose week it
   is. They choose "From next week", which is the first free week after this one, or "From this week".
+  If a deal has next week, the question says which week "From next week" means.
+- The whole edit is refused, with the reason, if the week that the question named has ended, or the
+  handover can't begin in the week that was chosen. Saving again asks afresh.
 - A parent can have another child who lives at home cover this week or next, for a chore that's in use.
   They're first told whose week it is. The chore then goes back to whoever would have had it.
 - A week that has a claim or a deal can't be covered, and the form says why.

@@ -78,6 +78,8 @@ fn set_up_family(name: Str) -> Customer {
     h.with_chore("{name}Lawn", h.ann).hand_in(h.ann, 25),
   ]))
   h.mom.send(h.with_chore("{name}Bins", h.ann).covering(h.ann, h.bo))
+  h.with_chore("{name}Shoes", h.ann).change_dishes(it => it.owner_id = h.bo.id)
+  h.with_chore("{name}Plants", h.ann).give_from_next_week(h.mom, h.bo)
   car = h.with_chore("{name}Car", h.ann)
   car.change_dishes(it => it.ceiling = 60)
   car.retire()

@@ -90,19 +90,34 @@ export mutation add(edit db: State, edit tx: Tx, setup: Setup) -> Text {
 // The soonest that a handover may begin. It begins in the first free week from then.
 pub type Start = this_week | next_week
 
-// What giving the chore to that child from this week would take from another.
+// What a parent is asked before a handover. `loss` is what it would take from another child if it
+// began this week, and `next_free` is the week in which it would begin otherwise.
+pub data Question { loss: Loss, next_free: Week }
+
+fn Question.week(self) -> Week { @loss.week.slot.week }
+
+// The week that an answer to it names.
+fn Question.named_by(self, start: Start) -> Week {
+  if start is :this_week { @week() } else { @next_free }
+}
+
+// This is none if nothing would be lost.
 export query cost_of_handover(
   user: User,
   db: State,
   now: Now,
   id: Text,
   owner_id: Text,
-) -> List<Loss> {
+) -> Question? {
   parent = access.viewer(db, user, now)
   parent.check_is_parent()
-  if parent.chore(db, id).last_turn().child == owner_id { return [] }
-  if not people.children(db, parent).any(child => child.id == owner_id) { return [] }
-  unclaimed.as_losses(db, parent, lost_by_handover(db, parent, id, owner_id))
+  if parent.chore(db, id).last_turn().child == owner_id { return none }
+  if not people.children(db, parent).any(child => child.id == owner_id) { return none }
+  lost = try lost_by_handover(db, parent, id, owner_id).first()
+  Question {
+    loss: unclaimed.as_loss(db, parent, lost),
+    next_free: next_opening(db, parent, id, 1, after: parent.this_week),
+  }
 }
 
 fn lost_by_handover(db: State, parent: Viewer, id: Str, owner_id: Str) -> List<Unclaimed> {
@@ -114,11 +129,19 @@ export mutation update(
   edit db: State,
   edit tx: Tx,
   id: Text,
-  told: List<Unclaimed>,
+  asked: Question?,
   change: Edit<Setup>,
   start: Start = :this_week,
 ) -> Setup {
-  claim if succeeds { unclaimed.costs_only(old db, db, old tx.now, told) }
+  claim if succeeds { unclaimed.costs_only(old db, db, old tx.now, told_by(asked)) }
+  claim if succeeds and asked is some(question) and access.actor(old db, old tx) returns viewer {
+    question.week() == viewer.this_week
+      and is_handed_over(old db, db, viewer.family_id(), id, Turn {
+        child: result.owner_id,
+        from: question.named_by(start),
+      })
+  }
+
   claim if succeeds { keeps_turn_rules(old db, db, old tx.now) }
   claim if succeeds { keeps_description_rule(old db, db, old tx.now) }
 
@@ -135,21 +158,39 @@ export mutation update(
   is_handover = setup.owner_id != saved.last_turn().child
   if is_handover and start is :this_week {
     parent.check_is_child(db, setup.owner_id)
-    unclaimed.check_told(lost_by_handover(db, parent, id, setup.owner_id), told)
+    unclaimed.check_told(lost_by_handover(db, parent, id, setup.owner_id), told_by(asked))
+  }
+
+  after = if start is :next_week { some(parent.this_week) } else { none }
+  turn = Turn { child: setup.owner_id, from: next_opening(db, parent, id, 1, after: after) }
+  if asked is some(question) {
+    if question.week() != parent.this_week {
+      fail calls.invalid("The week that you were asked about has ended, so nothing was saved.")
+    }
+
+    if not is_handover {
+      fail calls.invalid("This chore has already been given to them, so nothing was saved.")
+    }
+
+    if turn.from != question.named_by(start) {
+      fail calls.invalid("That week now has a claim or a deal, so nothing was saved.")
+    }
   }
 
   saved.details = setup.details()
   save(edit db, parent, id, saved)
   proof same_turns_keep_rules(old db, db, tx.now, parent.family_id(), id)
   if is_handover {
-    after = if start is :next_week { some(parent.this_week) } else { none }
-    turn = Turn { child: setup.owner_id, from: next_opening(db, parent, id, 1, after: after) }
     give(edit db, parent, id, turn)
     proof handover_keeps_rules(old db, db, tx.now, parent.family_id(), id, turn)
   }
 
   proof editing_keeps_rule(old db, db, tx.now, parent, id)
   setup
+}
+
+fn told_by(asked: Question?) -> List<Unclaimed> {
+  if asked is some(question) { [question.loss.week] } else { [] }
 }
 
 fn hold_on_challenger(db: State, parent: Viewer, id: Str) -> Str? {

@@ -42,7 +42,7 @@ test "only a parent sets up chores, and only for their own children" with scenar
     h = home.set_up()
     setup = copy h.mom.send(Server.chores.list()).chores[0].setup
     giving_away =
-      Server.chores.update(h.dishes, [], Edit.of(setup, Setup { ..setup, owner_id: h.bo.id }))
+      Server.chores.update(h.dishes, none, Edit.of(setup, Setup { ..setup, owner_id: h.bo.id }))
     expect h.ann.client.send(giving_away) fails e and e.kind is :forbidden
     expect h.ann.client.send(Server.chores.add(setup)) fails e and e.kind is :forbidden
 
@@ -61,7 +61,7 @@ test "a form that's out of date doesn't undo another parent's change" with scena
     h = home.set_up()
     seen = copy h.mom.send(Server.chores.list()).chores[0].setup
     h.change_dishes(it => it.owner_id = h.bo.id)
-    renaming = Server.chores.update(h.dishes, [], Edit.of(seen, Setup { ..seen, title: "Pots" }))
+    renaming = Server.chores.update(h.dishes, none, Edit.of(seen, Setup { ..seen, title: "Pots" }))
     expect h.mom.send(renaming) fails e and e.code == "changed_elsewhere"
   })
 }

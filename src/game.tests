@@ -103,10 +103,10 @@ pub fn Game.make(edit self, first: Child, move: Move) {
     :withdraw(pick) => @answer(none, pick, :withdraw)
     :give(job, child) => {
       before = @model.unclaimed()
-      losses = @mom.send(Server.chores.cost_of_handover(@homes[job].dishes, @ids[child]))
-      expect @update(job, it => it.owner_id = @ids[child], losses: losses)
+      asked = @mom.send(Server.chores.cost_of_handover(@homes[job].dishes, @ids[child]))
+      expect @update(job, it => it.owner_id = @ids[child], asked: asked)
         == @model.give(job, child, false)
-      @compare_losses(before, losses)
+      @compare_losses(before, if asked is some(it) { [it.loss] } else { [] })
     }
     :cover(job, child, ahead) => @cover(job, @model.week + ahead, child)
     :by_parent(parent_move) => @move_as_parent(parent_move)
@@ -247,14 +247,14 @@ fn Game.update(
   self,
   job: Int,
   change: fn(edit Setup),
-  losses: [Loss] = [],
+  asked: chores.Question? = none,
   start: chores.Start = :this_week,
 ) -> Bool {
   listed = copy @mom.send(Server.chores.list()).chores[job]
   var setup = copy listed.setup
   change(edit setup)
-  (told, edited) = (losses.map(loss => loss.week), Edit.of(listed.setup, setup))
-  is_allowed(@mom.post_call(Server.chores.update(listed.id, told, edited, start: start)))
+  edited = Edit.of(listed.setup, setup)
+  is_allowed(@mom.post_call(Server.chores.update(listed.id, asked, edited, start: start)))
 }
 
 // ## What the screens show

@@ -47,14 +47,14 @@ pub fn Home.change_dishes(self, change: fn(edit Setup)) {
   listed = @listed()
   var setup = copy listed.setup
   change(edit setup)
-  told = @mom.send(Server.chores.cost_of_handover(@dishes, setup.owner_id)).map(loss => loss.week)
-  _ = @mom.send(Server.chores.update(@dishes, told, Edit.of(listed.setup, setup)))
+  asked = @mom.send(Server.chores.cost_of_handover(@dishes, setup.owner_id))
+  _ = @mom.send(Server.chores.update(@dishes, asked, Edit.of(listed.setup, setup)))
 }
 
 pub fn Home.give_from_next_week(self, parent: TestClient, child: Member) {
   setup = @listed().setup
   giving = Edit.of(setup, Setup { ..setup, owner_id: child.id })
-  _ = parent.send(Server.chores.update(@dishes, [], giving, start: :next_week))
+  _ = parent.send(Server.chores.update(@dishes, none, giving, start: :next_week))
 }
 
 // Has Mom retire the dishes, whatever she's told that would cost.

@@ -8,6 +8,7 @@ import ./game { Child, Game, Move, Opening, names }
 import ./game_model { Model }
 import ./home { first_week }
 import ./main { play }
+import ./chores
 
 // What can happen to the dishes behind someone's back.
 type Event =
@@ -162,7 +163,7 @@ test "handing a chore over does what its question said, or nothing" (
     if is_refreshed { wait(11m) }
     tab.click(if is_from_next_week { "From next week" } else { "From this week" })
 
-    if game.homes[0].listed().setup.ceiling == 90 {
+    if game.mom.send(Server.chores.list()).chores[0].setup.ceiling == 90 {
       (week, dishes) = (game.model.week, copy game.model.jobs[0])
       soonest = if is_from_next_week { week + 1 } else { week }
       from = dishes.first_free(soonest, 1)

@@ -96,7 +96,7 @@ test "a handover to someone who has moved out is refused with no question" with 
   play(() => {
     h = home.set_up()
     h.mom.send(Server.leaving.move_out(h.cy.id))
-    expect h.mom.send(Server.chores.cost_of_handover(h.dishes, h.cy.id)).is_empty()
+    expect h.mom.send(Server.chores.cost_of_handover(h.dishes, h.cy.id)) is none
     expect h.change_dishes(it => it.owner_id = h.cy.id) fails e
       and e.message == "Cy has moved out. Give the chore to someone else."
   })
@@ -161,6 +161,18 @@ test "\"From this week\" is refused if the week has been claimed since" with sce
   })
 }
 
+test "\"From this week\" is refused if another parent has just given it to them from next"
+    with scenarios {
+  play(() => {
+    h = home.set_up()
+    asked = h.mom.send(Server.chores.cost_of_handover(h.dishes, h.bo.id))
+    h.give_from_next_week(h.mom, h.bo)
+    setup = h.listed().setup
+    expect h.mom.send(Server.chores.update(h.dishes, asked, calls.Edit.of(setup, setup))) fails e
+      and e.message == "This chore has already been given to them, so nothing was saved."
+  })
+}
+
 test "the question says when a deal puts off \"From next week\"" with scenarios, test_tabs {
   play(() => {
     h = home.set_up()
@@ -204,7 +216,7 @@ test "a claim that's withdrawn as the chore is handed over doesn't lose its week
     simulate(only: [], () => {
       (withdrawn, given) = tasks.all(
         () => h.ann.client.post_call(Server.claims.withdraw(seen)).status(),
-        () => h.mom.post_call(Server.chores.update(h.dishes, [], to_bo)),
+        () => h.mom.post_call(Server.chores.update(h.dishes, none, to_bo)),
       )
 
       expect withdrawn == 200 and (given.status() == 200 or given.contains(untold))
@@ -219,11 +231,11 @@ test "only the family's own parent is told what a change would cost" with scenar
     (h, next_door) = (home.set_up(), home.set_up(prefix: "Other"))
     home.skip_weeks(1)
     h.change_dishes(it => it.owner_id = h.bo.id)
-    for asking in [
-      Server.chores.cost_of_handover(h.dishes, h.cy.id),
-      Server.chores.cost_of_retiring(h.dishes),
-      Server.leaving.cost(h.ann.id),
-    ] {
+    handing_over = Server.chores.cost_of_handover(h.dishes, h.cy.id)
+    expect h.mom.send(handing_over) is not none
+    expect h.cy.client.send(handing_over) fails e and e.kind is :forbidden
+    expect next_door.mom.send(handing_over) fails e and e.kind is :not_found
+    for asking in [Server.chores.cost_of_retiring(h.dishes), Server.leaving.cost(h.ann.id)] {
       expect not h.mom.send(asking).is_empty()
       expect h.cy.client.send(asking) fails e and e.kind is :forbidden
       expect next_door.mom.send(asking) fails e and e.kind is :not_found

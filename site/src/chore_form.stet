@@ -2,8 +2,9 @@
 import editing { Draft }
 import icons { Icon }
 import widgets/dialog
+import ../../share/weeks { Week }
 import ../../src/chore { Kind }
-import ../../src/chores { ListedChore, Setup }
+import ../../src/chores { ListedChore, Question, Setup }
 import ../../src/people { Face }
 import ../../src/unclaimed { Loss }
 import ./chore_icon
@@ -30,34 +31,33 @@ pub view NewChoreForm(owners: List<Face>, on.close) {
 
 pub view EditChoreForm(listed: ListedChore, owners: List<Face>, on.close) {
   var draft = Draft.of(listed.setup)
-  var asked_about: List<Loss> = []
+  var question: Question? = none
 
   <form
     edits={edit @draft}
     key={listed.id}
     on.submit={
-      if @asked_about.is_empty() {
-        @asked_about = await Server.chores.cost_of_handover(listed.id, @draft.owner_id.text())
-        if not @asked_about.is_empty() { return }
+      if @question is none {
+        @question = await Server.chores.cost_of_handover(listed.id, @draft.owner_id.text())
+        if @question is not none { return }
       }
 
-      told = @asked_about.map(loss => loss.week)
-      @asked_about = []
-      await Server.chores.update(listed.id, told, form)
+      asked = @question.take()
+      await Server.chores.update(listed.id, asked, form)
       on.close()
     }
   >
     <h2>"Edit {listed.setup.title}"</h2>
     <ChoreFields setup={edit @draft} owners={owners}/>
     <FormButtons save="Save" on.cancel={on.close()}/>
-    if @asked_about.first() is some(loss) {
-      <HandoverQuestion loss={loss} on.cancel={@asked_about = []}/>
+    if @question is some(asked) {
+      <HandoverQuestion loss={asked.loss} next_free={asked.next_free} on.cancel={@question = none}/>
     }
   </form>
 }
 
 // Either answer sends the form that this is drawn in, with its `start`.
-view HandoverQuestion(loss: Loss, on.cancel) {
+view HandoverQuestion(loss: Loss, next_free: Week, on.cancel) {
   <dialog.AlertDialog
     aria-label="When should it change hands?"
     class="handover-question"
@@ -68,6 +68,11 @@ view HandoverQuestion(loss: Loss, on.cancel) {
       <p>
         "{loss.name} hasn't claimed {loss.title} for this week, and won't be able to if it changes hands now."
       </p>
+      if next_free > loss.week.slot.week + 1 {
+        <p>
+          "Next week is part of a deal, so “From next week” means from {words.start_of(next_free)}."
+        </p>
+      }
       <div class="row">
         <button class="primary" name="start" value="next_week" autofocus>"From next week"</button>
         <button name="start" value="this_week">"From this week"</button>
