@@ -85,6 +85,44 @@ test "a retired chore doesn't come back to someone who has left" with scenarios 
   })
 }
 
+test "a chore comes back to its owner for a week that was to be covered by someone who has left"
+    with scenarios, test_tabs {
+  play(() => {
+    h = home.set_up()
+    home.skip_to("2027-03-03T09:00:00Z")
+    h.mom.send(h.covering(h.ann, h.cy))
+    h.mom.send(h.covering(h.ann, h.bo, week: 1))
+    h.retire()
+    h.mom.send(Server.leaving.move_out(h.bo.id))
+    tab = h.mom.open_tab("/chores")
+    tab.click("Bring back Dishes")
+    expect not h.listed().is_retired and h.owners() == ["Cy", "Ann from 1"]
+    expect tab.texts(css(".tile .name")) == ["Cy"]
+    expect tab.texts(css(".handover")) == ["Goes to Ann on Mar 8."]
+
+    h.mom.send(Server.leaving.move_back(h.bo.id))
+    expect h.owners() == ["Cy", "Ann from 1"]
+  })
+}
+
+test "a chore whose owner has left comes back once it's given to another"
+    with scenarios, test_tabs {
+  play(() => {
+    h = home.set_up()
+    home.skip_to("2027-03-03T09:00:00Z")
+    h.retire()
+    h.mom.send(Server.leaving.move_out(h.ann.id))
+    tab = h.mom.open_tab("/chores")
+    tab.click("Bring back Dishes")
+    expect tab.has_text(css("body"), "Ann has moved out. Give the chore to someone else.")
+    tab.click("Edit Dishes")
+    tab.type("Who does it", "Bo")
+    tab.click("Save")
+    tab.click("Bring back Dishes")
+    expect h.owners() == ["Bo"] and home.offered(h.bo) == [0]
+  })
+}
+
 // Ann is left with this week's dishes, unclaimed, though they go to Bo next week.
 fn withdraw_after_handover() -> home.Home {
   h = home.set_up()
