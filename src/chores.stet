@@ -246,6 +246,7 @@ fn unfinished_play(db: State, parent: Viewer, id: Str) -> Str? {
 }
 
 export mutation bring_back(edit db: State, edit tx: Tx, id: Text) {
+  claim succeeds == can_come_back(old db, old tx.user_id, id)
   claim if succeeds { unclaimed.costs_only(old db, db, old tx.now, []) }
   claim if succeeds { keeps_turn_rules(old db, db, old tx.now) }
   claim if succeeds { keeps_return_rule(old db, db, old tx.now) }

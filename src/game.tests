@@ -448,6 +448,23 @@ test "the two agree on each move that changes hands, straight after each opening
   play_game(opening, [(0, move), (0, :next_week)])
 }
 
+// Each week is Ann's, Bo's or Cy's, and this one may have been claimed and settled.
+test "the two agree on bringing a chore back, whoever has moved out since it was retired" (
+  covers: [Child; 2],
+  is_claimed: Bool,
+  leavers: [Child; 2],
+  is_a_week_later: Bool,
+) with scenarios {
+  set_time_limit(5m)
+  var moves: List<Move> = [:cover(0, covers[0], 0), :cover(0, covers[1], 1)]
+  if is_claimed { moves += [:hand_in(0, false, 4), :answer(0, :accept)] }
+  moves += [:by_parent(:retire(0)), :by_parent(:retire(1))]
+  moves += leavers.map(child => Move.by_parent(:move_out(child)))
+  if is_a_week_later { moves.push(:next_week) }
+  moves += [:by_parent(:bring_back(0)), :by_parent(:move_back(leavers[0])), :hand_in(0, true, 4)]
+  play_game(:fresh_start, moves.map(move => (Child(0), move)))
+}
+
 type Pause = retire | bring_back | next_week
 
 test "the two agree on which weeks can be claimed, as a chore is retired and brought back" (

@@ -195,8 +195,10 @@ pub fn Model.retire(edit self, job: Int) -> Bool {
 
 pub fn Model.bring_back(edit self, job: Int) -> Bool {
   edit it = @jobs[job]
+  owner = it.owners[week_count - 1]
+  if @has_left[owner] { return false }
   for week in @week..week_count {
-    if it.cells[week] is :free and @has_left[it.owners[week]] { return false }
+    if it.cells[week] is :free and @has_left[it.owners[week]] { it.owners[week] = owner }
   }
 
   it.is_retired = false

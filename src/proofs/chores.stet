@@ -1,6 +1,7 @@
 // Why handing a chore over keeps the rules about its turns. None of this is compiled.
 part of chores
 
+import ../household
 import ../rules
 
 pub spec fn saved_chore(db: State, family: Str, id: Str) -> Chore? {
@@ -170,6 +171,19 @@ pub spec fn lists_owners(
       children.has(child)
     }
   }
+}
+
+pub spec fn is_at_home(db: State, family: Str, id: Str, role: household.Role) -> Bool {
+  db.people.row(id)?.read(private_rows.read_as(family)) is some(person)
+    and person.role == role
+    and not person.has_left
+}
+
+// A parent asks, about a chore of their own family's whose owner lives at home.
+spec fn can_come_back(db: State, user: Str, id: Str) -> Bool {
+  family = db.people.row(user)?.owner else return false
+  saved = saved_chore(db, family, id) else return false
+  is_at_home(db, family, user, :parent) and is_at_home(db, family, saved.last_turn().child, :child)
 }
 
 spec fn keeps_return_rule(before: State, after: State, time: Moment) -> Bool {

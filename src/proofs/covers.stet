@@ -3,7 +3,6 @@ part of covers
 
 import server/private_rows
 import ../rules
-import ../household
 
 // The child has that chore of the user's family in that week. Each other week is with whoever had
 // it before, and nothing else has changed.
@@ -28,17 +27,11 @@ spec fn may_cover(db: State, user: Str, time: Moment, told: Unclaimed, child: St
   family = db.people.row(user)?.owner else return false
   home = db.families.row(family)?.read(private_rows.read_as(family)) else return false
   saved = chores.saved_chore(db, family, told.slot.chore_id) else return false
-  is_at_home(db, family, user, :parent)
+  chores.is_at_home(db, family, user, :parent)
     and not saved.is_retired
     and home.week_at(time) <= told.slot.week <= home.week_at(time) + 1
     and chores.are_free(db, family, told.slot.chore_id, told.slot.week, 1)
     and saved.owner_in(told.slot.week) == told.child
     and child != told.child
-    and is_at_home(db, family, child, :child)
-}
-
-spec fn is_at_home(db: State, family: Str, id: Str, role: household.Role) -> Bool {
-  db.people.row(id)?.read(private_rows.read_as(family)) is some(person)
-    and person.role == role
-    and not person.has_left
+    and chores.is_at_home(db, family, child, :child)
 }
