@@ -54,6 +54,8 @@ Claims and challenges:
 - Once a week has begun, only the child who has it can give it up to a deal. If the chore is with a
   sibling by the time it's passed on, the deal begins next week at the soonest.
 - A chore can't be retired while it has an unsettled claim or an unfinished deal.
+- A retired chore can always be brought back for a child who lives at home, and is never left with
+  one who doesn't.
 - Someone can't be moved out of the family while they have a chore, an unsettled claim or
   challenge, or an unfinished deal.
 
@@ -115,7 +117,7 @@ The page:
 - A parent changes or undoes a cover by covering that week again. An edit that keeps the chore's owner
   leaves it alone.
 - A covered week is still free, so a later handover or deal takes it like any other. The child who
-  covers it has a chore, which counts when they're moved out or it's brought back from retirement.
+  covers it has a chore, which counts when they're moved out, unless it's retired.
 - If retiring a chore or moving a child out would stop a claim for this week or last, the parent is
   asked first, and is shown each child, chore and week on a line of its own.
 - Cancelling changes nothing, and there's no such question where nothing would be lost. If another
@@ -123,7 +125,8 @@ The page:
 - The minutes of someone who has moved out stay in the history.
 - A chore that's being handed over is still its owner's until this week's claim is settled or the
   week ends. An unclaimed chore from last week doesn't keep anyone from being moved out.
-- A retired chore can't be brought back while it would be left with someone who has moved out.
+- A chore comes back just when the child under "Who does it" lives at home. They get each free week,
+  from this one on, that would be left with someone who has moved out. No other week changes hands.
 - Children who have the same total share a place in the standings.
 - Usernames are shared by all the families on a server, so a parent can tell that one is taken.
 - Moving a parent out changes no password. The question before it says that they may know the

@@ -126,6 +126,10 @@ pub fn Viewer.managed_relative(self, db: State, id: Str) -> Person {
   found
 }
 
+pub fn Viewer.lives_with(self, db: State, id: Str) -> Bool {
+  db.people.get(id)?.read(@reader)?.has_left == false
+}
+
 pub fn Viewer.check_is_child(self, db: State, id: Str) {
   found = db.people.get(id)?.read(@reader)
   if found?.role != :child { fail calls.invalid("Choose one of your children.") }

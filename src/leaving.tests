@@ -152,16 +152,13 @@ test "a child who still has this week's chore can't be moved out" with scenarios
   })
 }
 
-test "a retired chore doesn't come back for a last week with someone who has left" with scenarios {
+test "a chore's new owner gets a last week that was left with someone who has gone" with scenarios {
   play(() => {
     h = withdraw_after_handover()
     h.retire()
     h.mom.send(Server.leaving.move_out(h.ann.id))
-    expect h.mom.send(Server.chores.bring_back(h.dishes)) fails e
-      and e.message.starts_with("Ann has moved out.")
-    h.change_dishes(it => it.owner_id = h.cy.id)
     h.mom.send(Server.chores.bring_back(h.dishes))
-    expect h.owners() == ["Cy"]
+    expect h.owners() == ["Bo"]
   })
 }
 
