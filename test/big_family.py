@@ -99,12 +99,31 @@ def cover_everything(mom, owner_id, child_id):
     timed(mom, "covers/arrange", **arguments(first))
 
 
+def withdraw_and_hand_over(mom, owner, child_id, cover_id):
+    week = mom.call("board/current")["this_week"]
+    setup = {"title": "One more", "owner_id": owner.call("account/me")["face"]["id"]}
+    chore_id = mom.call("chores/add", setup=setup)
+    owner.call("claims/hand_in", slot={"chore_id": chore_id, "week": week}, minutes=5)
+    pending = next(it for it in mom.call("board/current")["pending"] if it["slot"]["chore_id"] == chore_id)
+    timed(mom, "claims/withdraw", seen=pending["terms"], told=pending["if_withdrawn"])
+
+    asked = timed(mom, "chores/cost_of_handover", id=chore_id, owner_id=child_id)
+    change = {"was": setup, "now": {**setup, "owner_id": child_id}}
+    timed(mom, "chores/update", id=chore_id, asked=asked, change=change, start="next_week")
+
+    mom.call("covers/arrange", told=asked["loss"]["week"], child_id=cover_id)
+    mom.call("chores/retire", id=chore_id, told=[{**asked["loss"]["week"], "child": cover_id}])
+    mom.call("leaving/move_out", id=cover_id)
+    timed(mom, "chores/bring_back", id=chore_id)
+
+
 def timed(client, name, /, **arguments):
     started = time.monotonic()
-    client.call(name, **arguments)
+    answer = client.call(name, **arguments)
     seconds = time.monotonic() - started
     print(f"{name}: {seconds:.3f} s")
     assert seconds < MAX_SECONDS, f"{name} took {seconds:.1f} s"
+    return answer
 
 
 server = subprocess.Popen([os.environ["PROGRAM"]], stdout=subprocess.DEVNULL, stderr=subprocess.DEVNULL)
@@ -138,6 +157,9 @@ try:
     # This is as much as a parent could be told, for a child who had every chore last week.
     told = [{"slot": it["slot"], "child": ids[2]} for it in mom.call("board/current")["pending"]]
     timed(mom, "leaving/move_out", id=ids[2], told=told)
+
+    withdraw_and_hand_over(mom, owner, ids[7], ids[8])
+    timed(owner, "deals/pass_on", seen=owner.call("board/current")["pending"][0]["contest"]["offer"])
 finally:
     server.terminate()
     server.wait()
