@@ -81,6 +81,8 @@ The page:
 - The question before a withdrawal says whether the claim can be handed in again. If it can, it gives
   the ceiling when the claim is above that, and says if a waiting challenge has to be settled first.
   If any of that has changed when it's confirmed, the claim is kept, with the reason.
+- The question before a withdrawal or a deal closes by itself, and changes nothing, if its claim's card
+  goes from the screen, as when the claim is settled.
 - An unanswered claim that was saved without its week of handing in counts as handed in during the
   week after its own. One that a single acceptance settled back then stays settled.
 - A child who has two or more claims to answer is offered "Accept all". It lists each child, chore,

@@ -1,5 +1,8 @@
 # Reviews
 
+The three bugs below have since been fixed. So have the slip in "From next week", the stuck retired
+chore, and what "Withdraw" says under a lower ceiling. The owner has left the other points as they are.
+
 ## 9 January 2027, of 1e5065e
 
 Tried, on the built server: strangers, children and other families calling a parent's routes, the

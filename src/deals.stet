@@ -16,7 +16,7 @@ import ./rules
 
 // The deal that an owner would make by passing the chore on. Its first week moves as time passes
 // and weeks are claimed, so the page sends this back, and nothing is saved if that has happened.
-// Nor is it once `this_week` is over, since a deal that was to start next week would now take this.
+// It's also refused once `this_week` is over, since "next week" would then mean another week.
 pub data Offer { slot: Slot, minutes: Int, weeks: Int, first_week: Week, this_week: Week }
 
 pub fn Offer.of(db: State, viewer: Viewer, slot: Slot, owner: Str, challenge: Challenge) -> Offer {

@@ -4,11 +4,11 @@
 import test_tabs { BrowserTab, css, wait }
 import server/scenarios
 import ../share/weeks
+import ./chores
 import ./game { Child, Game, Move, Opening, names }
 import ./game_model { Model }
 import ./home { first_week }
 import ./main { play }
-import ./chores
 
 // What can happen to the dishes behind someone's back.
 type Event =
