@@ -78,10 +78,10 @@ fn set_up_family(name: Str) -> Customer {
     h.with_chore("{name}Lawn", h.ann).hand_in(h.ann, 25),
   ]))
   h.mom.send(h.with_chore("{name}Bins", h.ann).covering(h.ann, h.bo))
-  h.with_chore("{name}Shoes", h.ann).change_dishes(it => it.owner_id = h.bo.id)
+  h.with_chore("{name}Shoes", h.ann).edit_chore(it => it.owner_id = h.bo.id)
   h.with_chore("{name}Plants", h.ann).give_from_next_week(h.mom, h.bo)
   car = h.with_chore("{name}Car", h.ann)
-  car.change_dishes(it => it.ceiling = 60)
+  car.edit_chore(it => it.ceiling = 60)
   car.retire()
   h.mom.send(Server.leaving.move_out(h.cy.id))
   home.accept(h.bo, h.hand_in(h.ann, 40))  // This settles it, since Cy is away.

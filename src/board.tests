@@ -97,8 +97,7 @@ test "a claim whose reply is lost is saved once, and outlasts a restart" with sc
 
 test "a claim shows who has accepted it, and waits for the rest" with scenarios, test_tabs {
   play(() => {
-    h = home.set_up()
-    home.skip_to("2027-03-03T09:00:00Z")
+    h = home.on_wednesday()
     seen = h.hand_in(h.ann, 120)
     cy = h.cy.client.open_tab("/")
     expect cy.texts(css(".tally li")) == ["Still to answer: Bo and Cy"]
@@ -130,8 +129,7 @@ test "a claim shows who has accepted it, and waits for the rest" with scenarios,
 test "the siblings are whoever lives at home now, and a move settles nothing"
     with scenarios, test_tabs {
   play(() => {
-    h = home.set_up()
-    home.skip_to("2027-03-03T09:00:00Z")
+    h = home.on_wednesday()
     seen = h.hand_in(h.ann, 120)
     home.accept(h.bo, seen)
     h.mom.send(Server.leaving.move_out(h.cy.id))
@@ -383,7 +381,7 @@ test "a challenge isn't made if the chore changes while its form is open"
     bo = h.bo.client.open_tab("/")
     bo.click("Challenge Dishes, this week")
     bo.type("Your figure, in minutes", "30")
-    h.change_dishes(it => it.note = "Every room")
+    h.edit_chore(it => it.note = "Every room")
     wait(2s)
     bo.click("Challenge")
     expect bo.count(css(".duel")) == 0

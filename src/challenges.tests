@@ -68,7 +68,7 @@ test "a challenger isn't held to more weeks than they were shown" with scenarios
   play(() => {
     h = home.set_up()
     seen = h.hand_in(h.ann, 40)
-    h.change_dishes(it => it.deal_length = 12)
+    h.edit_chore(it => it.deal_length = 12)
     expect h.bo.client.send(Server.challenges.make(seen, home.described(), 30)) fails e
       and e.code == "changed_elsewhere"
   })
@@ -79,11 +79,7 @@ test "a challenge from a screen with an older name or description is out of date
   play(() => {
     h = home.set_up()
     seen = h.hand_in(h.ann, 40)
-    h.change_dishes(it => if is_renamed {
-      it.title = "Whole house"
-    } else {
-      it.note = "Every room"
-    })
+    h.edit_chore(it => if is_renamed { it.title = "Whole house" } else { it.note = "Every room" })
 
     expect h.bo.client.send(Server.challenges.make(seen, home.described(), 30)) fails e
       and e.code == "changed_elsewhere"
@@ -112,8 +108,7 @@ test "a sibling can challenge until the last minute, whoever has accepted"
     with scenarios, test_tabs {
   is_passed_on = each(true, false)
   play(() => {
-    h = home.set_up()
-    home.skip_to("2027-03-03T09:00:00Z")
+    h = home.on_wednesday()
     seen = h.hand_in(h.ann, 120)
     home.accept(h.bo, seen)
     home.skip_to("2027-03-14T23:59:00Z")
@@ -151,8 +146,7 @@ test "a sibling can challenge until the last minute, whoever has accepted"
 test "an owner can pass the chore on until the last minute of the last day"
     with scenarios, test_tabs {
   play(() => {
-    h = home.set_up()
-    home.skip_to("2027-03-03T09:00:00Z")
+    h = home.on_wednesday()
     home.challenge(h.bo, h.hand_in(h.ann, 120), 30)
     home.skip_to("2027-03-14T23:59:00Z")
     (ann, mom) = (h.ann.client.open_tab("/"), h.mom.open_tab("/"))
@@ -170,8 +164,7 @@ test "an owner can pass the chore on until the last minute of the last day"
 
 test "an owner can't sit on a challenge and pass the chore on later" with scenarios, test_tabs {
   play(() => {
-    h = home.set_up()
-    home.skip_to("2027-03-03T09:00:00Z")
+    h = home.on_wednesday()
     home.challenge(h.bo, h.hand_in(h.ann, 120), 30)
     home.skip_to("2027-03-15T00:00:00Z")
     expect h.anns_minutes() == (30, 0) and h.mom.send(Server.board.current()).pending.is_empty()

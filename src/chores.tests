@@ -28,9 +28,7 @@ test "a parent adds a chore and gives it to another child" with scenarios, test_
     expect anns_tab.texts(css(".tile .name")) == ["Ann"]
     expect anns_tab.count(css("main button")) == 0
 
-    tab.click("Edit Dishes")
-    tab.type("Who does it", "Bo")
-    tab.click("Save")
+    home.give_dishes_by_form(tab, "Bo")
     tab.click("From this week")
     wait(2s)  // for Ann's page to follow
     expect anns_tab.texts(css(".tile .name")) == ["Bo"]
@@ -42,7 +40,7 @@ test "only a parent sets up chores, and only for their own children" with scenar
     h = home.set_up()
     setup = copy h.mom.send(Server.chores.list()).chores[0].setup
     giving_away =
-      Server.chores.update(h.dishes, none, Edit.of(setup, Setup { ..setup, owner_id: h.bo.id }))
+      Server.chores.update(h.chore_id, none, Edit.of(setup, Setup { ..setup, owner_id: h.bo.id }))
     expect h.ann.client.send(giving_away) fails e and e.kind is :forbidden
     expect h.ann.client.send(Server.chores.add(setup)) fails e and e.kind is :forbidden
 
@@ -50,7 +48,7 @@ test "only a parent sets up chores, and only for their own children" with scenar
     for other in [dad, zed] {
       expect home.add_chore(h.mom, "Trash", other) fails e
         and e.message == "Choose one of your children."
-      expect h.change_dishes(it => it.owner_id = other.id) fails e
+      expect h.edit_chore(it => it.owner_id = other.id) fails e
         and e.message == "Choose one of your children."
     }
   })
@@ -60,8 +58,9 @@ test "a form that's out of date doesn't undo another parent's change" with scena
   play(() => {
     h = home.set_up()
     seen = copy h.mom.send(Server.chores.list()).chores[0].setup
-    h.change_dishes(it => it.owner_id = h.bo.id)
-    renaming = Server.chores.update(h.dishes, none, Edit.of(seen, Setup { ..seen, title: "Pots" }))
+    h.edit_chore(it => it.owner_id = h.bo.id)
+    renaming =
+      Server.chores.update(h.chore_id, none, Edit.of(seen, Setup { ..seen, title: "Pots" }))
     expect h.mom.send(renaming) fails e and e.code == "changed_elsewhere"
   })
 }
@@ -86,7 +85,7 @@ test "a chore that's brought back can't be claimed for a week that it spent reti
     h = home.set_up()
     h.retire()
     home.skip_weeks(3)
-    h.mom.send(Server.chores.bring_back(h.dishes))
+    h.mom.send(Server.chores.bring_back(h.chore_id))
     expect h.hand_in(h.ann, 120, week: 2) fails e and e.message == "That chore was retired then."
     expect h.ann.client.open_tab("/").texts(css(".due button")) == ["Claim"]
     _ = h.hand_in(h.ann, 40, week: 3)
@@ -96,7 +95,7 @@ test "a chore that's brought back can't be claimed for a week that it spent reti
 test "retiring a chore doesn't let a challenger off" with scenarios {
   play(() => {
     h = home.set_up()
-    retiring = Server.chores.retire(h.dishes)
+    retiring = Server.chores.retire(h.chore_id)
     home.challenge(h.bo, h.hand_in(h.ann, 40), 30)
     expect h.mom.send(retiring) fails e
       and e.message == "Dishes has a claim that has to be settled first."
@@ -116,22 +115,21 @@ test "retiring a chore doesn't let a challenger off" with scenarios {
 test "a chore's name and description stay as they are until a challenger is free of it"
     with scenarios {
   play(() => {
-    h = home.set_up()
-    home.skip_to("2027-03-03T09:00:00Z")
+    h = home.on_wednesday()
     home.challenge(h.bo, h.hand_in(h.ann, 120), 30)
     fixed = "so its name and what counts as done can't change yet."
-    expect h.change_dishes(it => it = Setup { ..it, title: "Whole house", ceiling: 60 }) fails e
+    expect h.edit_chore(it => it = Setup { ..it, title: "Whole house", ceiling: 60 }) fails e
       and e.message == "Dishes has a challenge waiting, {fixed}"
     expect h.listed().setup.ceiling == 120
-    h.change_dishes(it => it.ceiling = 60)
-    h.change_dishes(it => it = Setup { ..it, kind: :car, deal_length: 1, owner_id: h.cy.id })
+    h.edit_chore(it => it.ceiling = 60)
+    h.edit_chore(it => it = Setup { ..it, kind: :car, deal_length: 1, owner_id: h.cy.id })
     h.pass_on(h.ann, 30, from: 1)
 
     home.skip_to("2027-03-28T23:59:00Z")
     in_deal = "Dishes has a deal that isn't over, {fixed}"
-    expect h.change_dishes(it => it.title = "Whole house") fails e and e.message == in_deal
-    expect h.change_dishes(it => it.note = "Every room") fails e and e.message == in_deal
+    expect h.edit_chore(it => it.title = "Whole house") fails e and e.message == in_deal
+    expect h.edit_chore(it => it.note = "Every room") fails e and e.message == in_deal
     home.skip_to("2027-03-29T00:00:00Z")
-    h.change_dishes(it => it = Setup { ..it, title: "Whole house", note: "Every room" })
+    h.edit_chore(it => it = Setup { ..it, title: "Whole house", note: "Every room" })
   })
 }

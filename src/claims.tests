@@ -41,7 +41,7 @@ test "last week is claimed by whoever had the chore then" with scenarios {
   play(() => {
     h = home.set_up()
     home.skip_weeks(1)
-    h.change_dishes(it => it.owner_id = h.bo.id)
+    h.edit_chore(it => it.owner_id = h.bo.id)
     expect h.hand_in(h.bo, 40, week: 0) fails e and e.kind is :forbidden
     expect h.hand_in(h.ann, 40, week: 1) fails e and e.kind is :forbidden
     _ = h.hand_in(h.ann, 40, week: 0)
@@ -337,7 +337,7 @@ test "the question gives a ceiling that the claim is above" with scenarios, test
     home.skip_weeks(1)
     tab = (if is_parent { h.mom } else { h.ann.client }).open_tab("/")
     expect ask_to_withdraw(tab) == "It can be handed in again."
-    h.change_dishes(it => it.ceiling = ceiling)
+    h.edit_chore(it => it.ceiling = ceiling)
     wait(2s)
     confirm_withdrawal(tab)
     if ceiling == 100 {

@@ -9,22 +9,10 @@ import ./home { Home, offered }
 import ./leaving
 import ./main { play }
 import ./people { added }
-import ./standings
-
-fn on_wednesday() -> Home {
-  h = home.set_up()
-  home.skip_to("2027-03-03T09:00:00Z")
-  h
-}
-
-// Each child's minutes this week, with the most first.
-fn scores(h: Home) -> List<Text> {
-  h.mom.send(Server.standings.recent(:week)).map(it => "{it.child.name} {it.minutes}")
-}
 
 test "a covered week goes back by itself, with nobody there to see it" with scenarios {
   play(() => {
-    h = on_wednesday()
+    h = home.on_wednesday()
     h.mom.send(h.covering(h.ann, h.cy, week: 1))
     expect h.owners() == ["Ann", "Cy from 1", "Ann from 2"]
     scenarios.kill()
@@ -39,7 +27,7 @@ test "a covered week goes back by itself, with nobody there to see it" with scen
 
 test "a handover that's already set still happens" with scenarios {
   play(() => {
-    h = on_wednesday()
+    h = home.on_wednesday()
     h.give_from_next_week(h.mom, h.cy)
     h.mom.send(h.covering(h.ann, h.bo))
     expect h.owners() == ["Bo", "Cy from 1"]
@@ -50,13 +38,13 @@ test "a handover that's already set still happens" with scenarios {
 
 test "a cover is undone by another, outlasts an edit and gives way to a handover" with scenarios {
   play(() => {
-    h = on_wednesday()
+    h = home.on_wednesday()
     h.mom.send(h.covering(h.ann, h.bo))
     h.mom.send(h.covering(h.ann, h.cy, week: 1))
     expect h.owners() == ["Bo", "Cy from 1", "Ann from 2"]
     h.mom.send(h.covering(h.bo, h.ann))
     expect h.owners() == ["Ann", "Cy from 1", "Ann from 2"]
-    h.change_dishes(it => it.ceiling = 150)
+    h.edit_chore(it => it.ceiling = 150)
     expect h.owners() == ["Ann", "Cy from 1", "Ann from 2"]
     h.give_from_next_week(h.mom, h.bo)
     expect h.owners() == ["Ann", "Bo from 1"]
@@ -65,11 +53,11 @@ test "a cover is undone by another, outlasts an edit and gives way to a handover
 
 test "the child who's covered for can challenge the claim" with scenarios {
   play(() => {
-    h = on_wednesday()
+    h = home.on_wednesday()
     h.mom.send(h.covering(h.ann, h.bo))
     home.challenge(h.ann, h.hand_in(h.bo, 100), 60)
     h.bo.client.send(Server.challenges.take_lower(h.slot()))
-    expect scores(h) == ["Bo 60", "Ann 0", "Cy 0"]
+    expect h.earnings(:week) == ["Bo 60", "Ann 0", "Cy 0"]
     expect h.mom.send(Server.history.season(0)).lines.map(it => (it.slot, it.child.name))
       == [(h.slot(), "Bo")]
     expect h.owners() == ["Bo", "Ann from 1"]
@@ -78,7 +66,7 @@ test "the child who's covered for can challenge the claim" with scenarios {
 
 test "a child who covers can pass the chore on, and a deal takes a covered week" with scenarios {
   play(() => {
-    h = on_wednesday()
+    h = home.on_wednesday()
     h.mom.send(h.covering(h.ann, h.bo))
     h.mom.send(h.covering(h.ann, h.bo, week: 1))
     home.challenge(h.cy, h.hand_in(h.bo, 100), 60)
@@ -114,7 +102,7 @@ test "a cover that isn't allowed is refused with the reason, and changes nothing
 
 test "a week that's claimed or part of a deal can't be covered" with scenarios {
   play(() => {
-    h = on_wednesday()
+    h = home.on_wednesday()
     home.challenge(h.bo, h.hand_in(h.ann, 40), 30)
     h.pass_on(h.ann, 30, from: 1)
     expect h.mom.send(h.covering(h.ann, h.cy)) fails e
@@ -127,7 +115,7 @@ test "a week that's claimed or part of a deal can't be covered" with scenarios {
 
 test "a child who is to cover a week can't be moved out until that's undone" with scenarios {
   play(() => {
-    h = on_wednesday()
+    h = home.on_wednesday()
     h.mom.send(h.covering(h.ann, h.bo, week: 1))
     expect h.mom.send(Server.leaving.move_out(h.bo.id)) fails e
       and e.message == "Bo has a chore to claim for before it changes hands."
@@ -138,7 +126,7 @@ test "a child who is to cover a week can't be moved out until that's undone" wit
 
 test "of a claim and two covers at the same time, just one gets the week" with scenarios {
   play(() => {
-    h = on_wednesday()
+    h = home.on_wednesday()
     dad = added(h.mom, "Dad", :parent)
     simulate(only: [], () => {
       (by_ann, by_bo, by_cy) = tasks.all(
@@ -179,7 +167,7 @@ fn notice(tab: BrowserTab) -> Text { tab.texts(css("dialog .alert")).join("|") }
 test "a parent is told whose week it is, and the child who covers it earns the minutes"
     with scenarios, test_tabs {
   play(() => {
-    h = on_wednesday()
+    h = home.on_wednesday()
     tab = h.mom.open_tab("/chores")
     for answer in ["Cancel", "Confirm"] {
       expect card(tab) == ["Ann"] and offered(h.ann) == [0]
@@ -194,9 +182,9 @@ test "a parent is told whose week it is, and the child who covers it earns the m
     expect h.hand_in(h.ann, 40) fails e and e.message == "That isn't your chore in that week."
     seen = h.hand_in(h.bo, 40)
     home.accept(h.cy, seen)
-    expect scores(h) == ["Ann 0", "Bo 0", "Cy 0"]
+    expect h.earnings(:week) == ["Ann 0", "Bo 0", "Cy 0"]
     home.accept(h.ann, seen)
-    expect scores(h) == ["Bo 40", "Ann 0", "Cy 0"]
+    expect h.earnings(:week) == ["Bo 40", "Ann 0", "Cy 0"]
 
     home.skip_to("2027-03-08T09:00:00Z")
     expect h.hand_in(h.bo, 40, week: 1) fails e
@@ -207,7 +195,7 @@ test "a parent is told whose week it is, and the child who covers it earns the m
 
 test "the card shows both moves of next week's cover" with scenarios, test_tabs {
   play(() => {
-    tab = on_wednesday().mom.open_tab("/chores")
+    tab = home.on_wednesday().mom.open_tab("/chores")
     choose(tab, next_week, "Cy")
     tab.click("Confirm")
     expect card(tab) == ["Ann", "Goes to Cy on Mar 8.", "Goes to Ann on Mar 15."]
@@ -217,7 +205,7 @@ test "the card shows both moves of next week's cover" with scenarios, test_tabs 
 test "the form follows whose each week is, and offers the other children"
     with scenarios, test_tabs {
   play(() => {
-    h = on_wednesday()
+    h = home.on_wednesday()
     h.give_from_next_week(h.mom, h.cy)
     h.mom.send(h.covering(h.ann, h.bo))
     tab = h.mom.open_tab("/chores")
@@ -269,7 +257,7 @@ test "a week that has ended since it was shown isn't covered, and nor is the nex
 test "a cover is refused if its week has gone to someone else, and can then be chosen afresh"
     with scenarios, test_tabs {
   play(() => {
-    h = on_wednesday()
+    h = home.on_wednesday()
     (tab, dad) = (h.mom.open_tab("/chores"), added(h.mom, "Dad", :parent))
     choose(tab, next_week, "Bo")
     h.give_from_next_week(dad.client, h.cy)
@@ -289,7 +277,7 @@ test "a cover is refused if its week has gone to someone else, and can then be c
 
 test "a parent is told if the chore was retired while they chose" with scenarios, test_tabs {
   play(() => {
-    h = on_wednesday()
+    h = home.on_wednesday()
     tab = h.mom.open_tab("/chores")
     choose(tab, next_week, "Bo")
     h.retire()
@@ -307,7 +295,7 @@ test "only a parent is offered a cover, for a chore in use and by a child at hom
     h.with_chore("Trash", h.bo).retire()
     for child in [copy h.ann, copy h.bo] {
       expect not child.client.open_tab("/chores").has_text(css("main"), "Cover a week")
-      expect child.client.send(Server.covers.choices(h.dishes)) fails e and e.kind is :forbidden
+      expect child.client.send(Server.covers.choices(h.chore_id)) fails e and e.kind is :forbidden
     }
 
     tab = h.mom.open_tab("/chores")
@@ -324,7 +312,7 @@ test "only a parent is offered a cover, for a chore in use and by a child at hom
 
 test "the form says why a claimed week can't be covered" with scenarios, test_tabs {
   play(() => {
-    h = on_wednesday()
+    h = home.on_wednesday()
     _ = h.hand_in(h.ann, 40)
     tab = h.mom.open_tab("/chores")
     tab.click("Cover a week of Dishes")
@@ -338,7 +326,7 @@ test "the form says why a claimed week can't be covered" with scenarios, test_ta
 
 test "a cover whose reply is lost isn't then refused as out of date" with scenarios, test_tabs {
   play(() => {
-    tab = on_wednesday().mom.open_tab("/chores")
+    tab = home.on_wednesday().mom.open_tab("/chores")
     choose(tab, next_week, "Bo")
     tab.set_network(:lost_reply(1))
     tab.click("Confirm")

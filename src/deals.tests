@@ -5,7 +5,6 @@ import ./board
 import ./home
 import ./lineup
 import ./main { play }
-import ./standings
 
 test "only its owner passes a chore on, and can't then take the lower figure too" with scenarios {
   play(() => {
@@ -58,11 +57,6 @@ test "an owner who waits is shown the deal's new start before it's made" with sc
   })
 }
 
-// What each child has earned in the last 12 weeks.
-fn earnings(h: home.Home) -> List<Text> {
-  h.mom.send(Server.standings.recent(:season)).map(it => "{it.child.name} {it.minutes}")
-}
-
 test "an owner who confirms after Sunday is told that the deal would now take this week"
     with scenarios, test_tabs {
   (day, is_refreshed) = (each("08", "10"), each(false, true))
@@ -86,7 +80,7 @@ test "an owner who confirms after Sunday is told that the deal would now take th
     )
     ann.click("Pass it on")
     for minutes in [60, 120, 180] {
-      expect earnings(h).sorted() == ["Ann 100", "Bo {minutes}", "Cy 0"]
+      expect h.earnings(:season).sorted() == ["Ann 100", "Bo {minutes}", "Cy 0"]
       home.skip_weeks(1)
     }
   })
@@ -125,7 +119,7 @@ test "a parent's handover waits until a deal is over" with scenarios {
     home.challenge(h.bo, h.hand_in(h.ann, 40), 30)
     h.pass_on(h.ann, 30, from: 1)
     home.skip_weeks(1)
-    h.change_dishes(it => it.owner_id = h.cy.id)
+    h.edit_chore(it => it.owner_id = h.cy.id)
     listed = copy h.mom.send(Server.chores.list()).chores[0]
     expect listed.owner.name == "Bo"
       and listed.handovers.map(it => it.week) == [home.first_week() + 4]
@@ -139,7 +133,7 @@ test "a deal begins in a week that a withdrawal has freed" with scenarios {
     home.skip_weeks(1)
     again = h.hand_in(h.ann, 40, week: 1)
     home.challenge(h.bo, seen, 30)
-    h.change_dishes(it => it.owner_id = h.cy.id)
+    h.edit_chore(it => it.owner_id = h.cy.id)
     home.withdraw(h.ann, again)
     expect h.owners() == ["Ann", "Cy from 2"]
     h.pass_on(h.ann, 30, from: 1)
@@ -151,7 +145,7 @@ test "an old challenge doesn't cost a sibling the week that they've been working
   play(() => {
     h = home.set_up()
     home.challenge(h.bo, h.hand_in(h.ann, 40), 30)
-    h.change_dishes(it => it.owner_id = h.cy.id)
+    h.edit_chore(it => it.owner_id = h.cy.id)
     home.skip_weeks(1)
     scenarios.move_clock(24h * 6)  // It's Sunday, and Cy has done the dishes all week.
 
@@ -171,9 +165,9 @@ fn free_week_before_a_deal(length: chore.DealLength) -> home.Home {
   second = h.hand_in(h.ann, 40, week: 1)
   home.skip_weeks(1)
   again = h.hand_in(h.ann, 40, week: 2)
-  h.change_dishes(it => it.deal_length = length)
+  h.edit_chore(it => it.deal_length = length)
   home.challenge(h.bo, Seen.of(claims.Terms { ..seen.value, deal_length: length }), 30)
-  h.change_dishes(it => it.deal_length = 3)
+  h.edit_chore(it => it.deal_length = 3)
   home.challenge(h.cy, second, 20)
   h.pass_on(h.ann, 20, from: 3, week: 1)
   home.withdraw(h.ann, again)
@@ -195,7 +189,7 @@ test "a deal goes before another if it fits, and takes none of its weeks" with s
 test "a parent's handover takes the free week before a deal, and resumes after it" with scenarios {
   play(() => {
     h = free_week_before_a_deal(3)
-    h.change_dishes(it => it.owner_id = h.bo.id)
+    h.edit_chore(it => it.owner_id = h.bo.id)
     expect h.owners() == ["Bo", "Cy from 3", "Bo from 6"]
   })
 }
@@ -211,7 +205,7 @@ test "whatever fails while a chore is passed on, the whole deal is saved once" w
 
     ann.send(passing)
     home.skip_weeks(4)
-    expect earnings(h) == ["Bo 90", "Ann 40", "Cy 0"]
+    expect h.earnings(:season) == ["Bo 90", "Ann 40", "Cy 0"]
   })
 }
 

@@ -103,7 +103,7 @@ pub fn Game.make(edit self, first: Child, move: Move) {
     :withdraw(pick) => @answer(none, pick, :withdraw)
     :give(job, child) => {
       before = @model.unclaimed()
-      asked = @mom.send(Server.chores.cost_of_handover(@homes[job].dishes, @ids[child]))
+      asked = @mom.send(Server.chores.cost_of_handover(@homes[job].chore_id, @ids[child]))
       expect @update(job, it => it.owner_id = @ids[child], asked: asked)
         == @model.give(job, child, false)
       @compare_losses(before, if asked is some(it) { [it.loss] } else { [] })
@@ -183,7 +183,7 @@ fn send_answer(client: TestClient, pending: Pending, answer: Answer) -> Reply {
 }
 
 fn Game.cover(edit self, job: Int, week: Int, child: Int) {
-  offered = @mom.send(Server.covers.choices(@homes[job].dishes)).weeks
+  offered = @mom.send(Server.covers.choices(@homes[job].chore_id)).weeks
   it = copy @model.jobs[job]
   expect offered.map(
     choice => (choice.week - first_week(), choice.loss.name, choice.refusal is none)
@@ -218,14 +218,14 @@ fn Game.move_as_parent(edit self, move: ParentMove) {
       start: :next_week,
     ) == @model.give(job, child, true)
     :retire(job) => {
-      (before, id) = (@model.unclaimed(), copy @homes[job].dishes)
+      (before, id) = (@model.unclaimed(), copy @homes[job].chore_id)
       losses = @mom.send(Server.chores.cost_of_retiring(id))
       retiring = Server.chores.retire(id, told: losses.map(loss => loss.week))
       expect is_allowed(@mom.post_call(retiring)) == @model.retire(job)
       @compare_losses(before, losses)
     }
     :bring_back(job) => expect is_allowed(
-      @mom.post_call(Server.chores.bring_back(@homes[job].dishes))
+      @mom.post_call(Server.chores.bring_back(@homes[job].chore_id))
     ) == @model.bring_back(job)
     :move_out(child) => {
       (before, id) = (@model.unclaimed(), copy @ids[child])
@@ -265,7 +265,8 @@ fn Game.number_of(self, id: Str) -> Int { @ids.find(id) else panic("a stranger")
 fn Game.compare_losses(self, before: [(Int, Int, Int)], losses: [Loss]) {
   shown = losses.map(
     loss => (
-      @homes.find_where(it => it.dishes == loss.week.slot.chore_id) else panic("an unknown chore"),
+      @homes.find_where(it => it.chore_id == loss.week.slot.chore_id)
+        else panic("an unknown chore"),
       loss.week.slot.week - first_week(),
       names.find(loss.name) else panic("a stranger"),
     )

@@ -1,5 +1,6 @@
 // The family that most scenes begin with.
 import calls { Edit, Seen }
+import test_tabs { BrowserTab }
 import time
 import server/scenarios { TestClient, move_clock }
 import ../share/weeks { Week }
@@ -17,53 +18,68 @@ import ./people { Member, Settings, added }
 import ./standings { Period }
 import ./unclaimed { Unclaimed }
 
-// Mom has three children, and Ann does the dishes. Their ceiling is 120 minutes, and a deal on them
-// lasts 3 weeks.
-pub data Home { mom: TestClient, ann: Member, bo: Member, cy: Member, dishes: Text }
+// Mom, her three children, and the one chore that the helpers below act on.
+pub data Home { mom: TestClient, ann: Member, bo: Member, cy: Member, chore_id: Text }
 
+// The chore is Dishes, which Ann has. Its ceiling is 120 minutes, and a deal on it lasts 3 weeks.
 // A second such family on one server needs a `prefix` for its names.
 pub fn set_up(prefix: Str = "") -> Home {
   mom = founder("{prefix}Mom")
   (ann, bo, cy) = (added(mom, "{prefix}Ann"), added(mom, "{prefix}Bo"), added(mom, "{prefix}Cy"))
-  Home { dishes: add_chore(mom, "{prefix}Dishes", ann), mom, ann, bo, cy }
+  Home { chore_id: add_chore(mom, "{prefix}Dishes", ann), mom, ann, bo, cy }
+}
+
+// The same family, two days later.
+pub fn on_wednesday() -> Home {
+  h = set_up()
+  skip_to("2027-03-03T09:00:00Z")
+  h
 }
 
 pub fn add_chore(parent: TestClient, title: Title, owner: Member) -> Text {
   parent.send(Server.chores.add(Setup { title, deal_length: 3, owner_id: owner.id }))
 }
 
-// Adds another chore, and returns a Home whose helpers use that in place of the dishes.
+// Adds another chore, and returns a Home whose helpers act on that one.
 pub fn Home.with_chore(self, title: Title, owner: Member) -> Home {
-  Home { ..self, dishes: add_chore(@mom, title, owner) }
+  Home { ..self, chore_id: add_chore(@mom, title, owner) }
 }
 
 pub fn Home.listed(self) -> ListedChore {
-  @mom.send(Server.chores.list()).chores.first_where(it => it.id == @dishes)
+  @mom.send(Server.chores.list()).chores.first_where(it => it.id == @chore_id)
     else panic("not listed")
 }
 
-// Has Mom edit the dishes. If she's asked about a handover, she chooses this week.
-pub fn Home.change_dishes(self, change: fn(edit Setup)) {
+// Has Mom edit the chore. If she's asked about a handover, she chooses this week.
+pub fn Home.edit_chore(self, change: fn(edit Setup)) {
   listed = @listed()
   var setup = copy listed.setup
   change(edit setup)
-  asked = @mom.send(Server.chores.cost_of_handover(@dishes, setup.owner_id))
-  _ = @mom.send(Server.chores.update(@dishes, asked, Edit.of(listed.setup, setup)))
+  asked = @mom.send(Server.chores.cost_of_handover(@chore_id, setup.owner_id))
+  _ = @mom.send(Server.chores.update(@chore_id, asked, Edit.of(listed.setup, setup)))
+}
+
+// Saves the edit form with a new owner, and leaves any question about that open.
+pub fn give_dishes_by_form(tab: BrowserTab, child: Str, ceiling: Int? = none) {
+  tab.click("Edit Dishes")
+  tab.type("Who does it", child)
+  if ceiling is some(minutes) { tab.type("Ceiling, in minutes", "{minutes}") }
+  tab.click("Save")
 }
 
 pub fn Home.give_from_next_week(self, parent: TestClient, child: Member) {
   setup = @listed().setup
   giving = Edit.of(setup, Setup { ..setup, owner_id: child.id })
-  _ = parent.send(Server.chores.update(@dishes, none, giving, start: :next_week))
+  _ = parent.send(Server.chores.update(@chore_id, none, giving, start: :next_week))
 }
 
-// Has Mom retire the dishes, whatever she's told that would cost.
+// Has Mom retire the chore, whatever she's told that would cost.
 pub fn Home.retire(self) {
-  told = @mom.send(Server.chores.cost_of_retiring(@dishes)).map(loss => loss.week)
-  @mom.send(Server.chores.retire(@dishes, told: told))
+  told = @mom.send(Server.chores.cost_of_retiring(@chore_id)).map(loss => loss.week)
+  @mom.send(Server.chores.retire(@chore_id, told: told))
 }
 
-// The call from a form that showed the dishes as `owner`'s in that week.
+// The call from a form that showed the chore as `owner`'s in that week.
 pub fn Home.covering(self, owner: Member, by: Member, week: Int = 0) -> calls.ExportCall<()> {
   Server.covers.arrange(Unclaimed { slot: @slot(week: week), child: owner.id }, by.id)
 }
@@ -88,16 +104,16 @@ pub fn skip_to(text: Str) {
 }
 
 pub fn Home.slot(self, week: Int = 0) -> Slot {
-  Slot { chore_id: @dishes, week: first_week() + week }
+  Slot { chore_id: @chore_id, week: first_week() + week }
 }
 
-// Has a child claim for the dishes, and returns the claim as their siblings then see it.
+// Has a child claim for the chore, and returns the claim as their siblings then see it.
 pub fn Home.hand_in(self, child: Member, minutes: Minutes, week: Int = 0) -> Seen<Terms> {
   child.client.send(Server.claims.hand_in(@slot(week: week), minutes))
   Seen.of(Terms { slot: @slot(week: week), child: child.id, minutes, note: "", deal_length: 3 })
 }
 
-// Who has the dishes this week, and then each handover, as in "Bo from 2".
+// Who has the chore this week, and then each handover, as in "Bo from 2".
 pub fn Home.owners(self) -> List<Text> {
   listed = @listed()
   [listed.owner.name] + listed.handovers.map(it => "{it.to.name} from {it.week - first_week()}")
@@ -106,6 +122,11 @@ pub fn Home.owners(self) -> List<Text> {
 // The weeks that a child's board offers them, counting from the scene's first.
 pub fn offered(child: Member) -> List<Int> {
   child.client.send(Server.board.current()).due.map(due => due.slot.week - first_week())
+}
+
+// What each child has earned in that period, with the most first, as in "Bo 40".
+pub fn Home.earnings(self, period: Period) -> List<Text> {
+  @mom.send(Server.standings.recent(period)).map(it => "{it.child.name} {it.minutes}")
 }
 
 // Ann's minutes in that period, and those that aren't settled.

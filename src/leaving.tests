@@ -15,7 +15,7 @@ test "a child who moves out can't sign in, and keeps their minutes" with scenari
   play(() => {
     h = home.set_up()
     h.settle(h.hand_in(h.ann, 40))
-    h.change_dishes(it => it.owner_id = h.bo.id)
+    h.edit_chore(it => it.owner_id = h.bo.id)
     tab = h.mom.open_tab("/family")
     tab.click("Manage Ann")
     tab.click("Move out")
@@ -66,7 +66,7 @@ test "moving out isn't a way to back out, or to abandon a chore" with scenarios 
     expect h.mom.send(ann_leaves) fails e and e.message.starts_with("Ann has a claim")
     expect h.mom.send(bo_leaves) fails e and e.message.starts_with("Bo has made a challenge")
     h.pass_on(h.ann, 30, from: 1)
-    h.change_dishes(it => it.owner_id = h.cy.id)
+    h.edit_chore(it => it.owner_id = h.cy.id)
     expect h.mom.send(bo_leaves) fails e and e.message.starts_with("Bo has a deal")
     expect h.cy.client.send(ann_leaves) fails e and e.kind is :forbidden
     h.mom.send(ann_leaves)
@@ -78,18 +78,17 @@ test "a retired chore doesn't come back to someone who has left" with scenarios 
     h = home.set_up()
     h.retire()
     h.mom.send(Server.leaving.move_out(h.ann.id))
-    expect h.mom.send(Server.chores.bring_back(h.dishes)) fails e
+    expect h.mom.send(Server.chores.bring_back(h.chore_id)) fails e
       and e.message.starts_with("Ann has moved out.")
-    h.change_dishes(it => it.owner_id = h.bo.id)
-    h.mom.send(Server.chores.bring_back(h.dishes))
+    h.edit_chore(it => it.owner_id = h.bo.id)
+    h.mom.send(Server.chores.bring_back(h.chore_id))
   })
 }
 
 test "a chore comes back to its owner for a week that was to be covered by someone who has left"
     with scenarios, test_tabs {
   play(() => {
-    h = home.set_up()
-    home.skip_to("2027-03-03T09:00:00Z")
+    h = home.on_wednesday()
     h.mom.send(h.covering(h.ann, h.cy))
     h.mom.send(h.covering(h.ann, h.bo, week: 1))
     h.retire()
@@ -108,16 +107,13 @@ test "a chore comes back to its owner for a week that was to be covered by someo
 test "a chore whose owner has left comes back once it's given to another"
     with scenarios, test_tabs {
   play(() => {
-    h = home.set_up()
-    home.skip_to("2027-03-03T09:00:00Z")
+    h = home.on_wednesday()
     h.retire()
     h.mom.send(Server.leaving.move_out(h.ann.id))
     tab = h.mom.open_tab("/chores")
     tab.click("Bring back Dishes")
     expect tab.has_text(css("body"), "Ann has moved out. Give the chore to someone else.")
-    tab.click("Edit Dishes")
-    tab.type("Who does it", "Bo")
-    tab.click("Save")
+    home.give_dishes_by_form(tab, "Bo")
     tab.click("Bring back Dishes")
     expect h.owners() == ["Bo"] and home.offered(h.bo) == [0]
   })
@@ -127,7 +123,7 @@ test "a chore whose owner has left comes back once it's given to another"
 fn withdraw_after_handover() -> home.Home {
   h = home.set_up()
   seen = h.hand_in(h.ann, 40)
-  h.change_dishes(it => it.owner_id = h.bo.id)
+  h.edit_chore(it => it.owner_id = h.bo.id)
   h.ann.client.send(Server.claims.withdraw(seen))
   h
 }
@@ -157,7 +153,7 @@ test "a chore's new owner gets a last week that was left with someone who has go
     h = withdraw_after_handover()
     h.retire()
     h.mom.send(Server.leaving.move_out(h.ann.id))
-    h.mom.send(Server.chores.bring_back(h.dishes))
+    h.mom.send(Server.chores.bring_back(h.chore_id))
     expect h.owners() == ["Bo"]
   })
 }

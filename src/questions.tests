@@ -153,10 +153,7 @@ test "handing a chore over does what its question said, or nothing" (
   play(() => {
     var game = Game.after(opening)
     tab = game.mom.open_tab("/chores")
-    tab.click("Edit Dishes")
-    tab.type("Who does it", names[child])
-    tab.type("Ceiling, in minutes", "90")
-    tab.click("Save")
+    home.give_dishes_by_form(tab, names[child], ceiling: 90)
     said = tab.texts(css(".handover-question")).first() else return
     asked = copy game.model
     happen(edit game, meanwhile)

@@ -4,34 +4,30 @@ import ./account { signed_in }
 import ./home
 import ./main { play }
 
-fn totals(client: TestClient, period: Period) -> List<Text> {
-  client.send(Server.standings.recent(period)).map(it => "{it.child.name} {it.minutes}")
-}
-
 test "a challenger earns exactly their figure, for exactly the agreed weeks" with scenarios {
   play(() => {
     h = home.set_up()
     home.challenge(h.bo, h.hand_in(h.ann, 45), 25)
 
     // A challenge keeps the number of weeks that it was made with, and a deal ignores the ceiling.
-    h.change_dishes(it => {
+    h.edit_chore(it => {
       it.deal_length = 1
       it.ceiling = 5
     })
 
     h.pass_on(h.ann, 25, from: 1)
-    expect totals(h.mom, :season) == ["Ann 45", "Bo 0", "Cy 0"]
+    expect h.earnings(:season) == ["Ann 45", "Bo 0", "Cy 0"]
 
     for _ in 1..=3 {
       home.skip_weeks(1)
-      expect totals(h.mom, :week) == ["Bo 25", "Ann 0", "Cy 0"]
+      expect h.earnings(:week) == ["Bo 25", "Ann 0", "Cy 0"]
     }
 
-    expect totals(h.mom, :month) == ["Bo 75", "Ann 45", "Cy 0"]
+    expect h.earnings(:month) == ["Bo 75", "Ann 45", "Cy 0"]
     home.skip_weeks(1)
-    expect totals(h.mom, :week) == ["Ann 0", "Bo 0", "Cy 0"]
-    expect totals(h.mom, :month) == ["Bo 75", "Ann 0", "Cy 0"]
-    expect totals(h.mom, :season) == ["Bo 75", "Ann 45", "Cy 0"]
+    expect h.earnings(:week) == ["Ann 0", "Bo 0", "Cy 0"]
+    expect h.earnings(:month) == ["Bo 75", "Ann 0", "Cy 0"]
+    expect h.earnings(:season) == ["Bo 75", "Ann 45", "Cy 0"]
   })
 }
 

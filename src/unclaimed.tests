@@ -7,12 +7,6 @@ import ./home { offered }
 import ./leaving
 import ./main { play }
 
-fn give_to_bo(tab: BrowserTab) {
-  tab.click("Edit Dishes")
-  tab.type("Who does it", "Bo")
-  tab.click("Save")
-}
-
 test "a parent is told whose week a handover would take, and chooses when it begins"
     with scenarios, test_tabs {
   is_now = each(false, true)
@@ -20,7 +14,7 @@ test "a parent is told whose week a handover would take, and chooses when it beg
     h = home.set_up()
     home.skip_to("2027-03-07T18:00:00Z")
     tab = h.mom.open_tab("/chores")
-    give_to_bo(tab)
+    home.give_dishes_by_form(tab, "Bo")
     expect h.owners() == ["Ann"]
     expect tab.texts(css(".handover-question h2")) == ["The week of Mar 1 is Ann's"]
     expect tab.texts(css(".handover-question button"))
@@ -51,7 +45,7 @@ test "a parent is shown the weeks that retiring or moving out would stop"
     tab.click("Cancel")
     expect offered(h.ann) == [0, 1]
 
-    give_to_bo(tab)
+    home.give_dishes_by_form(tab, "Bo")
     tab.click("From this week")
     tab.visit("/family")
     for answer in ["Cancel", "Move them out"] {
@@ -71,10 +65,7 @@ test "cancelling a handover saves none of the edit" with scenarios, test_tabs {
   play(() => {
     h = home.set_up()
     (tab, before) = (h.mom.open_tab("/chores"), h.listed())
-    tab.click("Edit Dishes")
-    tab.type("Ceiling, in minutes", "60")
-    tab.type("Who does it", "Bo")
-    tab.click("Save")
+    home.give_dishes_by_form(tab, "Bo", ceiling: 60)
     tab.click(css(".handover-question button", text: "Cancel"))
     expect h.listed() == before and tab.value("Ceiling, in minutes") == "60"
   })
@@ -85,7 +76,7 @@ test "there's no question where nothing would be lost" with scenarios, test_tabs
     h = home.set_up()
     h.settle(h.hand_in(h.ann, 40))
     tab = h.mom.open_tab("/chores")
-    give_to_bo(tab)
+    home.give_dishes_by_form(tab, "Bo")
     expect tab.count(css("dialog")) == 0 and h.owners() == ["Ann", "Bo from 1"]
     tab.click("Retire Dishes")
     expect tab.count(css("dialog")) == 0 and h.listed().is_retired
@@ -96,8 +87,8 @@ test "a handover to someone who has moved out is refused with no question" with 
   play(() => {
     h = home.set_up()
     h.mom.send(Server.leaving.move_out(h.cy.id))
-    expect h.mom.send(Server.chores.cost_of_handover(h.dishes, h.cy.id)) is none
-    expect h.change_dishes(it => it.owner_id = h.cy.id) fails e
+    expect h.mom.send(Server.chores.cost_of_handover(h.chore_id, h.cy.id)) is none
+    expect h.edit_chore(it => it.owner_id = h.cy.id) fails e
       and e.message == "Cy has moved out. Give the chore to someone else."
   })
 }
@@ -108,10 +99,10 @@ test "an answer about one week doesn't take the next" with scenarios, test_tabs 
   play(() => {
     h = home.set_up()
     tab = h.mom.open_tab("/chores")
-    give_to_bo(tab)
-    told = h.mom.send(Server.chores.cost_of_retiring(h.dishes)).map(loss => loss.week)
+    home.give_dishes_by_form(tab, "Bo")
+    told = h.mom.send(Server.chores.cost_of_retiring(h.chore_id)).map(loss => loss.week)
     home.skip_weeks(1)
-    expect h.mom.send(Server.chores.retire(h.dishes, told: told)) fails e and e.message == untold
+    expect h.mom.send(Server.chores.retire(h.chore_id, told: told)) fails e and e.message == untold
     tab.click("From this week")
     expect tab.has_text(css("dialog"), untold) and offered(h.ann) == [0, 1]
 
@@ -127,10 +118,7 @@ test "nor does \"From next week\" slip by a week" with scenarios, test_tabs {
     h = home.set_up()
     home.skip_to("2027-03-07T23:58:00Z")
     tab = h.mom.open_tab("/chores")
-    tab.click("Edit Dishes")
-    tab.type("Who does it", "Bo")
-    tab.type("Ceiling, in minutes", "90")
-    tab.click("Save")
+    home.give_dishes_by_form(tab, "Bo", ceiling: 90)
     expect tab.is_visible("The week of Mar 1 is Ann's")
     home.skip_to("2027-03-08T00:01:00Z")
     tab.click("From next week")
@@ -151,7 +139,7 @@ test "\"From this week\" is refused if the week has been claimed since" with sce
   play(() => {
     h = home.set_up()
     tab = h.mom.open_tab("/chores")
-    give_to_bo(tab)
+    home.give_dishes_by_form(tab, "Bo")
     _ = h.hand_in(h.ann, 40)
     tab.click("From this week")
     expect h.owners() == ["Ann"]
@@ -165,10 +153,10 @@ test "\"From this week\" is refused if another parent has just given it to them 
     with scenarios {
   play(() => {
     h = home.set_up()
-    asked = h.mom.send(Server.chores.cost_of_handover(h.dishes, h.bo.id))
+    asked = h.mom.send(Server.chores.cost_of_handover(h.chore_id, h.bo.id))
     h.give_from_next_week(h.mom, h.bo)
     setup = h.listed().setup
-    expect h.mom.send(Server.chores.update(h.dishes, asked, calls.Edit.of(setup, setup))) fails e
+    expect h.mom.send(Server.chores.update(h.chore_id, asked, calls.Edit.of(setup, setup))) fails e
       and e.message == "This chore has already been given to them, so nothing was saved."
   })
 }
@@ -180,7 +168,7 @@ test "the question says when a deal puts off \"From next week\"" with scenarios,
     home.challenge(h.ann, h.hand_in(h.cy, 40), 30)
     home.skip_weeks(1)
     tab = h.mom.open_tab("/chores")
-    give_to_bo(tab)
+    home.give_dishes_by_form(tab, "Bo")
     expect not tab.has_text(css(".handover-question"), "deal")
     h.pass_on(h.cy, 30, from: 2)
     tab.click("From next week")
@@ -216,7 +204,7 @@ test "a claim that's withdrawn as the chore is handed over doesn't lose its week
     simulate(only: [], () => {
       (withdrawn, given) = tasks.all(
         () => h.ann.client.post_call(Server.claims.withdraw(seen)).status(),
-        () => h.mom.post_call(Server.chores.update(h.dishes, none, to_bo)),
+        () => h.mom.post_call(Server.chores.update(h.chore_id, none, to_bo)),
       )
 
       expect withdrawn == 200 and (given.status() == 200 or given.contains(untold))
@@ -230,12 +218,12 @@ test "only the family's own parent is told what a change would cost" with scenar
   play(() => {
     (h, next_door) = (home.set_up(), home.set_up(prefix: "Other"))
     home.skip_weeks(1)
-    h.change_dishes(it => it.owner_id = h.bo.id)
-    handing_over = Server.chores.cost_of_handover(h.dishes, h.cy.id)
+    h.edit_chore(it => it.owner_id = h.bo.id)
+    handing_over = Server.chores.cost_of_handover(h.chore_id, h.cy.id)
     expect h.mom.send(handing_over) is not none
     expect h.cy.client.send(handing_over) fails e and e.kind is :forbidden
     expect next_door.mom.send(handing_over) fails e and e.kind is :not_found
-    for asking in [Server.chores.cost_of_retiring(h.dishes), Server.leaving.cost(h.ann.id)] {
+    for asking in [Server.chores.cost_of_retiring(h.chore_id), Server.leaving.cost(h.ann.id)] {
       expect not h.mom.send(asking).is_empty()
       expect h.cy.client.send(asking) fails e and e.kind is :forbidden
       expect next_door.mom.send(asking) fails e and e.kind is :not_found
