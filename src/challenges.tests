@@ -1,5 +1,5 @@
 import tasks
-import test_tabs { css }
+import test_tabs { css, wait }
 import server/scenarios { kill, start }
 import ./account { signed_in }
 import ./board
@@ -138,6 +138,98 @@ test "a sibling can challenge until the last minute, whoever has accepted"
     }
 
     expect ann.is_visible("Accepted by Bo. {ending}")
+  })
+}
+
+// ## The page
+
+test "a sibling challenges, and the owner passes the chore on" with scenarios, test_tabs {
+  play(() => {
+    h = home.set_up()
+    _ = h.hand_in(h.ann, 45)
+    bo = h.bo.client.open_tab("/")
+    bo.click("Challenge Dishes, this week")
+    expect bo.texts(css(".stakes li")) == [
+      "Either Ann gives in, and earns the figure you name.",
+      "Or the chore is yours, at that figure for 3 weeks. You can't back out.",
+    ]
+    bo.type("Your figure, in minutes", "45")
+    bo.click("Challenge")
+    expect bo.has_text(css("dialog"), "Name a figure below 45.")
+    bo.type("Slide to your figure", "25")
+    expect bo.texts(css(".stakes li")) == [
+      "Either Ann gives in, and earns 25 min.",
+      "Or the chore is yours, at 25 min a week for 3 weeks. You can't back out.",
+    ]
+    bo.click("Challenge")
+    expect bo.count(css("dialog")) == 0 and bo.count(css(".pending button")) == 0
+
+    ann = h.ann.client.open_tab("/")
+    expect ann.texts(css("#moves .figure")) == ["45 min", "25 min"]
+    expect ann.texts(css(".duel .name")) == ["Ann", "Bo"]
+    expect ann.texts(css(".choices strong")) == ["Take 25 min", "Keep 45 min, and pass it on"]
+    expect ann.is_visible("Bo does it at 25 min for 3 weeks, starting next week.")
+    ann.click(css(".pass"))
+    ann.click("Pass it on")
+    expect ann.is_visible("Dishes goes to Bo.")
+    ann.visit("/chores")
+    expect ann.is_visible("Goes to Bo on Mar 8.")
+  })
+}
+
+test "an owner takes the lower figure" with scenarios, test_tabs {
+  play(() => {
+    h = home.set_up()
+    home.challenge(h.bo, h.hand_in(h.ann, 45), 25)
+    home.skip_weeks(1)
+    ann = h.ann.client.open_tab("/")
+    expect ann.is_visible("Bo does it at 25 min for 3 weeks, starting this week.")
+    ann.click(css(".take"))
+    ann.click("Take it")
+    expect ann.texts(css(".due h3 + small")) == ["Up to 120 min · 25 the week before"]
+  })
+}
+
+test "a sibling who is beaten to a challenge is told who got there first"
+    with scenarios, test_tabs {
+  play(() => {
+    h = home.set_up()
+    seen = h.hand_in(h.ann, 45)
+    cy = h.cy.client.open_tab("/")
+    cy.click("Challenge Dishes, this week")
+    cy.type("Your figure, in minutes", "10")
+    home.challenge(h.bo, seen, 25)
+    wait(2s)
+    cy.click("Challenge")
+    expect cy.has_text(css("dialog"), "Too late: Bo has challenged this claim, and that stands.")
+    expect cy.texts(css(".duel .figure")) == ["45 min", "25 min"]
+  })
+}
+
+test "a challenge isn't made if the chore changes while its form is open"
+    with scenarios, test_tabs {
+  play(() => {
+    h = home.set_up()
+    _ = h.hand_in(h.ann, 45)
+    bo = h.bo.client.open_tab("/")
+    bo.click("Challenge Dishes, this week")
+    bo.type("Your figure, in minutes", "30")
+    h.edit_chore(it => it.note = "Every room")
+    wait(2s)
+    bo.click("Challenge")
+    expect bo.count(css(".duel")) == 0
+    expect bo.has_text(css("dialog"), "What counts as done: Every room")
+    wait(2s)
+    bo.click("Challenge")
+    expect bo.texts(css(".duel .figure")) == ["45 min", "30 min"]
+  })
+}
+
+test "a claim of one minute can only be accepted" with scenarios, test_tabs {
+  play(() => {
+    h = home.set_up()
+    _ = h.hand_in(h.ann, 1)
+    expect h.bo.client.open_tab("/").texts(css(".pending button")) == ["Fair enough"]
   })
 }
 
