@@ -12,7 +12,7 @@ import ./people { added }
 
 type Mishap = withdrawn | challenged | accepted | listed_twice | out_of_time
 
-test "if one claim can't be accepted, none is, and the reason names it" with scenarios {
+test "accept all takes no claim if one can't be accepted, and the reason names it" with scenarios {
   (mishap, why) = each(
     (Mishap.withdrawn, "That claim has been withdrawn."),
     (:challenged, "Too late: Bo has challenged this claim, and that stands."),

@@ -130,7 +130,8 @@ test "sign-up can be closed on a server that has no mail" with scenarios {
   })
 }
 
-test "the form to sign in again follows the setting too" with scenarios, test_tabs {
+test "the form to sign in again only offers to start a family while sign-up is open"
+    with scenarios, test_tabs {
   setting = each(SignUp.open, :closed)
   play(() => {
     mom = founder("Mom")
@@ -145,7 +146,7 @@ test "the form to sign in again follows the setting too" with scenarios, test_ta
   })
 }
 
-test "any other value of SIGN_UP stops the server from starting" with scenarios {
+test "a SIGN_UP that is neither open nor closed stops the server from starting" with scenarios {
   value = each("maybe", "Closed", "true")
   scenarios.run(main.main, autostart: false, settings: ["SIGN_UP={value}"], () => {
     ended = scenarios.run_command("")

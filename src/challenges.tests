@@ -282,7 +282,8 @@ test "an owner can't sit on a challenge and pass the chore on later" with scenar
   })
 }
 
-test "the last day counts from the challenge, and ends in the family's time zone" with scenarios {
+test "an owner's last day counts from the challenge, and ends in the family's time zone"
+    with scenarios {
   play(() => {
     h = home.set_up()
     h.move_to("Asia/Tokyo")

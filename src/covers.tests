@@ -25,7 +25,7 @@ test "a covered week goes back by itself, with nobody there to see it" with scen
   })
 }
 
-test "a handover that's already set still happens" with scenarios {
+test "a handover that's already set still happens after a cover" with scenarios {
   play(() => {
     h = home.on_wednesday()
     h.give_from_next_week(h.mom, h.cy)
@@ -202,7 +202,7 @@ test "the card shows both moves of next week's cover" with scenarios, test_tabs 
   })
 }
 
-test "the form follows whose each week is, and offers the other children"
+test "the form for a cover follows whose each week is, and offers the other children"
     with scenarios, test_tabs {
   play(() => {
     h = home.on_wednesday()
@@ -275,7 +275,8 @@ test "a cover is refused if its week has gone to someone else, and can then be c
   })
 }
 
-test "a parent is told if the chore was retired while they chose" with scenarios, test_tabs {
+test "a parent is told if the chore was retired while they chose a cover"
+    with scenarios, test_tabs {
   play(() => {
     h = home.on_wednesday()
     tab = h.mom.open_tab("/chores")

@@ -433,7 +433,8 @@ test "the server agrees with a plain model of the game" (
   play_game(opening, moves)
 }
 
-test "the two agree on each move that changes hands, straight after each opening" with scenarios {
+test "the server and the model agree on each move that changes hands, after each opening"
+    with scenarios {
   set_time_limit(5m)
   opening = Opening.all[each(0..Opening.all.size)]
   move = each(
@@ -450,7 +451,7 @@ test "the two agree on each move that changes hands, straight after each opening
 }
 
 // Each week is Ann's, Bo's or Cy's, and this one may have been claimed and settled.
-test "the two agree on bringing a chore back, whoever has moved out since it was retired" (
+test "the server and the model agree on bringing a chore back, whoever has moved out" (
   covers: [Child; 2],
   is_claimed: Bool,
   leavers: [Child; 2],
@@ -468,7 +469,7 @@ test "the two agree on bringing a chore back, whoever has moved out since it was
 
 type Pause = retire | bring_back | next_week
 
-test "the two agree on which weeks can be claimed, as a chore is retired and brought back" (
+test "the server and the model agree on claims, as a chore is retired and brought back" (
   pauses: [Pause; 10],
 ) with scenarios {
   set_time_limit(5m)

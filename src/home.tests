@@ -45,6 +45,9 @@ pub fn Home.with_chore(self, title: Title, owner: Member) -> Home {
   Home { ..self, chore_id: add_chore(@mom, title, owner) }
 }
 
+// The refusal of a change that would take a week which the parent wasn't told of.
+pub const untold = "That would cost a child a week that you haven't been shown. Try again."
+
 pub fn Home.listed(self) -> ListedChore {
   @mom.send(Server.chores.list()).chores.first_where(it => it.id == @chore_id)
     else panic("not listed")
@@ -71,6 +74,15 @@ pub fn Home.give_from_next_week(self, parent: TestClient, child: Member) {
   setup = @listed().setup
   giving = Edit.of(setup, Setup { ..setup, owner_id: child.id })
   _ = parent.send(Server.chores.update(@chore_id, none, giving, start: :next_week))
+}
+
+// Ann is left with this week's dishes, unclaimed, though they go to Bo next week.
+pub fn withdrawn_after_handover() -> Home {
+  h = set_up()
+  seen = h.hand_in(h.ann, 40)
+  h.edit_chore(it => it.owner_id = h.bo.id)
+  h.ann.client.send(Server.claims.withdraw(seen))
+  h
 }
 
 // Has Mom retire the chore, whatever she's told that would cost.

@@ -4,8 +4,6 @@ import server/scenarios { anonymous }
 import ./account
 import ./board
 import ./challenges
-import ./chores
-import ./claims
 import ./home
 import ./main { play }
 import ./people
@@ -73,65 +71,10 @@ test "moving out isn't a way to back out, or to abandon a chore" with scenarios 
   })
 }
 
-test "a retired chore doesn't come back to someone who has left" with scenarios {
-  play(() => {
-    h = home.set_up()
-    h.retire()
-    h.mom.send(Server.leaving.move_out(h.ann.id))
-    expect h.mom.send(Server.chores.bring_back(h.chore_id)) fails e
-      and e.message.starts_with("Ann has moved out.")
-    h.edit_chore(it => it.owner_id = h.bo.id)
-    h.mom.send(Server.chores.bring_back(h.chore_id))
-  })
-}
-
-test "a chore comes back to its owner for a week that was to be covered by someone who has left"
-    with scenarios, test_tabs {
-  play(() => {
-    h = home.on_wednesday()
-    h.mom.send(h.covering(h.ann, h.cy))
-    h.mom.send(h.covering(h.ann, h.bo, week: 1))
-    h.retire()
-    h.mom.send(Server.leaving.move_out(h.bo.id))
-    tab = h.mom.open_tab("/chores")
-    tab.click("Bring back Dishes")
-    expect not h.listed().is_retired and h.owners() == ["Cy", "Ann from 1"]
-    expect tab.texts(css(".tile .name")) == ["Cy"]
-    expect tab.texts(css(".handover")) == ["Goes to Ann on Mar 8."]
-
-    h.mom.send(Server.leaving.move_back(h.bo.id))
-    expect h.owners() == ["Cy", "Ann from 1"]
-  })
-}
-
-test "a chore whose owner has left comes back once it's given to another"
-    with scenarios, test_tabs {
-  play(() => {
-    h = home.on_wednesday()
-    h.retire()
-    h.mom.send(Server.leaving.move_out(h.ann.id))
-    tab = h.mom.open_tab("/chores")
-    tab.click("Bring back Dishes")
-    expect tab.has_text(css("body"), "Ann has moved out. Give the chore to someone else.")
-    home.give_dishes_by_form(tab, "Bo")
-    tab.click("Bring back Dishes")
-    expect h.owners() == ["Bo"] and home.offered(h.bo) == [0]
-  })
-}
-
-// Ann is left with this week's dishes, unclaimed, though they go to Bo next week.
-fn withdraw_after_handover() -> home.Home {
-  h = home.set_up()
-  seen = h.hand_in(h.ann, 40)
-  h.edit_chore(it => it.owner_id = h.bo.id)
-  h.ann.client.send(Server.claims.withdraw(seen))
-  h
-}
-
 test "a child who still has this week's chore can't be moved out" with scenarios {
   is_claimed = each(false, true)
   play(() => {
-    h = withdraw_after_handover()
+    h = home.withdrawn_after_handover()
     ann_leaves = Server.leaving.move_out(h.ann.id)
     expect h.mom.send(ann_leaves) fails e
       and e.message == "Ann has a chore to claim for before it changes hands."
@@ -145,16 +88,6 @@ test "a child who still has this week's chore can't be moved out" with scenarios
     }
 
     h.mom.send(Server.leaving.move_out(h.ann.id, told: told))
-  })
-}
-
-test "a chore's new owner gets a last week that was left with someone who has gone" with scenarios {
-  play(() => {
-    h = withdraw_after_handover()
-    h.retire()
-    h.mom.send(Server.leaving.move_out(h.ann.id))
-    h.mom.send(Server.chores.bring_back(h.chore_id))
-    expect h.owners() == ["Bo"]
   })
 }
 

@@ -77,7 +77,8 @@ test "every link that a visitor is shown opens the screen that it names" with sc
   })
 }
 
-test "so does every link that a parent is shown as they set up" with scenarios, test_tabs {
+test "every link that a parent is shown as they set up opens the screen that it names"
+    with scenarios, test_tabs {
   set_time_limit(2m)
   (count, label) =
     each((0, "Add your children"), (1, "Add another child"), (2, "Set up the chores"))
@@ -88,7 +89,8 @@ test "so does every link that a parent is shown as they set up" with scenarios, 
   })
 }
 
-test "so does every link in a family that has a history" with scenarios, test_tabs {
+test "every link in a family that has a history opens the screen that it names"
+    with scenarios, test_tabs {
   set_time_limit(2m)
   login = each("mom@example.com", "ann-login")
   play(() => {

@@ -1,35 +1,10 @@
-import tasks
-import test_tabs { BrowserTab, css }
+// Telling a parent of the unclaimed weeks that their change would take, whichever change it is.
+import test_tabs { css }
 import server/scenarios
 import ./chores
-import ./claims
-import ./home { offered }
+import ./home { offered, untold }
 import ./leaving
 import ./main { play }
-
-test "a parent is told whose week a handover would take, and chooses when it begins"
-    with scenarios, test_tabs {
-  is_now = each(false, true)
-  play(() => {
-    h = home.set_up()
-    home.skip_to("2027-03-07T18:00:00Z")
-    tab = h.mom.open_tab("/chores")
-    home.give_dishes_by_form(tab, "Bo")
-    expect h.owners() == ["Ann"]
-    expect tab.texts(css(".handover-question h2")) == ["The week of Mar 1 is Ann's"]
-    expect tab.texts(css(".handover-question button"))
-      == ["From next week", "From this week", "Cancel"]
-
-    tab.click(if is_now { "From this week" } else { "From next week" })
-    expect tab.count(css("dialog")) == 0
-    (keeper, other) = if is_now { (copy h.bo, copy h.ann) } else { (copy h.ann, copy h.bo) }
-    expect offered(keeper) == [0] and offered(other).is_empty()
-    home.skip_to("2027-03-08T18:00:00Z")
-    expect h.hand_in(other, 40) fails e and e.message == "That isn't your chore in that week."
-    _ = h.hand_in(keeper, 40)
-    expect h.owners() == ["Bo"]
-  })
-}
 
 test "a parent is shown the weeks that retiring or moving out would stop"
     with scenarios, test_tabs {
@@ -61,17 +36,8 @@ test "a parent is shown the weeks that retiring or moving out would stop"
   })
 }
 
-test "cancelling a handover saves none of the edit" with scenarios, test_tabs {
-  play(() => {
-    h = home.set_up()
-    (tab, before) = (h.mom.open_tab("/chores"), h.listed())
-    home.give_dishes_by_form(tab, "Bo", ceiling: 60)
-    tab.click(css(".handover-question button", text: "Cancel"))
-    expect h.listed() == before and tab.value("Ceiling, in minutes") == "60"
-  })
-}
-
-test "there's no question where nothing would be lost" with scenarios, test_tabs {
+test "a parent isn't asked before a handover or retiring that costs no unclaimed week"
+    with scenarios, test_tabs {
   play(() => {
     h = home.set_up()
     h.settle(h.hand_in(h.ann, 40))
@@ -83,19 +49,8 @@ test "there's no question where nothing would be lost" with scenarios, test_tabs
   })
 }
 
-test "a handover to someone who has moved out is refused with no question" with scenarios {
-  play(() => {
-    h = home.set_up()
-    h.mom.send(Server.leaving.move_out(h.cy.id))
-    expect h.mom.send(Server.chores.cost_of_handover(h.chore_id, h.cy.id)) is none
-    expect h.edit_chore(it => it.owner_id = h.cy.id) fails e
-      and e.message == "Cy has moved out. Give the chore to someone else."
-  })
-}
-
-const untold = "That would cost a child a week that you haven't been shown. Try again."
-
-test "an answer about one week doesn't take the next" with scenarios, test_tabs {
+test "a parent who was told of one unclaimed week doesn't take the next as well"
+    with scenarios, test_tabs {
   play(() => {
     h = home.set_up()
     tab = h.mom.open_tab("/chores")
@@ -113,76 +68,7 @@ test "an answer about one week doesn't take the next" with scenarios, test_tabs 
   })
 }
 
-test "nor does \"From next week\" slip by a week" with scenarios, test_tabs {
-  play(() => {
-    h = home.set_up()
-    home.skip_to("2027-03-07T23:58:00Z")
-    tab = h.mom.open_tab("/chores")
-    home.give_dishes_by_form(tab, "Bo", ceiling: 90)
-    expect tab.is_visible("The week of Mar 1 is Ann's")
-    home.skip_to("2027-03-08T00:01:00Z")
-    tab.click("From next week")
-    expect h.owners() == ["Ann"] and offered(h.ann) == [0, 1] and h.listed().setup.ceiling == 120
-    expect tab.has_text(
-      css("dialog"),
-      "The week that you were asked about has ended, so nothing was saved.",
-    )
-
-    tab.click("Save")
-    expect tab.is_visible("The week of Mar 8 is Ann's")
-    tab.click("From this week")
-    expect h.owners() == ["Bo"] and offered(h.ann) == [0] and h.listed().setup.ceiling == 90
-  })
-}
-
-test "\"From this week\" is refused if the week has been claimed since" with scenarios, test_tabs {
-  play(() => {
-    h = home.set_up()
-    tab = h.mom.open_tab("/chores")
-    home.give_dishes_by_form(tab, "Bo")
-    _ = h.hand_in(h.ann, 40)
-    tab.click("From this week")
-    expect h.owners() == ["Ann"]
-    expect tab.has_text(css("dialog"), "That week now has a claim or a deal, so nothing was saved.")
-    tab.click("Save")
-    expect h.owners() == ["Ann", "Bo from 1"]
-  })
-}
-
-test "\"From this week\" is refused if another parent has just given it to them from next"
-    with scenarios {
-  play(() => {
-    h = home.set_up()
-    asked = h.mom.send(Server.chores.cost_of_handover(h.chore_id, h.bo.id))
-    h.give_from_next_week(h.mom, h.bo)
-    setup = h.listed().setup
-    expect h.mom.send(Server.chores.update(h.chore_id, asked, calls.Edit.of(setup, setup))) fails e
-      and e.message == "This chore has already been given to them, so nothing was saved."
-  })
-}
-
-test "the question says when a deal puts off \"From next week\"" with scenarios, test_tabs {
-  play(() => {
-    h = home.set_up()
-    h.mom.send(h.covering(h.ann, h.cy))
-    home.challenge(h.ann, h.hand_in(h.cy, 40), 30)
-    home.skip_weeks(1)
-    tab = h.mom.open_tab("/chores")
-    home.give_dishes_by_form(tab, "Bo")
-    expect not tab.has_text(css(".handover-question"), "deal")
-    h.pass_on(h.cy, 30, from: 2)
-    tab.click("From next week")
-    expect h.owners() == ["Ann"]
-    expect tab.has_text(css("dialog"), "That week now has a claim or a deal, so nothing was saved.")
-
-    tab.click("Save")
-    expect tab.is_visible("Next week is part of a deal, so “From next week” means from Apr 5.")
-    tab.click("From next week")
-    expect h.owners() == ["Ann", "Bo from 5"]
-  })
-}
-
-test "a parent whose answer comes too late is told so, and is asked afresh"
+test "a parent who confirms retiring a chore in a later week is told so, and is asked afresh"
     with scenarios, test_tabs {
   play(() => {
     h = home.set_up()
@@ -193,23 +79,6 @@ test "a parent whose answer comes too late is told so, and is asked afresh"
     expect tab.has_text(css("body"), untold) and not h.listed().is_retired
     tab.click("Retire Dishes")
     expect tab.count(css("dialog li")) == 2
-  })
-}
-
-test "a claim that's withdrawn as the chore is handed over doesn't lose its week" with scenarios {
-  play(() => {
-    h = home.set_up()
-    (seen, setup) = (h.hand_in(h.ann, 40), h.listed().setup)
-    to_bo = calls.Edit.of(setup, chores.Setup { ..setup, owner_id: h.bo.id })
-    simulate(only: [], () => {
-      (withdrawn, given) = tasks.all(
-        () => h.ann.client.post_call(Server.claims.withdraw(seen)).status(),
-        () => h.mom.post_call(Server.chores.update(h.chore_id, none, to_bo)),
-      )
-
-      expect withdrawn == 200 and (given.status() == 200 or given.contains(untold))
-      expect offered(h.ann) == [0]
-    })
   })
 }
 

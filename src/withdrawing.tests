@@ -42,7 +42,7 @@ fn ask_to_withdraw(tab: BrowserTab) -> Text {
 
 fn confirm_withdrawal(tab: BrowserTab) { tab.click(css("dialog button", text: "Withdraw")) }
 
-test "a claim is kept if it's become too late to hand it in again since they were asked"
+test "a withdrawal is refused if it's since become too late to hand the claim in again"
     with scenarios, test_tabs {
   (is_parent, is_asked_again) = (each(true, false), each(false, true))
   play(() => {
@@ -86,7 +86,8 @@ test "a claim is withdrawn after midnight if it can still be handed in again"
   })
 }
 
-test "the question gives a ceiling that the claim is above" with scenarios, test_tabs {
+test "the question before a withdrawal gives a ceiling that the claim is above"
+    with scenarios, test_tabs {
   (is_parent, ceiling) = (each(false, true), each(chore.Minutes(30), 100))
   play(() => {
     h = home.set_up()
@@ -111,7 +112,8 @@ test "the question gives a ceiling that the claim is above" with scenarios, test
   })
 }
 
-test "a claim is kept if what was said has changed for the better" with scenarios {
+test "a withdrawal is refused even if what its question said has changed for the better"
+    with scenarios {
   play(() => {
     h = home.set_up()
     seen = h.hand_in(h.ann, 100)
@@ -125,7 +127,7 @@ test "a claim is kept if what was said has changed for the better" with scenario
   })
 }
 
-test "the question says if a challenge has to be settled before a new claim"
+test "the question before a withdrawal says if a challenge has to be settled first"
     with scenarios, test_tabs {
   play(() => {
     h = home.set_up()
