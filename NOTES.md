@@ -115,8 +115,8 @@ A claim's *siblings* are the other children who now live at home, even those who
   the challenge waits.
 - If a new week has begun by the time an owner confirms passing a chore on, it's refused with the
   reason, and they choose afresh.
-- The question before a withdrawal or a deal closes by itself, and changes nothing, if its claim's card
-  goes from the screen, as when the claim is settled.
+- The question before a withdrawal or a deal closes by itself if its claim's card goes from the screen,
+  as when the claim is settled. Nothing is saved, and the page says that it changed.
 - A deal's minutes count from the Monday of each of its weeks, even if the challenger skips the chore.
 - When a deal is over, the challenger keeps the chore, and claims for it like any other. That's so even
   if the child who passed it on was only covering. After two deals, it stays with whoever it was passed

@@ -315,3 +315,23 @@ test "an owner can't pile up claims behind a challenge" with scenarios, test_tab
     _ = h.hand_in(h.ann, 120, week: 1)
   })
 }
+
+test "an owner who never chooses loses a week that they couldn't claim meanwhile"
+    with scenarios, test_tabs {
+  play(() => {
+    h = home.set_up()
+    seen = h.hand_in(h.ann, 100)
+    home.skip_weeks(1)
+    home.challenge(h.bo, seen, 60)
+    home.skip_to("2027-03-21T09:00:00Z")
+    choose = "Choose first: take the lower figure, or pass the chore on."
+    expect home.offered(h.ann) == [1, 2]
+    expect h.ann.client.open_tab("/").texts(css(".due .foot")) == [choose, choose]
+
+    home.skip_to("2027-03-22T09:00:00Z")
+    expect h.anns_minutes() == (60, 0)
+    expect h.hand_in(h.ann, 40, week: 1) fails e
+      and e.message == "You can only claim for this week or last week."
+    for week in 2..=3 { _ = h.hand_in(h.ann, 40, week: week) }
+  })
+}

@@ -22,6 +22,19 @@ test "a child claims once a week, for their own chore, up to its ceiling" with s
   })
 }
 
+test "a lower ceiling applies to last week, but not to a claim that's already in" with scenarios {
+  play(() => {
+    h = home.set_up()
+    home.skip_weeks(1)
+    _ = h.hand_in(h.ann, 100, week: 1)
+    h.edit_chore(it => it.ceiling = 30)
+    expect h.hand_in(h.ann, 31) fails e and e.message == "This chore is worth 30 minutes at most."
+    _ = h.hand_in(h.ann, 30)
+    home.skip_weeks(2)
+    expect h.anns_minutes() == (130, 0)
+  })
+}
+
 test "a claim can be a week late, but not two, and never early" with scenarios {
   play(() => {
     h = home.set_up()
@@ -60,6 +73,35 @@ test "a new week can be claimed once it's Monday where the family lives" with sc
     expect h.hand_in(h.ann, 40, week: 1) fails e and e.kind is :forbidden
     scenarios.move_clock(1h)
     _ = h.hand_in(h.ann, 40, week: 1)
+  })
+}
+
+test "a claim that's wrong in several ways is always refused for the same one" with scenarios {
+  play(() => {
+    h = home.set_up()
+    h.retire()
+    expect h.hand_in(h.bo, 121, week: 1) fails e and e.message == "That chore has been retired."
+
+    // It spent all of week 1 retired. Week 2 is claimed, and that claim is challenged.
+    home.skip_weeks(2)
+    h.mom.send(Server.chores.bring_back(h.chore_id))
+    home.challenge(h.bo, h.hand_in(h.ann, 40, week: 2), 30)
+    out_of_reach = "You can only claim for this week or last week."
+    not_yours = "That isn't your chore in that week."
+    for (caller, week, reason) in [
+      (copy h.bo.client, 0, out_of_reach),
+      (copy h.mom, 3, out_of_reach),
+      (copy h.bo.client, 1, not_yours),
+      (copy h.mom, 2, not_yours),
+      (copy h.ann.client, 1, "That chore was retired then."),
+      (copy h.ann.client, 2, "That week has already been claimed."),
+    ] {
+      expect caller.send(Server.claims.hand_in(h.slot(week: week), 121)) fails e
+        and e.message == reason
+    }
+
+    home.skip_weeks(1)
+    expect h.hand_in(h.ann, 121, week: 3) fails e and e.message.starts_with("Choose first")
   })
 }
 

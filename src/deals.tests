@@ -126,6 +126,23 @@ test "a parent's handover waits until a deal is over" with scenarios {
   })
 }
 
+test "a deal replaces a handover that a parent had set for next week" with scenarios, test_tabs {
+  play(() => {
+    h = home.set_up()
+    home.challenge(h.bo, h.hand_in(h.ann, 100), 60)
+    h.give_from_next_week(h.mom, h.cy)
+    tab = h.mom.open_tab("/chores")
+    expect tab.texts(css(".handover")) == ["Goes to Cy on Mar 8."]
+    h.pass_on(h.ann, 60, from: 1)
+    wait(2s)
+    expect tab.texts(css(".handover")) == ["Goes to Bo on Mar 8."]
+
+    home.skip_weeks(4)
+    expect home.offered(h.bo) == [4] and home.offered(h.cy).is_empty()
+    expect h.earnings(:season) == ["Bo 180", "Ann 100", "Cy 0"]
+  })
+}
+
 test "a deal begins in a week that a withdrawal has freed" with scenarios {
   play(() => {
     h = home.set_up()

@@ -154,3 +154,36 @@ test "the question before a withdrawal says if a challenge has to be settled fir
     expect h.anns_minutes() == (30, 45)
   })
 }
+
+test "the question before a withdrawal can give both a ceiling and a waiting challenge"
+    with scenarios, test_tabs {
+  play(() => {
+    h = home.set_up()
+    home.skip_weeks(1)
+    last_weeks = h.hand_in(h.ann, 50)
+    _ = h.hand_in(h.ann, 40, week: 1)
+    home.challenge(h.bo, last_weeks, 30)
+    h.edit_chore(it => it.ceiling = 1)
+    mom = h.mom.open_tab("/")
+    expect ask_to_withdraw(mom)
+      == "It can be handed in again for 1 minute at most, but only once Ann has settled the challenge that's waiting for this chore."
+    confirm_withdrawal(mom)
+    expect h.anns_minutes() == (0, 50)
+  })
+}
+
+test "the question before a withdrawal closes by itself once the claim is settled"
+    with scenarios, test_tabs {
+  play(() => {
+    h = home.set_up()
+    seen = h.hand_in(h.ann, 40)
+    mom = h.mom.open_tab("/")
+    _ = ask_to_withdraw(mom)
+    h.settle(seen)
+    wait(2s)
+    expect mom.count(css("dialog")) == 0 and h.anns_minutes() == (40, 0)
+    expect mom.is_visible(
+      "This page changed before you could answer “Withdraw the claim for Dishes?”"
+    )
+  })
+}

@@ -74,3 +74,18 @@ test "a chore's new owner gets a last week that was left with someone who has go
     expect h.owners() == ["Bo"]
   })
 }
+
+test "a chore that's brought back leaves a claimed week with the child who has moved out"
+    with scenarios, test_tabs {
+  play(() => {
+    h = home.set_up()
+    h.mom.send(h.covering(h.ann, h.bo))
+    h.mom.send(h.covering(h.ann, h.cy, week: 1))
+    h.settle(h.hand_in(h.bo, 40))
+    h.retire()
+    for child in [copy h.bo, copy h.cy] { h.mom.send(Server.leaving.move_out(child.id)) }
+    h.mom.open_tab("/chores").click("Bring back Dishes")
+    expect not h.listed().is_retired and h.owners() == ["Bo", "Ann from 1"]
+    expect h.earnings(:week) == ["Bo 40", "Ann 0"] and home.offered(h.ann).is_empty()
+  })
+}
