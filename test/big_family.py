@@ -99,22 +99,27 @@ def cover_everything(mom, owner_id, child_id):
     timed(mom, "covers/arrange", **arguments(first))
 
 
-def withdraw_and_hand_over(mom, owner, child_id, cover_id):
-    week = mom.call("board/current")["this_week"]
-    setup = {"title": "One more", "owner_id": owner.call("account/me")["face"]["id"]}
-    chore_id = mom.call("chores/add", setup=setup)
-    owner.call("claims/hand_in", slot={"chore_id": chore_id, "week": week}, minutes=5)
-    pending = next(it for it in mom.call("board/current")["pending"] if it["slot"]["chore_id"] == chore_id)
+def add_one_more(mom, owner_id):
+    setup = {"title": "One more", "owner_id": owner_id}
+    return mom.call("chores/add", setup=setup), setup
+
+
+def claim_and_withdraw(mom, owner, slot):
+    owner.call("claims/hand_in", slot=slot, minutes=5)
+    pending = next(it for it in mom.call("board/current")["pending"] if it["slot"] == slot)
     timed(mom, "claims/withdraw", seen=pending["terms"], told=pending["if_withdrawn"])
 
+
+def hand_over_from_next_week(mom, chore_id, setup, child_id):
     asked = timed(mom, "chores/cost_of_handover", id=chore_id, owner_id=child_id)
     change = {"was": setup, "now": {**setup, "owner_id": child_id}}
     timed(mom, "chores/update", id=chore_id, asked=asked, change=change, start="next_week")
 
-    mom.call("covers/arrange", told=asked["loss"]["week"], child_id=cover_id)
-    mom.call("chores/retire", id=chore_id, told=[{**asked["loss"]["week"], "child": cover_id}])
+
+def retire_with_cover_who_leaves(mom, slot, owner_id, cover_id):
+    mom.call("covers/arrange", told={"slot": slot, "child": owner_id}, child_id=cover_id)
+    mom.call("chores/retire", id=slot["chore_id"], told=[{"slot": slot, "child": cover_id}])
     mom.call("leaving/move_out", id=cover_id)
-    timed(mom, "chores/bring_back", id=chore_id)
 
 
 def timed(client, name, /, **arguments):
@@ -158,7 +163,14 @@ try:
     told = [{"slot": it["slot"], "child": ids[2]} for it in mom.call("board/current")["pending"]]
     timed(mom, "leaving/move_out", id=ids[2], told=told)
 
-    withdraw_and_hand_over(mom, owner, ids[7], ids[8])
+    # The other chores are all claimed and challenged, so a parent's changes need one more.
+    chore_id, setup = add_one_more(mom, ids[0])
+    slot = {"chore_id": chore_id, "week": mom.call("board/current")["this_week"]}
+    claim_and_withdraw(mom, owner, slot)
+    hand_over_from_next_week(mom, chore_id, setup, ids[7])
+    retire_with_cover_who_leaves(mom, slot, ids[0], ids[8])
+    timed(mom, "chores/bring_back", id=chore_id)
+
     timed(owner, "deals/pass_on", seen=owner.call("board/current")["pending"][0]["contest"]["offer"])
 finally:
     server.terminate()
