@@ -10,6 +10,7 @@ import ../share/weeks { Week }
 import ./chore { Chore }
 import ./entry { Claim, Slot }
 import ./household { Family, Person, Role }
+import ./proofs/rows { is_at_home, saved_person }
 import ./state { State }
 
 // Someone who is calling, with the right to read their own family's rows and no others.
@@ -79,11 +80,7 @@ pub fn Viewer.check_is_parent(self) {
 // ## People
 
 pub fn Viewer.relative(self, db: State, id: Str) -> Person {
-  claim if succeeds {
-    db.people.row(id) is some(stored)
-      and stored.owner == @family_id()
-      and identical(stored.read(private_rows.read_as(stored.owner)), some(result))
-  }
+  claim if succeeds { identical(saved_person(db, @family_id(), id), some(result)) }
 
   db.people.get(id)?.read(@reader) else fail calls.not_found("That person isn't in your family.")
 }
@@ -108,12 +105,7 @@ pub fn Viewer.children_at_home(self, db: State) -> List<Text> {
 }
 
 pub spec fn Viewer.lists_children(self, db: State, ids: [Text]) -> Bool {
-  every id: Text {
-    ids.has(id)
-      == (db.people.row(id)?.read(private_rows.read_as(@family_id())) is some(person)
-        and person.role is :child
-        and not person.has_left)
-  }
+  every id: Text { ids.has(id) == is_at_home(db, @family_id(), id, :child) }
 }
 
 // Whether the viewer may set this person's password or move them out. Nobody may do that to the

@@ -3,9 +3,9 @@ import calls { Seen }
 import server/backend { Tx }
 import ./access { Viewer }
 import ./chore { Description, Minutes }
-import ./chores
 import ./claims { Terms }
 import ./entry { Challenge, Claim, Slot }
+import ./proofs/rows { saved_chore, saved_claim }
 import ./state { State }
 
 // There's no mutation that takes a challenge back.
@@ -18,14 +18,14 @@ export mutation make(
 ) {
   // The rules hold a challenger to what's saved, so that has to be what they typed and were shown.
   claim if succeeds {
-    claims.saved_claim(db, old tx.user_id, seen.value.slot)?.stage is some(:challenged(saved))
+    saved_claim(db, old tx.user_id, seen.value.slot)?.stage is some(:challenged(saved))
       and saved.minutes == minutes
       and saved.weeks == seen.value.deal_length
   }
 
   claim if succeeds {
     db.people.row(old tx.user_id)?.owner is some(family)
-      and chores.saved_chore(db, family, seen.value.slot.chore_id) is some(it)
+      and saved_chore(db, family, seen.value.slot.chore_id) is some(it)
       and it.details.title == described.value.title
       and it.details.note == described.value.note
   }

@@ -3,7 +3,6 @@ part proofs/claims
 
 import calls { Seen }
 import server/backend { Tx }
-import server/private_rows
 import ./access { Viewer }
 import ./chore { Chore, Minutes, Note }
 import ./entry { Claim, Entry, Slot }
@@ -185,18 +184,4 @@ pub fn open_claim(
 
 pub fn save(edit db: State, viewer: Viewer, slot: Slot, changed: Claim) {
   db.entries.put(viewer.key_of(slot), viewer.row_for(changed))
-}
-
-// The claim that's saved for that slot in the user's family.
-pub spec fn saved_claim(db: State, user: Str, slot: Slot) -> Claim? {
-  family = try db.people.row(user)?.owner
-  saved = db.entries.row((family, slot.week, slot.chore_id))?.read(private_rows.read_as(family))
-  if saved is some(:claimed(handed_in)) { handed_in } else { none }
-}
-
-// The user is among those who have accepted that claim, and it's for the figure that they saw.
-spec fn has_accepted(db: State, user: Text, terms: Terms) -> Bool {
-  saved_claim(db, user, terms.slot) is some(saved)
-    and saved.accepted_by.has(user)
-    and saved.minutes == terms.minutes
 }

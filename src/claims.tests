@@ -9,6 +9,7 @@ import ./home
 import ./main { play }
 import ./people { added }
 import ./standings
+import ./chores
 
 test "a child claims once a week, for their own chore, up to its ceiling" with scenarios {
   play(() => {

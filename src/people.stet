@@ -5,6 +5,7 @@ import server/members
 import server/private_rows { Private }
 import ./access { Viewer }
 import ./household { Family, Person, Profile, Role, Username }
+import ./proofs/rows { saved_family, saved_person }
 import ./state { database, State }
 import ./unclaimed
 
@@ -12,8 +13,7 @@ import ./unclaimed
 pub data Face { key id: Text, name: Text, color: household.Color }
 
 pub spec fn Face.has_own_name(self, db: State) -> Bool {
-  db.people.row(@id) is some(stored)
-    and stored.read(private_rows.read_as(stored.owner))?.profile.name == @name
+  db.people.row(@id) is some(stored) and saved_person(db, stored.owner, @id)?.profile.name == @name
 }
 
 pub fn face(db: State, viewer: Viewer, id: Str) -> Face {
@@ -89,9 +89,7 @@ export mutation update_family(edit db: State, edit tx: Tx, change: Edit<Settings
 fn save_family(edit db: State, viewer: Viewer, family: Family) {
   claim identical(db, State { ..old db, families: db.families })
   claim db.families.differs_only_at((old db).families, viewer.family_id())
-  claim db.families.row(viewer.family_id()) is some(stored)
-    and stored.owner == viewer.family_id()
-    and identical(stored.read(private_rows.read_as(stored.owner)), some(family))
+  claim identical(saved_family(db, viewer.family_id()), some(family))
 
   db.families.put(viewer.family_id(), Private(viewer.family_id(), family))
 }
@@ -109,9 +107,7 @@ export mutation update(edit db: State, edit tx: Tx, id: Text, change: Edit<Profi
 pub fn save(edit db: State, viewer: Viewer, id: Str, person: Person) {
   claim identical(db, State { ..old db, people: db.people })
   claim db.people.differs_only_at((old db).people, id)
-  claim db.people.row(id) is some(stored)
-    and stored.owner == viewer.family_id()
-    and identical(stored.read(private_rows.read_as(stored.owner)), some(person))
+  claim identical(saved_person(db, viewer.family_id(), id), some(person))
 
   db.people.put(id, Private(viewer.family_id(), person))
 }

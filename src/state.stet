@@ -7,6 +7,7 @@ import ../share/weeks { Week }
 import ./chore { Chore }
 import ./entry { Entry }
 import ./household { Family, Person }
+import ./proofs/rows
 import ./rules
 
 // Each row is private to a family, whose id is that of the parent who started it.
@@ -85,6 +86,7 @@ pub fn keys_between(
 
 // The keys of a family's claims that nobody has settled, oldest first. Some may be out of time.
 pub fn unsettled_keys(entries: Entries, family: Str) -> List<EntryKey> {
+  // This index goes by a row's owner, and `rows.saved_entry` would go by its key.
   claim every key: EntryKey {
     if entries.row(key)?.read(private_rows.read_as(family)) is some(saved)
         and saved.earned() is none {
@@ -98,7 +100,7 @@ pub fn unsettled_keys(entries: Entries, family: Str) -> List<EntryKey> {
 // The weeks in which a chore's claim has been challenged, and its owner hasn't chosen.
 pub fn challenged_weeks(entries: Entries, family: Str, chore_id: Str) -> List<Week> {
   claim every week: Week {
-    saved = entries.row((family, week, chore_id))?.read(private_rows.read_as(family))
+    saved = rows.saved_entry(entries, (family, week, chore_id))
     if saved is some(:claimed(it)) and it.stage is :challenged(_) { result.has(week) }
   }
 

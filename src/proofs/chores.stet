@@ -1,12 +1,8 @@
 // Why handing a chore over keeps the rules about its turns. None of this is compiled.
 part of chores
 
-import ../household
 import ../rules
-
-pub spec fn saved_chore(db: State, family: Str, id: Str) -> Chore? {
-  db.chores.row((family, id))?.read(private_rows.read_as(family))
-}
+import ./rows { is_at_home, saved_chore, saved_family, saved_person }
 
 pub spec fn are_free(db: State, family: Str, id: Str, first: Int, length: Int) -> Bool {
   every week: Week {
@@ -34,9 +30,7 @@ pub spec fn is_handed_over(before: State, after: State, family: Str, id: Str, tu
   earlier = saved_chore(before, family, id) else return false
   later = saved_chore(after, family, id) else return false
   after.chores.differs_only_at(before.chores, (family, id))
-    and before.people.row(turn.child)?.read(private_rows.read_as(family)) is some(person)
-    and person.role is :child
-    and not person.has_left
+    and is_at_home(before, family, turn.child, :child)
     and later.is_retired == earlier.is_retired
     and later.turns.get(earlier.turns.size) == turn
     and later.last_turn().child == turn.child
@@ -78,8 +72,7 @@ pub proof fn handover_keeps_rules(
 ) {
   require is_handed_over(before, after, family, id, turn)
   require before.entries.row((family, turn.from, id)) is none
-  require before.families.row(family)?.read(private_rows.read_as(family)) is some(home)
-    and turn.from >= home.week_at(time)
+  require saved_family(before, family) is some(home) and turn.from >= home.week_at(time)
   claim keeps_turn_rules(before, after, time)
 
   prove if rules.goes_to_children(before, after, time, (family, id)) returns is_kept { is_kept }
@@ -173,12 +166,6 @@ pub spec fn lists_owners(
   }
 }
 
-pub spec fn is_at_home(db: State, family: Str, id: Str, role: household.Role) -> Bool {
-  db.people.row(id)?.read(private_rows.read_as(family)) is some(person)
-    and person.role == role
-    and not person.has_left
-}
-
 // A parent asks, about a chore of their own family's whose owner lives at home.
 spec fn can_come_back(db: State, user: Str, id: Str) -> Bool {
   family = db.people.row(user)?.owner else return false
@@ -203,7 +190,7 @@ spec fn has_taken_over(
       is_stranded = viewer.this_week <= week < end
         and db.entries.row((viewer.family_id(), week, id)) is none
         and earlier.owner_in(week) is some(child)
-        and db.people.row(child)?.read(private_rows.read_as(viewer.family_id()))?.has_left != false
+        and saved_person(db, viewer.family_id(), child)?.has_left != false
       later.owner_in(week) == if is_stranded { some(owner) } else { earlier.owner_in(week) }
     }
 }

@@ -3,8 +3,8 @@
 part of claims
 
 import ../../share/weeks { Week }
-import ../chores
 import ../rules
+import ./rows { claim_at, is_at_home, saved_chore, saved_claim, saved_family }
 
 spec fn keeps_choosing_rule(before: State, after: State, time: Moment) -> Bool {
   every key: state.EntryKey {
@@ -38,7 +38,7 @@ proof fn claiming_keeps_rule(
 
 // The claim has gone, and what was said about handing it in again is so.
 spec fn is_true_of(told: Prospect, db: State, viewer: Viewer, gone: Terms) -> Bool {
-  chore = chores.saved_chore(db, viewer.family_id(), gone.slot.chore_id) else return false
+  chore = saved_chore(db, viewer.family_id(), gone.slot.chore_id) else return false
   is_in_time = gone.slot.week + 1 >= viewer.this_week
   db.entries.row(viewer.key_of(gone.slot)) is none and match told {
     :too_late => not is_in_time
@@ -53,9 +53,11 @@ spec fn is_true_of(told: Prospect, db: State, viewer: Viewer, gone: Terms) -> Bo
   }
 }
 
-spec fn claim_at(db: State, key: state.EntryKey) -> Claim? {
-  saved = db.entries.row(key)?.read(private_rows.read_as(key.0))
-  if saved is some(:claimed(handed_in)) { handed_in } else { none }
+// The user is among those who have accepted that claim, and it's for the figure that they saw.
+spec fn has_accepted(db: State, user: Text, terms: Terms) -> Bool {
+  saved_claim(db, user, terms.slot) is some(saved)
+    and saved.accepted_by.has(user)
+    and saved.minutes == terms.minutes
 }
 
 // The user was free to accept the claim at `key`, and that's all that has happened to it.
@@ -66,21 +68,14 @@ spec fn is_acceptance(
   time: Moment,
   key: state.EntryKey,
 ) -> Bool {
-  reader = private_rows.read_as(key.0)
   earlier = claim_at(before, key) else return false
   later = claim_at(after, key) else return false
-  person = before.people.row(user)?.read(reader) else return false
-  family = before.families.row(key.0)?.read(reader) else return false
+  family = saved_family(before, key.0) else return false
   is_settled = every id: Text {
-    if before.people.row(id)?.read(reader) is some(other)
-        and other.role is :child
-        and not other.has_left {
-      id == earlier.child or later.accepted_by.has(id)
-    }
+    if is_at_home(before, key.0, id, :child) { id == earlier.child or later.accepted_by.has(id) }
   }
 
-  person.role is :child
-    and not person.has_left
+  is_at_home(before, key.0, user, :child)
     and earlier.child != user
     and earlier.stage is :open
     and family.week_at(time) <= (earlier.made_in else (key.1 + 1)) + 1

@@ -1,12 +1,14 @@
 // Why passing a chore on keeps the rules about deals. None of this is compiled.
 part of deals
 
+import ./rows { saved_chore, saved_claim, saved_entry, saved_family }
+
 // It's still the week in which the owner was shown the offer, and the deal is the one that it
 // named.
 spec fn is_as_offered(db: State, user: Str, time: Moment, offer: Offer) -> Bool {
   family = db.people.row(user)?.owner else return false
-  db.families.row(family)?.read(private_rows.read_as(family))?.week_at(time) == offer.this_week
-    and claims.saved_claim(db, user, offer.slot)?.stage is some(:passed(challenge, from))
+  saved_family(db, family)?.week_at(time) == offer.this_week
+    and saved_claim(db, user, offer.slot)?.stage is some(:passed(challenge, from))
     and from == offer.first_week
     and challenge.minutes == offer.minutes
     and challenge.weeks == offer.weeks
@@ -25,8 +27,7 @@ spec fn has_booked(
   every key: EntryKey {
     if key.0 == family and from <= key.1 < from + count and key.2 == slot.chore_id {
       before.row(key) is none
-        and after.row(key) is some(stored)
-        and stored.read(private_rows.read_as(family)) is some(:deal(booked))
+        and saved_entry(after, key) is some(:deal(booked))
         and booked.challenge == challenge
         and booked.claim_week == slot.week
         and booked.number == key.1 - from + 1
@@ -46,19 +47,17 @@ spec fn is_struck(
   from: Week,
 ) -> Bool {
   (family, claim_week, chore_id) = key
-  reader = private_rows.read_as(family)
   passed = Claim { ..handed_in, stage: :passed(challenge, from) }
   from > claim_week
     and identical(after.families, before.families)
     and identical(after.people, before.people)
     and chores.is_handed_over(before, after, family, chore_id, Turn { child: challenge.by, from })
     and chores.has_only_new_turns(before, after, family, chore_id)
-    and after.entries.row(key)?.read(reader) == some(Entry.claimed(passed))
+    and saved_entry(after.entries, key) == some(Entry.claimed(passed))
     and every other: EntryKey {
       if other.0 == family and from <= other.1 < from + challenge.weeks and other.2 == chore_id {
         before.entries.row(other) is none
-          and after.entries.row(other) is some(stored)
-          and stored.read(reader) is some(:deal(booked))
+          and saved_entry(after.entries, other) is some(:deal(booked))
           and booked.challenge == challenge
           and booked.claim_week == claim_week
           and booked.number == other.1 - from + 1
@@ -89,7 +88,7 @@ spec fn keeps_deal_rules(before: State, after: State, user: Str, time: Moment) -
 }
 
 spec fn earliest_start(db: State, key: EntryKey, owner: Str, this_week: Week) -> Int {
-  still_has_it = chores.saved_chore(db, key.0, key.2)?.owner_in(this_week) == owner
+  still_has_it = saved_chore(db, key.0, key.2)?.owner_in(this_week) == owner
   max(key.1 + 1, if still_has_it { this_week } else { this_week + 1 })
 }
 
@@ -104,7 +103,7 @@ proof fn striking_keeps_rules(
 ) {
   require is_struck(before, after, key, handed_in, challenge, from)
   require before.entries.row(key) is not none
-  require before.families.row(key.0)?.read(private_rows.read_as(key.0)) is some(family)
+  require saved_family(before, key.0) is some(family)
     and chores.is_first_opening(
       before,
       key.0,

@@ -1,9 +1,10 @@
 // Why moving someone out keeps the rule about that. None of this is compiled.
 part of leaving
 
+import ../chore
 import ../entry { Slot }
 import ../rules
-import ../chore
+import ./rows { saved_chore }
 
 spec fn is_out_of_play(db: State, viewer: Viewer, id: Str) -> Bool {
   every slot: Slot {
@@ -19,7 +20,7 @@ spec fn is_out_of_play(db: State, viewer: Viewer, id: Str) -> Bool {
 spec fn has_no_chores(db: State, viewer: Viewer, id: Str) -> Bool {
   every chore_id: Text {
     if db.chores.row((viewer.family_id(), chore_id)) is not none {
-      chores.saved_chore(db, viewer.family_id(), chore_id) is some(saved)
+      saved_chore(db, viewer.family_id(), chore_id) is some(saved)
         and is_rid_of(db, viewer, chore_id, saved, id)
     }
   }
