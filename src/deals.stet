@@ -11,8 +11,9 @@ import ./chore { Turn }
 import ./chores
 import ./claims
 import ./entry { Challenge, Claim, DealWeek, Entry, Slot }
-import ./state { Entries, EntryKey, State }
+import ./free_weeks
 import ./rules
+import ./state { Entries, EntryKey, State }
 
 // The deal that an owner would make by passing the chore on. Its first week moves as time passes
 // and weeks are claimed, so the page sends this back, and nothing is saved if that has happened.
@@ -23,7 +24,7 @@ pub fn Offer.of(db: State, viewer: Viewer, slot: Slot, owner: Str, challenge: Ch
   // If the chore has changed hands since the claim, a sibling may be partway through this week.
   still_has_it = viewer.chore(db, slot.chore_id).owner_in(viewer.this_week) == owner
   after = if still_has_it { slot.week } else { max(slot.week, viewer.this_week) }
-  first_week = chores.next_opening(db, viewer, slot.chore_id, challenge.weeks, after: after)
+  first_week = free_weeks.next_opening(db, viewer, slot.chore_id, challenge.weeks, after: after)
   Offer {
     slot,
     minutes: challenge.minutes,

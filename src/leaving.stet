@@ -5,7 +5,7 @@ import calls
 import server/backend { Now, Tx, User }
 import server/members
 import ./access { Viewer }
-import ./chores
+import ./free_weeks
 import ./household { Person }
 import ./state { database, State }
 import ./people
@@ -78,7 +78,7 @@ fn unfinished_chores(db: State, parent: Viewer, id: Str) -> Str? {
   for chore_id, saved in parent.chores(db) {
     if saved.is_retired { continue }
     if saved.last_turn().child == id { return "still has chores. Give them to someone else first." }
-    if chores.still_to_do_it(db, parent, chore_id, saved).has(id) {
+    if free_weeks.still_to_do_it(db, parent, chore_id, saved).has(id) {
       return "has a chore to claim for before it changes hands."
     }
   }

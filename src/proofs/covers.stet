@@ -1,6 +1,7 @@
 // What a cover does, and when it's allowed. None of this is compiled.
 part of covers
 
+import ../free_weeks
 import ../rules
 import ./rows { is_at_home, saved_chore, saved_family }
 
@@ -30,7 +31,7 @@ spec fn may_cover(db: State, user: Str, time: Moment, told: Unclaimed, child: St
   is_at_home(db, family, user, :parent)
     and not saved.is_retired
     and home.week_at(time) <= told.slot.week <= home.week_at(time) + 1
-    and chores.are_free(db, family, told.slot.chore_id, told.slot.week, 1)
+    and free_weeks.are_free(db, family, told.slot.chore_id, told.slot.week, 1)
     and saved.owner_in(told.slot.week) == told.child
     and child != told.child
     and is_at_home(db, family, child, :child)

@@ -104,7 +104,7 @@ proof fn striking_keeps_rules(
   require is_struck(before, after, key, handed_in, challenge, from)
   require before.entries.row(key) is not none
   require saved_family(before, key.0) is some(family)
-    and chores.is_first_opening(
+    and free_weeks.is_first_opening(
       before,
       key.0,
       key.2,
