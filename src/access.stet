@@ -8,6 +8,7 @@ import server/backend { Now, Tx, User }
 import server/private_rows { Reader }
 import ../share/weeks { Week }
 import ./chore { Chore }
+import ./claimable
 import ./entry { Claim, Slot }
 import ./household { Family, Person, Role }
 import ./proofs/rows { is_at_home, saved_person }
@@ -159,20 +160,15 @@ pub fn Viewer.chores(self, db: State) -> Map<Text, Chore> {
 
 // Returns why the viewer may not claim for this slot, or none if they may.
 pub fn Viewer.hand_in_refusal(self, db: State, saved: Chore, slot: Slot) -> Str? {
-  if saved.is_retired { return "That chore has been retired." }
-  if slot.week != @this_week and slot.week != @this_week - 1 {
-    return "You can only claim for this week or last week."
-  }
-
-  if @is_parent() or saved.owner_in(slot.week) != @id {
-    return "That isn't your chore in that week."
-  }
-
-  if saved.idle_week == slot.week { return "That chore was retired then." }
-
-  match @entry(db, slot) {
-    some(:claimed(_)) => "That week has already been claimed."
-    some(:deal(_)) => "That week's figure is fixed by a deal."
+  not_yours = "That isn't your chore in that week."
+  match claimable.bar(db, self, saved, slot, @id) {
+    some(:retired) => "That chore has been retired."
+    some(:out_of_reach) => "You can only claim for this week or last week."
+    some(:not_theirs) => not_yours
+    _ if @is_parent() => not_yours  // No parent is given a chore, but a proof starts from any rows.
+    some(:idle) => "That chore was retired then."
+    some(:taken) if @entry(db, slot) is some(:deal(_)) => "That week's figure is fixed by a deal."
+    some(:taken) => "That week has already been claimed."
     none => none
   }
 }

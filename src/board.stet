@@ -4,6 +4,7 @@ import server/backend { Now, User }
 import ../share/weeks { Week }
 import ./access { Viewer }
 import ./chore { Description, Kind }
+import ./claimable
 import ./claims { Prospect, Terms }
 import ./deals { Offer }
 import ./entry { Claim, Slot }
@@ -44,7 +45,7 @@ export query current(user: User, db: State, now: Now) -> Board {
   Board {
     this_week: viewer.this_week,
     children: people.children(db, viewer),
-    due: due_in(db, viewer, viewer.this_week - 1) + due_in(db, viewer, viewer.this_week),
+    due: claimable.weeks_in_reach(viewer).flat_map(week => due_in(db, viewer, week)),
     pending: viewer.unsettled(db).map((slot, handed_in) => pending(db, viewer, slot, handed_in)),
   }
 }

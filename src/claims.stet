@@ -5,6 +5,7 @@ import calls { Seen }
 import server/backend { Tx }
 import ./access { Viewer }
 import ./chore { Chore, Minutes, Note }
+import ./claimable
 import ./entry { Claim, Entry, Slot }
 import ./state { State }
 
@@ -51,8 +52,8 @@ export mutation hand_in(
 // claim is above it, and its owner `has_to_choose` first if another of theirs has been challenged.
 pub type Prospect = too_late | again(at_most: Int?, has_to_choose: Bool)
 
-// Nothing else can stop it. While a claim is unsettled, its week stays with its owner, they can't
-// be moved out and the chore can't be retired.
+// Of all that `claimable.bar` tests, only time can stop it. The withdrawal frees its week, and
+// until then that stays with its owner, they can't be moved out and the chore can't be retired.
 pub fn Prospect.of(
   db: State,
   viewer: Viewer,
@@ -60,7 +61,7 @@ pub fn Prospect.of(
   handed_in: Claim,
   chore: Chore,
 ) -> Prospect {
-  if slot.week < viewer.this_week - 1 { return :too_late }
+  if claimable.is_too_late(viewer, slot.week) { return :too_late }
   ceiling: Int = chore.details.ceiling
   at_most = if handed_in.minutes > ceiling { some(ceiling) } else { none }
   :again(at_most, viewer.choosers(db, slot.chore_id).has(handed_in.child))

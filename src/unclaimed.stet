@@ -2,6 +2,8 @@
 import calls
 import ../share/weeks { Week }
 import ./access { Viewer }
+import ./chore { Chore }
+import ./claimable
 import ./entry { Slot }
 import ./proofs/rows { saved_chore, saved_family, saved_person }
 import ./state { State }
@@ -44,17 +46,17 @@ pub fn of_chore(db: State, viewer: Viewer, chore_id: Str) -> List<Unclaimed> {
     }
   }
 
-  of_slot(db, viewer, Slot { chore_id, week: viewer.this_week - 1 })
-    + of_slot(db, viewer, Slot { chore_id, week: viewer.this_week })
+  saved = viewer.chore(db, chore_id)
+  claimable.weeks_in_reach(viewer)
+    .filter_map(week => of_slot(db, viewer, saved, Slot { chore_id, week }))
 }
 
-// There's at most one.
-fn of_slot(db: State, viewer: Viewer, slot: Slot) -> List<Unclaimed> {
-  saved = viewer.chore(db, slot.chore_id)
-  child = saved.owner_in(slot.week) else return []
-  if saved.is_retired or saved.idle_week == slot.week { return [] }
-  if db.entries.has(viewer.key_of(slot)) or viewer.relative(db, child).has_left { return [] }
-  [Unclaimed { slot, child }]
+// This asks about whoever has the week. Unlike a caller, they may have moved out since.
+pub fn of_slot(db: State, viewer: Viewer, saved: Chore, slot: Slot) -> Unclaimed? {
+  child = try saved.owner_in(slot.week)
+  if claimable.bar(db, viewer, saved, slot, child) is not none { return none }
+  if viewer.relative(db, child).has_left { return none }
+  Unclaimed { slot, child }
 }
 
 pub fn of_child(db: State, viewer: Viewer, child: Str) -> List<Unclaimed> {
