@@ -30,10 +30,12 @@ pub fn as_loss(db: State, viewer: Viewer, week: Unclaimed) -> Loss {
 pub fn check_told(lost: [Unclaimed], told: [Unclaimed]) {
   claim succeeds == every week in lost { told.has(week) }
 
-  shown = Set.of(told)
-  if not lost.all(week => shown.has(week)) {
-    fail calls.invalid("That would cost a child a week that you haven't been shown. Try again.")
-  }
+  known = Set.of(told)
+  if not lost.all(week => known.has(week)) { fail not_told() }
+}
+
+pub fn not_told() -> calls.CallError {
+  calls.invalid("That would cost a child a week that you haven't been shown. Try again.")
 }
 
 // Last week comes first.

@@ -11,7 +11,10 @@ export mutation update(
   change: Edit<Setup>,
   start: Start = :this_week,
 ) -> Setup {
-  claim if succeeds { unclaimed.costs_only(old db, db, old tx.now, told_by(asked)) }
+  claim if succeeds {
+    unclaimed.costs_only(old db, db, old tx.now, weeks_named_in(asked))
+  }
+
   claim if succeeds and asked is some(question) and access.actor(old db, old tx) returns viewer {
     question.week() == viewer.this_week
       and is_handed_over(old db, db, viewer.family_id(), id, Turn {
@@ -25,44 +28,17 @@ export mutation update(
 
   parent = access.parent(db, tx)
   var saved = parent.chore(db, id)
+
+  // An edit can be wrong in several ways at once, so the order of these decides the reason given.
   setup = change.over(Setup.of(saved))
-  if setup.details().description() != saved.details.description()
-      and hold_on_challenger(db, parent, id) is some(hold) {
-    fail calls.invalid(
-      "{saved.details.title} has {hold}, so its name and what counts as done can't change yet."
-    )
-  }
-
-  is_handover = setup.owner_id != saved.last_turn().child
-  if is_handover and start is :this_week {
-    parent.check_is_child(db, setup.owner_id)
-    unclaimed.check_told(lost_by_handover(db, parent, id, setup.owner_id), told_by(asked))
-  }
-
-  after = if start is :next_week { some(parent.this_week) } else { none }
-  turn = Turn {
-    child: setup.owner_id,
-    from: free_weeks.next_opening(db, parent, id, 1, after: after),
-  }
-
-  if asked is some(question) {
-    if question.week() != parent.this_week {
-      fail calls.invalid("The week that you were asked about has ended, so nothing was saved.")
-    }
-
-    if not is_handover {
-      fail calls.invalid("This chore has already been given to them, so nothing was saved.")
-    }
-
-    if turn.from != question.named_by(start) {
-      fail calls.invalid("That week now has a claim or a deal, so nothing was saved.")
-    }
-  }
+  check_description(db, parent, id, saved.details, setup.details())
+  plan = plan_handover(db, parent, id, saved, setup.owner_id, start)
+  check_answer(asked, start, plan, parent.this_week)
 
   saved.details = setup.details()
   save(edit db, parent, id, saved)
   proof same_turns_keep_rules(old db, db, tx.now, parent.family_id(), id)
-  if is_handover {
+  if plan?.turn is some(turn) {
     give(edit db, parent, id, turn)
     proof handover_keeps_rules(old db, db, tx.now, parent.family_id(), id, turn)
   }
@@ -71,8 +47,14 @@ export mutation update(
   setup
 }
 
-fn told_by(asked: Question?) -> List<Unclaimed> {
-  if asked is some(question) { [question.loss.week] } else { [] }
+// A challenger is held only to the chore as it was described to them.
+fn check_description(db: State, parent: Viewer, id: Str, saved: Details, edited: Details) {
+  if edited.description() == saved.description() { return }
+  if hold_on_challenger(db, parent, id) is some(hold) {
+    fail calls.invalid(
+      "{saved.title} has {hold}, so its name and what counts as done can't change yet."
+    )
+  }
 }
 
 fn hold_on_challenger(db: State, parent: Viewer, id: Str) -> Str? {

@@ -28,18 +28,59 @@ export query cost_of_handover(
 ) -> Question? {
   parent = access.viewer(db, user, now)
   parent.check_is_parent()
-  if parent.chore(db, id).last_turn().child == owner_id { return none }
+  saved = parent.chore(db, id)
+  if saved.last_turn().child == owner_id { return none }
   if not people.children(db, parent).any(child => child.id == owner_id) { return none }
-  lost = try lost_by_handover(db, parent, id, owner_id).first()
+  lost = try lost_by_handover(db, parent, id, saved, owner_id)
   Question {
     loss: unclaimed.as_loss(db, parent, lost),
     next_free: free_weeks.next_opening(db, parent, id, 1, after: parent.this_week),
   }
 }
 
-fn lost_by_handover(db: State, parent: Viewer, id: Str, owner_id: Str) -> List<Unclaimed> {
-  unclaimed.of_chore(db, parent, id)
-    .filter(week => week.slot.week == parent.this_week and week.child != owner_id)
+// What another child would lose if the chore went to `owner_id` this week.
+fn lost_by_handover(db: State, parent: Viewer, id: Str, saved: Chore, owner_id: Str) -> Unclaimed? {
+  week = try unclaimed.of_slot(db, parent, saved, Slot { chore_id: id, week: parent.this_week })
+  if week.child == owner_id { none } else { week }
+}
+
+// The new owner's turn, and the unclaimed week that it takes from another child, if any.
+data Plan { turn: Turn, lost: Unclaimed? }
+
+// This is none if the chore has already been given to them.
+fn plan_handover(
+  db: State,
+  parent: Viewer,
+  id: Str,
+  saved: Chore,
+  owner_id: Str,
+  start: Start,
+) -> Plan? {
+  if saved.last_turn().child == owner_id { return none }
+  after = if start is :next_week { some(parent.this_week) } else { none }
+  turn = Turn { child: owner_id, from: free_weeks.next_opening(db, parent, id, 1, after: after) }
+  if start is :next_week { return Plan { turn, lost: none } }
+
+  // `give` tests this too. But no question is asked about someone who can't have the chore, so
+  // `check_answer` would refuse first, for a week that the parent wasn't shown.
+  parent.check_is_child(db, owner_id)
+  Plan { turn, lost: lost_by_handover(db, parent, id, saved, owner_id) }
+}
+
+// Refuses a plan that the parent hasn't agreed to. Several of these can apply at once, as when a
+// week has ended since they were asked, and they're given the first.
+fn check_answer(asked: Question?, start: Start, plan: Plan?, this_week: Week) {
+  if plan?.lost is some(lost) and asked?.loss.week != lost { fail unclaimed.not_told() }
+  question = asked else return
+  if question.week() != this_week {
+    fail calls.invalid("The week that you were asked about has ended, so nothing was saved.")
+  }
+
+  turn = plan?.turn
+    else fail calls.invalid("This chore has already been given to them, so nothing was saved.")
+  if turn.from != question.named_by(start) {
+    fail calls.invalid("That week now has a claim or a deal, so nothing was saved.")
+  }
 }
 
 pub fn give(edit db: State, viewer: Viewer, id: Str, turn: Turn) {

@@ -1,5 +1,10 @@
-// Why editing a chore keeps the rule about its name and description. None of this is compiled.
+// What an edit may cost, and why it keeps the rule about a chore's name and description. None of
+// this is compiled.
 part of chores
+
+spec fn weeks_named_in(asked: Question?) -> [Unclaimed] {
+  if asked is some(question) { [question.loss.week] } else { [] }
+}
 
 spec fn holds_no_challenger(db: State, viewer: Viewer, id: Text) -> Bool {
   every slot: Slot {
