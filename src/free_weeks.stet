@@ -22,22 +22,29 @@ pub fn next_opening(db: State, viewer: Viewer, id: Str, length: Int, after: Week
   first
 }
 
-// The children who have the chore in a week that's still to be claimed, from this one on. That can
-// include someone who is handing it over, if their claim has been withdrawn.
-pub fn still_to_do_it(db: State, viewer: Viewer, id: Str, saved: Chore) -> List<Text> {
-  claim lists_owners(db, viewer, id, saved, result)
-
-  var children: List<Text> = [saved.last_turn().child]
-  for week in viewer.this_week..saved.last_turn().from {
-    if is_free(db, viewer, id, week, 1) and saved.owner_in(week) is some(child) {
-      children.push(child)
-    }
+// The free weeks from this one until the chore's last turn begins, in order. Only in these can a
+// child other than its last owner still have it to do, as when they cover a week or are handing it
+// over.
+pub fn before_last_turn(db: State, viewer: Viewer, id: Str, saved: Chore) -> List<Week> {
+  claim every week: Week {
+    result.has(week)
+      == (viewer.this_week <= week < saved.last_turn().from
+        and db.entries.row((viewer.family_id(), week, id)) is none)
   }
 
-  children
+  claim every i in 0..result.size {
+    every j in 0..i { result[j] < result[i] }
+  }
+
+  var found = List<Week>()
+  for week in viewer.this_week..saved.last_turn().from {
+    if is_free(db, viewer, id, week, 1) { found.push(week) }
+  }
+
+  found
 }
 
-pub fn is_free(db: State, viewer: Viewer, chore_id: Str, first: Week, length: Int) -> Bool {
+fn is_free(db: State, viewer: Viewer, chore_id: Str, first: Week, length: Int) -> Bool {
   claim result == are_free(db, viewer.family_id(), chore_id, first, length)
 
   for week in first..first + length {
@@ -65,20 +72,4 @@ pub spec fn is_first_opening(
   first >= earliest
     and are_free(db, family, id, first, length)
     and every sooner in earliest..first { not are_free(db, family, id, sooner, length) }
-}
-
-// Everyone who has the chore in a free week, from this one on, is among `children`.
-pub spec fn lists_owners(
-  db: State,
-  viewer: Viewer,
-  id: Str,
-  saved: Chore,
-  children: [Text],
-) -> Bool {
-  children.has(saved.last_turn().child) and every week in viewer.this_week..saved.last_turn().from {
-    if db.entries.row((viewer.family_id(), week, id)) is none
-        and saved.owner_in(week) is some(child) {
-      children.has(child)
-    }
-  }
 }

@@ -78,7 +78,8 @@ fn unfinished_chores(db: State, parent: Viewer, id: Str) -> Str? {
   for chore_id, saved in parent.chores(db) {
     if saved.is_retired { continue }
     if saved.last_turn().child == id { return "still has chores. Give them to someone else first." }
-    if free_weeks.still_to_do_it(db, parent, chore_id, saved).has(id) {
+    if free_weeks.before_last_turn(db, parent, chore_id, saved)
+        .any(it => saved.owner_in(it) == id) {
       return "has a chore to claim for before it changes hands."
     }
   }

@@ -23,14 +23,20 @@ fn without_leavers(db: State, viewer: Viewer, id: Str, saved: Chore) -> Chore {
   claim result.has_all_but_turns_of(saved)
   claim has_taken_over(db, viewer, id, saved, result, saved.last_turn().from)
 
+  free = free_weeks.before_last_turn(db, viewer, id, saved)
   var changed = copy saved
-  for week in viewer.this_week..saved.last_turn().from {
+  for done, week in free {
     invariant changed.has_all_but_turns_of(saved)
-    invariant has_taken_over(db, viewer, id, saved, changed, week)
+    invariant has_taken_over(
+      db,
+      viewer,
+      id,
+      saved,
+      changed,
+      free.get(done) else saved.last_turn().from,
+    )
 
-    if free_weeks.is_free(db, viewer, id, week, 1)
-        and saved.owner_in(week) is some(child)
-        and not viewer.lives_with(db, child) {
+    if saved.owner_in(week) is some(child) and not viewer.lives_with(db, child) {
       changed.cover(Turn { child: saved.last_turn().child, from: week })
     }
   }
