@@ -132,12 +132,24 @@ export mutation accept_all(edit db: State, edit tx: Tx, shown: Seen<List<Terms>>
 
     spec before = db
     accept_listed(edit db, sibling, children, terms)
-    proof accepts_one_more(old db, before, db, sibling, tx.now, children, terms, shown.value)
+    proof accepts_one_more(old db, before, db, sibling, tx.now, terms, shown.value)
   }
 }
 
 fn accept_listed(edit db: State, sibling: Viewer, children: [Text], terms: Terms) {
-  claim if succeeds { is_one_acceptance(old db, db, sibling, children, terms) }
+  spec key = sibling.key_of(terms.slot)
+
+  proved require sibling.lists_children(db, children)
+
+  claim if succeeds {
+    changes_only(old db, db, key) and claim_at(db, key)?.minutes == terms.minutes
+  }
+
+  claim every time: Moment {
+    if succeeds and sibling.is_from(old db, sibling.id, time) {
+      is_acceptance(old db, db, sibling.id, time, key)
+    }
+  }
 
   handed_in = listed_claim(db, sibling, terms)
   save(edit db, sibling, terms.slot, handed_in.with_acceptance(sibling.id, children))

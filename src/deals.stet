@@ -83,10 +83,14 @@ fn strike(
 }
 
 fn book(edit entries: Entries, family: Str, slot: Slot, challenge: Challenge, from: Week) {
-  claim has_booked(old entries, entries, family, slot, challenge, from, challenge.weeks)
+  claim every key: EntryKey {
+    is_booked_or_kept(old entries, entries, family, slot, challenge, from, challenge.weeks, key)
+  }
 
   for index in 0..challenge.weeks {
-    invariant has_booked(old entries, entries, family, slot, challenge, from, index)
+    invariant every key: EntryKey {
+      is_booked_or_kept(old entries, entries, family, slot, challenge, from, index, key)
+    }
 
     booked = DealWeek { challenge, claim_week: slot.week, number: index + 1 }
     entries.insert((family, from + index, slot.chore_id), Private(family, Entry.deal(booked)))

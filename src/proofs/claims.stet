@@ -100,29 +100,9 @@ spec fn only_accepts(
   }
 }
 
-// What `accept_listed` does.
-spec fn is_one_acceptance(
-  before: State,
-  after: State,
-  sibling: Viewer,
-  children: [Text],
-  terms: Terms,
-) -> Bool {
-  key = sibling.key_of(terms.slot)
-  earlier = claim_at(before, key) else return false
-  later = claim_at(after, key) else return false
-  is_settled = every id in children { id == earlier.child or later.accepted_by.has(id) }
+spec fn changes_only(before: State, after: State, key: state.EntryKey) -> Bool {
   identical(after, State { ..before, entries: after.entries })
     and after.entries.differs_only_at(before.entries, key)
-    and sibling.person.role is :child
-    and earlier.child != sibling.id
-    and earlier.stage is :open
-    and sibling.this_week <= (earlier.made_in else (key.1 + 1)) + 1
-    and not earlier.accepted_by.has(sibling.id)
-    and earlier.minutes == terms.minutes
-    and later == Claim { ..earlier, stage: later.stage, accepted_by: later.accepted_by }
-    and later.accepted_by == earlier.accepted_by + [sibling.id]
-    and if is_settled { later.stage == :accepted(sibling.id) } else { later.stage is :open }
 }
 
 proof fn accepts_one_more(
@@ -131,17 +111,17 @@ proof fn accepts_one_more(
   after: State,
   sibling: Viewer,
   time: Moment,
-  children: [Text],
   terms: Terms,
   listed: [Terms],
 ) {
-  require sibling.is_from(start, sibling.id, time) and sibling.lists_children(start, children)
+  spec key = sibling.key_of(terms.slot)
+
   require only_accepts(start, before, sibling.id, time, listed) and listed.has(terms)
-  require is_one_acceptance(before, after, sibling, children, terms)
+  require changes_only(before, after, key) and is_acceptance(before, after, sibling.id, time, key)
+
   claim only_accepts(start, after, sibling.id, time, listed)
 
   // It can't have been accepted earlier in the list, since the sibling wasn't among its acceptors.
-  key = sibling.key_of(terms.slot)
   prove identical(before.entries.row(key), start.entries.row(key))
   prove is_acceptance(start, after, sibling.id, time, key)
 }

@@ -14,8 +14,8 @@ spec fn is_as_offered(db: State, user: Str, time: Moment, offer: Offer) -> Bool 
     and challenge.weeks == offer.weeks
 }
 
-// The deal's first `count` weeks have been added, and nothing else has changed.
-spec fn has_booked(
+// If `key` is one of the deal's first `count` weeks, it has been added. Otherwise it's unchanged.
+spec fn is_booked_or_kept(
   before: Entries,
   after: Entries,
   family: Str,
@@ -23,17 +23,16 @@ spec fn has_booked(
   challenge: Challenge,
   from: Week,
   count: Int,
+  key: EntryKey,
 ) -> Bool {
-  every key: EntryKey {
-    if key.0 == family and from <= key.1 < from + count and key.2 == slot.chore_id {
-      before.row(key) is none
-        and saved_entry(after, key) is some(:deal(booked))
-        and booked.challenge == challenge
-        and booked.claim_week == slot.week
-        and booked.number == key.1 - from + 1
-    } else {
-      identical(after.row(key), before.row(key))
-    }
+  if key.0 == family and from <= key.1 < from + count and key.2 == slot.chore_id {
+    before.row(key) is none
+      and saved_entry(after, key) is some(:deal(booked))
+      and booked.challenge == challenge
+      and booked.claim_week == slot.week
+      and booked.number == key.1 - from + 1
+  } else {
+    identical(after.row(key), before.row(key))
   }
 }
 
@@ -47,6 +46,7 @@ spec fn is_struck(
   from: Week,
 ) -> Bool {
   (family, claim_week, chore_id) = key
+  slot = Slot { chore_id, week: claim_week }
   passed = Claim { ..handed_in, stage: :passed(challenge, from) }
   from > claim_week
     and identical(after.families, before.families)
@@ -55,15 +55,10 @@ spec fn is_struck(
     and chores.has_only_new_turns(before, after, family, chore_id)
     and saved_entry(after.entries, key) == some(Entry.claimed(passed))
     and every other: EntryKey {
-      if other.0 == family and from <= other.1 < from + challenge.weeks and other.2 == chore_id {
-        before.entries.row(other) is none
-          and saved_entry(after.entries, other) is some(:deal(booked))
-          and booked.challenge == challenge
-          and booked.claim_week == claim_week
-          and booked.number == other.1 - from + 1
-      } else {
-        other == key or identical(after.entries.row(other), before.entries.row(other))
-      }
+      other == key
+        or is_booked_or_kept(
+          before.entries, after.entries, family, slot, challenge, from, challenge.weeks, other,
+        )
     }
 }
 
