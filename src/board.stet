@@ -5,7 +5,7 @@ import ../share/weeks { Week }
 import ./access { Viewer }
 import ./chore { Description, Kind }
 import ./claimable
-import ./claims { Prospect, Terms }
+import ./claims { AfterWithdrawal, Terms }
 import ./deals { Offer }
 import ./entry { Claim, Slot }
 import ./lines { Line }
@@ -33,7 +33,7 @@ pub data Pending {
   last_day: time.Date?,  // to answer it, unless it's been challenged
   contest: Contest?,
   may_answer: Bool,
-  if_withdrawn: Prospect?,  // none unless the viewer may withdraw it
+  if_withdrawn: AfterWithdrawal?,  // none unless the viewer may withdraw it
 }
 
 // The page works out who is still to answer from `children`, so that a large family's names aren't
@@ -78,7 +78,11 @@ fn pending(db: State, viewer: Viewer, slot: Slot, handed_in: Claim) -> Pending {
     last_day: if is_open { weeks.sunday(handed_in.last_week(slot.week)) } else { none },
     contest: contest(db, viewer, slot, handed_in),
     may_answer: is_open and viewer.claim_refusal(handed_in, :answer) is none,
-    if_withdrawn: if may_withdraw { Prospect.of(db, viewer, slot, handed_in, saved) } else { none },
+    if_withdrawn: if may_withdraw {
+      AfterWithdrawal.of(db, viewer, slot, handed_in, saved)
+    } else {
+      none
+    },
   }
 }
 

@@ -8,7 +8,8 @@ import ./entry { Challenge, Claim, Slot }
 import ./proofs/rows { saved_chore, saved_claim }
 import ./state { State }
 
-// There's no mutation that takes a challenge back.
+// `seen` is the claim and `described` is the work, as the form gave them. There's no mutation that
+// takes a challenge back.
 export mutation make(
   edit db: State,
   edit tx: Tx,

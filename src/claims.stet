@@ -50,17 +50,17 @@ export mutation hand_in(
 
 // Whether a claim could be handed in again once it's withdrawn. `at_most` is the ceiling, if the
 // claim is above it, and its owner `has_to_choose` first if another of theirs has been challenged.
-pub type Prospect = too_late | again(at_most: Int?, has_to_choose: Bool)
+pub type AfterWithdrawal = too_late | again(at_most: Int?, has_to_choose: Bool)
 
 // Of all that `claimable.bar` tests, only time can stop it. The withdrawal frees its week, and
 // until then that stays with its owner, they can't be moved out and the chore can't be retired.
-pub fn Prospect.of(
+pub fn AfterWithdrawal.of(
   db: State,
   viewer: Viewer,
   slot: Slot,
   handed_in: Claim,
   chore: Chore,
-) -> Prospect {
+) -> AfterWithdrawal {
   if claimable.is_too_late(viewer, slot.week) { return :too_late }
   ceiling: Int = chore.details.ceiling
   at_most = if handed_in.minutes > ceiling { some(ceiling) } else { none }
@@ -72,7 +72,7 @@ export mutation withdraw(
   edit db: State,
   edit tx: Tx,
   seen: Seen<Terms>,
-  told: Prospect = :again(none, false),
+  told: AfterWithdrawal = :again(none, false),
 ) {
   claim if succeeds and access.actor(old db, old tx) returns viewer {
     is_true_of(told, db, viewer, seen.value)
@@ -81,16 +81,16 @@ export mutation withdraw(
   (caller, slot) = (access.actor(db, tx), copy seen.value.slot)
   handed_in = open_claim(db, caller, seen, :withdraw)
   chore = caller.chore(db, slot.chore_id)
-  prospect = Prospect.of(db, caller, slot, handed_in, chore)
-  if prospect != told {
-    fail calls.invalid("The claim was kept, since {what_changed(told, prospect, chore)}.")
+  current = AfterWithdrawal.of(db, caller, slot, handed_in, chore)
+  if current != told {
+    fail calls.invalid("The claim was kept, since {what_changed(told, current, chore)}.")
   }
 
   db.entries.remove(caller.key_of(slot))
 }
 
-fn what_changed(told: Prospect, now: Prospect, chore: Chore) -> Text {
-  match (told, now) {
+fn what_changed(told: AfterWithdrawal, current: AfterWithdrawal, chore: Chore) -> Text {
+  match (told, current) {
     (_, :too_late) => "it's now too late to hand it in again"
     (:again(was, _), :again(at_most, _)) if at_most != was =>
       "the ceiling is now {chore.details.ceiling.with_noun("minute", "minutes")}"
@@ -113,7 +113,8 @@ export mutation accept(edit db: State, edit tx: Tx, seen: Seen<Terms>) -> Bool {
   accepted.stage is :accepted(_)
 }
 
-// Accepts all of these claims, or else none, since a mutation that fails saves nothing.
+// Accepts all of the claims that were `shown`, or else none, since a mutation that fails saves
+// nothing.
 export mutation accept_all(edit db: State, edit tx: Tx, shown: Seen<List<Terms>>) {
   claim if succeeds {
     every terms in shown.value { has_accepted(db, old tx.user_id, terms) }

@@ -15,7 +15,7 @@ import ./unclaimed { Loss, Unclaimed }
 // `loss` says whose week it is, and `refusal` why it can't be covered, if it can't.
 pub data WeekChoice { key week: Week, loss: Loss, refusal: Text? }
 
-pub data Choices {
+pub data CoverChoices {
   chore_id: Text,
   title: Text,
   this_week: Week,
@@ -23,7 +23,7 @@ pub data Choices {
   children: List<Face>,
 }
 
-export query choices(user: User, db: State, now: Now, id: Text) -> Choices {
+export query choices(user: User, db: State, now: Now, id: Text) -> CoverChoices {
   parent = access.viewer(db, user, now)
   parent.check_is_parent()
   saved = parent.chore(db, id)
@@ -35,7 +35,7 @@ export query choices(user: User, db: State, now: Now, id: Text) -> Choices {
     offered.push(WeekChoice { week, loss, refusal: refusal(db, parent, saved, slot) })
   }
 
-  Choices {
+  CoverChoices {
     chore_id: id,
     title: saved.details.title,
     this_week: parent.this_week,

@@ -247,7 +247,7 @@ fn Game.update(
   self,
   job: Int,
   change: fn(edit Setup),
-  asked: chores.Question? = none,
+  asked: chores.HandoverQuestion? = none,
   start: chores.Start = :this_week,
 ) -> Bool {
   listed = copy @mom.send(Server.chores.list()).chores[job]

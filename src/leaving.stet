@@ -19,7 +19,8 @@ export query cost(user: User, db: State, now: Now, id: Text) -> List<Loss> {
   unclaimed.as_losses(db, parent, unclaimed.of_child(db, parent, id))
 }
 
-// They can no longer sign in, and what they've earned stays in the history.
+// They can no longer sign in, and what they've earned stays in the history. `told` has the weeks
+// that the question listed, from `cost`.
 export mutation move_out(edit db: State, edit tx: Tx, id: Text, told: List<Unclaimed> = []) {
   claim if succeeds { unclaimed.costs_only(old db, db, old tx.now, told) }
   claim if succeeds { keeps_leaving_rule(old db, db, old tx.now) }

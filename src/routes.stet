@@ -1,4 +1,19 @@
 // The server's routes.
+//
+// A screen can be out of date. So a mutation that acts on what someone read is sent that back, and
+// saves nothing if it's no longer so. The parameter's name is part of the call, and says which kind
+// it is. The first three are each a `calls.Seen` of what's being decided on, which must be
+// unchanged.
+// - `seen` is one claim's `Terms`, to accept, challenge or withdraw it, or the `Offer` of a deal.
+// - `shown` is the list of `Terms` that "Accept all" read out.
+// - `described` is the chore's `Description`. It's apart from `seen` because only a challenger is
+//   held to it.
+// The other two are what the change would cost, and each has its own refusals.
+// - `told` is a warning that they agreed to. For a withdrawal it's an `AfterWithdrawal`, and for a
+//   cover an `Unclaimed` week, and either must be exactly right. For retiring or moving out, it's a
+//   list of such weeks, which only has to include each that would be lost.
+// - `asked` is a `HandoverQuestion`, or none if there wasn't one. Unlike a warning it has two
+//   answers, and `start` is the one that they gave.
 import server/backend
 import server/http
 import ./account
@@ -17,7 +32,8 @@ import ./reset
 import ./standings
 import ./state { database }
 
-// To keep one user from filling the server, add `calls_per_tenant` (`stet doc OVERLOAD`).
+// To keep one user from filling the server, add `calls_per_tenant`
+// (`stet doc http.Config.calls_per_tenant`).
 pub fn config() -> http.Config {
   http.Config {
     logged_params: ["id"],  // The log shows each mutation's id, so it mustn't be a secret.

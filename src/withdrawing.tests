@@ -2,7 +2,7 @@
 import test_tabs { BrowserTab, css, wait }
 import server/scenarios
 import ./chore
-import ./claims { Prospect }
+import ./claims { AfterWithdrawal }
 import ./home
 import ./main { play }
 
@@ -118,7 +118,7 @@ test "a withdrawal is refused even if what its question said has changed for the
     h = home.set_up()
     seen = h.hand_in(h.ann, 100)
     for (told, why) in [
-      (Prospect.again(30, false), "the ceiling is now 120 minutes"),
+      (AfterWithdrawal.again(30, false), "the ceiling is now 120 minutes"),
       (:again(none, true), "it can now be handed in again straight away"),
     ] {
       expect h.mom.send(Server.claims.withdraw(seen, told: told)) fails e

@@ -2,11 +2,9 @@
 import editing { Draft }
 import icons { Icon }
 import widgets/dialog
-import ../../share/weeks { Week }
 import ../../src/chore { Kind }
-import ../../src/chores { ListedChore, Question, Setup }
+import ../../src/chores { HandoverQuestion, ListedChore, Setup }
 import ../../src/people { Face }
-import ../../src/unclaimed { Loss }
 import ./chore_icon
 import ./layout { Field, FormButtons }
 import ./words
@@ -31,7 +29,7 @@ pub view NewChoreForm(owners: List<Face>, on.close) {
 
 pub view EditChoreForm(listed: ListedChore, owners: List<Face>, on.close) {
   var draft = Draft.of(listed.setup)
-  var question: Question? = none
+  var question: HandoverQuestion? = none
 
   <form
     edits={edit @draft}
@@ -51,13 +49,15 @@ pub view EditChoreForm(listed: ListedChore, owners: List<Face>, on.close) {
     <ChoreFields setup={edit @draft} owners={owners}/>
     <FormButtons save="Save" on.cancel={on.close()}/>
     if @question is some(asked) {
-      <HandoverQuestion loss={asked.loss} next_free={asked.next_free} on.cancel={@question = none}/>
+      <HandoverDialog asked={asked} on.cancel={@question = none}/>
     }
   </form>
 }
 
 // Either answer sends the form that this is drawn in, with its `start`.
-view HandoverQuestion(loss: Loss, next_free: Week, on.cancel) {
+view HandoverDialog(asked: HandoverQuestion, on.cancel) {
+  (loss, next_free) = (asked.loss, asked.next_free)
+
   <dialog.AlertDialog
     aria-label="When should it change hands?"
     class="handover-question"

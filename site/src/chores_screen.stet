@@ -2,7 +2,7 @@
 import icons { Icon }
 import widgets/dialog
 import ../../src/chores { ListedChore }
-import ../../src/covers { Choices }
+import ../../src/covers { CoverChoices }
 import ../../src/people { Face }
 import ../../src/unclaimed { Loss }
 import ./chore_form { EditChoreForm, NewChoreForm }
@@ -20,7 +20,7 @@ view ChoresScreen() at "/chores" in Shell {
   var is_adding = false
 
   // The form is drawn here and not in the chore's card, which goes if another parent retires it.
-  var covering: Choices? = none
+  var covering: CoverChoices? = none
 
   action ask_about_cover(id: Text) {
     skip if running

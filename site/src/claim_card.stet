@@ -5,11 +5,11 @@ import widgets/dialog
 import widgets/toasts
 import ../../share/weeks { Week }
 import ../../src/board { Pending }
-import ../../src/claims { Prospect }
+import ../../src/claims { AfterWithdrawal }
 import ../../src/lines { Line }
 import ../../src/people { Face }
 import ./chore_icon { ChoreIcon }
-import ./contest { Choices, Duel }
+import ./contest { Duel, TakeOrPassButtons }
 import ./words
 
 pub view ClaimCard(pending: Pending, at_home: List<Face>, this_week: Week, on.challenge) {
@@ -31,7 +31,7 @@ pub view ClaimCard(pending: Pending, at_home: List<Face>, this_week: Week, on.ch
     toasts.show(message, kind: :success)
   }
 
-  action withdraw(told: Prospect) {
+  action withdraw(told: AfterWithdrawal) {
     skip if running
 
     if await dialog.confirm(
@@ -66,7 +66,7 @@ pub view ClaimCard(pending: Pending, at_home: List<Face>, this_week: Week, on.ch
     if pending.contest is some(contest) {
       <Duel owner={@line.child} claimed={pending.terms.minutes} contest={contest}/>
       if contest.may_decide {
-        <Choices title={@line.title} claimed={pending.terms.minutes} contest={contest}/>
+        <TakeOrPassButtons title={@line.title} claimed={pending.terms.minutes} contest={contest}/>
       } else {
         <small class="foot muted">
           "Waiting for {@line.child.name} to take less or pass it on"
@@ -84,13 +84,9 @@ pub view ClaimCard(pending: Pending, at_home: List<Face>, this_week: Week, on.ch
           </button>
         }
       </div>
-    } else if pending.if_withdrawn is some(prospect) {
+    } else if pending.if_withdrawn is some(told) {
       <div class="foot row">
-        <button
-          class="ghost small end"
-          aria-label="Withdraw {@label}"
-          on.click={withdraw(prospect)}
-        >
+        <button class="ghost small end" aria-label="Withdraw {@label}" on.click={withdraw(told)}>
           "Withdraw"
         </button>
       </div>
@@ -98,9 +94,9 @@ pub view ClaimCard(pending: Pending, at_home: List<Face>, this_week: Week, on.ch
   </li>
 }
 
-fn promise(prospect: Prospect, owner: Str) -> Text {
+fn promise(told: AfterWithdrawal, owner: Str) -> Text {
   :again(at_most, has_to_choose) =
-    prospect else return "It's too late to hand it in again, so it will earn nothing."
+    told else return "It's too late to hand it in again, so it will earn nothing."
   var text = "It can be handed in again"
   if at_most is some(ceiling) {
     text += " for {ceiling.with_noun("minute", "minutes")} at most"

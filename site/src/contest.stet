@@ -28,7 +28,7 @@ view Side(face: Face, minutes: Int) {
   </div>
 }
 
-pub view Choices(title: Str, claimed: Int, contest: Contest) {
+pub view TakeOrPassButtons(title: Str, claimed: Int, contest: Contest) {
   live offer = contest.offer
   live rival = contest.challenger.name
   live deal = "{@rival} does it at {@offer.minutes} min for {words.weeks_text(@offer.weeks)}, "
@@ -47,16 +47,14 @@ pub view Choices(title: Str, claimed: Int, contest: Contest) {
 
   fn pass_on() {
     // This is a copy, since the question keeps its words when the screen behind it changes.
-    shown = copy @offer
+    seen = copy @offer
     var detail = "You keep your {claimed} min. {@deal}"
-    if shown.first_week == shown.this_week {
-      detail += " You won't be able to claim for this week."
-    }
+    if seen.first_week == seen.this_week { detail += " You won't be able to claim for this week." }
 
     news = "{title} goes to {@rival}."
     if await dialog.confirm("Pass {title} to {@rival}?", detail: detail, accept: "Pass it on") {
       // allow(unchecked-edit): no refresh changes the copy that they read.
-      await Server.deals.pass_on(Seen.of(shown))
+      await Server.deals.pass_on(Seen.of(seen))
       toasts.show(news, kind: :success)
     }
   }

@@ -1,17 +1,17 @@
 // The form with which a parent has another child cover a chore for one week.
 import ../../share/weeks { Week }
-import ../../src/covers { Choices }
+import ../../src/covers { CoverChoices }
 import ../../src/people { Face }
 import ./words
 
-pub view CoverForm(choices: Choices, on.close) {
+pub view CoverForm(choices: CoverChoices, on.close) {
   // This isn't live, so that no week's dates or owner change while the parent is choosing.
-  var shown = choices
+  var offered = choices
   var week = choices.weeks.first_where(it => it.refusal is none)?.week else choices.this_week
   var child_id = ""
-  live chosen = @shown.weeks.first_where(it => it.week == @week)
+  live chosen = @offered.weeks.first_where(it => it.week == @week)
   live others = if @chosen is some(it) and it.refusal is none {
-    @shown.children.filter(child => child.id != it.loss.week.child)
+    @offered.children.filter(child => child.id != it.loss.week.child)
   } else {
     List<Face>()
   }
@@ -20,11 +20,12 @@ pub view CoverForm(choices: Choices, on.close) {
 
   fn arrange() {
     (some(choice), some(child)) = (@chosen, @stand_in) else return
-    await Server.covers.arrange(choice.loss.week, child.id) catch refusal {
+    told = copy choice.loss.week
+    await Server.covers.arrange(told, child.id) catch refusal {
       if refusal.kind is :invalid {
         // They choose again, so that a second press can't take a week that they haven't read about.
         @child_id = ""
-        @shown = await Server.covers.choices(@shown.chore_id)
+        @offered = await Server.covers.choices(@offered.chore_id)
       }
 
       fail refusal
@@ -35,12 +36,12 @@ pub view CoverForm(choices: Choices, on.close) {
 
   <form on.submit={await arrange()} data-never-store="">
     <hgroup>
-      <h2>"Cover a week of {@shown.title}"</h2>
+      <h2>"Cover a week of {@offered.title}"</h2>
       <p>"Afterward, it goes back to whoever would have had it."</p>
     </hgroup>
     <fieldset>
       <legend>"Which week"</legend>
-      for choice in @shown.weeks {
+      for choice in @offered.weeks {
         <label>
           <input
             type="radio"
@@ -48,7 +49,7 @@ pub view CoverForm(choices: Choices, on.close) {
             checked={choice.week == @week}
             on.change={@week = choice.week}
           />
-          {label(choice.week, @shown.this_week)}
+          {label(choice.week, @offered.this_week)}
         </label>
       }
     </fieldset>

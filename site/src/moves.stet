@@ -2,6 +2,7 @@
 import calls { Seen }
 import widgets/dialog
 import widgets/toasts
+import ../../share/weeks { Week }
 import ../../src/board { Board, Pending }
 import ../../src/claims
 import ./challenge_form { ChallengeForm }
@@ -86,7 +87,7 @@ pub view Moves(board: Board) {
     <ListQuestion
       title="Accept these {@accepting.size} claims?"
       detail="You won't be able to challenge them afterward."
-      lines={@accepting.map(pending => describe(pending, board))}
+      lines={@accepting.map(pending => describe(pending, board.this_week))}
       accept="Accept them"
       on.accept={accept_all()}
       on.cancel={@accepting = []}
@@ -94,8 +95,8 @@ pub view Moves(board: Board) {
   }
 }
 
-fn describe(pending: Pending, shown: Board) -> Text {
-  week = words.week_name(pending.slot.week, shown.this_week)
+fn describe(pending: Pending, this_week: Week) -> Text {
+  week = words.week_name(pending.slot.week, this_week)
   "{pending.line.child.name}, {pending.line.title}, {week}: {pending.terms.minutes} min"
 }
 

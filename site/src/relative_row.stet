@@ -56,9 +56,9 @@ pub view RelativeRow(relative: Relative, may_manage: Bool) {
         on.cancel={@asked_about = none}
       />
     }
-    if @editor is some(shown) {
+    if @editor is some(kind) {
       <dialog.Dialog aria-label={@name} on.close={@editor = none}>
-        match shown {
+        match kind {
           :profile => <ProfileForm relative={relative} on.close={@editor = none}/>
           :password => <NewPasswordForm relative={relative} on.close={@editor = none}/>
         }

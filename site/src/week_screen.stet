@@ -42,10 +42,10 @@ view WeekScreen(edit period: Period = :month) at "/" in Shell {
   </div>
 }
 
-fn for_child(shown: Board) -> Text {
-  answers = shown.pending.count(moves.is_mine).with_noun("claim", "claims")
-  chores = shown.due.size.with_noun("chore", "chores")
-  match (shown.pending.any(moves.is_mine), not shown.due.is_empty()) {
+fn for_child(current: Board) -> Text {
+  answers = current.pending.count(moves.is_mine).with_noun("claim", "claims")
+  chores = current.due.size.with_noun("chore", "chores")
+  match (current.pending.any(moves.is_mine), not current.due.is_empty()) {
     (true, true) => "You have {answers} to settle and {chores} to claim for."
     (true, false) => "You have {answers} to settle."
     (false, true) => "You have {chores} to claim for."
@@ -53,9 +53,9 @@ fn for_child(shown: Board) -> Text {
   }
 }
 
-fn for_parent(shown: Board) -> Text {
-  if shown.pending.is_empty() { return "Nobody is arguing about anything." }
-  "The children have {shown.pending.size.with_noun("claim", "claims")} to settle."
+fn for_parent(current: Board) -> Text {
+  if current.pending.is_empty() { return "Nobody is arguing about anything." }
+  "The children have {current.pending.size.with_noun("claim", "claims")} to settle."
 }
 
 view StandingsCard(scores: List<Standing>, edit period: Period) {

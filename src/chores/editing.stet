@@ -3,11 +3,12 @@ part of chores
 
 import calls { Edit }
 
+// `asked` is what `cost_of_handover` had the page ask, if anything, and `start` is the answer.
 export mutation update(
   edit db: State,
   edit tx: Tx,
   id: Text,
-  asked: Question?,
+  asked: HandoverQuestion?,
   change: Edit<Setup>,
   start: Start = :this_week,
 ) -> Setup {

@@ -65,7 +65,7 @@ test "an edit that's wrong in several ways is always refused for the same one" w
 
     // This one is about the right week, but names a start that the handover wouldn't have.
     question = h.mom.send(ask) else panic("Ann hasn't claimed")
-    slipped = chores.Question { ..question, next_free: question.next_free + 1 }
+    slipped = chores.HandoverQuestion { ..question, next_free: question.next_free + 1 }
 
     setup = h.listed().setup
     (to_bo, to_cy) = (Setup { ..setup, owner_id: h.bo.id }, Setup { ..setup, owner_id: h.cy.id })

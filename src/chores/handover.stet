@@ -9,12 +9,12 @@ pub type Start = this_week | next_week
 
 // What a parent is asked before a handover. `loss` is what it would take from another child if it
 // began this week, and `next_free` is the week in which it would begin otherwise.
-pub data Question { loss: Loss, next_free: Week }
+pub data HandoverQuestion { loss: Loss, next_free: Week }
 
-fn Question.week(self) -> Week { @loss.week.slot.week }
+fn HandoverQuestion.week(self) -> Week { @loss.week.slot.week }
 
 // The week that an answer to it names.
-fn Question.named_by(self, start: Start) -> Week {
+fn HandoverQuestion.named_by(self, start: Start) -> Week {
   if start is :this_week { @week() } else { @next_free }
 }
 
@@ -25,14 +25,14 @@ export query cost_of_handover(
   now: Now,
   id: Text,
   owner_id: Text,
-) -> Question? {
+) -> HandoverQuestion? {
   parent = access.viewer(db, user, now)
   parent.check_is_parent()
   saved = parent.chore(db, id)
   if saved.last_turn().child == owner_id { return none }
   if not people.children(db, parent).any(child => child.id == owner_id) { return none }
   lost = try lost_by_handover(db, parent, id, saved, owner_id)
-  Question {
+  HandoverQuestion {
     loss: unclaimed.as_loss(db, parent, lost),
     next_free: free_weeks.next_opening(db, parent, id, 1, after: parent.this_week),
   }
@@ -69,7 +69,7 @@ fn plan_handover(
 
 // Refuses a plan that the parent hasn't agreed to. Several of these can apply at once, as when a
 // week has ended since they were asked, and they're given the first.
-fn check_answer(asked: Question?, start: Start, plan: Plan?, this_week: Week) {
+fn check_answer(asked: HandoverQuestion?, start: Start, plan: Plan?, this_week: Week) {
   if plan?.lost is some(lost) and asked?.loss.week != lost { fail unclaimed.not_told() }
   question = asked else return
   if question.week() != this_week {

@@ -10,7 +10,8 @@ export query cost_of_retiring(user: User, db: State, now: Now, id: Text) -> List
 }
 
 // A retired chore can't be claimed, and stays in the history. Everything about it has to be played
-// out first, or a challenger could be paid for a chore that nobody needs done.
+// out first, or a challenger could be paid for a chore that nobody needs done. `told` has the weeks
+// that the question listed, from `cost_of_retiring`.
 export mutation retire(edit db: State, edit tx: Tx, id: Text, told: List<Unclaimed> = []) {
   claim if succeeds { unclaimed.costs_only(old db, db, old tx.now, told) }
   claim if succeeds { keeps_turn_rules(old db, db, old tx.now) }

@@ -37,7 +37,7 @@ proof fn claiming_keeps_rule(
 }
 
 // The claim has gone, and what was said about handing it in again is so.
-spec fn is_true_of(told: Prospect, db: State, viewer: Viewer, gone: Terms) -> Bool {
+spec fn is_true_of(told: AfterWithdrawal, db: State, viewer: Viewer, gone: Terms) -> Bool {
   chore = saved_chore(db, viewer.family_id(), gone.slot.chore_id) else return false
   is_in_time = gone.slot.week + 1 >= viewer.this_week
   db.entries.row(viewer.key_of(gone.slot)) is none and match told {

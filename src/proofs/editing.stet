@@ -2,7 +2,7 @@
 // this is compiled.
 part of chores
 
-spec fn weeks_named_in(asked: Question?) -> [Unclaimed] {
+spec fn weeks_named_in(asked: HandoverQuestion?) -> [Unclaimed] {
   if asked is some(question) { [question.loss.week] } else { [] }
 }
 
