@@ -101,7 +101,11 @@ view ChoreTile(listed: ListedChore, owners: List<Face>, may_manage: Bool, on.cov
     <div class="row foot">
       <NameTag face={listed.owner}/>
       if may_manage {
-        <RetireButton id={listed.id} title={@setup.title} is_retired={listed.is_retired}/>
+        if listed.is_retired {
+          <BringBackButton id={listed.id} title={@setup.title}/>
+        } else {
+          <RetireButton id={listed.id} title={@setup.title}/>
+        }
         <button class="ghost small" aria-label="Edit {@setup.title}" on.click={@is_editing = true}>
           "Edit"
         </button>
@@ -120,43 +124,44 @@ view ChoreTile(listed: ListedChore, owners: List<Face>, may_manage: Bool, on.cov
   </li>
 }
 
-view RetireButton(id: Text, title: Str, is_retired: Bool) {
-  var asked_about: List<Loss> = []
+view RetireButton(id: Text, title: Str) {
+  var question: List<Loss>? = none  // what it lists, while it's open
 
+  // There's no question if nothing would be lost.
   fn ask_or_retire() {
-    @asked_about = await Server.chores.cost_of_retiring(id)
-    if @asked_about.is_empty() { await Server.chores.retire(id) }
+    losses = await Server.chores.cost_of_retiring(id)
+    @question = if losses.is_empty() { none } else { losses }
+    if @question is none { await Server.chores.retire(id) }
   }
 
-  action retire() {
+  action retire(losses: List<Loss>) {
     skip if running
 
-    told = @asked_about.map(loss => loss.week)
-    @asked_about = []
-    await Server.chores.retire(id, told: told)
+    @question = none
+    await Server.chores.retire(id, told: losses.map(loss => loss.week))
   }
 
-  if is_retired {
-    <button
-      class="ghost small end"
-      aria-label="Bring back {title}"
-      on.click={await Server.chores.bring_back(id)}
-    >
-      "Bring back"
-    </button>
-  } else {
-    <button class="ghost small end" aria-label="Retire {title}" on.click={await ask_or_retire()}>
-      "Retire"
-    </button>
-  }
-  if not @asked_about.is_empty() {
+  <button class="ghost small end" aria-label="Retire {title}" on.click={await ask_or_retire()}>
+    "Retire"
+  </button>
+  if @question is some(losses) {
     <ListQuestion
       title="Retire {title}?"
-      lines={words.losses(@asked_about)}
+      lines={words.losses(losses)}
       accept="Retire it"
       is_destructive={true}
-      on.accept={retire()}
-      on.cancel={@asked_about = []}
+      on.accept={retire(losses)}
+      on.cancel={@question = none}
     />
   }
+}
+
+view BringBackButton(id: Text, title: Str) {
+  <button
+    class="ghost small end"
+    aria-label="Bring back {title}"
+    on.click={await Server.chores.bring_back(id)}
+  >
+    "Bring back"
+  </button>
 }

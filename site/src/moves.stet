@@ -24,13 +24,13 @@ pub view Moves(board: Board) {
   var challenging: Pending? = none
 
   // This is a copy, so that nothing joins the list or changes in it while they're reading it.
-  var accepting: List<Pending> = []
+  var accepting: List<Pending>? = none
 
-  action accept_all() {
+  action accept_all(listed: List<Pending>) {
     skip if running
 
-    shown = @accepting.map(pending => pending.terms)
-    @accepting = []
+    shown = listed.map(pending => pending.terms)
+    @accepting = none
 
     // allow(unchecked-edit): no refresh changes the copy that they read.
     await Server.claims.accept_all(Seen.of(shown))
@@ -83,14 +83,14 @@ pub view Moves(board: Board) {
       />
     </dialog.Dialog>
   }
-  if not @accepting.is_empty() {
+  if @accepting is some(listed) {
     <ListQuestion
-      title="Accept these {@accepting.size} claims?"
+      title="Accept these {listed.size} claims?"
       detail="You won't be able to challenge them afterward."
-      lines={@accepting.map(pending => describe(pending, board.this_week))}
+      lines={listed.map(pending => describe(pending, board.this_week))}
       accept="Accept them"
-      on.accept={accept_all()}
-      on.cancel={@accepting = []}
+      on.accept={accept_all(listed)}
+      on.cancel={@accepting = none}
     />
   }
 }

@@ -15,18 +15,19 @@ type Editor = profile | password
 pub view RelativeRow(relative: Relative, may_manage: Bool) {
   live name = relative.profile.name
   var editor: Editor? = none
-  var asked_about: List<Loss>? = none
+  var question: List<Loss>? = none  // what it lists, while it's open
 
+  // This asks even if nothing would be lost, since they can no longer sign in.
   action ask() {
     skip if running
 
-    @asked_about = await Server.leaving.cost(relative.id)
+    @question = await Server.leaving.cost(relative.id)
   }
 
   action move_out(losses: List<Loss>) {
     skip if running
 
-    @asked_about = none
+    @question = none
     await Server.leaving.move_out(relative.id, told: losses.map(loss => loss.week))
   }
 
@@ -45,7 +46,7 @@ pub view RelativeRow(relative: Relative, may_manage: Bool) {
         }
       </menus.Menu>
     }
-    if @asked_about is some(losses) {
+    if @question is some(losses) {
       <ListQuestion
         title="Move {@name} out?"
         detail={warning(relative)}
@@ -53,7 +54,7 @@ pub view RelativeRow(relative: Relative, may_manage: Bool) {
         accept="Move them out"
         is_destructive={true}
         on.accept={move_out(losses)}
-        on.cancel={@asked_about = none}
+        on.cancel={@question = none}
       />
     }
     if @editor is some(kind) {
