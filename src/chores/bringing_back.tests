@@ -1,7 +1,6 @@
 // Bringing a retired chore back.
 import test_tabs { css }
 import server/scenarios
-import ../chores
 import ../home
 import ../leaving
 import ../main { play }

@@ -2,7 +2,6 @@
 import calls { Edit }
 import test_tabs { css }
 import server/scenarios
-import ../chores { Setup }
 import ../home { untold }
 import ../leaving
 import ../main { play }
@@ -65,7 +64,7 @@ test "an edit that's wrong in several ways is always refused for the same one" w
 
     // This one is about the right week, but names a start that the handover wouldn't have.
     question = h.mom.send(ask) else panic("Ann hasn't claimed")
-    slipped = chores.HandoverQuestion { ..question, next_free: question.next_free + 1 }
+    slipped = HandoverQuestion { ..question, next_free: question.next_free + 1 }
 
     setup = h.listed().setup
     (to_bo, to_cy) = (Setup { ..setup, owner_id: h.bo.id }, Setup { ..setup, owner_id: h.cy.id })
@@ -78,7 +77,7 @@ test "an edit that's wrong in several ways is always refused for the same one" w
     ended = "The week that you were asked about has ended, so nothing was saved."
     given = "This chore has already been given to them, so nothing was saved."
     taken = "That week now has a claim or a deal, so nothing was saved."
-    (now, later) = (chores.Start.this_week, chores.Start.next_week)
+    (now, later) = (Start.this_week, Start.next_week)
     for (asked, edited, start, reason) in [
       (old_question, renamed, now, held),
       (old_question, to_cy, now, gone),

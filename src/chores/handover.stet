@@ -61,8 +61,8 @@ fn plan_handover(
   turn = Turn { child: owner_id, from: free_weeks.next_opening(db, parent, id, 1, after: after) }
   if start is :next_week { return Plan { turn, lost: none } }
 
-  // `give` tests this too. But no question is asked about someone who can't have the chore, so
-  // `check_answer` would refuse first, for a week that the parent wasn't shown.
+  // `give` tests this too, but too late. No question is asked about someone who can't have the
+  // chore, so `check_answer` would first refuse it for a week that the parent wasn't shown.
   parent.check_is_child(db, owner_id)
   Plan { turn, lost: lost_by_handover(db, parent, id, saved, owner_id) }
 }

@@ -3,7 +3,6 @@ import calls { Edit }
 import tasks
 import test_tabs { css }
 import server/scenarios
-import ../chores { Setup }
 import ../claims
 import ../home { offered, untold }
 import ../leaving

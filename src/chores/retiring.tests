@@ -1,7 +1,6 @@
 // Retiring a chore. unclaimed.tests has the question before it.
 import test_tabs { css }
 import server/scenarios
-import ../chores
 import ../home
 import ../lineup
 import ../main { play }

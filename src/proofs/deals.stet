@@ -111,6 +111,8 @@ proof fn striking_keeps_rules(
     and chores.keeps_turn_rules(before, after, time)
 
   chores.handover_keeps_rules(before, after, time, key.0, key.2, Turn { child: challenge.by, from })
+
+  // These repeat the claim for the rows that changed, since the prover needs them singly.
   prove if rules.books_every_week(before, after, time, key) returns is_kept { is_kept }
   prove if rules.begins_promptly(before, after, time, key) returns is_kept { is_kept }
   prove if rules.is_moved_by_deal(before, after, (key.0, key.2)) returns is_kept { is_kept }

@@ -33,6 +33,8 @@ proof fn editing_keeps_rule(before: State, after: State, time: Moment, parent: V
       or holds_no_challenger(before, parent, id))
   claim keeps_description_rule(before, after, time)
 
+  // The prover needs `holds_no_challenger` said again by key, since the rule goes by keys and not
+  // slots.
   prove if holds_no_challenger(before, parent, id) {
     every key: state.EntryKey {
       if key.2 == id

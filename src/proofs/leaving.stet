@@ -50,6 +50,7 @@ proof fn leaving_keeps_rule(before: State, after: State, time: Moment, parent: V
     and after.people.row(id)?.owner == parent.family_id()
   claim keeps_leaving_rule(before, after, time)
 
+  // The prover needs `is_out_of_play` said again by key, since the rule goes by keys and not slots.
   prove every key: state.EntryKey {
     if parent.unfinished(before, Slot { chore_id: key.2, week: key.1 }) is some(saved) {
       not rules.is_party_to(saved, id)

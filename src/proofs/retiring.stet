@@ -20,6 +20,7 @@ proof fn retiring_keeps_rule(before: State, after: State, time: Moment, parent: 
   require identical(after.entries, before.entries)
   claim keeps_retiring_rule(before, after, time)
 
+  // The prover needs `is_played_out` said again by key, since the rule goes by keys and not slots.
   prove every key: state.EntryKey {
     key.2 != id or parent.unfinished(before, Slot { chore_id: key.2, week: key.1 }) is none
   }

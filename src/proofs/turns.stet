@@ -33,6 +33,9 @@ pub spec fn has_changed(before: State, after: State, key: state.ChoreKey) -> Boo
   not identical(after.chores.row(key), before.chores.row(key))
 }
 
+// This and the other proofs' `keeps_` functions repeat a few of `State.rules`, so that a mutation
+// can claim them and the proof for the whole server only has to quote that. Each call needs its own
+// `returns`, since a rule is running code, which might panic.
 pub spec fn keeps_turn_rules(before: State, after: State, time: Moment) -> Bool {
   every key: state.ChoreKey {
     if has_changed(before, after, key) {
@@ -56,9 +59,9 @@ pub proof fn handover_keeps_rules(
   require saved_family(before, family) is some(home) and turn.from >= home.week_at(time)
   claim keeps_turn_rules(before, after, time)
 
+  // These repeat the claim for the one chore that changed, since the prover needs them singly.
   prove if rules.goes_to_children(before, after, time, (family, id)) returns is_kept { is_kept }
   prove if rules.keeps_past(before, after, time, (family, id)) returns is_kept { is_kept }
-  prove if rules.keeps_taken_weeks(before, after, time, (family, id)) returns is_kept { is_kept }
 }
 
 proof fn same_turns_keep_rules(before: State, after: State, time: Moment, family: Text, id: Text) {
